@@ -1,0 +1,16 @@
+# Notes
+
+## Open questions about the spec
+- **What should a photo of two labels give?** The spec only says that they're never blended. If two
+  different numbers can be read, the reader asks for a photo of one label, since it can't know which
+  parcel is meant. If only one of them can be read, that number is returned.
+- **Is a check digit meant to be the label's only check?** One check digit passes one blend in ten,
+  as when a new label is stuck over half of an old one. So the label also carries four seal symbols,
+  which make "never" true.
+
+## Rules that must always hold
+1. I never get a number whose check digit is wrong.
+2. I never get a number on the word of one scan line. Separate lines have seen every part of it.
+3. A clean label reads as its own number, and exactly the same upside down.
+4. Two different labels in view never give me a number that's a mix of the two.
+5. Whatever is in the photo, I get a number or advice for retaking it, and never a crash.
