@@ -1,0 +1,5 @@
+expect Photo(3, 2, [1, 2, 3, 4, 5, 6]).upside_down() == Photo(3, 2, [6, 5, 4, 3, 2, 1])
+expect Photo(0, 0, []) succeeds
+expect Photo(3, 2, [1, 2, 3]) fails WrongSize { width: 3, height: 2, pixel_count: 3 }
+expect Photo(-1, -1, [0]) fails WrongSize { .. }
+expect Photo(1 << 32, 1 << 32, []) fails WrongSize { .. }
