@@ -2,6 +2,7 @@
 
 pub module
 
+import random
 import ./code/stripes { label_modules }
 import ./reader/photo
 import ./smudge { Number, Photo }
@@ -21,9 +22,23 @@ const camera_distance = 320.0
 
 pub type Finite = F64 where it.is_finite()
 pub type Positive = F64 where it.is_finite() and it > 0.0
+pub type Amount = F64 where it.is_finite() and it >= 0.0
+pub type Share = F64 where 0.0 <= it <= 1.0
 
 // In degrees. At 90, the label would be edge on.
 pub type Slant = F64 where -90.0 < it < 90.0
+
+// An oval streak with a soft rim. It's measured in modules, from the center of its label.
+pub data Smudge {
+  x: Finite = 0.0,
+  y: Finite = 0.0,
+  length: Positive = 30.0,
+  width: Positive = 8.0,
+  // Clockwise, in degrees. At 0, the streak runs along the label.
+  turn: Finite = 0.0,
+  // From 0 for black ink to 1 for glare or a scuff.
+  shade: Share = 0.2,
+}
 
 pub data Label {
   number: Number,
@@ -37,10 +52,26 @@ pub data Label {
   // How far the label's tail, and its bottom, lean away from the camera.
   yaw: Slant = 0.0,
   pitch: Slant = 0.0,
+  smudges: List<Smudge> = [],
 }
 
 // Labels on a cardboard box. A later label covers an earlier one.
-pub data Scene { labels: List<Label>, width: Size = 640, height: Size = 480 }
+pub data Scene {
+  labels: List<Label>,
+  width: Size = 640,
+  height: Size = 480,
+  // How many other marks are on the box, such as tape, creases and lines of print.
+  clutter: Size = 0,
+  // 1 is daylight, and 0.15 is a dim doorway.
+  light: Amount = 1.0,
+  // The share of the light that's lost from the photo's left side to its right.
+  shadow: Share = 0.0,
+  // The standard deviations of the lens's blur in pixels, and of the sensor's noise in gray levels.
+  blur: Amount = 0.0,
+  noise: Amount = 0.0,
+  // Chooses the clutter and the noise.
+  seed: Int = 0,
+}
 
 // Returns a label to print, in black on white and with its margins. Each module is a square of
 // `module_size` pixels.
@@ -58,9 +89,65 @@ pub fn clean(number: Number, module_size: Size = 3) -> Photo {
 
 // Returns a photo of the scene.
 pub fn draw(scene: Scene) -> Photo {
-  var shades = List.filled(scene.width * scene.height, cardboard_shade)
-  for label in scene.labels { paint(label, scene.width, scene.height, edit shades) }
-  photo.of(scene.width, scene.height, shades.map(shade => to_pixel(255.0 * shade)))
+  (width, height) = (scene.width, scene.height)
+  var rng = random.new(scene.seed), shades = List.filled(width * height, cardboard_shade)
+  for _ in 0..scene.clutter { scribble(edit rng, width, height, edit shades) }
+  for label in scene.labels { paint(label, width, height, edit shades) }
+  if scene.blur > 0.0 {
+    shades = blur_and_transpose(shades, width, height, scene.blur)
+    shades = blur_and_transpose(shades, height, width, scene.blur)
+  }
+
+  var pixels = List<u8>()
+  for at, shade in shades {
+    light = scene.light * (1.0 - scene.shadow * F64(at % width) / F64(width))
+    noise = if scene.noise > 0.0 { scene.noise * rng.normal() } else { 0.0 }
+    pixels.push(to_pixel(255.0 * shade * light + noise))
+  }
+
+  photo.of(width, height, pixels)
+}
+
+// Blurs each row, and returns the rows as columns, so that a second call finishes the job.
+fn blur_and_transpose(shades: [F64], width: Size, height: Size, sigma: F64) -> List<F64> {
+  radius = (3.0 * sigma).ceil().to_int_clamped(0, width)
+  weights = List.filled_by(2 * radius + 1, at => (-0.5 * (F64(at - radius) / sigma).powi(2)).exp())
+  total_weight = weights.sum()
+  var blurred = List.filled(shades.size, 0.0)
+  for row in 0..height {
+    for column in 0..width {
+      var total = 0.0
+      for at, weight in weights {
+        total += weight * shades[row * width + (column + at - radius).clamp(0, width - 1)]
+      }
+
+      blurred[column * height + row] = total / total_weight
+    }
+  }
+
+  blurred
+}
+
+// Adds a band of one shade, which may be broken into dashes as a line of print is.
+fn scribble(edit rng: random.Rng, width: Size, height: Size, edit shades: [F64]) {
+  size = F64(max(width, height))
+  (center_x, center_y) = (rng.float() * F64(width), rng.float() * F64(height))
+  (half_length, half_width) = (size * (0.03 + 0.2 * rng.float()), size * 0.025 * rng.float())
+  (cos, sin) = cos_sin(360.0 * rng.float())
+  dash = if rng.chance(0.5) { size * (0.003 + 0.01 * rng.float()) } else { size }
+  shade = rng.float()
+  reach = half_length + half_width
+  for row in pixel_at(center_y - reach, height)..pixel_at(center_y + reach, height) {
+    for column in pixel_at(center_x - reach, width)..pixel_at(center_x + reach, width) {
+      (x, y) = (F64(column) - center_x, F64(row) - center_y)
+      (along, across) = (x * cos + y * sin, y * cos - x * sin)
+      if along.abs() < half_length and across.abs() < half_width {
+        if (along + half_length).floor_mod(2.0 * dash) < dash {
+          shades[row * width + column] = shade
+        }
+      }
+    }
+  }
 }
 
 fn to_pixel(level: F64) -> u8 { u8((level + 0.5).to_int_clamped(0, 255)) }
@@ -68,6 +155,7 @@ fn to_pixel(level: F64) -> u8 { u8((level + 0.5).to_int_clamped(0, 255)) }
 fn paint(label: Label, width: Size, height: Size, edit shades: [F64]) {
   view = View.of(label)
   ink = ink_before(label.number)
+  smudge_turns = label.smudges.map(smudge => cos_sin(smudge.turn))
 
   // No part of the paper is further than this from its center, however it leans.
   reach = F64(paper_width) * 0.7 * label.module_size
@@ -82,13 +170,21 @@ fn paint(label: Label, width: Size, height: Size, edit shades: [F64]) {
       (right, below) = (view.on_label(x + 1.0, y).0 - u, view.on_label(x, y + 1.0).0 - u)
       inked = mean_ink(ink, u + F64(label_modules) / 2.0, (right * right + below * below).sqrt())
       is_in_bars = v.abs() < F64(bar_height) / 2.0
-      shades[row * width + column] = if is_in_bars {
-        mix(paper_shade, ink_shade, inked)
-      } else {
-        paper_shade
+      var shade = if is_in_bars { mix(paper_shade, ink_shade, inked) } else { paper_shade }
+      for at, smudge in label.smudges {
+        shade = mix(shade, smudge.shade, smudge.cover(smudge_turns[at], u, v))
       }
+
+      shades[row * width + column] = shade
     }
   }
+}
+
+// How much of what's at (u, v) this hides. That's all of it, but for the outer fifth of the oval.
+fn Smudge.cover(self, turn: (F64, F64), u: F64, v: F64) -> F64 {
+  along = ((u - @x) * turn.0 + (v - @y) * turn.1) / (@length / 2.0)
+  across = ((v - @y) * turn.0 - (u - @x) * turn.1) / (@width / 2.0)
+  (5.0 * (1.0 - (along * along + across * across).sqrt())).clamp(0.0, 1.0)
 }
 
 fn pixel_at(position: F64, size: Size) -> Int { position.to_int_clamped(0, size) }
