@@ -1,0 +1,85 @@
+// Scan lines: where they cross an area, and the gray levels along them.
+
+import ./areas { Area }
+import ./photo { Photo }
+import ./vector { Vector }
+
+// A line is about four pixels thick, and lines that overlapped would not be separate evidence.
+const min_spacing = 4.0
+
+// A tall area may be a label beside other stripes, so its lines still have to meet the label.
+const max_spacing = 12.0
+const lines_per_area = 40.0
+
+// Its samples are at `start`, `start + step` and so on. Each also takes in what's one pixel to
+// either side, along the bars, which lessens noise and keeps the bars' edges sharp.
+pub data Line { start: Vector, step: Vector, side: Vector, count: Size }
+
+// Returns parallel lines that cover the area, and go on for `margin` pixels past both its ends, or
+// until the photo ends. They move `shear` pixels along the bars for each pixel across them.
+pub fn sweep(picture: Photo, area: Area, shear: F64, margin: F64) -> List<Line> {
+  side = area.across.quarter_turn()
+  step = area.across.plus(side.times(shear))
+  (first, last) = area.extent(area.across)
+  (top, bottom) = area.extent(side.plus(area.across.times(-shear)))
+  spacing = max(min_spacing * step.length(), min((bottom - top) / lines_per_area, max_spacing))
+
+  var lines = List<Line>(), offset = top - 8.0
+  while offset <= bottom + 8.0 {
+    origin = side.times(offset)
+    (left, right) = span_inside(origin.x, step.x, picture.width)
+    (upper, lower) = span_inside(origin.y, step.y, picture.height)
+    from = max(first - margin, max(left, upper))
+    if (min(last + margin, min(right, lower)) - from).to_int(1, picture.pixels.size + 1)
+        is some(count) {
+      lines.push(Line { start: origin.plus(step.times(from)), step, side, count })
+    }
+
+    offset += spacing
+  }
+
+  lines
+}
+
+// Returns the range of t in which a sample at `origin + t * step` has all its pixels inside `size`.
+fn span_inside(origin: F64, step: F64, size: Size) -> (F64, F64) {
+  (low, high) = (1.5 - origin, F64(size) - 2.5 - origin)
+  if step.abs() < 1e-12 {
+    return if low <= 0.0 <= high { (-F64.infinity(), F64.infinity()) } else { (1.0, -1.0) }
+  }
+
+  if step > 0.0 { (low / step, high / step) } else { (high / step, low / step) }
+}
+
+// Positions are in fixed point, with this many bits after the point.
+const fraction_bits = 24
+
+fn fixed(position: F64) -> Int {
+  (position * F64(1 << fraction_bits)).round().to_int() else panic("a line is inside its photo")
+}
+
+// A level is the sum of three pixels, times 4.
+pub type Level = i16 where 0 <= it <= 12 * 255
+
+// Replaces `levels` with the line's samples.
+pub fn Line.sample(self, picture: Photo, edit levels: List<Level>) {
+  (step_x, step_y) = (fixed(@step.x), fixed(@step.y))
+  (side_x, side_y) = (fixed(@side.x), fixed(@side.y))
+  var x = fixed(@start.x), y = fixed(@start.y)
+  levels.clear()
+  for _ in 0..@count {
+    sides = between(picture, x - side_x, y - side_y) + between(picture, x + side_x, y + side_y)
+    levels.push(i16((sides + between(picture, x, y)) >> 14))
+    (x, y) = (x + step_x, y + step_y)
+  }
+}
+
+// Interpolates among the four pixels around a point, and returns the result times 2^16.
+inline fn between(picture: Photo, x: Int, y: Int) -> Int {
+  at = (y >> fraction_bits) * picture.width + (x >> fraction_bits)
+  (right, down) = ((x >> (fraction_bits - 8)) & 255, (y >> (fraction_bits - 8)) & 255)
+  upper = picture.pixels[at] * (256 - right) + picture.pixels[at + 1] * right
+  below = at + picture.width
+  lower = picture.pixels[below] * (256 - right) + picture.pixels[below + 1] * right
+  upper * (256 - down) + lower * down
+}
