@@ -10,8 +10,7 @@ import ./symbols { Symbol, encode, place_count, symbol_count }
 pub const symbol_modules = 11
 pub const symbol_stripes = 6
 
-// Each guard is listed from the outside of the label inward. No symbol has a stripe of five
-// modules, so a guard can't appear among them, and where that bar stands tells which end this is.
+// Each guard is listed from the outside of the label inward. Its wide bar tells which end it is.
 pub const head_guard = [5, 2, 2, 2]
 pub const tail_guard = [2, 2, 5, 2, 2]
 
