@@ -1,0 +1,126 @@
+// Pools the ballots of many scan lines. No line has to have read the whole label.
+
+import ../code/number { Number }
+import ../code/symbols {
+  Place, Symbol, Symbols, decode, encode, is_sealed, place_count, spells, symbol_count,
+}
+import ./ballots { Ballot }
+
+// Whether two separate lines saw this symbol in this place.
+pub spec fn is_seen_twice(ballots: [Ballot], place: Place, symbol: Symbol) -> Bool {
+  any one in ballots {
+    any other in ballots {
+      one.line != other.line and one.symbols[place] == symbol and other.symbols[place] == symbol
+    }
+  }
+}
+
+// Whether separate lines saw every symbol of the number's label.
+pub spec fn supports(ballots: [Ballot], number: Number) -> Bool {
+  any seen: Symbols {
+    spells(seen, number)
+      and every place in 0..place_count { is_seen_twice(ballots, place, seen[place]) }
+  }
+}
+
+// Returns each number that the ballots bear out. A search proposes symbols, and `confirm` decides.
+pub fn pool(ballots: [Ballot]) -> List<Number> {
+  claim every number in result { supports(ballots, number) }
+
+  var numbers = List<Number>(), tried = Set<[Symbol?; place_count]>()
+  for seed in ballots {
+    invariant every number in numbers { supports(ballots, number) }
+
+    if tried.has(seed.symbols) { continue }
+    tried.add(seed.symbols)
+    proposed = propose(ballots, seed) else continue
+    number = confirm(ballots, proposed) else continue
+    numbers.push_unique(number)
+  }
+
+  numbers
+}
+
+// Returns the commonest symbol in each place, among the ballots that don't contradict `seed`.
+// Leaving those out keeps one label from drowning another that the same lines cross.
+fn propose(ballots: [Ballot], seed: Ballot) -> Symbols? {
+  allies = ballots.filter(ballot => not contradict(ballot, seed))
+  var proposed: Symbols = [0; place_count]
+  for place in 0..place_count {
+    var counts = [0; symbol_count], most = 0
+    for ballot in allies {
+      symbol = ballot.symbols[place] else continue
+      counts[symbol] += 1
+      if counts[symbol] > most { (most, proposed[place]) = (counts[symbol], symbol) }
+    }
+
+    if most == 0 { return none }
+  }
+
+  proposed
+}
+
+// Whether two ballots differ by more than the odd misread symbol.
+fn contradict(one: Ballot, other: Ballot) -> Bool {
+  var same = 0, different = 0
+  for place, symbol in one.symbols {
+    if symbol is some(mine) and other.symbols[place] is some(theirs) {
+      if mine == theirs { same += 1 } else { different += 1 }
+    }
+  }
+
+  3 * different > same
+}
+
+fn confirm(ballots: [Ballot], proposed: Symbols) -> Number? {
+  claim if result is some(number) { supports(ballots, number) }
+
+  number = try decode(proposed)
+  for place in 0..place_count {
+    invariant every done in 0..place { is_seen_twice(ballots, done, proposed[done]) }
+
+    if not has_two_lines(ballots, place, proposed[place]) { return none }
+  }
+
+  number
+}
+
+pub fn has_two_lines(ballots: [Ballot], place: Place, symbol: Symbol) -> Bool {
+  claim result == is_seen_twice(ballots, place, symbol)
+
+  first = ballots.find_where(ballot => ballot.symbols[place] == symbol) else return false
+  ballots.any(ballot => ballot.symbols[place] == symbol and ballot.line != ballots[first].line)
+}
+
+// If all that lines agree on came from two labels, whichever line saw which part of which, the only
+// numbers that they can support are those two.
+pub proof fn two_labels_never_blend(
+  ballots: [Ballot],
+  first: Number,
+  second: Number,
+  found: Number,
+) {
+  require every place in 0..place_count {
+    every symbol: Symbol {
+      if is_seen_twice(ballots, place, symbol) {
+        symbol == encode(first)[place] or symbol == encode(second)[place]
+      }
+    }
+  }
+
+  require supports(ballots, found)
+
+  claim found == first or found == second
+
+  prove every seen: Symbols {
+    if spells(seen, found)
+        and every place in 0..place_count { is_seen_twice(ballots, place, seen[place]) } {
+      seen == encode(first) or seen == encode(second)
+    }
+  } by {
+    if spells(seen, found)
+        and every place in 0..place_count { is_seen_twice(ballots, place, seen[place]) } {
+      symbols.mixture_is_no_new_number(seen, encode(first), encode(second))
+    }
+  }
+}

@@ -1,0 +1,53 @@
+import ../code/number { Serial }
+
+const a = Number(123_456_789)
+const b = Number(123_456_790)  // Its first four symbols are the same as a's.
+
+// A ballot with the places that `shown` marks with a #, as in "####....#".
+fn ballot(line: Int, number: Number, shown: Str = "#########") -> Ballot {
+  var seen: [Symbol?; place_count] = [none; place_count]
+  for place, symbol in encode(number) {
+    if shown[place] == '#' { seen[place] = symbol }
+  }
+
+  Ballot { line, symbols: seen }
+}
+
+test "two whole lines are enough" (serial: Serial) {
+  expect pool([ballot(0, Number(serial)), ballot(1, Number(serial))]) == [Number(serial)]
+}
+
+test "one line isn't, however often it votes" {
+  expect pool([]).is_empty()
+  expect pool([ballot(0, a), ballot(0, a), ballot(0, a)]).is_empty()
+}
+
+test "nor is one line for any one place" (place: Place) {
+  var partial = ballot(1, a)
+  partial.symbols[place] = none
+  expect pool([ballot(0, a), partial, Ballot { ..partial, line: 2 }]).is_empty()
+}
+
+test "lines that each saw a part add up to the number" {
+  parts = ["###......", "..####...", ".....####", "#####....", "......###"]
+  expect pool(List.filled_by(5, line => ballot(line, a, parts[line]))) == [a]
+}
+
+test "misread symbols are outvoted, even if every line has one" {
+  var all = List.filled_by(9, line => ballot(line, a))
+  for line in 0..9 { all[line].symbols[line] = 100 }
+  expect pool(all) == [a]
+}
+
+test "a label with few lines is found beside one with many" {
+  expect pool(List.filled_by(20, line => ballot(line, if line < 18 { a } else { b }))) == [a, b]
+}
+
+test "the halves of two labels make no third number" (first: Serial, second: Serial, cut: Place) {
+  (left, right) = ("#".repeat(cut).pad_end(9, '.'), ".".repeat(cut).pad_end(9, '#'))
+  halves = List.filled_by(6, line => {
+    if line < 3 { ballot(line, Number(first), left) } else { ballot(line, Number(second), right) }
+  })
+
+  expect pool(halves).all(number => number == Number(first) or number == Number(second))
+}
