@@ -4,6 +4,8 @@ pub module
 
 import ./code/number
 import ./reader/photo
+import ./reader/survey { Sweep }
+import ./reader/votes { supports }
 
 pub type Digit = number.Digit
 pub type Number = number.Number
@@ -11,3 +13,23 @@ pub type NumberError = number.NumberError
 pub type Serial = number.Serial
 pub type Photo = photo.Photo
 pub type WrongSize = photo.WrongSize
+
+pub type Advice = no_label | several_labels
+
+pub type Reading = number(Number) | retake(Advice)
+
+// Returns the number on the label in a photo, or advice for taking a better one.
+pub fn read(picture: Photo) -> Reading { decide(survey.survey(picture)) }
+
+fn decide(sweeps: [Sweep]) -> Reading {
+  var numbers = List<Number>()
+  for sweep in sweeps {
+    for found in votes.pool(sweep.ballots) { numbers.push_unique(found) }
+  }
+
+  match numbers {
+    [] => :retake(:no_label)
+    [only] => :number(only)
+    else => :retake(:several_labels)
+  }
+}

@@ -1,0 +1,35 @@
+import ./sample { Label, Scene, Smudge }
+
+const parcel = Number(123_456_789)
+const label = Label { number: parcel, module_size: 2.5 }
+const scene = Scene { labels: [label], width: 400, height: 360 }
+
+fn reading_of(shot: Scene) -> Reading { read(sample.draw(shot)) }
+
+test "a clean label reads as its number, either way up" (serial: Serial) {
+  picture = sample.clean(Number(serial), 2 + serial % 3)
+  expect read(picture) == :number(Number(serial))
+  expect read(picture.upside_down()) == :number(Number(serial))
+}
+
+test "a label is read at any angle" {
+  turn = each(0.0, 17.0, 45.0, 90.0, 123.0, 180.0, 250.0, 315.0)
+  expect reading_of(Scene { ..scene, labels: [Label { ..label, turn }] }) == :number(parcel)
+}
+
+test "a large label is read" { expect read(sample.clean(parcel, 13)) == :number(parcel) }
+
+test "a slanted label is read in a dim, cluttered doorway" {
+  labels = [Label { ..label, module_size: 3.0, turn: 25.0, yaw: 35.0, pitch: 30.0 }].list()
+  doorway = Scene { ..scene, labels, clutter: 15, light: 0.25, shadow: 0.4, blur: 0.8, noise: 3.0 }
+  expect reading_of(doorway) == :number(parcel)
+}
+
+test "a label is read though a streak crosses every line" {
+  smudges = [Smudge { length: 140.0, width: 9.0, turn: 35.0, shade: each(0.1, 1.0) }].list()
+  expect reading_of(Scene { ..scene, labels: [Label { ..label, smudges }] }) == :number(parcel)
+}
+
+test "an empty box has no label" {
+  expect reading_of(Scene { ..scene, labels: [], noise: 5.0 }) == :retake(:no_label)
+}
