@@ -19,7 +19,18 @@ pub type Advice = no_label | several_labels
 pub type Reading = number(Number) | retake(Advice)
 
 // Returns the number on the label in a photo, or advice for taking a better one.
-pub fn read(picture: Photo) -> Reading { decide(survey.survey(picture)) }
+pub fn read(picture: Photo) -> Reading { decide(sweeps_of(picture)) }
+
+// Tiles and scan lines don't fall on the same pixels of a photo that's been turned, so a label
+// that's barely legible could read one way up and not the other. Scanning the same twin either way
+// rules that out.
+fn sweeps_of(picture: Photo) -> List<Sweep> {
+  if photo.needs_turning(picture) {
+    survey.survey(picture.upside_down())
+  } else {
+    survey.survey(picture)
+  }
+}
 
 fn decide(sweeps: [Sweep]) -> Reading {
   var numbers = List<Number>()
@@ -32,4 +43,13 @@ fn decide(sweeps: [Sweep]) -> Reading {
     [only] => :number(only)
     else => :retake(:several_labels)
   }
+}
+
+// Every photo, clean or not, gives exactly the same number or advice upside down.
+pub proof fn same_upside_down(picture: Photo) {
+  claim if read(picture) returns upright {
+    if read(picture.upside_down()) returns turned { turned == upright }
+  }
+
+  photo.one_twin_is_picked(picture)
 }

@@ -33,3 +33,9 @@ test "a label is read though a streak crosses every line" {
 test "an empty box has no label" {
   expect reading_of(Scene { ..scene, labels: [], noise: 5.0 }) == :retake(:no_label)
 }
+
+test "a label that's barely legible reads the same upside down" (seed: u8) {
+  labels = [Label { ..label, module_size: 1.4 + F64(seed % 8) / 20.0, turn: F64(seed) }].list()
+  picture = sample.draw(Scene { labels, width: 240, height: 220, blur: 0.6, noise: 4.0, seed })
+  expect read(picture.upside_down()) == read(picture)
+}

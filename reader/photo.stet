@@ -33,5 +33,46 @@ pub fn of(width: Size, height: Size, take pixels: List<u8>) -> Photo {
 
 // Returns the photo turned by half a circle.
 pub fn Photo.upside_down(self) -> Photo {
+  claim result.width == @width and result.height == @height and result.pixels == @pixels.reversed()
+
   Photo { width: @width, height: @height, pixels: @pixels.reversed() }
+}
+
+// Picks one of a photo and its upside-down twin, by which has the darker pixel where they first
+// differ. It's true of the one that isn't picked.
+pub fn needs_turning(picture: Photo) -> Bool {
+  claim result == any at in 0..picture.pixels.size { turns_at(picture.pixels, at) }
+
+  pixels = picture.pixels[..]
+  for at in 0..pixels.size {
+    invariant every before in 0..at { pixels[before] == pixels[pixels.size - 1 - before] }
+
+    opposite = pixels[pixels.size - 1 - at]
+    prove turns_at(pixels, at) == (pixels[at] > opposite)
+    if pixels[at] != opposite { return pixels[at] > opposite }
+  }
+
+  false
+}
+
+pub spec fn turns_at(pixels: [u8], at: Int) -> Bool {
+  0 <= at < pixels.size
+    and pixels[at] > pixels[pixels.size - 1 - at]
+    and every before in 0..at { pixels[before] == pixels[pixels.size - 1 - before] }
+}
+
+// Exactly one of the two is picked, unless they're the same.
+pub proof fn one_twin_is_picked(picture: Photo) {
+  claim picture.upside_down().upside_down() == picture
+  claim picture.upside_down() == picture
+    or needs_turning(picture) != needs_turning(picture.upside_down())
+
+  (pixels, turned) = (picture.pixels[..], picture.upside_down().pixels[..])
+  if range_list(0, pixels.size).find_where(at => pixels[at] != turned[at]) is some(first) {
+    prove every at in 0..first { pixels[at] == turned[at] }
+    prove turns_at(pixels, first) != turns_at(turned, first)
+    prove every at in 0..pixels.size {
+      at == first or not turns_at(pixels, at) and not turns_at(turned, at)
+    }
+  }
 }

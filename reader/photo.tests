@@ -3,3 +3,7 @@ expect Photo(0, 0, []) succeeds
 expect Photo(3, 2, [1, 2, 3]) fails WrongSize { width: 3, height: 2, pixel_count: 3 }
 expect Photo(-1, -1, [0]) fails WrongSize { .. }
 expect Photo(1 << 32, 1 << 32, []) fails WrongSize { .. }
+
+expect needs_turning(Photo(5, 1, [3, 9, 0, 8, 3]))
+expect not needs_turning(Photo(5, 1, [3, 8, 0, 9, 3]))
+expect not needs_turning(Photo(5, 1, [3, 8, 0, 8, 3]))
