@@ -3,6 +3,7 @@
 pub module
 
 import ./code/number
+import ./reader/ballots { Ballot }
 import ./reader/photo
 import ./reader/survey { Sweep }
 import ./reader/votes { supports }
@@ -19,7 +20,14 @@ pub type Advice = no_label | several_labels
 pub type Reading = number(Number) | retake(Advice)
 
 // Returns the number on the label in a photo, or advice for taking a better one.
-pub fn read(picture: Photo) -> Reading { decide(sweeps_of(picture)) }
+pub fn read(picture: Photo) -> Reading {
+  // A number is only returned if two separate lines of one sweep saw each of its symbols.
+  claim if result is :number(found) {
+    sweeps_of(picture).any(sweep => supports(sweep.ballots, found))
+  }
+
+  decide(sweeps_of(picture))
+}
 
 // Tiles and scan lines don't fall on the same pixels of a photo that's been turned, so a label
 // that's barely legible could read one way up and not the other. Scanning the same twin either way
@@ -33,9 +41,17 @@ fn sweeps_of(picture: Photo) -> List<Sweep> {
 }
 
 fn decide(sweeps: [Sweep]) -> Reading {
+  claim if result is :number(found) { sweeps.any(sweep => supports(sweep.ballots, found)) }
+
   var numbers = List<Number>()
   for sweep in sweeps {
-    for found in votes.pool(sweep.ballots) { numbers.push_unique(found) }
+    invariant every found in numbers { sweeps.any(other => supports(other.ballots, found)) }
+
+    for found in votes.pool(sweep.ballots) {
+      invariant every kept in numbers { sweeps.any(other => supports(other.ballots, kept)) }
+
+      numbers.push_unique(found)
+    }
   }
 
   match numbers {
@@ -52,4 +68,26 @@ pub proof fn same_upside_down(picture: Photo) {
   }
 
   photo.one_twin_is_picked(picture)
+}
+
+// If all that the scan lines agree on came from two labels, the answer is never a third number.
+pub proof fn two_labels_never_blend(picture: Photo, first: Number, second: Number) {
+  claim if read(picture) returns reading {
+    if reading is :number(found)
+        and sweeps_of(picture).all(sweep => votes.came_from(sweep.ballots, first, second)) {
+      found == first or found == second
+    }
+  }
+
+  prove every found: Number {
+    every seen: List<Ballot> {
+      if votes.came_from(seen, first, second) and supports(seen, found) {
+        found == first or found == second
+      }
+    }
+  } by {
+    if votes.came_from(seen, first, second) and supports(seen, found) {
+      votes.two_labels_never_blend(seen, first, second, found)
+    }
+  }
 }

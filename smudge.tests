@@ -39,3 +39,46 @@ test "a label that's barely legible reads the same upside down" (seed: u8) {
   picture = sample.draw(Scene { labels, width: 240, height: 220, blur: 0.6, noise: 4.0, seed })
   expect read(picture.upside_down()) == read(picture)
 }
+
+const neighbor = Number(123_456_790)
+
+test "two labels in view get advice, and no number" {
+  // The last of these has the two labels' bars touching, as if they were one tall label.
+  (x, y, turn) = each((0.0, 150.0, 0.0), (20.0, 160.0, 170.0), (350.0, 0.0, 0.0), (0.0, 110.0, 0.0))
+  labels = [
+    Label { ..label, x: -x / 2.0, y: -y / 2.0 },
+    Label { ..label, number: neighbor, x: x / 2.0, y: y / 2.0, turn },
+  ].list()
+  expect reading_of(Scene { labels, width: 720, height: 360 }) == :retake(:several_labels)
+}
+
+test "two copies of one label give its number" {
+  labels = [Label { ..label, y: -80.0 }, Label { ..label, y: 80.0, turn: 180.0 }].list()
+  expect reading_of(Scene { ..scene, labels }) == :number(parcel)
+}
+
+// The left part of one clean label beside the right part of another, with no seam to see.
+fn splice(left: Number, right: Number, modules: Size) -> Photo {
+  (first, second) = (sample.clean(left, 2), sample.clean(right, 2))
+  pixels = List.filled_by(first.pixels.size, at => {
+    if at % first.width < 2 * modules { first.pixels[at] } else { second.pixels[at] }
+  })
+
+  Photo(first.width, first.height, pixels)
+}
+
+test "a label stuck over part of another is no third number, even if its check digit would hold" {
+  other = Number.parse("9005111118")
+  expect Number.parse("9005567897") succeeds  // These are the digits at a cut after two pairs.
+  for modules in 19..130 by 11 {
+    if read(splice(other, parcel, modules)) is :number(found) {
+      expect found == parcel or found == other
+    }
+  }
+}
+
+test "nor is one that's cut anywhere else" (first: Serial, step: u8, modules: u8) {
+  (left, right) = (Number(first), Number((first + step) % 1_000_000_000))
+  reading = read(splice(left, right, modules % 140))
+  expect reading is :retake(_) or reading == :number(left) or reading == :number(right)
+}

@@ -92,22 +92,25 @@ pub fn has_two_lines(ballots: [Ballot], place: Place, symbol: Symbol) -> Bool {
   ballots.any(ballot => ballot.symbols[place] == symbol and ballot.line != ballots[first].line)
 }
 
-// If all that lines agree on came from two labels, whichever line saw which part of which, the only
-// numbers that they can support are those two.
-pub proof fn two_labels_never_blend(
-  ballots: [Ballot],
-  first: Number,
-  second: Number,
-  found: Number,
-) {
-  require every place in 0..place_count {
+// Whether each symbol that two lines agree on is in that place on one of these two labels.
+pub spec fn came_from(ballots: [Ballot], first: Number, second: Number) -> Bool {
+  every place in 0..place_count {
     every symbol: Symbol {
       if is_seen_twice(ballots, place, symbol) {
         symbol == encode(first)[place] or symbol == encode(second)[place]
       }
     }
   }
+}
 
+// Whichever line saw which part of two labels, the only numbers that they support are those two.
+pub proof fn two_labels_never_blend(
+  ballots: [Ballot],
+  first: Number,
+  second: Number,
+  found: Number,
+) {
+  require came_from(ballots, first, second)
   require supports(ballots, found)
 
   claim found == first or found == second
