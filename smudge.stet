@@ -3,11 +3,13 @@
 pub module
 
 import ./code/number
+import ./reader/advice
 import ./reader/ballots { Ballot }
 import ./reader/photo
-import ./reader/survey { Sweep }
+import ./reader/survey { Survey }
 import ./reader/votes { supports }
 
+pub type Advice = advice.Advice
 pub type Digit = number.Digit
 pub type Number = number.Number
 pub type NumberError = number.NumberError
@@ -15,24 +17,22 @@ pub type Serial = number.Serial
 pub type Photo = photo.Photo
 pub type WrongSize = photo.WrongSize
 
-pub type Advice = no_label | several_labels
-
 pub type Reading = number(Number) | retake(Advice)
 
 // Returns the number on the label in a photo, or advice for taking a better one.
 pub fn read(picture: Photo) -> Reading {
   // A number is only returned if two separate lines of one sweep saw each of its symbols.
   claim if result is :number(found) {
-    sweeps_of(picture).any(sweep => supports(sweep.ballots, found))
+    survey_of(picture).sweeps.any(sweep => supports(sweep.ballots, found))
   }
 
-  decide(sweeps_of(picture))
+  decide(survey_of(picture))
 }
 
 // Tiles and scan lines don't fall on the same pixels of a photo that's been turned, so a label
 // that's barely legible could read one way up and not the other. Scanning the same twin either way
 // rules that out.
-fn sweeps_of(picture: Photo) -> List<Sweep> {
+fn survey_of(picture: Photo) -> Survey {
   if photo.needs_turning(picture) {
     survey.survey(picture.upside_down())
   } else {
@@ -40,22 +40,22 @@ fn sweeps_of(picture: Photo) -> List<Sweep> {
   }
 }
 
-fn decide(sweeps: [Sweep]) -> Reading {
-  claim if result is :number(found) { sweeps.any(sweep => supports(sweep.ballots, found)) }
+fn decide(seen: Survey) -> Reading {
+  claim if result is :number(found) { seen.sweeps.any(sweep => supports(sweep.ballots, found)) }
 
   var numbers = List<Number>()
-  for sweep in sweeps {
-    invariant every found in numbers { sweeps.any(other => supports(other.ballots, found)) }
+  for sweep in seen.sweeps {
+    invariant every found in numbers { seen.sweeps.any(other => supports(other.ballots, found)) }
 
     for found in votes.pool(sweep.ballots) {
-      invariant every kept in numbers { sweeps.any(other => supports(other.ballots, kept)) }
+      invariant every kept in numbers { seen.sweeps.any(other => supports(other.ballots, kept)) }
 
       numbers.push_unique(found)
     }
   }
 
   match numbers {
-    [] => :retake(:no_label)
+    [] => :retake(advice.explain(seen))
     [only] => :number(only)
     else => :retake(:several_labels)
   }
@@ -74,7 +74,7 @@ pub proof fn same_upside_down(picture: Photo) {
 pub proof fn two_labels_never_blend(picture: Photo, first: Number, second: Number) {
   claim if read(picture) returns reading {
     if reading is :number(found)
-        and sweeps_of(picture).all(sweep => votes.came_from(sweep.ballots, first, second)) {
+        and survey_of(picture).sweeps.all(sweep => votes.came_from(sweep.ballots, first, second)) {
       found == first or found == second
     }
   }

@@ -82,3 +82,24 @@ test "nor is one that's cut anywhere else" (first: Serial, step: u8, modules: u8
   reading = read(splice(left, right, modules % 140))
   expect reading is :retake(_) or reading == :number(left) or reading == :number(right)
 }
+
+fn advice_for(seen: Label, shot: Scene = scene) -> Advice? {
+  if reading_of(Scene { ..shot, labels: [seen] }) is :retake(why) { why } else { none }
+}
+
+test "the advice names what's wrong" {
+  blot = Smudge { length: 120.0, width: 14.0, turn: 90.0 }
+  expect advice_for(label, Scene { ..scene, light: 0.01, noise: 5.0 }) == :too_dark
+  expect advice_for(Label { ..label, module_size: 0.9, turn: 10.0 }) == :too_far
+  expect advice_for(Label { ..label, x: 150.0 }) == :cut_off
+  expect advice_for(Label { ..label, module_size: 4.5 }) == :cut_off
+  expect advice_for(label, Scene { ..scene, blur: 2.6 }) == :blurred
+  expect advice_for(Label { ..label, smudges: [blot] }) == :obscured
+}
+
+test "an even grille isn't taken for a label" {
+  pixels = List.filled_by(300 * 200, at => u8(40 + at % 300 / 5 % 2 * 160))
+  expect read(Photo(300, 200, pixels)) == :retake(:no_label)
+}
+
+expect "{Advice.blurred}" == "The photo is blurred. Hold still, and let the camera focus."

@@ -7,7 +7,21 @@ import ../sample { Label, Scene, Smudge }
 
 const photos_per_kind = 200
 
-type Kind = sharp | small | slanted | dim | blurred | smudged | doorway
+// The first seven should be read. The rest mostly can't be, and show whether the advice is apt.
+type Kind =
+  | sharp
+  | small
+  | slanted
+  | dim
+  | soft
+  | smudged
+  | doorway
+  | empty
+  | black
+  | distant
+  | cropped
+  | shaken
+  | blotted
 
 fn between(edit rng: Rng, low: F64, high: F64) -> F64 { low + (high - low) * rng.float() }
 
@@ -48,13 +62,22 @@ fn scene_of(kind: Kind, seed: Int) -> Scene {
     :slanted =>
       (label.yaw, label.pitch) = (between(edit rng, -50.0, 50.0), between(edit rng, -50.0, 50.0))
     :dim => (scene.light, scene.shadow, scene.noise) = (0.12, 0.4, 5.0)
-    :blurred => scene.blur = label.module_size * between(edit rng, 0.4, 0.7)
+    :soft => scene.blur = label.module_size * between(edit rng, 0.4, 0.7)
     :smudged => label.smudges = List.filled_by(3, _ => streak(edit rng))
     :doorway => {
       (label.yaw, label.pitch) = (between(edit rng, -40.0, 40.0), between(edit rng, -40.0, 40.0))
       label.smudges = [streak(edit rng)]
       (scene.light, scene.shadow, scene.noise, scene.blur) = (0.25, 0.4, 4.0, 1.2)
     }
+    :empty => return scene
+    :black => (scene.light, scene.noise) = (between(edit rng, 0.01, 0.04), 5.0)
+    :distant => label.module_size = between(edit rng, 0.8, 1.3)
+    :cropped =>
+      (label.x, label.turn) = (between(edit rng, 380.0, 480.0), between(edit rng, -40.0, 40.0))
+    :shaken => scene.blur = label.module_size * between(edit rng, 0.8, 1.3)
+    :blotted => label.smudges = [
+      Smudge { ..streak(edit rng), length: 120.0, width: between(edit rng, 6.0, 30.0), turn: 90.0 },
+    ]
   }
 
   scene.labels = [label]
@@ -63,7 +86,7 @@ fn scene_of(kind: Kind, seed: Int) -> Scene {
 
 fn outcome(scene: Scene) -> Text {
   match smudge.read(sample.draw(scene)) {
-    :number(number) => if number == scene.labels[0].number {
+    :number(number) => if scene.labels.any(label => label.number == number) {
       "read"
     } else {
       panic("seed {scene.seed} gave a wrong number")

@@ -59,7 +59,8 @@ fn fixed(position: F64) -> Int {
 }
 
 // A level is the sum of three pixels, times 4.
-pub type Level = i16 where 0 <= it <= 12 * 255
+pub const levels_per_gray = 12
+pub type Level = i16 where 0 <= it <= levels_per_gray * 255
 
 // Replaces `levels` with the line's samples.
 pub fn Line.sample(self, picture: Photo, edit levels: List<Level>) {

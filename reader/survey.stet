@@ -1,18 +1,25 @@
 // Goes over a photo at every scale, and collects what the scan lines of each striped area saw.
 
-import ../code/number { Number }
 import ../code/stripes { label_modules }
 import ./areas { Area }
 import ./ballots { Ballot }
 import ./edges { EdgeFinder, Filter }
 import ./lines { Level }
+import ./look { Look }
 import ./photo { Photo }
 import ./tiles
-import ./votes
 
 // The ballots of one set of parallel lines. Lines of different sweeps may cross the same pixels, so
 // they're never pooled together.
-pub data Sweep { ballots: List<Ballot> }
+pub data Sweep {
+  ballots: List<Ballot>,
+  look: Look,
+  // How many of the original's pixels its area covers.
+  size: F64,
+}
+
+// `brightness` is the photo's mean gray level.
+pub data Survey { sweeps: List<Sweep>, brightness: Int }
 
 // Labels with wider modules than this, in pixels, are also read from the next smaller photo.
 const max_module_size = 4.0
@@ -26,37 +33,52 @@ type Scanner {
   sweeps: List<Sweep> = [],
 }
 
-pub fn survey(picture: Photo) -> List<Sweep> {
+pub fn survey(picture: Photo) -> Survey {
   var scanner = Scanner {}
-  scanner.scan_photo(picture)
-  var smaller = tiles.halve(picture)
+  scanner.scan_photo(picture, 1.0)
+  var smaller = tiles.halve(picture), scale = 2.0
   while max(smaller.width, smaller.height) >= label_modules {
-    scanner.scan_photo(smaller)
-    smaller = tiles.halve(smaller)
+    scanner.scan_photo(smaller, scale)
+    (smaller, scale) = (tiles.halve(smaller), 2.0 * scale)
   }
 
-  scanner.sweeps
+  Survey {
+    sweeps: scanner.sweeps,
+    brightness: brightness(if smaller.pixels.is_empty() { picture } else { smaller }),
+  }
 }
 
-fn Scanner.scan_photo(edit self, picture: Photo) {
+fn brightness(picture: Photo) -> Int {
+  picture.pixels.sum(pixel => Int(pixel)) / max(picture.pixels.size, 1)
+}
+
+fn Scanner.scan_photo(edit self, picture: Photo, scale: F64) {
   for area in areas.find(tiles.measure(picture)) {
-    if @is_striped(picture, area) { @scan_area(picture, area) }
+    glimpse = @probe(picture, area, scale) else continue
+    found = @scan_area(picture, area)
+    size = F64(area.centers.size) * (F64(tiles.tile_size) * scale).powi(2)
+    @sweeps.push(Sweep { ballots: found, look: glimpse, size })
   }
 }
 
-// Tries a few lines, to save sweeping an area that can't be a label.
-fn Scanner.is_striped(edit self, picture: Photo, area: Area) -> Bool {
-  all = lines.sweep(picture, area, 0.0, 8.0)
+// Tries a few lines, and describes the one with the most stripes. Returns none if they all have too
+// few for a label.
+fn Scanner.probe(edit self, picture: Photo, area: Area, scale: F64) -> Look? {
+  all = lines.sweep(picture, area, area.shear(), 24.0)
+  var best: Look? = none, needed = min_edges
   for at in all.size / 8..all.size by 1 + all.size / 4 {
     all[at].sample(picture, edit @levels)
-    @finder.run(@levels, :sharp)
-    if @finder.edges.size >= min_edges { return true }
+    @finder.run(@levels, :smooth)
+    if @finder.edges.size >= needed {
+      best = look.measure(picture, all[at], @levels, @finder.edges, scale)
+      needed = @finder.edges.size + 1
+    }
   }
 
-  false
+  best
 }
 
-fn Scanner.scan_area(edit self, picture: Photo, area: Area) {
+fn Scanner.scan_area(edit self, picture: Photo, area: Area) -> List<Ballot> {
   // A smudge may have cut the area off from the rest of its label.
   (first, last) = area.extent(area.across)
   margin = max(40.0, max_module_size * F64(label_modules) - (last - first))
@@ -71,5 +93,5 @@ fn Scanner.scan_area(edit self, picture: Photo, area: Area) {
     }
   }
 
-  @sweeps.push(Sweep { ballots: found })
+  found
 }

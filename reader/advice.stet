@@ -1,0 +1,78 @@
+// Works out why no number was read, so that the driver knows what to change.
+
+import ../code/symbols { Place, place_count }
+import ./survey { Survey, Sweep }
+import ./votes
+
+pub table Advice | message: Str {
+  no_label       | "No label was found. Point the camera at its stripes."
+  several_labels | "There's more than one label in view. Photograph just one."
+  too_dark       | "It's too dark. Turn on the flash, or find more light."
+  too_far        | "The label is too small. Move closer, and face it squarely."
+  cut_off        | "Part of the label is out of view. Get all of it in the photo."
+  blurred        | "The photo is blurred. Hold still, and let the camera focus."
+  obscured       | "Part of the label is hidden. Wipe it, uncover it or tilt it away from glare."
+}
+
+pub Advice is Shown {
+  fn text(self) -> Text { @message }
+}
+
+// In gray levels: the least contrast that stands clear of a phone's noise, and the mean of a photo
+// in which a label could go unseen.
+const min_contrast = 40.0
+const min_brightness = 25
+
+// A bar and a space that take fewer pixels than this mean modules of under about two.
+const min_period = 8.5
+
+// The widest that a sharp edge is, as a share of a bar and a space.
+const max_softness = 0.3
+
+// Stripes that give no symbols are only taken for a label if there are this many of them, and they
+// cover this many squares of a bar and a space. A whole label has 63, and covers about 350.
+const min_stripes = 21
+const min_size = 100.0
+
+// Explains a photo whose sweeps bore out no number.
+pub fn explain(seen: Survey) -> Advice {
+  likely = seen.sweeps.filter(looks_like_label)
+  best = likely.max_by(sweep => sweep.look.stripe_count + 2 * places_read(sweep)) else {
+    return if seen.brightness < min_brightness { :too_dark } else { :no_label }
+  }
+
+  if best.look.reaches_frame and not (is_read(best, 0) and is_read(best, place_count - 1)) {
+    return :cut_off
+  }
+
+  if best.look.contrast < min_contrast { return :too_dark }
+  if best.look.period < min_period { return :too_far }
+
+  // Halving a photo softens its edges, so the label is only blurred if it is at every scale.
+  alike =
+    likely.filter(sweep => sweep.look.period.is_near(best.look.period, 0.3 * best.look.period))
+  if alike.all(sweep => sweep.look.edge_width > max_softness * sweep.look.period) {
+    :blurred
+  } else {
+    :obscured
+  }
+}
+
+fn looks_like_label(sweep: Sweep) -> Bool {
+  is_large =
+    sweep.look.stripe_count >= min_stripes and sweep.size >= min_size * sweep.look.period.powi(2)
+  sweep.look.is_irregular and (is_large or places_read(sweep) >= 3)
+}
+
+fn places_read(sweep: Sweep) -> Int {
+  var count = 0
+  for place in 0..place_count { count += Int(is_read(sweep, place)) }
+  count
+}
+
+fn is_read(sweep: Sweep, place: Place) -> Bool {
+  sweep.ballots.any(
+    ballot => ballot.symbols[place] is some(symbol)
+      and votes.has_two_lines(sweep.ballots, place, symbol)
+  )
+}
