@@ -1,0 +1,68 @@
+// Times the reader on 12-megapixel photos, and on pictures that are made to slow it down.
+
+import random
+import smudge { Number, Photo }
+import ../sample { Label, Scene }
+
+const width = 4000
+const height = 3000
+
+fn time(name: Str, picture: Photo) {
+  var times = List<Duration>()
+  var reading = smudge.read(picture)
+  turned = picture.upside_down()
+  for round in 0..8 {
+    start = Clock.monotonic()
+    reading = if round % 2 == 0 { smudge.read(picture) } else { smudge.read(turned) }
+    times.push(Clock.monotonic() - start)
+  }
+
+  times.sort()
+  Console.print("{name.pad_end(16)} {times[0].ms()} to {times[7].ms()} ms  {reading}")
+}
+
+fn doorway(columns: Size, rows: Size) -> Photo {
+  label = Label {
+    number: Number(123_456_789),
+    module_size: F64(columns) / 280.0,
+    turn: 20.0,
+    yaw: 30.0,
+    pitch: 25.0,
+  }
+
+  sample.draw(Scene {
+    labels: [label],
+    width: columns,
+    height: rows,
+    clutter: 20,
+    light: 0.25,
+    blur: 1.5,
+    noise: 4.0,
+  })
+}
+
+// A sheet that's covered in labels, each with a number of its own.
+fn sheet() -> Photo {
+  labels = List.filled_by(15 * 29, at => sample.clean(Number(at * 2_000_003), 2))
+  (across, down) = (labels[0].width, labels[0].height)
+  Photo(width, height, List.filled_by(width * height, at => {
+    (x, y) = (at % width, at / width)
+    labels[y / down * 15 + x / across].pixels[y % down * across + x % across]
+  }))
+}
+
+fn main() {
+  var rng = random.new(1)
+  time("1280 by 960", doorway(1280, 960))
+  time("4000 by 3000", doorway(width, height))
+  time("blank", Photo(width, height, List.filled(width * height, u8(128))))
+  time("static", Photo(width, height, rng.bytes(width * height)))
+  time("random stripes", Photo(width, height, rng.bytes(width).repeat(height)))
+  patches = rng.bytes(84 * 63)
+  time("striped patches", Photo(width, height, List.filled_by(width * height, at => {
+    (x, y) = (at % width, at / width)
+    u8([x, y, x + y, x + height - y][patches[y / 48 * 84 + x / 48] % 4] / 3 % 2 * 255)
+  })))
+
+  time("435 labels", sheet())
+}
