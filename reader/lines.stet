@@ -62,25 +62,57 @@ fn fixed(position: F64) -> Int {
 pub const levels_per_gray = 12
 pub type Level = i16 where 0 <= it <= levels_per_gray * 255
 
+// Long enough that a batch's first stores have landed before vectors load them.
+const batch_size = 128
+
 // Replaces `levels` with the line's samples.
-pub fn Line.sample(self, picture: Photo, edit levels: List<Level>) {
+pub simd fn Line.sample(self, picture: Photo, edit levels: List<Level>) {
   (step_x, step_y) = (fixed(@step.x), fixed(@step.y))
   (side_x, side_y) = (fixed(@side.x), fixed(@side.y))
-  var x = fixed(@start.x), y = fixed(@start.y)
+  (start_x, start_y) = (fixed(@start.x), fixed(@start.y))
+  var corners = [u32(0); batch_size], totals = [u32(0); batch_size]
   levels.clear()
-  for _ in 0..@count {
-    sides = between(picture, x - side_x, y - side_y) + between(picture, x + side_x, y + side_y)
-    levels.push(i16((sides + between(picture, x, y)) >> 14))
-    (x, y) = (x + step_x, y + step_y)
+  for first in 0..@count by batch_size {
+    count = min(batch_size, @count - first)
+    totals.fill(0)
+    for tap in -1..=1 {
+      (x, y) = (start_x + first * step_x + tap * side_x, start_y + first * step_y + tap * side_y)
+      load_corners(picture, x, y, step_x, step_y, edit corners[..count])
+
+      // Interpolation only needs a position's fraction, which wrapping to 32 bits leaves as it is.
+      // Each tap adds less than 2^24.
+      for k in 0..count.round_up(16) {
+        right = ((u32.wrap(x) +% u32(k) *% u32.wrap(step_x)) >> (fraction_bits - 8)) & 255
+        down = ((u32.wrap(y) +% u32(k) *% u32.wrap(step_y)) >> (fraction_bits - 8)) & 255
+        upper = blend(corners[k] & 255, (corners[k] >> 8) & 255, right)
+        lower = blend((corners[k] >> 16) & 255, corners[k] >> 24, right)
+        totals[k] = totals[k] +% blend(upper, lower, down)
+      }
+    }
+
+    for k in 0..count { levels.push(i16(totals[k] >> 14)) }
   }
 }
 
-// Interpolates among the four pixels around a point, and returns the result times 2^16.
-inline fn between(picture: Photo, x: Int, y: Int) -> Int {
-  at = (y >> fraction_bits) * picture.width + (x >> fraction_bits)
-  (right, down) = ((x >> (fraction_bits - 8)) & 255, (y >> (fraction_bits - 8)) & 255)
-  upper = picture.pixels[at] * (256 - right) + picture.pixels[at + 1] * right
-  below = at + picture.width
-  lower = picture.pixels[below] * (256 - right) + picture.pixels[below + 1] * right
-  upper * (256 - down) + lower * down
+// Packs the four pixels around each point of a line into a word. Only this is done a lane at a
+// time. The line is inside the photo, so the positions don't wrap.
+inline fn load_corners(
+  picture: Photo,
+  x: Int,
+  y: Int,
+  step_x: Int,
+  step_y: Int,
+  edit corners: [u32],
+) {
+  var at_x = x, at_y = y
+  for edit word in corners {
+    at = (at_y >> fraction_bits) *% picture.width +% (at_x >> fraction_bits)
+    word =
+      u32(picture.pixels.load_le16(at)) | (u32(picture.pixels.load_le16(at + picture.width)) << 16)
+    (at_x, at_y) = (at_x +% step_x, at_y +% step_y)
+  }
 }
+
+// Goes `share` 256ths of the way from a to b, and returns that times 256. The difference may wrap,
+// and the sum wraps it back.
+inline fn blend(a: u32, b: u32, share: u32) -> u32 { (a <<% 8) +% (b -% a) *% share }
