@@ -25,6 +25,9 @@ pub type Positive = F64 where it.is_finite() and it > 0.0
 pub type Amount = F64 where it.is_finite() and it >= 0.0
 pub type Share = F64 where 0.0 <= it <= 1.0
 
+// In pixels. The reader can't tell apart stripes that are one pixel wide.
+pub type PrintSize = Int where it >= 2
+
 // In degrees. At 90, the label would be edge on.
 pub type Slant = F64 where -90.0 < it < 90.0
 
@@ -75,7 +78,7 @@ pub data Scene {
 
 // Returns a label to print, in black on white and with its margins. Each module is a square of
 // `module_size` pixels.
-pub fn clean(number: Number, module_size: Size = 3) -> Photo {
+pub fn clean(number: Number, module_size: PrintSize = 3) -> Photo {
   var bars = List.filled((paper_width - label_modules) / 2 * module_size, u8(255))
   for at, width in stripes.widths(number) {
     bars.grow_by(width * module_size, if at % 2 == 0 { 0 } else { 255 })

@@ -1,3 +1,4 @@
+import random
 import ./sample { Label, Scene, Smudge }
 
 const parcel = Number(123_456_789)
@@ -103,3 +104,49 @@ test "an even grille isn't taken for a label" {
 }
 
 expect "{Advice.blurred}" == "The photo is blurred. Hold still, and let the camera focus."
+
+test "a photo with no room for a label gets advice at once" {
+  for (width, height) in [(0, 0), (0, 1 << 50), (1 << 50, 0), (1, 1), (17, 900), (900, 18)] {
+    expect read(Photo(width, height, List.filled(width * height, u8(128)))) is :retake(_)
+  }
+}
+
+test "random stripes of any size and direction get advice" (
+  width: u8,
+  height: u8,
+  right: i8,
+  down: i8,
+  seed: u8,
+) {
+  var rng = random.new(seed)
+  shades = rng.bytes(256)
+  pixels = List.filled_by(Int(width) * height, at => {
+    shades[((at % width * right + at / width * down) / 100).floor_mod(256)]
+  })
+
+  expect read(Photo(width, height, pixels)) is :retake(_)
+}
+
+test "a label in any pose, with any smudge, gives its own number or advice" (seed: Int) {
+  var rng = random.new(seed)
+  smudge = Smudge {
+    x: 100.0 * rng.float() - 50.0,
+    length: 90.0,
+    turn: 180.0 * rng.float(),
+    shade: rng.float(),
+  }
+
+  posed = Label {
+    number: Number(rng.below(1_000_000_000)),
+    x: 100.0 * rng.float() - 50.0,
+    module_size: 1.2 + 1.3 * rng.float(),
+    turn: 360.0 * rng.float(),
+    yaw: 120.0 * rng.float() - 60.0,
+    pitch: 120.0 * rng.float() - 60.0,
+    smudges: [smudge],
+  }
+
+  reading =
+    reading_of(Scene { labels: [posed], width: 280, height: 240, clutter: 5, noise: 3.0, seed })
+  expect reading is :retake(_) or reading == :number(posed.number)
+}

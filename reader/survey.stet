@@ -34,19 +34,23 @@ type Scanner {
 }
 
 pub fn survey(picture: Photo) -> Survey {
+  if not has_room(picture) {
+    return Survey { sweeps: [], brightness: brightness(picture) }
+  }
+
   var scanner = Scanner {}
   scanner.scan_photo(picture, 1.0)
   var smaller = tiles.halve(picture), scale = 2.0
-  while max(smaller.width, smaller.height) >= label_modules {
+  while has_room(smaller) {
     scanner.scan_photo(smaller, scale)
     (smaller, scale) = (tiles.halve(smaller), 2.0 * scale)
   }
 
-  Survey {
-    sweeps: scanner.sweeps,
-    brightness: brightness(if smaller.pixels.is_empty() { picture } else { smaller }),
-  }
+  Survey { sweeps: scanner.sweeps, brightness: brightness(smaller) }
 }
+
+// Whether a row of tiles fits. That's the least in which anything could be found.
+fn has_room(picture: Photo) -> Bool { min(picture.width, picture.height) >= tiles.tile_size + 2 }
 
 fn brightness(picture: Photo) -> Int {
   picture.pixels.sum(pixel => Int(pixel)) / max(picture.pixels.size, 1)
