@@ -150,3 +150,20 @@ test "a label in any pose, with any smudge, gives its own number or advice" (see
     reading_of(Scene { labels: [posed], width: 280, height: 240, clutter: 5, noise: 3.0, seed })
   expect reading is :retake(_) or reading == :number(posed.number)
 }
+
+// A clean label whose middle symbol is painted out, but for a slit of a few rows.
+fn with_slit(top: Int, rows: Int) -> Photo {
+  whole = sample.clean(parcel, 3)
+  pixels = List.filled_by(whole.pixels.size, at => {
+    is_hidden = 3 * 64 <= at % whole.width < 3 * 73 and not (top <= at / whole.width < top + rows)
+    if is_hidden { u8(128) } else { whole.pixels[at] }
+  })
+
+  Photo(whole.width, whole.height, pixels)
+}
+
+test "a symbol that only one line can see gives no number" {
+  top = each(70..74)
+  expect read(with_slit(top, 1)) == :retake(:obscured)
+  expect read(with_slit(top, 12)) == :number(parcel)
+}

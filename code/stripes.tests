@@ -41,3 +41,9 @@ test "an edge that's out by a third of a module doesn't change the symbol" {
 
 expect match_symbol(edges_of([6, 1, 1, 1, 1, 1], 3.0)) is none
 expect match_symbol([7.0; 7]) is none
+
+// Labels that are already printed have to stay readable, so the format mustn't drift.
+test "a label's stripes are those that the format gives" {
+  printed = widths(Number(123_456_789)).map(width => "{width}").join("")
+  expect printed == "522211311412412121142123122132212111242112232122213131113222522"
+}
