@@ -3,13 +3,14 @@
 import masks
 import ./lines { Level }
 
-// The weights of the level differences that are one, two and three samples to each side.
-pub table Filter | near: i16 | middle: i16 | far: i16 {
-  sharp          | 8         | 0           | 0
-  smooth         | 4         | 3           | 0
+// The weights of the differences between the levels that are one and two samples to each side. The
+// sharp filter parts narrow stripes, and the smooth one stands more noise.
+pub table Filter | near: i16 | far: i16 {
+  sharp          | 8         | 0
+  smooth         | 4         | 3
 }
 
-const reach = 3
+const reach = 2
 const block_size = 16
 
 // No slope under this is an edge. It's about that of a step of four gray levels.
@@ -44,11 +45,9 @@ pub fn EdgeFinder.run(edit self, levels: [Level], filter: Filter) {
 simd fn differentiate(levels: [Level], filter: Filter, edit slopes: [i16]) {
   require levels.size == slopes.size + 2 * reach
 
-  (near, middle, far) = (filter.near, filter.middle, filter.far)
+  (near, far) = (filter.near, filter.far)
   for at in 0..slopes.size {
-    slopes[at] = near *% (levels[at + 4] - levels[at + 2])
-      +% middle *% (levels[at + 5] - levels[at + 1])
-      +% far *% (levels[at + 6] - levels[at])
+    slopes[at] = near *% (levels[at + 3] - levels[at + 1]) +% far *% (levels[at + 4] - levels[at])
   }
 }
 

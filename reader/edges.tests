@@ -9,9 +9,9 @@ fn edges_of(levels: [Level], filter: Filter) -> List<F64> {
 
 fn plain_edges(levels: [Level], filter: Filter) -> List<F64> {
   var slopes = List<Int>()
-  for at in 3..levels.size - 3 {
+  for at in 2..levels.size - 2 {
     var slope = 0
-    for (offset, weight) in [(1, filter.near), (2, filter.middle), (3, filter.far)] {
+    for (offset, weight) in [(1, filter.near), (2, filter.far)] {
       slope += Int(weight) * (Int(levels[at + offset]) - Int(levels[at - offset]))
     }
 
@@ -27,7 +27,7 @@ fn plain_edges(levels: [Level], filter: Filter) -> List<F64> {
     fall = (slope - (slopes.get(at + 1) else 0)) * slope.sign()
     if rise <= 0 or fall < 0 { continue }
 
-    edge = (F64(at + 3) + 0.5 * F64(rise - fall) / F64(rise + fall), slope)
+    edge = (F64(at + 2) + 0.5 * F64(rise - fall) / F64(rise + fall), slope)
     match kept.last() {
       none => if slope < 0 { kept.push(edge) }
       some((_, last)) if last.sign() != slope.sign() => kept.push(edge)
