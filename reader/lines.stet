@@ -51,8 +51,9 @@ fn span_inside(origin: F64, step: F64, size: Size) -> (F64, F64) {
   if step > 0.0 { (low / step, high / step) } else { (high / step, low / step) }
 }
 
-// Positions are in fixed point, with this many bits after the point.
-const fraction_bits = 24
+// Positions are in fixed point, with this many bits after the point. Rounding a step then moves a
+// line by less than its half pixel of clearance in a billion samples.
+const fraction_bits = 30
 
 fn fixed(position: F64) -> Int {
   (position * F64(1 << fraction_bits)).round().to_int() else panic("a line is inside its photo")

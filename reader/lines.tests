@@ -43,8 +43,8 @@ fn plain_sample(line: Line, picture: Photo) -> List<Level> {
   List.filled_by(line.count, at => {
     var total = 0
     for tap in -1..=1 {
-      x = (fixed(line.start.x) + at * fixed(line.step.x) + tap * fixed(line.side.x)) / 65_536
-      y = (fixed(line.start.y) + at * fixed(line.step.y) + tap * fixed(line.side.y)) / 65_536
+      x = (fixed(line.start.x) + at * fixed(line.step.x) + tap * fixed(line.side.x)) >> 22
+      y = (fixed(line.start.y) + at * fixed(line.step.y) + tap * fixed(line.side.y)) >> 22
       for (column, column_weight) in [(x / 256, 256 - x % 256), (x / 256 + 1, x % 256)] {
         for (row, row_weight) in [(y / 256, 256 - y % 256), (y / 256 + 1, y % 256)] {
           total += column_weight * row_weight * picture.pixels[row * picture.width + column]
