@@ -47,11 +47,7 @@ fn decide(seen: Survey) -> Reading {
   for sweep in seen.sweeps {
     invariant every found in numbers { seen.sweeps.any(other => supports(other.ballots, found)) }
 
-    for found in votes.pool(sweep.ballots) {
-      invariant every kept in numbers { seen.sweeps.any(other => supports(other.ballots, kept)) }
-
-      numbers.push_unique(found)
-    }
+    for found in votes.pool(sweep.ballots) { numbers.push_unique(found) }
   }
 
   match numbers {

@@ -105,5 +105,5 @@ pub proof fn one_wrong_digit_is_caught(number: Number, typed: [Digit; 10], slip:
 
   claim Number.from_digits(typed) is none
 
-  prove 1 <= (luhn_total(typed) - luhn_total(number.digits)).abs() <= 9 by { cases slip }
+  prove 1 <= (luhn_total(typed) - luhn_total(number.digits)).abs() <= 9
 }

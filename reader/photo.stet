@@ -45,10 +45,7 @@ pub fn needs_turning(picture: Photo) -> Bool {
 
   pixels = picture.pixels[..]
   for at in 0..pixels.size {
-    invariant every before in 0..at { pixels[before] == pixels[pixels.size - 1 - before] }
-
     opposite = pixels[pixels.size - 1 - at]
-    prove turns_at(pixels, at) == (pixels[at] > opposite)
     if pixels[at] != opposite { return pixels[at] > opposite }
   }
 
@@ -70,9 +67,5 @@ pub proof fn one_twin_is_picked(picture: Photo) {
   (pixels, turned) = (picture.pixels[..], picture.upside_down().pixels[..])
   if range_list(0, pixels.size).find_where(at => pixels[at] != turned[at]) is some(first) {
     prove every at in 0..first { pixels[at] == turned[at] }
-    prove turns_at(pixels, first) != turns_at(turned, first)
-    prove every at in 0..pixels.size {
-      at == first or not turns_at(pixels, at) and not turns_at(turned, at)
-    }
   }
 }

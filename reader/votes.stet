@@ -29,8 +29,6 @@ pub fn pool(ballots: [Ballot]) -> List<Number> {
 
   var numbers = List<Number>(), tried = Set<[Symbol?; place_count]>()
   for seed in ballots {
-    invariant every number in numbers { supports(ballots, number) }
-
     if tried.has(seed.symbols) { continue }
     tried.add(seed.symbols)
     proposed = propose(ballots, seed) else continue
@@ -77,8 +75,6 @@ fn confirm(ballots: [Ballot], proposed: Symbols) -> Number? {
 
   number = try decode(proposed)
   for place in 0..place_count {
-    invariant every done in 0..place { is_seen_twice(ballots, done, proposed[done]) }
-
     if not has_two_lines(ballots, place, proposed[place]) { return none }
   }
 

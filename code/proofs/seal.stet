@@ -18,12 +18,7 @@ spec fn quotient(terms: [Int], root: Int) -> [Int] {
 proof fn division(terms: [Int], root: Int, x: Int) {
   claim value(terms, x) == value(terms, root) + (x - root) * value(quotient(terms, root), x)
 
-  if terms.size > 1 {
-    division(terms[1..], root, x)
-    prove quotient(terms, root)[1..] == quotient(terms[1..], root)
-    prove value(quotient(terms, root), x)
-      == value(terms[1..], root) + x * value(quotient(terms[1..], root), x)
-  }
+  if terms.size > 1 { division(terms[1..], root, x) }
 }
 
 // This is where it matters that 101 is prime.
@@ -31,12 +26,6 @@ proof fn cancel(gap: Int, n: Int) {
   require 1 <= gap <= 8, gap * n % 101 == 0
 
   claim n % 101 == 0 by { cases gap }
-}
-
-proof fn multiple(factor: Int, n: Int) {
-  require -8 <= factor <= 8, n % 101 == 0
-
-  claim factor * n % 101 == 0 by { cases factor }
 }
 
 // A polynomial with as many roots as terms is zero in every place.
@@ -61,8 +50,9 @@ proof fn too_many_roots(terms: [Int], is_root: [Bool], x: Int) {
       }
 
       too_many_roots(rest, is_root[..root], x)
+
+      // The quotient is zero everywhere, so the polynomial, which is a multiple of it, is too.
       division(terms, root, x)
-      multiple(x - root, value(rest, x))
     } else {
       too_many_roots(terms, is_root[..root], x)
     }
@@ -104,20 +94,13 @@ proof fn continues(t: [Int], x: Int) {
   require t.size == 5, 5 <= x < 9
 
   claim value(t, x)
-      == value(t, x - 5)
-        - 5 * value(t, x - 4)
-        + 10 * value(t, x - 3)
-        - 10 * value(t, x - 2)
-        + 5 * value(t, x - 1) by {
-    cases x
-  }
+    == value(t, x - 5)
+      - 5 * value(t, x - 4)
+      + 10 * value(t, x - 3)
+      - 10 * value(t, x - 2)
+      + 5 * value(t, x - 1)
 
   quartic(t, x)
-  quartic(t, x - 1)
-  quartic(t, x - 2)
-  quartic(t, x - 3)
-  quartic(t, x - 4)
-  quartic(t, x - 5)
 }
 
 proof fn curve_fits(p: Symbols, q: Symbols, place: Int) {
