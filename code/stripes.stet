@@ -3,7 +3,6 @@
 // Widths are in modules, the width of the narrowest stripe. A label is a head guard, nine symbols
 // and a tail guard. It starts and ends with a dark bar, and bars and spaces take turns.
 
-import arrays
 import ./number { Number }
 import ./symbols { Symbol, encode, place_count, symbol_count }
 
@@ -26,7 +25,8 @@ const patterns: List<Pattern> = all_patterns()[..symbol_count].list()
 fn all_patterns() -> List<Pattern> {
   var found = List<Pattern>()
   for choice in 0..4096 {
-    pattern = arrays.map([10, 8, 6, 4, 2, 0], shift => 1 + ((choice >> shift) & 3))
+    var pattern: Pattern = [0; symbol_stripes]
+    for at in 0..symbol_stripes { pattern[at] = 1 + ((choice >> (10 - 2 * at)) & 3) }
     dark = pattern[0] + pattern[2] + pattern[4]
     if pattern.sum() == symbol_modules and dark % 2 == 1 { found.push(pattern) }
   }
@@ -49,14 +49,13 @@ type Offset = i32 where 0 <= it <= symbol_modules * steps
 // For each of the five edges inside a symbol, where each pattern has it. The last pattern is
 // repeated to fill whole vectors.
 const lanes = 104
-const inner_edges: [[Offset; lanes]; 5] = arrays.map([1, 2, 3, 4, 5], edge => edge_offsets(edge))
+const inner_edges: [[Offset; lanes]; 5] = edge_offsets()
 
-fn edge_offsets(edge: Int) -> [Offset; lanes] {
-  require 0 <= edge <= symbol_stripes
-
-  var offsets: [Offset; lanes] = [0; lanes]
+fn edge_offsets() -> [[Offset; lanes]; 5] {
+  var offsets: [[Offset; lanes]; 5] = [[0; lanes]; 5]
   for lane in 0..lanes {
-    offsets[lane] = i32(steps * patterns[min(lane, symbol_count - 1)][..edge].sum())
+    pattern = patterns[min(lane, symbol_count - 1)]
+    for edge in 0..5 { offsets[edge][lane] = i32(steps * pattern[..edge + 1].sum()) }
   }
 
   offsets

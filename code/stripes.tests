@@ -1,4 +1,3 @@
-import arrays
 import ./number { Serial }
 
 expect all_patterns().size == 108
@@ -12,9 +11,12 @@ test "every label has 63 stripes in 123 modules" (serial: Serial) {
 
 // The edges of a pattern whose bars are each `spread` modules too wide.
 fn edges_of(pattern: Pattern, module_size: F64, spread: F64 = 0.0) -> [F64; 7] {
-  arrays.map([0, 1, 2, 3, 4, 5, 6], edge => {
-    500.0 + module_size * (F64(pattern[..edge].sum()) + F64(edge % 2) * spread)
-  })
+  var edges = [0.0; 7]
+  for edge in 0..7 {
+    edges[edge] = 500.0 + module_size * (F64(pattern[..edge].sum()) + F64(edge % 2) * spread)
+  }
+
+  edges
 }
 
 test "every symbol is matched at any size, in either direction, with fat or thin bars" {

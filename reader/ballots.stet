@@ -1,7 +1,6 @@
 // Turns one scan line's bar edges into symbols. A walk starts at each guard that the line crosses,
 // and steps over whatever it can't read, so a smudged line still has a vote on the rest.
 
-import arrays
 import ../code/stripes { head_guard, match_symbol, symbol_modules, symbol_stripes, tail_guard }
 import ../code/symbols { Place, Symbol, place_count }
 
@@ -87,5 +86,10 @@ fn walk(edges: [F64], start: Int, first_width: F64, is_forward: Bool) -> [Symbol
 }
 
 fn symbol_at(edges: [F64], is_forward: Bool) -> Symbol? {
-  match_symbol(arrays.map([0, 1, 2, 3, 4, 5, 6], at => edges[if is_forward { at } else { 6 - at }]))
+  var head_first = [0.0; 7]
+  for at in 0..7 {
+    head_first[at] = edges[if is_forward { at } else { 6 - at }]
+  }
+
+  match_symbol(head_first)
 }
