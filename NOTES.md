@@ -14,3 +14,11 @@
 3. A clean label reads as its own number, and exactly the same upside down.
 4. Two different labels in view never give me a number that's a mix of the two.
 5. Whatever is in the photo, I get a number or advice for retaking it, and never a crash.
+
+## Other rules
+- Two copies of the same label in view give its number.
+- A symbol that's hidden from top to bottom gives advice. The seal isn't used to fill it in, since
+  that would let a mixture of two labels through.
+- One end's guard may be smudged or out of view, as long as the other and all nine symbols are seen.
+- A label that's mirrored reads as the same number. One that's light on dark isn't read.
+- `sample.clean` needs modules of at least two pixels, so that all that it draws can be read.

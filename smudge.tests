@@ -167,3 +167,14 @@ test "a symbol that only one line can see gives no number" {
   expect read(with_slit(top, 1)) == :retake(:obscured)
   expect read(with_slit(top, 12)) == :number(parcel)
 }
+
+test "one guard is enough, a mirror changes nothing, and light on dark isn't read" {
+  whole = sample.clean(parcel)
+  (width, height, count) = (whole.width, whole.height, whole.pixels.size)
+  headless = List.filled_by(count, at => if at % width < 3 * 17 { u8(0) } else { whole.pixels[at] })
+  expect read(Photo(width, height, headless)) == :number(parcel)
+
+  mirrored = List.filled_by(count, at => whole.pixels[at - at % width + width - 1 - at % width])
+  expect read(Photo(width, height, mirrored)) == :number(parcel)
+  expect read(Photo(width, height, whole.pixels.map(pixel => 255 - pixel))) is :retake(_)
+}
