@@ -1,4 +1,5 @@
 import random
+import ./reader/plain
 import ./sample { Label, Scene, Smudge }
 
 const parcel = Number(123_456_789)
@@ -177,4 +178,39 @@ test "one guard is enough, a mirror changes nothing, and light on dark isn't rea
   mirrored = List.filled_by(count, at => whole.pixels[at - at % width + width - 1 - at % width])
   expect read(Photo(width, height, mirrored)) == :number(parcel)
   expect read(Photo(width, height, whole.pixels.map(pixel => 255 - pixel))) is :retake(_)
+}
+
+fn any_label(edit rng: random.Rng) -> Label {
+  Label {
+    number: Number(rng.below(1_000_000_000)),
+    x: 120.0 * rng.float() - 60.0,
+    y: 160.0 * rng.float() - 80.0,
+    module_size: 1.0 + 2.0 * rng.float(),
+    turn: 360.0 * rng.float(),
+    yaw: 100.0 * rng.float() - 50.0,
+    pitch: 100.0 * rng.float() - 50.0,
+    smudges: List.filled_by(rng.below(3), _ => Smudge { length: 90.0, turn: 180.0 * rng.float() }),
+  }
+}
+
+// Its sides may be odd or even, at every scale.
+fn any_photo(seed: Int) -> Photo {
+  var rng = random.new(seed)
+  sample.draw(Scene {
+    labels: List.filled_by(rng.below(3), _ => any_label(edit rng)),
+    width: 260 + rng.below(80),
+    height: 200 + rng.below(80),
+    clutter: rng.below(12),
+    light: 0.1 + 0.5 * rng.float(),
+    blur: 1.2 * rng.float(),
+    noise: 5.0 * rng.float(),
+    seed,
+  })
+}
+
+test "the reader sees and answers exactly as the plain one does" (seed: Int) {
+  set_time_limit(120s)
+  picture = any_photo(seed)
+  expect survey_of(picture) == plain.survey_of(picture)
+  expect read(picture) == plain.read(picture)
 }

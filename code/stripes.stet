@@ -15,9 +15,9 @@ pub const tail_guard = [2, 2, 5, 2, 2]
 
 pub const label_modules = head_guard.sum() + place_count * symbol_modules + tail_guard.sum()
 
-type Pattern = [Int; symbol_stripes]
+pub type Pattern = [Int; symbol_stripes]
 
-const patterns: List<Pattern> = all_patterns()[..symbol_count].list()
+pub const patterns: List<Pattern> = all_patterns()[..symbol_count].list()
 
 // Lists in order the ways to fill a symbol with stripes of one to four modules, of which an odd
 // number are dark. That last rule means that moving one edge by a module never makes another

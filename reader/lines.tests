@@ -1,4 +1,5 @@
 import random
+import ./plain
 
 // A photo whose brightness is x + 2y, so that any point's true level is known.
 fn ramp(width: Size, height: Size) -> Photo {
@@ -39,30 +40,13 @@ test "the lines of a sweep are at least four pixels apart" (degrees: i8, lean: i
   }
 }
 
-fn plain_sample(line: Line, picture: Photo) -> List<Level> {
-  List.filled_by(line.count, at => {
-    var total = 0
-    for tap in -1..=1 {
-      x = (fixed(line.start.x) + at * fixed(line.step.x) + tap * fixed(line.side.x)) >> 22
-      y = (fixed(line.start.y) + at * fixed(line.step.y) + tap * fixed(line.side.y)) >> 22
-      for (column, column_weight) in [(x / 256, 256 - x % 256), (x / 256 + 1, x % 256)] {
-        for (row, row_weight) in [(y / 256, 256 - y % 256), (y / 256 + 1, y % 256)] {
-          total += column_weight * row_weight * picture.pixels[row * picture.width + column]
-        }
-      }
-    }
-
-    i16(total * 4 / 65_536)
-  })
-}
-
 test "the vector sampler agrees with a plain one" (degrees: i8, lean: i8, seed: Int) {
   var rng = random.new(seed), levels = List<Level>()
   picture =
     Photo(70, 66, if seed == 0 { List.filled(70 * 66, u8(255)) } else { rng.bytes(70 * 66) })
   for line in sweep(picture, area_facing(degrees), F64(lean) / 64.0, 1000.0) {
     line.sample(picture, edit levels)
-    expect levels == plain_sample(line, picture)
+    expect levels == plain.sample(line, picture)
   }
 }
 
@@ -71,6 +55,6 @@ test "so it does on a line of several batches" {
   picture = Photo(400, 66, rng.bytes(400 * 66))
   for line in sweep(picture, area_facing(5), 0.0, 1000.0) {
     line.sample(picture, edit levels)
-    expect levels == plain_sample(line, picture)
+    expect levels == plain.sample(line, picture)
   }
 }

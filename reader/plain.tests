@@ -1,0 +1,322 @@
+// The whole reader, written plainly. The real one has to give exactly its answers, at every stage.
+
+import ../code/number { Number }
+import ../code/stripes { head_guard, tail_guard }
+import ../code/symbols { Symbol, Symbols, place_count, symbol_count }
+import ../smudge { Reading }
+import ./advice
+import ./areas { Area }
+import ./ballots { Ballot }
+import ./edges { Filter }
+import ./lines { Level, Line }
+import ./look { Look }
+import ./photo { Photo }
+import ./survey { Survey, Sweep }
+import ./tiles { Tile }
+import ./vector { Vector }
+import ./votes
+
+pub fn read(picture: Photo) -> Reading {
+  seen = survey_of(picture)
+  var numbers = List<Number>()
+  for sweep in seen.sweeps {
+    for found in pool(sweep.ballots) { numbers.push_unique(found) }
+  }
+
+  match numbers {
+    [] => :retake(advice.explain(seen))
+    [only] => :number(only)
+    else => :retake(:several_labels)
+  }
+}
+
+pub fn survey_of(original: Photo) -> Survey {
+  turned = original.upside_down()
+  var picture = if turned.pixels < original.pixels { turned } else { original }
+  var sweeps = List<Sweep>(), scale = 1.0
+  while min(picture.width, picture.height) >= 18 {
+    for area in areas_in(picture) {
+      glimpse = probe(picture, area, scale) else continue
+      size = F64(area.centers.size) * (16.0 * scale).powi(2)
+      sweeps.push(Sweep { ballots: scan(picture, area), look: glimpse, size })
+    }
+
+    (picture, scale) = (halve(picture), 2.0 * scale)
+  }
+
+  Survey { sweeps, brightness: picture.pixels.sum(gray => Int(gray)) / max(picture.pixels.size, 1) }
+}
+
+fn probe(picture: Photo, area: Area, scale: F64) -> Look? {
+  all = lines.sweep(picture, area, area.shear(), 24.0)
+  var best: Look? = none, needed = 12
+  for at in all.size / 8..all.size by 1 + all.size / 4 {
+    levels = sample(all[at], picture)
+    crossed = edges_of(levels, :smooth)
+    if crossed.size >= needed {
+      (best, needed) = (look.measure(picture, all[at], levels, crossed, scale), crossed.size + 1)
+    }
+  }
+
+  best
+}
+
+fn scan(picture: Photo, area: Area) -> List<Ballot> {
+  (first, last) = area.extent(area.across)
+  var found = List<Ballot>()
+  for index, line in lines.sweep(picture, area, area.shear(), max(40.0, 492.0 - (last - first))) {
+    levels = sample(line, picture)
+    for filter in Filter.all { found += cast(index, edges_of(levels, filter)) }
+  }
+
+  found
+}
+
+fn pixel(picture: Photo, x: Int, y: Int) -> Int { Int(picture.pixels[y * picture.width + x]) }
+
+pub fn halve(picture: Photo) -> Photo {
+  var pixels = List<u8>()
+  for y in 0..picture.height - 1 by 2 {
+    for x in 0..picture.width - 1 by 2 {
+      upper = pixel(picture, x, y) + pixel(picture, x + 1, y)
+      pixels.push(u8((upper + pixel(picture, x, y + 1) + pixel(picture, x + 1, y + 1) + 2) / 4))
+    }
+  }
+
+  photo.of(picture.width / 2, picture.height / 2, pixels)
+}
+
+fn tile_at(picture: Photo, left: Int, top: Int) -> Tile {
+  var xx = 0, yy = 0, xy = 0
+  for y in top..top + 16 by 2 {
+    for x in left..left + 16 {
+      var dx = 0, dy = 0
+      for (offset, weight) in [(-1, 3), (0, 10), (1, 3)] {
+        dx += weight * (pixel(picture, x + 1, y + offset) - pixel(picture, x - 1, y + offset))
+        dy += weight * (pixel(picture, x + offset, y + 1) - pixel(picture, x + offset, y - 1))
+      }
+
+      (xx, yy, xy) = (xx + dx * dx, yy + dy * dy, xy + dx * dy)
+    }
+  }
+
+  Tile { xx: i32(xx), yy: i32(yy), xy: i32(xy) }
+}
+
+pub fn tiles_of(picture: Photo) -> List<Tile> {
+  var found = List<Tile>()
+  for top in 1..picture.height - 16 by 16 {
+    for left in 1..picture.width - 16 by 16 { found.push(tile_at(picture, left, top)) }
+  }
+
+  found
+}
+
+pub fn facing(tile: Tile) -> Vector? {
+  doubled = Vector { x: F64(tile.xx) - F64(tile.yy), y: 2.0 * F64(tile.xy) }
+  needed = max(130_000.0, 0.45 * (F64(tile.xx) + F64(tile.yy)))
+  if doubled.dot(doubled) < needed * needed { return none }
+  doubled.times(1.0 / doubled.length())
+}
+
+pub fn areas_in(picture: Photo) -> List<Area> {
+  (columns, rows) = ((picture.width - 2) / 16, (picture.height - 2) / 16)
+  var unclaimed = tiles_of(picture).map(facing), found = List<Area>()
+  for seed in 0..unclaimed.size {
+    var total = unclaimed[seed].take() else continue
+    var members: List<(Int, Int)> = [(seed % columns, seed / columns)], next = 0
+    while members.get(next) is some((column, row)) {
+      var joined = Vector { x: 0.0, y: 0.0 }
+      for y in max(row - 2, 0)..min(row + 3, rows) {
+        for x in max(column - 2, 0)..min(column + 3, columns) {
+          direction = unclaimed[y * columns + x] else continue
+          if direction.dot(total) >= 0.72 * total.length() {
+            joined = joined.plus(direction)
+            unclaimed[y * columns + x] = none
+            members.push((x, y))
+          }
+        }
+      }
+
+      (total, next) = (total.plus(joined), next + 1)
+    }
+
+    if members.size >= 6 {
+      angle = total.y.atan2(total.x) / 2.0
+      centers = members.map(((x, y)) => Vector { x: F64(16 * x + 8), y: F64(16 * y + 8) })
+      found.push(Area { centers, across: Vector { x: angle.cos(), y: angle.sin() } })
+    }
+  }
+
+  found
+}
+
+fn fixed(position: F64) -> Int {
+  (position * F64(1 << 30)).round().to_int() else panic("too far")
+}
+
+pub fn sample(line: Line, picture: Photo) -> List<Level> {
+  (start_x, step_x, side_x) = (fixed(line.start.x), fixed(line.step.x), fixed(line.side.x))
+  (start_y, step_y, side_y) = (fixed(line.start.y), fixed(line.step.y), fixed(line.side.y))
+  List.filled_by(line.count, at => {
+    var total = 0
+    for tap in -1..=1 {
+      x = (start_x + at * step_x + tap * side_x) >> 22
+      y = (start_y + at * step_y + tap * side_y) >> 22
+      for (column, column_weight) in [(x / 256, 256 - x % 256), (x / 256 + 1, x % 256)] {
+        for (row, row_weight) in [(y / 256, 256 - y % 256), (y / 256 + 1, y % 256)] {
+          total += column_weight * row_weight * pixel(picture, column, row)
+        }
+      }
+    }
+
+    i16(total * 4 / 65_536)
+  })
+}
+
+pub fn edges_of(levels: [Level], filter: Filter) -> List<F64> {
+  var slopes = List<Int>()
+  for at in 2..levels.size - 2 {
+    var slope = 0
+    for (offset, weight) in [(1, filter.near), (2, filter.far)] {
+      slope += Int(weight) * (Int(levels[at + offset]) - Int(levels[at - offset]))
+    }
+
+    slopes.push(slope)
+  }
+
+  var kept = List<(F64, Int)>()
+  for at, slope in slopes {
+    rise = (slope - (slopes.get(at - 1) else 0)) * slope.sign()
+    fall = (slope - (slopes.get(at + 1) else 0)) * slope.sign()
+    if rise <= 0 or fall < 0 { continue }
+
+    nearby = slopes[max(at / 16 * 16 - 16, 0)..min(at / 16 * 16 + 32, slopes.size)]
+    if slope.abs() < 160 or nearby.any(other => slope.abs() < other.abs() / 6) { continue }
+
+    edge = (F64(at + 2) + 0.5 * F64(rise - fall) / F64(rise + fall), slope)
+    match kept.last() {
+      none => if slope < 0 { kept.push(edge) }
+      some((_, last)) if last.sign() != slope.sign() => kept.push(edge)
+      some((_, last)) => if slope.abs() > last.abs() { kept[kept.size - 1] = edge }
+    }
+  }
+
+  kept[..kept.size / 2 * 2].map(edge => edge.0)
+}
+
+pub fn cast(line: Int, crossed: [F64]) -> List<Ballot> {
+  var found = List<Ballot>()
+  for way in [crossed.list(), crossed.reversed().map(edge => -edge)] {
+    for first in 0..way.size - 5 by 2 {
+      for (guard, is_forward) in [(head_guard.list(), true), (tail_guard.list(), false)] {
+        size = guard_size(way, first, guard) else continue
+        seen = walk(way, first + guard.size, size, is_forward)
+        if seen.count(symbol => symbol is not none) >= 2 {
+          found.push(Ballot { line, symbols: seen })
+        }
+
+        break
+      }
+    }
+  }
+
+  found
+}
+
+fn guard_size(way: [F64], first: Int, guard: [Int]) -> F64? {
+  module_size = (way[first + 4] - way[first]) / 11.0
+  if first > 0 and way[first] - way[first - 1] < 5.5 * module_size { return none }
+  for at in 0..guard.size - 1 {
+    error = way[first + at + 2] - way[first + at] - F64(guard[at] + guard[at + 1]) * module_size
+    if error.abs() > 0.7 * module_size { return none }
+  }
+
+  11.0 * module_size
+}
+
+fn walk(way: [F64], start: Int, first_width: F64, is_forward: Bool) -> [Symbol?; place_count] {
+  var seen: [Symbol?; place_count] = [none; place_count]
+  var at = start, expected = way[start], width = first_width, missed = 0
+  for step in 0..place_count {
+    while at + 2 < way.size and way[at + 2] - expected < expected - way[at] { at += 2 }
+    if at + 6 >= way.size or missed > 3 { break }
+
+    is_in_step = (way[at] - expected).abs() < width * (0.12 + 0.08 * F64(missed))
+    measured = way[at + 6] - way[at]
+    fits = (measured - width).abs() < width * (0.16 + 0.03 * F64(missed))
+    head_first = if is_forward { way[at..at + 7].list() } else { way[at..at + 7].reversed() }
+    if is_in_step and fits and match_symbol(head_first) is some(symbol) {
+      seen[if is_forward { step } else { place_count - 1 - step }] = symbol
+      at += 6
+      (expected, width, missed) = (way[at], measured, 0)
+    } else {
+      (expected, missed) = (expected + width, missed + 1)
+    }
+  }
+
+  seen
+}
+
+pub fn match_symbol(seven: [F64]) -> Symbol? {
+  scale = 352.0 / (seven[6] - seven[0])
+  var measured = List<Int>()
+  for edge in seven[1..6] {
+    measured.push(try ((edge - seven[0]) * scale + 0.5).to_int(0, 352))
+  }
+
+  var best: Symbol? = none, least = 3 * 32 * 32 + 1
+  for symbol in 0..symbol_count {
+    var offset = 0, squares = 0, spread = 0
+    for at, edge in measured {
+      offset += 32 * stripes.patterns[symbol][at]
+      squares += (edge - offset).pow(2)
+      if at % 2 == 0 { spread += edge - offset }
+    }
+
+    misfit = 5 * squares - spread * spread
+    if misfit < least { (best, least) = (symbol, misfit) }
+  }
+
+  best
+}
+
+pub fn pool(all: [Ballot]) -> List<Number> {
+  var numbers = List<Number>()
+  for seed in all {
+    proposed = commonest(all.filter(ballot => not contradict(ballot, seed))) else continue
+    found = symbols.decode(proposed) else continue
+    if List.filled_by(place_count, at => votes.has_two_lines(all, at, proposed[at])).all(ok => ok) {
+      numbers.push_unique(found)
+    }
+  }
+
+  numbers
+}
+
+fn commonest(allies: [Ballot]) -> Symbols? {
+  var proposed: Symbols = [0; place_count]
+  for place in 0..place_count {
+    var counts = [0; symbol_count], most = 0
+    for ballot in allies {
+      symbol = ballot.symbols[place] else continue
+      counts[symbol] += 1
+      if counts[symbol] > most { (most, proposed[place]) = (counts[symbol], symbol) }
+    }
+
+    if most == 0 { return none }
+  }
+
+  proposed
+}
+
+fn contradict(one: Ballot, other: Ballot) -> Bool {
+  var same = 0, different = 0
+  for place, symbol in one.symbols {
+    if symbol is some(mine) and other.symbols[place] is some(theirs) {
+      if mine == theirs { same += 1 } else { different += 1 }
+    }
+  }
+
+  3 * different > same
+}
