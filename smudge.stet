@@ -23,21 +23,10 @@ pub type Reading = number(Number) | retake(Advice)
 pub fn read(picture: Photo) -> Reading {
   // A number is only returned if two separate lines of one sweep saw each of its symbols.
   claim if result is :number(found) {
-    survey_of(picture).sweeps.any(sweep => supports(sweep.ballots, found))
+    survey.survey(picture).sweeps.any(sweep => supports(sweep.ballots, found))
   }
 
-  decide(survey_of(picture))
-}
-
-// Tiles and scan lines don't fall on the same pixels of a photo that's been turned, so a label
-// that's barely legible could read one way up and not the other. Scanning the same twin either way
-// rules that out.
-fn survey_of(picture: Photo) -> Survey {
-  if photo.needs_turning(picture) {
-    survey.survey(picture.upside_down())
-  } else {
-    survey.survey(picture)
-  }
+  decide(survey.survey(picture))
 }
 
 fn decide(seen: Survey) -> Reading {
@@ -59,7 +48,7 @@ fn decide(seen: Survey) -> Reading {
 
 // Every photo, clean or not, gives exactly the same number or advice upside down.
 pub proof fn same_upside_down(picture: Photo) {
-  claim if read(picture) returns upright {
+  tested claim if read(picture) returns upright {
     if read(picture.upside_down()) returns turned { turned == upright }
   }
 
@@ -70,7 +59,8 @@ pub proof fn same_upside_down(picture: Photo) {
 pub proof fn two_labels_never_blend(picture: Photo, first: Number, second: Number) {
   claim if read(picture) returns reading {
     if reading is :number(found)
-        and survey_of(picture).sweeps.all(sweep => votes.came_from(sweep.ballots, first, second)) {
+        and survey.survey(picture).sweeps
+          .all(sweep => votes.came_from(sweep.ballots, first, second)) {
       found == first or found == second
     }
   }

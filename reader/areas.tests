@@ -3,7 +3,7 @@ import ../sample { Label, Scene }
 
 const label = Label { number: Number(123_456_789), module_size: 2.0 }
 
-fn areas_in(scene: Scene) -> List<Area> { find(tiles.measure(sample.draw(scene))) }
+fn areas_in(scene: Scene) -> List<Area> { find(tiles.measure(sample.draw(scene), false)) }
 
 fn largest_area(seen: Label) -> Area {
   areas = areas_in(Scene { labels: [seen], width: 300, height: 300, light: 0.2, noise: 4.0 })

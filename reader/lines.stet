@@ -59,6 +59,12 @@ fn fixed(position: F64) -> Int {
   (position * F64(1 << fraction_bits)).round().to_int() else panic("a line is inside its photo")
 }
 
+// Returns a position as it's measured from the far side of the photo. Interpolation rounds down to
+// a 256th of a pixel, so this adds just under that much, and both sides round to the same point.
+fn mirror(position: Int, size: Size) -> Int {
+  ((size - 1) << fraction_bits) + (1 << (fraction_bits - 8)) - 1 - position
+}
+
 // A level is the sum of three pixels, times 4.
 pub const levels_per_gray = 12
 pub type Level = i16 where 0 <= it <= levels_per_gray * 255
@@ -66,11 +72,14 @@ pub type Level = i16 where 0 <= it <= levels_per_gray * 255
 // Long enough that a batch's first stores have landed before vectors load them.
 const batch_size = 128
 
-// Replaces `levels` with the line's samples.
-pub simd fn Line.sample(self, picture: Photo, edit levels: List<Level>) {
-  (step_x, step_y) = (fixed(@step.x), fixed(@step.y))
+// Replaces `levels` with the line's samples. With `is_turned`, the line is on the photo as it would
+// be upside down.
+pub simd fn Line.sample(self, picture: Photo, is_turned: Bool, edit levels: List<Level>) {
+  sign = if is_turned { -1 } else { 1 }
+  (step_x, step_y) = (sign * fixed(@step.x), sign * fixed(@step.y))
   (side_x, side_y) = (fixed(@side.x), fixed(@side.y))
-  (start_x, start_y) = (fixed(@start.x), fixed(@start.y))
+  start_x = if is_turned { mirror(fixed(@start.x), picture.width) } else { fixed(@start.x) }
+  start_y = if is_turned { mirror(fixed(@start.y), picture.height) } else { fixed(@start.y) }
   var corners = [u32(0); batch_size], totals = [u32(0); batch_size]
   levels.clear()
   for first in 0..@count by batch_size {

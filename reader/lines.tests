@@ -21,7 +21,7 @@ test "lines at any angle stay in the photo, and sample it where they say" {
       found = sweep(picture, area_facing(degrees), shear, 1000.0)
       expect found.size >= 8
       for line in found {
-        line.sample(picture, edit levels)
+        line.sample(picture, false, edit levels)
         expect levels.size == line.count
         for at, level in levels {
           point = line.start.plus(line.step.times(F64(at)))
@@ -45,7 +45,9 @@ test "the vector sampler agrees with a plain one" (degrees: i8, lean: i8, seed: 
   picture =
     Photo(70, 66, if seed == 0 { List.filled(70 * 66, u8(255)) } else { rng.bytes(70 * 66) })
   for line in sweep(picture, area_facing(degrees), F64(lean) / 64.0, 1000.0) {
-    line.sample(picture, edit levels)
+    line.sample(picture, false, edit levels)
+    expect levels == plain.sample(line, picture)
+    line.sample(picture.upside_down(), true, edit levels)
     expect levels == plain.sample(line, picture)
   }
 }
@@ -54,7 +56,9 @@ test "so it does on a line of several batches" {
   var rng = random.new(1), levels = List<Level>()
   picture = Photo(400, 66, rng.bytes(400 * 66))
   for line in sweep(picture, area_facing(5), 0.0, 1000.0) {
-    line.sample(picture, edit levels)
+    line.sample(picture, false, edit levels)
+    expect levels == plain.sample(line, picture)
+    line.sample(picture.upside_down(), true, edit levels)
     expect levels == plain.sample(line, picture)
   }
 }

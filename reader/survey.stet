@@ -28,22 +28,27 @@ const max_module_size = 4.0
 const min_edges = 12
 
 type Scanner {
+  is_turned: Bool,
   levels: List<Level> = [],
   finder: EdgeFinder = EdgeFinder(),
   sweeps: List<Sweep> = [],
 }
 
+// Tiles and scan lines don't fall on the same pixels of a photo that's been turned, so a label
+// that's barely legible could read one way up and not the other. Scanning the same twin either way
+// rules that out.
 pub fn survey(picture: Photo) -> Survey {
   if not has_room(picture) {
     return Survey { sweeps: [], brightness: brightness(picture) }
   }
 
-  var scanner = Scanner {}
+  is_turned = photo.needs_turning(picture)
+  var scanner = Scanner { is_turned }
   scanner.scan_photo(picture, 1.0)
-  var smaller = tiles.halve(picture), scale = 2.0
+  var smaller = tiles.halve(picture, is_turned), scale = 2.0
   while has_room(smaller) {
     scanner.scan_photo(smaller, scale)
-    (smaller, scale) = (tiles.halve(smaller), 2.0 * scale)
+    (smaller, scale) = (tiles.halve(smaller, is_turned), 2.0 * scale)
   }
 
   Survey { sweeps: scanner.sweeps, brightness: brightness(smaller) }
@@ -57,7 +62,7 @@ fn brightness(picture: Photo) -> Int {
 }
 
 fn Scanner.scan_photo(edit self, picture: Photo, scale: F64) {
-  for area in areas.find(tiles.measure(picture)) {
+  for area in areas.find(tiles.measure(picture, @is_turned)) {
     glimpse = @probe(picture, area, scale) else continue
     found = @scan_area(picture, area)
     size = F64(area.centers.size) * (F64(tiles.tile_size) * scale).powi(2)
@@ -71,7 +76,7 @@ fn Scanner.probe(edit self, picture: Photo, area: Area, scale: F64) -> Look? {
   all = lines.sweep(picture, area, area.shear(), 24.0)
   var best: Look? = none, needed = min_edges
   for at in all.size / 8..all.size by 1 + all.size / 4 {
-    all[at].sample(picture, edit @levels)
+    all[at].sample(picture, @is_turned, edit @levels)
     @finder.run(@levels, :smooth)
     if @finder.edges.size >= needed {
       best = look.measure(picture, all[at], @levels, @finder.edges, scale)
@@ -89,7 +94,7 @@ fn Scanner.scan_area(edit self, picture: Photo, area: Area) -> List<Ballot> {
 
   var found = List<Ballot>()
   for index, line in lines.sweep(picture, area, area.shear(), margin) {
-    line.sample(picture, edit @levels)
+    line.sample(picture, @is_turned, edit @levels)
     for filter in Filter.all {
       @finder.run(@levels, filter)
       var crossed = copy @finder.edges

@@ -1,5 +1,8 @@
 // The two passes over every pixel, both in vectors: halving a photo, and measuring how strong the
 // edges in each small tile are and which way they face.
+//
+// With `is_turned`, they treat a photo as if it were upside down, but leave its pixels where they
+// are. So what's left over is at the top and the left, and a halved photo is still to be turned.
 
 import ./photo { Photo }
 
@@ -14,12 +17,13 @@ pub data Grid { columns: Size, rows: Size, tiles: List<Tile> } where tiles.size 
 
 // Returns the photo at half its size, with each pixel the mean of four. That averages noise away,
 // and brings a large label down to the size that the later filters are made for.
-pub fn halve(picture: Photo) -> Photo {
+pub fn halve(picture: Photo, is_turned: Bool) -> Photo {
   (width, height) = (picture.width / 2, picture.height / 2)
+  (left, top) = if is_turned { (picture.width % 2, picture.height % 2) } else { (0, 0) }
   var pixels = List.filled(width * height, u8(0))
   for row in 0..height {
-    upper = picture.pixels.chunk(2 * row, picture.width)
-    lower = picture.pixels.chunk(2 * row + 1, picture.width)
+    upper = picture.pixels.chunk(top + 2 * row, picture.width)[left..]
+    lower = picture.pixels.chunk(top + 2 * row + 1, picture.width)[left..]
     halve_row(upper, lower, edit pixels[row * width..(row + 1) * width])
   }
 
@@ -35,16 +39,20 @@ simd fn halve_row(upper: [u8], lower: [u8], edit out: [u8]) {
   }
 }
 
-pub fn measure(picture: Photo) -> Grid {
+pub fn measure(picture: Photo, is_turned: Bool) -> Grid {
   width = picture.width
   (columns, rows) = (max(width - 2, 0) / tile_size, max(picture.height - 2, 0) / tile_size)
+  left = if is_turned { width - 2 - columns * tile_size } else { 0 }
   var tiles = List<Tile>()
   tiles.reserve(columns * rows)
   for row in 0..rows {
-    top = row * tile_size * width
-    measure_band(picture.pixels[top..top + (tile_size + 1) * width], width, columns, edit tiles)
+    top = if is_turned { picture.height - 1 - (rows - row) * tile_size } else { row * tile_size }
+    band = picture.pixels[top * width + max(left, 0)..(top + tile_size + 1) * width]
+    measure_band(band, width, columns, edit tiles)
   }
 
+  // Turning a tile negates both parts of each gradient, which leaves their products as they are.
+  if is_turned { tiles.reverse() }
   Grid { columns, rows, tiles }
 }
 
