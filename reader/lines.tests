@@ -1,5 +1,5 @@
-import random
-import ./plain
+import ./levels { Level }
+import ./levels
 
 // A photo whose brightness is x + 2y, so that any point's true level is known.
 fn ramp(width: Size, height: Size) -> Photo {
@@ -15,15 +15,15 @@ fn area_facing(degrees: Int) -> Area {
 
 test "lines at any angle stay in the photo, and sample it where they say" {
   picture = ramp(70, 66)
-  var levels = List<Level>()
+  var grays = List<levels.Level>()
   for degrees in -90..=90 by 15 {
     for shear in [0.0, 0.5, -2.0] {
       found = sweep(picture, area_facing(degrees), shear, 1000.0)
       expect found.size >= 8
       for line in found {
-        line.sample(picture, false, edit levels)
-        expect levels.size == line.count
-        for at, level in levels {
+        levels.sample(line, picture, false, edit grays)
+        expect grays.size == line.count
+        for at, level in grays {
           point = line.start.plus(line.step.times(F64(at)))
           expect F64(level).is_near(12.0 * (point.x + 2.0 * point.y), 1.2)
         }
@@ -37,28 +37,5 @@ test "the lines of a sweep are at least four pixels apart" (degrees: i8, lean: i
   for at in 1..found.size {
     gap = found[at].start.plus(found[at - 1].start.times(-1.0))
     expect gap.dot(found[at].step.quarter_turn()) / found[at].step.length() > 3.999
-  }
-}
-
-test "the vector sampler agrees with a plain one" (degrees: i8, lean: i8, seed: Int) {
-  var rng = random.new(seed), levels = List<Level>()
-  picture =
-    Photo(70, 66, if seed == 0 { List.filled(70 * 66, u8(255)) } else { rng.bytes(70 * 66) })
-  for line in sweep(picture, area_facing(degrees), F64(lean) / 64.0, 1000.0) {
-    line.sample(picture, false, edit levels)
-    expect levels == plain.sample(line, picture)
-    line.sample(picture.upside_down(), true, edit levels)
-    expect levels == plain.sample(line, picture)
-  }
-}
-
-test "so it does on a line of several batches" {
-  var rng = random.new(1), levels = List<Level>()
-  picture = Photo(400, 66, rng.bytes(400 * 66))
-  for line in sweep(picture, area_facing(5), 0.0, 1000.0) {
-    line.sample(picture, false, edit levels)
-    expect levels == plain.sample(line, picture)
-    line.sample(picture.upside_down(), true, edit levels)
-    expect levels == plain.sample(line, picture)
   }
 }

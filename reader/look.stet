@@ -1,6 +1,7 @@
 // What an area's stripes look like, whether or not they can be read. Advice is chosen from this.
 
-import ./lines { Level, Line, levels_per_gray }
+import ./levels { Level, levels_per_gray }
+import ./lines { Line }
 import ./photo { Photo }
 
 // Measured on one scan line. Sizes are in pixels of the original photo.

@@ -8,7 +8,8 @@ import ./advice
 import ./areas { Area }
 import ./ballots { Ballot }
 import ./edges { Filter }
-import ./lines { Level, Line }
+import ./levels { Level }
+import ./lines { Line }
 import ./look { Look }
 import ./photo { Photo }
 import ./survey { Survey, Sweep }

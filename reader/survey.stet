@@ -4,7 +4,8 @@ import ../code/stripes { label_modules }
 import ./areas { Area }
 import ./ballots { Ballot }
 import ./edges { EdgeFinder, Filter }
-import ./lines { Level }
+import ./levels { Level }
+import ./lines
 import ./look { Look }
 import ./photo { Photo }
 import ./tiles
@@ -76,7 +77,7 @@ fn Scanner.probe(edit self, picture: Photo, area: Area, scale: F64) -> Look? {
   all = lines.sweep(picture, area, area.shear(), 24.0)
   var best: Look? = none, needed = min_edges
   for at in all.size / 8..all.size by 1 + all.size / 4 {
-    all[at].sample(picture, @is_turned, edit @levels)
+    levels.sample(all[at], picture, @is_turned, edit @levels)
     @finder.run(@levels, :smooth)
     if @finder.edges.size >= needed {
       best = look.measure(picture, all[at], @levels, @finder.edges, scale)
@@ -94,7 +95,7 @@ fn Scanner.scan_area(edit self, picture: Photo, area: Area) -> List<Ballot> {
 
   var found = List<Ballot>()
   for index, line in lines.sweep(picture, area, area.shear(), margin) {
-    line.sample(picture, @is_turned, edit @levels)
+    levels.sample(line, picture, @is_turned, edit @levels)
     for filter in Filter.all {
       @finder.run(@levels, filter)
       var crossed = copy @finder.edges

@@ -1,0 +1,235 @@
+// Samples the gray levels along a scan line, sixteen at a time.
+//
+// Vectors can't fetch pixels from all over a photo, but they can pick from 64 bytes at once. So the
+// 8 by 8 pixels around each group of four samples are copied to a window, and picked from there.
+
+import ./lines { Line }
+import ./photo { Photo }
+
+// A level is the sum of three pixels, times 4.
+pub const levels_per_gray = 12
+pub type Level = i16 where 0 <= it <= levels_per_gray * 255
+
+// Positions are in fixed point, with this many bits after the point. Rounding a step then moves a
+// line by less than its half pixel of clearance in a billion samples.
+const fraction_bits = 30
+
+// A lane has no room for the last four of those. Leaving them out loses nothing, since a lane moves
+// by sixteen steps at a time.
+const lane_bits = fraction_bits - 4
+const fraction = (1 << lane_bits) - 1
+const block_size = 16
+
+// How many blocks ahead windows are copied, so that they have landed before vectors load them.
+const lead = 3
+
+// A line's start, step and side, in x or in y.
+type Axis { start: Int, step: Int, side: Int }
+
+fn fixed(position: F64) -> Int {
+  (position * F64(1 << fraction_bits)).round().to_int() else panic("a line is inside its photo")
+}
+
+fn Axis.new(start: F64, step: F64, side: F64, size: Size, is_turned: Bool) -> Axis {
+  if not is_turned {
+    return Axis { start: fixed(start), step: fixed(step), side: fixed(side) }
+  }
+
+  // Interpolation rounds down to a 256th of a pixel. Measuring from just under that far past the
+  // last pixel makes both ways up round to the same point.
+  far_side = ((size - 1) << fraction_bits) + (1 << (fraction_bits - 8)) - 1
+  Axis { start: far_side - fixed(start), step: -fixed(step), side: fixed(side) }
+}
+
+// Whether four samples fit one window, with a pixel to spare for rounding and one to interpolate.
+fn Axis.is_dense(self) -> Bool {
+  3 * @step.abs() + 2 * @side.abs() < (6 << fraction_bits) - 16
+}
+
+// The least position that the first `count` samples take in.
+fn Axis.corner(self, count: Int) -> Int { @start + min(0, (count - 1) * @step) - @side.abs() }
+
+// For each sample of a block, the corner of its group, and how far each of its taps is from that.
+type Lanes { corners: [u32; block_size], taps: [[u32; block_size]; 3] }
+
+// On a line that isn't dense, each sample has a quarter of a window to itself. This bit of its
+// number says which half of the axis that's in.
+inline fn Axis.lanes(self, is_dense: Bool, half_bit: Int) -> Lanes {
+  var lanes = Lanes { corners: [0; block_size], taps: [[0; block_size]; 3] }
+  var steps = [0; block_size], corners = [0; block_size]
+  corner = @corner(if is_dense { 4 } else { 1 })
+  for k in 0..block_size { steps[k] = k *% @step }
+  for k in 0..block_size {
+    corners[k] = (corner +% if is_dense { steps[k / 4 * 4] } else { steps[k] }) >> 4
+  }
+
+  for k in 0..block_size { lanes.corners[k] = u32.wrap(corners[k]) }
+  for k in 0..block_size {
+    corners[k] = corners[k] -% if is_dense or k & half_bit == 0 { 0 } else { 4 << lane_bits }
+  }
+
+  for tap in 0..3 {
+    start = @start + (tap - 1) * @side
+    for k in 0..block_size {
+      lanes.taps[tap][k] = u32.wrap(((start +% steps[k]) >> 4) -% corners[k])
+    }
+  }
+
+  lanes
+}
+
+// Replaces `levels` with the line's samples. With `is_turned`, the line is on the photo as it would
+// be upside down.
+pub fn sample(line: Line, picture: Photo, is_turned: Bool, edit levels: List<Level>) {
+  x = Axis(line.start.x, line.step.x, line.side.x, picture.width, is_turned)
+  y = Axis(line.start.y, line.step.y, line.side.y, picture.height, is_turned)
+  size = line.count.round_up(block_size)
+  levels.grow_to(size, 0)
+  sample_blocks(picture.pixels, picture.width, x, y, edit levels[..size])
+  levels.truncate(line.count)
+}
+
+simd fn sample_blocks(pixels: [u8], width: Size, x: Axis, y: Axis, edit levels: [Level]) {
+  is_dense = x.is_dense() and y.is_dense()
+  var across = x.lanes(is_dense, 1), down = y.lanes(is_dense, 2)
+  group = if is_dense { 4 } else { 1 }
+  var at_x = x.corner(group), at_y = y.corner(group)
+  (step_x, step_y) = (group * x.step, group * y.step)
+  var ring = [u8(0); (lead + 1) * 256]
+  blocks = levels.size / block_size
+  for block in 0..blocks + lead {
+    if block < blocks {
+      edit windows = ring.chunk(block & lead, 256)
+      if is_dense {
+        for k in 0..4 {
+          at = (at_y >> fraction_bits) *% width +% (at_x >> fraction_bits)
+          copy_square(pixels, width, at, 8, edit windows[64 * k..64 * k + 64])
+          (at_x, at_y) = (at_x +% step_x, at_y +% step_y)
+        }
+      } else {
+        for k in 0..8 {
+          for half in 0..2 {
+            at = (at_y >> fraction_bits) *% width +% (at_x >> fraction_bits)
+            copy_square(
+              pixels,
+              width,
+              at,
+              4,
+              edit windows[32 * k + 4 * half..32 * k + 4 * half + 28],
+            )
+            (at_x, at_y) = (at_x +% step_x, at_y +% step_y)
+          }
+        }
+      }
+    }
+
+    if block >= lead {
+      totals = interpolate(ring.chunk((block - lead) & lead, 256), across, down)
+      var narrow = [i16(0); block_size]
+      for k in 0..block_size { narrow[k] = i16.wrap(totals[k] >> 14) }
+      edit out = levels.chunk(block - lead, block_size)
+      for k in 0..block_size { out[k] = narrow[k] }
+      for k in 0..block_size {
+        across.corners[k] = across.corners[k] +% u32.wrap(x.step)
+        down.corners[k] = down.corners[k] +% u32.wrap(y.step)
+      }
+    }
+  }
+}
+
+inline fn copy_square(pixels: [u8], width: Size, at: Int, size: Size, edit window: [u8]) {
+  require 1 <= size <= 8, window.size == 9 * size - 8
+
+  if 0 <= at <= pixels.size - (size - 1) * width - size {
+    for row in 0..size {
+      window[8 * row..8 * row + size].copy_from(pixels[at + row * width..at + row * width + size])
+    }
+  } else {
+    copy_at_rim(pixels, width, at, edit window)
+  }
+}
+
+// A window may stick out of the photo, though the line doesn't. Nothing reads that part of it.
+fn copy_at_rim(pixels: [u8], width: Size, at: Int, edit window: [u8]) {
+  size = (window.size + 8) / 9
+  var k = 0
+  while k < window.size {
+    if pixels.get(at + k / 8 * width + k % 8) is some(pixel) { window[k] = pixel }
+    k += if k % 8 == size - 1 { 9 - size } else { 1 }
+  }
+}
+
+// Returns the sum of each sample's three taps, times 2^16.
+inline fn interpolate(windows: [u8], across: Lanes, down: Lanes) -> [i32; block_size] {
+  require windows.size == 256
+
+  var totals = [i32(3 << 23); block_size]
+  for tap in 0..3 {
+    // The low byte is the position's fraction, and the next is the place of its pixel in the
+    // window.
+    var xs = [u32(0); 16], ys = [u32(0); 16]
+    for k in 0..16 {
+      x = (across.corners[k] & fraction) +% across.taps[tap][k]
+      y = (down.corners[k] & fraction) +% down.taps[tap][k]
+      xs[k] = (x >> (lane_bits - 8)) | ((y >> (lane_bits - 11)) & 0x3800)
+      ys[k] = y >> (lane_bits - 8)
+    }
+
+    (x_bytes, y_bytes) = (bytes_of(xs), bytes_of(ys))
+    var places = [u8(0); 64], picked = [u8(0); 64]
+    for k in 0..64 {
+      places[k] = x_bytes[k / 4 * 4 + 1] +% u8(1 - k % 2 + k / 2 % 2 * 8)
+    }
+
+    for group in 0..4 {
+      var window = [u8(0); 64]
+      for k in 0..64 { window[k] = windows[64 * group + k] }
+      for k in 0..64 {
+        picked[k] = if k / 16 == group { window[Int(places[k] & 63)] } else { picked[k] }
+      }
+    }
+
+    // Each row is blended to 256 times a gray level, less 2^15 so that it fits an i16.
+    var rows = [i16(0); 32], weights = [i16(0); 32]
+    var pairs = [u16(0); 32], rights = [u16(0); 32], downs = [i16(0); 32]
+    for k in 0..32 {
+      pairs[k] = u16(picked[2 * k]) | (u16(picked[2 * k + 1]) << 8)
+    }
+
+    for k in 0..32 {
+      (rights[k], downs[k]) = (u16(x_bytes[k / 2 * 4]), i16(y_bytes[k / 2 * 4]))
+    }
+
+    for k in 0..32 {
+      rise = (pairs[k] & 255) -% (pairs[k] >> 8)
+      rows[k] = i16.wrap(((pairs[k] & 0xff00) ^ 0x8000) +% rise *% rights[k])
+      weights[k] = downs[k] *% signs[k] +% wholes[k]
+    }
+
+    for k in 0..16 {
+      totals[k] = totals[k] +% (
+        i32(rows[2 * k]) * i32(weights[2 * k]) +% i32(rows[2 * k + 1]) * i32(weights[2 * k + 1])
+      )
+    }
+  }
+
+  totals
+}
+
+inline fn bytes_of(words: [u32; 16]) -> [u8; 64] {
+  var bytes = [u8(0); 64]
+  for k in 0..16 {
+    for j in 0..4 { bytes[4 * k + j] = u8.wrap(words[k] >> (8 * j)) }
+  }
+
+  bytes
+}
+
+const signs: [i16; 32] = alternate(-1, 1)
+const wholes: [i16; 32] = alternate(256, 0)
+
+fn alternate(even: i16, odd: i16) -> [i16; 32] {
+  var row = [even; 32]
+  for k in 1..32 by 2 { row[k] = odd }
+  row
+}
