@@ -11,94 +11,283 @@ pub table Filter | near: i16 | far: i16 {
 }
 
 const reach = 2
+
+// An edge is judged against the steepest slope in its block, and in the block to each side.
 const block_size = 16
 
 // No slope under this is an edge. It's about that of a step of four gray levels.
 const min_slope = 160
 
-// Keeps its buffers from one line to the next.
+// How many zeros come before and after the slopes, so that whole vectors can be loaded anywhere.
+const pad = 32
+
+// How many infinities `fenced` has after a line's edges.
+pub const fence_size = 16
+
+// Keeps its buffers from one line to the next. They only grow, and their ends hold leftovers.
 pub type EdgeFinder {
-  // A block of zeros comes before and after the line's own slopes.
   slopes: List<i16> = [],
-  // The steepest slope in each block.
+  // For each slope, the steepest in its block.
   peaks: List<i16> = [],
-  // Where each bar starts and ends, in samples.
-  pub readonly edges: List<F64> = [],
+  // A summit is a slope that's steeper than its neighbors. Each has its sample's number, and the
+  // four slopes from the one before it.
+  samples: List<u32> = [],
+  summits: List<i16> = [],
+  // The summits' own slopes, side by side.
+  heights: List<i16> = [],
+  positions: List<F64> = [],
+  count: Size = 0,
 }
 
 pub fn EdgeFinder.new() -> EdgeFinder { EdgeFinder {} }
 
-// Sets `edges` to those of a line.
-pub fn EdgeFinder.run(edit self, levels: [Level], filter: Filter) {
-  @edges.clear()
-  count = levels.size - 2 * reach
-  if count <= 0 { return }
+// Where each bar of the last line starts and ends, in samples.
+pub fn EdgeFinder.edges(self) -> [F64] { @positions[1..1 + @count] }
 
-  @slopes.clear()
-  @slopes.grow_to(count.round_up(block_size) + 2 * block_size, 0)
-  differentiate(levels, filter, edit @slopes[block_size..block_size + count])
-  measure_blocks(@slopes, edit @peaks)
-  pick_edges(@slopes, @peaks, edit @edges)
+// The same, with minus infinity before them, and infinities after.
+pub fn EdgeFinder.fenced(self) -> [F64] { @positions[..1 + @count + fence_size] }
+
+// Finds the edges of a line.
+pub fn EdgeFinder.run(edit self, levels: [Level], filter: Filter) {
+  size = max(levels.size - 2 * reach, 0).round_up(64) + 2 * pad
+  if @slopes.size < size {
+    @slopes.grow_to(size, 0)
+    @peaks.grow_to(size, 0)
+    @samples.grow_to(size, 0)
+    @summits.grow_to(4 * size, 0)
+    @heights.grow_to(size, 0)
+    @positions.grow_to(size, 0.0)
+  }
+
+  differentiate(levels, filter, edit @slopes[..size], edit @peaks[..size])
+  found = find_summits(@slopes[..size], @peaks[..size], edit @samples, edit @summits)
+  @count = pick_edges(found, @samples, @summits, edit @heights, edit @positions)
 }
 
-// The weights' sizes add up to no more than 10, so a slope fits in an i16 and nothing wraps.
-simd fn differentiate(levels: [Level], filter: Filter, edit slopes: [i16]) {
-  require levels.size == slopes.size + 2 * reach
+// Leaves the first `pad` slopes and peaks as the zeros that they are.
+simd fn differentiate(levels: [Level], filter: Filter, edit slopes: [i16], edit peaks: [i16]) {
+  require peaks.size == slopes.size
 
   (near, far) = (filter.near, filter.far)
-  for at in 0..slopes.size {
-    slopes[at] = near *% (levels[at + 3] - levels[at + 1]) +% far *% (levels[at + 4] - levels[at])
+  var at: Size = 0
+  while at + 36 <= levels.size {
+    row = levels[at..at + 36]
+    var found = [i16(0); 32]
+
+    // The weights' sizes add up to no more than 10, so a slope fits in an i16 and nothing wraps.
+    for k in 0..32 {
+      found[k] = near *% (row[k + 3] - row[k + 1]) +% far *% (row[k + 4] - row[k])
+    }
+
+    store(found, edit slopes[pad + at..pad + at + 32])
+    store(block_peaks(found), edit peaks[pad + at..pad + at + 32])
+    at += 32
+  }
+
+  // The rest is the end of a vector that stops where the line does, moved down to its start.
+  rest = max(levels.size - 2 * reach - at, 0)
+  var last = [i16(0); 32]
+  if at > 0 {
+    row = levels[levels.size - 36..]
+    var found = [i16(0); 32]
+    for k in 0..32 {
+      found[k] = near *% (row[k + 3] - row[k + 1]) +% far *% (row[k + 4] - row[k])
+    }
+
+    for k in 0..32 {
+      from = u16(k) +% u16.wrap(32 - rest)
+      last[k] = if from < 32 { found[Int(from & 31)] } else { 0 }
+    }
+  } else {
+    var found = [i16(0); 32]
+    for k in 0..rest {
+      found[k] = near *% (levels[k + 3] - levels[k + 1]) +% far *% (levels[k + 4] - levels[k])
+    }
+
+    last = found
+  }
+
+  store(last, edit slopes[pad + at..pad + at + 32])
+  store(block_peaks(last), edit peaks[pad + at..pad + at + 32])
+  for start in pad + at + 32..slopes.size by 32 {
+    store([0; 32], edit slopes[start..start + 32])
+    store([0; 32], edit peaks[start..start + 32])
   }
 }
 
-simd fn measure_blocks(slopes: [i16], edit peaks: List<i16>) {
-  peaks.clear()
-  for block in 0..slopes.size / block_size {
-    row = slopes[block * block_size..(block + 1) * block_size]
-    var peak: i16 = 0
-    for k in 0..block_size { peak = max(peak, max(row[k], 0 -% row[k])) }
-    peaks.push(peak)
-  }
+inline fn store(row: [i16; 32], edit to: [i16]) {
+  require to.size == 32
+
+  for k in 0..32 { to[k] = row[k] }
 }
 
-// An edge is a slope that's steeper than its neighbors, and isn't dwarfed by any nearby. Judging it
-// by what's nearby lets the light change along the line.
-simd fn pick_edges(slopes: [i16], peaks: [i16], edit edges: List<F64>) {
-  var last_slope: i16 = 0
-  for block in 1..peaks.size - 1 {
-    needed = max(max(peaks[block - 1], max(peaks[block], peaks[block + 1])) / 6, min_slope)
-    if peaks[block] < needed { continue }
+inline fn block_peaks(slopes: [i16; 32]) -> [i16; 32] {
+  var peaks = [i16(0); 32]
+  for k in 0..32 { peaks[k] = max(slopes[k], 0 -% slopes[k]) }
+  for round in 0..4 {
+    var others = [i16(0); 32]
+    for k in 0..32 { others[k] = peaks[k ^ (1 << round)] }
+    for k in 0..32 { peaks[k] = max(peaks[k], others[k]) }
+  }
 
-    row = slopes[block * block_size - 1..(block + 1) * block_size + 1]
-    var found = u64(masks.bitmask_x16(k => is_edge(row[k], row[k + 1], row[k + 2], needed)))
-    while found != 0 {
-      k = masks.first_set_bit(found)
-      found = masks.clear_first_set_bit(found)
-      slope = row[k + 1]
-      position = F64((block - 1) * block_size + k + reach) + summit(row[k], slope, row[k + 2])
+  peaks
+}
 
-      // Bars and spaces take turns, so of two edges in a row that go the same way, the steeper
-      // wins.
-      if (slope < 0) == (edges.size % 2 == 0) {
-        edges.push(position)
-        last_slope = slope
-      } else if slope.abs() > last_slope.abs() and edges.size > 0 {
-        edges[edges.size - 1] = position
-        last_slope = slope
+// Lists the slopes that are steeper than their neighbors, and aren't dwarfed by any nearby. Judging
+// them by what's nearby lets the light change along the line. Returns how many there are.
+simd fn find_summits(
+  slopes: [i16],
+  peaks: [i16],
+  edit samples: [u32],
+  edit summits: [i16],
+) -> Size {
+  require peaks.size == slopes.size, summits.size == 4 * samples.size
+
+  var count: Size = 0
+  for at in 0..slopes.size - 2 * pad by 64 {
+    (row, nearby) = (slopes[at + pad - 1..at + pad + 67], peaks[at + pad - 16..at + pad + 80])
+    var found = u64(summit_mask(row[..34], nearby[..64]))
+      | (u64(summit_mask(row[32..66], nearby[32..])) << 32)
+    first = u32(at + reach)
+
+    // Listing eight at a time leaves few branches to predict. The spare ones are written over.
+    end = count + found.count_ones()
+    while count < end {
+      edit some_samples = samples[count..count + 8]
+      edit some_summits = summits[4 * count..4 * count + 32]
+      for j in 0..8 {
+        k = masks.first_set_bit(found)
+        found = masks.clear_first_set_bit(found)
+        some_samples[j] = first +% u32(k)
+        some_summits[4 * j..4 * j + 4].copy_from(row[k..k + 4])
+      }
+
+      count += 8
+    }
+
+    count = end
+  }
+
+  count
+}
+
+inline fn summit_mask(row: [i16], peaks: [i16]) -> u32 {
+  require row.size == 34, peaks.size == 64
+
+  var needed = [i16(0); 32]
+  for k in 0..32 {
+    peak = u16.wrap(max(peaks[k], max(peaks[k + block_size], peaks[k + 2 * block_size])))
+    needed[k] = max(i16(peak / 6), min_slope)
+  }
+
+  masks.bitmask_x32(k => {
+    (before, slope, after) = (row[k], row[k + 1], row[k + 2])
+    rises = slope >= max(needed[k], max(before +% 1, after))
+    falls = slope <= min(0 -% needed[k], min(before -% 1, after))
+    rises | falls
+  })
+}
+
+// Bars and spaces take turns, so of several summits in a row that go the same way, only the first
+// of the steepest is an edge. Writes the edges as `fenced` has them, and returns their number.
+simd fn pick_edges(
+  count: Size,
+  samples: [u32],
+  summits: [i16],
+  edit heights: [i16],
+  edit positions: [F64],
+) -> Size {
+  for at in 0..count by 32 {
+    row = summits[4 * at..4 * at + 128]
+    left = i16(min(count - at, 32))
+    var found = [i16(0); 32]
+    for k in 0..32 { found[k] = row[4 * k + 1] }
+    for k in 0..32 {
+      found[k] = if i16(k) < left { found[k] } else { 0 }
+    }
+
+    store(found, edit heights[pad + at..pad + at + 32])
+  }
+
+  end = pad + count.round_up(32)
+  store([0; 32], edit heights[end..end + 32])
+
+  // A line that starts inside a bar has its first edge written where the fence goes.
+  var next: Size = Int(count == 0 or summits[1] < 0)
+  for at in 0..count by 32 {
+    winners = steepest_of_runs(heights, pad + at)
+    (some_samples, some_summits) = (samples[at..at + 32], summits[4 * at..4 * at + 128])
+    edit out = positions[next..next + 32]
+    var written = 0
+    for part in 0..4 {
+      var found = [0.0; 8]
+      for k in 0..8 {
+        j = 8 * part + k
+        found[k] = F64(some_samples[j])
+          + offset(some_summits[4 * j], some_summits[4 * j + 1], some_summits[4 * j + 2])
+      }
+
+      mask = u8.wrap(winners >> (8 * part))
+      order = set_bits[Int(mask)]
+      var packed = [0.0; 8]
+      for k in 0..8 { packed[k] = found[Int(order[k] & 7)] }
+      edit to = out[written..written + 8]
+      for k in 0..8 { to[k] = packed[k] }
+      written += mask.count_ones()
+    }
+
+    next += written
+  }
+
+  edge_count = (next - 1) / 2 * 2  // A bar that runs off the line is no use.
+  positions[0] = -F64.infinity()
+  positions[1 + edge_count..1 + edge_count + fence_size].fill(F64.infinity())
+  edge_count
+}
+
+// Returns a bit for each of 32 heights that no other in its run beats. Zeros end the first and the
+// last run. Each looks further to both sides, until it's beaten or has seen all of its run.
+inline fn steepest_of_runs(heights: [i16], at: Size) -> u32 {
+  row = heights[at..at + 32]
+  var signs = [i16(0); 32], own = [i16(0); 32]
+  for k in 0..32 { signs[k] = (row[k] >> 15) | 1 }
+  for k in 0..32 { own[k] = row[k] *% signs[k] }
+
+  var winners = masks.bitmask_x32(k => own[k] > 0)
+  var goes_back = winners, goes_on = winners, distance = 1
+  while distance <= 3 or winners & (goes_back | goes_on) != 0 {
+    // Once a side's runs have all ended, it doesn't matter what's loaded there.
+    (back, on) = (max(at - distance, 0), min(at + distance, heights.size - 32))
+    (earlier, later) = (heights[back..back + 32], heights[on..on + 32])
+    goes_back &= masks.bitmask_x32(k => earlier[k] *% signs[k] > 0)
+    goes_on &= masks.bitmask_x32(k => later[k] *% signs[k] > 0)
+    winners &= ~(goes_back & masks.bitmask_x32(k => earlier[k] *% signs[k] >= own[k]))
+    winners &= ~(goes_on & masks.bitmask_x32(k => later[k] *% signs[k] > own[k]))
+    distance += 1
+  }
+
+  winners
+}
+
+// Where the parabola through three slopes is steepest, as an offset from the middle one.
+inline fn offset(before: i16, slope: i16, after: i16) -> F64 {
+  0.5 * F64(i32(before) - i32(after)) / F64(i32(before) + i32(after) - 2 * i32(slope))
+}
+
+// For each byte, the places of its set bits.
+const set_bits: [[u8; 8]; 256] = list_set_bits()
+
+fn list_set_bits() -> [[u8; 8]; 256] {
+  var places: [[u8; 8]; 256] = [[0; 8]; 256]
+  for byte in 0..256 {
+    var count = 0
+    for bit in 0..8 {
+      if (byte >> bit) & 1 == 1 {
+        places[byte][count] = u8(bit)
+        count += 1
       }
     }
   }
 
-  edges.truncate(edges.size / 2 * 2)  // A bar that runs off the line is no use.
-}
-
-inline fn is_edge(before: i16, slope: i16, after: i16, needed: i16) -> Bool {
-  rises = (slope >= needed) & (slope > before) & (slope >= after)
-  falls = (slope <= 0 -% needed) & (slope < before) & (slope <= after)
-  rises | falls
-}
-
-// Where the parabola through three slopes is steepest, as an offset from the middle one.
-inline fn summit(before: i16, slope: i16, after: i16) -> F64 {
-  0.5 * (F64(before) - F64(after)) / (F64(before) - 2.0 * F64(slope) + F64(after))
+  places
 }

@@ -79,9 +79,9 @@ fn Scanner.probe(edit self, picture: Photo, area: Area, scale: F64) -> Look? {
   for at in all.size / 8..all.size by 1 + all.size / 4 {
     levels.sample(all[at], picture, @is_turned, edit @levels)
     @finder.run(@levels, :smooth)
-    if @finder.edges.size >= needed {
-      best = look.measure(picture, all[at], @levels, @finder.edges, scale)
-      needed = @finder.edges.size + 1
+    if @finder.edges().size >= needed {
+      best = look.measure(picture, all[at], @levels, @finder.edges(), scale)
+      needed = @finder.edges().size + 1
     }
   }
 
@@ -98,7 +98,7 @@ fn Scanner.scan_area(edit self, picture: Photo, area: Area) -> List<Ballot> {
     levels.sample(line, picture, @is_turned, edit @levels)
     for filter in Filter.all {
       @finder.run(@levels, filter)
-      var crossed = copy @finder.edges
+      var crossed = copy @finder.edges()
       ballots.cast(index, edit crossed, edit found)
     }
   }
