@@ -1,13 +1,8 @@
 // Finds where a label may be, by joining nearby tiles whose edges are strong and face one way.
 
+import masks
 import ./tiles { Grid, Tile, tile_size }
 import ./vector { Vector }
-
-// The share of a tile's edge energy that has to face one way. Noise alone gives about 0.15.
-const min_coherence = 0.45
-
-// The energy that faces one way, which is about that of stripes five gray levels deep.
-const min_strength = 130_000.0
 
 // The cosine of twice the angle by which a tile may differ from its area. That's 22 degrees, since
 // perspective makes a label's bars fan out.
@@ -25,35 +20,80 @@ pub data Area {
   across: Vector,
 }
 
-// Returns a unit vector at twice the angle that the tile's edges face, or none if they're weak or
-// face many ways. Doubling makes the two sides of a bar agree, so that these can be averaged.
-fn facing(tile: Tile) -> Vector? {
-  doubled = Vector { x: F64(tile.xx) - F64(tile.yy), y: 2.0 * F64(tile.xy) }
-  needed = max(min_strength, min_coherence * (F64(tile.xx) + F64(tile.yy)))
-  if doubled.dot(doubled) < needed * needed { return none }
-  doubled.times(1.0 / doubled.length())
+// The striped tiles that no area has yet.
+type Unclaimed {
+  // A bit for each tile, in rows of `stride` with a border of `max_gap` that's always clear.
+  stride: Size,
+  words: List<u64>,
+  // Which bits were set at first, and how many came before each word. They find a bit's tile.
+  striped: List<u64>,
+  counts: List<Size>,
+}
+
+const reach = 2 * max_gap + 1
+
+fn Unclaimed.of(grid: Grid) -> Unclaimed {
+  stride = grid.columns + 2 * max_gap
+  var words = List.filled((grid.rows + 2 * max_gap) * stride / 64 + 2, u64(0))
+  for tile in grid.striped {
+    at = bit_of(tile, stride)
+    words[at >> 6] |= u64(1) << (at & 63)
+  }
+
+  var counts = List.filled(words.size, Size(0))
+  for at in 1..words.size { counts[at] = counts[at - 1] + words[at - 1].count_ones() }
+  Unclaimed { stride, words: copy words, striped: words, counts }
+}
+
+inline fn bit_of(tile: Tile, stride: Size) -> Int {
+  (Int(tile.row) + max_gap) * stride + Int(tile.column) + max_gap
+}
+
+inline fn Unclaimed.has(self, at: Int) -> Bool { (@words[at >> 6] >> (at & 63)) & 1 == 1 }
+
+inline fn Unclaimed.remove(edit self, at: Int) { @words[at >> 6] &= ~(u64(1) << (at & 63)) }
+
+// Where this bit's tile is in the grid's list.
+inline fn Unclaimed.rank(self, at: Int) -> Int {
+  @counts[at >> 6] + (@striped[at >> 6] & ((u64(1) << (at & 63)) - 1)).count_ones()
+}
+
+// Returns the square of bits whose top left is `corner`, with a byte for each row.
+inline fn Unclaimed.square(self, corner: Int) -> u64 {
+  var bits: u64 = 0
+  for y in 0..reach {
+    at = corner + y * @stride
+    (low, high) = (@words[at >> 6], @words[(at >> 6) + 1])
+    row = (low >> (at & 63)) | ((high <<% 1) <<% (63 - (at & 63)))
+    bits |= (row & ((1 << reach) - 1)) << (8 * y)
+  }
+
+  bits
 }
 
 pub fn find(grid: Grid) -> List<Area> {
-  var unclaimed = grid.tiles.map(facing), areas = List<Area>(), members = List<Int>()
-  for seed in 0..unclaimed.size {
-    var total = unclaimed[seed].take() else continue
+  var unclaimed = Unclaimed.of(grid), areas = List<Area>(), members = List<Int>()
+  stride = unclaimed.stride
+  for seed, first in grid.striped {
+    if not unclaimed.has(bit_of(first, stride)) { continue }
+    unclaimed.remove(bit_of(first, stride))
     members.clear()
     members.push(seed)
 
-    var next = 0
+    var total = first.facing, next = 0
     while next < members.size {
-      (column, row) = (members[next] % grid.columns, members[next] / grid.columns)
+      corner = bit_of(grid.striped[members[next]], stride) - max_gap * stride - max_gap
       needed = min_agreement * total.length()
-      var joined = Vector { x: 0.0, y: 0.0 }
-      for y in max(row - max_gap, 0)..min(row + max_gap + 1, grid.rows) {
-        for x in max(column - max_gap, 0)..min(column + max_gap + 1, grid.columns) {
-          at = y * grid.columns + x
-          if unclaimed[at] is some(direction) and direction.dot(total) >= needed {
-            joined = joined.plus(direction)
-            unclaimed[at] = none
-            members.push(at)
-          }
+      var joined = Vector { x: 0.0, y: 0.0 }, nearby = unclaimed.square(corner)
+      while nearby != 0 {
+        k = masks.first_set_bit(nearby)
+        nearby = masks.clear_first_set_bit(nearby)
+        at = corner + (k >> 3) * stride + (k & 7)
+        other = unclaimed.rank(at)
+        if grid.striped[other].facing.dot(total) >= needed {
+          joined = joined.plus(grid.striped[other].facing)
+          unclaimed.remove(at)
+          members.push(other)
         }
       }
 
@@ -63,7 +103,7 @@ pub fn find(grid: Grid) -> List<Area> {
 
     if members.size >= min_tiles {
       angle = total.y.atan2(total.x) / 2.0
-      centers = members.map(at => center_of(at % grid.columns, at / grid.columns))
+      centers = members.map(at => center_of(grid.striped[at]))
       areas.push(Area { centers, across: Vector { x: angle.cos(), y: angle.sin() } })
     }
   }
@@ -71,8 +111,8 @@ pub fn find(grid: Grid) -> List<Area> {
   areas
 }
 
-fn center_of(column: Int, row: Int) -> Vector {
-  Vector { x: (F64(column) + 0.5) * F64(tile_size), y: (F64(row) + 0.5) * F64(tile_size) }
+fn center_of(tile: Tile) -> Vector {
+  Vector { x: (F64(tile.column) + 0.5) * F64(tile_size), y: (F64(tile.row) + 0.5) * F64(tile_size) }
 }
 
 // How far the area's long axis moves along the stripes for each pixel that it moves across them.

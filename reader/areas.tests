@@ -1,9 +1,15 @@
 import ../code/number { Number }
 import ../sample { Label, Scene }
+import ./plain
 
 const label = Label { number: Number(123_456_789), module_size: 2.0 }
 
-fn areas_in(scene: Scene) -> List<Area> { find(tiles.measure(sample.draw(scene), false)) }
+fn areas_in(scene: Scene) -> List<Area> {
+  picture = sample.draw(scene)
+  found = find(tiles.measure_and_halve(picture, false).0)
+  expect found == plain.areas_in(picture)
+  found
+}
 
 fn largest_area(seen: Label) -> Area {
   areas = areas_in(Scene { labels: [seen], width: 300, height: 300, light: 0.2, noise: 4.0 })

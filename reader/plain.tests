@@ -13,7 +13,6 @@ import ./lines { Line }
 import ./look { Look }
 import ./photo { Photo }
 import ./survey { Survey, Sweep }
-import ./tiles { Tile }
 import ./vector { Vector }
 import ./votes
 
@@ -87,7 +86,9 @@ pub fn halve(picture: Photo) -> Photo {
   photo.of(picture.width / 2, picture.height / 2, pixels)
 }
 
-fn tile_at(picture: Photo, left: Int, top: Int) -> Tile {
+pub data Tensor { xx: i32, yy: i32, xy: i32 }
+
+fn tensor_at(picture: Photo, left: Int, top: Int) -> Tensor {
   var xx = 0, yy = 0, xy = 0
   for y in top..top + 16 by 2 {
     for x in left..left + 16 {
@@ -101,19 +102,19 @@ fn tile_at(picture: Photo, left: Int, top: Int) -> Tile {
     }
   }
 
-  Tile { xx: i32(xx), yy: i32(yy), xy: i32(xy) }
+  Tensor { xx: i32(xx), yy: i32(yy), xy: i32(xy) }
 }
 
-pub fn tiles_of(picture: Photo) -> List<Tile> {
-  var found = List<Tile>()
+pub fn tensors_of(picture: Photo) -> List<Tensor> {
+  var found = List<Tensor>()
   for top in 1..picture.height - 16 by 16 {
-    for left in 1..picture.width - 16 by 16 { found.push(tile_at(picture, left, top)) }
+    for left in 1..picture.width - 16 by 16 { found.push(tensor_at(picture, left, top)) }
   }
 
   found
 }
 
-pub fn facing(tile: Tile) -> Vector? {
+pub fn facing(tile: Tensor) -> Vector? {
   doubled = Vector { x: F64(tile.xx) - F64(tile.yy), y: 2.0 * F64(tile.xy) }
   needed = max(130_000.0, 0.45 * (F64(tile.xx) + F64(tile.yy)))
   if doubled.dot(doubled) < needed * needed { return none }
@@ -122,7 +123,7 @@ pub fn facing(tile: Tile) -> Vector? {
 
 pub fn areas_in(picture: Photo) -> List<Area> {
   (columns, rows) = ((picture.width - 2) / 16, (picture.height - 2) / 16)
-  var unclaimed = tiles_of(picture).map(facing), found = List<Area>()
+  var unclaimed = tensors_of(picture).map(facing), found = List<Area>()
   for seed in 0..unclaimed.size {
     var total = unclaimed[seed].take() else continue
     var members: List<(Int, Int)> = [(seed % columns, seed / columns)], next = 0

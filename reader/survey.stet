@@ -45,11 +45,9 @@ pub fn survey(picture: Photo) -> Survey {
 
   is_turned = photo.needs_turning(picture)
   var scanner = Scanner { is_turned }
-  scanner.scan_photo(picture, 1.0)
-  var smaller = tiles.halve(picture, is_turned), scale = 2.0
+  var smaller = scanner.scan_photo(picture, 1.0), scale = 2.0
   while has_room(smaller) {
-    scanner.scan_photo(smaller, scale)
-    (smaller, scale) = (tiles.halve(smaller, is_turned), 2.0 * scale)
+    (smaller, scale) = (scanner.scan_photo(smaller, scale), 2.0 * scale)
   }
 
   Survey { sweeps: scanner.sweeps, brightness: brightness(smaller) }
@@ -62,13 +60,17 @@ fn brightness(picture: Photo) -> Int {
   picture.pixels.sum(pixel => Int(pixel)) / max(picture.pixels.size, 1)
 }
 
-fn Scanner.scan_photo(edit self, picture: Photo, scale: F64) {
-  for area in areas.find(tiles.measure(picture, @is_turned)) {
+// Returns the photo at half its size, to scan next.
+fn Scanner.scan_photo(edit self, picture: Photo, scale: F64) -> Photo {
+  (grid, halved) = tiles.measure_and_halve(picture, @is_turned)
+  for area in areas.find(grid) {
     glimpse = @probe(picture, area, scale) else continue
     found = @scan_area(picture, area)
     size = F64(area.centers.size) * (F64(tiles.tile_size) * scale).powi(2)
     @sweeps.push(Sweep { ballots: found, look: glimpse, size })
   }
+
+  halved
 }
 
 // Tries a few lines, and describes the one with the most stripes. Returns none if they all have too

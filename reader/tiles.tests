@@ -1,19 +1,44 @@
 import random
 import ./plain
 
-type Side = Int where 0 <= it <= 100
+fn check(picture: Photo) {
+  (columns, rows) = ((picture.width - 2) / 16, (picture.height - 2) / 16)
+  var striped = List<Tile>()
+  for at, tensor in plain.tensors_of(picture) {
+    facing = plain.facing(tensor) else continue
+    striped.push(Tile { column: u32(at % columns), row: u32(at / columns), facing })
+  }
 
-test "the vector passes agree with plain ones" (width: Side, height: Side, seed: Int) {
+  (grid, halved) = (Grid { columns, rows, striped }, plain.halve(picture))
+  expect measure_and_halve(picture, false) == (grid, halved)
+  expect measure_and_halve(picture.upside_down(), true) == (grid, halved.upside_down())
+}
+
+type Width = Int where 18 <= it <= 300
+type Height = Int where 18 <= it <= 70
+
+test "the vector passes agree with plain ones" (width: Width, height: Height, seed: Int) {
   var rng = random.new(seed)
-  picture = Photo(width, height, rng.bytes(width * height))
-  expect halve(picture, false) == plain.halve(picture)
-  expect halve(picture.upside_down(), true).upside_down() == plain.halve(picture)
-  expect measure(picture, false).tiles == plain.tiles_of(picture)
-  expect measure(picture.upside_down(), true).tiles == plain.tiles_of(picture)
+  check(Photo(width, height, rng.bytes(width * height)))
+
+  // With this much noise, some tiles are striped and some aren't.
+  (right, down) = (rng.below(30), rng.below(30))
+  check(Photo(width, height, List.filled_by(width * height, at => {
+    u8((at % width * right + at / width * down) / 50 % 2 * 50 + rng.below(150))
+  })))
+}
+
+test "every tile's sums are exact, whether or not it's striped" (seed: Int) {
+  var rng = random.new(seed)
+  picture = Photo(66, 18, rng.bytes(66 * 18))
+  sums = measure_four(picture.pixels, 66, 0)
+  expect plain.tensors_of(picture)
+    == List.filled_by(4, k => plain.Tensor { xx: sums.xx[k], yy: sums.yy[k], xy: sums.xy[k] })
 }
 
 test "the strongest edges that there can be don't overflow" {
   (right, down) = each((1, 0), (0, 1), (1, 1), (3, 1))
-  pixels = List.filled_by(18 * 18, at => u8((at % 18 * right + at / 18 * down) / 2 % 2 * 255))
-  expect measure(Photo(18, 18, pixels), false).tiles == plain.tiles_of(Photo(18, 18, pixels))
+  check(Photo(18, 18, List.filled_by(18 * 18, at => {
+    u8((at % 18 * right + at / 18 * down) / 2 % 2 * 255)
+  })))
 }
