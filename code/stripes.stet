@@ -44,21 +44,37 @@ pub fn widths(number: Number) -> List<Int> {
 // Edges are compared in steps of this fraction of a module.
 const steps = 32
 
-type Offset = i32 where 0 <= it <= symbol_modules * steps
+type Offset = Int where 0 <= it <= symbol_modules * steps
 
-// For each of the five edges inside a symbol, where each pattern has it. The last pattern is
-// repeated to fill whole vectors.
-const lanes = 104
-const inner_edges: [[Offset; lanes]; 5] = edge_offsets()
+// The misfit of five errors is five times the sum of their squares, less the square of the sum of
+// the first, third and fifth. Ink that has spread, or glare, moves the far edge of all three bars
+// alike, so that forgives most of the error that they share.
+inline fn misfit(errors: [Offset; 5]) -> Int {
+  [a, b, c, d, e] = errors
+  5 * (a * a + b * b + c * c + d * d + e * e) - (a + c + e) * (a + c + e)
+}
 
-fn edge_offsets() -> [[Offset; lanes]; 5] {
-  var offsets: [[Offset; lanes]; 5] = [[0; lanes]; 5]
+// Multiplied out, the misfit of measured edges from a pattern's is the misfit of each from zero,
+// plus a product for each edge. These are the patterns' parts of that, scaled to leave seven bits
+// for the symbol. Edges are in pairs, and the last pattern is repeated to fill whole vectors.
+type Terms { own: [i32; lanes], edges: [[i16; 2 * lanes]; 3] }
+
+const lanes = 112
+const terms = pattern_terms()
+
+fn pattern_terms() -> Terms {
+  var all = Terms { own: [0; lanes], edges: [[0; 2 * lanes]; 3] }
   for lane in 0..lanes {
-    pattern = patterns[min(lane, symbol_count - 1)]
-    for edge in 0..5 { offsets[edge][lane] = i32(steps * pattern[..edge + 1].sum()) }
+    var offsets: [Offset; 5] = [0; 5]
+    for edge in 0..5 {
+      offsets[edge] = steps * patterns[min(lane, symbol_count - 1)][..edge + 1].sum()
+      all.edges[edge / 2][2 * lane + edge % 2] = i16(-64 * offsets[edge])
+    }
+
+    all.own[lane] = i32(128 * misfit(offsets) + lane)
   }
 
-  offsets
+  all
 }
 
 // The largest misfit that still counts as a symbol, which is about one edge that's out by three
@@ -67,34 +83,42 @@ const max_misfit = 3 * steps * steps
 
 // Returns the symbol whose stripes are most like those between these seven edges, or none if they
 // are like no symbol. The edges go from the label's head to its tail, and may rise or fall.
-pub fn match_symbol(edges: [F64; 7]) -> Symbol? {
+pub inline fn match_symbol(edges: [F64; 7]) -> Symbol? {
   scale = F64(symbol_modules * steps) / (edges[6] - edges[0])
   var measured: [Offset; 5] = [0; 5]
   for edge in 0..5 {
     offset = (edges[edge + 1] - edges[0]) * scale + 0.5
-    measured[edge] = i32(try offset.to_int(0, symbol_modules * steps))
+    measured[edge] = try offset.to_int(0, symbol_modules * steps)
   }
 
-  best = best_fit(measured)
-  if best / 128 <= max_misfit { Int(best % 128) } else { none }
+  best = best_fit(measured) + 128 * misfit(measured)
+  if best >> 7 <= max_misfit { best & 127 } else { none }
 }
 
-// Returns the least misfit times 128, plus the symbol that has it.
-simd fn best_fit(measured: [Offset; 5]) -> i32 {
-  var best = i32.max_value()
-  for lane in 0..lanes {
-    a = measured[0] - inner_edges[0][lane]
-    b = measured[1] - inner_edges[1][lane]
-    c = measured[2] - inner_edges[2][lane]
-    d = measured[3] - inner_edges[3][lane]
-    e = measured[4] - inner_edges[4][lane]
+// Returns the least of the patterns' terms, with the symbol that has it in the low seven bits. No
+// sum passes 2^30, so nothing wraps.
+inline fn best_fit(measured: [Offset; 5]) -> Int {
+  [a, b, c, d, e] = measured
+  spread = a + c + e
+  factors = [(5 * a - spread, 5 * b), (5 * c - spread, 5 * d), (5 * e - spread, 0)]
+  var best = [i32.max_value(); 16]
+  for block in 0..lanes / 16 {
+    var sums = [i32(0); 16]
+    for k in 0..16 { sums[k] = terms.own[16 * block + k] }
+    for pair in 0..3 {
+      both = u32(u16.wrap(4 * factors[pair].0)) | (u32(u16.wrap(4 * factors[pair].1)) << 16)
+      var row = [both; 16]
+      for k in 0..16 {
+        first = i32(terms.edges[pair][32 * block + 2 * k]) * i32(i16.wrap(row[k]))
+        second = i32(terms.edges[pair][32 * block + 2 * k + 1]) * i32(i16.wrap(row[k] >> 16))
+        sums[k] = sums[k] +% (first +% second)
+      }
+    }
 
-    // Ink that has spread, or glare, moves the far edge of all three bars alike. So most of the
-    // error that they share is forgiven.
-    spread = a + c + e
-    misfit = 5 * (a * a + b * b + c * c + d * d + e * e) - spread * spread
-    best = min(best, misfit * 128 + i32(lane))
+    for k in 0..16 { best[k] = min(best[k], sums[k]) }
   }
 
-  best
+  var least = i32.max_value()
+  for k in 0..16 { least = min(least, best[k]) }
+  least
 }

@@ -1,3 +1,4 @@
+import ../reader/plain
 import ./number { Serial }
 
 expect all_patterns().size == 108
@@ -48,4 +49,13 @@ expect match_symbol([7.0; 7]) is none
 test "a label's stripes are those that the format gives" {
   printed = widths(Number(123_456_789)).map(width => "{width}").join("")
   expect printed == "522211311412412121142123122132212111242112232122213131113222522"
+}
+
+test "any six stripes match as they do by the plain sum" (widths: [u8; 6], is_falling: Bool) {
+  var edges = [0.0; 7]
+  for at, width in widths {
+    edges[at + 1] = edges[at] + F64(width) * if is_falling { -0.1 } else { 0.1 }
+  }
+
+  expect match_symbol(edges) == plain.match_symbol(edges)
 }

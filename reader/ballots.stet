@@ -1,8 +1,10 @@
 // Turns one scan line's bar edges into symbols. A walk starts at each guard that the line crosses,
 // and steps over whatever it can't read, so a smudged line still has a vote on the rest.
 
+import masks
 import ../code/stripes { head_guard, match_symbol, symbol_modules, symbol_stripes, tail_guard }
 import ../code/symbols { Place, Symbol, place_count }
+import ./edges { fence_size }
 
 // What one walk along a scan line saw.
 pub data Ballot {
@@ -24,25 +26,108 @@ const width_tolerance = 0.16
 // After more unread symbols in a row than this, a walk can't tell which place it has come to.
 const max_missed = 3
 
-// Adds a ballot for each guard on a line, whichever way up its label is. `edges` is left mirrored.
-pub fn cast(line: Int, edit edges: [F64], edit ballots: List<Ballot>) {
-  for _ in 0..2 {
-    for first in 0..edges.size - 5 by 2 {
-      if guard_size(edges, first, head_guard) is some(size) {
-        keep(line, walk(edges, first + head_guard.size, size, is_forward: true), edit ballots)
-      } else if guard_size(edges, first, tail_guard) is some(size) {
-        keep(line, walk(edges, first + tail_guard.size, size, is_forward: false), edit ballots)
-      }
+// Keeps its buffers from one line to the next.
+pub type Caster {
+  pub ballots: List<Ballot> = [],
+  // Where the line may have a guard, as the edge that the walk would start from.
+  forward: List<Size> = [],
+  backward: List<Size> = [],
+  mirrored: List<F64> = [],
+}
+
+pub fn Caster.new() -> Caster { Caster {} }
+
+// Adds a ballot for each guard on a line, whichever way up its label is. It takes the line's edges
+// with the infinities that `EdgeFinder.fenced` puts around them.
+pub simd fn Caster.cast(edit self, line: Int, fenced: [F64]) {
+  require fenced.size > fence_size
+
+  count = fenced.size - 1 - fence_size
+  @forward.clear()
+  @backward.clear()
+  for start in 0..count - 4 by 64 {
+    var found: u64 = 0
+    for at in start..min(start + 64, count - 4) by 8 {
+      found |= possible_guards(fenced[at..at + 14]) <<% ((at - start) & 63)
     }
 
-    edges.reverse()
-    for edit edge in edges { edge = -edge }
+    while found != 0 {
+      first = start + masks.first_set_bit(found)
+      found = masks.clear_first_set_bit(found)
+      if first + 4 >= count { break }
+      if first % 2 == 0 { @forward.push(first) } else { @backward.push(count - 5 - first) }
+    }
+  }
+
+  for first in @forward { try_guard(line, fenced[1..], first, edit @ballots) }
+  if @backward.is_empty() { return }
+
+  @mirrored.grow_to(count + fence_size + 8, 0.0)
+  mirror(fenced, count, edit @mirrored)
+  for first in reverse @backward {
+    try_guard(line, @mirrored[..count + fence_size], first, edit @ballots)
   }
 }
 
-// Narrow stripes can look like a small guard, and then one symbol often matches by chance.
-fn keep(line: Int, symbols: [Symbol?; place_count], edit ballots: List<Ballot>) {
-  if symbols.count(symbol => symbol is not none) >= 2 { ballots.push(Ballot { line, symbols }) }
+// Returns a bit for each of eight edges in a row that could be the first of a guard's five. At an
+// even edge it looks for one that faces forward, and at an odd edge backward. It passes a little
+// more than `guard_size` does. The row starts one edge early.
+inline fn possible_guards(row: [F64]) -> u64 {
+  require row.size == 14
+
+  var spans = [0.0; 8], margins = [0.0; 8], outers = [0.0; 8], inners = [0.0; 8]
+  for k in 0..8 {
+    (before, after) = (row[k + 1] - row[k], row[k + 6] - row[k + 5])
+    (left, right) = (row[k + 3] - row[k + 1], row[k + 5] - row[k + 3])
+    spans[k] = row[k + 5] - row[k + 1]
+    margins[k] = if is_odd[k] == 1 { after } else { before }
+
+    // Either guard has one pair of 7 modules and one of 4, which are 1.5 to each side of half.
+    outers[k] = (if is_odd[k] == 1 { right } else { left }) - 0.5 * spans[k]
+    inners[k] = (row[k + 4] - row[k + 2]) - 0.5 * spans[k]
+  }
+
+  var found: u8 = 0
+  for k in 0..8 {
+    least = spans[k] * ((1.49 - guard_tolerance) / 11.0)
+    most = spans[k] * ((1.51 + guard_tolerance) / 11.0)
+    is_possible = (margins[k] >= spans[k] * ((min_margin - 0.01) / 11.0))
+      & (outers[k] * inners[k] < 0.0)
+      & (outers[k].abs() >= least)
+      & (outers[k].abs() <= most)
+      & (inners[k].abs() >= least)
+      & (inners[k].abs() <= most)
+    found |= if is_possible { u8(1) << k } else { 0 }
+  }
+
+  found
+}
+
+const is_odd: [Int; 8] = [0, 1, 0, 1, 0, 1, 0, 1]
+
+// Writes the edges as they'd be from the line's other end, with infinities after them.
+inline fn mirror(fenced: [F64], count: Size, edit out: [F64]) {
+  var at: Size = 0
+  while at + 8 <= count {
+    row = fenced[count - at - 7..count - at + 1]
+    edit to = out[at..at + 8]
+    for k in 0..8 { to[k] = -row[7 - k] }
+    at += 8
+  }
+
+  for k in at..count { out[k] = -fenced[count - k] }
+  out[count..count + fence_size].fill(F64.infinity())
+}
+
+// Here and below, `edges` has infinities after it, but not before.
+simd fn try_guard(line: Int, edges: [F64], first: Int, edit ballots: List<Ballot>) {
+  head_size = guard_size(edges, first, head_guard)
+  size = head_size else guard_size(edges, first, tail_guard) else return
+  is_forward = head_size is not none
+  start = first + if is_forward { head_guard.size } else { tail_guard.size }
+  if walk(edges, start, size, is_forward) is some(symbols) {
+    ballots.push(Ballot { line, symbols })
+  }
 }
 
 // If this guard starts at edge `first`, returns how wide a symbol next to it would be. It measures
@@ -60,36 +145,59 @@ inline fn guard_size(edges: [F64], first: Int, guard: [Int]) -> F64? {
 }
 
 // Reads symbols from the guard that ends at edge `start`, going toward the label's other end.
-fn walk(edges: [F64], start: Int, first_width: F64, is_forward: Bool) -> [Symbol?; place_count] {
+// Narrow stripes can look like a small guard, and then one symbol often matches by chance, so it
+// returns none unless two do.
+inline fn walk(
+  edges: [F64],
+  start: Int,
+  first_width: F64,
+  is_forward: Bool,
+) -> [Symbol?; place_count]? {
   var symbols: [Symbol?; place_count] = [none; place_count]
-  var at = start, expected = edges[start], width = first_width, missed = 0
-  for step in 0..place_count {
-    // Only every other edge goes the right way to start a symbol.
-    while at + 2 < edges.size and edges[at + 2] - expected < expected - edges[at] { at += 2 }
-    if at + symbol_stripes >= edges.size or missed > max_missed { break }
-
+  var at = start, expected = edges[start], width = first_width, missed = 0, read_count = 0
+  var place = if is_forward { 0 } else { place_count - 1 }
+  while 0 <= place < place_count and at + symbol_stripes < edges.size - fence_size {
     // The longer it is since a symbol was read, the less sure the place of the next one is.
-    is_in_step = (edges[at] - expected).abs() < width * (0.12 + 0.08 * F64(missed))
-    measured = edges[at + symbol_stripes] - edges[at]
+    row = edges[at..at + 7]
+    is_in_step = (row[0] - expected).abs() < width * (0.12 + 0.08 * F64(missed))
+    measured = row[symbol_stripes] - row[0]
     fits = (measured - width).abs() < width * (width_tolerance + 0.03 * F64(missed))
-    if is_in_step and fits and symbol_at(edges[at..], is_forward) is some(symbol) {
-      symbols[if is_forward { step } else { place_count - 1 - step }] = symbol
+    if is_in_step & fits and symbol_at(row, is_forward) is some(symbol) {
+      symbols[place] = symbol
       at += symbol_stripes
-      (expected, width, missed) = (edges[at], measured, 0)
+      (expected, width, missed) = (row[symbol_stripes], measured, 0)
+      read_count += 1
     } else {
       expected += width
       missed += 1
+      if missed > max_missed { break }
+      at = nearest(edges, at, expected)
     }
+
+    place += if is_forward { 1 } else { -1 }
   }
 
-  symbols
+  if read_count >= 2 { symbols } else { none }
 }
 
-fn symbol_at(edges: [F64], is_forward: Bool) -> Symbol? {
-  var head_first = [0.0; 7]
-  for at in 0..7 {
-    head_first[at] = edges[if is_forward { at } else { 6 - at }]
+// Returns the edge that's nearest to `position`, from `start` on. Only every other edge goes the
+// right way to start a symbol.
+inline fn nearest(edges: [F64], start: Int, position: F64) -> Int {
+  var at = start
+  loop {
+    row = edges[at..at + 18]
+    is_passed = masks.bitmask_x16(k => row[k + 2] - position < position - row[k])
+    passed = (is_passed & 0x5555).count_ones()
+    at += 2 * passed
+    if passed < 8 { return at }
   }
+}
 
+inline fn symbol_at(edges: [F64], is_forward: Bool) -> Symbol? {
+  require edges.size == 7
+
+  var head_first = [0.0; 7]
+  (first, step) = if is_forward { (0, 1) } else { (6, -1) }
+  for at in 0..7 { head_first[at] = edges[first + at * step] }
   match_symbol(head_first)
 }

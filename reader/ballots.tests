@@ -1,5 +1,7 @@
+import random
 import ../code/number { Number, Serial }
 import ../code/symbols { encode }
+import ./plain
 
 // A label's edges, with each module `growth` times the size of the one before.
 fn edges_of(number: Number, growth: F64 = 1.0) -> List<F64> {
@@ -12,11 +14,11 @@ fn edges_of(number: Number, growth: F64 = 1.0) -> List<F64> {
   edges
 }
 
-fn seen(take edges: List<F64>) -> List<[Symbol?; place_count]> {
-  var ballots = List<Ballot>()
-  cast(7, edit edges, edit ballots)
-  expect ballots.all(ballot => ballot.line == 7)
-  ballots.map(ballot => ballot.symbols)
+fn seen(edges: List<F64>) -> List<[Symbol?; place_count]> {
+  var caster = Caster()
+  caster.cast(7, [-F64.infinity()].list() + edges + List.filled(fence_size, F64.infinity()))
+  expect caster.ballots == plain.cast(7, edges)
+  caster.ballots.map(ballot => ballot.symbols)
 }
 
 fn all_but(number: Number, hidden: [Int]) -> [Symbol?; place_count] {
@@ -54,3 +56,26 @@ test "half a label gives half a ballot" {
 
 expect seen(List.filled_by(100, at => F64(3 * at))).is_empty()
 expect seen([]).is_empty()
+
+// `seen` compares each with the plain walk.
+test "shaky labels among stray edges give the plain ballots" (seed: Int) {
+  var rng = random.new(seed), edges = List<F64>(), position = 0.0
+  for _ in 0..3 {
+    var widths = stripes.widths(Number(rng.below(1_000_000_000)))
+    if rng.chance(0.5) { widths.reverse() }
+    strays = List.filled_by(2 * rng.below(40), _ => 1 + rng.below(4))
+    shake = rng.float()
+    for width in [4 + rng.below(4)].list() + widths + strays {
+      position += F64(width) + shake * (rng.float() - 0.5)
+      edges.push(position)
+      if rng.chance(0.02) {
+        for _ in 0..2 * rng.below(12) {
+          position += 0.01
+          edges.push(position)
+        }
+      }
+    }
+  }
+
+  _ = seen(edges)
+}

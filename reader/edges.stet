@@ -22,7 +22,7 @@ const min_slope = 160
 const pad = 32
 
 // How many infinities `fenced` has after a line's edges.
-pub const fence_size = 16
+pub const fence_size = 24
 
 // Keeps its buffers from one line to the next. They only grow, and their ends hold leftovers.
 pub type EdgeFinder {

@@ -2,7 +2,7 @@
 
 import ../code/stripes { label_modules }
 import ./areas { Area }
-import ./ballots { Ballot }
+import ./ballots { Ballot, Caster }
 import ./edges { EdgeFinder, Filter }
 import ./levels { Level }
 import ./lines
@@ -95,15 +95,14 @@ fn Scanner.scan_area(edit self, picture: Photo, area: Area) -> List<Ballot> {
   (first, last) = area.extent(area.across)
   margin = max(40.0, max_module_size * F64(label_modules) - (last - first))
 
-  var found = List<Ballot>()
+  var caster = Caster()
   for index, line in lines.sweep(picture, area, area.shear(), margin) {
     levels.sample(line, picture, @is_turned, edit @levels)
     for filter in Filter.all {
       @finder.run(@levels, filter)
-      var crossed = copy @finder.edges()
-      ballots.cast(index, edit crossed, edit found)
+      caster.cast(index, @finder.fenced())
     }
   }
 
-  found
+  caster.ballots
 }
