@@ -32,7 +32,7 @@ pub spec fn is_sealed(symbols: Symbols) -> Bool {
 
 // Each symbol of the seal follows from the five before it. Adding `place` keeps a label that's read
 // one symbol out of step from passing.
-fn seal_symbol(symbols: Symbols, place: Place) -> Symbol {
+pub fn seal_symbol(symbols: Symbols, place: Place) -> Symbol {
   require place >= 5
 
   (a, b, c) = (symbols[place - 5], symbols[place - 4], symbols[place - 3])

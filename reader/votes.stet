@@ -2,7 +2,7 @@
 
 import ../code/number { Number }
 import ../code/symbols {
-  Place, Symbol, Symbols, decode, encode, is_sealed, place_count, spells, symbol_count,
+  Place, Symbol, Symbols, decode, encode, is_sealed, place_count, seal_symbol, spells, symbol_count,
 }
 import ./ballots { Ballot }
 
@@ -27,8 +27,10 @@ pub spec fn supports(ballots: [Ballot], number: Number) -> Bool {
 pub fn pool(ballots: [Ballot]) -> List<Number> {
   claim every number in result { supports(ballots, number) }
 
+  most = most_numbers(ballots)
   var numbers = List<Number>(), tried = Set<[Symbol?; place_count]>()
   for seed in ballots {
+    if numbers.size == most { break }
     if tried.has(seed.symbols) { continue }
     tried.add(seed.symbols)
     proposed = propose(ballots, seed) else continue
@@ -37,6 +39,55 @@ pub fn pool(ballots: [Ballot]) -> List<Number> {
   }
 
   numbers
+}
+
+// Returns how many numbers could be spelled from the symbols that two lines saw, so that the search
+// can stop once it has them all. That's nearly always 0 or 1. Returns none if counting them would
+// be more work than the search.
+fn most_numbers(ballots: [Ballot]) -> Int? {
+  // Stray ballots seldom get as far as the middle.
+  if not ballots.any(ballot => ballot.symbols[place_count / 2] is not none) { return 0 }
+
+  var first_lines: [[Int?; symbol_count]; place_count] = [[none; symbol_count]; place_count]
+  var is_agreed = [[false; symbol_count]; place_count]
+  var agreed = [[u8(0); symbol_count]; place_count], counts = [0; place_count]
+  for ballot in ballots {
+    for place in 0..place_count {
+      symbol = ballot.symbols[place] else continue
+      if is_agreed[place][symbol] { continue }
+      if first_lines[place][symbol] is some(line) and line != ballot.line {
+        (is_agreed[place][symbol], agreed[place][counts[place]]) = (true, u8(symbol))
+        counts[place] += 1
+      } else {
+        first_lines[place][symbol] = ballot.line
+      }
+    }
+  }
+
+  if counts.has(0) { return 0 }
+
+  // The first five symbols settle the rest.
+  choices = counts[0] * counts[1] * counts[2] * counts[3] * counts[4]
+  if choices > 100 * ballots.size { return none }
+
+  var total = 0
+  for choice in 0..choices {
+    var chosen: Symbols = [0; place_count], rest = choice, place = 0
+    while place < place_count {
+      if place < 5 {
+        (chosen[place], rest) = (agreed[place][rest % counts[place]], rest / counts[place])
+      } else {
+        chosen[place] = seal_symbol(chosen, place)
+        if not is_agreed[place][chosen[place]] { break }
+      }
+
+      place += 1
+    }
+
+    total += Int(place == place_count and decode(chosen) is not none)
+  }
+
+  total
 }
 
 // Returns the commonest symbol in each place, among the ballots that don't contradict `seed`.
@@ -62,9 +113,10 @@ fn propose(ballots: [Ballot], seed: Ballot) -> Symbols? {
 fn contradict(one: Ballot, other: Ballot) -> Bool {
   var same = 0, different = 0
   for place, symbol in one.symbols {
-    if symbol is some(mine) and other.symbols[place] is some(theirs) {
-      if mine == theirs { same += 1 } else { different += 1 }
-    }
+    (mine, theirs) = (symbol else -1, other.symbols[place] else -1)
+    is_shared = min(mine, theirs) >= 0
+    same += Int(is_shared & (mine == theirs))
+    different += Int(is_shared & (mine != theirs))
   }
 
   3 * different > same

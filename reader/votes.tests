@@ -1,4 +1,6 @@
+import random
 import ../code/number { Serial }
+import ./plain
 
 const a = Number(123_456_789)
 const b = Number(123_456_790)  // Its first four symbols are the same as a's.
@@ -50,4 +52,21 @@ test "the halves of two labels make no third number" (first: Serial, second: Ser
   })
 
   expect pool(halves).all(number => number == Number(first) or number == Number(second))
+}
+
+test "stopping early loses no number that the plain search finds" (seed: Int) {
+  var rng = random.new(seed)
+  numbers = List.filled_by(1 + rng.below(12), _ => Number(rng.below(1_000_000_000)))
+  (gaps, slips) = (0.7 * rng.float(), 0.2 * rng.float())
+  all = List.filled_by(rng.below(60), _ => {
+    var cast = ballot(rng.below(20), numbers[rng.below(numbers.size)])
+    for edit symbol in cast.symbols {
+      if rng.chance(slips) { symbol = rng.below(symbol_count) }
+      if rng.chance(gaps) { symbol = none }
+    }
+
+    cast
+  })
+
+  expect pool(all) == plain.pool(all)
 }
