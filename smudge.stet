@@ -26,21 +26,21 @@ pub fn read(picture: Photo) -> Reading {
     survey.survey(picture).sweeps.any(sweep => supports(sweep.ballots, found))
   }
 
-  decide(survey.survey(picture))
+  decide(survey.survey(picture), picture)
 }
 
-fn decide(seen: Survey) -> Reading {
+fn decide(seen: Survey, picture: Photo) -> Reading {
   claim if result is :number(found) { seen.sweeps.any(sweep => supports(sweep.ballots, found)) }
 
   var numbers = List<Number>()
   for sweep in seen.sweeps {
     invariant every found in numbers { seen.sweeps.any(other => supports(other.ballots, found)) }
 
-    for found in votes.pool(sweep.ballots) { numbers.push_unique(found) }
+    for found in sweep.numbers { numbers.push_unique(found) }
   }
 
   match numbers {
-    [] => :retake(advice.explain(seen))
+    [] => :retake(advice.explain(seen.describe(picture)))
     [only] => :number(only)
     else => :retake(:several_labels)
   }

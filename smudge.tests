@@ -211,6 +211,6 @@ fn any_photo(seed: Int) -> Photo {
 test "the reader sees and answers exactly as the plain one does" (seed: Int) {
   set_time_limit(120s)
   picture = any_photo(seed)
-  expect survey.survey(picture) == plain.survey_of(picture)
+  expect survey.survey(picture).describe(picture) == plain.describe(picture)
   expect read(picture) == plain.read(picture)
 }

@@ -1,7 +1,7 @@
 // Works out why no number was read, so that the driver knows what to change.
 
 import ../code/symbols { Place, place_count }
-import ./survey { Survey, Sweep }
+import ./survey { Description, Sighting }
 import ./votes
 
 pub table Advice | message: Str {
@@ -35,8 +35,8 @@ const min_stripes = 21
 const min_size = 100.0
 
 // Explains a photo whose sweeps bore out no number.
-pub fn explain(seen: Survey) -> Advice {
-  likely = seen.sweeps.filter(looks_like_label)
+pub fn explain(seen: Description) -> Advice {
+  likely = seen.sightings.filter(looks_like_label)
   best = likely.max_by(sweep => sweep.look.stripe_count + 2 * places_read(sweep)) else {
     return if seen.brightness < min_brightness { :too_dark } else { :no_label }
   }
@@ -58,19 +58,19 @@ pub fn explain(seen: Survey) -> Advice {
   }
 }
 
-fn looks_like_label(sweep: Sweep) -> Bool {
+fn looks_like_label(sweep: Sighting) -> Bool {
   is_large =
     sweep.look.stripe_count >= min_stripes and sweep.size >= min_size * sweep.look.period.powi(2)
   sweep.look.is_irregular and (is_large or places_read(sweep) >= 3)
 }
 
-fn places_read(sweep: Sweep) -> Int {
+fn places_read(sweep: Sighting) -> Int {
   var count = 0
   for place in 0..place_count { count += Int(is_read(sweep, place)) }
   count
 }
 
-fn is_read(sweep: Sweep, place: Place) -> Bool {
+fn is_read(sweep: Sighting, place: Place) -> Bool {
   sweep.ballots.any(
     ballot => ballot.symbols[place] is some(symbol)
       and votes.has_two_lines(sweep.ballots, place, symbol)

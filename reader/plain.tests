@@ -12,14 +12,14 @@ import ./levels { Level }
 import ./lines { Line }
 import ./look { Look }
 import ./photo { Photo }
-import ./survey { Survey, Sweep }
+import ./survey { Description, Sighting }
 import ./vector { Vector }
 import ./votes
 
 pub fn read(picture: Photo) -> Reading {
-  seen = survey_of(picture)
+  seen = describe(picture)
   var numbers = List<Number>()
-  for sweep in seen.sweeps {
+  for sweep in seen.sightings {
     for found in pool(sweep.ballots) { numbers.push_unique(found) }
   }
 
@@ -30,21 +30,24 @@ pub fn read(picture: Photo) -> Reading {
   }
 }
 
-pub fn survey_of(original: Photo) -> Survey {
+pub fn describe(original: Photo) -> Description {
   turned = original.upside_down()
   var picture = if turned.pixels < original.pixels { turned } else { original }
-  var sweeps = List<Sweep>(), scale = 1.0
+  var sightings = List<Sighting>(), scale = 1.0
   while min(picture.width, picture.height) >= 18 {
     for area in areas_in(picture) {
       glimpse = probe(picture, area, scale) else continue
       size = F64(area.centers.size) * (16.0 * scale).powi(2)
-      sweeps.push(Sweep { ballots: scan(picture, area), look: glimpse, size })
+      sightings.push(Sighting { ballots: scan(picture, area), look: glimpse, size })
     }
 
     (picture, scale) = (halve(picture), 2.0 * scale)
   }
 
-  Survey { sweeps, brightness: picture.pixels.sum(gray => Int(gray)) / max(picture.pixels.size, 1) }
+  Description {
+    sightings,
+    brightness: picture.pixels.sum(gray => Int(gray)) / max(picture.pixels.size, 1),
+  }
 }
 
 fn probe(picture: Photo, area: Area, scale: F64) -> Look? {

@@ -1,26 +1,31 @@
 // Goes over a photo at every scale, and collects what the scan lines of each striped area saw.
 
+import ../code/number { Number }
 import ../code/stripes { label_modules }
 import ./areas { Area }
 import ./ballots { Ballot, Caster }
 import ./edges { EdgeFinder, Filter }
 import ./levels { Level }
-import ./lines
+import ./lines { Line }
 import ./look { Look }
 import ./photo { Photo }
-import ./tiles
+import ./tiles { Grid }
+import ./votes { supports }
 
 // The ballots of one set of parallel lines. Lines of different sweeps may cross the same pixels, so
 // they're never pooled together.
-pub data Sweep {
-  ballots: List<Ballot>,
-  look: Look,
-  // How many of the original's pixels its area covers.
-  size: F64,
+pub type Sweep {
+  pub readonly ballots: List<Ballot>,
+  pub readonly numbers: List<Number>,
+  // How many times the photo had been halved.
+  depth: Size,
+  tile_count: Size,
+  probes: List<Line>,
 }
+  claim every found in @numbers { supports(@ballots, found) }
 
-// `brightness` is the photo's mean gray level.
-pub data Survey { sweeps: List<Sweep>, brightness: Int }
+// `halvings` has the photo at half its size, at a quarter, and so on.
+pub type Survey { pub readonly sweeps: List<Sweep>, halvings: List<Photo>, is_turned: Bool }
 
 // Labels with wider modules than this, in pixels, are also read from the next smaller photo.
 const max_module_size = 4.0
@@ -28,81 +33,107 @@ const max_module_size = 4.0
 // An area with fewer edges across it than this is a crease or a tape, and isn't worth a sweep.
 const min_edges = 12
 
-type Scanner {
-  is_turned: Bool,
-  levels: List<Level> = [],
-  finder: EdgeFinder = EdgeFinder(),
-  sweeps: List<Sweep> = [],
-}
-
 // Tiles and scan lines don't fall on the same pixels of a photo that's been turned, so a label
 // that's barely legible could read one way up and not the other. Scanning the same twin either way
 // rules that out.
 pub fn survey(picture: Photo) -> Survey {
-  if not has_room(picture) {
-    return Survey { sweeps: [], brightness: brightness(picture) }
-  }
-
   is_turned = photo.needs_turning(picture)
-  var scanner = Scanner { is_turned }
-  var smaller = scanner.scan_photo(picture, 1.0), scale = 2.0
-  while has_room(smaller) {
-    (smaller, scale) = (scanner.scan_photo(smaller, scale), 2.0 * scale)
+  var grids = List<Grid>(), halvings = List<Photo>()
+  while has_room(at_depth(picture, halvings, grids.size)) {
+    (grid, halved) = tiles.measure_and_halve(at_depth(picture, halvings, grids.size), is_turned)
+    grids.push(grid)
+    halvings.push(halved)
   }
 
-  Survey { sweeps: scanner.sweeps, brightness: brightness(smaller) }
+  var sweeps = List<Sweep>()
+  for depth, grid in grids {
+    scaled = at_depth(picture, halvings, depth)
+    sweeps.append(areas.find(grid).filter_map(area => sweep_area(scaled, is_turned, depth, area)))
+  }
+
+  Survey { sweeps, halvings, is_turned }
+}
+
+fn at_depth(picture: Photo, halvings: [Photo], depth: Size) -> read Photo {
+  if depth == 0 { picture } else { halvings[depth - 1] }
 }
 
 // Whether a row of tiles fits. That's the least in which anything could be found.
 fn has_room(picture: Photo) -> Bool { min(picture.width, picture.height) >= tiles.tile_size + 2 }
 
-fn brightness(picture: Photo) -> Int {
-  picture.pixels.sum(pixel => Int(pixel)) / max(picture.pixels.size, 1)
-}
+// Tries a few lines first, and returns none if they all have too few stripes for a label.
+fn sweep_area(picture: Photo, is_turned: Bool, depth: Size, area: Area) -> Sweep? {
+  shear = area.shear()
+  all = lines.sweep(picture, area, shear, 24.0)
+  var probes = List<Line>()
+  for at in all.size / 8..all.size by 1 + all.size / 4 { probes.push(all[at]) }
+  if not has_stripes(picture, is_turned, probes) { return none }
 
-// Returns the photo at half its size, to scan next.
-fn Scanner.scan_photo(edit self, picture: Photo, scale: F64) -> Photo {
-  (grid, halved) = tiles.measure_and_halve(picture, @is_turned)
-  for area in areas.find(grid) {
-    glimpse = @probe(picture, area, scale) else continue
-    found = @scan_area(picture, area)
-    size = F64(area.centers.size) * (F64(tiles.tile_size) * scale).powi(2)
-    @sweeps.push(Sweep { ballots: found, look: glimpse, size })
-  }
-
-  halved
-}
-
-// Tries a few lines, and describes the one with the most stripes. Returns none if they all have too
-// few for a label.
-fn Scanner.probe(edit self, picture: Photo, area: Area, scale: F64) -> Look? {
-  all = lines.sweep(picture, area, area.shear(), 24.0)
-  var best: Look? = none, needed = min_edges
-  for at in all.size / 8..all.size by 1 + all.size / 4 {
-    levels.sample(all[at], picture, @is_turned, edit @levels)
-    @finder.run(@levels, :smooth)
-    if @finder.edges().size >= needed {
-      best = look.measure(picture, all[at], @levels, @finder.edges(), scale)
-      needed = @finder.edges().size + 1
-    }
-  }
-
-  best
-}
-
-fn Scanner.scan_area(edit self, picture: Photo, area: Area) -> List<Ballot> {
   // A smudge may have cut the area off from the rest of its label.
   (first, last) = area.extent(area.across)
   margin = max(40.0, max_module_size * F64(label_modules) - (last - first))
+  cast = scan(picture, is_turned, lines.sweep(picture, area, shear, margin), 0)
+  Sweep { numbers: votes.pool(cast), ballots: cast, depth, tile_count: area.centers.size, probes }
+}
 
-  var caster = Caster()
-  for index, line in lines.sweep(picture, area, area.shear(), margin) {
-    levels.sample(line, picture, @is_turned, edit @levels)
+fn has_stripes(picture: Photo, is_turned: Bool, probes: [Line]) -> Bool {
+  var grays = List<Level>(), finder = EdgeFinder()
+  for line in probes {
+    levels.sample(line, picture, is_turned, edit grays)
+    finder.run(grays, :smooth)
+    if finder.edges().size >= min_edges { return true }
+  }
+
+  false
+}
+
+// `first` is the number of the first of these lines in its sweep.
+fn scan(picture: Photo, is_turned: Bool, some_lines: [Line], first: Int) -> List<Ballot> {
+  var grays = List<Level>(), finder = EdgeFinder(), caster = Caster()
+  for at, line in some_lines {
+    levels.sample(line, picture, is_turned, edit grays)
     for filter in Filter.all {
-      @finder.run(@levels, filter)
-      caster.cast(index, @finder.fenced())
+      finder.run(grays, filter)
+      caster.cast(first + at, finder.fenced())
     }
   }
 
   caster.ballots
+}
+
+// What advice needs to know of a sweep. `size` is how many of the original's pixels its area
+// covers.
+pub data Sighting { ballots: List<Ballot>, look: Look, size: F64 }
+
+// `brightness` is the photo's mean gray level.
+pub data Description { sightings: List<Sighting>, brightness: Int }
+
+// Takes a closer look at the photo that was surveyed. Only one that gave no number needs it.
+pub fn Survey.describe(self, picture: Photo) -> Description {
+  sightings = @sweeps.map(sweep => {
+    sweep.sighting(at_depth(picture, @halvings, sweep.depth), @is_turned)
+  })
+
+  smallest = at_depth(picture, @halvings, @halvings.size).pixels[..]
+  Description { sightings, brightness: smallest.sum(gray => Int(gray)) / max(smallest.size, 1) }
+}
+
+// Describes the probe with the most stripes.
+fn Sweep.sighting(self, picture: Photo, is_turned: Bool) -> Sighting {
+  scale = F64(1 << @depth)
+  var grays = List<Level>(), finder = EdgeFinder(), best: Look? = none, needed = min_edges
+  for line in @probes {
+    levels.sample(line, picture, is_turned, edit grays)
+    finder.run(grays, :smooth)
+    if finder.edges().size >= needed {
+      best = look.measure(picture, line, grays, finder.edges(), scale)
+      needed = finder.edges().size + 1
+    }
+  }
+
+  Sighting {
+    ballots: @ballots,
+    look: best else panic("an area is only swept if a probe has enough edges"),
+    size: F64(@tile_count) * (F64(tiles.tile_size) * scale).powi(2),
+  }
 }
