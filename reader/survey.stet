@@ -1,5 +1,6 @@
 // Goes over a photo at every scale, and collects what the scan lines of each striped area saw.
 
+import parallel
 import ../code/number { Number }
 import ../code/stripes { label_modules }
 import ./areas { Area }
@@ -33,6 +34,9 @@ const max_module_size = 4.0
 // An area with fewer edges across it than this is a crease or a tape, and isn't worth a sweep.
 const min_edges = 12
 
+// A core takes this much of a sweep at a time. Neighboring lines share much of their memory.
+const samples_per_job = 6000
+
 // Tiles and scan lines don't fall on the same pixels of a photo that's been turned, so a label
 // that's barely legible could read one way up and not the other. Scanning the same twin either way
 // rules that out.
@@ -45,10 +49,16 @@ pub fn survey(picture: Photo) -> Survey {
     halvings.push(halved)
   }
 
-  var sweeps = List<Sweep>()
-  for depth, grid in grids {
+  found = parallel.filled_by(grids.size, depth => {
     scaled = at_depth(picture, halvings, depth)
-    sweeps.append(areas.find(grid).filter_map(area => sweep_area(scaled, is_turned, depth, area)))
+    parallel.map(areas.find(grids[depth]), area => sweep_area(scaled, is_turned, depth, area))
+  })
+
+  var sweeps = List<Sweep>()
+  for some_sweeps in take found {
+    for maybe in take some_sweeps {
+      if take maybe is some(sweep) { sweeps.push(sweep) }
+    }
   }
 
   Survey { sweeps, halvings, is_turned }
@@ -72,7 +82,14 @@ fn sweep_area(picture: Photo, is_turned: Bool, depth: Size, area: Area) -> Sweep
   // A smudge may have cut the area off from the rest of its label.
   (first, last) = area.extent(area.across)
   margin = max(40.0, max_module_size * F64(label_modules) - (last - first))
-  cast = scan(picture, is_turned, lines.sweep(picture, area, shear, margin), 0)
+  swept = lines.sweep(picture, area, shear, margin)
+  share = max(swept.size * samples_per_job / (swept.sum(line => line.count) + 1), 1)
+  cast = parallel
+    .filled_by(swept.size.ceil_div(share), job => {
+      scan(picture, is_turned, swept.chunk_up_to(job, share), job * share)
+    })
+    .flatten()
+
   Sweep { numbers: votes.pool(cast), ballots: cast, depth, tile_count: area.centers.size, probes }
 }
 
@@ -110,7 +127,7 @@ pub data Description { sightings: List<Sighting>, brightness: Int }
 
 // Takes a closer look at the photo that was surveyed. Only one that gave no number needs it.
 pub fn Survey.describe(self, picture: Photo) -> Description {
-  sightings = @sweeps.map(sweep => {
+  sightings = parallel.map(@sweeps, sweep => {
     sweep.sighting(at_depth(picture, @halvings, sweep.depth), @is_turned)
   })
 

@@ -5,6 +5,7 @@
 // are. So what's left over is at the top and the left, and the halved photo is still to be turned.
 
 import masks
+import parallel
 import ./photo { Photo }
 import ./vector { Vector }
 
@@ -37,15 +38,18 @@ pub fn measure_and_halve(picture: Photo, is_turned: Bool) -> (Grid, Photo) {
   corner = if is_turned { spare_rows * picture.width + spare_columns } else { 0 }
 
   band_size = tile_size * picture.width
-  var halved = List.filled(width * height, u8(0)), striped = List<Tile>()
-  for row in 0..height.ceil_div(tile_size / 2) {
+  var halved = List.filled(width * height, u8(0))
+  var bands = List.filled(height.ceil_div(tile_size / 2), List<Tile>())
+  parallel.each_index(bands.size, row => {
     edit out = halved.chunk_up_to(row, tile_size / 2 * width)
     halve_band(picture.pixels[odd + row * band_size..], picture.width, edit out)
     if row < rows {
       band = picture.pixels[corner + row * band_size..]
-      striped.append(measure_band(band, picture.width, columns, u32(row)))
+      bands[row] = measure_band(band, picture.width, columns, u32(row))
     }
-  }
+  })
+
+  var striped = bands.flatten()
 
   // Turning a tile negates both parts of each gradient, which leaves their products as they are.
   if is_turned {
