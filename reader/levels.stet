@@ -233,3 +233,40 @@ fn alternate(even: i16, odd: i16) -> [i16; 32] {
   for k in 1..32 by 2 { row[k] = odd }
   row
 }
+
+// Asks for the pixels under a few parallel lines, row by row. Memory delivers them several times
+// faster like that than as each line comes to them.
+pub fn prefetch(parallel_lines: [Line], picture: Photo, is_turned: Bool) {
+  [first, ..] = parallel_lines else return
+  last = parallel_lines[parallel_lines.size - 1]
+  var left = F64.infinity(), right = -F64.infinity(), top = F64.infinity(), bottom = -F64.infinity()
+  for line in [first, last] {
+    for point in [line.start, line.start.plus(line.step.times(F64(line.count)))] {
+      (left, right) = (min(left, point.x), max(right, point.x))
+      (top, bottom) = (min(top, point.y), max(bottom, point.y))
+    }
+  }
+
+  // In each row, the lines are between two places that move sideways at this rate.
+  lean = first.step.x / if first.step.y.abs() < 1e-4 { 1e-4 } else { first.step.y }
+  first_row = (top - 2.0).to_int_clamped(0, picture.height)
+  one = first.start.x + (F64(first_row) - first.start.y) * lean
+  other = last.start.x + (F64(first_row) - last.start.y) * lean
+  slack = 3.0 + 3.0 * lean.abs()
+  var from = ((min(one, other) - slack) * 256.0).to_int_clamped(-(1 << 60), 1 << 60)
+  var to = ((max(one, other) + slack) * 256.0).to_int_clamped(-(1 << 60), 1 << 60)
+  step = (lean * 256.0).round().to_int_clamped(-(1 << 60), 1 << 60)
+  (least, most) = ((left - 3.0).to_int_clamped(0, picture.width), (right + 3.0).to_int_clamped(0, picture.width))
+  for row in first_row..(bottom + 4.0).to_int_clamped(0, picture.height) {
+    (a, b) = (row *% picture.width +% max(from >> 8, least), row *% picture.width +% min(to >> 8, most))
+    var at = if is_turned { picture.pixels.size -% 1 -% b } else { a }
+    end = at +% (b -% a)
+    while at < end {
+      picture.pixels.prefetch(at)
+      at += 64
+    }
+
+    picture.pixels.prefetch(end)
+    (from, to) = (from +% step, to +% step)
+  }
+}

@@ -107,6 +107,7 @@ fn has_stripes(picture: Photo, is_turned: Bool, probes: [Line]) -> Bool {
 // `first` is the number of the first of these lines in its sweep.
 fn scan(picture: Photo, is_turned: Bool, some_lines: [Line], first: Int) -> List<Ballot> {
   var grays = List<Level>(), finder = EdgeFinder(), caster = Caster()
+  levels.prefetch(some_lines, picture, is_turned)
   for at, line in some_lines {
     levels.sample(line, picture, is_turned, edit grays)
     for filter in Filter.all {
