@@ -256,9 +256,11 @@ pub fn prefetch(parallel_lines: [Line], picture: Photo, is_turned: Bool) {
   var from = ((min(one, other) - slack) * 256.0).to_int_clamped(-(1 << 60), 1 << 60)
   var to = ((max(one, other) + slack) * 256.0).to_int_clamped(-(1 << 60), 1 << 60)
   step = (lean * 256.0).round().to_int_clamped(-(1 << 60), 1 << 60)
-  (least, most) = ((left - 3.0).to_int_clamped(0, picture.width), (right + 3.0).to_int_clamped(0, picture.width))
+  (least, most) =
+    ((left - 3.0).to_int_clamped(0, picture.width), (right + 3.0).to_int_clamped(0, picture.width))
   for row in first_row..(bottom + 4.0).to_int_clamped(0, picture.height) {
-    (a, b) = (row *% picture.width +% max(from >> 8, least), row *% picture.width +% min(to >> 8, most))
+    (a, b) =
+      (row *% picture.width +% max(from >> 8, least), row *% picture.width +% min(to >> 8, most))
     var at = if is_turned { picture.pixels.size -% 1 -% b } else { a }
     end = at +% (b -% a)
     while at < end {

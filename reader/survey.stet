@@ -10,7 +10,7 @@ import ./levels { Level }
 import ./lines { Line }
 import ./look { Look }
 import ./photo { Photo }
-import ./tiles { Grid }
+import ./tiles
 import ./votes { supports }
 
 // The ballots of one set of parallel lines. Lines of different sweeps may cross the same pixels, so
@@ -35,32 +35,31 @@ const max_module_size = 4.0
 const min_edges = 12
 
 // A core takes this much of a sweep at a time. Neighboring lines share much of their memory.
-const samples_per_job = 6000
+const samples_per_job = 10000
 
 // Tiles and scan lines don't fall on the same pixels of a photo that's been turned, so a label
 // that's barely legible could read one way up and not the other. Scanning the same twin either way
 // rules that out.
-pub fn survey(picture: Photo) -> Survey {
-  is_turned = photo.needs_turning(picture)
-  var grids = List<Grid>(), halvings = List<Photo>()
-  while has_room(at_depth(picture, halvings, grids.size)) {
-    (grid, halved) = tiles.measure_and_halve(at_depth(picture, halvings, grids.size), is_turned)
-    grids.push(grid)
-    halvings.push(halved)
-  }
+pub fn survey(picture: Photo) -> Survey { survey_from(picture, photo.needs_turning(picture), 0) }
 
-  found = parallel.filled_by(grids.size, depth => {
-    scaled = at_depth(picture, halvings, depth)
-    parallel.map(areas.find(grids[depth]), area => sweep_area(scaled, is_turned, depth, area))
-  })
+// While some cores sweep this photo, others go on to the next smaller one.
+fn survey_from(picture: Photo, is_turned: Bool, depth: Size) -> Survey {
+  if not has_room(picture) { return Survey { sweeps: [], halvings: [], is_turned } }
+
+  (grid, halved) = tiles.measure_and_halve(picture, is_turned)
+  (found, smaller) = parallel.both_complete(
+    () => parallel.map(areas.find(grid), area => sweep_area(picture, is_turned, depth, area)),
+    () => survey_from(halved, is_turned, depth + 1),
+  )
 
   var sweeps = List<Sweep>()
-  for some_sweeps in take found {
-    for maybe in take some_sweeps {
-      if take maybe is some(sweep) { sweeps.push(sweep) }
-    }
+  for maybe in take found {
+    if take maybe is some(sweep) { sweeps.push(sweep) }
   }
 
+  var halvings = take smaller.halvings
+  sweeps.append(take smaller.sweeps)
+  halvings.insert(0, halved)
   Survey { sweeps, halvings, is_turned }
 }
 
