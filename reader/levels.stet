@@ -41,9 +41,20 @@ fn Axis.new(start: F64, step: F64, side: F64, size: Size, is_turned: Bool) -> Ax
   Axis { start: far_side - fixed(start), step: -fixed(step), side: fixed(side) }
 }
 
+inline fn Axis.skip(self, count: Int) -> Axis { Axis { ..self, start: @start + count * @step } }
+
+// How far apart the taps of four samples can be, with a little for the bits that a lane leaves out.
+fn Axis.span(self) -> Int { 3 * @step.abs() + 2 * @side.abs() + 16 }
+
 // Whether four samples fit one window, with a pixel to spare for rounding and one to interpolate.
-fn Axis.is_dense(self) -> Bool {
-  3 * @step.abs() + 2 * @side.abs() < (6 << fraction_bits) - 16
+fn Axis.is_dense(self) -> Bool { @span() < 6 << fraction_bits }
+
+// The least and the greatest pixel that a window of the first block can start at.
+fn Axis.block_range(self) -> (Int, Int) {
+  (
+    @corner(block_size) >> fraction_bits,
+    (@start + max(0, (block_size - 1) * @step)) >> fraction_bits,
+  )
 }
 
 // The least position that the first `count` samples take in.
@@ -83,52 +94,102 @@ inline fn Axis.lanes(self, is_dense: Bool, half_bit: Int) -> Lanes {
 pub fn sample(line: Line, picture: Photo, is_turned: Bool, edit levels: List<Level>) {
   x = Axis(line.start.x, line.step.x, line.side.x, picture.width, is_turned)
   y = Axis(line.start.y, line.step.y, line.side.y, picture.height, is_turned)
+  is_dense = x.is_dense() and y.is_dense()
   size = line.count.round_up(block_size)
   levels.grow_to(size, 0)
-  sample_blocks(picture.pixels, picture.width, x, y, edit levels[..size])
+
+  // A block's windows may stick out of the photo, though the line doesn't. Such blocks are at the
+  // line's ends, and take more care.
+  var from = 0, to = size
+  while from < to and not is_clear(picture, x.skip(from), y.skip(from)) { from += block_size }
+  while from < to and not is_clear(picture, x.skip(to - block_size), y.skip(to - block_size)) {
+    to -= block_size
+  }
+
+  (pixels, width) = (picture.pixels[..], picture.width)
+  if from > 0 { sample_at_rim(pixels, width, x, y, edit levels[..from]) }
+  if to < size {
+    sample_at_rim(pixels, width, x.skip(to), y.skip(to), edit levels[to..size])
+  }
+
+  if not is_dense {
+    sample_sparse(pixels, width, x.skip(from), y.skip(from), edit levels[from..to])
+  } else if y.span() < 4 << fraction_bits {
+    sample_short(pixels, width, x.skip(from), y.skip(from), edit levels[from..to])
+  } else {
+    sample_dense(pixels, width, x.skip(from), y.skip(from), edit levels[from..to])
+  }
+
   levels.truncate(line.count)
 }
 
-simd fn sample_blocks(pixels: [u8], width: Size, x: Axis, y: Axis, edit levels: [Level]) {
-  is_dense = x.is_dense() and y.is_dense()
+// Whether all that the first block could copy is among the photo's pixels. A window that goes past
+// the left or the right only takes in the next row's.
+fn is_clear(picture: Photo, x: Axis, y: Axis) -> Bool {
+  (left, right) = x.block_range()
+  (top, bottom) = y.block_range()
+  top >= 1
+    and bottom + 10 <= picture.height
+    and left >= -picture.width
+    and right + 8 < 2 * picture.width
+}
+
+simd fn sample_short(pixels: [u8], width: Size, x: Axis, y: Axis, edit levels: [Level]) {
+  sample_blocks(pixels, width, x, y, true, 6, edit levels)
+}
+
+simd fn sample_dense(pixels: [u8], width: Size, x: Axis, y: Axis, edit levels: [Level]) {
+  sample_blocks(pixels, width, x, y, true, 8, edit levels)
+}
+
+simd fn sample_sparse(pixels: [u8], width: Size, x: Axis, y: Axis, edit levels: [Level]) {
+  sample_blocks(pixels, width, x, y, false, 4, edit levels)
+}
+
+inline fn sample_blocks(
+  pixels: [u8],
+  width: Size,
+  x: Axis,
+  y: Axis,
+  is_dense: Bool,
+  rows: Int,
+  edit levels: [Level],
+) {
+  require 4 <= rows <= 8, is_dense or rows == 4
+
   var across = x.lanes(is_dense, 1), down = y.lanes(is_dense, 2)
-  group = if is_dense { 4 } else { 1 }
+  (group, size) = if is_dense { (4, 8) } else { (1, 4) }
   var at_x = x.corner(group), at_y = y.corner(group)
   (step_x, step_y) = (group * x.step, group * y.step)
   var ring = [u8(0); (lead + 1) * 256]
-  blocks = levels.size / block_size
+  (blocks, last) = (levels.size / block_size, pixels.size - (rows - 1) * width - size)
   for block in 0..blocks + lead {
     if block < blocks {
       edit windows = ring.chunk(block & lead, 256)
-      if is_dense {
-        for k in 0..4 {
+      for window in 0..4 {
+        for k in 0..4 / group {
           at = (at_y >> fraction_bits) *% width +% (at_x >> fraction_bits)
-          copy_square(pixels, width, at, 8, edit windows[64 * k..64 * k + 64])
+          if not (0 <= at <= last) { panic("a clear block's windows are in the photo") }
+          copy_rows(
+            pixels,
+            width,
+            at,
+            size,
+            rows,
+            edit windows[64 * window + 32 * (k / 2) + 4 * (k % 2)..],
+          )
           (at_x, at_y) = (at_x +% step_x, at_y +% step_y)
-        }
-      } else {
-        for k in 0..8 {
-          for half in 0..2 {
-            at = (at_y >> fraction_bits) *% width +% (at_x >> fraction_bits)
-            copy_square(
-              pixels,
-              width,
-              at,
-              4,
-              edit windows[32 * k + 4 * half..32 * k + 4 * half + 28],
-            )
-            (at_x, at_y) = (at_x +% step_x, at_y +% step_y)
-          }
         }
       }
     }
 
     if block >= lead {
-      totals = interpolate(ring.chunk((block - lead) & lead, 256), across, down)
-      var narrow = [i16(0); block_size]
-      for k in 0..block_size { narrow[k] = i16.wrap(totals[k] >> 14) }
-      edit out = levels.chunk(block - lead, block_size)
-      for k in 0..block_size { out[k] = narrow[k] }
+      interpolate(
+        ring.chunk((block - lead) & lead, 256),
+        across,
+        down,
+        edit levels.chunk(block - lead, block_size),
+      )
       for k in 0..block_size {
         across.corners[k] = across.corners[k] +% u32.wrap(x.step)
         down.corners[k] = down.corners[k] +% u32.wrap(y.step)
@@ -137,31 +198,42 @@ simd fn sample_blocks(pixels: [u8], width: Size, x: Axis, y: Axis, edit levels: 
   }
 }
 
-inline fn copy_square(pixels: [u8], width: Size, at: Int, size: Size, edit window: [u8]) {
-  require 1 <= size <= 8, window.size == 9 * size - 8
+inline fn copy_rows(pixels: [u8], width: Size, at: Int, size: Size, rows: Size, edit window: [u8]) {
+  require 1 <= size <= 8, 1 <= rows <= 8, window.size >= 8 * rows - 8 + size
+  require 0 <= at <= pixels.size - (rows - 1) * width - size
 
-  if 0 <= at <= pixels.size - (size - 1) * width - size {
-    for row in 0..size {
-      window[8 * row..8 * row + size].copy_from(pixels[at + row * width..at + row * width + size])
-    }
-  } else {
-    copy_at_rim(pixels, width, at, edit window)
+  for row in 0..rows {
+    window[8 * row..8 * row + size].copy_from(pixels[at + row * width..at + row * width + size])
   }
 }
 
-// A window may stick out of the photo, though the line doesn't. Nothing reads that part of it.
-fn copy_at_rim(pixels: [u8], width: Size, at: Int, edit window: [u8]) {
-  size = (window.size + 8) / 9
-  var k = 0
-  while k < window.size {
-    if pixels.get(at + k / 8 * width + k % 8) is some(pixel) { window[k] = pixel }
-    k += if k % 8 == size - 1 { 9 - size } else { 1 }
+// Leaves out what isn't in the photo, which no sample of the line takes in.
+simd fn sample_at_rim(pixels: [u8], width: Size, x: Axis, y: Axis, edit levels: [Level]) {
+  var windows = [u8(0); 256]
+  for first in 0..levels.size by block_size {
+    for k in 0..block_size {
+      at = (y.skip(first + k).corner(1) >> fraction_bits) * width
+        + (x.skip(first + k).corner(1) >> fraction_bits)
+      edit window = windows[32 * (k / 2) + 4 * (k % 2)..]
+      if 0 <= at <= pixels.size - 3 * width - 4 {
+        copy_rows(pixels, width, at, 4, 4, edit window)
+      } else if -3 * width - 4 < at < pixels.size {
+        for j in 0..16 {
+          if pixels.get(at + j / 4 * width + j % 4) is some(pixel) {
+            window[j / 4 * 8 + j % 4] = pixel
+          }
+        }
+      }
+    }
+
+    (across, down) = (x.skip(first).lanes(false, 1), y.skip(first).lanes(false, 2))
+    interpolate(windows, across, down, edit levels[first..first + block_size])
   }
 }
 
 // Returns the sum of each sample's three taps, times 2^16.
-inline fn interpolate(windows: [u8], across: Lanes, down: Lanes) -> [i32; block_size] {
-  require windows.size == 256
+inline fn interpolate(windows: [u8], across: Lanes, down: Lanes, edit levels: [Level]) {
+  require windows.size == 256, levels.size == block_size
 
   var totals = [i32(3 << 23); block_size]
   for tap in 0..3 {
@@ -203,7 +275,7 @@ inline fn interpolate(windows: [u8], across: Lanes, down: Lanes) -> [i32; block_
     for k in 0..32 {
       rise = (pairs[k] & 255) -% (pairs[k] >> 8)
       rows[k] = i16.wrap(((pairs[k] & 0xff00) ^ 0x8000) +% rise *% rights[k])
-      weights[k] = downs[k] *% signs[k] +% wholes[k]
+      weights[k] = if is_lower[k] == 1 { downs[k] } else { 256 -% downs[k] }
     }
 
     for k in 0..16 {
@@ -213,7 +285,9 @@ inline fn interpolate(windows: [u8], across: Lanes, down: Lanes) -> [i32; block_
     }
   }
 
-  totals
+  var narrow = [i16(0); block_size]
+  for k in 0..block_size { narrow[k] = i16.wrap(totals[k] >> 14) }
+  for k in 0..block_size { levels[k] = narrow[k] }
 }
 
 inline fn bytes_of(words: [u32; 16]) -> [u8; 64] {
@@ -225,14 +299,9 @@ inline fn bytes_of(words: [u32; 16]) -> [u8; 64] {
   bytes
 }
 
-const signs: [i16; 32] = alternate(-1, 1)
-const wholes: [i16; 32] = alternate(256, 0)
-
-fn alternate(even: i16, odd: i16) -> [i16; 32] {
-  var row = [even; 32]
-  for k in 1..32 by 2 { row[k] = odd }
-  row
-}
+const is_lower: [i16; 32] = [
+  0, 1, 0, 1, 0, 1, 0, 1, 0, 1, 0, 1, 0, 1, 0, 1, 0, 1, 0, 1, 0, 1, 0, 1, 0, 1, 0, 1, 0, 1, 0, 1,
+]
 
 // Asks for the pixels under a few parallel lines, row by row. Memory delivers them several times
 // faster like that than as each line comes to them.
