@@ -1,12 +1,13 @@
 import ../code/number { Number }
 import ../sample { Label, Scene }
+import ./layer { Layer }
 import ./plain
 
 const label = Label { number: Number(123_456_789), module_size: 2.0 }
 
 fn areas_in(scene: Scene) -> List<Area> {
   picture = sample.draw(scene)
-  found = find(tiles.measure_and_halve(picture, false).0)
+  found = find(tiles.measure(Layer.of(picture)).grid(Layer.of(picture)))
   expect found == plain.areas_in(picture)
   found
 }

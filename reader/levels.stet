@@ -3,8 +3,8 @@
 // Vectors can't fetch pixels from all over a photo, but they can pick from 64 bytes at once. So the
 // 8 by 8 pixels around each group of four samples are copied to a window, and picked from there.
 
+import ./layer { Layer, halve_vector }
 import ./lines { Line }
-import ./photo { Photo }
 
 // A level is the sum of three pixels, times 4.
 pub const levels_per_gray = 12
@@ -89,12 +89,10 @@ inline fn Axis.lanes(self, is_dense: Bool, half_bit: Int) -> Lanes {
   lanes
 }
 
-// Replaces `levels` with the line's samples. With `is_turned`, the line is on the photo as it would
-// be upside down.
-pub fn sample(line: Line, picture: Photo, is_turned: Bool, edit levels: List<Level>) {
-  x = Axis(line.start.x, line.step.x, line.side.x, picture.width, is_turned)
-  y = Axis(line.start.y, line.step.y, line.side.y, picture.height, is_turned)
-  is_dense = x.is_dense() and y.is_dense()
+// Replaces `levels` with the line's samples.
+pub fn sample(line: Line, picture: Layer, edit levels: List<Level>) {
+  x = Axis(line.start.x, line.step.x, line.side.x, picture.width, picture.is_turned)
+  y = Axis(line.start.y, line.step.y, line.side.y, picture.height, picture.is_turned)
   size = line.count.round_up(block_size)
   levels.grow_to(size, 0)
 
@@ -106,26 +104,21 @@ pub fn sample(line: Line, picture: Photo, is_turned: Bool, edit levels: List<Lev
     to -= block_size
   }
 
-  (pixels, width) = (picture.pixels[..], picture.width)
-  if from > 0 { sample_at_rim(pixels, width, x, y, edit levels[..from]) }
-  if to < size {
-    sample_at_rim(pixels, width, x.skip(to), y.skip(to), edit levels[to..size])
+  if from > 0 { sample_at_rim(picture, x, y, edit levels[..from]) }
+  if from < to {
+    sample_inside(picture, x.skip(from), y.skip(from), edit levels[from..to])
   }
 
-  if not is_dense {
-    sample_sparse(pixels, width, x.skip(from), y.skip(from), edit levels[from..to])
-  } else if y.span() < 4 << fraction_bits {
-    sample_short(pixels, width, x.skip(from), y.skip(from), edit levels[from..to])
-  } else {
-    sample_dense(pixels, width, x.skip(from), y.skip(from), edit levels[from..to])
+  if to < size {
+    sample_at_rim(picture, x.skip(to), y.skip(to), edit levels[to..size])
   }
 
   levels.truncate(line.count)
 }
 
 // Whether all that the first block could copy is among the photo's pixels. A window that goes past
-// the left or the right only takes in the next row's.
-fn is_clear(picture: Photo, x: Axis, y: Axis) -> Bool {
+// the left or the right only takes in another row's.
+inline fn is_clear(picture: Layer, x: Axis, y: Axis) -> Bool {
   (left, right) = x.block_range()
   (top, bottom) = y.block_range()
   top >= 1
@@ -134,62 +127,53 @@ fn is_clear(picture: Photo, x: Axis, y: Axis) -> Bool {
     and right + 8 < 2 * picture.width
 }
 
-simd fn sample_short(pixels: [u8], width: Size, x: Axis, y: Axis, edit levels: [Level]) {
-  sample_blocks(pixels, width, x, y, true, 6, edit levels)
+// Six rows are enough for a line that isn't sheared.
+fn sample_inside(picture: Layer, x: Axis, y: Axis, edit levels: [Level]) {
+  rows = if not (x.is_dense() and y.is_dense()) {
+    4
+  } else if y.span() < 4 << fraction_bits {
+    6
+  } else {
+    8
+  }
+
+  match (rows, picture.is_halved) {
+    (4, false) => sample_blocks<4, 1>(picture, x, y, edit levels)
+    (6, false) => sample_blocks<6, 1>(picture, x, y, edit levels)
+    (_, false) => sample_blocks<8, 1>(picture, x, y, edit levels)
+    (4, true) => sample_blocks<4, 2>(picture, x, y, edit levels)
+    (6, true) => sample_blocks<6, 2>(picture, x, y, edit levels)
+    (_, true) => sample_blocks<8, 2>(picture, x, y, edit levels)
+  }
 }
 
-simd fn sample_dense(pixels: [u8], width: Size, x: Axis, y: Axis, edit levels: [Level]) {
-  sample_blocks(pixels, width, x, y, true, 8, edit levels)
-}
-
-simd fn sample_sparse(pixels: [u8], width: Size, x: Axis, y: Axis, edit levels: [Level]) {
-  sample_blocks(pixels, width, x, y, false, 4, edit levels)
-}
-
-inline fn sample_blocks(
-  pixels: [u8],
-  width: Size,
-  x: Axis,
-  y: Axis,
-  is_dense: Bool,
-  rows: Int,
-  edit levels: [Level],
-) {
-  require 4 <= rows <= 8, is_dense or rows == 4
-
-  var across = x.lanes(is_dense, 1), down = y.lanes(is_dense, 2)
-  (group, size) = if is_dense { (4, 8) } else { (1, 4) }
+// With four `rows`, each sample has its own square of pixels. With more, four samples share one.
+simd fn sample_blocks<rows, shrink>(picture: Layer, x: Axis, y: Axis, edit levels: [Level]) {
+  (group, columns) = if rows == 4 { (1, 4) } else { (4, 8) }
+  (pixels, stride) = (picture.pixels, picture.stride)
+  last = pixels.size - (shrink * rows - 1) * stride - shrink * columns
+  block_bytes = 256 * shrink * shrink
+  var across = x.lanes(group == 4, 1), down = y.lanes(group == 4, 2)
   var at_x = x.corner(group), at_y = y.corner(group)
   (step_x, step_y) = (group * x.step, group * y.step)
-  var ring = [u8(0); (lead + 1) * 256]
-  (blocks, last) = (levels.size / block_size, pixels.size - (rows - 1) * width - size)
+  var ring = [u8(0); (lead + 1) * 256 * shrink * shrink]
+  blocks = levels.size / block_size
   for block in 0..blocks + lead {
     if block < blocks {
-      edit windows = ring.chunk(block & lead, 256)
+      edit copied = ring.chunk(block & lead, block_bytes)
       for window in 0..4 {
         for k in 0..4 / group {
-          at = (at_y >> fraction_bits) *% width +% (at_x >> fraction_bits)
+          at = shrink *% ((at_y >> fraction_bits) *% stride +% (at_x >> fraction_bits))
           if not (0 <= at <= last) { panic("a clear block's windows are in the photo") }
-          copy_rows(
-            pixels,
-            width,
-            at,
-            size,
-            rows,
-            edit windows[64 * window + 32 * (k / 2) + 4 * (k % 2)..],
-          )
+          copy_square(pixels, stride, at, rows, shrink, edit copied[place_of(window, k, shrink)..])
           (at_x, at_y) = (at_x +% step_x, at_y +% step_y)
         }
       }
     }
 
     if block >= lead {
-      interpolate(
-        ring.chunk((block - lead) & lead, 256),
-        across,
-        down,
-        edit levels.chunk(block - lead, block_size),
-      )
+      windows = windows_of(ring.chunk((block - lead) & lead, block_bytes), shrink)
+      interpolate(windows, across, down, edit levels.chunk(block - lead, block_size))
       for k in 0..block_size {
         across.corners[k] = across.corners[k] +% u32.wrap(x.step)
         down.corners[k] = down.corners[k] +% u32.wrap(y.step)
@@ -198,42 +182,88 @@ inline fn sample_blocks(
   }
 }
 
-inline fn copy_rows(pixels: [u8], width: Size, at: Int, size: Size, rows: Size, edit window: [u8]) {
-  require 1 <= size <= 8, 1 <= rows <= 8, window.size >= 8 * rows - 8 + size
-  require 0 <= at <= pixels.size - (rows - 1) * width - size
-
-  for row in 0..rows {
-    window[8 * row..8 * row + size].copy_from(pixels[at + row * width..at + row * width + size])
+inline fn copy_square(pixels: [u8], stride: Size, at: Int, rows: Int, shrink: Int, edit to: [u8]) {
+  size = shrink * if rows == 4 { 4 } else { 8 }
+  for row in 0..shrink * rows {
+    (from, start) = (at + row * stride, row_offset(row, shrink))
+    to[start..start + size].copy_from(pixels[from..from + size])
   }
 }
 
-// Leaves out what isn't in the photo, which no sample of the line takes in.
-simd fn sample_at_rim(pixels: [u8], width: Size, x: Axis, y: Axis, edit levels: [Level]) {
-  var windows = [u8(0); 256]
+// Where the pixels for a quarter of a window are copied to.
+inline fn place_of(window: Int, quarter: Int, shrink: Int) -> Int {
+  shrink * (64 * shrink * window + 32 * (quarter / 2) + 4 * (quarter % 2))
+}
+
+// In a halved layer, each row of a window is made from two of the photo's. All the upper ones come
+// first, and then all the lower.
+inline fn row_offset(row: Int, shrink: Int) -> Int {
+  if shrink == 1 { 8 * row } else { 16 * (row / 2) + 128 * (row % 2) }
+}
+
+inline fn windows_of(copied: [u8], shrink: Int) -> [[u8; 64]; 4] {
+  require 1 <= shrink <= 2, copied.size == 256 * shrink * shrink
+
+  var windows = [[u8(0); 64]; 4]
+  for window in 0..4 {
+    if shrink == 1 {
+      for k in 0..64 { windows[window][k] = copied[64 * window + k] }
+    } else {
+      at = 256 * window
+      windows[window] = halve_vector(copied[at..at + 128], copied[at + 128..at + 256])
+    }
+  }
+
+  windows
+}
+
+simd fn sample_at_rim(picture: Layer, x: Axis, y: Axis, edit levels: [Level]) {
+  if picture.is_halved {
+    sample_rim_blocks(picture, x, y, 2, edit levels)
+  } else {
+    sample_rim_blocks(picture, x, y, 1, edit levels)
+  }
+}
+
+// Leaves out the rows that aren't in the photo, which no sample of the line takes in.
+inline fn sample_rim_blocks(picture: Layer, x: Axis, y: Axis, shrink: Int, edit levels: [Level]) {
+  require 1 <= shrink <= 2
+
+  (pixels, stride, size) = (picture.pixels, picture.stride, 4 * shrink)
+  var copied = [u8(0); 1024]
+  var at_x = x.corner(1), at_y = y.corner(1)
   for first in 0..levels.size by block_size {
     for k in 0..block_size {
-      at = (y.skip(first + k).corner(1) >> fraction_bits) * width
-        + (x.skip(first + k).corner(1) >> fraction_bits)
-      edit window = windows[32 * (k / 2) + 4 * (k % 2)..]
-      if 0 <= at <= pixels.size - 3 * width - 4 {
-        copy_rows(pixels, width, at, 4, 4, edit window)
-      } else if -3 * width - 4 < at < pixels.size {
-        for j in 0..16 {
-          if pixels.get(at + j / 4 * width + j % 4) is some(pixel) {
-            window[j / 4 * 8 + j % 4] = pixel
+      at = shrink * ((at_y >> fraction_bits) * stride + (at_x >> fraction_bits))
+      if 0 <= at <= pixels.size - (size - 1) * stride - size {
+        copy_square(pixels, stride, at, 4, shrink, edit copied[place_of(k / 4, k % 4, shrink)..])
+      } else {
+        for row in 0..size {
+          from = at + row * stride
+          to = place_of(k / 4, k % 4, shrink) + row_offset(row, shrink)
+          if 0 <= from < pixels.size {
+            some_pixels = pixels[from..].first_items(size)
+            copied[to..to + some_pixels.size].copy_from(some_pixels)
           }
         }
       }
+
+      (at_x, at_y) = (at_x + x.step, at_y + y.step)
     }
 
     (across, down) = (x.skip(first).lanes(false, 1), y.skip(first).lanes(false, 2))
-    interpolate(windows, across, down, edit levels[first..first + block_size])
+    interpolate(
+      windows_of(copied[..256 * shrink * shrink], shrink),
+      across,
+      down,
+      edit levels[first..first + block_size],
+    )
   }
 }
 
-// Returns the sum of each sample's three taps, times 2^16.
-inline fn interpolate(windows: [u8], across: Lanes, down: Lanes, edit levels: [Level]) {
-  require windows.size == 256, levels.size == block_size
+// Sums each sample's three taps.
+inline fn interpolate(windows: [[u8; 64]; 4], across: Lanes, down: Lanes, edit levels: [Level]) {
+  require levels.size == block_size
 
   var totals = [i32(3 << 23); block_size]
   for tap in 0..3 {
@@ -254,8 +284,7 @@ inline fn interpolate(windows: [u8], across: Lanes, down: Lanes, edit levels: [L
     }
 
     for group in 0..4 {
-      var window = [u8(0); 64]
-      for k in 0..64 { window[k] = windows[64 * group + k] }
+      window = windows[group]
       for k in 0..64 {
         picked[k] = if k / 16 == group { window[Int(places[k] & 63)] } else { picked[k] }
       }
@@ -302,42 +331,3 @@ inline fn bytes_of(words: [u32; 16]) -> [u8; 64] {
 const is_lower: [i16; 32] = [
   0, 1, 0, 1, 0, 1, 0, 1, 0, 1, 0, 1, 0, 1, 0, 1, 0, 1, 0, 1, 0, 1, 0, 1, 0, 1, 0, 1, 0, 1, 0, 1,
 ]
-
-// Asks for the pixels under a few parallel lines, row by row. Memory delivers them several times
-// faster like that than as each line comes to them.
-pub fn prefetch(parallel_lines: [Line], picture: Photo, is_turned: Bool) {
-  [first, ..] = parallel_lines else return
-  last = parallel_lines[parallel_lines.size - 1]
-  var left = F64.infinity(), right = -F64.infinity(), top = F64.infinity(), bottom = -F64.infinity()
-  for line in [first, last] {
-    for point in [line.start, line.start.plus(line.step.times(F64(line.count)))] {
-      (left, right) = (min(left, point.x), max(right, point.x))
-      (top, bottom) = (min(top, point.y), max(bottom, point.y))
-    }
-  }
-
-  // In each row, the lines are between two places that move sideways at this rate.
-  lean = first.step.x / if first.step.y.abs() < 1e-4 { 1e-4 } else { first.step.y }
-  first_row = (top - 2.0).to_int_clamped(0, picture.height)
-  one = first.start.x + (F64(first_row) - first.start.y) * lean
-  other = last.start.x + (F64(first_row) - last.start.y) * lean
-  slack = 3.0 + 3.0 * lean.abs()
-  var from = ((min(one, other) - slack) * 256.0).to_int_clamped(-(1 << 60), 1 << 60)
-  var to = ((max(one, other) + slack) * 256.0).to_int_clamped(-(1 << 60), 1 << 60)
-  step = (lean * 256.0).round().to_int_clamped(-(1 << 60), 1 << 60)
-  (least, most) =
-    ((left - 3.0).to_int_clamped(0, picture.width), (right + 3.0).to_int_clamped(0, picture.width))
-  for row in first_row..(bottom + 4.0).to_int_clamped(0, picture.height) {
-    (a, b) =
-      (row *% picture.width +% max(from >> 8, least), row *% picture.width +% min(to >> 8, most))
-    var at = if is_turned { picture.pixels.size -% 1 -% b } else { a }
-    end = at +% (b -% a)
-    while at < end {
-      picture.pixels.prefetch(at)
-      at += 64
-    }
-
-    picture.pixels.prefetch(end)
-    (from, to) = (from +% step, to +% step)
-  }
-}

@@ -1,5 +1,6 @@
 import random
 import ./areas { Area }
+import ./photo { Photo }
 import ./plain
 import ./vector { Vector }
 
@@ -11,32 +12,38 @@ fn area_facing(degrees: Int) -> Area {
 }
 
 // The lines run from rim to rim, so their first and last windows stick out of the photo.
-fn check_sweep(picture: Photo, degrees: Int, shear: F64) {
+fn check_sweep(picture: Photo, is_halved: Bool, degrees: Int, shear: F64) {
   var levels = List<Level>()
-  turned = picture.upside_down()
-  for line in lines.sweep(picture, area_facing(degrees), shear, 1000.0) {
-    expected = plain.sample(line, picture)
-    sample(line, picture, false, edit levels)
+  (turned, seen) = (picture.upside_down(), if is_halved { plain.halve(picture) } else { picture })
+  for line in lines.sweep(Layer.of(seen), area_facing(degrees), shear, 1000.0) {
+    expected = plain.sample(line, seen)
+    sample(line, Layer.of(picture, false, is_halved), edit levels)
     expect levels == expected
-    sample(line, turned, true, edit levels)
+    sample(line, Layer.of(turned, true, is_halved), edit levels)
     expect levels == expected
   }
 }
 
-test "the vector sampler agrees with a plain one" (degrees: i8, lean: i8, seed: Int) {
+test "the vector sampler agrees with a plain one" (
+  degrees: i8,
+  lean: i8,
+  seed: Int,
+  is_halved: Bool,
+) {
   var rng = random.new(seed)
-  picture =
-    Photo(70, 66, if seed == 0 { List.filled(70 * 66, u8(255)) } else { rng.bytes(70 * 66) })
-  check_sweep(picture, degrees, F64(lean) / 64.0)
+  shrink = 1 + Int(is_halved)
+  (width, height) = (shrink * 70 + rng.below(2), shrink * 66 + rng.below(2))
+  pixels = if seed == 0 { List.filled(width * height, u8(255)) } else { rng.bytes(width * height) }
+  check_sweep(Photo(width, height, pixels), is_halved, degrees, F64(lean) / 64.0)
 }
 
 test "so it does on a line of many blocks" {
   var rng = random.new(1)
-  check_sweep(Photo(400, 66, rng.bytes(400 * 66)), 5, 0.0)
+  check_sweep(Photo(400, 66, rng.bytes(400 * 66)), each(false, true), 5, 0.0)
 }
 
 test "and where four samples only just fit a window, or are far apart" {
-  (degrees, shear) = (each(0, 45, 90, -90), each(1.33, 4.0 / 3.0, -1.34, 1.17, 2.0, 9.0))
+  (degrees, shear) = (each(0, 45, 90, -90), each(0.66, 1.33, 4.0 / 3.0, -1.34, 1.17, 2.0, 9.0))
   var rng = random.new(2)
-  check_sweep(Photo(70, 66, rng.bytes(70 * 66)), degrees, shear)
+  check_sweep(Photo(90, 86, rng.bytes(90 * 86)), each(false, true), degrees, shear)
 }

@@ -1,7 +1,7 @@
 // Lays scan lines across an area.
 
 import ./areas { Area }
-import ./photo { Photo }
+import ./layer { Layer }
 import ./vector { Vector }
 
 // A line is about four pixels thick, and lines that overlapped would not be separate evidence.
@@ -15,9 +15,11 @@ const lines_per_area = 40.0
 // either side, along the bars, which lessens noise and keeps the bars' edges sharp.
 pub data Line { start: Vector, step: Vector, side: Vector, count: Size }
 
+pub fn Line.end(self) -> Vector { @start.plus(@step.times(F64(@count))) }
+
 // Returns parallel lines that cover the area, and go on for `margin` pixels past both its ends, or
 // until the photo ends. They move `shear` pixels along the bars for each pixel across them.
-pub fn sweep(picture: Photo, area: Area, shear: F64, margin: F64) -> List<Line> {
+pub fn sweep(picture: Layer, area: Area, shear: F64, margin: F64) -> List<Line> {
   side = area.across.quarter_turn()
   step = area.across.plus(side.times(shear))
   (first, last) = area.extent(area.across)
@@ -30,7 +32,7 @@ pub fn sweep(picture: Photo, area: Area, shear: F64, margin: F64) -> List<Line> 
     (left, right) = span_inside(origin.x, step.x, picture.width)
     (upper, lower) = span_inside(origin.y, step.y, picture.height)
     from = max(first - margin, max(left, upper))
-    if (min(last + margin, min(right, lower)) - from).to_int(1, picture.pixels.size + 1)
+    if (min(last + margin, min(right, lower)) - from).to_int(1, picture.width * picture.height + 1)
         is some(count) {
       lines.push(Line { start: origin.plus(step.times(from)), step, side, count })
     }

@@ -1,8 +1,8 @@
 // What an area's stripes look like, whether or not they can be read. Advice is chosen from this.
 
+import ./layer { Layer }
 import ./levels { Level, levels_per_gray }
 import ./lines { Line }
-import ./photo { Photo }
 
 // Measured on one scan line. Sizes are in pixels of the original photo.
 pub data Look {
@@ -20,7 +20,7 @@ pub data Look {
 }
 
 // `scale` is how many of the original's pixels one sample stands for.
-pub fn measure(picture: Photo, line: Line, levels: [Level], edges: [F64], scale: F64) -> Look {
+pub fn measure(picture: Layer, line: Line, levels: [Level], edges: [F64], scale: F64) -> Look {
   require edges.size >= 4
 
   periods = List.filled_by(edges.size - 2, at => edges[at + 2] - edges[at])
@@ -44,7 +44,7 @@ pub fn measure(picture: Photo, line: Line, levels: [Level], edges: [F64], scale:
   }
 }
 
-fn is_outside(picture: Photo, line: Line, position: F64) -> Bool {
+fn is_outside(picture: Layer, line: Line, position: F64) -> Bool {
   point = line.start.plus(line.step.times(position))
   not (0.0 < point.x < F64(picture.width - 1) and 0.0 < point.y < F64(picture.height - 1))
 }

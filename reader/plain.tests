@@ -8,6 +8,7 @@ import ./advice
 import ./areas { Area }
 import ./ballots { Ballot }
 import ./edges { Filter }
+import ./layer { Layer }
 import ./levels { Level }
 import ./lines { Line }
 import ./look { Look }
@@ -51,13 +52,14 @@ pub fn describe(original: Photo) -> Description {
 }
 
 fn probe(picture: Photo, area: Area, scale: F64) -> Look? {
-  all = lines.sweep(picture, area, area.shear(), 24.0)
+  all = lines.sweep(Layer.of(picture), area, area.shear(), 24.0)
   var best: Look? = none, needed = 12
   for at in all.size / 8..all.size by 1 + all.size / 4 {
     levels = sample(all[at], picture)
     crossed = edges_of(levels, :smooth)
     if crossed.size >= needed {
-      (best, needed) = (look.measure(picture, all[at], levels, crossed, scale), crossed.size + 1)
+      (best, needed) =
+        (look.measure(Layer.of(picture), all[at], levels, crossed, scale), crossed.size + 1)
     }
   }
 
@@ -67,7 +69,12 @@ fn probe(picture: Photo, area: Area, scale: F64) -> Look? {
 fn scan(picture: Photo, area: Area) -> List<Ballot> {
   (first, last) = area.extent(area.across)
   var found = List<Ballot>()
-  for index, line in lines.sweep(picture, area, area.shear(), max(40.0, 492.0 - (last - first))) {
+  for index, line in lines.sweep(
+    Layer.of(picture),
+    area,
+    area.shear(),
+    max(40.0, 492.0 - (last - first)),
+  ) {
     levels = sample(line, picture)
     for filter in Filter.all { found += cast(index, edges_of(levels, filter)) }
   }

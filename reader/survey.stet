@@ -6,10 +6,12 @@ import ../code/stripes { label_modules }
 import ./areas { Area }
 import ./ballots { Ballot, Caster }
 import ./edges { EdgeFinder, Filter }
+import ./layer { Layer }
 import ./levels { Level }
 import ./lines { Line }
 import ./look { Look }
 import ./photo { Photo }
+import ./prefetch
 import ./tiles
 import ./votes { supports }
 
@@ -25,8 +27,9 @@ pub type Sweep {
 }
   claim every found in @numbers { supports(@ballots, found) }
 
-// `halvings` has the photo at half its size, at a quarter, and so on.
-pub type Survey { pub readonly sweeps: List<Sweep>, halvings: List<Photo>, is_turned: Bool }
+// `quarters` has the photo at a quarter of its size, at a sixteenth, and so on. The scales between
+// those are halved layers.
+pub type Survey { pub readonly sweeps: List<Sweep>, quarters: List<Photo>, is_turned: Bool }
 
 // Labels with wider modules than this, in pixels, are also read from the next smaller photo.
 const max_module_size = 4.0
@@ -42,41 +45,53 @@ const samples_per_job = 10000
 // rules that out.
 pub fn survey(picture: Photo) -> Survey { survey_from(picture, photo.needs_turning(picture), 0) }
 
-// While some cores sweep this photo, others go on to the next smaller one.
+// While some cores sweep this photo and its halving, others go on to its quarter.
 fn survey_from(picture: Photo, is_turned: Bool, depth: Size) -> Survey {
-  if not has_room(picture) { return Survey { sweeps: [], halvings: [], is_turned } }
+  whole = Layer.of(picture, is_turned)
+  if not has_room(whole) { return Survey { sweeps: [], quarters: [], is_turned } }
 
-  (grid, halved) = tiles.measure_and_halve(picture, is_turned)
+  measured = tiles.measure(whole)
   (found, smaller) = parallel.both_complete(
-    () => parallel.map(areas.find(grid), area => sweep_area(picture, is_turned, depth, area)),
-    () => survey_from(halved, is_turned, depth + 1),
+    () => parallel.filled_by(2, halvings => {
+      scaled = Layer.of(picture, is_turned, halvings == 1)
+      parallel.map(
+        areas.find(measured.grid(scaled)),
+        area => sweep_area(scaled, depth + halvings, area),
+      )
+    }),
+    () => {
+      quarter = measured.quarter(whole)
+      var rest = survey_from(quarter, is_turned, depth + 2)
+      rest.quarters.insert(0, quarter)
+      rest
+    },
   )
 
   var sweeps = List<Sweep>()
-  for maybe in take found {
-    if take maybe is some(sweep) { sweeps.push(sweep) }
+  for at_one_scale in take found {
+    for maybe in take at_one_scale {
+      if take maybe is some(sweep) { sweeps.push(sweep) }
+    }
   }
 
-  var halvings = take smaller.halvings
   sweeps.append(take smaller.sweeps)
-  halvings.insert(0, halved)
-  Survey { sweeps, halvings, is_turned }
+  Survey { sweeps, quarters: take smaller.quarters, is_turned }
 }
 
-fn at_depth(picture: Photo, halvings: [Photo], depth: Size) -> read Photo {
-  if depth == 0 { picture } else { halvings[depth - 1] }
+fn Survey.at_depth(self, picture: Photo, depth: Size) -> Layer {
+  Layer.of(if depth < 2 { picture } else { @quarters[depth / 2 - 1] }, @is_turned, depth % 2 == 1)
 }
 
 // Whether a row of tiles fits. That's the least in which anything could be found.
-fn has_room(picture: Photo) -> Bool { min(picture.width, picture.height) >= tiles.tile_size + 2 }
+fn has_room(picture: Layer) -> Bool { min(picture.width, picture.height) >= tiles.tile_size + 2 }
 
 // Tries a few lines first, and returns none if they all have too few stripes for a label.
-fn sweep_area(picture: Photo, is_turned: Bool, depth: Size, area: Area) -> Sweep? {
+fn sweep_area(picture: Layer, depth: Size, area: Area) -> Sweep? {
   shear = area.shear()
   all = lines.sweep(picture, area, shear, 24.0)
   var probes = List<Line>()
   for at in all.size / 8..all.size by 1 + all.size / 4 { probes.push(all[at]) }
-  if not has_stripes(picture, is_turned, probes) { return none }
+  if not has_stripes(picture, probes) { return none }
 
   // A smudge may have cut the area off from the rest of its label.
   (first, last) = area.extent(area.across)
@@ -85,17 +100,17 @@ fn sweep_area(picture: Photo, is_turned: Bool, depth: Size, area: Area) -> Sweep
   share = max(swept.size * samples_per_job / (swept.sum(line => line.count) + 1), 1)
   cast = parallel
     .filled_by(swept.size.ceil_div(share), job => {
-      scan(picture, is_turned, swept.chunk_up_to(job, share), job * share)
+      scan(picture, swept.chunk_up_to(job, share), job * share)
     })
     .flatten()
 
   Sweep { numbers: votes.pool(cast), ballots: cast, depth, tile_count: area.centers.size, probes }
 }
 
-fn has_stripes(picture: Photo, is_turned: Bool, probes: [Line]) -> Bool {
+fn has_stripes(picture: Layer, probes: [Line]) -> Bool {
   var grays = List<Level>(), finder = EdgeFinder()
   for line in probes {
-    levels.sample(line, picture, is_turned, edit grays)
+    levels.sample(line, picture, edit grays)
     finder.run(grays, :smooth)
     if finder.edges().size >= min_edges { return true }
   }
@@ -104,11 +119,11 @@ fn has_stripes(picture: Photo, is_turned: Bool, probes: [Line]) -> Bool {
 }
 
 // `first` is the number of the first of these lines in its sweep.
-fn scan(picture: Photo, is_turned: Bool, some_lines: [Line], first: Int) -> List<Ballot> {
+fn scan(picture: Layer, some_lines: [Line], first: Int) -> List<Ballot> {
   var grays = List<Level>(), finder = EdgeFinder(), caster = Caster()
-  levels.prefetch(some_lines, picture, is_turned)
+  prefetch.fetch_under(some_lines, picture)
   for at, line in some_lines {
-    levels.sample(line, picture, is_turned, edit grays)
+    levels.sample(line, picture, edit grays)
     for filter in Filter.all {
       finder.run(grays, filter)
       caster.cast(first + at, finder.fenced())
@@ -127,20 +142,23 @@ pub data Description { sightings: List<Sighting>, brightness: Int }
 
 // Takes a closer look at the photo that was surveyed. Only one that gave no number needs it.
 pub fn Survey.describe(self, picture: Photo) -> Description {
-  sightings = parallel.map(@sweeps, sweep => {
-    sweep.sighting(at_depth(picture, @halvings, sweep.depth), @is_turned)
-  })
+  sightings = parallel.map(@sweeps, sweep => sweep.sighting(@at_depth(picture, sweep.depth)))
 
-  smallest = at_depth(picture, @halvings, @halvings.size).pixels[..]
-  Description { sightings, brightness: smallest.sum(gray => Int(gray)) / max(smallest.size, 1) }
+  var depth: Size = 0
+  while has_room(@at_depth(picture, depth)) { depth += 1 }
+  smallest = @at_depth(picture, depth)
+  brightness = if smallest.is_halved { mean(smallest.render()) } else { mean(smallest.pixels) }
+  Description { sightings, brightness }
 }
 
+fn mean(pixels: [u8]) -> Int { pixels.sum(gray => Int(gray)) / max(pixels.size, 1) }
+
 // Describes the probe with the most stripes.
-fn Sweep.sighting(self, picture: Photo, is_turned: Bool) -> Sighting {
+fn Sweep.sighting(self, picture: Layer) -> Sighting {
   scale = F64(1 << @depth)
   var grays = List<Level>(), finder = EdgeFinder(), best: Look? = none, needed = min_edges
   for line in @probes {
-    levels.sample(line, picture, is_turned, edit grays)
+    levels.sample(line, picture, edit grays)
     finder.run(grays, :smooth)
     if finder.edges().size >= needed {
       best = look.measure(picture, line, grays, finder.edges(), scale)

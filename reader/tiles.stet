@@ -1,11 +1,12 @@
 // The pass over every pixel, in vectors. It finds the small tiles whose edges are strong and face
-// one way, and halves the photo while its rows are at hand.
+// one way, in a photo and in its halving, and makes the photo at a quarter of its size.
 //
-// With `is_turned`, it treats a photo as if it were upside down, but leaves its pixels where they
-// are. So what's left over is at the top and the left, and the halved photo is still to be turned.
+// The halving is only ever made a band at a time, in one core's cache. Keeping all of it would cost
+// more than the scan lines lose by working out their own pixels.
 
 import masks
 import parallel
+import ./layer { Layer, weigh_pairs }
 import ./photo { Photo }
 import ./vector { Vector }
 
@@ -25,127 +26,106 @@ pub data Tile { column: u32, row: u32, facing: Vector }
 // striped ones are listed, row by row.
 pub data Grid { columns: Size, rows: Size, striped: List<Tile> }
 
-// Also returns the photo at half its size, with each pixel the mean of four. That averages noise
-// away, and brings a large label down to the size that the later filters are made for.
-pub fn measure_and_halve(picture: Photo, is_turned: Bool) -> (Grid, Photo) {
-  require picture.width >= tile_size + 2, picture.height >= tile_size + 2
+// Two rows of the photo's tiles, one of its halving's, and the quarter's pixels in the same place.
+type Band { striped: [List<Tile>; 2], quarter: List<u8> }
 
-  (width, height) = (picture.width / 2, picture.height / 2)
-  (columns, rows) = ((picture.width - 2) / tile_size, (picture.height - 2) / tile_size)
-  odd = if is_turned { picture.height % 2 * picture.width + picture.width % 2 } else { 0 }
-  spare_rows = picture.height - 1 - rows * tile_size
-  spare_columns = picture.width - 2 - columns * tile_size
-  corner = if is_turned { spare_rows * picture.width + spare_columns } else { 0 }
+// The bands are in the order of the photo's own rows, even if it's turned.
+pub type Measured { bands: List<Band> }
 
-  band_size = tile_size * picture.width
-  var halved = List.filled(width * height, u8(0))
-  var bands = List.filled(height.ceil_div(tile_size / 2), List<Tile>())
-  parallel.each_index(bands.size, row => {
-    edit out = halved.chunk_up_to(row, tile_size / 2 * width)
-    halve_band(picture.pixels[odd + row * band_size..], picture.width, edit out)
-    if row < rows {
-      band = picture.pixels[corner + row * band_size..]
-      bands[row] = measure_band(band, picture.width, columns, u32(row))
-    }
-  })
+pub fn measure(whole: Layer) -> Measured {
+  require not whole.is_halved, whole.width >= tile_size + 2, whole.height >= tile_size + 2
 
-  var striped = bands.flatten()
-
-  // Turning a tile negates both parts of each gradient, which leaves their products as they are.
-  if is_turned {
-    striped.reverse()
-    for edit tile in striped {
-      (tile.column, tile.row) = (u32(columns - 1) - tile.column, u32(rows - 1) - tile.row)
-    }
-  }
-
-  (Grid { columns, rows, striped }, photo.of(width, height, halved))
-}
-
-simd fn halve_band(pixels: [u8], width: Size, edit out: [u8]) {
-  require width >= 2
-
-  half = width / 2
-  for row in 0..out.size / half {
-    upper = pixels[2 * row * width..][..2 * half]
-    lower = pixels[(2 * row + 1) * width..][..2 * half]
-    edit to = out.chunk(row, half)
-    if half < 64 {
-      for x in 0..half {
-        total =
-          u16(upper[2 * x]) + u16(upper[2 * x + 1]) + u16(lower[2 * x]) + u16(lower[2 * x + 1])
-        to[x] = u8((total + 2) >> 2)
-      }
-    } else {
-      // The last vector overlaps the one before it.
-      for start in 0..half by 64 {
-        x = min(start, half - 64)
-        halve_vector(upper[2 * x..2 * x + 128], lower[2 * x..2 * x + 128], edit to[x..x + 64])
-      }
-    }
+  count = (whole.height / 2).ceil_div(tile_size)
+  Measured {
+    bands: parallel.filled_by(
+      count,
+      at => measure_band(whole, if whole.is_turned { count - 1 - at } else { at }),
+    ),
   }
 }
 
-inline fn halve_vector(upper: [u8], lower: [u8], edit out: [u8]) {
-  require upper.size == 128, lower.size == 128, out.size == 64
-
-  var means = [i16(0); 64]
-  for part in 0..2 {
-    above = weigh_pairs(upper[64 * part..64 * part + 64], 1, 1)
-    below = weigh_pairs(lower[64 * part..64 * part + 64], 1, 1)
-
-    // This adds 2 and divides by 4, in the form that's one instruction.
-    for k in 0..32 {
-      means[32 * part + k] = i16((i32(above[k] +% below[k]) * 8192 + 16_384) >> 15)
-    }
+fn measure_band(whole: Layer, number: Size) -> Band {
+  var large = List<Tile>(), small = List<Tile>()
+  for row in 2 * number..min(2 * number + 2, tile_count(whole.height)) {
+    measure_row(whole.rows(row * tile_size, tile_size + 1), row, edit large)
   }
 
-  for k in 0..64 { out[k] = u8.wrap(means[k]) }
+  half = whole.halved()
+  first = number * tile_size
+  strip = half.rows(first, min(tile_size + 1, half.height - first))
+  rendered = photo.of(strip.width, strip.height, strip.render())
+  halved = Layer.of(rendered, whole.is_turned)
+  if number < tile_count(half.height) { measure_row(halved, number, edit small) }
+  Band { striped: [large, small], quarter: halved.halved().render() }
 }
 
-// Returns a weighted sum of each pair of pixels. No weights here reach the clamp, which is only
-// there to make this one instruction.
-inline fn weigh_pairs(pixels: [u8], first: i8, second: i8) -> [i16; 32] {
-  require pixels.size == 64
+fn tile_count(size: Size) -> Size { max(size - 2, 0) / tile_size }
 
-  var weights = [i8(0); 64], sums = [i16(0); 32]
-  for k in 0..64 {
-    weights[k] = if k % 2 == 0 { first } else { second }
+// Returns the tiles of the layer that was measured, or of its halving.
+pub fn Measured.grid(self, measured: Layer) -> Grid {
+  var striped = List<Tile>()
+  striped.reserve(@bands.sum(band => band.striped[Int(measured.is_halved)].size))
+  for at in 0..@bands.size {
+    band = @bands[if measured.is_turned { @bands.size - 1 - at } else { at }]
+    striped.extend(band.striped[Int(measured.is_halved)])
   }
 
-  for k in 0..32 {
-    sum = i32(pixels[2 * k]) * i32(weights[2 * k])
-      + i32(pixels[2 * k + 1]) * i32(weights[2 * k + 1])
-    sums[k] = i16(sum.clamp(-32_768, 32_767))
-  }
-
-  sums
+  Grid { columns: tile_count(measured.width), rows: tile_count(measured.height), striped }
 }
+
+// Returns the photo halved twice. If the layer is turned, so is this to be.
+pub fn Measured.quarter(self, whole: Layer) -> Photo {
+  (width, height) = (whole.width / 4, whole.height / 4)
+  var pixels = List<u8>()
+  pixels.reserve_exact(width * height)
+  for band in @bands { pixels.extend(band.quarter) }
+  photo.of(width, height, pixels)
+}
+
+// How far ahead of the tiles each row is fetched. Memory can't follow so many rows by itself.
+const lead = 256
 
 // The pixels that four tiles in a row take in.
 const span = 4 * tile_size + 2
 
-// Returns the striped tiles in the row that `pixels` starts with.
-fn measure_band(pixels: [u8], width: Size, columns: Size, row: u32) -> List<Tile> {
-  if columns >= 4 { return measure_wide_band(pixels, width, columns, row) }
-
+// Adds the striped tiles of a strip that's one tile high.
+fn measure_row(strip: Layer, row: Size, edit striped: List<Tile>) {
+  columns = tile_count(strip.width)
   used = columns * tile_size + 2
-  var padded = [u8(0); (tile_size + 1) * span]
-  for y in 0..=tile_size {
-    padded[y * span..][..used].copy_from(pixels[y * width..][..used])
+  pixels = strip.pixels[if strip.is_turned { strip.width - used } else { 0 }..]
+  before = striped.size
+  if columns >= 4 {
+    measure_wide_row(pixels, strip.stride, columns, u32(row), edit striped)
+  } else {
+    var padded = [u8(0); (tile_size + 1) * span]
+    for y in 0..=tile_size {
+      padded[y * span..][..used].copy_from(pixels[y * strip.stride..][..used])
+    }
+
+    measure_wide_row(padded, span, 4, u32(row), edit striped)
+    striped.retain(tile => tile.column < columns)
   }
 
-  measure_wide_band(padded, span, 4, row).filter(tile => tile.column < columns)
+  // Turning a tile negates both parts of each gradient, which leaves their products as they are.
+  if strip.is_turned {
+    striped[before..].reverse()
+    for edit tile in striped[before..] { tile.column = u32(columns - 1) - tile.column }
+  }
 }
 
-simd fn measure_wide_band(pixels: [u8], width: Size, columns: Size, row: u32) -> List<Tile> {
+simd fn measure_wide_row(
+  pixels: [u8],
+  width: Size,
+  columns: Size,
+  row: u32,
+  edit striped: List<Tile>,
+) {
   require columns >= 4
 
-  var striped = List<Tile>()
   for start in 0..columns by 4 {
     // The last four overlap those before them.
     first = min(start, columns - 4)
-    sums = measure_four(pixels[first * tile_size..], width, (tile_size + 1) * width + 240 * start)
+    sums = measure_four(pixels[first * tile_size..], width)
     var xs = [0.0; 4], ys = [0.0; 4], needed = [0.0; 4], found: u64 = 0
     for k in 0..4 {
       (xs[k], ys[k]) = (F64(sums.xx[k]) - F64(sums.yy[k]), 2.0 * F64(sums.xy[k]))
@@ -169,8 +149,6 @@ simd fn measure_wide_band(pixels: [u8], width: Size, columns: Size, row: u32) ->
       })
     }
   }
-
-  striped
 }
 
 // Sums over each of four tiles of the products of each pixel's gradient (x, y), which make its
@@ -178,15 +156,15 @@ simd fn measure_wide_band(pixels: [u8], width: Size, columns: Size, row: u32) ->
 type Tensors { xx: [i32; 4], yy: [i32; 4], xy: [i32; 4] }
 
 // Uses Scharr's filter, whose direction stays true even for very narrow stripes, on every other row
-// of pixels. Even and odd columns have a vector each. Meanwhile it fetches a kilobyte from `ahead`.
-inline fn measure_four(pixels: [u8], width: Size, ahead: Int) -> Tensors {
+// of pixels. Even and odd columns have a vector each.
+inline fn measure_four(pixels: [u8], width: Size) -> Tensors {
   require pixels.size >= tile_size * width + span
 
   var xx = [i32(0); 16], yy = [i32(0); 16], xy = [i32(0); 16]
   var above = [filter_row(pixels[..span], 0), filter_row(pixels[..span], 1)]
   for y in 0..tile_size / 2 {
-    pixels.prefetch(ahead +% 128 * y)
-    pixels.prefetch(ahead +% 128 * y +% 64)
+    pixels.prefetch((2 * y + 1) * width + lead)
+    pixels.prefetch((2 * y + 2) * width + lead)
     middle = pixels[(2 * y + 1) * width..(2 * y + 1) * width + span]
     lower = pixels[(2 * y + 2) * width..(2 * y + 2) * width + span]
     for parity in 0..2 {

@@ -1,7 +1,7 @@
 import random
 import ./plain
 
-fn check(picture: Photo) {
+fn plain_grid(picture: Photo) -> Grid {
   (columns, rows) = ((picture.width - 2) / 16, (picture.height - 2) / 16)
   var striped = List<Tile>()
   for at, tensor in plain.tensors_of(picture) {
@@ -9,13 +9,22 @@ fn check(picture: Photo) {
     striped.push(Tile { column: u32(at % columns), row: u32(at / columns), facing })
   }
 
-  (grid, halved) = (Grid { columns, rows, striped }, plain.halve(picture))
-  expect measure_and_halve(picture, false) == (grid, halved)
-  expect measure_and_halve(picture.upside_down(), true) == (grid, halved.upside_down())
+  Grid { columns, rows, striped }
+}
+
+fn check(picture: Photo) {
+  (halved, turned) = (plain.halve(picture), picture.upside_down())
+  (large, small, quarter) = (plain_grid(picture), plain_grid(halved), plain.halve(halved))
+  for whole in [Layer.of(picture), Layer.of(turned, true)] {
+    measured = measure(whole)
+    expect measured.grid(whole) == large
+    expect measured.grid(whole.halved()) == small
+    expect measured.quarter(whole) == if whole.is_turned { quarter.upside_down() } else { quarter }
+  }
 }
 
 type Width = Int where 18 <= it <= 300
-type Height = Int where 18 <= it <= 70
+type Height = Int where 18 <= it <= 80
 
 test "the vector passes agree with plain ones" (width: Width, height: Height, seed: Int) {
   var rng = random.new(seed)
@@ -31,7 +40,7 @@ test "the vector passes agree with plain ones" (width: Width, height: Height, se
 test "every tile's sums are exact, whether or not it's striped" (seed: Int) {
   var rng = random.new(seed)
   picture = Photo(66, 18, rng.bytes(66 * 18))
-  sums = measure_four(picture.pixels, 66, 0)
+  sums = measure_four(picture.pixels, 66)
   expect plain.tensors_of(picture)
     == List.filled_by(4, k => plain.Tensor { xx: sums.xx[k], yy: sums.yy[k], xy: sums.xy[k] })
 }
