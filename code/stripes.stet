@@ -56,19 +56,24 @@ inline fn misfit(errors: [Offset; 5]) -> Int {
 
 // Multiplied out, the misfit of measured edges from a pattern's is the misfit of each from zero,
 // plus a product for each edge. These are the patterns' parts of that, scaled to leave seven bits
-// for the symbol. Edges are in pairs, and the last pattern is repeated to fill whole vectors.
-type Terms { own: [i32; lanes], edges: [[i16; 2 * lanes]; 3] }
+// for the symbol. Each word holds two edges, and the last pattern is repeated to fill whole
+// vectors.
+type Terms { own: [i32; lanes], edges: [[u32; lanes]; 3] }
 
 const lanes = 112
 const terms = pattern_terms()
 
 fn pattern_terms() -> Terms {
-  var all = Terms { own: [0; lanes], edges: [[0; 2 * lanes]; 3] }
+  var all = Terms { own: [0; lanes], edges: [[0; lanes]; 3] }
   for lane in 0..lanes {
     var offsets: [Offset; 5] = [0; 5]
     for edge in 0..5 {
       offsets[edge] = steps * patterns[min(lane, symbol_count - 1)][..edge + 1].sum()
-      all.edges[edge / 2][2 * lane + edge % 2] = i16(-64 * offsets[edge])
+    }
+
+    [a, b, c, d, e] = offsets
+    for at, (low, high) in [(a, b), (c, d), (e, 0)] {
+      all.edges[at][lane] = pack(-64 * low, -64 * high)
     }
 
     all.own[lane] = i32(128 * misfit(offsets) + lane)
@@ -100,18 +105,18 @@ pub inline fn match_symbol(edges: [F64; 7]) -> Symbol? {
 inline fn best_fit(measured: [Offset; 5]) -> Int {
   [a, b, c, d, e] = measured
   spread = a + c + e
-  factors = [(5 * a - spread, 5 * b), (5 * c - spread, 5 * d), (5 * e - spread, 0)]
+  factors = [
+    pack(20 * a - 4 * spread, 20 * b),
+    pack(20 * c - 4 * spread, 20 * d),
+    pack(20 * e - 4 * spread, 0),
+  ]
   var best = [i32.max_value(); 16]
   for block in 0..lanes / 16 {
     var sums = [i32(0); 16]
     for k in 0..16 { sums[k] = terms.own[16 * block + k] }
     for pair in 0..3 {
-      both = u32(u16.wrap(4 * factors[pair].0)) | (u32(u16.wrap(4 * factors[pair].1)) << 16)
-      var row = [both; 16]
       for k in 0..16 {
-        first = i32(terms.edges[pair][32 * block + 2 * k]) * i32(i16.wrap(row[k]))
-        second = i32(terms.edges[pair][32 * block + 2 * k + 1]) * i32(i16.wrap(row[k] >> 16))
-        sums[k] = sums[k] +% (first +% second)
+        sums[k] = sums[k] +% dot(terms.edges[pair][16 * block + k], factors[pair])
       }
     }
 
@@ -121,4 +126,11 @@ inline fn best_fit(measured: [Offset; 5]) -> Int {
   var least = i32.max_value()
   for k in 0..16 { least = min(least, best[k]) }
   least
+}
+
+// Puts two numbers that each fit an i16 in one word.
+inline fn pack(low: Int, high: Int) -> u32 { u32(u16.wrap(low)) | (u32(u16.wrap(high)) << 16) }
+
+inline fn dot(one: u32, other: u32) -> i32 {
+  i32(i16.wrap(one)) * i32(i16.wrap(other)) +% i32(i16.wrap(one >> 16)) * i32(i16.wrap(other >> 16))
 }

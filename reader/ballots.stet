@@ -26,6 +26,9 @@ const width_tolerance = 0.16
 // After more unread symbols in a row than this, a walk can't tell which place it has come to.
 const max_missed = 3
 
+// A ballot takes at least a guard and two symbols.
+const min_edges = head_guard.size + 2 * symbol_stripes + 1
+
 // Keeps its buffers from one line to the next.
 pub type Caster {
   pub ballots: List<Ballot> = [],
@@ -43,6 +46,8 @@ pub simd fn Caster.cast(edit self, line: Int, fenced: [F64]) {
   require fenced.size > fence_size
 
   count = fenced.size - 1 - fence_size
+  if count < min_edges { return }
+
   @forward.clear()
   @backward.clear()
   for start in 0..count - 4 by 64 {
@@ -55,14 +60,18 @@ pub simd fn Caster.cast(edit self, line: Int, fenced: [F64]) {
       first = start + masks.first_set_bit(found)
       found = masks.clear_first_set_bit(found)
       if first + 4 >= count { break }
-      if first % 2 == 0 { @forward.push(first) } else { @backward.push(count - 5 - first) }
+      if first % 2 == 0 {
+        if first + min_edges <= count { @forward.push(first) }
+      } else if first + 5 >= min_edges {
+        @backward.push(count - 5 - first)
+      }
     }
   }
 
   for first in @forward { try_guard(line, fenced[1..], first, edit @ballots) }
   if @backward.is_empty() { return }
 
-  @mirrored.grow_to(count + fence_size + 8, 0.0)
+  @mirrored.grow_to(count + fence_size, 0.0)
   mirror(fenced, count, edit @mirrored)
   for first in reverse @backward {
     try_guard(line, @mirrored[..count + fence_size], first, edit @ballots)
@@ -107,15 +116,16 @@ const is_odd: [Int; 8] = [0, 1, 0, 1, 0, 1, 0, 1]
 
 // Writes the edges as they'd be from the line's other end, with infinities after them.
 inline fn mirror(fenced: [F64], count: Size, edit out: [F64]) {
-  var at: Size = 0
-  while at + 8 <= count {
+  require count >= 8
+
+  // The last vector overlaps the one before it.
+  for start in 0..count by 8 {
+    at = min(start, count - 8)
     row = fenced[count - at - 7..count - at + 1]
     edit to = out[at..at + 8]
     for k in 0..8 { to[k] = -row[7 - k] }
-    at += 8
   }
 
-  for k in at..count { out[k] = -fenced[count - k] }
   out[count..count + fence_size].fill(F64.infinity())
 }
 
@@ -194,10 +204,6 @@ inline fn nearest(edges: [F64], start: Int, position: F64) -> Int {
 }
 
 inline fn symbol_at(edges: [F64], is_forward: Bool) -> Symbol? {
-  require edges.size == 7
-
-  var head_first = [0.0; 7]
-  (first, step) = if is_forward { (0, 1) } else { (6, -1) }
-  for at in 0..7 { head_first[at] = edges[first + at * step] }
-  match_symbol(head_first)
+  [a, b, c, d, e, f, g] = edges else panic("a symbol has seven edges")
+  match_symbol(if is_forward { [a, b, c, d, e, f, g] } else { [g, f, e, d, c, b, a] })
 }
