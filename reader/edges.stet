@@ -21,6 +21,12 @@ const min_slope = 160
 // How many zeros come before and after the slopes, so that whole vectors can be loaded anywhere.
 const pad = 32
 
+// Summits are listed this many at a time, which leaves few branches to predict.
+const batch = 6
+
+// A buffer grows by this much more than it has to, since the next line is much like the last.
+const headroom = 64
+
 // How many infinities `fenced` has after a line's edges.
 pub const fence_size = 24
 
@@ -29,8 +35,9 @@ pub type EdgeFinder {
   slopes: List<i16> = [],
   // For each slope, the steepest in its block.
   peaks: List<i16> = [],
-  // A summit is a slope that's steeper than its neighbors. Each has its sample's number, and the
-  // four slopes from the one before it.
+  // A summit is a slope that's steeper than its neighbors. There's a bit here for each slope.
+  marks: List<u64> = [],
+  // Each summit's sample, and the four slopes from the one before it.
   samples: List<u32> = [],
   summits: List<i16> = [],
   // The summits' own slopes, side by side.
@@ -51,16 +58,24 @@ pub fn EdgeFinder.fenced(self) -> [F64] { @positions[..1 + @count + fence_size] 
 pub fn EdgeFinder.run(edit self, levels: [Level], filter: Filter) {
   size = max(levels.size - 2 * reach, 0).round_up(64) + 2 * pad
   if @slopes.size < size {
-    @slopes.grow_to(size, 0)
-    @peaks.grow_to(size, 0)
-    @samples.grow_to(size, 0)
-    @summits.grow_to(4 * size, 0)
-    @heights.grow_to(size, 0)
-    @positions.grow_to(size, 0.0)
+    @slopes.grow_to(size + headroom, 0)
+    @peaks.grow_to(size + headroom, 0)
+    @marks.grow_to((size + headroom) / 64, 0)
   }
 
+  edit marks = @marks[..size / 64 - 1]
   differentiate(levels, filter, edit @slopes[..size], edit @peaks[..size])
-  found = find_summits(@slopes[..size], @peaks[..size], edit @samples, edit @summits)
+  found = mark_summits(@slopes[..size], @peaks[..size], edit marks)
+
+  room = found.round_up(32) + 2 * pad
+  if @samples.size < room {
+    @samples.grow_to(room + headroom, 0)
+    @summits.grow_to(4 * (room + headroom), 0)
+    @heights.grow_to(room + headroom, 0)
+    @positions.grow_to(room + headroom, 0.0)
+  }
+
+  list_summits(@slopes[..size], marks, edit @samples, edit @summits)
   @count = pick_edges(found, @samples, @summits, edit @heights, edit @positions)
 }
 
@@ -133,42 +148,49 @@ inline fn block_peaks(slopes: [i16; 32]) -> [i16; 32] {
   peaks
 }
 
-// Lists the slopes that are steeper than their neighbors, and aren't dwarfed by any nearby. Judging
+// Marks the slopes that are steeper than their neighbors, and aren't dwarfed by any nearby. Judging
 // them by what's nearby lets the light change along the line. Returns how many there are.
-simd fn find_summits(
-  slopes: [i16],
-  peaks: [i16],
-  edit samples: [u32],
-  edit summits: [i16],
-) -> Size {
-  require peaks.size == slopes.size, summits.size == 4 * samples.size
+simd fn mark_summits(slopes: [i16], peaks: [i16], edit marks: [u64]) -> Size {
+  require peaks.size == slopes.size, slopes.size == 64 * marks.size + 2 * pad
 
   var count: Size = 0
-  for at in 0..slopes.size - 2 * pad by 64 {
-    (row, nearby) = (slopes[at + pad - 1..at + pad + 67], peaks[at + pad - 16..at + pad + 80])
-    var found = u64(summit_mask(row[..34], nearby[..64]))
-      | (u64(summit_mask(row[32..66], nearby[32..])) << 32)
-    first = u32(at + reach)
+  for word in 0..marks.size {
+    at = pad + 64 * word
+    (row, nearby) = (slopes[at - 1..at + 65], peaks[at - block_size..at + 64 + block_size])
+    marks[word] =
+      u64(summit_mask(row[..34], nearby[..64])) | (u64(summit_mask(row[32..], nearby[32..])) << 32)
+    count += marks[word].count_ones()
+  }
 
-    // Listing eight at a time leaves few branches to predict. The spare ones are written over.
+  count
+}
+
+simd fn list_summits(slopes: [i16], marks: [u64], edit samples: [u32], edit summits: [i16]) {
+  require slopes.size == 64 * marks.size + 2 * pad, summits.size == 4 * samples.size
+
+  var count: Size = 0
+  for word in 0..marks.size {
+    row = slopes[pad + 64 * word - 1..pad + 64 * word + 67]
+    first = u32(64 * word + reach)
+    var found = marks[word]
+
+    // A batch's spare places are written over by the next word's.
     end = count + found.count_ones()
     while count < end {
-      edit some_samples = samples[count..count + 8]
-      edit some_summits = summits[4 * count..4 * count + 32]
-      for j in 0..8 {
+      edit some_samples = samples[count..count + batch]
+      edit some_summits = summits[4 * count..4 * (count + batch)]
+      for j in 0..batch {
         k = masks.first_set_bit(found)
         found = masks.clear_first_set_bit(found)
         some_samples[j] = first +% u32(k)
         some_summits[4 * j..4 * j + 4].copy_from(row[k..k + 4])
       }
 
-      count += 8
+      count += batch
     }
 
     count = end
   }
-
-  count
 }
 
 inline fn summit_mask(row: [i16], peaks: [i16]) -> u32 {

@@ -38,7 +38,7 @@ const max_module_size = 4.0
 const min_edges = 12
 
 // A core takes this much of a sweep at a time. Neighboring lines share much of their memory.
-const samples_per_job = 10000
+const samples_per_job = 8000
 
 // Tiles and scan lines don't fall on the same pixels of a photo that's been turned, so a label
 // that's barely legible could read one way up and not the other. Scanning the same twin either way
