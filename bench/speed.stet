@@ -1,4 +1,4 @@
-// Times the reader on 12-megapixel photos, and on pictures that are made to slow it down.
+// Times the reader on tiny and 12-megapixel photos, and on pictures that are made to slow it down.
 
 import random
 import smudge { Number, Photo }
@@ -18,7 +18,7 @@ fn time(name: Str, picture: Photo) {
   }
 
   times.sort()
-  Console.print("{name.pad_end(16)} {times[0].ms()} to {times[7].ms()} ms  {reading}")
+  Console.print("{name.pad_end(16)} {times[0].micros()} to {times[7].micros()} us  {reading}")
 }
 
 fn doorway(columns: Size, rows: Size) -> Photo {
@@ -53,11 +53,14 @@ fn sheet() -> Photo {
 
 fn main() {
   var rng = random.new(1)
+  time("18 by 18", Photo(18, 18, rng.bytes(18 * 18)))
+  time("a clean label", sample.clean(Number(123_456_789), 2))
   time("1280 by 960", doorway(1280, 960))
   time("4000 by 3000", doorway(width, height))
   time("blank", Photo(width, height, List.filled(width * height, u8(128))))
   time("static", Photo(width, height, rng.bytes(width * height)))
   time("random stripes", Photo(width, height, rng.bytes(width).repeat(height)))
+  time("18 rows", Photo(100_000, 18, rng.bytes(100_000).repeat(18)))
   patches = rng.bytes(84 * 63)
   time("striped patches", Photo(width, height, List.filled_by(width * height, at => {
     (x, y) = (at % width, at / width)
