@@ -1,5 +1,6 @@
 // Pools the ballots of many scan lines. No line has to have read the whole label.
 
+import masks
 import ../code/number { Number }
 import ../code/symbols {
   Place, Symbol, Symbols, decode, encode, is_sealed, place_count, seal_symbol, spells, symbol_count,
@@ -28,12 +29,13 @@ pub fn pool(ballots: [Ballot]) -> List<Number> {
   claim every number in result { supports(ballots, number) }
 
   most = most_numbers(ballots)
-  var numbers = List<Number>(), tried = Set<[Symbol?; place_count]>()
-  for seed in ballots {
+  rows = if most == 0 { List<Row>() } else { ballots.map(row_of) }
+  var numbers = List<Number>(), tried = Set<Row>()
+  for seed in rows {
     if numbers.size == most { break }
-    if tried.has(seed.symbols) { continue }
-    tried.add(seed.symbols)
-    proposed = propose(ballots, seed) else continue
+    if tried.has(seed) { continue }
+    tried.add(seed)
+    proposed = propose(rows, seed) else continue
     number = confirm(ballots, proposed) else continue
     numbers.push_unique(number)
   }
@@ -90,15 +92,26 @@ fn most_numbers(ballots: [Ballot]) -> Int? {
   total
 }
 
+// A ballot's symbols in one vector, with `unread` in its other lanes.
+type Row = [u8; 16]
+
+const unread = 255
+
+fn row_of(ballot: Ballot) -> Row {
+  var row: Row = [unread; 16]
+  for place, symbol in ballot.symbols { row[place] = u8(symbol else unread) }
+  row
+}
+
 // Returns the commonest symbol in each place, among the ballots that don't contradict `seed`.
 // Leaving those out keeps one label from drowning another that the same lines cross.
-fn propose(ballots: [Ballot], seed: Ballot) -> Symbols? {
-  allies = ballots.filter(ballot => not contradict(ballot, seed))
+simd fn propose(rows: [Row], seed: Row) -> Symbols? {
+  allies = rows.filter(row => not contradict(row, seed))
   var proposed: Symbols = [0; place_count]
   for place in 0..place_count {
     var counts = [0; symbol_count], most = 0
-    for ballot in allies {
-      symbol = ballot.symbols[place] else continue
+    for row in allies {
+      symbol = Symbol.of(row[place]) else continue
       counts[symbol] += 1
       if counts[symbol] > most { (most, proposed[place]) = (counts[symbol], symbol) }
     }
@@ -110,16 +123,10 @@ fn propose(ballots: [Ballot], seed: Ballot) -> Symbols? {
 }
 
 // Whether two ballots differ by more than the odd misread symbol.
-fn contradict(one: Ballot, other: Ballot) -> Bool {
-  var same = 0, different = 0
-  for place, symbol in one.symbols {
-    (mine, theirs) = (symbol else -1, other.symbols[place] else -1)
-    is_shared = min(mine, theirs) >= 0
-    same += Int(is_shared & (mine == theirs))
-    different += Int(is_shared & (mine != theirs))
-  }
-
-  3 * different > same
+inline fn contradict(one: Row, other: Row) -> Bool {
+  shared = masks.bitmask_x16(k => max(one[k], other[k]) != unread)
+  same = shared & masks.bitmask_x16(k => one[k] == other[k])
+  3 * (shared ^ same).count_ones() > same.count_ones()
 }
 
 fn confirm(ballots: [Ballot], proposed: Symbols) -> Number? {
