@@ -40,16 +40,47 @@ pub fn Photo.upside_down(self) -> Photo {
 
 // Picks one of a photo and its upside-down twin, by which has the darker pixel where they first
 // differ. It's true of the one that isn't picked.
-pub fn needs_turning(picture: Photo) -> Bool {
+pub simd fn needs_turning(picture: Photo) -> Bool {
   claim result == any at in 0..picture.pixels.size { turns_at(picture.pixels, at) }
 
   pixels = picture.pixels[..]
-  for at in 0..pixels.size {
+
+  // Nearly every photo differs at once, but a blank one never does.
+  var start: Size = 0
+  while start + 64 <= pixels.size and mirrors_block(pixels, start) {
+    invariant every before in 0..start { pixels[before] == pixels[pixels.size - 1 - before] }
+
+    start += 64
+  }
+
+  for at in start..pixels.size {
+    invariant every before in 0..at { pixels[before] == pixels[pixels.size - 1 - before] }
+
     opposite = pixels[pixels.size - 1 - at]
     if pixels[at] != opposite { return pixels[at] > opposite }
   }
 
   false
+}
+
+// Whether the 64 pixels from `start` are the same as those opposite them.
+inline fn mirrors_block(pixels: [u8], start: Size) -> Bool {
+  require start + 64 <= pixels.size
+
+  claim if result {
+    every at in start..start + 64 { pixels[at] == pixels[pixels.size - 1 - at] }
+  }
+
+  var differing: u8 = 0
+  for k in 0..64 {
+    invariant if differing == 0 {
+      every at in start..start + k { pixels[at] == pixels[pixels.size - 1 - at] }
+    }
+
+    differing = max(differing, pixels[start + k] ^ pixels[pixels.size - 1 - start - k])
+  }
+
+  differing == 0
 }
 
 pub spec fn turns_at(pixels: [u8], at: Int) -> Bool {

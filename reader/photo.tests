@@ -7,3 +7,10 @@ expect Photo(1 << 32, 1 << 32, []) fails WrongSize { .. }
 expect needs_turning(Photo(5, 1, [3, 9, 0, 8, 3]))
 expect not needs_turning(Photo(5, 1, [3, 8, 0, 9, 3]))
 expect not needs_turning(Photo(5, 1, [3, 8, 0, 8, 3]))
+
+test "one odd pixel in a blank photo decides which way up it goes" (at: u8) {
+  var pixels = List.filled(301, u8(7))
+  expect not needs_turning(Photo(43, 7, pixels))
+  pixels[at] = 8
+  expect needs_turning(Photo(43, 7, pixels)) == (at < 150)
+}
