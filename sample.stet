@@ -90,96 +90,156 @@ pub fn clean(number: Number, module_size: PrintSize = 3) -> Photo {
   photo.of(width, height, margin + bars.repeat(bar_height * module_size) + margin)
 }
 
-// Returns a photo of the scene.
+// Returns a photo of the scene. It's drawn from the top down, keeping only the rows that the blur
+// still needs, since a shade takes eight times the memory of a pixel.
 pub fn draw(scene: Scene) -> Photo {
   (width, height) = (scene.width, scene.height)
-  var rng = random.new(scene.seed), shades = List.filled(width * height, cardboard_shade)
-  for _ in 0..scene.clutter { scribble(edit rng, width, height, edit shades) }
-  for label in scene.labels { paint(label, width, height, edit shades) }
-  if scene.blur > 0.0 {
-    shades = blur_and_transpose(shades, width, height, scene.blur)
-    shades = blur_and_transpose(shades, height, width, scene.blur)
-  }
+  if width == 0 or height == 0 { return photo.of(width, height, []) }
 
-  var pixels = List<u8>()
-  for at, shade in shades {
-    light = scene.light * (1.0 - scene.shadow * F64(at % width) / F64(width))
-    noise = if scene.noise > 0.0 { scene.noise * rng.normal() } else { 0.0 }
-    pixels.push(to_pixel(255.0 * shade * light + noise))
+  var rng = random.new(scene.seed)
+  scribbles = List.filled_by(scene.clutter, _ => Scribble.choose(edit rng, width, height))
+  painters = scene.labels.map(label => Painter.of(label, width, height))
+  (across, down) = (Blur.of(scene.blur, width), Blur.of(scene.blur, height))
+
+  var kept = List.filled(min(down.weights.size, height), List.filled(width, 0.0))
+  var shades = List.filled(width, 0.0), pixels = List<u8>(), next_row = 0
+  pixels.reserve_exact(width * height)
+  for row in 0..height {
+    while next_row < min(row + down.radius + 1, height) {
+      shades.fill(cardboard_shade)
+      for scribble in scribbles { scribble.paint(next_row, edit shades) }
+      for painter in painters { painter.paint(next_row, edit shades) }
+      across.along_row(shades, edit kept[next_row % kept.size])
+      next_row += 1
+    }
+
+    shades.fill(0.0)
+    for at, weight in down.weights {
+      source = kept[(row + at - down.radius).clamp(0, height - 1) % kept.size]
+      for column in 0..width { shades[column] += weight * source[column] }
+    }
+
+    for column, total in shades {
+      light = scene.light * (1.0 - scene.shadow * F64(column) / F64(width))
+      noise = if scene.noise > 0.0 { scene.noise * rng.normal() } else { 0.0 }
+      pixels.push(to_pixel(255.0 * (total / down.total_weight) * light + noise))
+    }
   }
 
   photo.of(width, height, pixels)
 }
 
-// Blurs each row, and returns the rows as columns, so that a second call finishes the job.
-fn blur_and_transpose(shades: [F64], width: Size, height: Size, sigma: F64) -> List<F64> {
-  radius = (3.0 * sigma).ceil().to_int_clamped(0, width)
+type Blur { radius: Size, weights: List<F64>, total_weight: F64 }
+
+fn Blur.of(sigma: F64, size: Size) -> Blur {
+  if sigma == 0.0 { return Blur { radius: 0, weights: [1.0], total_weight: 1.0 } }
+
+  radius = (3.0 * sigma).ceil().to_int_clamped(0, size)
   weights = List.filled_by(2 * radius + 1, at => (-0.5 * (F64(at - radius) / sigma).powi(2)).exp())
-  total_weight = weights.sum()
-  var blurred = List.filled(shades.size, 0.0)
-  for row in 0..height {
-    for column in 0..width {
-      var total = 0.0
-      for at, weight in weights {
-        total += weight * shades[row * width + (column + at - radius).clamp(0, width - 1)]
-      }
-
-      blurred[column * height + row] = total / total_weight
-    }
-  }
-
-  blurred
+  Blur { radius, total_weight: weights.sum(), weights }
 }
 
-// Adds a band of one shade, which may be broken into dashes as a line of print is.
-fn scribble(edit rng: random.Rng, width: Size, height: Size, edit shades: [F64]) {
+fn Blur.along_row(self, shades: [F64], edit blurred: [F64]) {
+  for column in 0..shades.size {
+    var total = 0.0
+    for at, weight in @weights {
+      total += weight * shades[(column + at - @radius).clamp(0, shades.size - 1)]
+    }
+
+    blurred[column] = total / @total_weight
+  }
+}
+
+// A square of pixels around a point, cut down to what's in the photo.
+type Bounds { x: F64, y: F64, left: Int, right: Int, top: Int, bottom: Int }
+
+// It goes `extra` pixels further to the right and down.
+fn Bounds.around(x: F64, y: F64, reach: F64, extra: F64, width: Size, height: Size) -> Bounds {
+  Bounds {
+    x,
+    y,
+    left: pixel_at(x - reach, width),
+    right: pixel_at(x + reach + extra, width),
+    top: pixel_at(y - reach, height),
+    bottom: pixel_at(y + reach + extra, height),
+  }
+}
+
+// A band of one shade, which may be broken into dashes as a line of print is.
+type Scribble {
+  bounds: Bounds,
+  half_length: F64,
+  half_width: F64,
+  turn: (F64, F64),
+  dash: F64,
+  shade: F64,
+}
+
+fn Scribble.choose(edit rng: random.Rng, width: Size, height: Size) -> Scribble {
   size = F64(max(width, height))
-  (center_x, center_y) = (rng.float() * F64(width), rng.float() * F64(height))
+  (x, y) = (rng.float() * F64(width), rng.float() * F64(height))
   (half_length, half_width) = (size * (0.03 + 0.2 * rng.float()), size * 0.025 * rng.float())
-  (cos, sin) = cos_sin(360.0 * rng.float())
+  turn = cos_sin(360.0 * rng.float())
   dash = if rng.chance(0.5) { size * (0.003 + 0.01 * rng.float()) } else { size }
-  shade = rng.float()
-  reach = half_length + half_width
-  for row in pixel_at(center_y - reach, height)..pixel_at(center_y + reach, height) {
-    for column in pixel_at(center_x - reach, width)..pixel_at(center_x + reach, width) {
-      (x, y) = (F64(column) - center_x, F64(row) - center_y)
-      (along, across) = (x * cos + y * sin, y * cos - x * sin)
-      if along.abs() < half_length and across.abs() < half_width {
-        if (along + half_length).floor_mod(2.0 * dash) < dash {
-          shades[row * width + column] = shade
-        }
-      }
+  bounds = Bounds.around(x, y, half_length + half_width, 0.0, width, height)
+  Scribble { bounds, half_length, half_width, turn, dash, shade: rng.float() }
+}
+
+fn Scribble.paint(self, row: Int, edit shades: [F64]) {
+  if not (@bounds.top <= row < @bounds.bottom) { return }
+
+  (cos, sin) = @turn
+  for column in @bounds.left..@bounds.right {
+    (x, y) = (F64(column) - @bounds.x, F64(row) - @bounds.y)
+    (along, across) = (x * cos + y * sin, y * cos - x * sin)
+    if along.abs() < @half_length and across.abs() < @half_width {
+      if (along + @half_length).floor_mod(2.0 * @dash) < @dash { shades[column] = @shade }
     }
   }
 }
 
 fn to_pixel(level: F64) -> u8 { u8((level + 0.5).to_int_clamped(0, 255)) }
 
-fn paint(label: Label, width: Size, height: Size, edit shades: [F64]) {
-  view = View.of(label)
-  ink = ink_before(label.number)
-  smudge_turns = label.smudges.map(smudge => cos_sin(smudge.turn))
+// What a label needs worked out before its rows are painted.
+type Painter {
+  bounds: Bounds,
+  view: View,
+  ink: List<F64>,
+  smudges: List<Smudge>,
+  smudge_turns: List<(F64, F64)>,
+}
 
+fn Painter.of(label: Label, width: Size, height: Size) -> Painter {
   // No part of the paper is further than this from its center, however it leans.
   reach = F64(paper_width) * 0.7 * label.module_size
-  (center_x, center_y) = (F64(width) / 2.0 + label.x, F64(height) / 2.0 + label.y)
-  for row in pixel_at(center_y - reach, height)..pixel_at(center_y + reach + 1.0, height) {
-    for column in pixel_at(center_x - reach, width)..pixel_at(center_x + reach + 1.0, width) {
-      (x, y) = (F64(column) + 0.5 - center_x, F64(row) + 0.5 - center_y)
-      (u, v) = view.on_label(x, y)
-      if not (u.abs() < F64(paper_width) / 2.0 and v.abs() < F64(paper_height) / 2.0) { continue }
+  (x, y) = (F64(width) / 2.0 + label.x, F64(height) / 2.0 + label.y)
+  Painter {
+    bounds: Bounds.around(x, y, reach, 1.0, width, height),
+    view: View.of(label),
+    ink: ink_before(label.number),
+    smudges: label.smudges,
+    smudge_turns: label.smudges.map(smudge => cos_sin(smudge.turn)),
+  }
+}
 
-      // A pixel takes in the mean of the stripes that it covers.
-      (right, below) = (view.on_label(x + 1.0, y).0 - u, view.on_label(x, y + 1.0).0 - u)
-      inked = mean_ink(ink, u + F64(label_modules) / 2.0, (right * right + below * below).sqrt())
-      is_in_bars = v.abs() < F64(bar_height) / 2.0
-      var shade = if is_in_bars { mix(paper_shade, ink_shade, inked) } else { paper_shade }
-      for at, smudge in label.smudges {
-        shade = mix(shade, smudge.shade, smudge.cover(smudge_turns[at], u, v))
-      }
+fn Painter.paint(self, row: Int, edit shades: [F64]) {
+  if not (@bounds.top <= row < @bounds.bottom) { return }
 
-      shades[row * width + column] = shade
+  for column in @bounds.left..@bounds.right {
+    (x, y) = (F64(column) + 0.5 - @bounds.x, F64(row) + 0.5 - @bounds.y)
+    (u, v) = @view.on_label(x, y)
+    if not (u.abs() < F64(paper_width) / 2.0 and v.abs() < F64(paper_height) / 2.0) { continue }
+
+    // A pixel takes in the mean of the stripes that it covers.
+    (right, below) = (@view.on_label(x + 1.0, y).0 - u, @view.on_label(x, y + 1.0).0 - u)
+    inked = mean_ink(@ink, u + F64(label_modules) / 2.0, (right * right + below * below).sqrt())
+    is_in_bars = v.abs() < F64(bar_height) / 2.0
+    var shade = if is_in_bars { mix(paper_shade, ink_shade, inked) } else { paper_shade }
+    for at, smudge in @smudges {
+      shade = mix(shade, smudge.shade, smudge.cover(@smudge_turns[at], u, v))
     }
+
+    shades[column] = shade
   }
 }
 

@@ -58,3 +58,67 @@ test "any labels can be drawn" (labels: List<Label>, blur: Amount, noise: Amount
   picture = draw(Scene { labels, width: side % 16, height: side / 16, clutter: 2, blur, noise })
   expect (picture.width, picture.height) == (Int(side % 16), Int(side / 16))
 }
+
+// Keeps the shades of the whole scene, and blurs them all at once.
+fn plain_draw(scene: Scene) -> Photo {
+  (width, height) = (scene.width, scene.height)
+  var rng = random.new(scene.seed), shades = List.filled(width * height, cardboard_shade)
+  for _ in 0..scene.clutter {
+    scribble = Scribble.choose(edit rng, width, height)
+    for y in 0..height { scribble.paint(y, edit shades.chunk(y, width)) }
+  }
+
+  for label in scene.labels {
+    painter = Painter.of(label, width, height)
+    for y in 0..height { painter.paint(y, edit shades.chunk(y, width)) }
+  }
+
+  if scene.blur > 0.0 {
+    shades = blur_and_transpose(shades, width, height, scene.blur)
+    shades = blur_and_transpose(shades, height, width, scene.blur)
+  }
+
+  var pixels = List<u8>()
+  for at, shade in shades {
+    light = scene.light * (1.0 - scene.shadow * F64(at % width) / F64(width))
+    noise = if scene.noise > 0.0 { scene.noise * rng.normal() } else { 0.0 }
+    pixels.push(to_pixel(255.0 * shade * light + noise))
+  }
+
+  Photo(width, height, pixels)
+}
+
+// Blurs each row, and returns the rows as columns, so that a second call finishes the job.
+fn blur_and_transpose(shades: [F64], width: Size, height: Size, sigma: F64) -> List<F64> {
+  radius = (3.0 * sigma).ceil().to_int_clamped(0, width)
+  weights = List.filled_by(2 * radius + 1, at => (-0.5 * (F64(at - radius) / sigma).powi(2)).exp())
+  total_weight = weights.sum()
+  var blurred = List.filled(shades.size, 0.0)
+  for row in 0..height {
+    for column in 0..width {
+      var total = 0.0
+      for at, weight in weights {
+        total += weight * shades[row * width + (column + at - radius).clamp(0, width - 1)]
+      }
+
+      blurred[column * height + row] = total / total_weight
+    }
+  }
+
+  blurred
+}
+
+test "drawing row by row gives the plain photo" (width: u8, height: u8, blur: u8, seed: Int) {
+  scene = Scene {
+    labels: [Label { number, module_size: 0.5, turn: F64(seed % 360), smudges: [Smudge {}] }],
+    width: width % 40,
+    height: height % 40,
+    clutter: 4,
+    shadow: 0.3,
+    blur: F64(blur) / 32.0,
+    noise: 2.0,
+    seed,
+  }
+
+  expect draw(scene) == plain_draw(scene)
+}
