@@ -50,6 +50,11 @@ fn survey_from(picture: Photo, is_turned: Bool, depth: Size) -> Survey {
   whole = Layer.of(picture, is_turned)
   if not has_room(whole) { return Survey { sweeps: [], quarters: [], is_turned } }
 
+  // Room for the quarter is found before the small lists that would break it up. Otherwise the heap
+  // grows by its size again and again.
+  (width, height) = (picture.width / 4, picture.height / 4)
+  var pixels = List<u8>()
+  pixels.reserve_exact(width * height)
   measured = tiles.measure(whole)
   (found, smaller) = parallel.both_complete(
     () => parallel.filled_by(2, halvings => {
@@ -60,7 +65,8 @@ fn survey_from(picture: Photo, is_turned: Bool, depth: Size) -> Survey {
       )
     }),
     () => {
-      quarter = measured.quarter(whole)
+      measured.add_quarter(edit pixels)
+      quarter = photo.of(width, height, pixels.take())
       var rest = survey_from(quarter, is_turned, depth + 2)
       rest.quarters.insert(0, quarter)
       rest

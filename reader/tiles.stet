@@ -7,7 +7,7 @@
 import masks
 import parallel
 import ./layer { Layer, weigh_pairs }
-import ./photo { Photo }
+import ./photo
 import ./vector { Vector }
 
 pub const tile_size = 16
@@ -73,13 +73,9 @@ pub fn Measured.grid(self, measured: Layer) -> Grid {
   Grid { columns: tile_count(measured.width), rows: tile_count(measured.height), striped }
 }
 
-// Returns the photo halved twice. If the layer is turned, so is this to be.
-pub fn Measured.quarter(self, whole: Layer) -> Photo {
-  (width, height) = (whole.width / 4, whole.height / 4)
-  var pixels = List<u8>()
-  pixels.reserve_exact(width * height)
+// Adds the pixels of the photo halved twice. If the layer is turned, they're still to be turned.
+pub fn Measured.add_quarter(self, edit pixels: List<u8>) {
   for band in @bands { pixels.extend(band.quarter) }
-  photo.of(width, height, pixels)
 }
 
 // How far ahead of the tiles each row is fetched. Memory can't follow so many rows by itself.

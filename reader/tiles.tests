@@ -1,4 +1,5 @@
 import random
+import ./photo { Photo }
 import ./plain
 
 fn plain_grid(picture: Photo) -> Grid {
@@ -19,7 +20,9 @@ fn check(picture: Photo) {
     measured = measure(whole)
     expect measured.grid(whole) == large
     expect measured.grid(whole.halved()) == small
-    expect measured.quarter(whole) == if whole.is_turned { quarter.upside_down() } else { quarter }
+    var pixels = List<u8>()
+    measured.add_quarter(edit pixels)
+    expect pixels == if whole.is_turned { quarter.pixels.reversed() } else { quarter.pixels }
   }
 }
 
