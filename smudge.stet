@@ -46,7 +46,8 @@ fn decide(seen: Survey, picture: Photo) -> Reading {
   }
 }
 
-// Every photo, clean or not, gives exactly the same number or advice upside down.
+// Every photo, clean or not, gives exactly the same number or advice upside down. It's proved that
+// both pick the same twin, but only tested that a turned layer is read as that twin would be.
 pub proof fn same_upside_down(picture: Photo) {
   tested claim if read(picture) returns upright {
     if read(picture.upside_down()) returns turned { turned == upright }

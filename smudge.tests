@@ -214,3 +214,19 @@ test "the reader sees and answers exactly as the plain one does" (seed: Int) {
   expect survey.survey(picture).describe(picture) == plain.describe(picture)
   expect read(picture) == plain.read(picture)
 }
+
+test "so it does at the smaller scales, and with photos too thin to have them" {
+  set_time_limit(120s)
+  var rng = random.new(1)
+  labels = [Label { ..label, module_size: 7.0, turn: 188.0, yaw: 20.0 }].list()
+  for picture in [
+    sample.draw(Scene { labels, width: 1003, height: 301, light: 0.3, noise: 3.0 }),
+    Photo(701, 35, rng.bytes(701).repeat(35)),
+    Photo(19, 403, List.filled_by(19 * 403, at => u8(at / 19 * (at / 19) % 7 * 8))),
+  ] {
+    expected = plain.describe(picture)
+    for twin in [picture, picture.upside_down()] {
+      expect survey.survey(twin).describe(twin) == expected
+    }
+  }
+}

@@ -32,7 +32,7 @@ const min_edges = head_guard.size + 2 * symbol_stripes + 1
 // Keeps its buffers from one line to the next.
 pub type Caster {
   pub ballots: List<Ballot> = [],
-  // Where the line may have a guard, as the edge that the walk would start from.
+  // The first edge of each possible guard, on the line as it is and on the line mirrored.
   forward: List<Size> = [],
   backward: List<Size> = [],
   mirrored: List<F64> = [],
@@ -68,6 +68,8 @@ pub simd fn Caster.cast(edit self, line: Int, fenced: [F64]) {
     }
   }
 
+  // Ties between ballots go to the earlier, so they're cast in the order that a walk would meet
+  // them.
   for first in @forward { try_guard(line, fenced[1..], first, edit @ballots) }
   if @backward.is_empty() { return }
 

@@ -83,17 +83,9 @@ pub fn EdgeFinder.run(edit self, levels: [Level], filter: Filter) {
 simd fn differentiate(levels: [Level], filter: Filter, edit slopes: [i16], edit peaks: [i16]) {
   require peaks.size == slopes.size
 
-  (near, far) = (filter.near, filter.far)
   var at: Size = 0
   while at + 36 <= levels.size {
-    row = levels[at..at + 36]
-    var found = [i16(0); 32]
-
-    // The weights' sizes add up to no more than 10, so a slope fits in an i16 and nothing wraps.
-    for k in 0..32 {
-      found[k] = near *% (row[k + 3] - row[k + 1]) +% far *% (row[k + 4] - row[k])
-    }
-
+    found = slopes_of(levels[at..at + 36], filter)
     store(found, edit slopes[pad + at..pad + at + 32])
     store(block_peaks(found), edit peaks[pad + at..pad + at + 32])
     at += 32
@@ -103,22 +95,14 @@ simd fn differentiate(levels: [Level], filter: Filter, edit slopes: [i16], edit 
   rest = max(levels.size - 2 * reach - at, 0)
   var last = [i16(0); 32]
   if at > 0 {
-    row = levels[levels.size - 36..]
-    var found = [i16(0); 32]
-    for k in 0..32 {
-      found[k] = near *% (row[k + 3] - row[k + 1]) +% far *% (row[k + 4] - row[k])
-    }
-
+    found = slopes_of(levels[levels.size - 36..], filter)
     for k in 0..32 {
       from = u16(k) +% u16.wrap(32 - rest)
       last[k] = if from < 32 { found[Int(from & 31)] } else { 0 }
     }
   } else {
     var found = [i16(0); 32]
-    for k in 0..rest {
-      found[k] = near *% (levels[k + 3] - levels[k + 1]) +% far *% (levels[k + 4] - levels[k])
-    }
-
+    for k in 0..rest { found[k] = slope_at(levels, k, filter) }
     last = found
   }
 
@@ -128,6 +112,21 @@ simd fn differentiate(levels: [Level], filter: Filter, edit slopes: [i16], edit 
     store([0; 32], edit slopes[start..start + 32])
     store([0; 32], edit peaks[start..start + 32])
   }
+}
+
+inline fn slopes_of(levels: [Level], filter: Filter) -> [i16; 32] {
+  require levels.size == 36
+
+  var slopes = [i16(0); 32]
+  for k in 0..32 { slopes[k] = slope_at(levels, k, filter) }
+  slopes
+}
+
+// The weights' sizes add up to no more than 10, so a slope fits in an i16 and nothing wraps.
+inline fn slope_at(levels: [Level], at: Size, filter: Filter) -> i16 {
+  require at + 2 * reach < levels.size
+
+  filter.near *% (levels[at + 3] - levels[at + 1]) +% filter.far *% (levels[at + 4] - levels[at])
 }
 
 inline fn store(row: [i16; 32], edit to: [i16]) {

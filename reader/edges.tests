@@ -48,7 +48,7 @@ test "only the first of the steepest in a long run is an edge" (filter: Filter, 
   expect edges_of(levels, filter) == plain.edges_of(levels, filter)
 }
 
-test "a line of any length may have a summit at every sample" {
+test "a line that is crowded with summits may have any length" {
   for size in 0..200 {
     levels: List<Level> = List.filled_by(size, at => i16([0, 0, 900, 900, 0, 1800][at % 6]))
     expect edges_of(levels, :sharp) == plain.edges_of(levels, :sharp)

@@ -2,6 +2,9 @@
 //
 // Vectors can't fetch pixels from all over a photo, but they can pick from 64 bytes at once. So the
 // 8 by 8 pixels around each group of four samples are copied to a window, and picked from there.
+//
+// Lanes wrap on purpose, since a position only matters within its window. In a halved layer,
+// `shrink` is 2, and a window is made from 16 by 16 of the photo's pixels.
 
 import ./layer { Layer, halve_vector }
 import ./lines { Line }
@@ -17,7 +20,7 @@ const fraction_bits = 30
 // A lane has no room for the last four of those. Leaving them out loses nothing, since a lane moves
 // by sixteen steps at a time.
 const lane_bits = fraction_bits - 4
-const fraction = (1 << lane_bits) - 1
+const fraction_mask = (1 << lane_bits) - 1
 const block_size = 16
 
 // How many blocks ahead windows are copied, so that they have landed before vectors load them.
@@ -217,6 +220,8 @@ inline fn windows_of(copied: [u8], shrink: Int) -> [[u8; 64]; 4] {
   windows
 }
 
+// Gives each sample its own square, and leaves out the rows that aren't in the photo. No sample of
+// the line takes those in.
 simd fn sample_at_rim(picture: Layer, x: Axis, y: Axis, edit levels: [Level]) {
   if picture.is_halved {
     sample_rim_blocks(picture, x, y, 2, edit levels)
@@ -225,7 +230,6 @@ simd fn sample_at_rim(picture: Layer, x: Axis, y: Axis, edit levels: [Level]) {
   }
 }
 
-// Leaves out the rows that aren't in the photo, which no sample of the line takes in.
 inline fn sample_rim_blocks(picture: Layer, x: Axis, y: Axis, shrink: Int, edit levels: [Level]) {
   require 1 <= shrink <= 2
 
@@ -265,18 +269,20 @@ inline fn sample_rim_blocks(picture: Layer, x: Axis, y: Axis, shrink: Int, edit 
 inline fn interpolate(windows: [[u8; 64]; 4], across: Lanes, down: Lanes, edit levels: [Level]) {
   require levels.size == block_size
 
+  // This puts back what's taken from the rows below.
   var totals = [i32(3 << 23); block_size]
   for tap in 0..3 {
     // The low byte is the position's fraction, and the next is the place of its pixel in the
     // window.
     var xs = [u32(0); 16], ys = [u32(0); 16]
     for k in 0..16 {
-      x = (across.corners[k] & fraction) +% across.taps[tap][k]
-      y = (down.corners[k] & fraction) +% down.taps[tap][k]
+      x = (across.corners[k] & fraction_mask) +% across.taps[tap][k]
+      y = (down.corners[k] & fraction_mask) +% down.taps[tap][k]
       xs[k] = (x >> (lane_bits - 8)) | ((y >> (lane_bits - 11)) & 0x3800)
       ys[k] = y >> (lane_bits - 8)
     }
 
+    // Each sample picks its four pixels: the upper right and left, and then the lower.
     (x_bytes, y_bytes) = (bytes_of(xs), bytes_of(ys))
     var places = [u8(0); 64], picked = [u8(0); 64]
     for k in 0..64 {
@@ -328,6 +334,7 @@ inline fn bytes_of(words: [u32; 16]) -> [u8; 64] {
   bytes
 }
 
+// The compiler makes one masked instruction of a choice by this, and several of one by `k % 2`.
 const is_lower: [i16; 32] = [
   0, 1, 0, 1, 0, 1, 0, 1, 0, 1, 0, 1, 0, 1, 0, 1, 0, 1, 0, 1, 0, 1, 0, 1, 0, 1, 0, 1, 0, 1, 0, 1,
 ]

@@ -67,6 +67,8 @@ fn survey_from(picture: Photo, is_turned: Bool, depth: Size) -> Survey {
     () => {
       measured.add_quarter(edit pixels)
       quarter = photo.of(width, height, pixels.take())
+
+      // allow(may-not-terminate): each call has a photo a quarter as wide, until none has room.
       var rest = survey_from(quarter, is_turned, depth + 2)
       rest.quarters.insert(0, quarter)
       rest

@@ -1,5 +1,5 @@
 // Reads 12-megapixel photos, as a phone takes them: one with a label that fills the view, and one
-// with a label that's a speck in it.
+// with a label that's a speck in it. Tests have neither vectors nor threads, and this has both.
 
 import smudge { Number }
 import ../sample { Label, Scene }
@@ -9,10 +9,12 @@ fn main() -> u8 {
   for module_size in [24.0, 2.5] {
     labels = [Label { number, module_size, x: 150.0, turn: 200.0, yaw: 25.0, pitch: 20.0 }].list()
     scene = Scene { labels, width: 4000, height: 3000, clutter: 8, light: 0.25, noise: 4.0 }
-    reading = smudge.read(sample.draw(scene))
-    if reading != :number(number) {
-      Log.line("a label with modules of {module_size} pixels gave {reading}")
-      return 1
+    picture = sample.draw(scene)
+    for reading in [smudge.read(picture), smudge.read(picture.upside_down())] {
+      if reading != :number(number) {
+        Log.line("a label with modules of {module_size} pixels gave {reading}")
+        return 1
+      }
     }
   }
 
