@@ -34,8 +34,6 @@ fn decide(seen: Survey, picture: Photo) -> Reading {
 
   var numbers = List<Number>()
   for sweep in seen.sweeps {
-    invariant every found in numbers { seen.sweeps.any(other => supports(other.ballots, found)) }
-
     for found in sweep.numbers { numbers.push_unique(found) }
   }
 

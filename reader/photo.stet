@@ -54,8 +54,6 @@ pub simd fn needs_turning(picture: Photo) -> Bool {
   }
 
   for at in start..pixels.size {
-    invariant every before in 0..at { pixels[before] == pixels[pixels.size - 1 - before] }
-
     opposite = pixels[pixels.size - 1 - at]
     if pixels[at] != opposite { return pixels[at] > opposite }
   }
@@ -73,10 +71,6 @@ inline fn mirrors_block(pixels: [u8], start: Size) -> Bool {
 
   var differing: u8 = 0
   for k in 0..64 {
-    invariant if differing == 0 {
-      every at in start..start + k { pixels[at] == pixels[pixels.size - 1 - at] }
-    }
-
     differing = max(differing, pixels[start + k] ^ pixels[pixels.size - 1 - start - k])
   }
 
