@@ -1,7 +1,7 @@
 # smudge
 Finds and reads a striped parcel label in a poor photo: dim, noisy, slanted, smudged, at any angle and at any distance that leaves its narrowest stripe about two pixels wide. It answers with the parcel's number, or with advice for retaking the photo. The bar code is this package's own, so it also draws labels, both clean and damaged.
 
-Add it to a program with `stet add PATH/TO/smudge depot/smudge`. It needs no permissions.
+Add it to a program with `stet add PATH/TO/smudge depot/smudge`. It needs no permissions. A read shares its work among the idle cores, and gives the same answer on any number of them.
 
 ```stet
 import depot/smudge { Number, Photo }
@@ -49,21 +49,24 @@ Widths are in modules, and bars and spaces take turns. A label is the stripes `5
 
 ## How it reads
 1. It measures which way the edges face in each tile of 16 by 16 pixels, in the photo and in each halving of it (reader/tiles.stet, SIMD). Tiles that agree are joined into areas.
-2. It lays scan lines across each area, following its slant, and filters them for bar edges (reader/lines.stet and reader/edges.stet, SIMD).
+2. It lays scan lines across each area, following its slant, and filters them for bar edges (reader/lines.stet, and with SIMD reader/levels.stet and reader/edges.stet).
 3. From each guard that a line crosses, it matches bar widths to symbols, and steps over any that are smudged (reader/ballots.stet).
 4. It pools the lines' votes for each symbol, so no one line has to be whole (reader/votes.stet).
+
+The photo is never copied. Turning it over, and every other halving, are only ways of looking at its pixels (reader/layer.stet). reader/plain.tests has the same reader with none of the tuning, and is the easier one to read.
 
 ## What's proved
 - Every `Number` has a correct check digit, and a slip in one digit is always caught.
 - A number is only returned if each of its nine symbols has the votes of two different scan lines.
 - If each symbol that lines agree on is in that place on one of two labels, the answer is never a third number. That covers a label that's stuck exactly over part of another. It doesn't cover misread symbols, though it takes at least five wrong ones to turn a label into another.
-- Every photo gives exactly the same number or advice upside down.
 - A number's symbols decode to that number.
 
 These hold whenever `read` returns.
 
 ## What's only tested
-- All that lies between pixels and votes: that labels are found and read at all, that stripes give the right symbols, and that scan lines are four pixels apart. The SIMD passes over tiles and lines are compared with plain versions.
+- All that lies between pixels and votes: that labels are found and read at all, that stripes give the right symbols, and that scan lines are four pixels apart.
+- That every photo gives exactly the same number or advice upside down. It's proved that a photo and its upside-down twin choose the same way up to be read, but not that reading one in place is the same as turning it first.
+- That each stage, from tiles to pooled votes, gives exactly what the plain reader does.
 - That two legible labels give `:several_labels`, and that the advice is apt.
 - That no photo makes it panic or hang. Indexes are checked at run time.
 
@@ -79,4 +82,15 @@ It has only been tried on the photos that it draws, and never on a real camera's
 
 On its photos that can't be read, the advice names the true cause about nine times in ten, or six for a label that's far too small.
 
-On one core of a Xeon, bench/speed.stet reads a photo of 1280 by 960 in about 5 ms, and one of 12 megapixels in 20 to 40 ms. The slowest 12 megapixels that it tries, which are all patches of stripes, take about a second.
+## Speed
+bench/day.stet reads a day's photos from drivers, one call at a time. These are its times for each read, on a shared Xeon at 2.2 GHz:
+
+| | 12 megapixels | 1920 by 1080 |
+|-|-:|-:|
+| Four cores | 2.2 ms | 0.9 ms |
+| Four cores, without AVX-512 | 4.1 ms | 1.6 ms |
+| One core | 7.1 ms | 2.5 ms |
+
+A read of 12 megapixels takes about 3 MB besides the photo on one core. On four, what the threads keep for reuse brings that to about 15 MB.
+
+bench/speed.stet times tiny and awkward photos. Its slowest, 12 megapixels that are all patches of stripes, takes about 70 ms on four cores.
