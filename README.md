@@ -53,7 +53,7 @@ Widths are in modules, and bars and spaces take turns. A label is the stripes `5
 3. From each guard that a line crosses, it matches bar widths to symbols, and steps over any that are smudged (reader/ballots.stet).
 4. It pools the lines' votes for each symbol, so no one line has to be whole (reader/votes.stet).
 
-The photo is never copied. Turning it over, and every other halving, are only ways of looking at its pixels (reader/layer.stet). reader/plain.tests has the same reader with none of the tuning, and is the easier one to read.
+The photo is never copied. Turning it over, and every other halving, are only ways of looking at its pixels (reader/layer.stet). reference/plain.stet has the same reader with none of the tuning, and is the easier one to read.
 
 ## What's proved
 - Every `Number` has a correct check digit, and a slip in one digit is always caught.

@@ -1,5 +1,5 @@
 import random
-import ./reader/plain
+import ./reference/plain
 import ./sample { Label, Scene, Smudge }
 
 const parcel = Number(123_456_789)

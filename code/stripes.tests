@@ -1,4 +1,4 @@
-import ../reader/plain
+import ../reference/plain
 import ./number { Serial }
 
 expect all_patterns().size == 108

@@ -1,7 +1,7 @@
 import ../code/number { Number }
 import ../sample { Label, Scene }
 import ./layer { Layer }
-import ./plain
+import ../reference/plain
 
 const label = Label { number: Number(123_456_789), module_size: 2.0 }
 

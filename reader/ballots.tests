@@ -1,7 +1,7 @@
 import random
 import ../code/number { Number, Serial }
 import ../code/symbols { encode }
-import ./plain
+import ../reference/plain
 
 // A label's edges, with each module `growth` times the size of the one before.
 fn edges_of(number: Number, growth: F64 = 1.0) -> List<F64> {

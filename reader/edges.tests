@@ -1,5 +1,5 @@
 import random
-import ./plain
+import ../reference/plain
 
 fn edges_of(levels: [Level], filter: Filter) -> List<F64> {
   var finder = EdgeFinder()

@@ -1,7 +1,7 @@
 import random
 import ./areas { Area }
 import ./photo { Photo }
-import ./plain
+import ../reference/plain
 import ./vector { Vector }
 
 fn area_facing(degrees: Int) -> Area {

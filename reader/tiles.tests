@@ -1,6 +1,6 @@
 import random
 import ./photo { Photo }
-import ./plain
+import ../reference/plain
 
 fn plain_grid(picture: Photo) -> Grid {
   (columns, rows) = ((picture.width - 2) / 16, (picture.height - 2) / 16)

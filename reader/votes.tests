@@ -1,6 +1,6 @@
 import random
 import ../code/number { Serial }
-import ./plain
+import ../reference/plain
 
 const a = Number(123_456_789)
 const b = Number(123_456_790)  // Its first four symbols are the same as a's.

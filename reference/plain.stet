@@ -4,18 +4,18 @@ import ../code/number { Number }
 import ../code/stripes { head_guard, tail_guard }
 import ../code/symbols { Symbol, Symbols, place_count, symbol_count }
 import ../smudge { Reading }
-import ./advice
-import ./areas { Area }
-import ./ballots { Ballot }
-import ./edges { Filter }
-import ./layer { Layer }
-import ./levels { Level }
-import ./lines { Line }
-import ./look { Look }
-import ./photo { Photo }
-import ./survey { Description, Sighting }
-import ./vector { Vector }
-import ./votes
+import ../reader/advice
+import ../reader/areas { Area }
+import ../reader/ballots { Ballot }
+import ../reader/edges { Filter }
+import ../reader/layer { Layer }
+import ../reader/levels { Level }
+import ../reader/lines { Line }
+import ../reader/look { Look }
+import ../reader/photo { Photo }
+import ../reader/survey { Description, Sighting }
+import ../reader/vector { Vector }
+import ../reader/votes
 
 pub fn read(picture: Photo) -> Reading {
   seen = describe(picture)
