@@ -21,27 +21,39 @@ pub type Reading = number(Number) | retake(Advice)
 
 // Returns the number on the label in a photo, or advice for taking a better one.
 pub fn read(picture: Photo) -> Reading {
-  // A number is only returned if two separate lines of one sweep saw each of its symbols.
-  claim if result is :number(found) {
-    survey.survey(picture).sweeps.any(sweep => supports(sweep.ballots, found))
-  }
+  claim follows_from(result, survey.survey(picture))
 
   decide(survey.survey(picture), picture)
 }
 
+// A number is returned if it's the only one that the scan lines support. Two of them, or a sweep
+// that's crowded with symbols, give `:several_labels`. Other advice means that there's none.
+spec fn follows_from(reading: Reading, seen: Survey) -> Bool {
+  match reading {
+    :number(found) => not seen.is_crowded()
+      and every number: Number { seen.supports(number) == (number == found) }
+    :retake(:several_labels) => seen.is_crowded() or any one: Number {
+      any other: Number { one != other and seen.supports(one) and seen.supports(other) }
+    }
+    :retake(_) => not seen.is_crowded() and every number: Number { not seen.supports(number) }
+  }
+}
+
 fn decide(seen: Survey, picture: Photo) -> Reading {
-  claim if result is :number(found) { seen.sweeps.any(sweep => supports(sweep.ballots, found)) }
+  claim follows_from(result, seen)
 
   var numbers = List<Number>()
-  for sweep in seen.sweeps {
-    for found in sweep.numbers { numbers.push_unique(found) }
+  for at, sweep in seen.sweeps {
+    invariant every done in seen.sweeps[..at] { done.numbers is not none }
+    invariant every number: Number {
+      numbers.has(number) == any done in seen.sweeps[..at] { supports(done.ballots, number) }
+    }
+
+    numbers.extend(sweep.numbers else return :retake(:several_labels))
   }
 
-  match numbers {
-    [] => :retake(advice.explain(seen.describe(picture)))
-    [only] => :number(only)
-    else => :retake(:several_labels)
-  }
+  first = numbers.first() else return :retake(advice.explain(seen.describe(picture)))
+  if numbers.all(other => other == first) { :number(first) } else { :retake(:several_labels) }
 }
 
 // Every photo, clean or not, gives exactly the same number or advice upside down. It's proved that

@@ -54,6 +54,22 @@ test "two labels in view get advice, and no number" {
   expect reading_of(Scene { labels, width: 720, height: 360 }) == :retake(:several_labels)
 }
 
+// Most lines misread one symbol of the smaller label, which used to hide it.
+test "a second label counts even if it's barely legible" {
+  labels = [
+    Label { ..label, y: -80.0 },
+    Label { number: Number(987_654_321), module_size: 2.15, y: 60.0, turn: 2.0 },
+  ].list()
+  blurred = Scene { labels, width: 400, height: 300, blur: 1.4, noise: 4.0, seed: 332 }
+  expect reading_of(blurred) == :retake(:several_labels)
+}
+
+test "a stack of labels that one sweep crosses gets advice" {
+  rows = List.filled_by(each(3, 4, 9), at => sample.clean(Number(111_111_111 * at + 1_234_567), 2))
+  stack = Photo(rows[0].width, rows[0].height * rows.size, rows.flat_map(row => row.pixels))
+  expect read(stack) == :retake(:several_labels)
+}
+
 test "two copies of one label give its number" {
   labels = [Label { ..label, y: -80.0 }, Label { ..label, y: 80.0, turn: 180.0 }].list()
   expect reading_of(Scene { ..scene, labels }) == :number(parcel)

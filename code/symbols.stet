@@ -40,16 +40,24 @@ pub fn seal_symbol(symbols: Symbols, place: Place) -> Symbol {
   (place + a - 5 * b + 10 * c - 10 * d + 5 * e).floor_mod(symbol_count)
 }
 
+// Adds the seal to the first five symbols.
+pub fn seal(start: [Symbol; 5]) -> Symbols {
+  claim is_sealed(result) and every place in 0..5 { result[place] == start[place] }
+
+  var symbols: Symbols = [start[0], start[1], start[2], start[3], start[4], 0, 0, 0, 0]
+  for place in 5..place_count { symbols[place] = seal_symbol(symbols, place) }
+  symbols
+}
+
 pub fn encode(number: Number) -> Symbols {
   claim spells(result, number)
 
-  var symbols: Symbols = [0; place_count]
+  var pairs: [Symbol; 5] = [0; 5]
   for place in 0..5 {
-    symbols[place] = 10 * number.digits[2 * place] + number.digits[2 * place + 1]
+    pairs[place] = 10 * number.digits[2 * place] + number.digits[2 * place + 1]
   }
 
-  for place in 5..place_count { symbols[place] = seal_symbol(symbols, place) }
-  symbols
+  seal(pairs)
 }
 
 // Returns none unless both the seal and the check digit hold.
@@ -77,6 +85,12 @@ pub fn decode(symbols: Symbols) -> Number? {
     e / 10,
     e % 10,
   ])
+}
+
+// A number has only one spelling.
+pub proof fn spelling_is_unique(symbols: Symbols, number: Number) {
+  about spells(symbols, number)
+  claim spells(symbols, number) == (symbols == encode(number))
 }
 
 // However the symbols of two labels are mixed, they never spell a third number.

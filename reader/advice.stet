@@ -36,6 +36,8 @@ const min_size = 100.0
 
 // Explains a photo whose sweeps bore out no number.
 pub fn explain(seen: Description) -> Advice {
+  claim result != :several_labels
+
   likely = seen.sightings.filter(looks_like_label)
   best = likely.max_by(sweep => sweep.look.stripe_count + 2 * places_read(sweep)) else {
     return if seen.brightness < min_brightness { :too_dark } else { :no_label }

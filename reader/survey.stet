@@ -13,23 +13,36 @@ import ./look { Look }
 import ./photo { Photo }
 import ./prefetch
 import ./tiles
-import ./votes { supports }
+import ./votes { is_crowded, supports }
 
 // The ballots of one set of parallel lines. Lines of different sweeps may cross the same pixels, so
 // they're never pooled together.
 pub type Sweep {
   pub readonly ballots: List<Ballot>,
-  pub readonly numbers: List<Number>,
+  // None if the ballots are too crowded to pool.
+  pub readonly numbers: List<Number>?,
   // How many times the photo had been halved.
   depth: Size,
   tile_count: Size,
   probes: List<Line>,
 }
-  claim every found in @numbers { supports(@ballots, found) }
+  claim (@numbers is none) == is_crowded(@ballots)
+  claim if @numbers is some(numbers) {
+    every number: Number { numbers.has(number) == supports(@ballots, number) }
+  }
 
 // `quarters` has the photo at a quarter of its size, at a sixteenth, and so on. The scales between
 // those are halved layers.
 pub type Survey { pub readonly sweeps: List<Sweep>, quarters: List<Photo>, is_turned: Bool }
+
+// Whether two separate lines of one sweep saw each symbol of the number's label.
+pub spec fn Survey.supports(self, number: Number) -> Bool {
+  any sweep in @sweeps { supports(sweep.ballots, number) }
+}
+
+pub spec fn Survey.is_crowded(self) -> Bool {
+  any sweep in @sweeps { is_crowded(sweep.ballots) }
+}
 
 // Labels with wider modules than this, in pixels, are also read from the next smaller photo.
 const max_module_size = 4.0

@@ -1,10 +1,7 @@
 // Pools the ballots of many scan lines. No line has to have read the whole label.
 
-import masks
 import ../code/number { Number }
-import ../code/symbols {
-  Place, Symbol, Symbols, decode, encode, is_sealed, place_count, seal_symbol, spells, symbol_count,
-}
+import ../code/symbols { Place, Symbol, Symbols, decode, encode, place_count, seal, symbol_count }
 import ./ballots { Ballot }
 
 // Whether two separate lines saw this symbol in this place.
@@ -18,126 +15,169 @@ pub spec fn is_seen_twice(ballots: [Ballot], place: Place, symbol: Symbol) -> Bo
 
 // Whether separate lines saw every symbol of the number's label.
 pub spec fn supports(ballots: [Ballot], number: Number) -> Bool {
-  any seen: Symbols {
-    spells(seen, number)
-      and every place in 0..place_count { is_seen_twice(ballots, place, seen[place]) }
-  }
+  every place in 0..place_count { is_seen_twice(ballots, place, encode(number)[place]) }
 }
 
-// Returns each number that the ballots bear out. A search proposes symbols, and `confirm` decides.
-pub fn pool(ballots: [Ballot]) -> List<Number> {
-  claim every number in result { supports(ballots, number) }
+// About one in a billion ways to pick nine symbols is a label. Trying more than this many could
+// turn up a number by chance, and would take too long on a sheet of labels.
+const max_choices = 100_000
 
-  most = most_numbers(ballots)
-  rows = if most == 0 { List<Row>() } else { ballots.map(row_of) }
-  var numbers = List<Number>(), tried = Set<Row>()
-  for seed in rows {
-    if numbers.size == most { break }
-    if tried.has(seed) { continue }
-    tried.add(seed)
-    proposed = propose(rows, seed) else continue
-    number = confirm(ballots, proposed) else continue
-    numbers.push_unique(number)
+spec fn agreed_count(ballots: [Ballot], place: Place) -> Int {
+  all_symbols().count(symbol => is_seen_twice(ballots, place, symbol))
+}
+
+// Whether lines agree on too many symbols to search, as they do when they cross four labels.
+pub spec fn is_crowded(ballots: [Ballot]) -> Bool {
+  agreed_count(ballots, 0) * agreed_count(ballots, 1) * agreed_count(ballots, 2)
+      * agreed_count(ballots, 3) * agreed_count(ballots, 4) * agreed_count(ballots, 5)
+      * agreed_count(ballots, 6) * agreed_count(ballots, 7) * agreed_count(ballots, 8)
+    > max_choices
+}
+
+// Returns every number that the ballots bear out, or none if they're too crowded to tell.
+pub fn pool(ballots: [Ballot]) -> List<Number>? {
+  claim (result is none) == is_crowded(ballots)
+  claim if result is some(numbers) {
+    every number: Number { numbers.has(number) == supports(ballots, number) }
+  }
+
+  var agreed: [Agreed; place_count] = [[], [], [], [], [], [], [], [], []]
+  for place in 0..place_count {
+    invariant every done in 0..place { is_agreed_in(ballots, done, agreed[done]) }
+
+    agreed[place] = agreed_in(ballots, place)
+    if agreed[place].is_empty() { return List<Number>() }
+  }
+
+  choices = agreed[0].size * agreed[1].size * agreed[2].size * agreed[3].size * agreed[4].size
+  if choices * (agreed[5].size * agreed[6].size * agreed[7].size * agreed[8].size) > max_choices {
+    return none
+  }
+
+  numbers_from(agreed)
+}
+
+// The symbols that two lines saw in one place. There's nearly always just one, or a few.
+type Agreed = List<Symbol> where it.size <= symbol_count
+
+spec fn all_symbols() -> [Int] { range_list(0, symbol_count) }
+
+spec fn is_agreed_in(ballots: [Ballot], place: Place, agreed: [Symbol]) -> Bool {
+  agreed.size == agreed_count(ballots, place)
+    and every symbol: Symbol { agreed.has(symbol) == is_seen_twice(ballots, place, symbol) }
+}
+
+fn agreed_in(ballots: [Ballot], place: Place) -> Agreed {
+  claim is_agreed_in(ballots, place, result)
+
+  var lines: [Int?; symbol_count] = [none; symbol_count], is_agreed = [false; symbol_count]
+  for at, ballot in ballots {
+    invariant every symbol: Symbol {
+      is_agreed[symbol] == is_seen_twice(ballots[..at], place, symbol)
+    }
+
+    invariant every symbol: Symbol {
+      if lines[symbol] is some(line) {
+        any other in ballots[..at] { other.symbols[place] == symbol and other.line == line }
+      } else {
+        every other in ballots[..at] { other.symbols[place] != symbol }
+      }
+    }
+
+    symbol = ballot.symbols[place] else continue
+    if lines[symbol] is some(line) and line != ballot.line { is_agreed[symbol] = true }
+    lines[symbol] = ballot.line
+  }
+
+  var agreed: Agreed = []
+  for symbol in 0..symbol_count {
+    invariant agreed.size
+      == range_list(0, symbol).count(done => is_seen_twice(ballots, place, done))
+    invariant every other: Symbol { agreed.has(other) == (other < symbol and is_agreed[other]) }
+
+    if is_agreed[symbol] { agreed.push(symbol) }
+  }
+
+  agreed
+}
+
+fn is_among(chosen: Symbols, agreed: [Agreed; place_count]) -> Bool {
+  claim result == every place in 0..place_count { agreed[place].has(chosen[place]) }
+
+  for place in reverse 0..place_count {
+    if not agreed[place].has(chosen[place]) { return false }
+  }
+
+  true
+}
+
+// Tries every choice of the first five symbols, which settle the rest.
+fn numbers_from(agreed: [Agreed; place_count]) -> List<Number> {
+  claim every number: Number { result.has(number) == is_among(encode(number), agreed) }
+
+  var starts: List<Start> = [[0; 5]]
+  for place in 0..5 {
+    invariant every start: Start {
+      if is_tried(start, place, agreed) { starts.has(start) }
+    }
+
+    spec before = starts
+    starts = vary(starts, place, agreed[place])
+    prove every start: Start {
+      if is_tried(start, place + 1, agreed) { starts.has(start) }
+    } by {
+      spec earlier = replaced(start, place, 0)
+      prove is_tried(earlier, place, agreed) and before.has(earlier)
+      prove replaced(earlier, place, start[place]) == start
+    }
+  }
+
+  numbers = starts.filter_map(start => number_from(start, agreed))
+  prove every number: Number {
+    if is_among(encode(number), agreed) { numbers.has(number) }
+  } by {
+    spec own = encode(number)
+    spec start = first_five(own)
+    prove seal(start) == own and is_tried(start, 5, agreed)
+    prove starts.has(start) and number_from(start, agreed) == number
   }
 
   numbers
 }
 
-// Returns how many numbers could be spelled from the symbols that two lines saw, so that the search
-// can stop once it has them all. That's nearly always 0 or 1. Returns none if counting them would
-// be more work than the search.
-fn most_numbers(ballots: [Ballot]) -> Int? {
-  // Stray ballots seldom get as far as the middle.
-  if not ballots.any(ballot => ballot.symbols[place_count / 2] is not none) { return 0 }
+type Start = [Symbol; 5]
 
-  var first_lines: [[Int?; symbol_count]; place_count] = [[none; symbol_count]; place_count]
-  var is_agreed = [[false; symbol_count]; place_count]
-  var agreed = [[u8(0); symbol_count]; place_count], counts = [0; place_count]
-  for ballot in ballots {
-    for place in 0..place_count {
-      symbol = ballot.symbols[place] else continue
-      if is_agreed[place][symbol] { continue }
-      if first_lines[place][symbol] is some(line) and line != ballot.line {
-        (is_agreed[place][symbol], agreed[place][counts[place]]) = (true, u8(symbol))
-        counts[place] += 1
-      } else {
-        first_lines[place][symbol] = ballot.line
-      }
-    }
+spec fn first_five(all: Symbols) -> Start { [all[0], all[1], all[2], all[3], all[4]] }
+
+// Whether lines agree on its first `count` symbols, and the rest are still 0.
+spec fn is_tried(start: Start, count: Int, agreed: [Agreed; place_count]) -> Bool {
+  every place in 0..5 {
+    if place < count { agreed[place].has(start[place]) } else { start[place] == 0 }
   }
-
-  if counts.has(0) { return 0 }
-
-  // The first five symbols settle the rest.
-  choices = counts[0] * counts[1] * counts[2] * counts[3] * counts[4]
-  if choices > 100 * ballots.size { return none }
-
-  var total = 0
-  for choice in 0..choices {
-    var chosen: Symbols = [0; place_count], rest = choice, place = 0
-    while place < place_count {
-      if place < 5 {
-        (chosen[place], rest) = (agreed[place][rest % counts[place]], rest / counts[place])
-      } else {
-        chosen[place] = seal_symbol(chosen, place)
-        if not is_agreed[place][chosen[place]] { break }
-      }
-
-      place += 1
-    }
-
-    total += Int(place == place_count and decode(chosen) is not none)
-  }
-
-  total
 }
 
-// A ballot's symbols in one vector, with `unread` in its other lanes.
-type Row = [u8; 16]
+// Returns each start with each of the symbols in one place.
+fn vary(starts: [Start], place: Place, choices: [Symbol]) -> List<Start> {
+  require place < 5
 
-const unread = 255
-
-fn row_of(ballot: Ballot) -> Row {
-  var row: Row = [unread; 16]
-  for place, symbol in ballot.symbols { row[place] = u8(symbol else unread) }
-  row
-}
-
-// Returns the commonest symbol in each place, among the ballots that don't contradict `seed`.
-// Leaving those out keeps one label from drowning another that the same lines cross.
-simd fn propose(rows: [Row], seed: Row) -> Symbols? {
-  allies = rows.filter(row => not contradict(row, seed))
-  var proposed: Symbols = [0; place_count]
-  for place in 0..place_count {
-    var counts = [0; symbol_count], most = 0
-    for row in allies {
-      symbol = Symbol.of(row[place]) else continue
-      counts[symbol] += 1
-      if counts[symbol] > most { (most, proposed[place]) = (counts[symbol], symbol) }
-    }
-
-    if most == 0 { return none }
+  claim every start in starts {
+    every symbol in choices { result.has(replaced(start, place, symbol)) }
   }
 
-  proposed
+  starts.flat_map(start => choices.map(symbol => replaced(start, place, symbol)))
 }
 
-// Whether two ballots differ by more than the odd misread symbol.
-inline fn contradict(one: Row, other: Row) -> Bool {
-  shared = masks.bitmask_x16(k => max(one[k], other[k]) != unread)
-  same = shared & masks.bitmask_x16(k => one[k] == other[k])
-  3 * (shared ^ same).count_ones() > same.count_ones()
+fn replaced(start: Start, place: Place, symbol: Symbol) -> Start {
+  require place < 5
+
+  var changed = start
+  changed[place] = symbol
+  changed
 }
 
-fn confirm(ballots: [Ballot], proposed: Symbols) -> Number? {
-  claim if result is some(number) { supports(ballots, number) }
-
-  number = try decode(proposed)
-  for place in 0..place_count {
-    if not has_two_lines(ballots, place, proposed[place]) { return none }
-  }
-
-  number
+fn number_from(start: Start, agreed: [Agreed; place_count]) -> Number? {
+  chosen = seal(start)
+  if is_among(chosen, agreed) { decode(chosen) } else { none }
 }
 
 pub fn has_two_lines(ballots: [Ballot], place: Place, symbol: Symbol) -> Bool {
@@ -170,15 +210,5 @@ pub proof fn two_labels_never_blend(
 
   claim found == first or found == second
 
-  prove every seen: Symbols {
-    if spells(seen, found)
-        and every place in 0..place_count { is_seen_twice(ballots, place, seen[place]) } {
-      seen == encode(first) or seen == encode(second)
-    }
-  } by {
-    if spells(seen, found)
-        and every place in 0..place_count { is_seen_twice(ballots, place, seen[place]) } {
-      symbols.mixture_is_no_new_number(seen, encode(first), encode(second))
-    }
-  }
+  symbols.mixture_is_no_new_number(encode(found), encode(first), encode(second))
 }

@@ -20,14 +20,14 @@ test "two whole lines are enough" (serial: Serial) {
 }
 
 test "one line isn't, however often it votes" {
-  expect pool([]).is_empty()
-  expect pool([ballot(0, a), ballot(0, a), ballot(0, a)]).is_empty()
+  expect pool([]) == []
+  expect pool([ballot(0, a), ballot(0, a), ballot(0, a)]) == []
 }
 
 test "nor is one line for any one place" (place: Place) {
   var partial = ballot(1, a)
   partial.symbols[place] = none
-  expect pool([ballot(0, a), partial, Ballot { ..partial, line: 2 }]).is_empty()
+  expect pool([ballot(0, a), partial, Ballot { ..partial, line: 2 }]) == []
 }
 
 test "lines that each saw a part add up to the number" {
@@ -51,10 +51,32 @@ test "the halves of two labels make no third number" (first: Serial, second: Ser
     if line < 3 { ballot(line, Number(first), left) } else { ballot(line, Number(second), right) }
   })
 
-  expect pool(halves).all(number => number == Number(first) or number == Number(second))
+  found = pool(halves) else panic("two labels aren't a crowd")
+  expect found.all(number => number == Number(first) or number == Number(second))
 }
 
-test "stopping early loses no number that the plain search finds" (seed: Int) {
+test "a second label is found though more lines misread one of its symbols than read it" {
+  var all = List.filled_by(8, line => ballot(line, if line < 3 { a } else { b }))
+  for line in 3..6 { all[line].symbols[6] = 100 }
+  expect pool(all) == [a, b]
+}
+
+fn stack(count: Size) -> List<Ballot> {
+  List.filled_by(2 * count, line => ballot(line, Number(111_111_111 * (line / 2) + 1_234_567)))
+}
+
+test "three labels in one sweep are all found, and four are a crowd" {
+  expect pool(stack(3))?.size == 3
+  expect pool(stack(4)) is none
+}
+
+test "a crowd with a place that no two lines agree on has no number" {
+  var all = stack(8)
+  for edit cast in all { cast.symbols[8] = none }
+  expect pool(all) == []
+}
+
+test "pooling finds the numbers that trying every choice does" (seed: Int) {
   var rng = random.new(seed)
   numbers = List.filled_by(1 + rng.below(12), _ => Number(rng.below(1_000_000_000)))
   (gaps, slips) = (0.7 * rng.float(), 0.2 * rng.float())

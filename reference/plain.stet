@@ -15,13 +15,13 @@ import ../reader/look { Look }
 import ../reader/photo { Photo }
 import ../reader/survey { Description, Sighting }
 import ../reader/vector { Vector }
-import ../reader/votes
 
 pub fn read(picture: Photo) -> Reading {
   seen = describe(picture)
   var numbers = List<Number>()
   for sweep in seen.sightings {
-    for found in pool(sweep.ballots) { numbers.push_unique(found) }
+    pooled = pool(sweep.ballots) else return :retake(:several_labels)
+    for found in pooled { numbers.push_unique(found) }
   }
 
   match numbers {
@@ -293,42 +293,31 @@ pub fn match_symbol(seven: [F64]) -> Symbol? {
   best
 }
 
-pub fn pool(all: [Ballot]) -> List<Number> {
+pub fn pool(all: [Ballot]) -> List<Number>? {
+  agreed = List.filled_by(place_count, place => agreed_in(all, place))
+  var choices = 1
+  for seen in agreed { choices *= seen.size }
+  if choices > 100_000 { return none }
+
   var numbers = List<Number>()
-  for seed in all {
-    proposed = commonest(all.filter(ballot => not contradict(ballot, seed))) else continue
-    found = symbols.decode(proposed) else continue
-    if List.filled_by(place_count, at => votes.has_two_lines(all, at, proposed[at])).all(ok => ok) {
-      numbers.push_unique(found)
+  for choice in 0..choices {
+    var chosen: Symbols = [0; place_count], rest = choice
+    for place, seen in reverse agreed {
+      (chosen[place], rest) = (seen[rest % seen.size], rest / seen.size)
     }
+
+    if symbols.decode(chosen) is some(found) { numbers.push(found) }
   }
 
   numbers
 }
 
-fn commonest(allies: [Ballot]) -> Symbols? {
-  var proposed: Symbols = [0; place_count]
-  for place in 0..place_count {
-    var counts = [0; symbol_count], most = 0
-    for ballot in allies {
-      symbol = ballot.symbols[place] else continue
-      counts[symbol] += 1
-      if counts[symbol] > most { (most, proposed[place]) = (counts[symbol], symbol) }
-    }
-
-    if most == 0 { return none }
+fn agreed_in(all: [Ballot], place: Int) -> List<Symbol> {
+  var agreed = List<Symbol>()
+  for symbol in 0..symbol_count {
+    voters = all.filter(ballot => ballot.symbols[place] == symbol).map(ballot => ballot.line)
+    if Set.of(voters).size >= 2 { agreed.push(symbol) }
   }
 
-  proposed
-}
-
-fn contradict(one: Ballot, other: Ballot) -> Bool {
-  var same = 0, different = 0
-  for place, symbol in one.symbols {
-    if symbol is some(mine) and other.symbols[place] is some(theirs) {
-      if mine == theirs { same += 1 } else { different += 1 }
-    }
-  }
-
-  3 * different > same
+  agreed
 }
