@@ -66,25 +66,27 @@ pub proof fn same_upside_down(picture: Photo) {
   photo.one_twin_is_picked(picture)
 }
 
-// If all that the scan lines agree on came from two labels, the answer is never a third number.
+// Whatever else is misread, the answer is never pieced together from the symbols of two labels. A
+// third number takes a symbol of its own that's on neither, which two lines both saw, and it's only
+// returned if neither label could be read.
 pub proof fn two_labels_never_blend(picture: Photo, first: Number, second: Number) {
   claim if read(picture) returns reading {
-    if reading is :number(found)
-        and survey.survey(picture).sweeps
-          .all(sweep => votes.came_from(sweep.ballots, first, second)) {
-      found == first or found == second
+    if reading is :number(found) and found != first and found != second {
+      not survey.survey(picture).supports(first)
+        and not survey.survey(picture).supports(second)
+        and any sweep in survey.survey(picture).sweeps {
+          votes.is_misread(sweep.ballots, found, first, second)
+        }
     }
   }
 
   prove every found: Number {
     every seen: List<Ballot> {
-      if votes.came_from(seen, first, second) and supports(seen, found) {
-        found == first or found == second
+      if supports(seen, found) and found != first and found != second {
+        votes.is_misread(seen, found, first, second)
       }
     }
   } by {
-    if votes.came_from(seen, first, second) and supports(seen, found) {
-      votes.two_labels_never_blend(seen, first, second, found)
-    }
+    votes.two_labels_never_blend(seen, first, second, found)
   }
 }

@@ -187,28 +187,27 @@ pub fn has_two_lines(ballots: [Ballot], place: Place, symbol: Symbol) -> Bool {
   ballots.any(ballot => ballot.symbols[place] == symbol and ballot.line != ballots[first].line)
 }
 
-// Whether each symbol that two lines agree on is in that place on one of these two labels.
-pub spec fn came_from(ballots: [Ballot], first: Number, second: Number) -> Bool {
-  every place in 0..place_count {
-    every symbol: Symbol {
-      if is_seen_twice(ballots, place, symbol) {
-        symbol == encode(first)[place] or symbol == encode(second)[place]
-      }
-    }
+// Whether two lines agree on a symbol of `found` that neither label has in that place.
+pub spec fn is_misread(ballots: [Ballot], found: Number, first: Number, second: Number) -> Bool {
+  any place in 0..place_count {
+    is_seen_twice(ballots, place, encode(found)[place])
+      and encode(found)[place] != encode(first)[place]
+      and encode(found)[place] != encode(second)[place]
   }
 }
 
-// Whichever line saw which part of two labels, the only numbers that they support are those two.
+// Whichever line saw which part of two labels, their parts alone support no third number.
 pub proof fn two_labels_never_blend(
   ballots: [Ballot],
   first: Number,
   second: Number,
   found: Number,
 ) {
-  require came_from(ballots, first, second)
-  require supports(ballots, found)
+  claim if supports(ballots, found) and found != first and found != second {
+    is_misread(ballots, found, first, second)
+  }
 
-  claim found == first or found == second
-
-  symbols.mixture_is_no_new_number(encode(found), encode(first), encode(second))
+  if supports(ballots, found) and not is_misread(ballots, found, first, second) {
+    symbols.mixture_is_no_new_number(encode(found), encode(first), encode(second))
+  }
 }

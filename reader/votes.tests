@@ -55,6 +55,21 @@ test "the halves of two labels make no third number" (first: Serial, second: Ser
   expect found.all(number => number == Number(first) or number == Number(second))
 }
 
+test "nor do they when lines also agree on a misread symbol, whichever it is" {
+  other = Number(900_511_111)
+  halves = List.filled_by(4, line => {
+    if line < 2 { ballot(line, other, "#####....") } else { ballot(line, a, "..#######") }
+  })
+
+  for place in 0..place_count {
+    for wrong in 0..symbol_count {
+      var stray = Ballot { line: 4, symbols: [none; place_count] }
+      stray.symbols[place] = wrong
+      expect pool(halves + [stray, Ballot { ..stray, line: 5 }]) == []
+    }
+  }
+}
+
 test "a second label is found though more lines misread one of its symbols than read it" {
   var all = List.filled_by(8, line => ballot(line, if line < 3 { a } else { b }))
   for line in 3..6 { all[line].symbols[6] = 100 }
