@@ -26,3 +26,4 @@
 - One end's guard may be smudged or out of view, as long as the other and all nine symbols are seen.
 - A label that's mirrored reads as the same number. One that's light on dark isn't read.
 - `sample.clean` needs modules of at least two pixels, so that all that it draws can be read.
+- A photo that's over 67,108,864 pixels wide or tall isn't searched, and gets advice.

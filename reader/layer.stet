@@ -1,38 +1,81 @@
 // A photo as the reader sees it at one scale. It may be upside down, or at half its size, without
 // any pixel having been moved.
 
+must not panic
+
 import ./photo { Photo }
+
+// The sampler's fixed point has no room for the lines of a photo that's wider or taller than this.
+pub const max_side = 1 << 26
+pub type Side = Int where 0 <= it <= max_side
 
 // At half size, each pixel is the mean of four. That averages noise away, and brings a large label
 // down to the size that the filters are made for.
 pub type Layer {
-  pub readonly width: Size,
-  pub readonly height: Size,
+  pub readonly width: Side,
+  pub readonly height: Side,
   pub readonly is_turned: Bool,
   pub readonly is_halved: Bool,
   // The photo's pixels, from the first that the layer takes in, and how many are in each row.
   pub readonly pixels: [u8],
-  pub readonly stride: Size,
+  pub readonly stride: Side,
 }
-
-pub fn Layer.of(picture: Photo, is_turned: Bool = false, is_halved: Bool = false) -> Layer {
-  (width, height) = (picture.width, picture.height)
-  whole = Layer {
-    width,
-    height,
-    is_turned,
-    is_halved: false,
-    pixels: picture.pixels,
-    stride: width,
+  where if is_halved {
+    2 * width <= stride and (height == 0 or (2 * height - 1) * stride + 2 * width <= pixels.size)
+  } else {
+    width == stride and height * stride <= pixels.size
   }
 
-  if is_halved { whole.halved() } else { whole }
+pub spec fn pixel_at(pixels: [u8], at: Int) -> Int {
+  if 0 <= at < pixels.size { pixels[at] } else { 0 }
+}
+
+pub spec fn mean_of(a: Int, b: Int, c: Int, d: Int) -> Int { (a + b + c + d + 2) / 4 }
+
+// The layer's gray level at a point, if it weren't turned.
+pub spec fn Layer.stored(self, x: Int, y: Int) -> Int {
+  claim 0 <= result <= 255
+
+  at = y * @stride + x
+  if not @is_halved { return pixel_at(@pixels, at) }
+  mean_of(
+    pixel_at(@pixels, 2 * at),
+    pixel_at(@pixels, 2 * at + 1),
+    pixel_at(@pixels, 2 * at + @stride),
+    pixel_at(@pixels, 2 * at + @stride + 1),
+  )
+}
+
+// The gray level that the reader sees at a point. Every stage's claims are in terms of this.
+pub spec fn Layer.gray(self, x: Int, y: Int) -> Int {
+  if @is_turned { @stored(@width - 1 - x, @height - 1 - y) } else { @stored(x, y) }
+}
+
+// Whether two layers show the same picture, however each keeps it.
+pub spec fn alike(one: Layer, other: Layer) -> Bool {
+  (one.width, one.height, one.is_halved) == (other.width, other.height, other.is_halved)
+    and every y in 0..one.height {
+      every x in 0..one.width { one.gray(x, y) == other.gray(x, y) }
+    }
+}
+
+pub fn Layer.of(picture: Photo, is_turned: Bool = false) -> Layer {
+  require picture.width <= max_side, picture.height <= max_side
+
+  claim result.width == picture.width and result.height == picture.height
+  claim result.is_turned == is_turned and not result.is_halved
+
+  (width, height) = (picture.width, picture.height)
+  Layer { width, height, is_turned, is_halved: false, pixels: picture.pixels, stride: width }
 }
 
 // An odd row or column is left over at the bottom or the right. When the layer is turned, that's
 // the photo's top or left.
 pub fn Layer.halved(self) -> Layer {
   require not @is_halved
+
+  claim result.width == @width / 2 and result.height == @height / 2
+  claim result.is_turned == @is_turned and result.is_halved
 
   skipped = if @is_turned and @height >= 2 { @height % 2 * @stride + @width % 2 } else { 0 }
   Layer {
@@ -45,46 +88,84 @@ pub fn Layer.halved(self) -> Layer {
 }
 
 // Returns `count` of the layer's rows, from row `first`.
-pub fn Layer.rows(self, first: Size, count: Size) -> Layer {
+pub fn Layer.rows(self, first: Side, count: Side) -> Layer {
+  require count > 0, first + count <= @height
+
+  claim result.width == @width and result.height == count
+  claim result.is_turned == @is_turned and result.is_halved == @is_halved
+
   top = if @is_turned { @height - first - count } else { first }
   Layer { ..self, height: count, pixels: @pixels[top * @stride * @shrink()..] }
 }
 
 // How many of the photo's pixels are along the side of one of the layer's.
-pub inline fn Layer.shrink(self) -> Int { 1 + Int(@is_halved) }
+pub inline fn Layer.shrink(self) -> Int {
+  if @is_halved { 2 } else { 1 }
+}
 
-// Works out a halved layer's pixels. If it's turned, they're still to be turned.
-pub simd fn Layer.render(self) -> List<u8> {
+// Works out a halved layer's pixels, the way up that the reader sees them.
+pub simd fn Layer.render(self) -> Photo {
   require @is_halved
+
+  claim result.width == @width and result.height == @height
+  claim every y in 0..@height {
+    every x in 0..@width { pixel_at(result.pixels, y * @width + x) == @gray(x, y) }
+  }
 
   width = @width
   var all = List.filled(width * @height, u8(0))
   for row in 0..@height {
+    invariant every y in 0..row {
+      every x in 0..width { pixel_at(all, y * width + x) == @stored(x, y) }
+    }
+
     upper = @pixels[2 * row * @stride..][..2 * width]
     lower = @pixels[(2 * row + 1) * @stride..][..2 * width]
-    edit out = all.chunk(row, width)
-    if width < 64 {
-      for x in 0..width {
-        above = u16(upper[2 * x]) + u16(upper[2 * x + 1])
-        out[x] = u8((above + u16(lower[2 * x]) + u16(lower[2 * x + 1]) + 2) >> 2)
-      }
-    } else {
-      // The last vector overlaps the one before it.
-      for start in 0..width by 64 {
-        x = min(start, width - 64)
-        means = halve_vector(upper[2 * x..2 * x + 128], lower[2 * x..2 * x + 128])
-        edit to = out[x..x + 64]
-        for k in 0..64 { to[k] = means[k] }
-      }
-    }
+    halve_row(upper, lower, edit all.chunk(row, width))
   }
 
-  all
+  if @is_turned { all.reverse() }
+  photo.of(width, @height, all)
+}
+
+pub spec fn mean_at(upper: [u8], lower: [u8], x: Int) -> Int {
+  mean_of(
+    pixel_at(upper, 2 * x),
+    pixel_at(upper, 2 * x + 1),
+    pixel_at(lower, 2 * x),
+    pixel_at(lower, 2 * x + 1),
+  )
+}
+
+inline fn halve_row(upper: [u8], lower: [u8], edit out: [u8]) {
+  require upper.size == 2 * out.size, lower.size == 2 * out.size
+
+  claim every x in 0..out.size { out[x] == mean_at(upper, lower, x) }
+
+  width = out.size
+  if width < 64 {
+    for x in 0..width {
+      above = u16(upper[2 * x]) + u16(upper[2 * x + 1])
+      out[x] = u8((above + u16(lower[2 * x]) + u16(lower[2 * x + 1]) + 2) >> 2)
+    }
+  } else {
+    // The last vector overlaps the one before it.
+    for part in 0..width.ceil_div(64) {
+      invariant every x in 0..min(64 * part, width) { out[x] == mean_at(upper, lower, x) }
+
+      x = min(64 * part, width - 64)
+      means = halve_vector(upper[2 * x..2 * x + 128], lower[2 * x..2 * x + 128])
+      edit to = out[x..x + 64]
+      for k in 0..64 { to[k] = means[k] }
+    }
+  }
 }
 
 // Returns the means of 64 squares of four pixels.
 pub inline fn halve_vector(upper: [u8], lower: [u8]) -> [u8; 64] {
   require upper.size == 128, lower.size == 128
+
+  claim every k in 0..64 { result[k] == mean_at(upper, lower, k) }
 
   var means = [i16(0); 64]
   for part in 0..2 {
@@ -106,6 +187,12 @@ pub inline fn halve_vector(upper: [u8], lower: [u8]) -> [u8; 64] {
 // there to make this one instruction.
 pub inline fn weigh_pairs(pixels: [u8], first: i8, second: i8) -> [i16; 32] {
   require pixels.size == 64
+
+  claim if -64 <= first <= 64 and -64 <= second <= 64 {
+    every k in 0..32 {
+      result[k] == Int(first) * pixels[2 * k] + Int(second) * pixels[2 * k + 1]
+    }
+  }
 
   var weights = [i8(0); 64], sums = [i16(0); 32]
   for k in 0..64 {

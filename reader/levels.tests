@@ -11,15 +11,19 @@ fn area_facing(degrees: Int) -> Area {
   Area { centers, across: Vector { x: angle.cos(), y: angle.sin() } }
 }
 
+fn layer_of(picture: Photo, is_turned: Bool, is_halved: Bool) -> Layer {
+  if is_halved { Layer.of(picture, is_turned).halved() } else { Layer.of(picture, is_turned) }
+}
+
 // The lines run from rim to rim, so their first and last windows stick out of the photo.
 fn check_sweep(picture: Photo, is_halved: Bool, degrees: Int, shear: F64) {
   var levels = List<Level>()
   (turned, seen) = (picture.upside_down(), if is_halved { plain.halve(picture) } else { picture })
   for line in lines.sweep(Layer.of(seen), area_facing(degrees), shear, 1000.0) {
     expected = plain.sample(line, seen)
-    sample(line, Layer.of(picture, false, is_halved), edit levels)
+    sample(line, layer_of(picture, false, is_halved), edit levels)
     expect levels == expected
-    sample(line, Layer.of(turned, true, is_halved), edit levels)
+    sample(line, layer_of(turned, true, is_halved), edit levels)
     expect levels == expected
   }
 }

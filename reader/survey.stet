@@ -6,7 +6,7 @@ import ../code/stripes { label_modules }
 import ./areas { Area }
 import ./ballots { Ballot, Caster }
 import ./edges { EdgeFinder, Filter }
-import ./layer { Layer }
+import ./layer { Layer, max_side }
 import ./levels { Level }
 import ./lines { Line }
 import ./look { Look }
@@ -60,8 +60,11 @@ pub fn survey(picture: Photo) -> Survey { survey_from(picture, photo.needs_turni
 
 // While some cores sweep this photo and its halving, others go on to its quarter.
 fn survey_from(picture: Photo, is_turned: Bool, depth: Size) -> Survey {
+  if not has_room(picture.width, picture.height) {
+    return Survey { sweeps: [], quarters: [], is_turned }
+  }
+
   whole = Layer.of(picture, is_turned)
-  if not has_room(whole) { return Survey { sweeps: [], quarters: [], is_turned } }
 
   // Room for the quarter is found before the small lists that would break it up. Otherwise the heap
   // grows by its size again and again.
@@ -71,7 +74,7 @@ fn survey_from(picture: Photo, is_turned: Bool, depth: Size) -> Survey {
   measured = tiles.measure(whole)
   (found, smaller) = parallel.both_complete(
     () => parallel.filled_by(2, halvings => {
-      scaled = Layer.of(picture, is_turned, halvings == 1)
+      scaled = if halvings == 1 { whole.halved() } else { whole }
       parallel.map(
         areas.find(measured.grid(scaled)),
         area => sweep_area(scaled, depth + halvings, area),
@@ -82,7 +85,7 @@ fn survey_from(picture: Photo, is_turned: Bool, depth: Size) -> Survey {
       quarter = photo.of(width, height, pixels.take())
 
       // allow(may-not-terminate): each call has a photo a quarter as wide, until none has room.
-      var rest = survey_from(quarter, is_turned, depth + 2)
+      var rest = survey_from(quarter, false, depth + 2)
       rest.quarters.insert(0, quarter)
       rest
     },
@@ -100,11 +103,15 @@ fn survey_from(picture: Photo, is_turned: Bool, depth: Size) -> Survey {
 }
 
 fn Survey.at_depth(self, picture: Photo, depth: Size) -> Layer {
-  Layer.of(if depth < 2 { picture } else { @quarters[depth / 2 - 1] }, @is_turned, depth % 2 == 1)
+  whole = if depth < 2 { Layer.of(picture, @is_turned) } else { Layer.of(@quarters[depth / 2 - 1]) }
+  if depth % 2 == 1 { whole.halved() } else { whole }
 }
 
-// Whether a row of tiles fits. That's the least in which anything could be found.
-fn has_room(picture: Layer) -> Bool { min(picture.width, picture.height) >= tiles.tile_size + 2 }
+// Whether a row of tiles fits, which is the least in which anything could be found, and positions
+// in the photo fit the sampler.
+fn has_room(width: Size, height: Size) -> Bool {
+  tiles.tile_size + 2 <= min(width, height) and max(width, height) <= max_side
+}
 
 // Tries a few lines first, and returns none if they all have too few stripes for a label.
 fn sweep_area(picture: Layer, depth: Size, area: Area) -> Sweep? {
@@ -164,12 +171,14 @@ pub data Description { sightings: List<Sighting>, brightness: Int }
 // Takes a closer look at the photo that was surveyed. Only one that gave no number needs it.
 pub fn Survey.describe(self, picture: Photo) -> Description {
   sightings = parallel.map(@sweeps, sweep => sweep.sighting(@at_depth(picture, sweep.depth)))
+  Description { sightings, brightness: @brightness(picture) }
+}
 
-  var depth: Size = 0
-  while has_room(@at_depth(picture, depth)) { depth += 1 }
-  smallest = @at_depth(picture, depth)
-  brightness = if smallest.is_halved { mean(smallest.render()) } else { mean(smallest.pixels) }
-  Description { sightings, brightness }
+// Measures the first scale that had no room.
+fn Survey.brightness(self, picture: Photo) -> Int {
+  smallest = @quarters.last() else return mean(picture.pixels)
+  half = @at_depth(picture, 2 * @quarters.size - 1)
+  if has_room(half.width, half.height) { mean(smallest.pixels) } else { mean(half.render().pixels) }
 }
 
 fn mean(pixels: [u8]) -> Int { pixels.sum(gray => Int(gray)) / max(pixels.size, 1) }

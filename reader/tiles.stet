@@ -7,7 +7,6 @@
 import masks
 import parallel
 import ./layer { Layer, weigh_pairs }
-import ./photo
 import ./vector { Vector }
 
 pub const tile_size = 16
@@ -29,19 +28,13 @@ pub data Grid { columns: Size, rows: Size, striped: List<Tile> }
 // Two rows of the photo's tiles, one of its halving's, and the quarter's pixels in the same place.
 type Band { striped: [List<Tile>; 2], quarter: List<u8> }
 
-// The bands are in the order of the photo's own rows, even if it's turned.
 pub type Measured { bands: List<Band> }
 
 pub fn measure(whole: Layer) -> Measured {
   require not whole.is_halved, whole.width >= tile_size + 2, whole.height >= tile_size + 2
 
   count = (whole.height / 2).ceil_div(tile_size)
-  Measured {
-    bands: parallel.filled_by(
-      count,
-      at => measure_band(whole, if whole.is_turned { count - 1 - at } else { at }),
-    ),
-  }
+  Measured { bands: parallel.filled_by(count, number => measure_band(whole, number)) }
 }
 
 fn measure_band(whole: Layer, number: Size) -> Band {
@@ -52,11 +45,10 @@ fn measure_band(whole: Layer, number: Size) -> Band {
 
   half = whole.halved()
   first = number * tile_size
-  strip = half.rows(first, min(tile_size + 1, half.height - first))
-  rendered = photo.of(strip.width, strip.height, strip.render())
-  halved = Layer.of(rendered, whole.is_turned)
+  rendered = half.rows(first, min(tile_size + 1, half.height - first)).render()
+  halved = Layer.of(rendered)
   if number < tile_count(half.height) { measure_row(halved, number, edit small) }
-  Band { striped: [large, small], quarter: halved.halved().render() }
+  Band { striped: [large, small], quarter: halved.halved().render().pixels }
 }
 
 fn tile_count(size: Size) -> Size { max(size - 2, 0) / tile_size }
@@ -65,15 +57,12 @@ fn tile_count(size: Size) -> Size { max(size - 2, 0) / tile_size }
 pub fn Measured.grid(self, measured: Layer) -> Grid {
   var striped = List<Tile>()
   striped.reserve(@bands.sum(band => band.striped[Int(measured.is_halved)].size))
-  for at in 0..@bands.size {
-    band = @bands[if measured.is_turned { @bands.size - 1 - at } else { at }]
-    striped.extend(band.striped[Int(measured.is_halved)])
-  }
+  for band in @bands { striped.extend(band.striped[Int(measured.is_halved)]) }
 
   Grid { columns: tile_count(measured.width), rows: tile_count(measured.height), striped }
 }
 
-// Adds the pixels of the photo halved twice. If the layer is turned, they're still to be turned.
+// Adds the pixels of the photo halved twice.
 pub fn Measured.add_quarter(self, edit pixels: List<u8>) {
   for band in @bands { pixels.extend(band.quarter) }
 }

@@ -22,7 +22,7 @@ fn check(picture: Photo) {
     expect measured.grid(whole.halved()) == small
     var pixels = List<u8>()
     measured.add_quarter(edit pixels)
-    expect pixels == if whole.is_turned { quarter.pixels.reversed() } else { quarter.pixels }
+    expect pixels == quarter.pixels
   }
 }
 
