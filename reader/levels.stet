@@ -6,19 +6,16 @@
 // Lanes wrap on purpose, since a position only matters within its window. In a halved layer,
 // `shrink` is 2, and a window is made from 16 by 16 of the photo's pixels.
 
-import ./layer { Layer, halve_vector }
+import ./axis { Axis, fraction_bits, grain, one_pixel }
+import ./layer { Layer, Side, halve_vector }
 import ./lines { Line }
 
 // A level is the sum of three pixels, times 4.
 pub const levels_per_gray = 12
 pub type Level = i16 where 0 <= it <= levels_per_gray * 255
 
-// Positions are in fixed point, with this many bits after the point. Rounding a step then moves a
-// line by less than its half pixel of clearance in a billion samples.
-const fraction_bits = 30
-
-// A lane has no room for the last four of those. Leaving them out loses nothing, since a lane moves
-// by sixteen steps at a time.
+// A lane has no room for a position's last four bits. Leaving them out loses nothing, since a lane
+// moves by sixteen steps at a time.
 const lane_bits = fraction_bits - 4
 const fraction_mask = (1 << lane_bits) - 1
 const block_size = 16
@@ -26,53 +23,16 @@ const block_size = 16
 // How many blocks ahead windows are copied, so that they have landed before vectors load them.
 const lead = 3
 
-// A line's start, step and side, in x or in y.
-type Axis { start: Int, step: Int, side: Int }
-
-fn fixed(position: F64) -> Int {
-  (position * F64(1 << fraction_bits)).round().to_int() else panic("a line is inside its photo")
-}
-
-fn Axis.new(start: F64, step: F64, side: F64, size: Size, is_turned: Bool) -> Axis {
-  if not is_turned {
-    return Axis { start: fixed(start), step: fixed(step), side: fixed(side) }
-  }
-
-  // Interpolation rounds down to a 256th of a pixel. Measuring from just under that far past the
-  // last pixel makes both ways up round to the same point.
-  far_side = ((size - 1) << fraction_bits) + (1 << (fraction_bits - 8)) - 1
-  Axis { start: far_side - fixed(start), step: -fixed(step), side: fixed(side) }
-}
-
-inline fn Axis.skip(self, count: Int) -> Axis { Axis { ..self, start: @start + count * @step } }
-
-// How far apart the taps of four samples can be, with a little for the bits that a lane leaves out.
-fn Axis.span(self) -> Int { 3 * @step.abs() + 2 * @side.abs() + 16 }
-
-// Whether four samples fit one window, with a pixel to spare for rounding and one to interpolate.
-fn Axis.is_dense(self) -> Bool { @span() < 6 << fraction_bits }
-
-// The least and the greatest pixel that a window of the first block can start at.
-fn Axis.block_range(self) -> (Int, Int) {
-  (
-    @corner(block_size) >> fraction_bits,
-    (@start + max(0, (block_size - 1) * @step)) >> fraction_bits,
-  )
-}
-
-// The least position that the first `count` samples take in.
-fn Axis.corner(self, count: Int) -> Int { @start + min(0, (count - 1) * @step) - @side.abs() }
-
 // For each sample of a block, the corner of its group, and how far each of its taps is from that.
 type Lanes { corners: [u32; block_size], taps: [[u32; block_size]; 3] }
 
 // On a line that isn't dense, each sample has a quarter of a window to itself. This bit of its
 // number says which half of the axis that's in.
-inline fn Axis.lanes(self, is_dense: Bool, half_bit: Int) -> Lanes {
+inline fn lanes_of(along: Axis, is_dense: Bool, half_bit: Int) -> Lanes {
   var lanes = Lanes { corners: [0; block_size], taps: [[0; block_size]; 3] }
   var steps = [0; block_size], corners = [0; block_size]
-  corner = @corner(if is_dense { 4 } else { 1 })
-  for k in 0..block_size { steps[k] = k *% @step }
+  corner = along.corner(if is_dense { 4 } else { 1 })
+  for k in 0..block_size { steps[k] = k *% along.step }
   for k in 0..block_size {
     corners[k] = (corner +% if is_dense { steps[k / 4 * 4] } else { steps[k] }) >> 4
   }
@@ -83,7 +43,7 @@ inline fn Axis.lanes(self, is_dense: Bool, half_bit: Int) -> Lanes {
   }
 
   for tap in 0..3 {
-    start = @start + (tap - 1) * @side
+    start = along.start + (tap - 1) * along.side
     for k in 0..block_size {
       lanes.taps[tap][k] = u32.wrap(((start +% steps[k]) >> 4) -% corners[k])
     }
@@ -94,8 +54,8 @@ inline fn Axis.lanes(self, is_dense: Bool, half_bit: Int) -> Lanes {
 
 // Replaces `levels` with the line's samples.
 pub fn sample(line: Line, picture: Layer, edit levels: List<Level>) {
-  x = Axis(line.start.x, line.step.x, line.side.x, picture.width, picture.is_turned)
-  y = Axis(line.start.y, line.step.y, line.side.y, picture.height, picture.is_turned)
+  x = if picture.is_turned { line.x.turned(picture.width) } else { line.x }
+  y = if picture.is_turned { line.y.turned(picture.height) } else { line.y }
   size = line.count.round_up(block_size)
   levels.grow_to(size, 0)
 
@@ -119,11 +79,19 @@ pub fn sample(line: Line, picture: Layer, edit levels: List<Level>) {
   levels.truncate(line.count)
 }
 
+// The least and the greatest pixel that a window of the first block can start at.
+fn block_range(along: Axis) -> (Int, Int) {
+  (
+    along.corner(block_size) >> fraction_bits,
+    (along.start + max(0, (block_size - 1) * along.step)) >> fraction_bits,
+  )
+}
+
 // Whether all that the first block could copy is among the photo's pixels. A window that goes past
 // the left or the right only takes in another row's.
 inline fn is_clear(picture: Layer, x: Axis, y: Axis) -> Bool {
-  (left, right) = x.block_range()
-  (top, bottom) = y.block_range()
+  (left, right) = block_range(x)
+  (top, bottom) = block_range(y)
   top >= 1
     and bottom + 10 <= picture.height
     and left >= -picture.width
@@ -156,7 +124,7 @@ simd fn sample_blocks<rows, shrink>(picture: Layer, x: Axis, y: Axis, edit level
   (pixels, stride) = (picture.pixels, picture.stride)
   last = pixels.size - (shrink * rows - 1) * stride - shrink * columns
   block_bytes = 256 * shrink * shrink
-  var across = x.lanes(group == 4, 1), down = y.lanes(group == 4, 2)
+  var across = lanes_of(x, group == 4, 1), down = lanes_of(y, group == 4, 2)
   var at_x = x.corner(group), at_y = y.corner(group)
   (step_x, step_y) = (group * x.step, group * y.step)
   var ring = [u8(0); (lead + 1) * 256 * shrink * shrink]
@@ -255,7 +223,7 @@ inline fn sample_rim_blocks(picture: Layer, x: Axis, y: Axis, shrink: Int, edit 
       (at_x, at_y) = (at_x + x.step, at_y + y.step)
     }
 
-    (across, down) = (x.skip(first).lanes(false, 1), y.skip(first).lanes(false, 2))
+    (across, down) = (lanes_of(x.skip(first), false, 1), lanes_of(y.skip(first), false, 2))
     interpolate(
       windows_of(copied[..256 * shrink * shrink], shrink),
       across,

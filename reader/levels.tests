@@ -19,7 +19,7 @@ fn layer_of(picture: Photo, is_turned: Bool, is_halved: Bool) -> Layer {
 fn check_sweep(picture: Photo, is_halved: Bool, degrees: Int, shear: F64) {
   var levels = List<Level>()
   (turned, seen) = (picture.upside_down(), if is_halved { plain.halve(picture) } else { picture })
-  for line in lines.sweep(Layer.of(seen), area_facing(degrees), shear, 1000.0) {
+  for line in lines.sweep(seen.width, seen.height, area_facing(degrees), shear, 1000.0) {
     expected = plain.sample(line, seen)
     sample(line, layer_of(picture, false, is_halved), edit levels)
     expect levels == expected

@@ -1,11 +1,15 @@
 // Lays scan lines across an area.
 
 import ./areas { Area }
-import ./layer { Layer }
+import ./axis { Axis, Count }
+import ./layer { Side, max_side }
 import ./vector { Vector }
 
 // A line is about four pixels thick, and lines that overlapped would not be separate evidence.
 const min_spacing = 4.0
+
+// The same, with an allowance for rounding.
+const min_gap = 3.999
 
 // A tall area may be a label beside other stripes, so its lines still have to meet the label.
 const max_spacing = 12.0
@@ -13,34 +17,101 @@ const lines_per_area = 40.0
 
 // Its samples are at `start`, `start + step` and so on. Each also takes in what's one pixel to
 // either side, along the bars, which lessens noise and keeps the bars' edges sharp.
-pub data Line { start: Vector, step: Vector, side: Vector, count: Size }
+pub type Line {
+  pub readonly start: Vector,
+  pub readonly step: Vector,
+  pub readonly side: Vector,
+  pub readonly count: Count,
+  // The same in fixed point.
+  pub readonly x: Axis,
+  pub readonly y: Axis,
+}
+  claim Axis.of(@start.x, @step.x, @side.x) == @x and Axis.of(@start.y, @step.y, @side.y) == @y
 
 pub fn Line.end(self) -> Vector { @start.plus(@step.times(F64(@count))) }
 
+// How far the line passes from the photo's top left, in pixels, at a right angle to itself.
+fn Line.distance(self) -> F64 { @start.dot(@step.quarter_turn()) / @step.length() }
+
+// Whether the lines are parallel, and each is four pixels beyond all those before it.
+pub spec fn are_separate(lines: [Line]) -> Bool {
+  every later in 0..lines.size {
+    every earlier in 0..later {
+      identical(lines[earlier].step, lines[later].step)
+        and lines[earlier].distance()
+          < lines[earlier].distance() + min_gap
+          <= lines[later].distance()
+    }
+  }
+}
+
+pub spec fn Line.is_inside(self, width: Int, height: Int) -> Bool {
+  @x.stays_inside(@count, width) and @y.stays_inside(@count, height)
+}
+
 // Returns parallel lines that cover the area, and go on for `margin` pixels past both its ends, or
 // until the photo ends. They move `shear` pixels along the bars for each pixel across them.
-pub fn sweep(picture: Layer, area: Area, shear: F64, margin: F64) -> List<Line> {
+//
+// Floats say where the lines go, and a line is only kept once it's checked.
+pub fn sweep(width: Side, height: Side, area: Area, shear: F64, margin: F64) -> List<Line> {
+  claim are_separate(result)
+  claim every line in result { line.is_inside(width, height) }
+  claim result.size <= width + height
+
   side = area.across.quarter_turn()
   step = area.across.plus(side.times(shear))
   (first, last) = area.extent(area.across)
   (top, bottom) = area.extent(side.plus(area.across.times(-shear)))
   spacing = max(min_spacing * step.length(), min((bottom - top) / lines_per_area, max_spacing))
 
-  var lines = List<Line>(), offset = top - 8.0
-  while offset <= bottom + 8.0 {
-    origin = side.times(offset)
-    (left, right) = span_inside(origin.x, step.x, picture.width)
-    (upper, lower) = span_inside(origin.y, step.y, picture.height)
-    from = max(first - margin, max(left, upper))
-    if (min(last + margin, min(right, lower)) - from).to_int(1, picture.width * picture.height + 1)
-        is some(count) {
-      lines.push(Line { start: origin.plus(step.times(from)), step, side, count })
+  var lines = List<Line>(), offset = top - 8.0, least = -F64.infinity()
+
+  // Far fewer separate lines than this fit in the photo.
+  for tried in 0..width + height {
+    invariant are_separate(lines) and lines.size <= tried
+    invariant every line in lines {
+      identical(line.step, step)
+        and line.distance() < line.distance() + min_gap <= least
+        and line.is_inside(width, height)
     }
 
+    if not (offset <= bottom + 8.0) { break }
+    origin = side.times(offset)
     offset += spacing
+
+    (left, right) = span_inside(origin.x, step.x, width)
+    (upper, lower) = span_inside(origin.y, step.y, height)
+    from = max(first - margin, max(left, upper))
+    length = min(last + margin, min(right, lower)) - from
+    line = place(origin.plus(step.times(from)), step, side, length, width, height) else continue
+    distance = line.distance()
+    if least <= distance < distance + min_gap {
+      prove every kept in lines { kept.distance() + min_gap <= distance }
+      least = distance + min_gap
+      lines.push(line)
+    }
   }
 
   lines
+}
+
+fn place(
+  start: Vector,
+  step: Vector,
+  side: Vector,
+  length: F64,
+  width: Side,
+  height: Side,
+) -> Line? {
+  claim if result is some(line) { identical(line.step, step) and line.is_inside(width, height) }
+
+  count = try length.to_int(1, 2 * max_side)
+  (x, y) = (try Axis.of(start.x, step.x, side.x), try Axis.of(start.y, step.y, side.y))
+  if x.fits(count, width) and y.fits(count, height) {
+    Line { start, step, side, count, x, y }
+  } else {
+    none
+  }
 }
 
 // Returns the range of t in which a sample at `origin + t * step` has all its pixels inside `size`.

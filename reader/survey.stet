@@ -116,7 +116,7 @@ fn has_room(width: Size, height: Size) -> Bool {
 // Tries a few lines first, and returns none if they all have too few stripes for a label.
 fn sweep_area(picture: Layer, depth: Size, area: Area) -> Sweep? {
   shear = area.shear()
-  all = lines.sweep(picture, area, shear, 24.0)
+  all = lines.sweep(picture.width, picture.height, area, shear, 24.0)
   var probes = List<Line>()
   for at in all.size / 8..all.size by 1 + all.size / 4 { probes.push(all[at]) }
   if not has_stripes(picture, probes) { return none }
@@ -124,7 +124,7 @@ fn sweep_area(picture: Layer, depth: Size, area: Area) -> Sweep? {
   // A smudge may have cut the area off from the rest of its label.
   (first, last) = area.extent(area.across)
   margin = max(40.0, max_module_size * F64(label_modules) - (last - first))
-  swept = lines.sweep(picture, area, shear, margin)
+  swept = lines.sweep(picture.width, picture.height, area, shear, margin)
   share = max(swept.size * samples_per_job / (swept.sum(line => line.count) + 1), 1)
   cast = parallel
     .filled_by(swept.size.ceil_div(share), job => {

@@ -52,7 +52,7 @@ pub fn describe(original: Photo) -> Description {
 }
 
 fn probe(picture: Photo, area: Area, scale: F64) -> Look? {
-  all = lines.sweep(Layer.of(picture), area, area.shear(), 24.0)
+  all = lines.sweep(picture.width, picture.height, area, area.shear(), 24.0)
   var best: Look? = none, needed = 12
   for at in all.size / 8..all.size by 1 + all.size / 4 {
     levels = sample(all[at], picture)
@@ -70,7 +70,8 @@ fn scan(picture: Photo, area: Area) -> List<Ballot> {
   (first, last) = area.extent(area.across)
   var found = List<Ballot>()
   for index, line in lines.sweep(
-    Layer.of(picture),
+    picture.width,
+    picture.height,
     area,
     area.shear(),
     max(40.0, 492.0 - (last - first)),
