@@ -56,11 +56,30 @@ pub fn Axis.fits(self, count: Count, size: Side) -> Bool {
 
 // Interpolation rounds down to a 256th of a pixel. Measuring from just under that far past the last
 // pixel makes both ways up round to the same point.
+pub spec fn far_side(size: Int) -> Int { (size - 1) * one_pixel + grain - 1 }
+
 pub fn Axis.turned(self, size: Side) -> Axis {
+  require 0 <= @start <= max_step
+
+  claim result.side == @side
+  claim every sample: Int { result.at(sample) == far_side(size) - @at(sample) }
+
   Axis { start: (size - 1) * one_pixel + grain - 1 - @start, step: -@step, side: @side }
 }
 
-pub inline fn Axis.skip(self, count: Int) -> Axis { Axis { ..self, start: @start + count * @step } }
+// Whether it can skip any number of samples up to `count`.
+pub spec fn Axis.reaches(self, count: Int) -> Bool {
+  every sample in 0..count + 1 { @at(sample).abs() <= 32 * max_step }
+}
+
+pub inline fn Axis.skip(self, count: Int) -> Axis {
+  proved require @at(count).abs() <= 32 * max_step
+
+  claim result.step == @step and result.side == @side
+  claim every sample: Int { result.at(sample) == @at(count + sample) }
+
+  Axis { ..self, start: @start + count * @step }
+}
 
 // How far apart the taps of four samples can be, with a little for the bits that a lane leaves out.
 pub fn Axis.span(self) -> Int { 3 * @step.abs() + 2 * @side.abs() + 16 }
@@ -69,4 +88,8 @@ pub fn Axis.span(self) -> Int { 3 * @step.abs() + 2 * @side.abs() + 16 }
 pub fn Axis.is_dense(self) -> Bool { @span() < 6 << fraction_bits }
 
 // The least position that the first `count` samples take in.
-pub fn Axis.corner(self, count: Int) -> Int { @start + min(0, (count - 1) * @step) - @side.abs() }
+pub inline fn Axis.corner(self, count: Int) -> Int {
+  require 1 <= count <= 16
+
+  @start + min(0, (count - 1) * @step) - @side.abs()
+}

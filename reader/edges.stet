@@ -1,7 +1,7 @@
 // Filters a scan line's gray levels, in vectors, to find the boundaries between bars and spaces.
 
 import masks
-import ./levels { Level }
+import ./interpolate { Level }
 
 // The weights of the differences between the levels that are one and two samples to each side. The
 // sharp filter parts narrow stripes, and the smooth one stands more noise.

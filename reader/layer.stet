@@ -98,6 +98,9 @@ pub fn Layer.rows(self, first: Side, count: Side) -> Layer {
   Layer { ..self, height: count, pixels: @pixels[top * @stride * @shrink()..] }
 }
 
+// Returns the same pixels, the way up that they're stored.
+pub inline fn Layer.unturned(self) -> Layer { Layer { ..self, is_turned: false } }
+
 // How many of the photo's pixels are along the side of one of the layer's.
 pub inline fn Layer.shrink(self) -> Int {
   if @is_halved { 2 } else { 1 }

@@ -2,6 +2,7 @@ import random
 import ./layer { Layer }
 import ./levels
 import ./photo { Photo }
+import ./interpolate
 
 // A photo whose brightness is x + 2y, so that any point's true level is known.
 fn ramp(width: Size, height: Size) -> Photo {
@@ -18,7 +19,7 @@ fn area_facing(degrees: Int) -> Area {
 test "lines at any angle stay in the photo, and sample it where they say" {
   slope = ramp(70, 66)
   picture = Layer.of(slope)
-  var grays = List<levels.Level>()
+  var grays = List<interpolate.Level>()
   for degrees in -90..=90 by 15 {
     for shear in [0.0, 0.5, -2.0] {
       found = sweep(70, 66, area_facing(degrees), shear, 1000.0)

@@ -1,7 +1,7 @@
 // What an area's stripes look like, whether or not they can be read. Advice is chosen from this.
 
 import ./layer { Layer }
-import ./levels { Level, levels_per_gray }
+import ./interpolate { Level, levels_per_gray }
 import ./lines { Line }
 
 // Measured on one scan line. Sizes are in pixels of the original photo.

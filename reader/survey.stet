@@ -7,7 +7,8 @@ import ./areas { Area }
 import ./ballots { Ballot, Caster }
 import ./edges { EdgeFinder, Filter }
 import ./layer { Layer, max_side }
-import ./levels { Level }
+import ./interpolate { Level }
+import ./levels
 import ./lines { Line }
 import ./look { Look }
 import ./photo { Photo }

@@ -9,7 +9,7 @@ import ../reader/areas { Area }
 import ../reader/ballots { Ballot }
 import ../reader/edges { Filter }
 import ../reader/layer { Layer }
-import ../reader/levels { Level }
+import ../reader/interpolate { Level }
 import ../reader/lines { Line }
 import ../reader/look { Look }
 import ../reader/photo { Photo }
