@@ -1,7 +1,8 @@
 // Finds where a label may be, by joining nearby tiles whose edges are strong and face one way.
 
 import masks
-import ./tiles { Grid, Tile, tile_size }
+import ./tensors { tile_size }
+import ./tiles { Grid, Tile }
 import ./vector { Vector }
 
 // The cosine of twice the angle by which a tile may differ from its area. That's 22 degrees, since

@@ -7,7 +7,7 @@ const label = Label { number: Number(123_456_789), module_size: 2.0 }
 
 fn areas_in(scene: Scene) -> List<Area> {
   picture = sample.draw(scene)
-  found = find(tiles.measure(Layer.of(picture)).grid(Layer.of(picture)))
+  found = find(tiles.measure(Layer.of(picture)).grid(false))
   expect found == plain.areas_in(picture)
   found
 }

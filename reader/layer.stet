@@ -76,6 +76,16 @@ pub fn Layer.halved(self) -> Layer {
 
   claim result.width == @width / 2 and result.height == @height / 2
   claim result.is_turned == @is_turned and result.is_halved
+  claim every y in 0..result.height {
+    every x in 0..result.width {
+      result.gray(x, y) == mean_of(
+        @gray(2 * x, 2 * y),
+        @gray(2 * x + 1, 2 * y),
+        @gray(2 * x, 2 * y + 1),
+        @gray(2 * x + 1, 2 * y + 1),
+      )
+    }
+  }
 
   skipped = if @is_turned and @height >= 2 { @height % 2 * @stride + @width % 2 } else { 0 }
   Layer {
@@ -93,6 +103,9 @@ pub fn Layer.rows(self, first: Side, count: Side) -> Layer {
 
   claim result.width == @width and result.height == count
   claim result.is_turned == @is_turned and result.is_halved == @is_halved
+  claim every y in 0..count {
+    every x in 0..@width { result.gray(x, y) == @gray(x, first + y) }
+  }
 
   top = if @is_turned { @height - first - count } else { first }
   Layer { ..self, height: count, pixels: @pixels[top * @stride * @shrink()..] }
@@ -129,6 +142,43 @@ pub simd fn Layer.render(self) -> Photo {
 
   if @is_turned { all.reverse() }
   photo.of(width, @height, all)
+}
+
+// Reading a photo as turned is the same as turning it first.
+pub proof fn turned_is_alike(picture: Photo, twin: Photo) {
+  require picture.width <= max_side, picture.height <= max_side
+  require twin.width == picture.width,
+    twin.height == picture.height,
+    twin.pixels == picture.pixels.reversed()
+
+  claim alike(Layer.of(picture, true), Layer.of(twin))
+}
+
+pub proof fn alike_halves(one: Layer, other: Layer) {
+  require alike(one, other), not one.is_halved
+
+  claim alike(one.halved(), other.halved())
+}
+
+pub proof fn alike_rows(one: Layer, other: Layer, first: Side, count: Side) {
+  require alike(one, other), count > 0, first + count <= one.height
+
+  claim alike(one.rows(first, count), other.rows(first, count))
+}
+
+pub proof fn alike_renders(one: Layer, other: Layer) {
+  require alike(one, other), one.is_halved
+
+  claim one.render() == other.render()
+
+  prove every at in 0..one.width * one.height {
+    one.render().pixels[at] == other.render().pixels[at]
+  } by {
+    spec (x, y) = (at % one.width, at / one.width)
+    prove 0 <= x < one.width and 0 <= y < one.height and at == y * one.width + x
+    prove pixel_at(one.render().pixels, y * one.width + x) == one.gray(x, y)
+    prove pixel_at(other.render().pixels, y * other.width + x) == other.gray(x, y)
+  }
 }
 
 pub spec fn mean_at(upper: [u8], lower: [u8], x: Int) -> Int {

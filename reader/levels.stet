@@ -190,8 +190,12 @@ simd fn sample_blocks<rows, shrink>(
 
   var across = lanes_of(x, from, rows != 4, 1), down = lanes_of(y, from, rows != 4, 2)
   var ring = [[u8(0); 256 * shrink * shrink]; lead + 1]
+  group = if rows == 4 { 1 } else { 4 }
+  var at_x = x.skip(from).corner(group), at_y = y.skip(from).corner(group)
   blocks = (to - from) / block_size
   for block in 0..blocks + lead {
+    invariant at_x == corner_of(x, from + block_size * min(block, blocks), rows != 4)
+    invariant at_y == corner_of(y, from + block_size * min(block, blocks), rows != 4)
     invariant are_lanes(across, x, from + block_size * max(block - lead, 0), rows != 4, 1)
     invariant are_lanes(down, y, from + block_size * max(block - lead, 0), rows != 4, 2)
     invariant every earlier in max(block - lead, 0)..min(block, blocks) {
@@ -202,7 +206,17 @@ simd fn sample_blocks<rows, shrink>(
     invariant every at in 0..from { levels[at] == (old levels)[at] }
 
     if block < blocks {
-      copy_block(picture, x, y, from + block_size * block, rows, shrink, edit ring[block & lead])
+      copy_block(
+        picture,
+        x,
+        y,
+        from + block_size * block,
+        rows,
+        shrink,
+        edit at_x,
+        edit at_y,
+        edit ring[block & lead],
+      )
     }
 
     if block >= lead {
@@ -226,6 +240,7 @@ simd fn sample_blocks<rows, shrink>(
   }
 }
 
+// Moves (at_x, at_y) on to the corner of the next block's first square.
 inline fn copy_block(
   picture: Layer,
   x: Axis,
@@ -233,17 +248,21 @@ inline fn copy_block(
   first: Size,
   rows: Int,
   shrink: Int,
+  edit at_x: Int,
+  edit at_y: Int,
   edit copied: [u8],
 ) {
   proved require suits(rows, x, y), shrink == picture.shrink(), copied.size == 256 * shrink * shrink
   proved require first % block_size == 0
   proved require every at in first..first + block_size { is_clear_at(picture, x, y, at) }
+  proved require at_x == corner_of(x, first, rows != 4), at_y == corner_of(y, first, rows != 4)
 
   claim holds_block(copied, picture, x, y, first, rows)
+  claim at_x == corner_of(x, first + block_size, rows != 4)
+    and at_y == corner_of(y, first + block_size, rows != 4)
 
-  group = if rows == 4 { 1 } else { 4 }
-  prove is_clear_at(picture, x, y, first)
-  var at_x = x.skip(first).corner(group), at_y = y.skip(first).corner(group)
+  (group, columns) = if rows == 4 { (1, 4) } else { (4, 8) }
+  last = picture.pixels.size - (shrink * rows - 1) * picture.stride - shrink * columns
   for square in 0..block_size / group {
     invariant at_x == corner_of(x, first + group * square, rows != 4)
     invariant at_y == corner_of(y, first + group * square, rows != 4)
@@ -253,15 +272,13 @@ inline fn copy_block(
     prove is_clear_at(picture, x, y, first + k)
       and is_clear_at(picture, x, y, first + k + group - 1)
     proof square_is_in_photo(picture, rows, left, top)
+
+    // With this one test, no row needs its own.
+    at = shrink *% (top *% picture.stride +% left)
+    if not (0 <= at <= last) { never }
+
     spec before = copied[..]
-    windows.copy_square(
-      picture,
-      shrink *% (top *% picture.stride +% left),
-      rows,
-      shrink,
-      k,
-      edit copied,
-    )
+    windows.copy_square(picture, at, rows, shrink, k, edit copied)
     proof holds_one_more(before, copied, picture, x, y, first, rows, k)
     (at_x, at_y) = (at_x +% group * x.step, at_y +% group * y.step)
   }

@@ -13,6 +13,7 @@ import ./lines { Line }
 import ./look { Look }
 import ./photo { Photo }
 import ./prefetch
+import ./tensors { tile_size }
 import ./tiles
 import ./votes { is_crowded, supports }
 
@@ -77,13 +78,12 @@ fn survey_from(picture: Photo, is_turned: Bool, depth: Size) -> Survey {
     () => parallel.filled_by(2, halvings => {
       scaled = if halvings == 1 { whole.halved() } else { whole }
       parallel.map(
-        areas.find(measured.grid(scaled)),
+        areas.find(measured.grid(halvings == 1)),
         area => sweep_area(scaled, depth + halvings, area),
       )
     }),
     () => {
-      measured.add_quarter(edit pixels)
-      quarter = photo.of(width, height, pixels.take())
+      quarter = measured.quarter(pixels.take())
 
       // allow(may-not-terminate): each call has a photo a quarter as wide, until none has room.
       var rest = survey_from(quarter, false, depth + 2)
@@ -111,7 +111,7 @@ fn Survey.at_depth(self, picture: Photo, depth: Size) -> Layer {
 // Whether a row of tiles fits, which is the least in which anything could be found, and positions
 // in the photo fit the sampler.
 fn has_room(width: Size, height: Size) -> Bool {
-  tiles.tile_size + 2 <= min(width, height) and max(width, height) <= max_side
+  tile_size + 2 <= min(width, height) and max(width, height) <= max_side
 }
 
 // Tries a few lines first, and returns none if they all have too few stripes for a label.
@@ -200,6 +200,6 @@ fn Sweep.sighting(self, picture: Layer) -> Sighting {
   Sighting {
     ballots: @ballots,
     look: best else panic("an area is only swept if a probe has enough edges"),
-    size: F64(@tile_count) * (F64(tiles.tile_size) * scale).powi(2),
+    size: F64(@tile_count) * (F64(tile_size) * scale).powi(2),
   }
 }

@@ -4,12 +4,15 @@
 // The halving is only ever made a band at a time, in one core's cache. Keeping all of it would cost
 // more than the scan lines lose by working out their own pixels.
 
-import masks
-import parallel
-import ./layer { Layer, weigh_pairs }
-import ./vector { Vector }
+must not panic
 
-pub const tile_size = 16
+part proofs/tiles
+
+import parallel
+import ./layer { Layer, Side, alike, pixel_at }
+import ./photo { Photo }
+import ./tensors { is_strip, span, tensor, tile_size }
+import ./vector { Vector }
 
 // The share of a tile's edge energy that has to face one way. Noise alone gives about 0.15.
 const min_coherence = 0.45
@@ -23,190 +26,224 @@ pub data Tile { column: u32, row: u32, facing: Vector }
 
 // Tiles start one pixel in from the top left, since a gradient needs a pixel's neighbors. Only the
 // striped ones are listed, row by row.
-pub data Grid { columns: Size, rows: Size, striped: List<Tile> }
+pub type Grid {
+  pub readonly columns: Side,
+  pub readonly rows: Side,
+  pub readonly striped: List<Tile>,
+}
+  claim are_within(@striped, @columns, @rows)
 
-// Two rows of the photo's tiles, one of its halving's, and the quarter's pixels in the same place.
-type Band { striped: [List<Tile>; 2], quarter: List<u8> }
-
-pub type Measured { bands: List<Band> }
-
-pub fn measure(whole: Layer) -> Measured {
-  require not whole.is_halved, whole.width >= tile_size + 2, whole.height >= tile_size + 2
-
-  count = (whole.height / 2).ceil_div(tile_size)
-  Measured { bands: parallel.filled_by(count, number => measure_band(whole, number)) }
+pub spec fn are_within(tiles: [Tile], columns: Int, rows: Int) -> Bool {
+  every tile in tiles { tile.column < columns and tile.row < rows }
 }
 
-fn measure_band(whole: Layer, number: Size) -> Band {
-  var large = List<Tile>(), small = List<Tile>()
-  for row in 2 * number..min(2 * number + 2, tile_count(whole.height)) {
-    measure_row(whole.rows(row * tile_size, tile_size + 1), row, edit large)
+// Two rows of the photo's tiles, one of its halving's, and the quarter's pixels in the same place.
+type Band { large: List<Tile>, small: List<Tile>, quarter: List<u8> }
+
+spec fn is_band(band: Band, number: Int, width: Side, height: Side) -> Bool {
+  are_within(band.large, tile_count(width), tile_count(height))
+    and are_within(band.small, tile_count(width / 2), tile_count(height / 2))
+    and band.quarter.size == width / 4 * min(tile_size / 2, height / 4 - number * (tile_size / 2))
+}
+
+pub type Measured { pub readonly width: Side, pub readonly height: Side, bands: List<Band> }
+  claim @bands.size == (@height / 2).ceil_div(tile_size)
+  claim every number, band in @bands { is_band(band, number, @width, @height) }
+
+pub spec fn can_measure(whole: Layer) -> Bool {
+  not whole.is_halved and whole.width >= tile_size + 2 and whole.height >= tile_size + 2
+}
+
+pub fn measure(whole: Layer) -> Measured {
+  proved require can_measure(whole)
+
+  claim result.width == whole.width and result.height == whole.height
+  claim every number, band in result.bands {
+    measure_band(whole, number) returns _ and identical(band, measure_band(whole, number))
   }
 
+  count = (whole.height / 2).ceil_div(tile_size)
+  bands = parallel.filled_by(count, number => measure_band(whole, number))
+  Measured { width: whole.width, height: whole.height, bands }
+}
+
+fn measure_band(whole: Layer, number: Side) -> Band {
+  proved require can_measure(whole), number * tile_size < whole.height / 2
+
+  claim is_band(result, number, whole.width, whole.height)
+
+  large = tiles_in_row(whole, 2 * number) + tiles_in_row(whole, 2 * number + 1)
   half = whole.halved()
   first = number * tile_size
   rendered = half.rows(first, min(tile_size + 1, half.height - first)).render()
   halved = Layer.of(rendered)
-  if number < tile_count(half.height) { measure_row(halved, number, edit small) }
-  Band { striped: [large, small], quarter: halved.halved().render().pixels }
+  small = if number < tile_count(half.height) { measure_row(halved, number) } else { List<Tile>() }
+  Band { large, small, quarter: halved.halved().render().pixels }
 }
 
-fn tile_count(size: Size) -> Size { max(size - 2, 0) / tile_size }
+// Past the last whole row, there are none.
+fn tiles_in_row(whole: Layer, row: Side) -> List<Tile> {
+  proved require not whole.is_halved
+
+  claim are_within(result, tile_count(whole.width), tile_count(whole.height))
+
+  if row >= tile_count(whole.height) { return [] }
+  measure_row(whole.rows(row * tile_size, tile_size + 1), row)
+}
+
+fn tile_count(size: Side) -> Side { max(size - 2, 0) / tile_size }
 
 // Returns the tiles of the layer that was measured, or of its halving.
-pub fn Measured.grid(self, measured: Layer) -> Grid {
+pub fn Measured.grid(self, is_halved: Bool) -> Grid {
+  (width, height) = if is_halved { (@width / 2, @height / 2) } else { (@width, @height) }
   var striped = List<Tile>()
-  striped.reserve(@bands.sum(band => band.striped[Int(measured.is_halved)].size))
-  for band in @bands { striped.extend(band.striped[Int(measured.is_halved)]) }
+  for band in @bands {
+    invariant are_within(striped, tile_count(width), tile_count(height))
 
-  Grid { columns: tile_count(measured.width), rows: tile_count(measured.height), striped }
+    striped.extend(if is_halved { band.small } else { band.large })
+  }
+
+  Grid { columns: tile_count(width), rows: tile_count(height), striped }
 }
 
-// Adds the pixels of the photo halved twice.
-pub fn Measured.add_quarter(self, edit pixels: List<u8>) {
-  for band in @bands { pixels.extend(band.quarter) }
+// Returns the photo halved twice. Its pixels go in `room`.
+pub fn Measured.quarter(self, take room: List<u8>) -> Photo {
+  claim result.width == @width / 4 and result.height == @height / 4
+
+  var pixels = room
+  pixels.clear()
+  for number, band in @bands {
+    invariant pixels.size == @width / 4 * min(number * (tile_size / 2), @height / 4)
+
+    pixels.extend(band.quarter)
+  }
+
+  photo.of(@width / 4, @height / 4, pixels)
 }
 
-// How far ahead of the tiles each row is fetched. Memory can't follow so many rows by itself.
-const lead = 256
+// Returns the striped tiles of a strip that's one tile high.
+fn measure_row(strip: Layer, row: Side) -> List<Tile> {
+  proved require is_strip(strip)
 
-// The pixels that four tiles in a row take in.
-const span = 4 * tile_size + 2
+  claim identical(result, tiles_from(strip, 0, row, tile_count(strip.width)))
 
-// Adds the striped tiles of a strip that's one tile high.
-fn measure_row(strip: Layer, row: Size, edit striped: List<Tile>) {
   columns = tile_count(strip.width)
+  if columns == 0 { return [] }
+
   used = columns * tile_size + 2
-  pixels = strip.pixels[if strip.is_turned { strip.width - used } else { 0 }..]
-  before = striped.size
-  if columns >= 4 {
-    measure_wide_row(pixels, strip.stride, columns, u32(row), edit striped)
+  (stored, left) = (strip.unturned(), if strip.is_turned { strip.width - used } else { 0 })
+  var striped = if columns >= 4 {
+    measure_wide_row(stored, left, columns, row)
   } else {
-    var padded = [u8(0); (tile_size + 1) * span]
-    for y in 0..=tile_size {
-      padded[y * span..][..used].copy_from(pixels[y * strip.stride..][..used])
+    padded = pad(stored, left, used)
+    proof same_tiles(Layer.of(padded), 0, stored, left, row, columns)
+    measure_wide_row(Layer.of(padded), 0, columns, row)
+  }
+
+  if not strip.is_turned {
+    prove identical(stored, strip)
+    return striped
+  }
+
+  proof turned_tiles(strip, row, columns)
+  turn(edit striped, columns)
+  striped
+}
+
+// Returns `used` columns of a narrow strip, with black after them to make four tiles.
+fn pad(strip: Layer, left: Side, used: Side) -> Photo {
+  proved require is_strip(strip), not strip.is_turned, used <= span, left + used <= strip.width
+
+  claim result.width == span and result.height == tile_size + 1
+  claim every y in 0..tile_size + 1 {
+    every x in 0..used {
+      pixel_at(result.pixels, y * span + x) == strip.gray(left + x, y)
+    }
+  }
+
+  var padded = List.filled((tile_size + 1) * span, u8(0))
+  for row in 0..tile_size + 1 {
+    invariant every y in 0..row {
+      every x in 0..used { pixel_at(padded, y * span + x) == strip.gray(left + x, y) }
     }
 
-    measure_wide_row(padded, span, 4, u32(row), edit striped)
-    striped.retain(tile => tile.column < columns)
+    padded[row * span..][..used].copy_from(strip.pixels[row * strip.stride + left..][..used])
   }
 
-  // Turning a tile negates both parts of each gradient, which leaves their products as they are.
-  if strip.is_turned {
-    striped[before..].reverse()
-    for edit tile in striped[before..] { tile.column = u32(columns - 1) - tile.column }
+  photo.of(span, tile_size + 1, padded)
+}
+
+// Puts a row's tiles in the places that they have when it's upside down.
+fn turn(edit striped: List<Tile>, columns: Side) {
+  proved require every tile in striped { tile.column < columns }
+
+  claim is_turned(striped, old striped, columns)
+
+  striped.reverse()
+  spec before = striped[..]
+  for at in 0..striped.size {
+    invariant every i in 0..striped.size {
+      identical(striped[i], if i < at { opposite(before[i], columns) } else { before[i] })
+    }
+
+    striped[at].column = u32(columns - 1 - striped[at].column)
   }
 }
 
-simd fn measure_wide_row(
-  pixels: [u8],
-  width: Size,
-  columns: Size,
-  row: u32,
-  edit striped: List<Tile>,
-) {
-  require columns >= 4
+simd fn measure_wide_row(strip: Layer, left: Side, columns: Side, row: Side) -> List<Tile> {
+  proved require is_strip(strip), not strip.is_turned
+  proved require left + max(columns, 4) * tile_size + 2 <= strip.width
 
-  for start in 0..columns by 4 {
+  claim identical(result, tiles_from(strip, left, row, columns))
+
+  var striped = List<Tile>()
+  for group in 0..columns.ceil_div(4) {
+    invariant identical(striped, tiles_from(strip, left, row, min(4 * group, columns)))
+
     // The last four overlap those before them.
-    first = min(start, columns - 4)
-    sums = measure_four(pixels[first * tile_size..], width)
+    first = min(4 * group, max(columns - 4, 0))
+    sums = tensors.measure_four(strip, left + first * tile_size)
     var xs = [0.0; 4], ys = [0.0; 4], needed = [0.0; 4], found: u64 = 0
     for k in 0..4 {
       (xs[k], ys[k]) = (F64(sums.xx[k]) - F64(sums.yy[k]), 2.0 * F64(sums.xy[k]))
-      share = min_coherence * (F64(sums.xx[k]) + F64(sums.yy[k]))
-      needed[k] = if share > min_strength { share } else { min_strength }
+      needed[k] = needed_strength(sums.xx[k], sums.yy[k])
     }
 
     for k in 0..4 {
       found |= if xs[k] * xs[k] + ys[k] * ys[k] >= needed[k] * needed[k] { u64(1) << k } else { 0 }
     }
 
-    while found != 0 {
-      k = masks.first_set_bit(found)
-      found = masks.clear_first_set_bit(found)
-      if first + k < start { continue }
-      doubled = Vector { x: xs[k], y: ys[k] }
-      striped.push(Tile {
-        column: u32(first + k),
-        row,
-        facing: doubled.times(1.0 / doubled.length()),
-      })
+    prove every k in 0..4 {
+      ((found >> k) & 1 == 1) == is_striped(sums.xx[k], sums.yy[k], sums.xy[k])
     }
-  }
-}
 
-// Sums over each of four tiles of the products of each pixel's gradient (x, y), which make its
-// structure tensor.
-type Tensors { xx: [i32; 4], yy: [i32; 4], xy: [i32; 4] }
-
-// Uses Scharr's filter, whose direction stays true even for very narrow stripes, on every other row
-// of pixels. Even and odd columns have a vector each.
-inline fn measure_four(pixels: [u8], width: Size) -> Tensors {
-  require pixels.size >= tile_size * width + span
-
-  var xx = [i32(0); 16], yy = [i32(0); 16], xy = [i32(0); 16]
-  var above = [filter_row(pixels[..span], 0), filter_row(pixels[..span], 1)]
-  for y in 0..tile_size / 2 {
-    pixels.prefetch((2 * y + 1) * width + lead)
-    pixels.prefetch((2 * y + 2) * width + lead)
-    middle = pixels[(2 * y + 1) * width..(2 * y + 1) * width + span]
-    lower = pixels[(2 * y + 2) * width..(2 * y + 2) * width + span]
-    for parity in 0..2 {
-      (left, right) = (weigh_one(middle[..64], parity, 10), weigh_one(middle[2..], parity, 10))
-      below = filter_row(lower, parity)
-
-      // A gradient is at most 16 * 255, and 128 squares of that fit in an i32, so nothing wraps.
-      var dx = [i16(0); 32], dy = [i16(0); 32]
-      for k in 0..32 {
-        dx[k] = above[parity].slope[k] +% below.slope[k] +% (right[k] -% left[k])
-        dy[k] = below.level[k] -% above[parity].level[k]
+    if found == 0 {
+      prove every column in 4 * group..min(4 * group + 4, columns) + 1 {
+        identical(striped, tiles_from(strip, left, row, column))
       }
 
-      add_products(edit xx, dx, dx)
-      add_products(edit yy, dy, dy)
-      add_products(edit xy, dx, dy)
-      above[parity] = below
+      continue
+    }
+
+    for column in 4 * group..min(4 * group + 4, columns) {
+      invariant identical(striped, tiles_from(strip, left, row, column))
+
+      k = column - first
+      if (found >> k) & 1 == 1 {
+        striped.push(Tile { column: u32(column), row: u32(row), facing: unit(xs[k], ys[k]) })
+      }
     }
   }
 
-  Tensors { xx: totals(xx), yy: totals(yy), xy: totals(xy) }
+  striped
 }
 
-inline fn weigh_one(pixels: [u8], parity: Int, weight: i8) -> [i16; 32] {
-  require pixels.size == 64
-
-  weigh_pairs(pixels, if parity == 0 { weight } else { 0 }, if parity == 0 { 0 } else { weight })
+inline fn needed_strength(xx: i32, yy: i32) -> F64 {
+  share = min_coherence * (F64(xx) + F64(yy))
+  if share > min_strength { share } else { min_strength }
 }
 
-// For three pixels in a row, `slope` weighs them by -3, 0 and 3, and `level` by 3, 10 and 3.
-type FilteredRow { slope: [i16; 32], level: [i16; 32] }
-
-inline fn filter_row(pixels: [u8], parity: Int) -> FilteredRow {
-  require pixels.size == span
-
-  (left, right) = (weigh_one(pixels[..64], parity, 3), weigh_one(pixels[2..], parity, 3))
-  two = if parity == 0 { weigh_pairs(pixels[..64], 3, 10) } else { weigh_pairs(pixels[2..], 10, 3) }
-  var slope = [i16(0); 32], level = [i16(0); 32]
-  for k in 0..32 {
-    slope[k] = right[k] -% left[k]
-    level[k] = two[k] +% if parity == 0 { right[k] } else { left[k] }
-  }
-
-  FilteredRow { slope, level }
-}
-
-inline fn add_products(edit sums: [i32; 16], a: [i16; 32], b: [i16; 32]) {
-  for k in 0..16 {
-    sums[k] = sums[k] +% (i32(a[2 * k]) * i32(b[2 * k]) +% i32(a[2 * k + 1]) * i32(b[2 * k + 1]))
-  }
-}
-
-// Adds up each tile's four lanes.
-inline fn totals(sums: [i32; 16]) -> [i32; 4] {
-  var pairs = [i32(0); 16], fours = [i32(0); 16], all = [i32(0); 4]
-  for k in 0..16 { pairs[k] = sums[k] +% sums[k ^ 1] }
-  for k in 0..16 { fours[k] = pairs[k] +% pairs[k ^ 2] }
-  for k in 0..4 { all[k] = fours[4 * k] }
-  all
+inline fn unit(x: F64, y: F64) -> Vector {
+  doubled = Vector { x, y }
+  doubled.times(1.0 / doubled.length())
 }

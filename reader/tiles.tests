@@ -1,5 +1,4 @@
 import random
-import ./photo { Photo }
 import ../reference/plain
 
 fn plain_grid(picture: Photo) -> Grid {
@@ -18,11 +17,9 @@ fn check(picture: Photo) {
   (large, small, quarter) = (plain_grid(picture), plain_grid(halved), plain.halve(halved))
   for whole in [Layer.of(picture), Layer.of(turned, true)] {
     measured = measure(whole)
-    expect measured.grid(whole) == large
-    expect measured.grid(whole.halved()) == small
-    var pixels = List<u8>()
-    measured.add_quarter(edit pixels)
-    expect pixels == quarter.pixels
+    expect measured.grid(false) == large
+    expect measured.grid(true) == small
+    expect measured.quarter([]) == quarter
   }
 }
 
@@ -43,7 +40,7 @@ test "the vector passes agree with plain ones" (width: Width, height: Height, se
 test "every tile's sums are exact, whether or not it's striped" (seed: Int) {
   var rng = random.new(seed)
   picture = Photo(66, 18, rng.bytes(66 * 18))
-  sums = measure_four(picture.pixels, 66)
+  sums = tensors.measure_four(Layer.of(picture), 0)
   expect plain.tensors_of(picture)
     == List.filled_by(4, k => plain.Tensor { xx: sums.xx[k], yy: sums.yy[k], xy: sums.xy[k] })
 }
