@@ -97,7 +97,7 @@ pub inline fn match_symbol(edges: [F64; 7]) -> Symbol? {
   }
 
   best = best_fit(measured) + 128 * misfit(measured)
-  if best >> 7 <= max_misfit { best & 127 } else { none }
+  if best >> 7 <= max_misfit { Symbol.of(best & 127) } else { none }
 }
 
 // Returns the least of the patterns' terms, with the symbol that has it in the low seven bits. No

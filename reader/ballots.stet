@@ -1,6 +1,8 @@
 // Turns one scan line's bar edges into symbols. A walk starts at each guard that the line crosses,
 // and steps over whatever it can't read, so a smudged line still has a vote on the rest.
 
+must not panic
+
 import masks
 import ../code/stripes { head_guard, match_symbol, symbol_modules, symbol_stripes, tail_guard }
 import ../code/symbols { Place, Symbol, place_count }
@@ -45,18 +47,24 @@ pub fn Caster.new() -> Caster { Caster {} }
 pub simd fn Caster.cast(edit self, line: Int, fenced: [F64]) {
   require fenced.size > fence_size
 
+  claim adds_only(old @ballots, @ballots, line)
+
   count = fenced.size - 1 - fence_size
   if count < min_edges { return }
 
   @forward.clear()
   @backward.clear()
   for start in 0..count - 4 by 64 {
+    invariant have_room(@forward, count) and have_room(@backward, count)
+
     var found: u64 = 0
     for at in start..min(start + 64, count - 4) by 8 {
       found |= possible_guards(fenced[at..at + 14]) <<% ((at - start) & 63)
     }
 
     while found != 0 {
+      invariant have_room(@forward, count) and have_room(@backward, count)
+
       first = start + masks.first_set_bit(found)
       found = masks.clear_first_set_bit(found)
       if first + 4 >= count { break }
@@ -70,14 +78,30 @@ pub simd fn Caster.cast(edit self, line: Int, fenced: [F64]) {
 
   // Ties between ballots go to the earlier, so they're cast in the order that a walk would meet
   // them.
-  for first in @forward { try_guard(line, fenced[1..], first, edit @ballots) }
+  for first in @forward {
+    invariant adds_only(old @ballots, @ballots, line)
+
+    try_guard(line, fenced[1..], first, edit @ballots)
+  }
+
   if @backward.is_empty() { return }
 
   @mirrored.grow_to(count + fence_size, 0.0)
   mirror(fenced, count, edit @mirrored)
   for first in reverse @backward {
+    invariant adds_only(old @ballots, @ballots, line)
+
     try_guard(line, @mirrored[..count + fence_size], first, edit @ballots)
   }
+}
+
+// Whether the earlier ballots are as they were, and all the new ones have this line's number.
+pub spec fn adds_only(before: [Ballot], after: [Ballot], line: Int) -> Bool {
+  before.is_prefix_of(after) and every at in before.size..after.size { after[at].line == line }
+}
+
+spec fn have_room(guards: [Size], edge_count: Int) -> Bool {
+  every first in guards { first + min_edges <= edge_count }
 }
 
 // Returns a bit for each of eight edges in a row that could be the first of a guard's five. At an
@@ -132,7 +156,11 @@ inline fn mirror(fenced: [F64], count: Size, edit out: [F64]) {
 }
 
 // Here and below, `edges` has infinities after it, but not before.
-simd fn try_guard(line: Int, edges: [F64], first: Int, edit ballots: List<Ballot>) {
+simd fn try_guard(line: Int, edges: [F64], first: Size, edit ballots: List<Ballot>) {
+  require first + min_edges + fence_size <= edges.size
+
+  claim adds_only(old ballots, ballots, line)
+
   head_size = guard_size(edges, first, head_guard)
   size = head_size else guard_size(edges, first, tail_guard) else return
   is_forward = head_size is not none
@@ -167,15 +195,16 @@ inline fn walk(
 ) -> [Symbol?; place_count]? {
   var symbols: [Symbol?; place_count] = [none; place_count]
   var at = start, expected = edges[start], width = first_width, missed = 0, read_count = 0
-  var place = if is_forward { 0 } else { place_count - 1 }
-  while 0 <= place < place_count and at + symbol_stripes < edges.size - fence_size {
+  for step in 0..place_count {
+    if at + symbol_stripes >= edges.size - fence_size { break }
+
     // The longer it is since a symbol was read, the less sure the place of the next one is.
     row = edges[at..at + 7]
     is_in_step = (row[0] - expected).abs() < width * (0.12 + 0.08 * F64(missed))
     measured = row[symbol_stripes] - row[0]
     fits = (measured - width).abs() < width * (width_tolerance + 0.03 * F64(missed))
     if is_in_step & fits and symbol_at(row, is_forward) is some(symbol) {
-      symbols[place] = symbol
+      symbols[if is_forward { step } else { place_count - 1 - step }] = symbol
       at += symbol_stripes
       (expected, width, missed) = (row[symbol_stripes], measured, 0)
       read_count += 1
@@ -185,8 +214,6 @@ inline fn walk(
       if missed > max_missed { break }
       at = nearest(edges, at, expected)
     }
-
-    place += if is_forward { 1 } else { -1 }
   }
 
   if read_count >= 2 { symbols } else { none }
@@ -196,13 +223,15 @@ inline fn walk(
 // right way to start a symbol.
 inline fn nearest(edges: [F64], start: Int, position: F64) -> Int {
   var at = start
-  loop {
+  while at + 18 <= edges.size {
     row = edges[at..at + 18]
     is_passed = masks.bitmask_x16(k => row[k + 2] - position < position - row[k])
     passed = (is_passed & 0x5555).count_ones()
     at += 2 * passed
-    if passed < 8 { return at }
+    if passed < 8 { break }
   }
+
+  at
 }
 
 inline fn symbol_at(edges: [F64], is_forward: Bool) -> Symbol? {

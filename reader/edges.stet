@@ -1,5 +1,7 @@
 // Filters a scan line's gray levels, in vectors, to find the boundaries between bars and spaces.
 
+must not panic
+
 import masks
 import ./interpolate { Level }
 
@@ -45,17 +47,37 @@ pub type EdgeFinder {
   positions: List<F64> = [],
   count: Size = 0,
 }
+  claim @peaks.size == @slopes.size and @marks.size == @slopes.size / 64
+  claim @summits.size == 4 * @samples.size
+  claim @heights.size == @samples.size and @positions.size == @samples.size
+
+// Whether it has been given a line.
+pub spec fn EdgeFinder.has_run(self) -> Bool { 1 + @count + fence_size <= @positions.size }
 
 pub fn EdgeFinder.new() -> EdgeFinder { EdgeFinder {} }
 
 // Where each bar of the last line starts and ends, in samples.
-pub fn EdgeFinder.edges(self) -> [F64] { @positions[1..1 + @count] }
+pub fn EdgeFinder.edges(self) -> [F64] {
+  proved require @has_run()
+
+  @positions[1..1 + @count]
+}
 
 // The same, with minus infinity before them, and infinities after.
-pub fn EdgeFinder.fenced(self) -> [F64] { @positions[..1 + @count + fence_size] }
+pub fn EdgeFinder.fenced(self) -> [F64] {
+  proved require @has_run()
+
+  claim result.size > fence_size
+
+  @positions[..1 + @count + fence_size]
+}
 
 // Finds the edges of a line.
 pub fn EdgeFinder.run(edit self, levels: [Level], filter: Filter) {
+  proved require levels.size <= 1 << 30
+
+  claim @has_run()
+
   size = max(levels.size - 2 * reach, 0).round_up(64) + 2 * pad
   if @slopes.size < size {
     @slopes.grow_to(size + headroom, 0)
@@ -81,7 +103,8 @@ pub fn EdgeFinder.run(edit self, levels: [Level], filter: Filter) {
 
 // Leaves the first `pad` slopes and peaks as the zeros that they are.
 simd fn differentiate(levels: [Level], filter: Filter, edit slopes: [i16], edit peaks: [i16]) {
-  require peaks.size == slopes.size
+  require peaks.size == slopes.size, slopes.size % 32 == 0
+  require slopes.size >= max(levels.size - 2 * reach, 0) + 2 * pad
 
   var at: Size = 0
   while at + 36 <= levels.size {
@@ -147,13 +170,19 @@ inline fn block_peaks(slopes: [i16; 32]) -> [i16; 32] {
   peaks
 }
 
+spec fn count_bits(words: [u64]) -> Int { words.sum(word => word.count_ones()) }
+
 // Marks the slopes that are steeper than their neighbors, and aren't dwarfed by any nearby. Judging
 // them by what's nearby lets the light change along the line. Returns how many there are.
 simd fn mark_summits(slopes: [i16], peaks: [i16], edit marks: [u64]) -> Size {
   require peaks.size == slopes.size, slopes.size == 64 * marks.size + 2 * pad
 
+  claim result == count_bits(marks) and result <= 64 * marks.size
+
   var count: Size = 0
   for word in 0..marks.size {
+    invariant count == count_bits(marks[..word]) and count <= 64 * word
+
     at = pad + 64 * word
     (row, nearby) = (slopes[at - 1..at + 65], peaks[at - block_size..at + 64 + block_size])
     marks[word] =
@@ -166,9 +195,13 @@ simd fn mark_summits(slopes: [i16], peaks: [i16], edit marks: [u64]) -> Size {
 
 simd fn list_summits(slopes: [i16], marks: [u64], edit samples: [u32], edit summits: [i16]) {
   require slopes.size == 64 * marks.size + 2 * pad, summits.size == 4 * samples.size
+  proved require count_bits(marks) + batch <= samples.size, marks.size <= 1 << 25
 
   var count: Size = 0
   for word in 0..marks.size {
+    invariant count == count_bits(marks[..word])
+
+    prove count_bits(marks[..word + 1]) <= count_bits(marks)
     row = slopes[pad + 64 * word - 1..pad + 64 * word + 67]
     first = u32(64 * word + reach)
     var found = marks[word]
@@ -218,6 +251,11 @@ simd fn pick_edges(
   edit heights: [i16],
   edit positions: [F64],
 ) -> Size {
+  require (count + 31) / 32 * 32 + 2 * pad <= samples.size, summits.size == 4 * samples.size
+  require heights.size == samples.size, positions.size == samples.size
+
+  claim result <= count.round_up(32)
+
   for at in 0..count by 32 {
     row = summits[4 * at..4 * at + 128]
     left = i16(min(count - at, 32))
@@ -235,7 +273,10 @@ simd fn pick_edges(
 
   // A line that starts inside a bar has its first edge written where the fence goes.
   var next: Size = Int(count == 0 or summits[1] < 0)
-  for at in 0..count by 32 {
+  for block in 0..count.ceil_div(32) {
+    invariant next <= 1 + 32 * block
+
+    at = 32 * block
     winners = steepest_of_runs(heights, pad + at)
     (some_samples, some_summits) = (samples[at..at + 32], summits[4 * at..4 * at + 128])
     edit out = positions[next..next + 32]
@@ -275,8 +316,10 @@ inline fn steepest_of_runs(heights: [i16], at: Size) -> u32 {
   for k in 0..32 { own[k] = row[k] *% signs[k] }
 
   var winners = masks.bitmask_x32(k => own[k] > 0)
-  var goes_back = winners, goes_on = winners, distance = 1
-  while distance <= 3 or winners & (goes_back | goes_on) != 0 {
+  var goes_back = winners, goes_on = winners
+  for distance in 1..heights.size {
+    if distance > 3 and winners & (goes_back | goes_on) == 0 { break }
+
     // Once a side's runs have all ended, it doesn't matter what's loaded there.
     (back, on) = (max(at - distance, 0), min(at + distance, heights.size - 32))
     (earlier, later) = (heights[back..back + 32], heights[on..on + 32])
@@ -284,7 +327,6 @@ inline fn steepest_of_runs(heights: [i16], at: Size) -> u32 {
     goes_on &= masks.bitmask_x32(k => later[k] *% signs[k] > 0)
     winners &= ~(goes_back & masks.bitmask_x32(k => earlier[k] *% signs[k] >= own[k]))
     winners &= ~(goes_on & masks.bitmask_x32(k => later[k] *% signs[k] > own[k]))
-    distance += 1
   }
 
   winners

@@ -1,12 +1,15 @@
 // What an area's stripes look like, whether or not they can be read. Advice is chosen from this.
 
-import ./layer { Layer }
+import ./layer { Side }
+
+must not panic
+
 import ./interpolate { Level, levels_per_gray }
 import ./lines { Line }
 
 // Measured on one scan line. Sizes are in pixels of the original photo.
 pub data Look {
-  stripe_count: Int,
+  stripe_count: Size,
   // Whether the stripes' widths vary as a label's do, and a fence's or a grille's don't.
   is_irregular: Bool,
   // The median width of a bar and the space after it. On a label that's about four modules.
@@ -20,15 +23,24 @@ pub data Look {
 }
 
 // `scale` is how many of the original's pixels one sample stands for.
-pub fn measure(picture: Layer, line: Line, levels: [Level], edges: [F64], scale: F64) -> Look {
+pub fn measure(
+  width: Side,
+  height: Side,
+  line: Line,
+  levels: [Level],
+  edges: [F64],
+  scale: F64,
+) -> Look {
   require edges.size >= 4
 
   periods = List.filled_by(edges.size - 2, at => edges[at + 2] - edges[at])
   period = periods.sorted()[periods.size / 2]
   typical = periods.count(other => other.is_near(period, 0.15 * period))
 
-  var darkest = Int.max_value(), lightest = 0, steepest = 1
-  for at in sample_at(edges[0])..sample_at(edges[edges.size - 1]) + 1 {
+  (first, last) = (edges[0].floor(), edges[edges.size - 1])
+  var darkest = levels_per_gray * 255, lightest = 0, steepest = 1
+  for at in 1..levels.size - 1 {
+    if not (first <= F64(at) <= last) { continue }
     (darkest, lightest) = (min(darkest, Int(levels[at])), max(lightest, Int(levels[at])))
     steepest = max(steepest, Int(levels[at + 1] - levels[at - 1]).abs())
   }
@@ -39,14 +51,12 @@ pub fn measure(picture: Layer, line: Line, levels: [Level], edges: [F64], scale:
     period: period * scale,
     contrast: F64(lightest - darkest) / F64(levels_per_gray),
     edge_width: 2.0 * F64(lightest - darkest) / F64(steepest) * scale,
-    reaches_frame: is_outside(picture, line, edges[0] - 1.5 * period - 4.0)
-      or is_outside(picture, line, edges[edges.size - 1] + 1.5 * period + 4.0),
+    reaches_frame: is_outside(width, height, line, edges[0] - 1.5 * period - 4.0)
+      or is_outside(width, height, line, edges[edges.size - 1] + 1.5 * period + 4.0),
   }
 }
 
-fn is_outside(picture: Layer, line: Line, position: F64) -> Bool {
+fn is_outside(width: Side, height: Side, line: Line, position: F64) -> Bool {
   point = line.start.plus(line.step.times(position))
-  not (0.0 < point.x < F64(picture.width - 1) and 0.0 < point.y < F64(picture.height - 1))
+  not (0.0 < point.x < F64(width - 1) and 0.0 < point.y < F64(height - 1))
 }
-
-fn sample_at(edge: F64) -> Int { edge.to_int() else panic("an edge is on its line") }

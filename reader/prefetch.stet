@@ -1,7 +1,9 @@
 // Asks for the pixels under scan lines before they're sampled. Memory delivers them faster row by
 // row than as each line comes to them. Nothing here changes an answer, so it only has to be close.
 
-import ./layer { Layer }
+must not panic
+
+import ./layer { Layer, Side }
 import ./lines { Line }
 
 const cache_line = 64
@@ -29,7 +31,9 @@ pub fn fetch_under(neighbors: [Line], picture: Layer) {
   }
 }
 
-fn span_of(places: [F64], size: Size) -> (Int, Int) {
+fn span_of(places: [F64], size: Side) -> (Side, Side) {
+  claim result.0 <= result.1
+
   low = ((places.min() else 0.0) - reach).to_int_clamped(0, size)
   (low, ((places.max() else 0.0) + reach).to_int_clamped(low, size))
 }

@@ -192,7 +192,7 @@ fn Sweep.sighting(self, picture: Layer) -> Sighting {
     levels.sample(line, picture, edit grays)
     finder.run(grays, :smooth)
     if finder.edges().size >= needed {
-      best = look.measure(picture, line, grays, finder.edges(), scale)
+      best = look.measure(picture.width, picture.height, line, grays, finder.edges(), scale)
       needed = finder.edges().size + 1
     }
   }

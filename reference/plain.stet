@@ -58,8 +58,10 @@ fn probe(picture: Photo, area: Area, scale: F64) -> Look? {
     levels = sample(all[at], picture)
     crossed = edges_of(levels, :smooth)
     if crossed.size >= needed {
-      (best, needed) =
-        (look.measure(Layer.of(picture), all[at], levels, crossed, scale), crossed.size + 1)
+      (best, needed) = (
+        look.measure(picture.width, picture.height, all[at], levels, crossed, scale),
+        crossed.size + 1,
+      )
     }
   }
 
