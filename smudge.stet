@@ -40,6 +40,8 @@ spec fn follows_from(reading: Reading, seen: Survey) -> Bool {
 }
 
 fn decide(seen: Survey, picture: Photo) -> Reading {
+  proved require seen.is_of(picture, 0)
+
   claim follows_from(result, seen)
 
   var numbers = List<Number>()

@@ -1,7 +1,8 @@
 // Works out why no number was read, so that the driver knows what to change.
 
 import ../code/symbols { Place, place_count }
-import ./survey { Description, Sighting }
+import ./survey { Description }
+import ./sweep { Sighting }
 import ./votes
 
 pub table Advice | message: Str {

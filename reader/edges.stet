@@ -52,20 +52,20 @@ pub type EdgeFinder {
   claim @heights.size == @samples.size and @positions.size == @samples.size
 
 // Whether it has been given a line.
-pub spec fn EdgeFinder.has_run(self) -> Bool { 1 + @count + fence_size <= @positions.size }
+pub fn EdgeFinder.has_run(self) -> Bool { 1 + @count + fence_size <= @positions.size }
 
 pub fn EdgeFinder.new() -> EdgeFinder { EdgeFinder {} }
 
 // Where each bar of the last line starts and ends, in samples.
 pub fn EdgeFinder.edges(self) -> [F64] {
-  proved require @has_run()
+  require @has_run()
 
   @positions[1..1 + @count]
 }
 
 // The same, with minus infinity before them, and infinities after.
 pub fn EdgeFinder.fenced(self) -> [F64] {
-  proved require @has_run()
+  require @has_run()
 
   claim result.size > fence_size
 
@@ -74,7 +74,7 @@ pub fn EdgeFinder.fenced(self) -> [F64] {
 
 // Finds the edges of a line.
 pub fn EdgeFinder.run(edit self, levels: [Level], filter: Filter) {
-  proved require levels.size <= 1 << 30
+  require levels.size <= 1 << 30
 
   claim @has_run()
 

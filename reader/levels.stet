@@ -42,7 +42,7 @@ pub spec fn level_at(picture: Layer, x: Axis, y: Axis, at: Int) -> Int {
 
 // Replaces `levels` with the line's samples.
 pub fn sample(line: Line, picture: Layer, edit levels: List<Level>) {
-  proved require line.is_inside(picture.width, picture.height)
+  require line.x.fits(line.count, picture.width), line.y.fits(line.count, picture.height)
 
   claim levels.size == line.count
   claim every at in 0..line.count { levels[at] == level_at(picture, line.x, line.y, at) }

@@ -13,7 +13,8 @@ import ../reader/interpolate { Level }
 import ../reader/lines { Line }
 import ../reader/look { Look }
 import ../reader/photo { Photo }
-import ../reader/survey { Description, Sighting }
+import ../reader/survey { Description }
+import ../reader/sweep { Sighting }
 import ../reader/vector { Vector }
 
 pub fn read(picture: Photo) -> Reading {
