@@ -7,6 +7,7 @@ import ./reader/advice
 import ./reader/ballots { Ballot }
 import ./reader/photo
 import ./reader/survey { Survey }
+import ./reader/sweep { Sweep }
 import ./reader/votes { supports }
 
 pub type Advice = advice.Advice
@@ -40,32 +41,58 @@ spec fn follows_from(reading: Reading, seen: Survey) -> Bool {
 }
 
 fn decide(seen: Survey, picture: Photo) -> Reading {
-  proved require seen.is_of(picture, 0)
+  proved require seen.is_of(picture)
 
   claim follows_from(result, seen)
 
-  var numbers = List<Number>()
-  for at, sweep in seen.sweeps {
-    invariant every done in seen.sweeps[..at] { done.numbers is not none }
-    invariant every number: Number {
-      numbers.has(number) == any done in seen.sweeps[..at] { supports(done.ballots, number) }
-    }
-
-    numbers.extend(sweep.numbers else return :retake(:several_labels))
-  }
-
+  numbers = numbers_in(seen.sweeps) else return :retake(:several_labels)
   first = numbers.first() else return :retake(advice.explain(seen.describe(picture)))
   if numbers.all(other => other == first) { :number(first) } else { :retake(:several_labels) }
 }
 
-// Every photo, clean or not, gives exactly the same number or advice upside down. It's proved that
-// both pick the same twin, but only tested that a turned layer is read as that twin would be.
+// Returns what the sweeps found, with any repeats, or none if one was crowded.
+fn numbers_in(sweeps: [Sweep]) -> List<Number>? {
+  claim (result is none) == any one in sweeps { one.numbers is none }
+  claim if result is some(all) {
+    every number: Number {
+      all.has(number) == any one in sweeps { supports(one.ballots, number) }
+    }
+  }
+
+  var numbers = List<Number>()
+  for at, one in sweeps {
+    invariant every done in sweeps[..at] { done.numbers is not none }
+    invariant every number: Number {
+      numbers.has(number) == any done in sweeps[..at] { supports(done.ballots, number) }
+    }
+
+    numbers.extend(try one.numbers)
+  }
+
+  numbers
+}
+
+// Every photo, clean or not, gives exactly the same number or advice upside down.
 pub proof fn same_upside_down(picture: Photo) {
-  tested claim if read(picture) returns upright {
-    if read(picture.upside_down()) returns turned { turned == upright }
+  spec twin = picture.upside_down()
+  claim if read(picture) returns upright {
+    if read(twin) returns turned { turned == upright }
   }
 
   photo.one_twin_is_picked(picture)
+  prove if survey.survey(picture) returns one {
+    if survey.survey(twin) returns other {
+      identical(one.sweeps, other.sweeps) and identical(one.describe(picture), other.describe(twin))
+    }
+  } by {
+    if twin != picture {
+      if photo.needs_turning(picture) {
+        survey.twins_survey_alike(picture, twin)
+      } else {
+        survey.twins_survey_alike(twin, picture)
+      }
+    }
+  }
 }
 
 // Whatever else is misread, the answer is never pieced together from the symbols of two labels. A
@@ -76,8 +103,8 @@ pub proof fn two_labels_never_blend(picture: Photo, first: Number, second: Numbe
     if reading is :number(found) and found != first and found != second {
       not survey.survey(picture).supports(first)
         and not survey.survey(picture).supports(second)
-        and any sweep in survey.survey(picture).sweeps {
-          votes.is_misread(sweep.ballots, found, first, second)
+        and any one in survey.survey(picture).sweeps {
+          votes.is_misread(one.ballots, found, first, second)
         }
     }
   }

@@ -2,6 +2,8 @@
 
 must not panic
 
+part proofs/survey
+
 import parallel
 import ../code/number { Number }
 import ./areas { Area }
@@ -25,74 +27,117 @@ pub spec fn Survey.is_crowded(self) -> Bool {
   any one in @sweeps { is_crowded(one.ballots) }
 }
 
-// Whether each sweep is of this photo, at the sweep's own scale. The photo itself is at `depth`.
-pub spec fn Survey.is_of(self, picture: Photo, depth: Int) -> Bool {
+// Whether each sweep is of this photo, at the sweep's own scale.
+pub spec fn Survey.is_of(self, picture: Photo) -> Bool {
   every one in @sweeps {
-    0 <= depth <= one.depth
-      and @at_depth(picture, one.depth - depth) is some(scaled)
-      and one.is_of(scaled)
+    @at_depth(picture, one.depth) is some(scaled) and one.is_of(scaled)
   }
 }
 
 // Tiles and scan lines don't fall on the same pixels of a photo that's been turned, so a label
 // that's barely legible could read one way up and not the other. Scanning the same twin either way
 // rules that out.
-pub fn survey(picture: Photo) -> Survey {
-  claim result.is_of(picture, 0)
+pub fn survey(picture: Photo) -> Survey { survey_as(picture, photo.needs_turning(picture)) }
 
-  survey_from(picture, photo.needs_turning(picture), 0)
-}
-
-// While some cores sweep this photo and its halving, others go on to its quarter.
-fn survey_from(picture: Photo, is_turned: Bool, depth: Depth) -> Survey {
-  proved require depth == 0 or picture.width <= max_side >> depth
-
-  claim result.is_of(picture, depth) and result.is_turned == is_turned
-  decreases 32 - depth
+// While some cores sweep the photo and its halving, others go on to the smaller scales.
+fn survey_as(picture: Photo, is_turned: Bool) -> Survey {
+  claim result.is_of(picture) and result.is_turned == is_turned
+  claim if has_room(picture.width, picture.height) {
+    sweep_both(
+      Layer.of(picture, is_turned),
+      tiles.measure(Layer.of(picture, is_turned)),
+      0,
+    ) returns _
+      and survey_smaller(tiles.measure(Layer.of(picture, is_turned)), []) returns _
+      and identical(
+        result.sweeps,
+        sweep_both(Layer.of(picture, is_turned), tiles.measure(Layer.of(picture, is_turned)), 0)
+          + survey_smaller(tiles.measure(Layer.of(picture, is_turned)), []).sweeps,
+      )
+      and result.quarters
+        == survey_smaller(tiles.measure(Layer.of(picture, is_turned)), []).quarters
+  } else {
+    result.sweeps.is_empty() and result.quarters.is_empty()
+  }
 
   if not has_room(picture.width, picture.height) {
     return Survey { sweeps: [], quarters: [], is_turned }
   }
 
-  whole = Layer.of(picture, is_turned)
-  prove depth <= 22 and picture.width / 4 <= max_side >> (depth + 2) by { cases depth }
-
   // Room for the quarter is found before the small lists that would break it up. Otherwise the heap
   // grows by its size again and again.
+  whole = Layer.of(picture, is_turned)
   var room = List<u8>()
   room.reserve_exact(whole.width / 4 * (whole.height / 4))
   measured = tiles.measure(whole)
-  (found, (quarter, rest)) = parallel.both_complete(
-    () => sweep_both(whole, measured, depth),
-    () => {
-      smaller = measured.quarter(room.take())
-      below = survey_from(smaller, false, depth + 2)
-      (smaller, below)
-    },
+  var (sweeps, rest) = parallel.both_complete(
+    () => sweep_both(whole, measured, 0),
+    () => survey_smaller(measured, room.take()),
   )
 
-  join(found, is_turned, quarter, rest)
+  sweeps.append(take rest.sweeps)
+  Survey { sweeps, quarters: take rest.quarters, is_turned }
 }
 
-fn join(
-  take found: List<Sweep>,
-  is_turned: Bool,
-  take quarter: Photo,
-  take rest: Survey,
-) -> Survey {
-  var sweeps = found, quarters = take rest.quarters
-  sweeps.append(take rest.sweeps)
-  quarters.insert(0, quarter)
-  Survey { sweeps, quarters, is_turned }
+type Smaller { sweeps: List<Sweep>, quarters: List<Photo> }
+
+spec fn is_sweep_of(one: Sweep, quarters: [Photo]) -> Bool {
+  2 <= one.depth < 2 * quarters.size
+    and max(quarters[one.depth / 2 - 1].width, quarters[one.depth / 2 - 1].height) <= max_side
+    and is_sweep_at(one, Layer.of(quarters[one.depth / 2 - 1]), one.depth / 2 * 2)
+}
+
+// A photo of `max_side` has no room after it's been quartered this many times.
+const max_quarters = 11
+
+// Sweeps all the scales from a quarter down. The first quarter's pixels go in `room`.
+fn survey_smaller(first: Measured, take room: List<u8>) -> Smaller {
+  claim result.quarters.size > 0
+    and every one in result.sweeps { is_sweep_of(one, result.quarters) }
+
+  var quarters: List<Photo> = [first.quarter(room)], measures = List<Measured>()
+  for at in 0..max_quarters {
+    invariant quarters.size == at + 1 and measures.size == at
+    invariant every quarter in quarters { max(quarter.width, quarter.height) <= max_side }
+
+    if not has_room(quarters[at].width, quarters[at].height) { break }
+    measures.push(tiles.measure(Layer.of(quarters[at])))
+    quarters.push(measures[at].quarter([]))
+  }
+
+  found = parallel.filled_by(measures.size, at => sweep_quarter(quarters, measures, at))
+  Smaller { sweeps: found.flatten(), quarters }
+}
+
+fn sweep_quarter(quarters: [Photo], measures: [Measured], at: Size) -> List<Sweep> {
+  require at < measures.size < quarters.size, at < max_quarters
+  require max(quarters[at].width, quarters[at].height) <= max_side
+
+  claim every one in result { is_sweep_of(one, quarters) }
+
+  sweep_both(Layer.of(quarters[at]), measures[at], 2 * at + 2)
+}
+
+// Whether it's a sweep of this layer or of its halving.
+spec fn is_sweep_at(one: Sweep, whole: Layer, depth: Int) -> Bool {
+  not whole.is_halved
+    and (one.depth == depth and one.is_of(whole)
+      or one.depth == depth + 1 and one.is_of(whole.halved()))
 }
 
 // Sweeps the layer that was measured, and its halving.
 fn sweep_both(whole: Layer, measured: Measured, depth: Depth) -> List<Sweep> {
   proved require not whole.is_halved, depth < 32
 
-  claim every one in result {
-    one.depth == depth and one.is_of(whole) or one.depth == depth + 1 and one.is_of(whole.halved())
-  }
+  claim every one in result { is_sweep_at(one, whole, depth) }
+
+  claim sweep_each(whole, areas.find(measured.grid(false)), depth) returns _
+  claim sweep_each(whole.halved(), areas.find(measured.grid(true)), depth + 1) returns _
+  claim identical(
+    result,
+    sweep_each(whole, areas.find(measured.grid(false)), depth)
+      + sweep_each(whole.halved(), areas.find(measured.grid(true)), depth + 1),
+  )
 
   var (large, small) = parallel.both_complete(
     () => sweep_each(whole, areas.find(measured.grid(false)), depth),
@@ -110,6 +155,12 @@ fn sweep_each(picture: Layer, all: [Area], depth: Depth) -> List<Sweep> {
 }
 
 fn try_each(picture: Layer, all: [Area], depth: Depth) -> List<Sweep?> {
+  claim result.size == all.size
+  claim every at, area in all {
+    Sweep.of(picture, depth, area) returns _
+      and identical(result[at], Sweep.of(picture, depth, area))
+  }
+
   parallel.map(all, area => Sweep.of(picture, depth, area))
 }
 
@@ -144,19 +195,24 @@ pub data Description { sightings: List<Sighting>, brightness: Int }
 
 // Takes a closer look at the photo that was surveyed. Only one that gave no number needs it.
 pub fn Survey.describe(self, picture: Photo) -> Description {
-  proved require @is_of(picture, 0)
+  proved require @is_of(picture)
 
   Description { sightings: present(@sightings(picture)), brightness: @brightness(picture) }
 }
 
 fn Survey.sightings(self, picture: Photo) -> List<Sighting?> {
-  proved require @is_of(picture, 0)
+  proved require @is_of(picture)
+
+  claim result.size == @sweeps.size
+  claim every at in 0..@sweeps.size {
+    @sighting(picture, at) returns _ and identical(result[at], @sighting(picture, at))
+  }
 
   parallel.filled_by(@sweeps.size, at => @sighting(picture, at))
 }
 
 fn Survey.sighting(self, picture: Photo, at: Size) -> Sighting? {
-  proved require @is_of(picture, 0), at < @sweeps.size
+  proved require @is_of(picture), at < @sweeps.size
 
   @sweeps[at].sighting(@at_depth(picture, @sweeps[at].depth) else never)
 }

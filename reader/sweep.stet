@@ -173,12 +173,14 @@ fn scan_jobs(picture: Layer, all: [Line], share: Size) -> List<List<Ballot>> {
 
   claim every cast in result { are_cast_on(cast, picture, all) }
 
+  prove every job in 0..all.size.ceil_div(share) { job * share <= all.size }
   parallel.filled_by(all.size.ceil_div(share), job => scan(picture, all, job, share))
 }
 
 // Scans one job's share of the lines.
 fn scan(picture: Layer, all: [Line], job: Size, share: Size) -> List<Ballot> {
-  proved require are_inside(all, picture), job * share <= all.size
+  require job * share <= all.size
+  proved require are_inside(all, picture)
 
   claim are_cast_on(result, picture, all)
 

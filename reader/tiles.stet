@@ -62,13 +62,19 @@ pub fn measure(whole: Layer) -> Measured {
     measure_band(whole, number) returns _ and identical(band, measure_band(whole, number))
   }
 
-  count = (whole.height / 2).ceil_div(tile_size)
-  bands = parallel.filled_by(count, number => measure_band(whole, number))
+  bands = parallel.filled_by(
+    (whole.height / 2).ceil_div(tile_size),
+    number => measure_band(whole, number),
+  )
   Measured { width: whole.width, height: whole.height, bands }
 }
 
+fn has_band(whole: Layer, number: Side) -> Bool {
+  not whole.is_halved and number * tile_size < whole.height / 2
+}
+
 fn measure_band(whole: Layer, number: Side) -> Band {
-  proved require can_measure(whole), number * tile_size < whole.height / 2
+  require has_band(whole, number)
 
   claim is_band(result, number, whole.width, whole.height)
 

@@ -1,0 +1,140 @@
+// Why a photo that's read as turned gives what its upside-down twin does.
+
+part of survey
+
+proof fn alike_each(one: Layer, other: Layer, all: [Area], depth: Depth) {
+  require alike(one, other)
+
+  claim identical(sweep_each(one, all, depth), sweep_each(other, all, depth))
+
+  prove every at in 0..all.size {
+    identical(try_each(one, all, depth)[at], try_each(other, all, depth)[at])
+  } by {
+    sweep.alike_sweeps(one, other, depth, all[at])
+  }
+
+  prove identical(try_each(one, all, depth), try_each(other, all, depth))
+}
+
+proof fn alike_both(one: Layer, other: Layer, measured: Measured, depth: Depth) {
+  require alike(one, other), not one.is_halved, depth < 32
+
+  claim identical(sweep_both(one, measured, depth), sweep_both(other, measured, depth))
+
+  layer.alike_halves(one, other)
+  prove every all: List<Area> {
+    identical(sweep_each(one, all, depth), sweep_each(other, all, depth))
+  } by {
+    alike_each(one, other, all, depth)
+  }
+
+  prove every all: List<Area> {
+    identical(sweep_each(one.halved(), all, depth + 1), sweep_each(other.halved(), all, depth + 1))
+  } by {
+    alike_each(one.halved(), other.halved(), all, depth + 1)
+  }
+}
+
+pub spec fn are_twins(picture: Photo, twin: Photo) -> Bool {
+  twin.width == picture.width
+    and twin.height == picture.height
+    and twin.pixels == picture.pixels.reversed()
+}
+
+// Whether the first is a survey of a photo as turned, and the other is the same of its twin.
+spec fn are_turned(one: Survey, other: Survey) -> Bool {
+  one.is_turned
+    and not other.is_turned
+    and identical(one.sweeps, other.sweeps)
+    and one.quarters == other.quarters
+}
+
+proof fn turned_survey(picture: Photo, twin: Photo) {
+  require are_twins(picture, twin)
+
+  claim are_turned(survey_as(picture, true), survey_as(twin, false))
+
+  if has_room(picture.width, picture.height) {
+    spec (one, other) = (Layer.of(picture, true), Layer.of(twin))
+    layer.turned_is_alike(picture, twin)
+    tiles.alike_measures(one, other)
+    prove every measured: Measured {
+      identical(sweep_both(one, measured, 0), sweep_both(other, measured, 0))
+    } by {
+      alike_both(one, other, measured, 0)
+    }
+  }
+}
+
+proof fn turned_scales(one: Survey, other: Survey, picture: Photo, twin: Photo, depth: Int) {
+  require are_twins(picture, twin), are_turned(one, other)
+
+  claim (one.at_depth(picture, depth) is none) == (other.at_depth(twin, depth) is none)
+  claim if one.at_depth(picture, depth) is some(turned)
+      and other.at_depth(twin, depth) is some(upright) {
+    alike(turned, upright)
+  }
+
+  if max(picture.width, picture.height) <= max_side {
+    layer.turned_is_alike(picture, twin)
+    layer.alike_halves(Layer.of(picture, true), Layer.of(twin))
+  }
+}
+
+proof fn turned_sighting(one: Survey, other: Survey, picture: Photo, twin: Photo, at: Size) {
+  require are_twins(picture, twin),
+    are_turned(one, other),
+    one.is_of(picture),
+    other.is_of(twin),
+    at < one.sweeps.size
+
+  claim identical(one.sighting(picture, at), other.sighting(twin, at))
+
+  spec found = one.sweeps[at]
+  turned_scales(one, other, picture, twin, found.depth)
+  if one.at_depth(picture, found.depth) is some(turned)
+      and other.at_depth(twin, found.depth) is some(upright) {
+    sweep.alike_sightings(found, turned, upright)
+  }
+}
+
+proof fn turned_brightness(one: Survey, other: Survey, picture: Photo, twin: Photo) {
+  require are_twins(picture, twin), are_turned(one, other)
+
+  claim one.brightness(picture) == other.brightness(twin)
+
+  spec depth = 2 * one.quarters.size - 1
+  turned_scales(one, other, picture, twin, depth)
+  if one.at_depth(picture, depth) is some(turned) and other.at_depth(twin, depth) is some(upright) {
+    layer.alike_renders(turned, upright)
+  }
+
+  prove mean(picture.pixels) == mean(twin.pixels)
+}
+
+proof fn turned_description(one: Survey, other: Survey, picture: Photo, twin: Photo) {
+  require are_twins(picture, twin), are_turned(one, other), one.is_of(picture), other.is_of(twin)
+
+  claim identical(one.describe(picture), other.describe(twin))
+
+  turned_brightness(one, other, picture, twin)
+  prove every at in 0..one.sweeps.size {
+    identical(one.sightings(picture)[at], other.sightings(twin)[at])
+  } by {
+    turned_sighting(one, other, picture, twin, at)
+  }
+
+  prove identical(one.sightings(picture), other.sightings(twin))
+}
+
+// The twin that's picked is surveyed as it is, and the other as turned.
+pub proof fn twins_survey_alike(picture: Photo, twin: Photo) {
+  require are_twins(picture, twin), photo.needs_turning(picture), not photo.needs_turning(twin)
+  require survey(picture) returns _, survey(twin) returns _
+
+  claim identical(survey(picture).sweeps, survey(twin).sweeps)
+  claim identical(survey(picture).describe(picture), survey(twin).describe(twin))
+
+  turned_survey(picture, twin)
+  turned_description(survey(picture), survey(twin), picture, twin)
+}
