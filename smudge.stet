@@ -2,7 +2,10 @@
 
 pub module
 
+must not panic
+
 import ./code/number
+import ./code/symbols { encode, place_count }
 import ./reader/advice
 import ./reader/ballots { Ballot }
 import ./reader/photo
@@ -23,6 +26,8 @@ pub type Reading = number(Number) | retake(Advice)
 // Returns the number on the label in a photo, or advice for taking a better one.
 pub fn read(picture: Photo) -> Reading {
   claim follows_from(result, survey.survey(picture))
+  claim never panics
+  claim terminates
 
   decide(survey.survey(picture), picture)
 }
@@ -90,6 +95,21 @@ pub proof fn same_upside_down(picture: Photo) {
         survey.twins_survey_alike(picture, twin)
       } else {
         survey.twins_survey_alike(twin, picture)
+      }
+    }
+  }
+}
+
+// Each symbol of a number was read from the pixels along two lines of the photo, which are parallel
+// and four pixels apart.
+pub proof fn separate_lines_support(picture: Photo) {
+  claim if read(picture) returns reading {
+    if reading is :number(found) {
+      any one in survey.survey(picture).sweeps {
+        survey.survey(picture).at_depth(picture, one.depth) is some(scaled)
+          and every place in 0..place_count {
+            one.is_seen_apart(scaled, place, encode(found)[place])
+          }
       }
     }
   }

@@ -1,7 +1,5 @@
 // Finds where a label may be, by joining nearby tiles whose edges are strong and face one way.
 
-must not panic
-
 import masks
 import ./layer { max_side }
 import ./tensors { tile_size }

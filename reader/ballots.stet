@@ -1,8 +1,6 @@
 // Turns one scan line's bar edges into symbols. A walk starts at each guard that the line crosses,
 // and steps over whatever it can't read, so a smudged line still has a vote on the rest.
 
-must not panic
-
 import masks
 import ../code/stripes { head_guard, match_symbol, symbol_modules, symbol_stripes, tail_guard }
 import ../code/symbols { Place, Symbol, place_count }

@@ -1,7 +1,5 @@
 // Filters a scan line's gray levels, in vectors, to find the boundaries between bars and spaces.
 
-must not panic
-
 import masks
 import ./interpolate { Level }
 

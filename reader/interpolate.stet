@@ -2,8 +2,6 @@
 //
 // Lanes wrap on purpose, since a position only matters within its window.
 
-must not panic
-
 import ./axis { fraction_bits }
 
 // A level is the sum of three pixels, times 4.

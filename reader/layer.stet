@@ -1,8 +1,6 @@
 // A photo as the reader sees it at one scale. It may be upside down, or at half its size, without
 // any pixel having been moved.
 
-must not panic
-
 import ./photo { Photo }
 
 // The sampler's fixed point has no room for the lines of a photo that's wider or taller than this.

@@ -3,8 +3,6 @@
 // Vectors can't fetch pixels from all over a photo, but they can pick from 64 bytes at once. So the
 // 8 by 8 pixels around each group of four samples are copied to a window, and picked from there.
 
-must not panic
-
 part proofs/levels
 
 import ./axis { Axis, far_side, fraction_bits, grain, max_step, one_pixel }

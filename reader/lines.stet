@@ -33,15 +33,15 @@ pub fn Line.end(self) -> Vector { @start.plus(@step.times(F64(@count))) }
 // How far the line passes from the photo's top left, in pixels, at a right angle to itself.
 fn Line.distance(self) -> F64 { @start.dot(@step.quarter_turn()) / @step.length() }
 
-// Whether the lines are parallel, and each is four pixels beyond all those before it.
+// Whether the lines are parallel, and the second is at least four pixels beyond the first.
+pub spec fn are_apart(first: Line, second: Line) -> Bool {
+  identical(first.step, second.step)
+    and first.distance() < first.distance() + min_gap <= second.distance()
+}
+
 pub spec fn are_separate(lines: [Line]) -> Bool {
   every later in 0..lines.size {
-    every earlier in 0..later {
-      identical(lines[earlier].step, lines[later].step)
-        and lines[earlier].distance()
-          < lines[earlier].distance() + min_gap
-          <= lines[later].distance()
-    }
+    every earlier in 0..later { are_apart(lines[earlier], lines[later]) }
   }
 }
 

@@ -2,8 +2,6 @@
 
 import ./layer { Side }
 
-must not panic
-
 import ./interpolate { Level, levels_per_gray }
 import ./lines { Line }
 

@@ -1,8 +1,6 @@
 // Asks for the pixels under scan lines before they're sampled. Memory delivers them faster row by
 // row than as each line comes to them. Nothing here changes an answer, so it only has to be close.
 
-must not panic
-
 import ./layer { Layer, Side }
 import ./lines { Line }
 

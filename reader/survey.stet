@@ -1,7 +1,5 @@
 // Goes over a photo at every scale, and collects what the scan lines of each striped area saw.
 
-must not panic
-
 part proofs/survey
 
 import parallel

@@ -1,19 +1,18 @@
 // Scans one striped area with a set of parallel lines.
 
-must not panic
-
 part proofs/sweep
 
 import parallel
 import ../code/number { Number }
 import ../code/stripes { label_modules }
+import ../code/symbols { Place, Symbol }
 import ./areas { Area }
 import ./ballots { Ballot, Caster, adds_only }
 import ./edges { EdgeFinder, Filter }
 import ./interpolate { Level }
 import ./layer { Layer, alike }
 import ./levels { level_at }
-import ./lines { Line, are_separate }
+import ./lines { Line, are_apart, are_separate }
 import ./look { Look }
 import ./prefetch
 import ./tensors { tile_size }
@@ -47,6 +46,22 @@ pub spec fn Sweep.is_of(self, picture: Layer) -> Bool {
   are_inside(@probes, picture)
     and are_inside(@lines, picture)
     and are_cast_on(@ballots, picture, @lines)
+}
+
+// Whether two lines that are apart each gave this symbol, from the layer's pixels under that line.
+pub spec fn Sweep.is_seen_apart(self, picture: Layer, place: Place, symbol: Symbol) -> Bool {
+  opaque
+
+  any one in @ballots {
+    any other in @ballots {
+      one.symbols[place] == symbol
+        and other.symbols[place] == symbol
+        and 0 <= one.line < other.line < @lines.size
+        and are_apart(@lines[one.line], @lines[other.line])
+        and is_cast_on(one, picture, @lines[one.line])
+        and is_cast_on(other, picture, @lines[other.line])
+    }
+  }
 }
 
 spec fn are_inside(all: [Line], picture: Layer) -> Bool {

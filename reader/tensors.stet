@@ -1,7 +1,5 @@
 // Measures the edges in four tiles at once, in vectors.
 
-must not panic
-
 import ./layer { Layer, Side, alike, weigh_pairs }
 
 pub const tile_size = 16

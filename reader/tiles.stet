@@ -4,8 +4,6 @@
 // The halving is only ever made a band at a time, in one core's cache. Keeping all of it would cost
 // more than the scan lines lose by working out their own pixels.
 
-must not panic
-
 part proofs/tiles
 
 import parallel

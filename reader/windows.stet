@@ -4,8 +4,6 @@
 // more, four samples share a whole one. In a halved layer, `shrink` is 2, and a window is made from
 // 16 by 16 of the photo's pixels.
 
-must not panic
-
 import ./interpolate { Windows, pixel_in }
 import ./layer { Layer, halve_vector, mean_of, pixel_at }
 

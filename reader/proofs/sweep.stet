@@ -33,6 +33,14 @@ proof fn one_more_line(
   }
 }
 
+// Different numbers on ballots are different lines of the photo.
+pub proof fn twice_is_apart(found: Sweep, picture: Layer, place: Place, symbol: Symbol) {
+  about found.is_seen_apart(picture, place, symbol)
+  claim if found.is_of(picture) and votes.is_seen_twice(found.ballots, place, symbol) {
+    found.is_seen_apart(picture, place, symbol)
+  }
+}
+
 // Whether two layers have the same levels along each of these lines.
 spec fn agree_on(one: Layer, other: Layer, all: [Line]) -> Bool {
   every line in all {
