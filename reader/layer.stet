@@ -130,15 +130,15 @@ pub simd fn Layer.render(self) -> Photo {
   var all = List.filled(width * @height, u8(0))
   for row in 0..@height {
     invariant every y in 0..row {
-      every x in 0..width { pixel_at(all, y * width + x) == @stored(x, y) }
+      every x in 0..width { pixel_at(all, y * width + x) == @gray(x, y) }
     }
 
-    upper = @pixels[2 * row * @stride..][..2 * width]
-    lower = @pixels[(2 * row + 1) * @stride..][..2 * width]
-    halve_row(upper, lower, edit all.chunk(row, width))
+    from = if @is_turned { @height - 1 - row } else { row }
+    upper = @pixels[2 * from * @stride..][..2 * width]
+    lower = @pixels[(2 * from + 1) * @stride..][..2 * width]
+    halve_row(upper, lower, @is_turned, edit all.chunk(row, width))
   }
 
-  if @is_turned { all.reverse() }
   photo.of(width, @height, all)
 }
 
@@ -188,10 +188,10 @@ pub spec fn mean_at(upper: [u8], lower: [u8], x: Int) -> Int {
   )
 }
 
-inline fn halve_row(upper: [u8], lower: [u8], edit out: [u8]) {
+inline fn halve_row(upper: [u8], lower: [u8], is_turned: Bool, edit out: [u8]) {
   require upper.size == 2 * out.size, lower.size == 2 * out.size
 
-  claim every x in 0..out.size { out[x] == mean_at(upper, lower, x) }
+  claim is_halved_up_to(out, out.size, upper, lower, is_turned)
 
   width = out.size
   if width < 64 {
@@ -199,16 +199,29 @@ inline fn halve_row(upper: [u8], lower: [u8], edit out: [u8]) {
       above = u16(upper[2 * x]) + u16(upper[2 * x + 1])
       out[x] = u8((above + u16(lower[2 * x]) + u16(lower[2 * x + 1]) + 2) >> 2)
     }
+
+    if is_turned { out.reverse() }
   } else {
     // The last vector overlaps the one before it.
     for part in 0..width.ceil_div(64) {
-      invariant every x in 0..min(64 * part, width) { out[x] == mean_at(upper, lower, x) }
+      invariant is_halved_up_to(out, min(64 * part, width), upper, lower, is_turned)
 
       x = min(64 * part, width - 64)
-      means = halve_vector(upper[2 * x..2 * x + 128], lower[2 * x..2 * x + 128])
+      from = if is_turned { width - 64 - x } else { x }
+      means = halve_vector(upper[2 * from..2 * from + 128], lower[2 * from..2 * from + 128])
       edit to = out[x..x + 64]
-      for k in 0..64 { to[k] = means[k] }
+      if is_turned {
+        for k in 0..64 { to[k] = means[63 - k] }
+      } else {
+        for k in 0..64 { to[k] = means[k] }
+      }
     }
+  }
+}
+
+spec fn is_halved_up_to(out: [u8], end: Int, upper: [u8], lower: [u8], is_turned: Bool) -> Bool {
+  end <= out.size and every x in 0..end {
+    out[x] == mean_at(upper, lower, if is_turned { out.size - 1 - x } else { x })
   }
 }
 
