@@ -2,6 +2,8 @@
 
 pub module
 
+must only panic explicitly
+
 import random
 import ./code/stripes { label_modules }
 import ./reader/photo
@@ -79,8 +81,13 @@ pub data Scene {
 // Returns a label to print, in black on white and with its margins. Each module is a square of
 // `module_size` pixels.
 pub fn clean(number: Number, module_size: PrintSize = 3) -> Photo {
+  if module_size > 1 << 20 { too_large() }
+
   var bars = List.filled((paper_width - label_modules) / 2 * module_size, u8(255))
-  for at, width in stripes.widths(number) {
+  widths = stripes.widths(number)
+  for at, width in widths {
+    invariant bars.size == (8 + widths[..at].sum()) * module_size
+
     bars.grow_by(width * module_size, if at % 2 == 0 { 0 } else { 255 })
   }
 
@@ -103,9 +110,15 @@ pub fn draw(scene: Scene) -> Photo {
 
   var kept = List.filled(min(down.weights.size, height), List.filled(width, 0.0))
   var shades = List.filled(width, 0.0), pixels = List<u8>(), next_row = 0
-  pixels.reserve_exact(width * height)
+  pixels.reserve_exact(width.checked_mul(height) else too_large())
   for row in 0..height {
+    invariant pixels.size == row * width
+      and kept.size > 0
+      and every line in kept { line.size == width }
+
     while next_row < min(row + down.radius + 1, height) {
+      invariant kept.size > 0 and every line in kept { line.size == width }
+
       shades.fill(cardboard_shade)
       for scribble in scribbles { scribble.paint(next_row, edit shades) }
       for painter in painters { painter.paint(next_row, edit shades) }
@@ -120,6 +133,8 @@ pub fn draw(scene: Scene) -> Photo {
     }
 
     for column, total in shades {
+      invariant pixels.size == row * width + column
+
       light = scene.light * (1.0 - scene.shadow * F64(column) / F64(width))
       noise = if scene.noise > 0.0 { scene.noise * rng.normal() } else { 0.0 }
       pixels.push(to_pixel(255.0 * (total / down.total_weight) * light + noise))
@@ -129,7 +144,9 @@ pub fn draw(scene: Scene) -> Photo {
   photo.of(width, height, pixels)
 }
 
-type Blur { radius: Size, weights: List<F64>, total_weight: F64 }
+fn too_large() -> never { panic("no memory could hold a picture of this size") }
+
+type Blur { radius: Size, weights: List<F64>, total_weight: F64 } where weights.size > 0
 
 fn Blur.of(sigma: F64, size: Size) -> Blur {
   if sigma == 0.0 { return Blur { radius: 0, weights: [1.0], total_weight: 1.0 } }
@@ -140,6 +157,8 @@ fn Blur.of(sigma: F64, size: Size) -> Blur {
 }
 
 fn Blur.along_row(self, shades: [F64], edit blurred: [F64]) {
+  require blurred.size == shades.size
+
   for column in 0..shades.size {
     var total = 0.0
     for at, weight in @weights {
@@ -151,10 +170,12 @@ fn Blur.along_row(self, shades: [F64], edit blurred: [F64]) {
 }
 
 // A square of pixels around a point, cut down to what's in the photo.
-type Bounds { x: F64, y: F64, left: Int, right: Int, top: Int, bottom: Int }
+type Bounds { x: F64, y: F64, left: Size, right: Size, top: Size, bottom: Size }
 
 // It goes `extra` pixels further to the right and down.
 fn Bounds.around(x: F64, y: F64, reach: F64, extra: F64, width: Size, height: Size) -> Bounds {
+  claim result.right <= width
+
   Bounds {
     x,
     y,
@@ -176,6 +197,8 @@ type Scribble {
 }
 
 fn Scribble.choose(edit rng: random.Rng, width: Size, height: Size) -> Scribble {
+  claim result.bounds.right <= width
+
   size = F64(max(width, height))
   (x, y) = (rng.float() * F64(width), rng.float() * F64(height))
   (half_length, half_width) = (size * (0.03 + 0.2 * rng.float()), size * 0.025 * rng.float())
@@ -186,6 +209,8 @@ fn Scribble.choose(edit rng: random.Rng, width: Size, height: Size) -> Scribble 
 }
 
 fn Scribble.paint(self, row: Int, edit shades: [F64]) {
+  require @bounds.right <= shades.size
+
   if not (@bounds.top <= row < @bounds.bottom) { return }
 
   (cos, sin) = @turn
@@ -204,12 +229,16 @@ fn to_pixel(level: F64) -> u8 { u8((level + 0.5).to_int_clamped(0, 255)) }
 type Painter {
   bounds: Bounds,
   view: View,
-  ink: List<F64>,
+  ink: Ink,
   smudges: List<Smudge>,
   smudge_turns: List<(F64, F64)>,
-}
+} where smudge_turns.size == smudges.size
+
+type Ink = List<F64> where it.size == label_modules + 1
 
 fn Painter.of(label: Label, width: Size, height: Size) -> Painter {
+  claim result.bounds.right <= width
+
   // No part of the paper is further than this from its center, however it leans.
   reach = F64(paper_width) * 0.7 * label.module_size
   (x, y) = (F64(width) / 2.0 + label.x, F64(height) / 2.0 + label.y)
@@ -223,6 +252,8 @@ fn Painter.of(label: Label, width: Size, height: Size) -> Painter {
 }
 
 fn Painter.paint(self, row: Int, edit shades: [F64]) {
+  require @bounds.right <= shades.size
+
   if not (@bounds.top <= row < @bounds.bottom) { return }
 
   for column in @bounds.left..@bounds.right {
@@ -255,10 +286,15 @@ fn pixel_at(position: F64, size: Size) -> Int { position.to_int_clamped(0, size)
 fn mix(from: F64, to: F64, share: F64) -> F64 { from + (to - from) * share }
 
 // For each boundary between modules, how many dark modules come before it.
-fn ink_before(number: Number) -> List<F64> {
+fn ink_before(number: Number) -> Ink {
   var totals: List<F64> = [0.0], total = 0.0
-  for at, width in stripes.widths(number) {
-    for _ in 0..width {
+  widths = stripes.widths(number)
+  for at, width in widths {
+    invariant totals.size == 1 + widths[..at].sum()
+
+    for module in 0..width {
+      invariant totals.size == 1 + widths[..at].sum() + module
+
       if at % 2 == 0 { total += 1.0 }
       totals.push(total)
     }
@@ -268,11 +304,11 @@ fn ink_before(number: Number) -> List<F64> {
 }
 
 // The dark share of the `span` modules around `u`, which is measured from the first bar.
-fn mean_ink(ink: [F64], u: F64, span: F64) -> F64 {
+fn mean_ink(ink: Ink, u: F64, span: F64) -> F64 {
   (ink_up_to(ink, u + span / 2.0) - ink_up_to(ink, u - span / 2.0)) / span
 }
 
-fn ink_up_to(ink: [F64], u: F64) -> F64 {
+fn ink_up_to(ink: Ink, u: F64) -> F64 {
   at = u.to_int_clamped(0, label_modules - 1)
   mix(ink[at], ink[at + 1], (u - F64(at)).clamp(0.0, 1.0))
 }

@@ -17,7 +17,15 @@ pub const label_modules = head_guard.sum() + place_count * symbol_modules + tail
 
 pub type Pattern = [Int; symbol_stripes]
 
-pub const patterns: List<Pattern> = all_patterns()[..symbol_count].list()
+// The build checks that each pattern fills a symbol.
+type Patterns = List<Pattern>
+  where it.size == symbol_count and it.all(pattern => fills_symbol(pattern))
+
+fn fills_symbol(pattern: Pattern) -> Bool {
+  pattern.all(width => 1 <= width <= 4) and pattern.sum() == symbol_modules
+}
+
+pub const patterns: Patterns = all_patterns()[..symbol_count].list()
 
 // Lists in order the ways to fill a symbol with stripes of one to four modules, of which an odd
 // number are dark. That last rule means that moving one edge by a module never makes another
@@ -36,8 +44,16 @@ fn all_patterns() -> List<Pattern> {
 
 // Returns the widths of a label's stripes from left to right, starting with a bar.
 pub fn widths(number: Number) -> List<Int> {
+  claim result.sum() == label_modules and every width in result { 1 <= width <= 5 }
+
   var stripes = head_guard.list()
-  for symbol in encode(number) { stripes.extend(patterns[symbol]) }
+  for place, symbol in encode(number) {
+    invariant stripes.sum() == head_guard.sum() + place * symbol_modules
+    invariant every width in stripes { 1 <= width <= 5 }
+
+    stripes.extend(patterns[symbol])
+  }
+
   stripes + tail_guard.reversed()
 }
 
