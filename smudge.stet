@@ -65,15 +65,7 @@ fn numbers_in(sweeps: [Sweep]) -> List<Number>? {
   }
 
   var numbers = List<Number>()
-  for at, one in sweeps {
-    invariant every done in sweeps[..at] { done.numbers is not none }
-    invariant every number: Number {
-      numbers.has(number) == any done in sweeps[..at] { supports(done.ballots, number) }
-    }
-
-    numbers.extend(try one.numbers)
-  }
-
+  for one in sweeps { numbers.extend(try one.numbers) }
   numbers
 }
 

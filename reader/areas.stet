@@ -75,12 +75,6 @@ fn Unclaimed.of(grid: Grid) -> Unclaimed {
     counts[at] = counts[at - 1] + words[at - 1].count_ones()
   }
 
-  prove every word in 0..words.size {
-    counts[word] + words[word].count_ones() <= count_bits(words)
-  } by {
-    prove count_bits(words[..word + 1]) <= count_bits(words)
-  }
-
   Unclaimed { stride, words: copy words, striped: words, counts }
 }
 
@@ -99,10 +93,6 @@ inline fn bit_of(tile: Tile, grid: Grid) -> Int {
   claim max_gap * stride + max_gap <= result < (grid.rows + max_gap) * stride - max_gap
 
   (Int(tile.row) + max_gap) * (grid.columns + 2 * max_gap) + Int(tile.column) + max_gap
-}
-
-spec fn Unclaimed.is_set(self, at: Int) -> Bool {
-  0 <= at and at >> 6 < @words.size and (@words[at >> 6] >> (at & 63)) & 1 == 1
 }
 
 inline fn Unclaimed.has(self, at: Int) -> Bool { (@words[at >> 6] >> (at & 63)) & 1 == 1 }
@@ -155,10 +145,6 @@ inline fn Unclaimed.square(self, corner: Int) -> u64 {
 
   var bits: u64 = 0
   for y in 0..reach {
-    invariant every k in 0..64 {
-      if has_bit(bits, k) { @is_tile(corner + (k >> 3) * @stride + (k & 7)) }
-    }
-
     row = @row_from(corner + y * @stride)
     bits = with_row(bits, row, y)
   }
@@ -174,9 +160,6 @@ inline fn Unclaimed.row_from(self, at: Int) -> u64 {
   }
 
   row = join(@words[at >> 6], @words[(at >> 6) + 1], at & 63)
-  prove every k in 0..64 {
-    if has_bit(row, k) { @is_set(at + k) }
-  }
 
   row
 }

@@ -48,8 +48,6 @@ pub fn Axis.fits(self, count: Count, size: Side) -> Bool {
   claim result == @stays_inside(count, size)
 
   (first, last) = (i128(@start), i128(@start) + i128(count - 1) * i128(@step))
-  prove every sample in 0..count { min(first, last) <= @at(sample) <= max(first, last) }
-  prove @at(0) == first and @at(count - 1) == last
   grain + @side.abs() <= min(first, last)
     and max(first, last) < (size - 1) * one_pixel - @side.abs()
 }

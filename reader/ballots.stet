@@ -61,8 +61,6 @@ pub simd fn Caster.cast(edit self, line: Int, fenced: [F64]) {
     }
 
     while found != 0 {
-      invariant have_room(@forward, count) and have_room(@backward, count)
-
       first = start + masks.first_set_bit(found)
       found = masks.clear_first_set_bit(found)
       if first + 4 >= count { break }
@@ -76,19 +74,13 @@ pub simd fn Caster.cast(edit self, line: Int, fenced: [F64]) {
 
   // Ties between ballots go to the earlier, so they're cast in the order that a walk would meet
   // them.
-  for first in @forward {
-    invariant adds_only(old @ballots, @ballots, line)
-
-    try_guard(line, fenced[1..], first, edit @ballots)
-  }
+  for first in @forward { try_guard(line, fenced[1..], first, edit @ballots) }
 
   if @backward.is_empty() { return }
 
   @mirrored.grow_to(count + fence_size, 0.0)
   mirror(fenced, count, edit @mirrored)
   for first in reverse @backward {
-    invariant adds_only(old @ballots, @ballots, line)
-
     try_guard(line, @mirrored[..count + fence_size], first, edit @ballots)
   }
 }

@@ -199,7 +199,6 @@ simd fn list_summits(slopes: [i16], marks: [u64], edit samples: [u32], edit summ
   for word in 0..marks.size {
     invariant count == count_bits(marks[..word])
 
-    prove count_bits(marks[..word + 1]) <= count_bits(marks)
     row = slopes[pad + 64 * word - 1..pad + 64 * word + 67]
     first = u32(64 * word + reach)
     var found = marks[word]
@@ -272,8 +271,6 @@ simd fn pick_edges(
   // A line that starts inside a bar has its first edge written where the fence goes.
   var next: Size = Int(count == 0 or summits[1] < 0)
   for block in 0..count.ceil_div(32) {
-    invariant next <= 1 + 32 * block
-
     at = 32 * block
     winners = steepest_of_runs(heights, pad + at)
     (some_samples, some_summits) = (samples[at..at + 32], summits[4 * at..4 * at + 128])

@@ -117,28 +117,8 @@ inline fn blend_tap(windows: Windows, across: Lanes, down: Lanes, tap: Int) -> [
     ys[k] = y >> (lane_bits - 8)
   }
 
-  prove every k in 0..16 {
-    xs[k] % 256 == (across.place(tap, k) >> 18) % 256
-      and xs[k] / 256 == (across.place(tap, k) >> 26) + 8 * (down.place(tap, k) >> 26)
-      and ys[k] == down.place(tap, k) >> 18
-  }
-
   (x_bytes, y_bytes) = (bytes_of(xs), bytes_of(ys))
   picked = pick(windows, x_bytes)
-  prove every k in 0..16 {
-    picked[4 * k + 1]
-        == pixel_in(windows, k / 4, across.place(tap, k) >> 26, down.place(tap, k) >> 26)
-      and picked[4 * k]
-        == pixel_in(windows, k / 4, (across.place(tap, k) >> 26) + 1, down.place(tap, k) >> 26)
-      and picked[4 * k + 3]
-        == pixel_in(windows, k / 4, across.place(tap, k) >> 26, (down.place(tap, k) >> 26) + 1)
-      and picked[4 * k + 2] == pixel_in(
-        windows,
-        k / 4,
-        (across.place(tap, k) >> 26) + 1,
-        (down.place(tap, k) >> 26) + 1,
-      )
-  }
 
   blend_picked(picked, x_bytes, y_bytes)
 }
@@ -168,8 +148,6 @@ inline fn pick(windows: Windows, x_bytes: [u8; 64]) -> [u8; 64] {
   }
 
   for group in 0..4 {
-    invariant every k in 0..16 * group { picked[k] == windows[k / 16][Int(places[k] & 63)] }
-
     window = windows[group]
     for k in 0..64 {
       picked[k] = if k / 16 == group { window[Int(places[k] & 63)] } else { picked[k] }

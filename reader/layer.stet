@@ -129,10 +129,6 @@ pub simd fn Layer.render(self) -> Photo {
   width = @width
   var all = List.filled(width * @height, u8(0))
   for row in 0..@height {
-    invariant every y in 0..row {
-      every x in 0..width { pixel_at(all, y * width + x) == @gray(x, y) }
-    }
-
     from = if @is_turned { @height - 1 - row } else { row }
     upper = @pixels[2 * from * @stride..][..2 * width]
     lower = @pixels[(2 * from + 1) * @stride..][..2 * width]
@@ -173,9 +169,7 @@ pub proof fn alike_renders(one: Layer, other: Layer) {
     one.render().pixels[at] == other.render().pixels[at]
   } by {
     spec (x, y) = (at % one.width, at / one.width)
-    prove 0 <= x < one.width and 0 <= y < one.height and at == y * one.width + x
     prove pixel_at(one.render().pixels, y * one.width + x) == one.gray(x, y)
-    prove pixel_at(other.render().pixels, y * other.width + x) == other.gray(x, y)
   }
 }
 

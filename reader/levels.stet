@@ -45,25 +45,17 @@ pub fn sample(line: Line, picture: Layer, edit levels: List<Level>) {
   claim levels.size == line.count
   claim every at in 0..line.count { levels[at] == level_at(picture, line.x, line.y, at) }
 
-  prove line.x.is_inside(0, picture.width) and line.y.is_inside(0, picture.height)
   x = if picture.is_turned { line.x.turned(picture.width) } else { line.x }
   y = if picture.is_turned { line.y.turned(picture.height) } else { line.y }
   prove x.stays_inside(line.count, picture.width) and y.stays_inside(line.count, picture.height)
   size = line.count.round_up(block_size)
   proof reaches_past_end(x, line.count, picture.width)
-  proof reaches_past_end(y, line.count, picture.height)
   levels.grow_to(size, 0)
   sample_stored(picture.unturned(), x, y, edit levels[..size])
   levels.truncate(line.count)
 
   prove every at in 0..line.count { levels[at] == level_at(picture, line.x, line.y, at) } by {
-    prove x.is_inside(at, picture.width) and y.is_inside(at, picture.height)
-    prove levels[at] == level_at(picture.unturned(), x, y, at)
-    if picture.is_turned {
-      turned_level(picture, line.x, line.y, x, y, at)
-    } else {
-      prove identical(picture.unturned(), picture)
-    }
+    if picture.is_turned { turned_level(picture, line.x, line.y, x, y, at) }
   }
 }
 
@@ -201,7 +193,6 @@ simd fn sample_blocks<rows, shrink>(
     }
 
     invariant are_sampled(levels, picture, x, y, from, from + block_size * max(block - lead, 0))
-    invariant every at in 0..from { levels[at] == (old levels)[at] }
 
     if block < blocks {
       copy_block(
@@ -219,7 +210,6 @@ simd fn sample_blocks<rows, shrink>(
 
     if block >= lead {
       first = from + block_size * (block - lead)
-      prove holds_block(ring[(block - lead) % 4], picture, x, y, first, rows)
       sample_block(
         picture,
         x,
@@ -323,7 +313,6 @@ inline fn sample_rim_blocks(
   edit copied = room[..256 * shrink * shrink]
   for block in 0..(to - from) / block_size {
     invariant are_sampled(levels, picture, x, y, from, from + block_size * block)
-    invariant every at in 0..from { levels[at] == (old levels)[at] }
 
     first = from + block_size * block
     copy_rim_block(picture, x, y, first, shrink, edit copied)
@@ -351,7 +340,6 @@ inline fn copy_rim_block(
   var at_x = x.skip(first).corner(1), at_y = y.skip(first).corner(1)
   for k in 0..block_size {
     invariant at_x == corner_of(x, first + k, false) and at_y == corner_of(y, first + k, false)
-    invariant holds_first(copied, picture, x, y, first, 4, k)
 
     prove x.at(first + k).abs() <= 32 * max_step and y.at(first + k).abs() <= 32 * max_step
     (left, top) = (at_x >> fraction_bits, at_y >> fraction_bits)
@@ -391,7 +379,6 @@ inline fn sample_block(
   claim every at in 0..first { levels[at] == (old levels)[at] }
 
   proof lanes_fit(across, x, first, rows != 4, 1)
-  proof lanes_fit(down, y, first, rows != 4, 2)
   all = windows.windows_of(copied, shrink)
   interpolate.interpolate(all, across, down, edit levels[first..first + block_size])
   prove every at in first..first + block_size {
@@ -445,16 +432,6 @@ inline fn lanes_of(whole: Axis, first: Size, is_dense: Bool, half_bit: Int) -> L
   }
 
   for tap in 0..3 {
-    invariant every done in 0..tap {
-      every k in 0..block_size {
-        lanes.taps[done][k] == tap_offset(whole, first, is_dense, half_bit, done, k)
-      }
-    }
-
-    invariant every k in 0..block_size {
-      lanes.corners[k] == (corner_of(whole, first + k, is_dense) >> 4).floor_mod(1 << 32)
-    }
-
     start = along.start + (tap - 1) * along.side
     var offsets = [u32(0); block_size]
     for k in 0..block_size {

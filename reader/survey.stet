@@ -95,7 +95,6 @@ fn survey_smaller(first: Measured, take room: List<u8>) -> Smaller {
 
   var quarters: List<Photo> = [first.quarter(room)], measures = List<Measured>()
   for at in 0..max_quarters {
-    invariant quarters.size == at + 1 and measures.size == at
     invariant every quarter in quarters { max(quarter.width, quarter.height) <= max_side }
 
     if not has_room(quarters[at].width, quarters[at].height) { break }

@@ -161,11 +161,7 @@ fn share_of(all: [Line]) -> Size {
   claim 1 <= result <= 1 << 41
 
   var samples = 1
-  for at, line in all {
-    invariant 1 <= samples <= 1 + at * 2 * layer.max_side
-
-    samples += line.count
-  }
+  for line in all { samples += line.count }
 
   max(all.size * samples_per_job / samples, 1)
 }
@@ -188,7 +184,6 @@ fn scan_jobs(picture: Layer, all: [Line], share: Size) -> List<List<Ballot>> {
 
   claim every cast in result { are_cast_on(cast, picture, all) }
 
-  prove every job in 0..all.size.ceil_div(share) { job * share <= all.size }
   parallel.filled_by(all.size.ceil_div(share), job => scan(picture, all, job, share))
 }
 
@@ -203,8 +198,6 @@ fn scan(picture: Layer, all: [Line], job: Size, share: Size) -> List<Ballot> {
   var grays = List<Level>(), scanner = Scanner {}
   prefetch.fetch_under(all[from..to], picture)
   for number in from..to {
-    invariant are_cast_on(scanner.caster.ballots, picture, all)
-
     levels.sample(all[number], picture, edit grays)
     spec before = scanner
     scanner.read_line(number, grays)
@@ -223,8 +216,6 @@ fn Scanner.read_line(edit self, number: Int, grays: [Level]) {
   claim adds_only(old @caster.ballots, @caster.ballots, number)
 
   for filter in Filter.all {
-    invariant adds_only(old @caster.ballots, @caster.ballots, number)
-
     @finder.run(grays, filter)
     @caster.cast(number, @finder.fenced())
   }

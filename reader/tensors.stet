@@ -100,7 +100,6 @@ pub inline fn measure_four(strip: Layer, left: Side) -> Tensors {
 
   var xx = [i32(0); 16], yy = [i32(0); 16], xy = [i32(0); 16]
   var above = [filter_row(pixels[..span], 0), filter_row(pixels[..span], 1)]
-  prove is_row(pixels[..span], strip, left, 0)
   for y in 0..tile_size / 2 {
     invariant is_filtered(above[0], strip, left, 2 * y)
       and is_filtered(above[1], strip, left + 1, 2 * y)
@@ -287,9 +286,6 @@ proof fn turned_lane(strip: Layer, left: Int, rows: Int, term: Term) {
   if rows > 0 {
     turned_lane(strip, left, rows - 1, term)
     turned_product(strip, left + 1, 2 * rows - 1, term)
-    turned_product(strip, left + 2, 2 * rows - 1, term)
-    turned_product(strip, left + 3, 2 * rows - 1, term)
-    turned_product(strip, left + 4, 2 * rows - 1, term)
   }
 }
 
@@ -297,9 +293,6 @@ proof fn turned_product(strip: Layer, x: Int, y: Int, term: Term) {
   require is_strip(strip), strip.is_turned
 
   claim product(strip, x, y, term) == product(strip.unturned(), strip.width - 1 - x, 16 - y, term)
-
-  prove gradient_x(strip, x, y) == -gradient_x(strip.unturned(), strip.width - 1 - x, 16 - y)
-  prove gradient_y(strip, x, y) == -gradient_y(strip.unturned(), strip.width - 1 - x, 16 - y)
 }
 
 // Whether a tile's pixels are the same in two strips.

@@ -102,8 +102,6 @@ pub fn Measured.grid(self, is_halved: Bool) -> Grid {
   (width, height) = if is_halved { (@width / 2, @height / 2) } else { (@width, @height) }
   var striped = List<Tile>()
   for band in @bands {
-    invariant are_within(striped, tile_count(width), tile_count(height))
-
     striped.extend(if is_halved { band.small } else { band.large })
   }
 
@@ -144,10 +142,7 @@ fn measure_row(strip: Layer, row: Side) -> List<Tile> {
     measure_wide_row(Layer.of(padded), 0, columns, row)
   }
 
-  if not strip.is_turned {
-    prove identical(stored, strip)
-    return striped
-  }
+  if not strip.is_turned { return striped }
 
   proof turned_tiles(strip, row, columns)
   turn(edit striped, columns)
@@ -167,10 +162,6 @@ fn pad(strip: Layer, left: Side, used: Side) -> Photo {
 
   var padded = List.filled((tile_size + 1) * span, u8(0))
   for row in 0..tile_size + 1 {
-    invariant every y in 0..row {
-      every x in 0..used { pixel_at(padded, y * span + x) == strip.gray(left + x, y) }
-    }
-
     padded[row * span..][..used].copy_from(strip.pixels[row * strip.stride + left..][..used])
   }
 
@@ -184,14 +175,7 @@ fn turn(edit striped: List<Tile>, columns: Side) {
   claim is_turned(striped, old striped, columns)
 
   striped.reverse()
-  spec before = striped[..]
-  for at in 0..striped.size {
-    invariant every i in 0..striped.size {
-      identical(striped[i], if i < at { opposite(before[i], columns) } else { before[i] })
-    }
-
-    striped[at].column = u32(columns - 1 - striped[at].column)
-  }
+  for at in 0..striped.size { striped[at].column = u32(columns - 1 - striped[at].column) }
 }
 
 simd fn measure_wide_row(strip: Layer, left: Side, columns: Side, row: Side) -> List<Tile> {

@@ -43,8 +43,6 @@ pub fn pool(ballots: [Ballot]) -> List<Number>? {
 
   var agreed: [Agreed; place_count] = [[], [], [], [], [], [], [], [], []]
   for place in 0..place_count {
-    invariant every done in 0..place { is_agreed_in(ballots, done, agreed[done]) }
-
     agreed[place] = agreed_in(ballots, place)
     if agreed[place].is_empty() { return List<Number>() }
   }
@@ -128,7 +126,6 @@ fn numbers_from(agreed: [Agreed; place_count]) -> List<Number> {
     } by {
       spec earlier = replaced(start, place, 0)
       prove is_tried(earlier, place, agreed) and before.has(earlier)
-      prove replaced(earlier, place, start[place]) == start
     }
   }
 
@@ -138,7 +135,6 @@ fn numbers_from(agreed: [Agreed; place_count]) -> List<Number> {
   } by {
     spec own = encode(number)
     spec start = first_five(own)
-    prove seal(start) == own and is_tried(start, 5, agreed)
     prove starts.has(start) and number_from(start, agreed) == number
   }
 

@@ -101,13 +101,9 @@ pub inline fn copy_square(
   size = shrink * if rows == 4 { 4 } else { 8 }
   for row in 0..shrink * rows {
     invariant has_rows(copied, picture, at, rows, shrink, k, row)
-    invariant keeps_bytes(old copied, copied, shrink, k)
 
     (from, to) = (at + row * picture.stride, place_of(k, shrink) + row_offset(row, shrink))
-    prove every byte in to..to + size { owner(byte, shrink) >= k } by {
-      cases k
-      cases shrink
-    }
+    prove every byte in to..to + size { owner(byte, shrink) >= k }
 
     copied[to..to + size].copy_from(picture.pixels[from..from + size])
   }
@@ -122,7 +118,6 @@ pub inline fn copy_clipped_square(picture: Layer, at: Int, shrink: Int, k: Int, 
   claim keeps_bytes(old copied, copied, shrink, k)
 
   for row in 0..shrink * 4 {
-    invariant has_rows(copied, picture, at, 4, shrink, k, row)
     invariant keeps_bytes(old copied, copied, shrink, k)
 
     (from, to) = (at + row * picture.stride, place_of(k, shrink) + row_offset(row, shrink))
@@ -209,26 +204,12 @@ pub proof fn rows_are_held(
     if is_copied(picture, rows, left, top, column, row) {
       spec stride = picture.stride
       spec at = shrink * (top * stride + left)
-      prove if rows == 4 {
-        0 <= at and (top + row) * stride <= (picture.height - 1) * stride
-      }
 
-      if shrink == 1 {
-        prove pixel_at(copied, byte_place(k, 1, row) + column)
-          == pixel_at(picture.pixels, at + row * stride + column)
-      } else {
-        prove if rows == 4 {
-          at + (2 * row + 1) * stride + (2 * column + 1) < picture.pixels.size
-        }
-
+      if shrink == 1 {} else {
         prove pixel_at(copied, byte_place(k, 2, 2 * row) + 2 * column)
           == pixel_at(picture.pixels, at + 2 * row * stride + 2 * column)
-        prove pixel_at(copied, byte_place(k, 2, 2 * row) + (2 * column + 1))
-          == pixel_at(picture.pixels, at + 2 * row * stride + (2 * column + 1))
         prove pixel_at(copied, byte_place(k, 2, 2 * row + 1) + 2 * column)
           == pixel_at(picture.pixels, at + (2 * row + 1) * stride + 2 * column)
-        prove pixel_at(copied, byte_place(k, 2, 2 * row + 1) + (2 * column + 1))
-          == pixel_at(picture.pixels, at + (2 * row + 1) * stride + (2 * column + 1))
       }
     }
   }

@@ -53,10 +53,6 @@ proof fn tap_is_near_corner(along: Axis, at: Int, is_dense: Bool, tap: Int) {
   claim 0
     <= tap_at(along, at, tap) - corner_of(along, at, is_dense)
     <= if is_dense { along.span() - 16 } else { 2 * one_pixel }
-
-  spec rest = at.floor_mod(4)
-  prove along.at(at) == along.at(at.floor_div(4) * 4) + rest * along.step
-  prove min(0, 3 * along.step) <= rest * along.step <= max(0, 3 * along.step) by { cases rest }
 }
 
 // A lane has its tap's position, measured from the pixel at its square's corner.
@@ -81,40 +77,12 @@ proof fn place_in_lane(
   spec corner = corner_of(along, first + k, is_dense)
   prove lanes.corners[k] == (corner >> 4).floor_mod(1 << 32)
   prove lanes.taps[tap][k] == tap_offset(along, first, is_dense, half_bit, tap, k)
-  measured_from_corner(
-    lanes.place(tap, k),
-    tap_at(along, first + k, tap),
-    corner,
-    half_of(k, is_dense, half_bit),
-  )
-}
-
-proof fn measured_from_corner(place: Int, position: Int, corner: Int, half: Int) {
-  require place
-    == (corner >> 4).floor_mod(1 << 32) % (1 << lane_bits)
-      + (position >> 4)
-      - (corner >> 4)
-      + (half << lane_bits)
-
-  claim place >> lane_bits == (position >> fraction_bits) - (corner >> fraction_bits) + half
-  claim (place >> (lane_bits - 8)).floor_mod(256)
-    == (position >> (fraction_bits - 8)).floor_mod(256)
-
-  prove place == (position >> 4) + ((half - (corner >> fraction_bits)) << lane_bits)
-  prove place >> 18 == (position >> 22) + 256 * (half - (corner >> fraction_bits))
 }
 
 proof fn lanes_fit(lanes: Lanes, along: Axis, first: Int, is_dense: Bool, half_bit: Int) {
   require are_lanes(lanes, along, first, is_dense, half_bit), not is_dense or along.is_dense()
 
   claim lanes.fit()
-
-  prove every tap in 0..3 {
-    every k in 0..block_size { lanes.place(tap, k) < 7 << lane_bits }
-  } by {
-    place_in_lane(lanes, along, first, is_dense, half_bit, tap, k)
-    tap_is_near_corner(along, first + k, is_dense, tap)
-  }
 }
 
 spec fn holds_sample(
@@ -190,7 +158,6 @@ proof fn holds_one_more(
   claim holds_first(after, picture, x, y, first, rows, k + if rows == 4 { 1 } else { 4 })
 
   windows.rows_are_held(after, picture, rows, shrink, k, left, top)
-  prove holds_sample(after, picture, x, y, first, rows, k)
   prove every done in 0..k {
     if rows == 4 or done % 4 == 0 { holds_sample(after, picture, x, y, first, rows, done) }
   } by {
@@ -221,9 +188,6 @@ proof fn square_is_in_photo(picture: Layer, rows: Int, left: Int, top: Int) {
   claim 0 <= at
     and at + (picture.shrink() * rows - 1) * picture.stride + picture.shrink() * columns_of(rows)
       <= picture.pixels.size
-
-  prove picture.stride <= top * picture.stride <= (picture.height - 10) * picture.stride
-  prove rows * picture.stride <= 8 * picture.stride
 }
 
 proof fn tap_is_right(
@@ -267,12 +231,8 @@ proof fn tap_is_right(
   place_in_lane(down, y, first, is_dense, 2, tap, k)
   tap_is_near_corner(x, first + k, is_dense, tap)
   tap_is_near_corner(y, first + k, is_dense, tap)
-  prove corner_of(x, first + lead_k, is_dense) == corner_of(x, first + k, is_dense)
   prove corner_of(y, first + lead_k, is_dense) == corner_of(y, first + k, is_dense)
   prove holds_sample(copied, picture, x, y, first, rows, lead_k)
-  prove holds(copied, picture, rows, lead_k, left, top)
-  prove 0 <= column - left <= columns_of(rows) - 2 and 0 <= row - top <= rows - 2
-  prove 0 <= column <= picture.width - 2 and 0 <= row <= picture.height - 2
   prove every right in 0..2 {
     every below in 0..2 {
       pixel_in(
@@ -300,29 +260,12 @@ proof fn reaches_past_end(along: Axis, count: Int, size: Int) {
   require count >= 1, size <= layer.max_side, along.stays_inside(count, size)
 
   claim along.reaches(count + block_size)
-
-  prove along.is_inside(count - 1, size)
-  prove every more in 0..block_size + 2 { along.at(count - 1 + more).abs() <= 32 * max_step } by {
-    prove along.at(count - 1 + more) == along.at(count - 1) + more * along.step
-  }
-
-  prove every at in count..count + block_size + 1 { along.at(at).abs() <= 32 * max_step } by {
-    prove along.at(count - 1 + (at - count + 1)).abs() <= 32 * max_step
-  }
 }
 
 proof fn clear_between(picture: Layer, x: Axis, y: Axis, from: Int, to: Int) {
   require is_clear_at(picture, x, y, from), is_clear_at(picture, x, y, to - 1)
 
   claim every at in from..to { is_clear_at(picture, x, y, at) }
-
-  prove every at in from..to {
-    min(x.at(from), x.at(to - 1)) <= x.at(at) <= max(x.at(from), x.at(to - 1))
-  }
-
-  prove every at in from..to {
-    min(y.at(from), y.at(to - 1)) <= y.at(at) <= max(y.at(from), y.at(to - 1))
-  }
 }
 
 // From the far side, a point has the same two pixels around it, unless it's right on one. Then the
@@ -335,8 +278,6 @@ proof fn mirrored(position: Int, size: Int) {
   } else {
     far >> 30 == size - 2 - (position >> 30) and (far >> 22).floor_mod(256) == 256 - share
   }
-
-  prove far >> 22 == 256 * (size - 1) - (position >> 22)
 }
 
 spec fn blend_at(picture: Layer, column: Int, row: Int, right: Int, down: Int) -> Int {
@@ -359,16 +300,13 @@ proof fn turned_blend(picture: Layer, column: Int, row: Int, right: Int, down: I
     right,
     down,
   )
-      == blend_at(
-        picture,
-        if right == 0 { column } else { column - 1 },
-        if down == 0 { row } else { row - 1 },
-        if right == 0 { 0 } else { 256 - right },
-        if down == 0 { 0 } else { 256 - down },
-      ) by {
-    cases right == 0
-    cases down == 0
-  }
+    == blend_at(
+      picture,
+      if right == 0 { column } else { column - 1 },
+      if down == 0 { row } else { row - 1 },
+      if right == 0 { 0 } else { 256 - right },
+      if down == 0 { 0 } else { 256 - down },
+    )
 }
 
 proof fn turned_point(picture: Layer, x: Int, y: Int) {
@@ -407,7 +345,6 @@ pub proof fn alike_levels(one: Layer, other: Layer, line: Line) {
   prove every at in 0..line.count {
     level_at(one, line.x, line.y, at) == level_at(other, line.x, line.y, at)
   } by {
-    prove line.x.is_inside(at, one.width) and line.y.is_inside(at, one.height)
     alike_points(one, other, line.x.at(at) - line.x.side, line.y.at(at) - line.y.side)
     alike_points(one, other, line.x.at(at), line.y.at(at))
     alike_points(one, other, line.x.at(at) + line.x.side, line.y.at(at) + line.y.side)

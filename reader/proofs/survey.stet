@@ -12,8 +12,6 @@ proof fn alike_each(one: Layer, other: Layer, all: [Area], depth: Depth) {
   } by {
     sweep.alike_sweeps(one, other, depth, all[at])
   }
-
-  prove identical(try_each(one, all, depth), try_each(other, all, depth))
 }
 
 proof fn alike_both(one: Layer, other: Layer, measured: Measured, depth: Depth) {
@@ -28,6 +26,7 @@ proof fn alike_both(one: Layer, other: Layer, measured: Measured, depth: Depth) 
     alike_each(one, other, all, depth)
   }
 
+  // The same goes for their halvings.
   prove every all: List<Area> {
     identical(sweep_each(one.halved(), all, depth + 1), sweep_each(other.halved(), all, depth + 1))
   } by {
@@ -56,6 +55,8 @@ proof fn turned_survey(picture: Photo, twin: Photo) {
 
   if has_room(picture.width, picture.height) {
     spec (one, other) = (Layer.of(picture, true), Layer.of(twin))
+
+    // The layers show the same, so they have the same tiles, and then the same sweeps.
     layer.turned_is_alike(picture, twin)
     tiles.alike_measures(one, other)
     prove every measured: Measured {
@@ -76,7 +77,6 @@ proof fn turned_scales(one: Survey, other: Survey, picture: Photo, twin: Photo, 
   }
 
   if max(picture.width, picture.height) <= max_side {
-    layer.turned_is_alike(picture, twin)
     layer.alike_halves(Layer.of(picture, true), Layer.of(twin))
   }
 }
@@ -108,8 +108,6 @@ proof fn turned_brightness(one: Survey, other: Survey, picture: Photo, twin: Pho
   if one.at_depth(picture, depth) is some(turned) and other.at_depth(twin, depth) is some(upright) {
     layer.alike_renders(turned, upright)
   }
-
-  prove mean(picture.pixels) == mean(twin.pixels)
 }
 
 proof fn turned_description(one: Survey, other: Survey, picture: Photo, twin: Photo) {
@@ -123,8 +121,6 @@ proof fn turned_description(one: Survey, other: Survey, picture: Photo, twin: Ph
   } by {
     turned_sighting(one, other, picture, twin, at)
   }
-
-  prove identical(one.sightings(picture), other.sightings(twin))
 }
 
 // The twin that's picked is surveyed as it is, and the other as turned.

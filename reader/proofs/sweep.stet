@@ -25,12 +25,6 @@ proof fn one_more_line(
   require are_cast_on(before.caster.ballots, picture, all)
 
   claim are_cast_on(after.caster.ballots, picture, all)
-
-  prove every at in before.caster.ballots.size..after.caster.ballots.size {
-    is_cast_on(after.caster.ballots[at], picture, all[number])
-  } by {
-    prove adds(before, grays, after.caster.ballots[at])
-  }
 }
 
 // Different numbers on ballots are different lines of the photo.
@@ -138,8 +132,6 @@ proof fn alike_scans(one: Layer, other: Layer, all: [Line]) {
   } by {
     same_scan(one, other, all, job, share)
   }
-
-  prove scan_jobs(one, all, share) == scan_jobs(other, all, share)
 }
 
 pub proof fn alike_sweeps(one: Layer, other: Layer, depth: Depth, area: Area) {

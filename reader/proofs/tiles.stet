@@ -54,15 +54,8 @@ proof fn same_tiles(one: Layer, left: Int, other: Layer, other_left: Int, row: I
   if count > 0 {
     spec last = (count - 1) * tile_size
     same_tiles(one, left, other, other_left, row, count - 1)
-    prove every y in 0..tile_size + 1 {
-      every x in 0..tile_size + 2 {
-        one.gray(left + (last + x), y) == other.gray(other_left + (last + x), y)
-      }
-    }
 
     tensors.same_tensor(one, left + last, other, other_left + last, :xx)
-    tensors.same_tensor(one, left + last, other, other_left + last, :yy)
-    tensors.same_tensor(one, left + last, other, other_left + last, :xy)
   }
 }
 
@@ -101,14 +94,10 @@ proof fn turned_so_far(strip: Layer, row: Int, columns: Int, count: Int) {
 
   if count > 0 {
     spec seen = (columns - count) * tile_size
-    spec before = tiles_from(strip.unturned(), left, row, count - 1)
-    spec last = tile_at(strip.unturned(), left + (count - 1) * tile_size, count - 1, row)
     turned_so_far(strip, row, columns, count - 1)
     tensors.turned_tensor(strip, seen, :xx)
     tensors.turned_tensor(strip, seen, :yy)
     tensors.turned_tensor(strip, seen, :xy)
-    prove identical(turned(last, columns), tile_at(strip, seen, columns - count, row))
-    prove identical(turned(before + last, columns), turned(last, columns) + turned(before, columns))
   }
 }
 
@@ -118,7 +107,6 @@ proof fn alike_tiles_in_row(one: Layer, other: Layer, row: Side) {
   claim identical(tiles_in_row(one, row), tiles_in_row(other, row))
 
   if row < tile_count(one.height) and one.width >= 2 {
-    layer.alike_rows(one, other, row * tile_size, tile_size + 1)
     same_tiles(
       one.rows(row * tile_size, tile_size + 1),
       0,
@@ -140,7 +128,6 @@ proof fn alike_bands(one: Layer, other: Layer, number: Side) {
   alike_tiles_in_row(one, other, 2 * number)
   alike_tiles_in_row(one, other, 2 * number + 1)
   layer.alike_halves(one, other)
-  layer.alike_rows(one.halved(), other.halved(), first, count)
   layer.alike_renders(one.halved().rows(first, count), other.halved().rows(first, count))
 }
 
