@@ -85,6 +85,8 @@ pub fn sweep(width: Side, height: Side, area: Area, shear: F64, margin: F64) -> 
     length = min(last + margin, min(right, lower)) - from
     line = place(origin.plus(step.times(from)), step, side, length, width, height) else continue
     distance = line.distance()
+
+    // The second comparison rules out a distance so large that the gap is lost in rounding.
     if least <= distance < distance + min_gap {
       prove every kept in lines { kept.distance() + min_gap <= distance }
       least = distance + min_gap
@@ -95,6 +97,7 @@ pub fn sweep(width: Side, height: Side, area: Area, shear: F64, margin: F64) -> 
   lines
 }
 
+// Returns none unless the line has a sample, and all that its samples take in is in the photo.
 fn place(
   start: Vector,
   step: Vector,

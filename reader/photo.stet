@@ -17,6 +17,12 @@ pub WrongSize is Shown {
 }
 
 pub fn Photo.new(width: Int, height: Int, take pixels: List<u8>) -> Photo fails WrongSize {
+  claim succeeds
+    == (0 <= width <= 1 << 56 and 0 <= height <= 1 << 56 and width * height == (old pixels).size)
+  claim if succeeds {
+    (result.width, result.height) == (width, height) and result.pixels == old pixels
+  }
+
   wrong = WrongSize { width, height, pixel_count: pixels.size }
   columns = Size.of(width) else fail wrong
   rows = Size.of(height) else fail wrong

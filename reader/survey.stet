@@ -41,19 +41,7 @@ pub fn survey(picture: Photo) -> Survey { survey_as(picture, photo.needs_turning
 fn survey_as(picture: Photo, is_turned: Bool) -> Survey {
   claim result.is_of(picture) and result.is_turned == is_turned
   claim if has_room(picture.width, picture.height) {
-    sweep_both(
-      Layer.of(picture, is_turned),
-      tiles.measure(Layer.of(picture, is_turned)),
-      0,
-    ) returns _
-      and survey_smaller(tiles.measure(Layer.of(picture, is_turned)), []) returns _
-      and identical(
-        result.sweeps,
-        sweep_both(Layer.of(picture, is_turned), tiles.measure(Layer.of(picture, is_turned)), 0)
-          + survey_smaller(tiles.measure(Layer.of(picture, is_turned)), []).sweeps,
-      )
-      and result.quarters
-        == survey_smaller(tiles.measure(Layer.of(picture, is_turned)), []).quarters
+    is_made_from(result, Layer.of(picture, is_turned))
   } else {
     result.sweeps.is_empty() and result.quarters.is_empty()
   }
@@ -77,6 +65,19 @@ fn survey_as(picture: Photo, is_turned: Bool) -> Survey {
   Survey { sweeps, quarters: take rest.quarters, is_turned }
 }
 
+// Whether it joins the sweeps of this layer and its halving to those of the smaller scales.
+spec fn is_made_from(seen: Survey, whole: Layer) -> Bool {
+  can_measure(whole)
+    and sweep_both(whole, tiles.measure(whole), 0) returns _
+    and survey_smaller(tiles.measure(whole), []) returns _
+    and identical(
+      seen.sweeps,
+      sweep_both(whole, tiles.measure(whole), 0) + survey_smaller(tiles.measure(whole), []).sweeps,
+    )
+    and seen.quarters == survey_smaller(tiles.measure(whole), []).quarters
+}
+
+// The sweeps of the scales from a quarter down, and their photos.
 type Smaller { sweeps: List<Sweep>, quarters: List<Photo> }
 
 spec fn is_sweep_of(one: Sweep, quarters: [Photo]) -> Bool {
@@ -128,6 +129,7 @@ fn sweep_both(whole: Layer, measured: Measured, depth: Depth) -> List<Sweep> {
 
   claim every one in result { is_sweep_at(one, whole, depth) }
 
+  // These name its parts, so that a proof can compare two calls.
   claim sweep_each(whole, areas.find(measured.grid(false)), depth) returns _
   claim sweep_each(whole.halved(), areas.find(measured.grid(true)), depth + 1) returns _
   claim identical(
@@ -161,6 +163,7 @@ fn try_each(picture: Layer, all: [Area], depth: Depth) -> List<Sweep?> {
   parallel.map(all, area => Sweep.of(picture, depth, area))
 }
 
+// Leaves out the nones.
 fn present<T>(take all: List<T?>) -> List<T> {
   var found = List<T>()
   for maybe in take all {

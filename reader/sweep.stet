@@ -145,6 +145,7 @@ fn has_stripes(picture: Layer, probes: [Line]) -> Bool {
 
   var grays = List<Level>(), finder = EdgeFinder(), is_found = false
   for line in probes {
+    // A proof can compare two runs of a loop that has no early exit.
     if is_found { continue }
     levels.sample(line, picture, edit grays)
     finder.run(grays, :smooth)

@@ -4,6 +4,8 @@
 // more, four samples share a whole one. In a halved layer, `shrink` is 2, and a window is made from
 // 16 by 16 of the photo's pixels.
 
+part proofs/windows
+
 import ./interpolate { Windows, pixel_in }
 import ./layer { Layer, halve_vector, mean_of, pixel_at }
 
@@ -62,7 +64,7 @@ pub spec fn holds(copied: [u8], picture: Layer, rows: Int, k: Int, left: Int, to
   }
 }
 
-// Whether the pixels for the samples before k are the same.
+// Whether the gray levels for the samples before k are the same.
 pub spec fn keeps(before: [u8], after: [u8], shrink: Int, k: Int) -> Bool {
   every window in 0..4 {
     every row in 0..8 {
@@ -76,6 +78,7 @@ pub spec fn keeps(before: [u8], after: [u8], shrink: Int, k: Int) -> Bool {
   }
 }
 
+// Whether sample k has a square of this size, as the first of its group.
 pub spec fn is_shape(picture: Layer, rows: Int, shrink: Int, k: Int) -> Bool {
   shrink == picture.shrink()
     and 0 <= k < 16
@@ -128,6 +131,7 @@ pub inline fn copy_clipped_square(picture: Layer, at: Int, shrink: Int, k: Int, 
   }
 }
 
+// Where one of the photo's rows goes, for sample k's square.
 pub spec fn byte_place(k: Int, shrink: Int, row: Int) -> Int {
   if shrink == 1 {
     64 * (k / 4) + 32 * (k / 2 % 2) + 4 * (k % 2) + 8 * row
@@ -165,93 +169,11 @@ pub spec fn owner(byte: Int, shrink: Int) -> Int {
   }
 }
 
+// Whether the bytes for the samples before k are the same.
 pub spec fn keeps_bytes(before: [u8], after: [u8], shrink: Int, k: Int) -> Bool {
   before.size == after.size and every byte in 0..before.size {
     if owner(byte, shrink) < k { after[byte] == before[byte] }
   }
-}
-
-pub proof fn rows_are_held(
-  copied: [u8],
-  picture: Layer,
-  rows: Int,
-  shrink: Int,
-  k: Int,
-  left: Int,
-  top: Int,
-) {
-  require is_shape(picture, rows, shrink, k)
-  require has_rows(
-    copied,
-    picture,
-    shrink * (top * picture.stride + left),
-    rows,
-    shrink,
-    k,
-    shrink * rows,
-  )
-
-  claim holds(copied, picture, rows, k, left, top)
-
-  prove every row in 0..rows {
-    every column in 0..columns_of(rows) {
-      if is_copied(picture, rows, left, top, column, row) {
-        copied_at(copied, shrink, k / 4, 4 * (k % 2) + column, 4 * (k / 2 % 2) + row)
-          == picture.stored(left + column, top + row)
-      }
-    }
-  } by {
-    if is_copied(picture, rows, left, top, column, row) {
-      spec stride = picture.stride
-      spec at = shrink * (top * stride + left)
-
-      if shrink == 1 {} else {
-        prove pixel_at(copied, byte_place(k, 2, 2 * row) + 2 * column)
-          == pixel_at(picture.pixels, at + 2 * row * stride + 2 * column)
-        prove pixel_at(copied, byte_place(k, 2, 2 * row + 1) + 2 * column)
-          == pixel_at(picture.pixels, at + (2 * row + 1) * stride + 2 * column)
-      }
-    }
-  }
-}
-
-pub proof fn pixel_is_held(
-  copied: [u8],
-  picture: Layer,
-  rows: Int,
-  k: Int,
-  left: Int,
-  top: Int,
-  column: Int,
-  row: Int,
-) {
-  require holds(copied, picture, rows, k, left, top),
-    0 <= column < columns_of(rows),
-    0 <= row < rows
-  require is_copied(picture, rows, left, top, column, row)
-
-  claim copied_at(copied, picture.shrink(), k / 4, 4 * (k % 2) + column, 4 * (k / 2 % 2) + row)
-    == picture.stored(left + column, top + row)
-}
-
-pub proof fn still_holds(
-  before: [u8],
-  after: [u8],
-  picture: Layer,
-  rows: Int,
-  shrink: Int,
-  k: Int,
-  later: Int,
-  left: Int,
-  top: Int,
-) {
-  require is_shape(picture, rows, shrink, k), is_shape(picture, rows, shrink, later), k < later
-  require before.size == 256 * shrink * shrink
-  require keeps_bytes(before, after, shrink, later), holds(before, picture, rows, k, left, top)
-
-  claim holds(after, picture, rows, k, left, top)
-
-  prove keeps(before, after, shrink, later)
 }
 
 pub inline fn windows_of(copied: [u8], shrink: Int) -> Windows {
