@@ -8,9 +8,11 @@
   as when a new label is stuck over half of an old one. So the label also carries four seal symbols,
   which make "never" true.
 - **How much doubt is too much?** Any number whose nine symbols were each seen by two lines counts
-  as read, even if more lines saw something else. But about one in a billion ways to pick among such
-  symbols is a label by chance. So if one sweep leaves over 100,000 ways, as four labels in a stack
-  do, the reader asks for a photo of one label. A single, badly blurred label could get that advice.
+  as read, even if more lines saw something else. Otherwise a faint second label can be missed. But
+  about one in a billion ways to pick among such symbols is a label by chance. So if one sweep leaves
+  over 100,000 ways, the reader asks for a photo of one label. Four labels in a stack do that, and so
+  can a photo that's full of other stripes. Just under the limit, a sweep has one chance in 10,000 of
+  a false number. A lower limit would refuse some single labels that can be read.
 
 ## Rules that must always hold
 1. I never get a number whose check digit is wrong.

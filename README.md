@@ -48,27 +48,34 @@ Two different labels then share at most four of their nine symbols, which is why
 Widths are in modules, and bars and spaces take turns. A label is the stripes `5 2 2 2`, the nine symbols, and `2 2 5 2 2`, with 8 blank modules at each end. A symbol is six stripes of 1 to 4 modules, which add up to 11, with an odd number dark. Symbol 0 is the first of those in dictionary order, `1 1 1 1 3 4`, and so on.
 
 ## How it reads
-1. It measures which way the edges face in each tile of 16 by 16 pixels, in the photo and in each halving of it (reader/tiles.stet, SIMD). Tiles that agree are joined into areas.
-2. It lays scan lines across each area, following its slant, and filters them for bar edges (reader/lines.stet, and with SIMD reader/levels.stet and reader/edges.stet).
+1. It measures which way the edges face in each tile of 16 by 16 pixels, in the photo and in each halving of it (reader/tiles.stet, and with SIMD reader/tensors.stet). Tiles that agree are joined into areas.
+2. It sweeps each area with scan lines that follow its slant, and filters them for bar edges (reader/sweep.stet and reader/lines.stet, and with SIMD reader/levels.stet and reader/edges.stet).
 3. From each guard that a line crosses, it matches bar widths to symbols, and steps over any that are smudged (reader/ballots.stet).
-4. It pools the lines' votes for each symbol, so no one line has to be whole (reader/votes.stet).
+4. It pools the lines' votes for each symbol, so no one line has to be whole (reader/votes.stet). A number is *supported* if two lines of one sweep saw each of its nine symbols.
 
 The photo is never copied. Turning it over, and every other halving, are only ways of looking at its pixels (reader/layer.stet). reference/plain.stet has the same reader with none of the tuning, and is the easier one to read.
 
 ## What's proved
-- Every `Number` has a correct check digit, and a slip in one digit is always caught.
-- A number is only returned if each of its nine symbols has the votes of two different scan lines.
-- If each symbol that lines agree on is in that place on one of two labels, the answer is never a third number. That covers a label that's stuck exactly over part of another. It doesn't cover misread symbols, though it takes at least five wrong ones to turn a label into another.
-- A number's symbols decode to that number.
+Of every photo:
+- **`read` ends, and never panics,** unless memory runs out.
+- **It gives exactly the same number or advice upside down.**
+- **A number is only returned if separate lines support it.** Each of its symbols was read from the photo's gray levels along two parallel lines that are at least 3.999 pixels apart. That gap is checked for each line, and a line that's too near is left out.
+- **If just one number is supported, it's returned, and two give `:several_labels`.** Any other advice means that none is supported. A sweep whose lines agree on too many symbols to search gives `:several_labels` whatever is supported (NOTES.md).
+- **Two labels are never blended.** The answer is never a third number that's pieced together from their symbols, whatever else is misread. To get a third number, two lines have to agree on a symbol that's on neither label and completes that number's seal, and neither label may be supported itself.
 
-These hold whenever `read` returns.
+Of the parts:
+- Every `Number` has a correct check digit, and a slip in one digit is always caught. A number's symbols decode to that number.
+- The vector code gives each tile's exact sums, each halved pixel's mean and each sample's interpolated level. A grid's tiles lie within its rows and columns, and each scan line lies within its photo.
+- `sample.clean` and `sample.draw` pass all their own index and overflow checks. They panic if they're asked for a picture that no memory could hold.
+
+The proofs stop at what the scan lines saw. A reader that found no stripes in any photo would pass them. They also take it that parallel work gives a plain loop's result, and that vector instructions do what their source says.
 
 ## What's only tested
-- All that lies between pixels and votes: that labels are found and read at all, that stripes give the right symbols, and that scan lines are four pixels apart.
-- That every photo gives exactly the same number or advice upside down. It's proved that a photo and its upside-down twin choose the same way up to be read, but not that reading one in place is the same as turning it first.
-- That each stage, from tiles to pooled votes, gives exactly what the plain reader does.
-- That two legible labels give `:several_labels`, and that the advice is apt.
-- That no photo makes it panic or hang. Indexes are checked at run time.
+- That labels are found and read at all, even clean ones, and that stripes give the right symbols.
+- That joining tiles, finding edges and matching symbols give exactly what the plain reader does, and that one line leaves no trace in the buffers for the next. The two readers share the code that lays lines and chooses advice, which has tests of its own.
+- That the checks on scan lines never leave one out, and that the gap is measured rightly.
+- That the built reader sees and answers as the plain one does on 1, 2, 3 and 8 cores, with and without AVX-512 where the machine has it. test/any_machine.sh tries 53 hard or awkward photos, both ways up.
+- That the advice is apt.
 
 It has only been tried on the photos that it draws, and never on a real camera's. Those don't have curved or creased labels, or JPEG artifacts. bench/rates.stet draws 200 of each kind, and none gave a wrong number:
 
@@ -77,8 +84,8 @@ It has only been tried on the photos that it draws, and never on a real camera's
 | Sharp, or slanted by up to 50° on both axes, or at an eighth of daylight with heavy noise | 100% |
 | Dim, noisy, slanted and streaked at once | 100% |
 | Three streaks | 99% |
-| Blurred by 0.4 to 0.7 modules | 96% |
-| Modules of 1.5 to 2 pixels | 90% |
+| Blurred by 0.4 to 0.7 modules | 99% |
+| Modules of 1.5 to 2 pixels | 93% |
 
 On its photos that can't be read, the advice names the true cause about nine times in ten, or six for a label that's far too small.
 
