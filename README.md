@@ -59,20 +59,20 @@ The photo is never copied. Turning it over, and every other halving, are only wa
 Of every photo:
 - **`read` ends, and never panics,** unless memory runs out.
 - **It gives exactly the same number or advice upside down.**
-- **A number is only returned if separate lines support it.** Each of its symbols was read from the photo's gray levels along two parallel lines that are at least 3.999 pixels apart. That gap is checked for each line, and a line that's too near is left out.
+- **A number is only returned if separate lines support it.** Each of its symbols was read from the photo's gray levels along two parallel lines that are at least 3.999 pixels apart. That gap is checked for each line, and a line that's too near, or that sticks out of the photo, is left out.
 - **If just one number is supported, it's returned, and two give `:several_labels`.** Any other advice means that none is supported. A sweep whose lines agree on too many symbols to search gives `:several_labels` whatever is supported (NOTES.md).
 - **Two labels are never blended.** The answer is never a third number that's pieced together from their symbols, whatever else is misread. To get a third number, two lines have to agree on a symbol that's on neither label and completes that number's seal, and neither label may be supported itself.
 
 Of the parts:
 - Every `Number` has a correct check digit, and a slip in one digit is always caught. A number's symbols decode to that number.
-- The vector code gives each tile's exact sums, each halved pixel's mean and each sample's interpolated level. A grid's tiles lie within its rows and columns, and each scan line lies within its photo.
+- The vector code gives each tile's exact sums, each halved pixel's mean and each sample's interpolated level. A grid's tiles lie within its rows and columns.
 - `sample.clean` and `sample.draw` pass all their own index and overflow checks. They panic if they're asked for a picture that no memory could hold.
 
 The proofs stop at what the scan lines saw. A reader that found no stripes in any photo would pass them. They also take it that parallel work gives a plain loop's result, and that vector instructions do what their source says.
 
 ## What's only tested
 - That labels are found and read at all, even clean ones, and that stripes give the right symbols.
-- That joining tiles, finding edges and matching symbols give exactly what the plain reader does, and that one line leaves no trace in the buffers for the next. The two readers share the code that lays lines and chooses advice, which has tests of its own.
+- That putting the bands of tiles and of the smaller scales together, joining tiles, finding edges and matching symbols give exactly what the plain reader does, and that one line leaves no trace in the buffers for the next. The two readers share the code that lays lines and chooses advice, which has tests of its own.
 - That the checks on scan lines never leave one out, and that the gap is measured rightly.
 - That the built reader sees and answers as the plain one does on 1, 2, 3 and 8 cores, with and without AVX-512 where the machine has it. test/any_machine.sh tries 53 hard or awkward photos, both ways up.
 - That the advice is apt.
