@@ -4,6 +4,7 @@ pub module
 
 must only panic explicitly
 
+import math { tau }
 import random
 import ./code/stripes { label_modules }
 import ./reader/photo
@@ -21,6 +22,9 @@ const cardboard_shade = 0.55
 
 // How far the camera is from a label, in modules. It's close enough for strong perspective.
 const camera_distance = 320.0
+
+// How far apart the crests of a ripple are, in modules.
+const wave_length = 40.0
 
 pub type Finite = F64 where it.is_finite()
 pub type Positive = F64 where it.is_finite() and it > 0.0
@@ -58,6 +62,8 @@ pub data Label {
   yaw: Slant = 0.0,
   pitch: Slant = 0.0,
   smudges: List<Smudge> = [],
+  // How far diagonal waves move the print from trough to crest, in modules, as on a soft bag.
+  ripple: Amount = 0.0,
 }
 
 // Labels on a cardboard box. A later label covers an earlier one.
@@ -314,7 +320,7 @@ fn ink_up_to(ink: Ink, u: F64) -> F64 {
 }
 
 // A pinhole camera's view of a label, with the cosine and sine of each angle.
-type View { module_size: F64, turn: (F64, F64), yaw: (F64, F64), pitch: (F64, F64) }
+type View { module_size: F64, turn: (F64, F64), yaw: (F64, F64), pitch: (F64, F64), ripple: F64 }
 
 fn View.of(label: Label) -> View {
   View {
@@ -322,6 +328,7 @@ fn View.of(label: Label) -> View {
     turn: cos_sin(label.turn),
     yaw: cos_sin(label.yaw),
     pitch: cos_sin(label.pitch),
+    ripple: label.ripple,
   }
 }
 
@@ -338,5 +345,9 @@ fn View.on_label(self, x: F64, y: F64) -> (F64, F64) {
   (a, b) = (@yaw.0 - across * depth_u, -across * depth_v)
   (c, d) = (-@yaw.1 * @pitch.1 - down * depth_u, @pitch.0 - down * depth_v)
   determinant = a * d - b * c
-  ((across * d - b * down) / determinant, (a * down - across * c) / determinant)
+  (u, v) = ((across * d - b * down) / determinant, (a * down - across * c) / determinant)
+  if @ripple == 0.0 { return (u, v) }
+
+  phase = (u + v) / 2.0.sqrt() * tau / wave_length
+  (u + @ripple / 2.0 * phase.sin(), v + @ripple / 2.0 * phase.cos())
 }

@@ -34,6 +34,14 @@ test "a smudge hides the stripes under it" {
   expect runs.any(run => 96 <= run <= 130)
 }
 
+test "a ripple moves a bar's edge to and fro by that many modules" {
+  ripple = each(0, 1, 2)
+  labels = [Label { number, module_size: 4.0, ripple: F64(ripple) }].list()
+  picture = draw(Scene { labels, width: 560, height: 160 })
+  starts = List.filled_by(160, y => row(picture, y).find_where(it => it < 128) else panic("no bar"))
+  expect starts.sorted()[159] - starts.sorted()[0] == 4 * ripple
+}
+
 const empty_box = Scene { labels: [], width: 50, height: 20 }
 
 test "light and shadow dim the photo, and blur leaves a flat one as it is" {

@@ -7,7 +7,7 @@ import ../sample { Label, Scene, Smudge }
 
 const photos_per_kind = 200
 
-// The first seven should be read. The rest mostly can't be, and show whether the advice is apt.
+// The first eight should be read. The rest mostly can't be, and show whether the advice is apt.
 type Kind =
   | sharp
   | small
@@ -16,6 +16,7 @@ type Kind =
   | soft
   | smudged
   | doorway
+  | wavy
   | empty
   | black
   | distant
@@ -68,6 +69,10 @@ fn scene_of(kind: Kind, seed: Int) -> Scene {
       (label.yaw, label.pitch) = (between(edit rng, -40.0, 40.0), between(edit rng, -40.0, 40.0))
       label.smudges = [streak(edit rng)]
       (scene.light, scene.shadow, scene.noise, scene.blur) = (0.25, 0.4, 4.0, 1.2)
+    }
+    :wavy => {
+      (label.yaw, label.pitch) = (between(edit rng, -30.0, 30.0), between(edit rng, -30.0, 30.0))
+      label.ripple = between(edit rng, 1.0, 2.5)
     }
     :empty => return scene
     :black => (scene.light, scene.noise) = (between(edit rng, 0.01, 0.04), 5.0)
