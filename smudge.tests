@@ -1,4 +1,5 @@
 import random
+import ./demo/pgm
 import ./reference/plain
 import ./sample { Label, Scene, Smudge }
 
@@ -68,6 +69,31 @@ test "a stack of labels that one sweep crosses gets advice" {
   rows = List.filled_by(each(3, 4, 9), at => sample.clean(Number(111_111_111 * at + 1_234_567), 2))
   stack = Photo(rows[0].width, rows[0].height * rows.size, rows.flat_map(row => row.pixels))
   expect read(stack) == :retake(:several_labels)
+}
+
+// Returns the reading of a PGM file, which has to be the same upside down.
+fn reading_of_file(file: [u8]) -> Reading {
+  picture = pgm.decode(file)
+  reading = read(picture)
+  expect read(picture.upside_down()) == reading
+  reading
+}
+
+const wavy: [u8] = embed "test/photos/wavy.pgm"
+const wavy_again: [u8] = embed "test/photos/wavy-again.pgm"
+const dim: [u8] = embed "test/photos/dim.pgm"
+const on_mat: [u8] = embed "test/photos/mat.pgm"
+const just_stripes: [u8] = embed "test/photos/stripes.pgm"
+
+test "one label is read though its lines agree on many doubtful symbols too" {
+  expect reading_of_file(wavy) == :number(Number.parse("5063347818"))
+  expect reading_of_file(wavy_again) == :number(Number.parse("6290390985"))
+  expect reading_of_file(dim) == :number(Number.parse("4134581919"))
+  expect reading_of_file(on_mat) == :number(Number.parse("5914847180"))
+}
+
+test "stripes with no label aren't taken for several labels" {
+  expect reading_of_file(just_stripes) is :retake(why) and why != :several_labels
 }
 
 test "two copies of one label give its number" {
