@@ -92,6 +92,21 @@ pub proof fn same_upside_down(picture: Photo) {
   }
 }
 
+// The driver is only told of several labels if two different numbers have been read.
+pub proof fn several_means_two_numbers(picture: Photo) {
+  claim if read(picture) returns reading {
+    if reading is :retake(:several_labels) {
+      any one: Number {
+        any other: Number {
+          one != other
+            and survey.survey(picture).supports(one)
+            and survey.survey(picture).supports(other)
+        }
+      }
+    }
+  }
+}
+
 // Each symbol of a number was read from the pixels along two lines of the photo, which are parallel
 // and four pixels apart.
 pub proof fn separate_lines_support(picture: Photo) {

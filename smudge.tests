@@ -96,6 +96,86 @@ test "stripes with no label aren't taken for several labels" {
   expect reading_of_file(just_stripes) is :retake(why) and why != :several_labels
 }
 
+fn wavy_label(edit rng: random.Rng) -> Label {
+  Label {
+    number: Number(rng.below(1_000_000_000)),
+    turn: 360.0 * rng.float(),
+    yaw: 60.0 * rng.float() - 30.0,
+    pitch: 60.0 * rng.float() - 30.0,
+    ripple: 1.0 + 1.5 * rng.float(),
+  }
+}
+
+test "labels on soft bags are read" {
+  set_time_limit(120s)
+  for seed in 0..30 {
+    var rng = random.new(seed)
+    bagged = wavy_label(edit rng)
+    shot = Scene { labels: [bagged], width: 460, height: 460, noise: 2.0, seed }
+    expect reading_of(shot) == :number(bagged.number)
+  }
+}
+
+test "one label is never several, or another number, however wavy or dim it is" (seed: Int) {
+  set_time_limit(120s)
+  var rng = random.new(seed)
+  bagged = Label {
+    ..wavy_label(edit rng),
+    module_size: 2.0 + rng.float(),
+    ripple: 5.0 * rng.float(),
+  }
+
+  light = 0.1 + 0.9 * rng.float()
+  match reading_of(Scene { ..scene, labels: [bagged], clutter: 5, light, noise: 3.0, seed }) {
+    :number(found) => expect found == bagged.number
+    :retake(why) => expect why != :several_labels
+  }
+}
+
+// Clean labels of 20 modules' height, edge to edge, and turned by `turn` degrees.
+fn column_of(numbers: [Number], turn: F64) -> Photo {
+  labels = numbers.map(number => sample.clean(number, 3))
+  (length, tall) = (F64(labels[0].width), F64(60 * labels.size))
+  (cos, sin) = (turn.to_radians().cos(), turn.to_radians().sin())
+  width = (length * cos.abs() + tall * sin.abs() + 20.0).to_int() else panic("too wide")
+  height = (length * sin.abs() + tall * cos.abs() + 20.0).to_int() else panic("too tall")
+  Photo(width, height, List.filled_by(width * height, at => {
+    (x, y) = (F64(at % width - width / 2), F64(at / width - height / 2))
+    u = (x * cos + y * sin + length / 2.0).to_int(0, labels[0].width - 1) else return u8(140)
+    v = (y * cos - x * sin + tall / 2.0).to_int(0, 60 * labels.size - 1) else return u8(140)
+    labels[v / 60].pixels[60 * labels[0].width + u]
+  }))
+}
+
+test "a column of labels at any angle gets advice, however many there are" {
+  set_time_limit(120s)
+  (count, turn) = (each(2, 3, 4, 6, 10), each(0, 17, 45, 90, 123, 160))
+  var rng = random.new(1000 * count + turn)
+  picture = column_of(List.filled_by(count, _ => Number(rng.below(1_000_000_000))), F64(turn))
+  expect read(picture) == :retake(:several_labels)
+  expect read(picture.upside_down()) == :retake(:several_labels)
+}
+
+test "so does one in which a streak crosses every line of all but one label" {
+  streak = Smudge { length: 140.0, width: 5.0, turn: each(30.0, 65.0) }
+  labels = List.filled_by(5, at => Label {
+    ..label,
+    number: Number(111_111_111 * at + 1_234_567),
+    y: 120.0 * F64(at - 2),
+    smudges: if at == 0 { [] } else { [streak] },
+  })
+
+  expect reading_of(Scene { labels, width: 400, height: 640 }) == :retake(:several_labels)
+}
+
+test "if only one of two labels can be read, its number is returned" {
+  streak = Smudge { x: each(-30.0, 0.0, 25.0), length: 200.0, width: 8.0, turn: 90.0, shade: 0.0 }
+  hidden = Label { ..label, number: neighbor, y: 90.0, smudges: [streak] }
+  picture = sample.draw(Scene { ..scene, labels: [Label { ..label, y: -90.0 }, hidden] })
+  expect read(picture) == :number(parcel)
+  expect read(picture.upside_down()) == :number(parcel)
+}
+
 test "two copies of one label give its number" {
   labels = [Label { ..label, y: -80.0 }, Label { ..label, y: 80.0, turn: 180.0 }].list()
   expect reading_of(Scene { ..scene, labels }) == :number(parcel)
@@ -167,7 +247,7 @@ test "random stripes of any size and direction get advice" (
     shades[((at % width * right + at / width * down) / 100).floor_mod(256)]
   })
 
-  expect read(Photo(width, height, pixels)) is :retake(_)
+  expect read(Photo(width, height, pixels)) is :retake(why) and why != :several_labels
 }
 
 test "a label in any pose, with any smudge, gives its own number or advice" (seed: Int) {
