@@ -8,6 +8,7 @@ import ./code/number
 import ./code/symbols { encode, place_count }
 import ./reader/advice
 import ./reader/ballots { Ballot }
+import ./reader/leads { has_several, is_seen_whole }
 import ./reader/photo
 import ./reader/survey { Survey }
 import ./reader/sweep { Sweep }
@@ -32,16 +33,16 @@ pub fn read(picture: Photo) -> Reading {
   decide(survey.survey(picture), picture)
 }
 
-// A number is returned if it's the only one that the scan lines support. Two of them, or a sweep
-// that's crowded with symbols, give `:several_labels`. Other advice means that there's none.
+// The answer rests on numbers that the scan lines support, and overlooks none that has to count.
 spec fn follows_from(reading: Reading, seen: Survey) -> Bool {
   match reading {
-    :number(found) => not seen.is_crowded()
-      and every number: Number { seen.supports(number) == (number == found) }
-    :retake(:several_labels) => seen.is_crowded() or any one: Number {
+    :number(found) => seen.supports(found) and every number: Number {
+      if seen.must_count(number) { number == found }
+    }
+    :retake(:several_labels) => any one: Number {
       any other: Number { one != other and seen.supports(one) and seen.supports(other) }
     }
-    :retake(_) => not seen.is_crowded() and every number: Number { not seen.supports(number) }
+    :retake(_) => every number: Number { not seen.must_count(number) }
   }
 }
 
@@ -50,7 +51,7 @@ fn decide(seen: Survey, picture: Photo) -> Reading {
 
   claim follows_from(result, seen)
 
-  numbers = numbers_in(seen.sweeps) else return :retake(:several_labels)
+  numbers = numbers_in(seen.sweeps) else follow_leads(seen.sweeps)
   first = numbers.first() else return :retake(advice.explain(seen.describe(picture)))
   if numbers.all(other => other == first) { :number(first) } else { :retake(:several_labels) }
 }
@@ -66,6 +67,29 @@ fn numbers_in(sweeps: [Sweep]) -> List<Number>? {
 
   var numbers = List<Number>()
   for one in sweeps { numbers.extend(try one.numbers) }
+  numbers
+}
+
+// Returns the numbers that stand out in a crowded photo. What its other sweeps pooled is left out,
+// since they're often nearly as crowded, and that's where false numbers are likeliest.
+fn follow_leads(sweeps: [Sweep]) -> List<Number> {
+  claim every number in result {
+    any one in sweeps { supports(one.ballots, number) }
+  }
+
+  claim has_several(result) or every one in sweeps {
+    every number: Number {
+      if supports(one.ballots, number) and is_seen_whole(one.ballots, number) { result.has(number) }
+    }
+  }
+
+  var numbers = List<Number>()
+  for one in sweeps {
+    if one.numbers is some(pooled) and pooled.all(number => numbers.has(number)) { continue }
+    leads.follow(one.ballots, edit numbers)
+    if numbers.size >= 2 { break }
+  }
+
   numbers
 }
 
@@ -124,12 +148,12 @@ pub proof fn separate_lines_support(picture: Photo) {
 
 // Whatever else is misread, the answer is never pieced together from the symbols of two labels. A
 // third number takes a symbol of its own that's on neither, which two lines both saw, and it's only
-// returned if neither label could be read.
+// returned if neither label was read well enough that it has to count.
 pub proof fn two_labels_never_blend(picture: Photo, first: Number, second: Number) {
   claim if read(picture) returns reading {
     if reading is :number(found) and found != first and found != second {
-      not survey.survey(picture).supports(first)
-        and not survey.survey(picture).supports(second)
+      not survey.survey(picture).must_count(first)
+        and not survey.survey(picture).must_count(second)
         and any one in survey.survey(picture).sweeps {
           votes.is_misread(one.ballots, found, first, second)
         }

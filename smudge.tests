@@ -96,6 +96,31 @@ test "stripes with no label aren't taken for several labels" {
   expect reading_of_file(just_stripes) is :retake(why) and why != :several_labels
 }
 
+// Adds a label below the photo, of which no line can see more than three symbols.
+fn with_faint_label(picture: Photo) -> Photo {
+  whole = sample.clean(neighbor, 3)
+  strip = List.filled_by(picture.width * whole.height, at => {
+    (x, y) = (at % picture.width, at / picture.width)
+    is_hidden = 3 * 19 <= x < 3 * 118 and (x / 3 - 19) / 33 * 2 != 5 * y / whole.height
+    if x >= whole.width { return u8(255) }
+
+    // One wide bar and a space take a hidden symbol's place.
+    if is_hidden {
+      u8(if (x / 3 - 19) % 11 < 9 { 0 } else { 255 })
+    } else {
+      whole.pixels[y * whole.width + x]
+    }
+  })
+
+  Photo(picture.width, picture.height + whole.height, picture.pixels + strip)
+}
+
+test "a number that's pieced together from scraps only counts if the photo isn't crowded" {
+  plain_box = sample.draw(Scene { ..scene, width: 480 })
+  expect read(with_faint_label(plain_box)) == :retake(:several_labels)
+  expect read(with_faint_label(pgm.decode(wavy_again))) == :number(Number.parse("6290390985"))
+}
+
 fn wavy_label(edit rng: random.Rng) -> Label {
   Label {
     number: Number(rng.below(1_000_000_000)),

@@ -6,6 +6,7 @@ import parallel
 import ../code/number { Number }
 import ./areas { Area }
 import ./layer { Layer, alike, max_side }
+import ./leads { is_seen_whole }
 import ./photo { Photo }
 import ./sweep { Depth, Sighting, Sweep }
 import ./tensors { tile_size }
@@ -23,6 +24,14 @@ pub spec fn Survey.supports(self, number: Number) -> Bool {
 
 pub spec fn Survey.is_crowded(self) -> Bool {
   any one in @sweeps { is_crowded(one.ballots) }
+}
+
+// Whether the reader may not overlook this number. That's any that's supported, but in a crowded
+// photo one line has to have seen all of it too.
+pub spec fn Survey.must_count(self, number: Number) -> Bool {
+  any one in @sweeps {
+    supports(one.ballots, number) and (not @is_crowded() or is_seen_whole(one.ballots, number))
+  }
 }
 
 // Whether each sweep is of this photo, at the sweep's own scale.

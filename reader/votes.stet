@@ -26,7 +26,8 @@ spec fn agreed_count(ballots: [Ballot], place: Place) -> Int {
   all_symbols().count(symbol => is_seen_twice(ballots, place, symbol))
 }
 
-// Whether lines agree on too many symbols to search, as they do when they cross four labels.
+// Whether lines agree on too many symbols to search. Four labels do that, but so can one that's
+// wavy or dim, or stripes that are no label at all.
 pub spec fn is_crowded(ballots: [Ballot]) -> Bool {
   agreed_count(ballots, 0) * agreed_count(ballots, 1) * agreed_count(ballots, 2)
       * agreed_count(ballots, 3) * agreed_count(ballots, 4) * agreed_count(ballots, 5)
@@ -65,8 +66,9 @@ spec fn is_agreed_in(ballots: [Ballot], place: Place, agreed: [Symbol]) -> Bool 
     and every symbol: Symbol { agreed.has(symbol) == is_seen_twice(ballots, place, symbol) }
 }
 
-fn agreed_in(ballots: [Ballot], place: Place) -> Agreed {
-  claim is_agreed_in(ballots, place, result)
+// Returns whether two lines saw each symbol in this place.
+pub fn agreement_in(ballots: [Ballot], place: Place) -> [Bool; symbol_count] {
+  claim every symbol: Symbol { result[symbol] == is_seen_twice(ballots, place, symbol) }
 
   var lines: [Int?; symbol_count] = [none; symbol_count], is_agreed = [false; symbol_count]
   for at, ballot in ballots {
@@ -87,6 +89,13 @@ fn agreed_in(ballots: [Ballot], place: Place) -> Agreed {
     lines[symbol] = ballot.line
   }
 
+  is_agreed
+}
+
+fn agreed_in(ballots: [Ballot], place: Place) -> Agreed {
+  claim is_agreed_in(ballots, place, result)
+
+  is_agreed = agreement_in(ballots, place)
   var agreed: Agreed = []
   for symbol in 0..symbol_count {
     invariant agreed.size
@@ -172,6 +181,10 @@ fn replaced(start: Start, place: Place, symbol: Symbol) -> Start {
 }
 
 fn number_from(start: Start, agreed: [Agreed; place_count]) -> Number? {
+  // Nearly every start fails at the seal's first symbol.
+  [a, b, c, d, e] = start
+  if not agreed[5].has(symbols.seal_symbol([a, b, c, d, e, 0, 0, 0, 0], 5)) { return none }
+
   chosen = seal(start)
   if is_among(chosen, agreed) { decode(chosen) } else { none }
 }

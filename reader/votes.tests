@@ -1,19 +1,10 @@
 import random
 import ../code/number { Serial }
 import ../reference/plain
+import ./made_up { ballot, stack }
 
 const a = Number(123_456_789)
 const b = Number(123_456_790)  // Its first four symbols are the same as a's.
-
-// A ballot with the places that `shown` marks with a #, as in "####....#".
-fn ballot(line: Int, number: Number, shown: Str = "#########") -> Ballot {
-  var seen: [Symbol?; place_count] = [none; place_count]
-  for place, symbol in encode(number) {
-    if shown[place] == '#' { seen[place] = symbol }
-  }
-
-  Ballot { line, symbols: seen }
-}
 
 test "two whole lines are enough" (serial: Serial) {
   expect pool([ballot(0, Number(serial)), ballot(1, Number(serial))]) == [Number(serial)]
@@ -74,10 +65,6 @@ test "a second label is found though more lines misread one of its symbols than 
   var all = List.filled_by(8, line => ballot(line, if line < 3 { a } else { b }))
   for line in 3..6 { all[line].symbols[6] = 100 }
   expect pool(all) == [a, b]
-}
-
-fn stack(count: Size) -> List<Ballot> {
-  List.filled_by(2 * count, line => ballot(line, Number(111_111_111 * (line / 2) + 1_234_567)))
 }
 
 test "three labels in one sweep are all found, and four are a crowd" {

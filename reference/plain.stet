@@ -19,13 +19,13 @@ import ../reader/vector { Vector }
 
 pub fn read(picture: Photo) -> Reading {
   seen = describe(picture)
-  var numbers = List<Number>()
-  for sweep in seen.sightings {
-    pooled = pool(sweep.ballots) else return :retake(:several_labels)
-    for found in pooled { numbers.push_unique(found) }
+  var numbers = seen.sightings.filter_map(sweep => pool(sweep.ballots))
+  is_crowded = numbers.size < seen.sightings.size
+  if is_crowded {
+    numbers = seen.sightings.map(sweep => follow_leads(sweep.ballots))
   }
 
-  match numbers {
+  match Set.of(numbers.flatten()).keys() {
     [] => :retake(advice.explain(seen))
     [only] => :number(only)
     else => :retake(:several_labels)
@@ -314,6 +314,47 @@ pub fn pool(all: [Ballot]) -> List<Number>? {
   }
 
   numbers
+}
+
+pub fn follow_leads(cast: [Ballot]) -> List<Number> {
+  var all = copy cast, numbers = List<Number>()
+  for place in 0..place_count {
+    agreed = agreed_in(cast, place)
+    for edit ballot in all {
+      if ballot.symbols[place] is some(symbol) and not agreed.has(symbol) {
+        ballot.symbols[place] = none
+      }
+    }
+  }
+
+  for lead in all {
+    if lead.symbols.count(symbol => symbol is not none) < 5 { continue }
+    if complete(lead, all) is some(found) { numbers.push(found) }
+  }
+
+  numbers
+}
+
+fn complete(lead: Ballot, all: [Ballot]) -> Number? {
+  allies = all.filter(other => are_allies(lead, other))
+  var chosen: Symbols = [0; place_count]
+  for place in 0..place_count {
+    seen = allies.filter_map(ally => ally.symbols[place])
+    so_far = List.filled_by(seen.size, at => seen[..at].count(other => other == seen[at]))
+    chosen[place] = lead.symbols[place] else seen[try so_far.find(try so_far.max())]
+  }
+
+  symbols.decode(chosen)
+}
+
+fn are_allies(one: Ballot, other: Ballot) -> Bool {
+  var same = 0, different = 0
+  for place in 0..place_count {
+    if one.symbols[place] is none or other.symbols[place] is none { continue }
+    if one.symbols[place] == other.symbols[place] { same += 1 } else { different += 1 }
+  }
+
+  same >= 3 * different
 }
 
 fn agreed_in(all: [Ballot], place: Int) -> List<Symbol> {
