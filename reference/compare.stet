@@ -41,6 +41,18 @@ fn doorway(edit rng: Rng, size: Size) -> Photo {
   })
 }
 
+// One or two labels on a soft bag, which often leave a sweep too crowded to pool.
+fn bag(edit rng: Rng) -> Photo {
+  labels = List.filled_by(1 + rng.below(2), at => Label {
+    number: Number(rng.below(1_000_000_000)),
+    y: 200.0 * F64(at) - 100.0,
+    turn: between(edit rng, -8.0, 8.0),
+    ripple: between(edit rng, 2.0, 4.0),
+  })
+
+  sample.draw(Scene { labels, noise: 2.0, seed: rng.below(1000) })
+}
+
 // Random stripes from rim to rim, in squares of `patch` pixels that each face their own way.
 fn stripes(edit rng: Rng, width: Size, height: Size, patch: Size) -> Photo {
   (shades, ways) = (rng.bytes(997), rng.bytes(997))
@@ -59,6 +71,7 @@ fn photos() -> List<Photo> {
     for patch in [48, 4000] { all.push(stripes(edit rng, width, height, patch)) }
   }
 
+  for _ in 0..20 { all.push(bag(edit rng)) }
   all
 }
 
@@ -82,6 +95,13 @@ fn main() -> u8 {
   several = expected.count(((_, reading)) => reading == :retake(:several_labels))
   if numbers < 10 or several == 0 or numbers + several > all.size - 10 {
     Log.line("the photos should be a mixture, but {numbers} have one number and {several} have two")
+    return 1
+  }
+
+  crowded =
+    expected.filter(((seen, _)) => seen.sightings.any(one => plain.pool(one.ballots) is none))
+  if crowded.count(((_, reading)) => reading is :number(_)) < 3 {
+    Log.line("some of the photos should be crowded, and still have a number")
     return 1
   }
 
