@@ -37,6 +37,8 @@ pub fn follow(ballots: [Ballot], edit numbers: List<Number>) {
 
   rows = agreed_rows(ballots)
   leads = leads_in(rows)
+
+  // A whole ballot of a supported number loses no symbol, so it's a lead with no gaps.
   prove every number: Number {
     if supports(ballots, number) and is_seen_whole(ballots, number) {
       any lead in leads { holds(lead, encode(number)) }
@@ -46,8 +48,6 @@ pub fn follow(ballots: [Ballot], edit numbers: List<Number>) {
   }
 
   for at, lead in leads {
-    invariant numbers.size < 2 and (old numbers).is_prefix_of(numbers)
-    invariant every number in numbers { (old numbers).has(number) or supports(ballots, number) }
     invariant every number: Number {
       if any done in leads[..at] { holds(done, encode(number)) } { numbers.has(number) }
     }

@@ -72,6 +72,7 @@ pub fn agreement_in(ballots: [Ballot], place: Place) -> [Bool; symbol_count] {
 
   var lines: [Int?; symbol_count] = [none; symbol_count], is_agreed = [false; symbol_count]
   for at, ballot in ballots {
+    // It's the answer for the ballots so far.
     invariant every symbol: Symbol {
       is_agreed[symbol] == is_seen_twice(ballots[..at], place, symbol)
     }
