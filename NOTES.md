@@ -21,8 +21,9 @@
 - A wrong number is worse than a retake. The limit of 100,000 choices holds a sweep's chance of a
   false number to 1 in 10,000, and that mustn't rise.
 - Two copies of the same label in view give its number.
-- A symbol that's hidden from top to bottom gives advice. The seal isn't used to fill it in, since
-  that would let a mixture of two labels through.
+- A symbol that's hidden from top to bottom gives advice, unless the sweep saw the same symbol in
+  that place on other stripes. The seal isn't used to fill it in, since that would let a mixture of
+  two labels through.
 - One end's guard may be smudged or out of view, as long as the other and all nine symbols are seen.
 - A label that's mirrored reads as the same number. One that's light on dark isn't read.
 - `sample.clean` needs modules of at least two pixels, so that all that it draws can be read.

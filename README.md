@@ -1,5 +1,5 @@
 # smudge
-Finds and reads a striped parcel label in a poor photo: dim, noisy, slanted, smudged, at any angle and at any distance that leaves its narrowest stripe about two pixels wide. It answers with the parcel's number, or with advice for retaking the photo. The bar code is this package's own, so it also draws labels, both clean and damaged.
+Finds and reads a striped parcel label in a poor photo: dim, noisy, slanted, wavy, smudged, at any angle and at any distance that leaves its narrowest stripe about two pixels wide. It answers with the parcel's number, or with advice for retaking the photo. The bar code is this package's own, so it also draws labels, both clean and damaged.
 
 Add it to a program with `stet add PATH/TO/smudge depot/smudge`. It needs no permissions. A read shares its work among the idle cores, and gives the same answer on any number of them.
 
@@ -28,7 +28,7 @@ fn main() {
 | `Number(serial)` | Adds the check digit to a serial of up to nine digits. `serial()` gives that back. |
 | `Number.parse(text)` | Reads ten typed digits, and fails if the check digit is wrong. |
 | `sample.clean(number, module_size)` | Draws a label to print. Keep its white margins. |
-| `sample.draw(scene)` | Draws labels on a box, with slant, smudges, clutter, shadow, blur and noise. |
+| `sample.draw(scene)` | Draws labels on a box, with slant, ripples, smudges, clutter, shadow, blur and noise. |
 
 The advice is `:no_label`, `:several_labels`, `:too_dark`, `:too_far`, `:cut_off`, `:blurred` or `:obscured`. Each prints as a sentence for the driver.
 
@@ -52,16 +52,23 @@ Widths are in modules, and bars and spaces take turns. A label is the stripes `5
 2. It sweeps each area with scan lines that follow its slant, and filters them for bar edges (reader/sweep.stet and reader/lines.stet, and with SIMD reader/levels.stet and reader/edges.stet).
 3. From each guard that a line crosses, it matches bar widths to symbols, and steps over any that are smudged (reader/ballots.stet).
 4. It pools the lines' votes for each symbol, so no one line has to be whole (reader/votes.stet). A number is *supported* if two lines of one sweep saw each of its nine symbols.
+5. If the photo is *crowded*, it only follows leads (reader/leads.stet). See below.
 
 The photo is never copied. Turning it over, and every other halving, are only ways of looking at its pixels (reader/layer.stet). reference/plain.stet has the same reader with none of the tuning, and is the easier one to read.
+
+### Crowded photos
+A photo is crowded if the symbols that one sweep's lines agree on could be put together in over 100,000 ways. Ripples, dim light, other stripes or a stack of labels can do that. About one way in a billion is a label by chance, so trying them all could give a false number.
+
+**In a crowded photo, a supported number only counts if one line saw at least five of its nine symbols, and the rest are the commonest among the lines that don't contradict that one.** So a faint second label may go unnoticed there, as an illegible one does, and the other label's number is returned.
 
 ## What's proved
 Of every photo:
 - **`read` ends, and never panics,** unless memory runs out.
 - **It gives exactly the same number or advice upside down.**
 - **A number is only returned if separate lines support it.** Each of its symbols was read from the photo's gray levels along two parallel lines that are at least 3.999 pixels apart. That gap is checked for each line, and a line that's too near, or that sticks out of the photo, is left out.
-- **If just one number is supported, it's returned, and two give `:several_labels`.** Any other advice means that none is supported. A sweep whose lines agree on too many symbols to search gives `:several_labels` whatever is supported (NOTES.md).
-- **Two labels are never blended.** The answer is never a third number that's pieced together from their symbols, whatever else is misread. To get a third number, two lines have to agree on a symbol that's on neither label and completes that number's seal, and neither label may be supported itself.
+- **`:several_labels` is only given if two different numbers are supported.**
+- **If just one number is supported, it's returned, and two give `:several_labels`.** Any other advice means that none is supported. In a crowded photo, this is only proved of supported numbers that one line of their sweep saw whole.
+- **Two labels are never blended.** The answer is never a third number that's pieced together from their symbols, whatever else is misread. To get a third number, two lines have to agree on a symbol that's on neither label and completes that number's seal, and neither label may be supported itself (or in a crowded photo, both supported and seen whole).
 
 Of the parts:
 - Every `Number` has a correct check digit, and a slip in one digit is always caught. A number's symbols decode to that number.
@@ -73,16 +80,18 @@ The proofs stop at what the scan lines saw. A reader that found no stripes in an
 ## What's only tested
 - That labels are found and read at all, even clean ones, and that stripes give the right symbols.
 - That putting the bands of tiles and of the smaller scales together, joining tiles, finding edges and matching symbols give exactly what the plain reader does, and that one line leaves no trace in the buffers for the next. The two readers share the code that lays lines and chooses advice, which has tests of its own.
+- That a crowded photo's label is read when no line saw all of it, and that a number which is only pieced together from its doubtful symbols isn't. The chance of a false number is an estimate.
 - That the checks on scan lines never leave one out, and that the gap is measured rightly.
-- That the built reader sees and answers as the plain one does on 1, 2, 3 and 8 cores, with and without AVX-512 where the machine has it. test/any_machine.sh tries 53 hard or awkward photos, both ways up.
+- That the built reader sees and answers as the plain one does on 1, 2, 3 and 8 cores, with and without AVX-512 where the machine has it. test/any_machine.sh tries 73 hard or awkward photos, both ways up.
 - That the advice is apt.
 
-It has only been tried on the photos that it draws, and never on a real camera's. Those don't have curved or creased labels, or JPEG artifacts. bench/rates.stet draws 200 of each kind, and none gave a wrong number:
+It has only been tried on the photos that it draws and the five in test/photos, and never on a real camera's. Those don't have creased labels, or JPEG artifacts. bench/rates.stet draws 200 of each kind, and none gave a wrong number:
 
 | Photos | Read |
 |-|-:|
 | Sharp, or slanted by up to 50° on both axes, or at an eighth of daylight with heavy noise | 100% |
 | Dim, noisy, slanted and streaked at once | 100% |
+| Rippled by 1 to 2.5 modules, and slanted by up to 30° on both axes | 100% |
 | Three streaks | 99% |
 | Blurred by 0.4 to 0.7 modules | 99% |
 | Modules of 1.5 to 2 pixels | 93% |
@@ -100,4 +109,4 @@ bench/day.stet reads a day's photos from drivers, one call at a time. These are 
 
 A read of 12 megapixels takes about 3 MB besides the photo on one core. On four, what the threads keep for reuse brings that to about 15 MB.
 
-bench/speed.stet times tiny and awkward photos. Its slowest, 12 megapixels that are all patches of stripes, takes about 70 ms on four cores.
+bench/speed.stet times tiny and awkward photos. Its slowest, 12 megapixels that are all patches of stripes, takes about 70 ms on four cores. Following leads takes time that grows with the square of a sweep's ballots, so 12 megapixels of illegible labels, edge to edge, take about as long.
