@@ -201,6 +201,25 @@ test "if only one of two labels can be read, its number is returned" {
   expect read(picture.upside_down()) == :number(parcel)
 }
 
+// A box with a dark tape down its left side.
+fn taped(labels: List<Label>) -> Photo {
+  box = sample.draw(Scene { labels, width: 900, height: 1000 })
+  Photo(box.width, box.height, List.filled_by(box.pixels.size, at => {
+    if 20 <= at % box.width < 70 { u8(70) } else { box.pixels[at] }
+  }))
+}
+
+fn by_tape(y: F64) -> Label { Label { ..label, x: -200.0, y } }
+
+test "a label beside a tape is read" {
+  expect read(taped([by_tape(each(0.0, -380.0))])) == :number(parcel)
+}
+
+test "a label beside a tape counts as one of two" {
+  other = Label { ..label, number: neighbor, x: 300.0, turn: 90.0 }
+  expect read(taped([by_tape(each(0.0, -380.0)), other])) == :retake(:several_labels)
+}
+
 test "two copies of one label give its number" {
   labels = [Label { ..label, y: -80.0 }, Label { ..label, y: 80.0, turn: 180.0 }].list()
   expect reading_of(Scene { ..scene, labels }) == :number(parcel)
