@@ -1,5 +1,6 @@
 import random
 import ./demo/pgm
+import ./reference/backdrops { Backdrop }
 import ./reference/plain
 import ./sample { Label, Scene, Smudge }
 
@@ -218,6 +219,21 @@ test "a label beside a tape is read" {
 test "a label beside a tape counts as one of two" {
   other = Label { ..label, number: neighbor, x: 300.0, turn: 90.0 }
   expect read(taped([by_tape(each(0.0, -380.0)), other])) == :retake(:several_labels)
+}
+
+test "a sharp label is read, whatever edges run along its bars" (backdrop: Backdrop, seed: Int) {
+  set_time_limit(120s)
+  var rng = random.new(seed)
+  stuck = backdrops.any_label(edit rng, 0.0)
+  expect read(backdrops.draw(edit rng, stuck, backdrop, 15.0)) == :number(stuck.number)
+}
+
+test "so are slanted labels, among edges that are further askew" {
+  set_time_limit(120s)
+  (backdrop, seed) = (each(Backdrop.all), each(0..10))
+  var rng = random.new(seed)
+  stuck = backdrops.any_label(edit rng, 30.0)
+  expect read(backdrops.draw(edit rng, stuck, backdrop, 30.0)) == :number(stuck.number)
 }
 
 test "two copies of one label give its number" {
