@@ -49,7 +49,7 @@ Widths are in modules, and bars and spaces take turns. A label is the stripes `5
 
 ## How it reads
 1. It measures which way the edges face in each tile of 16 by 16 pixels, in the photo and in each halving of it (reader/tiles.stet, and with SIMD reader/tensors.stet). Tiles that agree are joined into areas.
-2. It sweeps each area with scan lines that follow its slant, and filters them for bar edges (reader/sweep.stet and reader/lines.stet, and with SIMD reader/levels.stet and reader/edges.stet).
+2. It sweeps each area with scan lines that follow its slant, and filters them for bar edges (reader/sweep.stet and reader/lines.stet, and with SIMD reader/levels.stet and reader/edges.stet). A tape or a shadow's edge that runs along the bars joins a label's area and gives it a false slant, so such an area is swept straight across too (reader/plans.stet).
 3. From each guard that a line crosses, it matches bar widths to symbols, and steps over any that are smudged (reader/ballots.stet).
 4. It pools the lines' votes for each symbol, so no one line has to be whole (reader/votes.stet). A number is *supported* if two lines of one sweep saw each of its nine symbols.
 5. If the photo is *crowded*, it only follows leads (reader/leads.stet). See below.
@@ -82,7 +82,7 @@ The proofs stop at what the scan lines saw. A reader that found no stripes in an
 - That putting the bands of tiles and of the smaller scales together, joining tiles, finding edges and matching symbols give exactly what the plain reader does, and that one line leaves no trace in the buffers for the next. The two readers share the code that lays lines and chooses advice, which has tests of its own.
 - That a crowded photo's label is read when no line saw all of it, and that a number which is only pieced together from its doubtful symbols isn't. The chance of a false number is an estimate.
 - That the checks on scan lines never leave one out, and that the gap is measured rightly.
-- That the built reader sees and answers as the plain one does on 1, 2, 3 and 8 cores, with and without AVX-512 where the machine has it. test/any_machine.sh tries 73 hard or awkward photos, both ways up.
+- That the built reader sees and answers as the plain one does on 1, 2, 3 and 8 cores, with and without AVX-512 where the machine has it. test/any_machine.sh tries 79 hard or awkward photos, both ways up.
 - That the advice is apt.
 
 It has only been tried on the photos that it draws and the five in test/photos, and never on a real camera's. Those don't have creased labels, or JPEG artifacts. bench/rates.stet draws 200 of each kind, and none gave a wrong number:

@@ -15,6 +15,9 @@ const max_gap = 2
 
 const min_tiles = 6
 
+// The tiles of the smallest label that can be read span more pixels than this.
+const min_label_length = 150.0
+
 pub data Area {
   // The centers of its tiles.
   centers: List<Vector>,
@@ -254,6 +257,15 @@ pub fn Area.shear(self) -> F64 {
   // The 1 is for tiles that lie along a single stripe, and so have no spread.
   lean / (spread + 1.0)
 }
+
+// How far it goes across its stripes, in pixels.
+pub fn Area.length(self) -> F64 {
+  (first, last) = @extent(@across)
+  last - first
+}
+
+// Whether it's long enough for a whole label, as a lone edge isn't.
+pub fn Area.could_hold_label(self) -> Bool { @length() > min_label_length }
 
 // Returns the least and the greatest product of a tile's center with `axis`.
 pub fn Area.extent(self, axis: Vector) -> (F64, F64) {

@@ -31,7 +31,7 @@ pub type Line {
 pub fn Line.end(self) -> Vector { @start.plus(@step.times(F64(@count))) }
 
 // How far the line passes from the photo's top left, in pixels, at a right angle to itself.
-fn Line.distance(self) -> F64 { @start.dot(@step.quarter_turn()) / @step.length() }
+pub fn Line.distance(self) -> F64 { @start.dot(@step.quarter_turn()) / @step.length() }
 
 // Whether the lines are parallel, and the second is at least four pixels beyond the first.
 pub spec fn are_apart(first: Line, second: Line) -> Bool {

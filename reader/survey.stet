@@ -4,10 +4,10 @@ part proofs/survey
 
 import parallel
 import ../code/number { Number }
-import ./areas { Area }
 import ./layer { Layer, alike, max_side }
 import ./leads { is_seen_whole }
 import ./photo { Photo }
+import ./plans { Plan }
 import ./sweep { Depth, Sighting, Sweep }
 import ./tensors { tile_size }
 import ./tiles { Measured, can_measure }
@@ -139,37 +139,37 @@ fn sweep_both(whole: Layer, measured: Measured, depth: Depth) -> List<Sweep> {
   claim every one in result { is_sweep_at(one, whole, depth) }
 
   // These name its parts, so that a proof can compare two calls.
-  claim sweep_each(whole, areas.find(measured.grid(false)), depth) returns _
-  claim sweep_each(whole.halved(), areas.find(measured.grid(true)), depth + 1) returns _
+  claim sweep_each(whole, plans.make(measured.grid(false)), depth) returns _
+  claim sweep_each(whole.halved(), plans.make(measured.grid(true)), depth + 1) returns _
   claim identical(
     result,
-    sweep_each(whole, areas.find(measured.grid(false)), depth)
-      + sweep_each(whole.halved(), areas.find(measured.grid(true)), depth + 1),
+    sweep_each(whole, plans.make(measured.grid(false)), depth)
+      + sweep_each(whole.halved(), plans.make(measured.grid(true)), depth + 1),
   )
 
   var (large, small) = parallel.both_complete(
-    () => sweep_each(whole, areas.find(measured.grid(false)), depth),
-    () => sweep_each(whole.halved(), areas.find(measured.grid(true)), depth + 1),
+    () => sweep_each(whole, plans.make(measured.grid(false)), depth),
+    () => sweep_each(whole.halved(), plans.make(measured.grid(true)), depth + 1),
   )
 
   large.append(small)
   large
 }
 
-fn sweep_each(picture: Layer, all: [Area], depth: Depth) -> List<Sweep> {
+fn sweep_each(picture: Layer, all: [Plan], depth: Depth) -> List<Sweep> {
   claim every one in result { one.depth == depth and one.is_of(picture) }
 
   present(try_each(picture, all, depth))
 }
 
-fn try_each(picture: Layer, all: [Area], depth: Depth) -> List<Sweep?> {
+fn try_each(picture: Layer, all: [Plan], depth: Depth) -> List<Sweep?> {
   claim result.size == all.size
-  claim every at, area in all {
-    Sweep.of(picture, depth, area) returns _
-      and identical(result[at], Sweep.of(picture, depth, area))
+  claim every at, plan in all {
+    Sweep.of(picture, depth, plan) returns _
+      and identical(result[at], Sweep.of(picture, depth, plan))
   }
 
-  parallel.map(all, area => Sweep.of(picture, depth, area))
+  parallel.map(all, plan => Sweep.of(picture, depth, plan))
 }
 
 // Leaves out the nones.

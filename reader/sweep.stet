@@ -6,7 +6,6 @@ import parallel
 import ../code/number { Number }
 import ../code/stripes { label_modules }
 import ../code/symbols { Place, Symbol }
-import ./areas { Area }
 import ./ballots { Ballot, Caster, adds_only }
 import ./edges { EdgeFinder, Filter }
 import ./interpolate { Level }
@@ -14,6 +13,7 @@ import ./layer { Layer, alike }
 import ./levels { level_at }
 import ./lines { Line, are_apart, are_separate }
 import ./look { Look }
+import ./plans { Plan }
 import ./prefetch
 import ./tensors { tile_size }
 import ./votes { is_crowded, supports }
@@ -103,15 +103,19 @@ const max_module_size = 4.0
 // An area with fewer edges across it than this is a crease or a tape, and isn't worth a sweep.
 const min_edges = 12
 
+// A label that can be read is taller than this, in pixels, so it can't lie between two probes.
+const max_probe_gap = 50.0
+
 // A core takes this much of a sweep at a time. Neighboring lines share much of their memory.
 const samples_per_job = 8000
 
 // Tries a few lines first, and returns none if they all have too few stripes for a label.
-pub fn Sweep.of(picture: Layer, depth: Depth, area: Area) -> Sweep? {
+pub fn Sweep.of(picture: Layer, depth: Depth, plan: Plan) -> Sweep? {
   claim if result is some(found) { found.depth == depth and found.is_of(picture) }
 
-  shear = area.shear()
-  probes = some_of(lines.sweep(picture.width, picture.height, area, shear, 24.0))
+  Plan { area, shear } = plan
+  short = lines.sweep(picture.width, picture.height, area, shear, 24.0)
+  probes = some_of(short, area.could_hold_label())
   if not has_stripes(picture, probes) { return none }
 
   // A smudge may have cut the area off from the rest of its label.
@@ -129,14 +133,18 @@ pub fn Sweep.of(picture: Layer, depth: Depth, area: Area) -> Sweep? {
   }
 }
 
-// Picks up to four lines, spread over the sweep.
-fn some_of(all: [Line]) -> List<Line> {
+// Picks about four lines, spread over the sweep, or more if a label could lie between those.
+fn some_of(all: [Line], could_hold_label: Bool) -> List<Line> {
   claim every line in result {
     any other in all { identical(line, other) }
   }
 
-  var picked = List<Line>()
-  for at in all.size / 8..all.size by 1 + all.size / 4 { picked.push(all[at]) }
+  var picked = List<Line>(), stride = 1 + all.size / 4
+  if could_hold_label and all is [first, second, ..] {
+    stride = (max_probe_gap / (second.distance() - first.distance())).to_int_clamped(1, stride)
+  }
+
+  for at in (stride - 1) / 2..all.size by stride { picked.push(all[at]) }
   picked
 }
 

@@ -8,6 +8,7 @@ import ../reader/photo { Photo }
 import ../reader/survey
 import ../sample { Label, Scene, Smudge }
 import ../smudge
+import ./backdrops { Backdrop }
 import ./plain
 
 fn between(edit rng: Rng, low: F64, high: F64) -> F64 { low + (high - low) * rng.float() }
@@ -72,6 +73,11 @@ fn photos() -> List<Photo> {
   }
 
   for _ in 0..20 { all.push(bag(edit rng)) }
+  for backdrop in Backdrop.all {
+    label = backdrops.any_label(edit rng, 30.0)
+    all.push(backdrops.draw(edit rng, label, backdrop, 25.0))
+  }
+
   all
 }
 

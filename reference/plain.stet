@@ -38,9 +38,11 @@ pub fn describe(original: Photo) -> Description {
   var sightings = List<Sighting>(), scale = 1.0
   while min(picture.width, picture.height) >= 18 {
     for area in areas_in(picture) {
-      glimpse = probe(picture, area, scale) else continue
-      size = F64(area.centers.size) * (16.0 * scale).powi(2)
-      sightings.push(Sighting { ballots: scan(picture, area), look: glimpse, size })
+      for shear in shears_of(area) {
+        glimpse = probe(picture, area, shear, scale) else continue
+        size = F64(area.centers.size) * (16.0 * scale).powi(2)
+        sightings.push(Sighting { ballots: scan(picture, area, shear), look: glimpse, size })
+      }
     }
 
     (picture, scale) = (halve(picture), 2.0 * scale)
@@ -52,10 +54,22 @@ pub fn describe(original: Photo) -> Description {
   }
 }
 
-fn probe(picture: Photo, area: Area, scale: F64) -> Look? {
-  all = lines.sweep(picture.width, picture.height, area, area.shear(), 24.0)
+fn shears_of(area: Area) -> List<F64> {
+  shear = area.shear()
+  (top, bottom) = area.extent(area.across.quarter_turn().plus(area.across.times(-shear)))
+  limit = if bottom - top > 0.5 * area.length() { 0.1 } else { 0.4 }
+  if area.length() > 150.0 and shear.abs() > limit { [0.0, shear] } else { [shear] }
+}
+
+fn probe(picture: Photo, area: Area, shear: F64, scale: F64) -> Look? {
+  all = lines.sweep(picture.width, picture.height, area, shear, 24.0)
+  var stride = 1 + all.size / 4
+  if area.length() > 150.0 and all.size >= 2 {
+    stride = (50.0 / (all[1].distance() - all[0].distance())).to_int_clamped(1, stride)
+  }
+
   var best: Look? = none, needed = 12
-  for at in all.size / 8..all.size by 1 + all.size / 4 {
+  for at in (stride - 1) / 2..all.size by stride {
     levels = sample(all[at], picture)
     crossed = edges_of(levels, :smooth)
     if crossed.size >= needed {
@@ -69,14 +83,14 @@ fn probe(picture: Photo, area: Area, scale: F64) -> Look? {
   best
 }
 
-fn scan(picture: Photo, area: Area) -> List<Ballot> {
+fn scan(picture: Photo, area: Area, shear: F64) -> List<Ballot> {
   (first, last) = area.extent(area.across)
   var found = List<Ballot>()
   for index, line in lines.sweep(
     picture.width,
     picture.height,
     area,
-    area.shear(),
+    shear,
     max(40.0, 492.0 - (last - first)),
   ) {
     levels = sample(line, picture)

@@ -2,7 +2,7 @@
 
 part of survey
 
-proof fn alike_each(one: Layer, other: Layer, all: [Area], depth: Depth) {
+proof fn alike_each(one: Layer, other: Layer, all: [Plan], depth: Depth) {
   require alike(one, other)
 
   claim identical(sweep_each(one, all, depth), sweep_each(other, all, depth))
@@ -20,14 +20,14 @@ proof fn alike_both(one: Layer, other: Layer, measured: Measured, depth: Depth) 
   claim identical(sweep_both(one, measured, depth), sweep_both(other, measured, depth))
 
   layer.alike_halves(one, other)
-  prove every all: List<Area> {
+  prove every all: List<Plan> {
     identical(sweep_each(one, all, depth), sweep_each(other, all, depth))
   } by {
     alike_each(one, other, all, depth)
   }
 
   // The same goes for their halvings.
-  prove every all: List<Area> {
+  prove every all: List<Plan> {
     identical(sweep_each(one.halved(), all, depth + 1), sweep_each(other.halved(), all, depth + 1))
   } by {
     alike_each(one.halved(), other.halved(), all, depth + 1)

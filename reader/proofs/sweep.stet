@@ -134,10 +134,10 @@ proof fn alike_scans(one: Layer, other: Layer, all: [Line]) {
   }
 }
 
-pub proof fn alike_sweeps(one: Layer, other: Layer, depth: Depth, area: Area) {
+pub proof fn alike_sweeps(one: Layer, other: Layer, depth: Depth, plan: Plan) {
   require alike(one, other)
 
-  claim identical(Sweep.of(one, depth, area), Sweep.of(other, depth, area))
+  claim identical(Sweep.of(one, depth, plan), Sweep.of(other, depth, plan))
 
   prove every probes: List<Line> {
     if are_inside(probes, one) { has_stripes(one, probes) == has_stripes(other, probes) }
