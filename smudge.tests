@@ -281,6 +281,18 @@ test "the advice names what's wrong" {
   expect advice_for(Label { ..label, smudges: [blot] }) == :obscured
 }
 
+// Squeezes a photo's gray levels into `depth` of them, from `darkest` up, as glare does.
+fn washed_out(picture: Photo, darkest: Int, depth: Int) -> Photo {
+  pixels = picture.pixels.map(gray => u8(darkest + Int(gray) * depth / 255))
+  Photo(picture.width, picture.height, pixels)
+}
+
+test "a label that glare has washed out isn't called too dark" {
+  glare = Smudge { length: 120.0, width: 14.0, turn: 90.0, shade: 1.0 }
+  picture = sample.draw(Scene { ..scene, labels: [Label { ..label, smudges: [glare] }] })
+  expect read(washed_out(picture, 220, 35)) == :retake(:obscured)
+}
+
 test "an even grille isn't taken for a label" {
   pixels = List.filled_by(300 * 200, at => u8(40 + at % 300 / 5 % 2 * 160))
   expect read(Photo(300, 200, pixels)) == :retake(:no_label)
