@@ -402,6 +402,14 @@ fn any_photo(seed: Int) -> Photo {
   })
 }
 
+test "a photo with no dark pixel is never too dark" (seed: Int) {
+  set_time_limit(120s)
+  var rng = random.new(seed)
+  depth = rng.below(128)
+  picture = washed_out(any_photo(seed), 128 + rng.below(128 - depth), depth)
+  expect read(picture) != :retake(:too_dark)
+}
+
 test "the reader sees and answers exactly as the plain one does" (seed: Int) {
   set_time_limit(120s)
   picture = any_photo(seed)
