@@ -25,6 +25,8 @@
   that place on other stripes. The seal isn't used to fill it in, since that would let a mixture of
   two labels through.
 - One end's guard may be smudged or out of view, as long as the other and all nine symbols are seen.
+- A label that's too faint to read is only `:too_dark` if its paper is darker than mid-gray. One
+  that's washed out or faded is `:obscured`.
 - A label that's mirrored reads as the same number. One that's light on dark isn't read.
 - `sample.clean` needs modules of at least two pixels, so that all that it draws can be read.
 - A photo that's over 67,108,864 pixels wide or tall isn't searched, and gets advice.

@@ -24,6 +24,9 @@ pub Advice is Shown {
 const min_contrast = 40.0
 const min_brightness = 25
 
+// Faint stripes that are this light are washed out or faded, and more light wouldn't help.
+const mid_gray = 128.0
+
 // A bar and a space that take fewer pixels than this mean modules of under about two.
 const min_period = 8.5
 
@@ -48,7 +51,10 @@ pub fn explain(seen: Description) -> Advice {
     return :cut_off
   }
 
-  if best.look.contrast < min_contrast { return :too_dark }
+  if best.look.contrast < min_contrast {
+    return if best.look.lightest < mid_gray { :too_dark } else { :obscured }
+  }
+
   if best.look.period < min_period { return :too_far }
 
   // Halving a photo softens its edges, so the label is only blurred if it is at every scale.

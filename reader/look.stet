@@ -12,6 +12,8 @@ pub data Look {
   is_irregular: Bool,
   // The median width of a bar and the space after it. On a label that's about four modules.
   period: F64,
+  // The gray level of the lightest space.
+  lightest: F64,
   // The gray levels between the darkest bar and the lightest space.
   contrast: F64,
   // How far the steepest edge would take to go from the one to the other.
@@ -47,6 +49,7 @@ pub fn measure(
     stripe_count: edges.size - 1,
     is_irregular: 2 * typical < periods.size,
     period: period * scale,
+    lightest: F64(lightest) / F64(levels_per_gray),
     contrast: F64(lightest - darkest) / F64(levels_per_gray),
     edge_width: 2.0 * F64(lightest - darkest) / F64(steepest) * scale,
     reaches_frame: is_outside(width, height, line, edges[0] - 1.5 * period - 4.0)
