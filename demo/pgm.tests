@@ -11,3 +11,11 @@ expect decode("P5\n2 2\n255\nabc") fails smudge.WrongSize { .. }
 
 expect decode("P5\n2 1\n15\n\x00\x0f") == Photo(2, 1, [0, 255])
 expect decode("P5\n2 1# a comment\n255\nab") == Photo(2, 1, ['a', 'b'])
+
+type White = Int where 1 <= it <= 255
+
+test "any white and any spacing of the header are read" (white: White) {
+  gap = each(" ", "\t\r\n", " # 7\n", "# 7\n", "#\r", "\n#a\n#b\n ")
+  file = concat(["P5{gap}2{gap}1{gap}{white}\n", [0, u8(white)]])
+  expect decode(file) == Photo(2, 1, [0, 255])
+}
