@@ -36,7 +36,7 @@ The advice is `:no_label`, `:several_labels`, `:too_dark`, `:too_far`, `:cut_off
     stet build demo/main.stet -o tmp/demo
     tmp/demo                              # draws five poor photos, and reads them
     tmp/demo save tmp/shots               # saves them as PGM files
-    tmp/demo read tmp/shots/streaked.pgm  # reads any 8-bit binary PGM file
+    tmp/demo read tmp/shots/streaked.pgm  # reads an 8-bit binary PGM file of one picture
 
 ## The label
 A number is nine digits and a Luhn check digit. Its five pairs of digits are the symbols `s[0]` to `s[4]`, and four more symbols seal them:

@@ -5,7 +5,7 @@ import smudge { Photo }
 pub type NotPgm {}
 
 pub NotPgm is Shown {
-  fn text(self) -> Text { "this isn't a binary PGM file with 256 gray levels" }
+  fn text(self) -> Text { "this isn't an 8-bit binary PGM file" }
 }
 
 pub fn encode(picture: Photo) -> List<u8> {
@@ -18,14 +18,17 @@ pub fn decode(file: [u8]) -> Photo {
   while header.size < 3 {
     rest = rest.trim_start()
     if rest.starts_with("#") {
-      rest = rest[rest.find_or_end('\n')..]
+      rest = rest[(rest.find_where(byte => byte is '\n' | '\r') else fail NotPgm {})..]
     } else {
-      end = rest.find_where(byte => byte.is_space()) else fail NotPgm {}
+      end = rest.find_where(byte => byte.is_space() or byte == '#') else fail NotPgm {}
       header.push(rest[..end].to_int() else fail NotPgm {})
-      rest = rest[end + 1..]
+      rest = rest[end..]
     }
   }
 
-  if header[2] != 255 { fail NotPgm {} }
-  Photo(header[0], header[1], copy rest)
+  // Just one space ends the header, since a pixel may look like another.
+  (white, grays) = (header[2], rest[1..])
+  if not (rest[0].is_space() and 1 <= white <= 255) { fail NotPgm {} }
+  if grays.any(gray => gray > white) { fail NotPgm {} }
+  Photo(header[0], header[1], grays.map(gray => u8(Int(gray) * 255 / white)))
 }

@@ -6,6 +6,8 @@ test "a picture reads back, even if its first pixels look like a header" {
 expect decode("P5\n# a comment\n2  1\n255\nab") == Photo(2, 1, ['a', 'b'])
 expect decode("P6\n1 1\n255\nabc") fails NotPgm {}
 expect decode("P5\n1 1\n65535\nab") fails NotPgm {}
+expect decode("P5\n1 1\n0\n\x00") fails NotPgm {}
+expect decode("P5\n1 1\n15\na") fails NotPgm {}
 expect decode("P5\n2 2") fails NotPgm {}
 expect decode("P5\n2 2\n255\nabc") fails smudge.WrongSize { .. }
 
