@@ -73,8 +73,18 @@ pub fn Number.from_digits(digits: [Digit; 10]) -> Number? {
   if digits[9] == check_digit(digits) { Number { digits } } else { none }
 }
 
+spec fn is_typed_as(digits: [Digit; 10], text: Str) -> Bool {
+  text.size == 10 and every at in 0..10 { Int(text.bytes[at]) == digits[at] + '0' }
+}
+
 // Reads a number as it's printed, such as "1234567897".
 pub fn Number.parse(text: Str) -> Number fails NumberError {
+  // It never corrects what was typed, and never refuses a number that was typed rightly.
+  claim if succeeds { is_typed_as(result.digits, text) }
+  claim every number: Number {
+    if is_typed_as(number.digits, text) { succeeds }
+  }
+
   if text.size != 10 { fail NumberError.not_ten_digits }
 
   var digits: [Digit; 10] = [0; 10]
