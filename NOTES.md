@@ -5,6 +5,14 @@
   only refusing every such photo would keep it at none. So they get at most one guess for each walk
   along a line, and about one guess in a billion is a label by chance. A wavy label takes a few
   dozen guesses, where one sweep of a photo that isn't crowded may take 100,000.
+- **Is a second sweep worth a slightly higher chance of a false number?** Without it, a sharp label
+  by a tape or on a mat is often missed, and another label's number may be returned. With it, an
+  illegible label in such a place gives a false number an estimated 2 times in 10 million, against
+  1.3. A lower limit on a sweep's choices could win that back, but more photos would be crowded.
+- **May one label supply symbols that are hidden on another?** If only the left four symbols of
+  1234567897 show, above the right five of 1234567814, the answer is 1234567814. That's truly the
+  second label's number, but most of its digits were read from the first. Refusing it would also
+  refuse one label that's smudged so that no line sees both halves.
 
 ## Rules that must always hold
 1. I never get a number whose check digit is wrong.
@@ -25,6 +33,7 @@
   that place on other stripes. The seal isn't used to fill it in, since that would let a mixture of
   two labels through.
 - One end's guard may be smudged or out of view, as long as the other and all nine symbols are seen.
+  The guard's innermost stripe has to show too, since it marks where the symbols end.
 - A label that's too faint to read is only `:too_dark` if its paper is darker than mid-gray. One
   that's washed out or faded is `:obscured`.
 - A label that's mirrored reads as the same number. One that's light on dark isn't read.

@@ -65,7 +65,7 @@ A photo is crowded if the symbols that one sweep's lines agree on could be put t
 Of every photo:
 - **`read` ends, and never panics,** unless memory runs out.
 - **It gives exactly the same number or advice upside down.**
-- **A number is only returned if separate lines support it.** Each of its symbols was read from the photo's gray levels along two parallel lines that are at least 3.999 pixels apart. That gap is checked for each line, and a line that's too near, or that sticks out of the photo, is left out.
+- **A number is only returned if separate lines support it.** Each of its symbols was read from the gray levels of the photo, or of a smaller copy of it, along two parallel lines that are at least 3.999 pixels apart. That gap is checked for each line, and a line that's too near, or that sticks out of the photo, is left out.
 - **`:several_labels` is only given if two different numbers are supported.**
 - **If just one number is supported, it's returned, and two give `:several_labels`.** Any other advice means that none is supported. In a crowded photo, this is only proved of supported numbers that one line of their sweep saw whole.
 - **Two labels are never blended.** The answer is never a third number that's pieced together from their symbols, whatever else is misread. To get a third number, two lines have to agree on a symbol that's on neither label and completes that number's seal, and neither label may be supported itself (or in a crowded photo, both supported and seen whole).
@@ -78,7 +78,7 @@ Of the parts:
 The proofs stop at what the scan lines saw. A reader that found no stripes in any photo would pass them. They also take it that parallel work gives a plain loop's result, and that vector instructions do what their source says.
 
 ## What's only tested
-- That labels are found and read at all, even clean ones, and that stripes give the right symbols.
+- That labels are found and read at all, even clean ones, and that stripes give the right symbols. A label that isn't found isn't counted, so if there's another in view, that one's number is returned. reference/backdrops.stet draws the tapes, shadows and mats that make one hard to find.
 - That putting the bands of tiles and of the smaller scales together, joining tiles, finding edges and matching symbols give exactly what the plain reader does, and that one line leaves no trace in the buffers for the next. The two readers share the code that lays lines and chooses advice, which has tests of its own.
 - That a crowded photo's label is read when no line saw all of it, and that a number which is only pieced together from its doubtful symbols isn't. The chance of a false number is an estimate.
 - That the checks on scan lines never leave one out, and that the gap is measured rightly.
@@ -92,21 +92,21 @@ It has only been tried on the photos that it draws and the five in test/photos, 
 | Sharp, or slanted by up to 50° on both axes, or at an eighth of daylight with heavy noise | 100% |
 | Dim, noisy, slanted and streaked at once | 100% |
 | Rippled by 1 to 2.5 modules, and slanted by up to 30° on both axes | 100% |
-| Three streaks | 99% |
+| Three streaks | 100% |
 | Blurred by 0.4 to 0.7 modules | 99% |
-| Modules of 1.5 to 2 pixels | 93% |
+| Modules of 1.5 to 2 pixels | 96% |
 
-On its photos that can't be read, the advice names the true cause about nine times in ten, or six for a label that's far too small.
+On its photos that can't be read, the advice names the true cause about nine times in ten, or seven for a label that's far too small.
 
 ## Speed
-bench/day.stet reads a day's photos from drivers, one call at a time. These are its times for each read, on a shared Xeon at 2.2 GHz:
+bench/day.stet reads a day's photos from drivers, one call at a time. These are its times for each read, on a shared AMD EPYC:
 
 | | 12 megapixels | 1920 by 1080 |
 |-|-:|-:|
-| Four cores | 2.2 ms | 0.9 ms |
-| Four cores, without AVX-512 | 4.1 ms | 1.6 ms |
-| One core | 7.1 ms | 2.5 ms |
+| Four cores | 1.2 ms | 0.5 ms |
+| Four cores, without AVX-512 | 1.9 ms | 0.8 ms |
+| One core | 3.8 ms | 1.3 ms |
 
 A read of 12 megapixels takes about 3 MB besides the photo on one core. On four, what the threads keep for reuse brings that to about 15 MB.
 
-bench/speed.stet times tiny and awkward photos. Its slowest, 12 megapixels that are all patches of stripes, takes about 70 ms on four cores. Following leads takes time that grows with the square of a sweep's ballots, so 12 megapixels of illegible labels, edge to edge, take about as long.
+bench/speed.stet times tiny and awkward photos. Its slowest, 12 megapixels that are all patches of stripes, takes about 35 ms on four cores. Following leads takes time that grows with the square of a sweep's ballots, so 12 megapixels of illegible labels, in one tall column, can take about 100 ms.
