@@ -1,18 +1,7 @@
 # Notes
 
 ## Open questions about the spec
-- **Is a tiny chance of a false number all right in a crowded photo?** The chance mustn't rise, but
-  only refusing every such photo would keep it at none. So they get at most one guess for each walk
-  along a line, and about one guess in a billion is a label by chance. A wavy label takes a few
-  dozen guesses, where one sweep of a photo that isn't crowded may take 100,000.
-- **Is a second sweep worth a slightly higher chance of a false number?** Without it, a sharp label
-  by a tape or on a mat is often missed, and another label's number may be returned. With it, an
-  illegible label in such a place gives a false number an estimated 2 times in 10 million, against
-  1.3. A lower limit on a sweep's choices could win that back, but more photos would be crowded.
-- **May one label supply symbols that are hidden on another?** If only the left four symbols of
-  1234567897 show, above the right five of 1234567814, the answer is 1234567814. That's truly the
-  second label's number, but most of its digits were read from the first. Refusing it would also
-  refuse one label that's smudged so that no line sees both halves.
+None.
 
 ## Rules that must always hold
 1. I never get a number whose check digit is wrong.
@@ -21,13 +10,19 @@
 4. Two different labels in view never give me a number that's a mix of the two.
 5. Whatever is in the photo, I get a number or advice for retaking it, and never a crash.
 6. I'm only told that there's more than one label if two different numbers have been read.
+7. However many legible labels are in view, no number in my list is a mix of theirs.
+8. Every number in my list has a correct check digit, and separate lines have seen every part of it.
+9. Any photo gives me a list or advice, never a crash, and the same labels upside down.
 
 ## Other rules
-- Two or more legible labels, however many, ask for a photo of one. If only one can be read, its
-  number is returned.
+- In the single read, two or more legible labels, however many, ask for a photo of one. If only one
+  can be read, its number is returned.
 - Doubt alone isn't a second label, and doesn't cancel a number that was plainly read.
 - A wrong number is worse than a retake. The limit of 100,000 choices holds a sweep's chance of a
-  false number to 1 in 10,000, and that mustn't rise.
+  false number to 1 in 10,000, and that mustn't rise. The owner accepts the tiny chance that's added
+  by guesses in a crowded photo, and by an area's second sweep.
+- One label may supply symbols that are hidden on another, so long as the number is truly on a label
+  in view.
 - Two copies of the same label in view give its number.
 - A symbol that's hidden from top to bottom gives advice, unless the sweep saw the same symbol in
   that place on other stripes. The seal isn't used to fill it in, since that would let a mixture of
@@ -39,3 +34,13 @@
 - A label that's mirrored reads as the same number. One that's light on dark isn't read.
 - `sample.clean` needs modules of at least two pixels, so that all that it draws can be read.
 - A photo that's over 67,108,864 pixels wide or tall isn't searched, and gets advice.
+
+### The list
+- It has every legible label's number once, smallest first. If the single read gives a number, the
+  list has no other.
+- A number has one outline for each copy of its label. Copies that touch may share one, and one
+  label never has two. No corner is outside the photo.
+- A label that wasn't read follows the numbers, with an outline and its own advice, if separate
+  lines saw a guard and five of its symbols.
+- A number that may be pieced together from its neighbors is left out.
+- With nothing to list, the advice is the single read's, wherever that finds no number.
