@@ -11,6 +11,8 @@ pub data Ballot {
   // Tells the lines of a sweep apart. A line that crosses both guards casts two ballots.
   line: Int,
   symbols: [Symbol?; place_count],
+  // The line's sample that's nearest to the middle of each symbol that was read.
+  samples: [u32; place_count] = [0; place_count],
 }
 
 // How many modules a guard's edge may be out by.
@@ -155,9 +157,7 @@ simd fn try_guard(line: Int, edges: [F64], first: Size, edit ballots: List<Ballo
   size = head_size else guard_size(edges, first, tail_guard) else return
   is_forward = head_size is not none
   start = first + if is_forward { head_guard.size } else { tail_guard.size }
-  if walk(edges, start, size, is_forward) is some(symbols) {
-    ballots.push(Ballot { line, symbols })
-  }
+  if walk(line, edges, start, size, is_forward) is some(ballot) { ballots.push(ballot) }
 }
 
 // If this guard starts at edge `first`, returns how wide a symbol next to it would be. It measures
@@ -177,13 +177,8 @@ inline fn guard_size(edges: [F64], first: Int, guard: [Int]) -> F64? {
 // Reads symbols from the guard that ends at edge `start`, going toward the label's other end.
 // Narrow stripes can look like a small guard, and then one symbol often matches by chance, so it
 // returns none unless two do.
-inline fn walk(
-  edges: [F64],
-  start: Int,
-  first_width: F64,
-  is_forward: Bool,
-) -> [Symbol?; place_count]? {
-  var symbols: [Symbol?; place_count] = [none; place_count]
+inline fn walk(line: Int, edges: [F64], start: Int, first_width: F64, is_forward: Bool) -> Ballot? {
+  var symbols: [Symbol?; place_count] = [none; place_count], samples = [u32(0); place_count]
   var at = start, expected = edges[start], width = first_width, missed = 0, read_count = 0
   for step in 0..place_count {
     if at + symbol_stripes >= edges.size - fence_size { break }
@@ -194,7 +189,11 @@ inline fn walk(
     measured = row[symbol_stripes] - row[0]
     fits = (measured - width).abs() < width * (width_tolerance + 0.03 * F64(missed))
     if is_in_step & fits and symbol_at(row, is_forward) is some(symbol) {
-      symbols[if is_forward { step } else { place_count - 1 - step }] = symbol
+      place = if is_forward { step } else { place_count - 1 - step }
+      symbols[place] = symbol
+
+      // A mirrored line's edges are negative.
+      samples[place] = u32(((row[0] + 0.5 * measured).abs() + 0.5).to_int_clamped(0, 1 << 30))
       at += symbol_stripes
       (expected, width, missed) = (row[symbol_stripes], measured, 0)
       read_count += 1
@@ -206,7 +205,7 @@ inline fn walk(
     }
   }
 
-  if read_count >= 2 { symbols } else { none }
+  if read_count >= 2 { Ballot { line, symbols, samples } } else { none }
 }
 
 // Returns the edge that's nearest to `position`, from `start` on. Only every other edge goes the

@@ -54,6 +54,14 @@ test "half a label gives half a ballot" {
   expect seen(edges_of(number)[28..].list()) == [all_but(number, [0, 1, 2, 3])]
 }
 
+test "a ballot says where on its line each symbol is, from either end" {
+  cast = plain.cast(7, edges_of(Number(123_456_789)))
+  expect cast.size == 2
+  for ballot in cast {
+    expect ballot.samples == [60, 93, 126, 159, 192, 225, 258, 291, 324]
+  }
+}
+
 expect seen(List.filled_by(100, at => F64(3 * at))).is_empty()
 expect seen([]).is_empty()
 

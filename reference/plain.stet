@@ -241,11 +241,8 @@ pub fn cast(line: Int, crossed: [F64]) -> List<Ballot> {
     for first in 0..way.size - 5 by 2 {
       for (guard, is_forward) in [(head_guard.list(), true), (tail_guard.list(), false)] {
         size = guard_size(way, first, guard) else continue
-        seen = walk(way, first + guard.size, size, is_forward)
-        if seen.count(symbol => symbol is not none) >= 2 {
-          found.push(Ballot { line, symbols: seen })
-        }
-
+        ballot = walk(line, way, first + guard.size, size, is_forward)
+        if ballot.symbols.count(symbol => symbol is not none) >= 2 { found.push(ballot) }
         break
       }
     }
@@ -265,8 +262,8 @@ fn guard_size(way: [F64], first: Int, guard: [Int]) -> F64? {
   11.0 * module_size
 }
 
-fn walk(way: [F64], start: Int, first_width: F64, is_forward: Bool) -> [Symbol?; place_count] {
-  var seen: [Symbol?; place_count] = [none; place_count]
+fn walk(line: Int, way: [F64], start: Int, first_width: F64, is_forward: Bool) -> Ballot {
+  var seen = Ballot { line, symbols: [none; place_count] }
   var at = start, expected = way[start], width = first_width, missed = 0
   for step in 0..place_count {
     while at + 2 < way.size and way[at + 2] - expected < expected - way[at] { at += 2 }
@@ -277,7 +274,9 @@ fn walk(way: [F64], start: Int, first_width: F64, is_forward: Bool) -> [Symbol?;
     fits = (measured - width).abs() < width * (0.16 + 0.03 * F64(missed))
     head_first = if is_forward { way[at..at + 7].list() } else { way[at..at + 7].reversed() }
     if is_in_step and fits and match_symbol(head_first) is some(symbol) {
-      seen[if is_forward { step } else { place_count - 1 - step }] = symbol
+      place = if is_forward { step } else { place_count - 1 - step }
+      middle = (way[at] + measured / 2.0).abs().round().to_int() else panic("too far")
+      (seen.symbols[place], seen.samples[place]) = (symbol, u32(middle))
       at += 6
       (expected, width, missed) = (way[at], measured, 0)
     } else {
