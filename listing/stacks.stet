@@ -1,0 +1,121 @@
+// Sorts a sweep's ballots by where they were cast. A stack is those that line up along the bars,
+// which is one label, or a column of them.
+
+import ../code/stripes { symbol_modules }
+import ../code/symbols { Place, Symbol, place_count }
+import ../reader/ballots { Ballot }
+import ../reader/lines { Line }
+import ../reader/sweep { Depth, Sweep }
+import ../reader/vector { Vector }
+
+// What's known of a label's symbols.
+pub type Partial = [Symbol?; place_count]
+
+pub type PlaceCount = Int where 0 <= it <= place_count
+
+pub fn known_count(symbols: Partial) -> PlaceCount { symbols.count(symbol => symbol is not none) }
+
+// Returns in how many places the two have the same symbol, and in how many a different one.
+pub fn compare(one: Partial, other: Partial) -> (PlaceCount, PlaceCount) {
+  var same = 0, different = 0
+  for place in 0..place_count {
+    if one[place] is some(symbol) and other[place] is some(rival) {
+      if symbol == rival { same += 1 } else { different += 1 }
+    }
+  }
+
+  (same, different)
+}
+
+// Where a line's sample is in the original photo, from its top left corner.
+pub fn point_at(line: Line, depth: Depth, sample: u32) -> Vector {
+  in_layer = line.start.plus(line.step.times(F64(sample)))
+  in_layer.plus(Vector { x: 0.5, y: 0.5 }).times(F64(1 << depth))
+}
+
+// What one line saw of one label, from both of its ends. Sizes are in the sweep's pixels.
+pub data Crossing {
+  ballot: Ballot,
+  // Where the line meets the label's middle symbol, across the bars and along them.
+  x: F64,
+  y: F64,
+  // It's negative if the line meets the label's tail first.
+  module_size: F64,
+}
+
+// Returns none if the ballot has no symbols, or no such line.
+fn Crossing.of(ballot: Ballot, lines: [Line]) -> Crossing? {
+  line = try lines.get(ballot.line)
+  first = try ballot.symbols.find_where(symbol => symbol is not none)
+  last = try ballot.symbols.find_last_where(symbol => symbol is not none)
+  width = (F64(ballot.samples[last]) - F64(ballot.samples[first])) / F64(last - first)
+  sample = F64(ballot.samples[first]) + F64(place_count / 2 - first) * width
+  middle = line.start.plus(line.step.times(sample))
+  Crossing {
+    ballot,
+    x: -middle.dot(line.side.quarter_turn()),
+    y: middle.dot(line.side),
+    module_size: width / F64(symbol_modules),
+  }
+}
+
+// How many modules apart the two are, along the bars.
+pub fn Crossing.gap_to(self, other: Crossing) -> F64 { ((other.y - @y) / @module_size).abs() }
+
+// Crossings that are more modules apart than this are taken to be on different labels.
+pub const max_gap = 44.0
+
+// In perspective, a label's two ends can disagree by this many modules on where its middle is.
+const max_shift = 20.0
+
+// The bars may be this far off a sweep's own direction, which is 22 degrees.
+const max_lean = 0.4
+
+fn Crossing.lines_up_with(self, other: Crossing) -> Bool {
+  0.5 < other.module_size / @module_size < 2.0
+    and @gap_to(other) <= max_gap
+    and ((other.x - @x) / @module_size).abs() < max_shift + max_lean * @gap_to(other)
+}
+
+// Each stack's crossings are in the order of their lines.
+pub fn find(swept: Sweep) -> List<List<Crossing>> {
+  var all = List<List<Crossing>>()
+  for cast in swept.ballots.chunks_by(ballot => ballot.line) {
+    for crossing in crossings_of(cast, swept.lines) {
+      // A stack's very last crossing may be a stray from a false guard.
+      found = all.find_where(stack => stack.last_items(4).any(last => last.lines_up_with(crossing)))
+      if found is some(at) { all[at].push(crossing) } else { all.push([crossing]) }
+    }
+  }
+
+  all
+}
+
+// Joins those of one line's ballots that are in the same place, and don't differ.
+fn crossings_of(cast: [Ballot], lines: [Line]) -> List<Crossing> {
+  var all = List<Crossing>()
+  for ballot in cast {
+    next = Crossing.of(ballot, lines) else continue
+    found = all.find_where(
+      known => known.lines_up_with(next) and compare(known.ballot.symbols, ballot.symbols).1 == 0
+    )
+    if found is some(at) {
+      all[at] = Crossing.of(join(all[at].ballot, ballot), lines) else continue
+    } else {
+      all.push(next)
+    }
+  }
+
+  all
+}
+
+fn join(one: Ballot, other: Ballot) -> Ballot {
+  var both = one
+  for place in 0..place_count {
+    if one.symbols[place] is none {
+      (both.symbols[place], both.samples[place]) = (other.symbols[place], other.samples[place])
+    }
+  }
+
+  both
+}
