@@ -10,7 +10,7 @@ import ./ballots { Ballot }
 import ./votes { is_seen_twice, supports }
 
 // No two labels share this many symbols, so a lead belongs to just one.
-const min_symbols = 5
+pub const min_symbols = 5
 
 // Whether one walk along a line saw all of the number's label.
 pub spec fn is_seen_whole(ballots: [Ballot], number: Number) -> Bool {

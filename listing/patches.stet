@@ -1,0 +1,173 @@
+// Divides a sweep's stacks into patches, each of which is one label or a band of one.
+
+import ../code/number { Number }
+import ../code/symbols { Place, Symbol, Symbols, decode, encode, place_count, symbol_count }
+import ../reader/leads { min_symbols }
+import ../reader/sweep { Sweep }
+import ./frame { Frame, Spot }
+import ./stacks { Crossing, Partial, compare, known_count, max_gap }
+
+// Neighboring lines of one sweep that saw the same label.
+pub data Patch {
+  // A guess at its number, which hasn't been checked.
+  number: Number?,
+  // The symbols that two of its lines saw.
+  symbols: Partial,
+  spots: List<Spot>,
+  frame: Frame,
+  // The least and the greatest y of its bars, in that frame.
+  top: F64,
+  bottom: F64,
+}
+
+// `hints` are numbers that have been read already, and may be in this sweep.
+pub fn find(swept: Sweep, hints: [Number]) -> List<Patch> {
+  stacks.find(swept).flat_map(stack => divide(stack, swept, hints))
+}
+
+// Each patch grows from the fullest crossing that's left. Those with a number go first, so that a
+// misread crossing can't take their lines.
+fn divide(stack: [Crossing], swept: Sweep, hints: [Number]) -> List<Patch> {
+  var seeds = List.filled_by(stack.size, at => at)
+  seeds.sort_by_int(at => -known_count(stack[at].ballot.symbols))
+
+  var known = hints.map(spelling), is_taken = List.filled(stack.size, false), all = List<Patch>()
+  for needs_number in [true, false] {
+    var failed: Partial = [none; place_count]
+    for seed in seeds {
+      seen = stack[seed].ballot.symbols
+      if is_taken[seed] { continue }
+      if needs_number and (known_count(seen) < min_symbols or seen == failed) { continue }
+
+      match_found = known.first_where(label => compare(label, seen).0 >= min_symbols)
+      symbols = match_found else complete(stack[seed], stack)
+      if number_of(symbols) is not none {
+        known.push_unique(symbols)
+      } else if needs_number {
+        failed = seen
+        continue
+      }
+
+      members = grow(stack, seed, symbols, edit is_taken)
+      if Patch.of(members, symbols, swept) is some(patch) { all.push(patch) }
+    }
+  }
+
+  all
+}
+
+pub fn spelling(number: Number) -> Partial {
+  var symbols: Partial = [none; place_count]
+  for place, symbol in encode(number) { symbols[place] = symbol }
+  symbols
+}
+
+fn number_of(symbols: Partial) -> Number? {
+  var whole: Symbols = [0; place_count]
+  for place in 0..place_count { whole[place] = try symbols[place] }
+  decode(whole)
+}
+
+// Whether the two could be one label, with a misread symbol or two if enough of the rest match.
+fn agree(one: Partial, other: Partial) -> Bool {
+  (same, different) = compare(one, other)
+  different == 0 or same >= min_symbols
+}
+
+// Makes one guess at a crossing's label, from those near it that agree with it. The seal plays no
+// part in that, so the guess has one chance in a billion of being a false number.
+fn complete(seed: Crossing, stack: [Crossing]) -> Partial {
+  commonest(
+    stack.filter(
+      other => seed.gap_to(other) <= max_gap and agree(seed.ballot.symbols, other.ballot.symbols)
+    )
+  )
+}
+
+// Returns the symbol that most lines saw in each place, if two did.
+fn commonest(crossings: [Crossing]) -> Partial {
+  var symbols: Partial = [none; place_count]
+  for place in 0..place_count {
+    var counts = [0; symbol_count], lines = [-1; symbol_count], most = 1
+    for crossing in crossings {
+      symbol = crossing.ballot.symbols[place] else continue
+      if lines[symbol] == crossing.ballot.line { continue }
+      lines[symbol] = crossing.ballot.line
+      counts[symbol] += 1
+      if counts[symbol] > most { (symbols[place], most) = (symbol, counts[symbol]) }
+    }
+  }
+
+  symbols
+}
+
+// A patch ends at a gap of this many modules. The margins of two labels that touch are wider.
+const max_band_gap = 6.0
+
+// Takes the crossings to each side of the seed that have these symbols, as far as the first gap.
+fn grow(stack: [Crossing], seed: Size, symbols: Partial, edit is_taken: [Bool]) -> List<Crossing> {
+  require seed < stack.size, is_taken.size == stack.size
+
+  var members: List<Crossing> = [stack[seed]]
+  is_taken[seed] = true
+  for is_upward in [true, false] {
+    var last = stack[seed]
+    for distance in 1..if is_upward { seed + 1 } else { stack.size - seed } {
+      at = if is_upward { seed - distance } else { seed + distance }
+      next = stack[at]
+      is_next_line = (i128(next.ballot.line) - i128(last.ballot.line)).abs() <= 1
+      if not is_next_line and last.gap_to(next) > max_band_gap { break }
+
+      // A line that runs from one label into the next can be in both patches.
+      (same, different) = compare(symbols, next.ballot.symbols)
+      if same >= min_symbols or same > 0 and different == 0 and not is_taken[at] {
+        members.push(next)
+        is_taken[at] = true
+        last = next
+      }
+    }
+
+    if is_upward { members.reverse() }
+  }
+
+  members
+}
+
+// Returns none unless two lines agree on two of the symbols.
+fn Patch.of(members: [Crossing], guess: Partial, swept: Sweep) -> Patch? {
+  symbols = commonest(members)
+  if compare(symbols, guess).0 < 2 { return none }
+
+  var spots = List<Spot>()
+  for member in members {
+    line = try swept.lines.get(member.ballot.line)
+    for place, symbol in member.ballot.symbols {
+      if symbol is none or symbol != guess[place] { continue }
+      point = stacks.point_at(line, swept.depth, member.ballot.samples[place])
+      spots.push(Spot { place, point })
+    }
+  }
+
+  [first, second, ..] = swept.lines else return none
+  module_size = (try members.get(members.size / 2)).module_size
+  across = first.side.quarter_turn().times(-1.0 / (module_size * F64(1 << swept.depth)))
+  posed = Frame.fit(spots, across)
+
+  var top = F64.infinity(), bottom = -F64.infinity()
+  for spot in spots {
+    y = posed.on_label(spot.point).y
+    if y < top { top = y }
+    if y > bottom { bottom = y }
+  }
+
+  // The bars end somewhere between the last line that saw them and the next.
+  margin = 0.5 * (second.distance() - first.distance()) / module_size.abs()
+  Patch {
+    number: number_of(guess),
+    symbols,
+    spots,
+    frame: posed,
+    top: top - margin,
+    bottom: bottom + margin,
+  }
+}

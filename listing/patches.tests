@@ -1,0 +1,26 @@
+import ../reader/photo { Photo }
+import ../reader/survey
+import ../reference/sheets
+
+// These share their first four symbols.
+const numbers = List.filled_by(6, at => Number(123_456_780 + at))
+
+// Leaves out the scraps that false guards give.
+fn patches_in(picture: Photo) -> List<Patch> {
+  find(survey.survey(picture).sweeps[0], []).filter(patch => known_count(patch.symbols) >= 5)
+}
+
+test "each label of a column is one patch, as tall as its bars" {
+  found = patches_in(sheets.column(numbers))
+  expect found.size == numbers.size
+  expect numbers.all(number => found.any(patch => patch.number == number))
+  expect found.all(patch => (patch.bottom - patch.top).is_near(20.0, 5.0))
+}
+
+test "so it is with a strap down the column, but none has a number" {
+  found = patches_in(sheets.painted(sheets.column(numbers), 260, 0, 280, 360, 0))
+  expect found.size == numbers.size and found.all(patch => patch.number is none)
+  for number in numbers {
+    expect found.any(patch => compare(patch.symbols, spelling(number)) == (8, 0))
+  }
+}
