@@ -4,7 +4,8 @@ import ../code/number { Number }
 import ../code/symbols { Place, Symbol, Symbols, decode, encode, place_count, symbol_count }
 import ../reader/leads { min_symbols }
 import ../reader/sweep { Sweep }
-import ./frame { Frame, Spot }
+import ./frame { Spot }
+import ./region { Region }
 import ./stacks { Crossing, Partial, compare, known_count, max_gap }
 
 // Neighboring lines of one sweep that saw the same label.
@@ -13,11 +14,7 @@ pub data Patch {
   number: Number?,
   // The symbols that two of its lines saw.
   symbols: Partial,
-  spots: List<Spot>,
-  frame: Frame,
-  // The least and the greatest y of its bars, in that frame.
-  top: F64,
-  bottom: F64,
+  region: Region,
 }
 
 // `hints` are numbers that have been read already, and may be in this sweep.
@@ -151,23 +148,8 @@ fn Patch.of(members: [Crossing], guess: Partial, swept: Sweep) -> Patch? {
   [first, second, ..] = swept.lines else return none
   module_size = (try members.get(members.size / 2)).module_size
   across = first.side.quarter_turn().times(-1.0 / (module_size * F64(1 << swept.depth)))
-  posed = Frame.fit(spots, across)
-
-  var top = F64.infinity(), bottom = -F64.infinity()
-  for spot in spots {
-    y = posed.on_label(spot.point).y
-    if y < top { top = y }
-    if y > bottom { bottom = y }
-  }
 
   // The bars end somewhere between the last line that saw them and the next.
   margin = 0.5 * (second.distance() - first.distance()) / module_size.abs()
-  Patch {
-    number: number_of(guess),
-    symbols,
-    spots,
-    frame: posed,
-    top: top - margin,
-    bottom: bottom + margin,
-  }
+  Patch { number: number_of(guess), symbols, region: Region.fit(spots, across, margin) }
 }

@@ -14,7 +14,7 @@ test "each label of a column is one patch, as tall as its bars" {
   found = patches_in(sheets.column(numbers))
   expect found.size == numbers.size
   expect numbers.all(number => found.any(patch => patch.number == number))
-  expect found.all(patch => (patch.bottom - patch.top).is_near(20.0, 5.0))
+  expect found.all(patch => patch.region.height().is_near(20.0, 5.0))
 }
 
 test "so it is with a strap down the column, but none has a number" {

@@ -1,0 +1,87 @@
+// The part of a photo that a label's bars take up.
+
+import ../code/stripes { label_modules }
+import ../reader/vector { Vector }
+import ./frame { Frame, Spot }
+
+// It's the label's whole length, from the highest of the spots to the lowest.
+pub type Region {
+  spots: List<Spot>,
+  frame: Frame,
+  // The mean x of the spots, which is where the frame is surest.
+  middle_x: F64,
+  // These are `margin` beyond the spots.
+  top: F64,
+  bottom: F64,
+  margin: F64,
+}
+
+// `guess` is roughly how many modules each pixel is toward the label's tail.
+pub fn Region.fit(take spots: List<Spot>, guess: Vector, margin: F64) -> Region {
+  posed = Frame.fit(spots, guess)
+  var top = F64.infinity(), bottom = -F64.infinity()
+  for spot in spots {
+    y = posed.on_label(spot.point).y
+    if y < top { top = y }
+    if y > bottom { bottom = y }
+  }
+
+  middle_x = spots.sum(spot => frame.modules_to(spot.place)) / F64(spots.size)
+  Region { spots, frame: posed, middle_x, top: top - margin, bottom: bottom + margin, margin }
+}
+
+// In modules.
+pub fn Region.height(self) -> F64 { @bottom - @top }
+
+// The point in the photo that's halfway down the bars, `x` modules from the head.
+pub fn Region.midline(self, x: F64) -> Vector {
+  @frame.in_photo(Vector { x, y: (@top + @bottom) / 2.0 })
+}
+
+pub fn Region.covers(self, point: Vector) -> Bool {
+  at = @frame.on_label(point)
+  0.0 <= at.x <= F64(label_modules) and @top <= at.y <= @bottom
+}
+
+// In pixels from a photo's top left corner. Its bottom right corner is (width, height).
+pub data Point { x: Int, y: Int }
+
+pub Point is Shown {
+  fn text(self) -> Text { "({@x}, {@y})" }
+}
+
+// The corners of a label's bars, in order round the rim.
+pub data Outline { corners: [Point; 4] }
+
+pub Outline is Shown {
+  fn text(self) -> Text { "{@corners[0]}, {@corners[1]}, {@corners[2]}, {@corners[3]}" }
+}
+
+// A photo's size, and whether it was scanned upside down.
+pub data View { width: Size, height: Size, is_turned: Bool }
+
+pub fn View.shows(self, point: Vector) -> Bool {
+  0.0 <= point.x <= F64(@width) and 0.0 <= point.y <= F64(@height)
+}
+
+// Outlines as much of the label as is in view, the way up that the photo was taken.
+pub fn Region.outline(self, view: View) -> Outline {
+  var head = 0, tail = label_modules
+  while head < tail and not view.shows(@midline(F64(head))) { head += 1 }
+  while head < tail and not view.shows(@midline(F64(tail))) { tail -= 1 }
+  Outline {
+    corners: [
+      @corner(head, @top, view),
+      @corner(tail, @top, view),
+      @corner(tail, @bottom, view),
+      @corner(head, @bottom, view),
+    ],
+  }
+}
+
+fn Region.corner(self, along: Int, down: F64, view: View) -> Point {
+  point = @frame.in_photo(Vector { x: F64(along), y: down })
+  x = point.x.round().to_int_clamped(0, view.width)
+  y = point.y.round().to_int_clamped(0, view.height)
+  if view.is_turned { Point { x: view.width - x, y: view.height - y } } else { Point { x, y } }
+}
