@@ -1,5 +1,6 @@
 // Divides a sweep's stacks into patches, each of which is one label or a band of one.
 
+import parallel
 import ../code/number { Number }
 import ../code/symbols { Place, Symbol, Symbols, decode, encode, place_count, symbol_count }
 import ../reader/leads { min_symbols }
@@ -12,19 +13,30 @@ import ./stacks { Crossing, Partial, compare, known_count, max_gap }
 pub data Patch {
   // A guess at its number, which hasn't been checked.
   number: Number?,
-  // The symbols that two of its lines saw.
+  // That number's symbols, or else those that two of its lines saw.
   symbols: Partial,
   region: Region,
+  // How many symbols its lines saw that fit it, less three for each that didn't.
+  clarity: F64,
+  // Which of the photo's sweeps it's in, and which of that sweep's lines it starts and ends at.
+  sweep: Size,
+  first_line: Int,
+  last_line: Int,
 }
 
-// `hints` are numbers that have been read already, and may be in this sweep.
-pub fn find(swept: Sweep, hints: [Number]) -> List<Patch> {
-  stacks.find(swept).flat_map(stack => divide(stack, swept, hints))
+// `hints` are the numbers that the single read found, for sweeps that were too crowded to pool.
+pub fn find(sweeps: [Sweep], hints: [Number]) -> List<Patch> {
+  parallel.filled_by(sweeps.size, at => find_in(sweeps[at], at, hints)).flatten()
+}
+
+fn find_in(swept: Sweep, index: Size, hints: [Number]) -> List<Patch> {
+  likely = if swept.numbers is some(pooled) { pooled[..] } else { hints }
+  stacks.find(swept).flat_map(stack => divide(stack, swept, index, likely))
 }
 
 // Each patch grows from the fullest crossing that's left. Those with a number go first, so that a
 // misread crossing can't take their lines.
-fn divide(stack: [Crossing], swept: Sweep, hints: [Number]) -> List<Patch> {
+fn divide(stack: [Crossing], swept: Sweep, index: Size, hints: [Number]) -> List<Patch> {
   var seeds = List.filled_by(stack.size, at => at)
   seeds.sort_by_int(at => -known_count(stack[at].ballot.symbols))
 
@@ -46,7 +58,7 @@ fn divide(stack: [Crossing], swept: Sweep, hints: [Number]) -> List<Patch> {
       }
 
       members = grow(stack, seed, symbols, edit is_taken)
-      if Patch.of(members, symbols, swept) is some(patch) { all.push(patch) }
+      if Patch.of(members, symbols, swept, index) is some(patch) { all.push(patch) }
     }
   }
 
@@ -131,17 +143,18 @@ fn grow(stack: [Crossing], seed: Size, symbols: Partial, edit is_taken: [Bool]) 
 }
 
 // Returns none unless two lines agree on two of the symbols.
-fn Patch.of(members: [Crossing], guess: Partial, swept: Sweep) -> Patch? {
-  symbols = commonest(members)
-  if compare(symbols, guess).0 < 2 { return none }
+fn Patch.of(members: [Crossing], guess: Partial, swept: Sweep, index: Size) -> Patch? {
+  (number, seen) = (number_of(guess), commonest(members))
+  if compare(seen, guess).0 < 2 { return none }
 
-  var spots = List<Spot>()
+  symbols = if number is none { seen } else { guess }
+  var spots = List<Spot>(), misfits = 0.0
   for member in members {
     line = try swept.lines.get(member.ballot.line)
     for place, symbol in member.ballot.symbols {
-      if symbol is none or symbol != guess[place] { continue }
+      if symbol is none { continue }
       point = stacks.point_at(line, swept.depth, member.ballot.samples[place])
-      spots.push(Spot { place, point })
+      if symbol == symbols[place] { spots.push(Spot { place, point }) } else { misfits += 1.0 }
     }
   }
 
@@ -151,5 +164,13 @@ fn Patch.of(members: [Crossing], guess: Partial, swept: Sweep) -> Patch? {
 
   // The bars end somewhere between the last line that saw them and the next.
   margin = 0.5 * (second.distance() - first.distance()) / module_size.abs()
-  Patch { number: number_of(guess), symbols, region: Region.fit(spots, across, margin) }
+  Patch {
+    number,
+    symbols,
+    clarity: F64(spots.size) - 3.0 * misfits,
+    region: Region.fit(spots, across, margin),
+    sweep: index,
+    first_line: (try members.first()).ballot.line,
+    last_line: (try members.last()).ballot.line,
+  }
 }

@@ -7,7 +7,7 @@ const numbers = List.filled_by(6, at => Number(123_456_780 + at))
 
 // Leaves out the scraps that false guards give.
 fn patches_in(picture: Photo) -> List<Patch> {
-  find(survey.survey(picture).sweeps[0], []).filter(patch => known_count(patch.symbols) >= 5)
+  find(survey.survey(picture).sweeps[..1], []).filter(patch => known_count(patch.symbols) >= 5)
 }
 
 test "each label of a column is one patch, as tall as its bars" {

@@ -1,0 +1,41 @@
+import ../reader/areas { Area }
+import ../reader/layer { Layer }
+import ../reader/leads
+import ../reader/photo { Photo }
+import ../reader/plans { Plan }
+import ../reference/sheets
+
+// Each of these has three of the mix's symbols.
+const parts = ["1234561262", "8647457897", "3691267540"].map(text => Number.parse(text))
+const mix = Number(123_456_789)
+
+fn swept_at(picture: Photo, shear: F64) -> Sweep {
+  (right, bottom) = (F64(picture.width), F64(picture.height))
+  centers =
+    [(0.0, 0.0), (right, 0.0), (0.0, bottom), (right, bottom)].map(((x, y)) => Vector { x, y })
+  area = Area { centers, across: Vector { x: 1.0, y: 0.0 } }
+  Sweep.of(Layer.of(picture), 0, Plan { area, shear }) else panic("it has stripes")
+}
+
+fn settled(sweeps: [Sweep]) -> Set<Text> {
+  all = patches.find(sweeps, [])
+  Set.of(all.filter_map(patch => settle(patch, all, sweeps)).map(number => "{number}"))
+}
+
+test "a mix is left out even if lines that run askew see most of it" {
+  picture = sheets.column(parts)
+  askew = swept_at(picture, each(0.3, 0.4, 0.5))
+  expect askew.ballots.any(ballot => stacks.compare(ballot.symbols, patches.spelling(mix)).0 >= 5)
+  expect settled([askew, swept_at(picture, 0.0)]) == Set.of(parts.map(number => "{number}"))
+}
+
+test "so it is if its parts can't be read" {
+  var picture = sheets.column(parts)
+  for row, left in [260, 60, 60] {
+    picture = sheets.painted(picture, left, 60 * row, left + 25, 60 * row + 60, 0)
+  }
+
+  askew = swept_at(picture, each(0.1, 0.2, 0.3, 0.4, 0.5))
+  expect askew.numbers == [mix].list()
+  expect settled([askew, swept_at(picture, 0.0)]).is_empty()
+}
