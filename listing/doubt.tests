@@ -39,3 +39,12 @@ test "so it is if its parts can't be read" {
   expect askew.numbers == [mix].list()
   expect settled([askew, swept_at(picture, 0.0)]).is_empty()
 }
+
+test "so it is if every line runs askew, with or without other labels in the column" {
+  others = List.filled_by(each(0, 2, 8), at => Number(111_111_111 * at + 1_234_567))
+  picture = sheets.column(others[..others.size / 2] + parts + others[others.size / 2..])
+  shear = F64(each(-20..=20)) / 20.0
+  found = settled([swept_at(picture, shear)])
+  expect not found.has("{mix}")
+  if shear.abs() <= 0.2 { expect found.size == parts.size + others.size }
+}

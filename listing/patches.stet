@@ -7,6 +7,7 @@ import ../reader/leads { min_symbols }
 import ../reader/sweep { Sweep }
 import ./frame { Spot }
 import ./region { Region }
+import ./rows
 import ./stacks { Crossing, Partial, compare, known_count, max_gap }
 
 // Neighboring lines of one sweep that saw the same label.
@@ -31,7 +32,18 @@ pub fn find(sweeps: [Sweep], hints: [Number]) -> List<Patch> {
 
 fn find_in(swept: Sweep, index: Size, hints: [Number]) -> List<Patch> {
   likely = if swept.numbers is some(pooled) { pooled[..] } else { hints }
-  stacks.find(swept).flat_map(stack => divide(stack, swept, index, likely))
+  var all = List<Patch>()
+  for stack in take stacks.find(swept) {
+    all.append(divide(rows.straighten(stack, spacing_of(swept)), swept, index, likely))
+  }
+
+  all
+}
+
+// How many pixels apart the lines are, along the bars.
+fn spacing_of(swept: Sweep) -> F64 {
+  [first, second, ..] = swept.lines else return 0.0
+  (second.distance() - first.distance()) * first.step.length()
 }
 
 // Each patch grows from the fullest crossing that's left. Those with a number go first, so that a
@@ -148,29 +160,30 @@ fn Patch.of(members: [Crossing], guess: Partial, swept: Sweep, index: Size) -> P
   if compare(seen, guess).0 < 2 { return none }
 
   symbols = if number is none { seen } else { guess }
-  var spots = List<Spot>(), misfits = 0.0
+  var spots = List<Spot>(), misfits = 0.0, first_line = swept.lines.size, last_line = 0
   for member in members {
-    line = try swept.lines.get(member.ballot.line)
     for place, symbol in member.ballot.symbols {
       if symbol is none { continue }
-      point = stacks.point_at(line, swept.depth, member.ballot.samples[place])
+      line = stacks.drifted(member.ballot.line, place, member.drift)
+      (first_line, last_line) = (min(first_line, line), max(last_line, line))
+      point = stacks.point_at(try swept.lines.get(line), swept.depth, member.ballot.samples[place])
       if symbol == symbols[place] { spots.push(Spot { place, point }) } else { misfits += 1.0 }
     }
   }
 
-  [first, second, ..] = swept.lines else return none
+  side = (try swept.lines.first()).side
   module_size = (try members.get(members.size / 2)).module_size
-  across = first.side.quarter_turn().times(-1.0 / (module_size * F64(1 << swept.depth)))
+  across = side.quarter_turn().times(-1.0 / (module_size * F64(1 << swept.depth)))
 
   // The bars end somewhere between the last line that saw them and the next.
-  margin = 0.5 * (second.distance() - first.distance()) / module_size.abs()
+  margin = 0.5 * spacing_of(swept) / module_size.abs()
   Patch {
     number,
     symbols,
     clarity: F64(spots.size) - 3.0 * misfits,
     region: Region.fit(spots, across, margin),
     sweep: index,
-    first_line: (try members.first()).ballot.line,
-    last_line: (try members.last()).ballot.line,
+    first_line,
+    last_line,
   }
 }

@@ -41,6 +41,13 @@ pub data Crossing {
   y: F64,
   // It's negative if the line meets the label's tail first.
   module_size: F64,
+  // If it was regrouped, how many lines further on each symbol was seen than the one before.
+  drift: F64 = 0.0,
+}
+
+// Returns the line that's reached at `place`, by drifting from `line` at the middle symbol.
+pub fn drifted(line: Int, place: Place, drift: F64) -> Int {
+  (F64(line) + (drift * F64(place - place_count / 2)).round()).to_int_clamped()
 }
 
 // Returns none if the ballot has no symbols, or no such line.
