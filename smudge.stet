@@ -6,6 +6,8 @@ must not panic
 
 import ./code/number
 import ./code/symbols { encode, place_count }
+import ./listing/listing
+import ./listing/region
 import ./reader/advice
 import ./reader/ballots { Ballot }
 import ./reader/leads { has_several, is_seen_whole }
@@ -16,8 +18,12 @@ import ./reader/votes { supports }
 
 pub type Advice = advice.Advice
 pub type Digit = number.Digit
+pub type Listing = listing.Listing
 pub type Number = number.Number
 pub type NumberError = number.NumberError
+pub type Outline = region.Outline
+pub type Point = region.Point
+pub type ReadLabel = listing.ReadLabel
 pub type Serial = number.Serial
 pub type Photo = photo.Photo
 pub type WrongSize = photo.WrongSize
@@ -31,6 +37,12 @@ pub fn read(picture: Photo) -> Reading {
   claim terminates
 
   decide(survey.survey(picture), picture)
+}
+
+// Returns every label in a photo and where it is, or advice if there's none to list.
+pub fn list(picture: Photo) -> Listing {
+  seen = survey.survey(picture)
+  listing.make(seen, picture, numbers_in(seen.sweeps) else follow_leads(seen.sweeps))
 }
 
 // The answer rests on numbers that the scan lines support, and overlooks none that has to count.

@@ -1,6 +1,5 @@
 import ../reader/areas { Area }
 import ../reader/layer { Layer }
-import ../reader/leads
 import ../reader/photo { Photo }
 import ../reader/plans { Plan }
 import ../reference/sheets

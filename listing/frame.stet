@@ -20,7 +20,7 @@ pub type Frame {
   origin: Vector,
   origin_x: F64,
   // How much x grows for each pixel there.
-  across: Vector,
+  pub readonly across: Vector,
   // The share by which the label seems to grow for each pixel, as it comes nearer to the camera.
   growth: Vector,
   // How far the label's length runs along its bars, for each module across them.

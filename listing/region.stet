@@ -43,6 +43,46 @@ pub fn Region.covers(self, point: Vector) -> Bool {
   0.0 <= at.x <= F64(label_modules) and @top <= at.y <= @bottom
 }
 
+// A point among its spots.
+pub fn Region.middle(self) -> Vector { @midline(@middle_x) }
+
+// Returns the one region that has the spots of both.
+pub fn Region.joined(self, other: Region) -> Region {
+  Region.fit(@spots + other.spots, @frame.across, @margin)
+}
+
+// How another region lies beside this one, in modules along the bars.
+pub data Pairing {
+  // It's negative if they overlap.
+  gap: F64,
+  // The middle of that gap, in the photo.
+  between: Vector,
+}
+
+// A label's bars are 44 modules tall, and seem this tall if it's slanted by 55 degrees. Two labels
+// span at least 96.
+const max_height = 78.0
+
+// Returns none unless the two could be parts of one label, or of copies that touch.
+pub fn Region.pair_with(self, other: Region) -> Pairing? {
+  if not @lines_up_with(other) { return none }
+
+  top = @frame.on_label(other.frame.in_photo(Vector { x: other.middle_x, y: other.top })).y
+  bottom = @frame.on_label(other.frame.in_photo(Vector { x: other.middle_x, y: other.bottom })).y
+  (upper, lower) = (min(@bottom, bottom), max(@top, top))
+  if upper < lower and max(@bottom, bottom) - min(@top, top) > max_height { return none }
+
+  between = @frame.in_photo(Vector { x: @middle_x, y: (upper + lower) / 2.0 })
+  Pairing { gap: lower - upper, between }
+}
+
+// Whether the other's symbols are where this frame has them. It's less sure far from its own spots.
+fn Region.lines_up_with(self, other: Region) -> Bool {
+  shift = @frame.on_label(other.middle()).x - other.middle_x
+  stretch = other.frame.across.dot(@frame.across) / @frame.across.dot(@frame.across)
+  0.5 < stretch < 2.0 and shift.abs() < 11.0 + 0.25 * (other.middle_x - @middle_x).abs()
+}
+
 // In pixels from a photo's top left corner. Its bottom right corner is (width, height).
 pub data Point { x: Int, y: Int }
 

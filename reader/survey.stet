@@ -15,7 +15,11 @@ import ./votes { is_crowded, supports }
 
 // `quarters` has the photo at a quarter of its size, at a sixteenth, and so on. The scales between
 // those are halved layers.
-pub type Survey { pub readonly sweeps: List<Sweep>, quarters: List<Photo>, is_turned: Bool }
+pub type Survey {
+  pub readonly sweeps: List<Sweep>,
+  quarters: List<Photo>,
+  pub readonly is_turned: Bool,
+}
 
 // Whether two separate lines of one sweep saw each symbol of the number's label.
 pub spec fn Survey.supports(self, number: Number) -> Bool {
