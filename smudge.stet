@@ -26,6 +26,7 @@ pub type Point = region.Point
 pub type ReadLabel = listing.ReadLabel
 pub type Serial = number.Serial
 pub type Photo = photo.Photo
+pub type UnreadLabel = listing.UnreadLabel
 pub type WrongSize = photo.WrongSize
 
 pub type Reading = number(Number) | retake(Advice)

@@ -15,14 +15,33 @@ fn turned(outline: Outline, picture: Photo) -> Outline {
   Outline { corners }
 }
 
-// Returns the labels that were read, which have to turn exactly with the photo.
-fn numbers_in(picture: Photo) -> List<ReadLabel> {
-  :labels(numbered) = smudge.list(picture) else panic("nothing was listed")
-  expect smudge.list(picture.upside_down()) == :labels(numbered.map(label => {
-    ReadLabel { ..label, outlines: label.outlines.map(outline => turned(outline, picture)) }
-  }))
+// Returns a photo's labels, which have to turn exactly with it.
+fn listed(picture: Photo) -> (List<ReadLabel>, List<UnreadLabel>) {
+  :labels(numbered, unread) = smudge.list(picture) else panic("nothing was listed")
+  expect smudge.list(picture.upside_down()) == :labels(
+    numbered.map(label => {
+      ReadLabel { ..label, outlines: label.outlines.map(outline => turned(outline, picture)) }
+    }),
+    unread.map(label => UnreadLabel { ..label, outline: turned(label.outline, picture) }),
+  )
+  (numbered, unread)
+}
 
+// The same, for a photo whose labels are all legible.
+fn numbers_in(picture: Photo) -> List<ReadLabel> {
+  (numbered, unread) = listed(picture)
+  expect unread == []
   numbered
+}
+
+fn is_centered_in(outline: Outline, corners: [(Int, Int); 4]) -> Bool {
+  (x, y) = (outline.corners.sum(at => at.x) / 4, outline.corners.sum(at => at.y) / 4)
+  sides = List.filled_by(4, at => {
+    (from, to) = (corners[at], corners[(at + 1) % 4])
+    ((to.0 - from.0) * (y - from.1) - (to.1 - from.1) * (x - from.0)).sign()
+  })
+
+  sides.sum().abs() == 4
 }
 
 // Whether each corner is within 6 modules of the true one, from any corner and either way round.
@@ -101,4 +120,61 @@ test "a label that a smudge divides has one outline" {
 test "a blank photo gets the single read's advice" {
   expect smudge.list(Photo(640, 480, List.filled(640 * 480, u8(128)))) == :retake(:no_label)
   expect smudge.list(Photo(640, 480, List.filled(640 * 480, u8(5)))) == :retake(:too_dark)
+}
+
+const strapped: [u8] = embed "../test/photos/strapped.pgm"
+
+test "a label under a strap is listed as obscured" {
+  picture = pgm.decode(strapped)
+  (numbered, unread) = listed(picture)
+  expect numbered is [only]
+    and is_at(only, "2048573113", [(776, 484), (669, 190), (764, 148), (876, 456)])
+  expect unread.map(label => label.advice) == [:obscured]
+  expect is_centered_in(unread[0].outline, [(76, 71), (393, 145), (368, 259), (49, 198)])
+  expect smudge.read(picture) == :number(numbered[0].number)
+}
+
+test "two copies share a number, and a label that runs out of the photo is cut off" {
+  (numbered, unread) = listed(sample.draw(Scene {
+    labels: [
+      Label { number: parcel, x: -250.0, y: -200.0 },
+      Label { number: parcel, x: -250.0, y: each(0.0, 200.0), turn: each(0.0, 180.0) },
+      Label { number: Number.parse("5581209649"), x: 408.0 },
+    ],
+    width: 1000,
+    height: 600,
+  }))
+
+  expect numbered is [only] and only.number == parcel and only.outlines.size == 2
+  expect unread.map(label => label.advice) == [:cut_off]
+  expect is_near(unread[0].outline, [(723, 234), (1000, 234), (1000, 366), (723, 366)])
+}
+
+test "each unread label has advice of its own" {
+  strap = [Smudge { length: 200.0, width: 8.0, turn: 90.0 }].list()
+  (module_size, light, blur, why) = each(
+    (3.0, 1.0, 0.6, Advice.obscured),
+    (3.0, 0.12, 0.6, Advice.too_dark),
+    (1.8, 1.0, 0.0, Advice.too_far),
+    (3.0, 1.0, 1.6, Advice.blurred),
+  )
+  hidden = Label { number: Number(123_456_780), y: 85.0, module_size, smudges: strap }
+  both = [Label { number: parcel, y: -85.0 }, hidden].list()
+  (numbered, unread) = listed(sample.draw(Scene { labels: both, light, blur, noise: 1.0 }))
+  expect numbered.map(label => label.number) == [parcel]
+  expect unread.map(label => label.advice) == [why]
+}
+
+test "a label counts once if five symbols show, though a wide strap divides them" {
+  size = each(3, 12)
+  picture = sheets.painted(sample.clean(parcel, size), 54 * size, 0, 94 * size, 52 * size, 0)
+  (numbered, unread) = listed(picture)
+  expect numbered == [] and unread.map(label => label.advice) == [:obscured]
+}
+
+test "an unread row is told from neighbors that share four of its symbols" {
+  column = sheets.column(List.filled_by(5, at => Number(123_456_780 + at)))
+  at = each(0..5)
+  (numbered, unread) = listed(sheets.painted(column, 260, 60 * at, 280, 60 * at + 60, 0))
+  expect numbered.size == 4 and unread is [only] and is_centered_in(only.outline, row(at))
 }

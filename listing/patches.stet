@@ -4,7 +4,7 @@ import parallel
 import ../code/number { Number }
 import ../code/symbols { Place, Symbol, Symbols, decode, encode, place_count, symbol_count }
 import ../reader/leads { min_symbols }
-import ../reader/sweep { Sweep }
+import ../reader/sweep { Stretch, Sweep }
 import ./frame { Spot }
 import ./region { Region }
 import ./rows
@@ -23,6 +23,8 @@ pub data Patch {
   sweep: Size,
   first_line: Int,
   last_line: Int,
+  // Where to look at its stripes, if it needs advice. Each is in the sweep with that index.
+  stretches: List<(Size, Stretch)>,
 }
 
 // `hints` are the numbers that the single read found, for sweeps that were too crowded to pool.
@@ -172,7 +174,10 @@ fn Patch.of(members: [Crossing], guess: Partial, swept: Sweep, index: Size) -> P
   }
 
   side = (try swept.lines.first()).side
-  module_size = (try members.get(members.size / 2)).module_size
+
+  // Its first lines may only graze the bars.
+  typical = try stacks.fullest_of(members[members.size / 2..])
+  module_size = typical.module_size
   across = side.quarter_turn().times(-1.0 / (module_size * F64(1 << swept.depth)))
 
   // The bars end somewhere between the last line that saw them and the next.
@@ -185,5 +190,6 @@ fn Patch.of(members: [Crossing], guess: Partial, swept: Sweep, index: Size) -> P
     sweep: index,
     first_line,
     last_line,
+    stretches: [(index, try typical.stretch())],
   }
 }

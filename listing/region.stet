@@ -33,6 +33,9 @@ pub fn Region.fit(take spots: List<Spot>, guess: Vector, margin: F64) -> Region 
 // In modules.
 pub fn Region.height(self) -> F64 { @bottom - @top }
 
+// In pixels, near its middle.
+pub fn Region.module_size(self) -> F64 { 1.0 / @frame.across.length() }
+
 // The point in the photo that's halfway down the bars, `x` modules from the head.
 pub fn Region.midline(self, x: F64) -> Vector {
   @frame.in_photo(Vector { x, y: (@top + @bottom) / 2.0 })

@@ -4,7 +4,7 @@
 import ../code/stripes { symbol_modules }
 import ../code/symbols { Place, place_count }
 import ../reader/ballots { Ballot }
-import ./stacks { Crossing, known_count }
+import ./stacks { Crossing, fullest_of }
 
 // Where one label's symbol gives way to another's. `y` is in modules, across the sweep's lines.
 type Border { place: Place, y: F64 }
@@ -28,10 +28,6 @@ pub fn straighten(take stack: List<Crossing>, spacing: F64) -> List<Crossing> {
   shear = shear_of(borders.sorted_by(border => border.y), modules_per_line + 2.0)
   if shear == 0.0 { return stack }
   regroup(fullest, shear * F64(symbol_modules) / modules_per_line, spacing)
-}
-
-fn fullest_of(crossings: [Crossing]) -> Crossing? {
-  crossings.max_by(crossing => known_count(crossing.ballot.symbols))
 }
 
 // The lines from `first` to `last` saw this symbol, and no other in its place.

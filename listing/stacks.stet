@@ -5,7 +5,7 @@ import ../code/stripes { symbol_modules }
 import ../code/symbols { Place, Symbol, place_count }
 import ../reader/ballots { Ballot }
 import ../reader/lines { Line }
-import ../reader/sweep { Depth, Sweep }
+import ../reader/sweep { Depth, Stretch, Sweep }
 import ../reader/vector { Vector }
 
 // What's known of a label's symbols.
@@ -64,6 +64,20 @@ fn Crossing.of(ballot: Ballot, lines: [Line]) -> Crossing? {
     y: middle.dot(line.side),
     module_size: width / F64(symbol_modules),
   }
+}
+
+// Returns the part of its line that has its symbols.
+pub fn Crossing.stretch(self) -> Stretch? {
+  first = try @ballot.symbols.find_where(symbol => symbol is not none)
+  last = try @ballot.symbols.find_last_where(symbol => symbol is not none)
+  width = @module_size * F64(symbol_modules)
+  start = F64(@ballot.samples[first]) - width / 2.0
+  end = start + F64(last - first + 1) * width
+  Stretch { line: drifted(@ballot.line, first, @drift), from: min(start, end), to: max(start, end) }
+}
+
+pub fn fullest_of(crossings: [Crossing]) -> Crossing? {
+  crossings.max_by(crossing => known_count(crossing.ballot.symbols))
 }
 
 // How many modules apart the two are, along the bars.

@@ -1,6 +1,7 @@
 // Works out why no number was read, so that the driver knows what to change.
 
 import ../code/symbols { Place, place_count }
+import ./look { Look }
 import ./survey { Description }
 import ./sweep { Sighting }
 import ./votes
@@ -51,21 +52,25 @@ pub fn explain(seen: Description) -> Advice {
     return :cut_off
   }
 
-  if best.look.contrast < min_contrast {
-    return if best.look.lightest < mid_gray { :too_dark } else { :obscured }
-  }
-
-  if best.look.period < min_period { return :too_far }
-
   // Halving a photo softens its edges, so the label is only blurred if it is at every scale.
   alike =
     likely.filter(sweep => sweep.look.period.is_near(best.look.period, 0.3 * best.look.period))
-  if alike.all(sweep => sweep.look.edge_width > max_softness * sweep.look.period) {
-    :blurred
-  } else {
-    :obscured
-  }
+  for_stripes(best.look, alike.all(sweep => is_soft(sweep.look)))
 }
+
+// Explains a label that's all in view, from how its stripes look.
+pub fn for_stripes(look: Look, is_blurred: Bool) -> Advice {
+  claim result is :too_dark | :too_far | :blurred | :obscured
+
+  if look.contrast < min_contrast {
+    return if look.lightest < mid_gray { :too_dark } else { :obscured }
+  }
+
+  if look.period < min_period { return :too_far }
+  if is_blurred { :blurred } else { :obscured }
+}
+
+pub fn is_soft(look: Look) -> Bool { look.edge_width > max_softness * look.period }
 
 fn looks_like_label(sweep: Sighting) -> Bool {
   is_large =

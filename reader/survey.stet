@@ -6,9 +6,10 @@ import parallel
 import ../code/number { Number }
 import ./layer { Layer, alike, max_side }
 import ./leads { is_seen_whole }
+import ./look { Look }
 import ./photo { Photo }
 import ./plans { Plan }
-import ./sweep { Depth, Sighting, Sweep }
+import ./sweep { Depth, Sighting, Stretch, Sweep }
 import ./tensors { tile_size }
 import ./tiles { Measured, can_measure }
 import ./votes { is_crowded, supports }
@@ -228,6 +229,14 @@ fn Survey.sighting(self, picture: Photo, at: Size) -> Sighting? {
   proved require @is_of(picture), at < @sweeps.size
 
   @sweeps[at].sighting(@at_depth(picture, @sweeps[at].depth) else never)
+}
+
+// Describes the stripes along a stretch of one of the sweeps.
+pub fn Survey.look_along(self, picture: Photo, at: Size, stretch: Stretch) -> Look? {
+  proved require @is_of(picture)
+
+  swept = try @sweeps.get(at)
+  swept.look_along(@at_depth(picture, swept.depth) else never, stretch)
 }
 
 // Measures the first scale that had no room.

@@ -262,3 +262,29 @@ fn best_look(picture: Layer, probes: [Line], scale: F64) -> Look? {
 
   best
 }
+
+// Part of one of a sweep's lines. Its ends are in samples.
+pub data Stretch { line: Int, from: F64, to: F64 }
+
+// Describes the stripes along a stretch, or returns none if there are too few.
+pub fn Sweep.look_along(self, picture: Layer, stretch: Stretch) -> Look? {
+  proved require @is_of(picture)
+
+  line = try @lines.get(stretch.line)
+  grays = grays_along(line, picture)
+  var finder = EdgeFinder()
+  finder.run(grays, :smooth)
+  crossed = finder.edges().filter(edge => stretch.from <= edge <= stretch.to)
+  if crossed.size < 4 { return none }
+  look.measure(picture.width, picture.height, line, grays, crossed, F64(1 << @depth))
+}
+
+fn grays_along(line: Line, picture: Layer) -> List<Level> {
+  proved require line.is_inside(picture.width, picture.height)
+
+  claim are_levels(result, picture, line)
+
+  var grays = List<Level>()
+  levels.sample(line, picture, edit grays)
+  grays
+}
