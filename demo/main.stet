@@ -1,5 +1,6 @@
 // A program that uses the package. With no arguments, it draws some poor photos and reads them.
 // `save FOLDER` writes those photos as files, and `read FILE.pgm` reads one of your own.
+// `list FILE.pgm` lists all of a photo's labels.
 
 import io
 import smudge { Number, Photo }
@@ -39,8 +40,9 @@ fn main() -> u8 {
       }
     }
     ["read", file] => report("{file}", pgm.decode(io.read("{file}")))
+    ["list", file] => Console.print("{smudge.list(pgm.decode(io.read("{file}")))}")
     else => {
-      Log.line("usage: demo [save FOLDER | read FILE.pgm]")
+      Log.line("usage: demo [save FOLDER | read FILE.pgm | list FILE.pgm]")
       return 2
     }
   }

@@ -23,6 +23,27 @@ pub data UnreadLabel { advice: Advice, outline: Outline }
 // The numbers are in order, smallest first, and there's at least one label.
 pub type Listing = labels(List<ReadLabel>, List<UnreadLabel>) | retake(Advice)
 
+// A line for each label, or else the advice.
+pub Listing is Shown {
+  fn text(self) -> Text {
+    match self {
+      :labels(numbered, unread) =>
+        (numbered.map(label => "{label}") + unread.map(label => "{label}")).join("\n")
+      :retake(why) => "{why}"
+    }
+  }
+}
+
+pub ReadLabel is Shown {
+  fn text(self) -> Text {
+    "{@number} at {@outlines.map(outline => "{outline}").join(" and at ")}"
+  }
+}
+
+pub UnreadLabel is Shown {
+  fn text(self) -> Text { "Not read at {@outline}: {@advice}" }
+}
+
 // `singles` has the numbers that the single read goes by, with any repeats.
 pub fn make(seen: Survey, picture: Photo, singles: [Number]) -> Listing {
   view = View { width: picture.width, height: picture.height, is_turned: seen.is_turned }

@@ -178,3 +178,23 @@ test "an unread row is told from neighbors that share four of its symbols" {
   (numbered, unread) = listed(sheets.painted(column, 260, 60 * at, 280, 60 * at + 60, 0))
   expect numbered.size == 4 and unread is [only] and is_centered_in(only.outline, row(at))
 }
+
+test "a list prints a line for each label, or else its advice" {
+  (near, far) = (Point { x: 1, y: 2 }, Point { x: 30, y: 40 })
+  outline = Outline { corners: [near, Point { x: 30, y: 2 }, far, Point { x: 1, y: 40 }] }
+  corners = "(1, 2), (30, 2), (30, 40), (1, 40)"
+  all = Listing.labels(
+    [
+      ReadLabel { number: Number(7), outlines: [outline] },
+      ReadLabel { number: parcel, outlines: [outline, outline] },
+    ],
+    [UnreadLabel { advice: :too_dark, outline }],
+  )
+
+  expect "{all}".lines() == [
+    "0000000075 at {corners}",
+    "1234567897 at {corners} and at {corners}",
+    "Not read at {corners}: It's too dark. Turn on the flash, or find more light.",
+  ]
+  expect "{Listing.retake(:no_label)}" == "{Advice.no_label}"
+}
