@@ -1,0 +1,283 @@
+// Draws photos whose labels are known, and finds the faults in their lists.
+
+import random { Rng }
+import ../code/number { Number }
+import ../reader/photo { Photo }
+import ../reader/vector { Vector }
+import ../sample { Label, Scene, Smudge }
+import ../smudge { Listing, Outline }
+import ./backdrops { Backdrop }
+import ./poses { Pose }
+import ./sheets
+
+// `is_whole` says that the labels are whole, flat and undamaged, and so have exact outlines.
+pub table Kind | is_whole: Bool {
+  sharp        | true
+  large        | true
+  slanted      | true
+  dim          | true
+  backdrop     | true
+  small        | false
+  soft         | false
+  smudged      | false
+  divided      | false
+  wavy         | false
+  strapped     | false
+  cropped      | false
+  copies       | true
+  scattered    | true
+  huddled      | true
+  sheet        | true
+  column       | false
+  askew        | false
+  foreign      | false
+  mat          | false
+  print        | false
+}
+
+pub data Truth { number: Number, corners: List<Vector>, module_size: F64 }
+pub data Trial { kind: Kind, picture: Photo, labels: List<Truth> }
+
+fn between(edit rng: Rng, low: F64, high: F64) -> F64 { low + (high - low) * rng.float() }
+
+fn within(edit rng: Rng, limit: F64) -> F64 { between(edit rng, -limit, limit) }
+
+pub fn draw(kind: Kind, seed: Int) -> Trial {
+  var rng = random.new(seed)
+  if kind is :sheet | :column | :askew { return sheet_of(kind, edit rng) }
+  if kind is :foreign | :mat {
+    return Trial { kind, picture: stripes(kind, edit rng), labels: [] }
+  }
+
+  scene = scene_of(kind, edit rng)
+  picture = if kind is :backdrop {
+    backdrops.draw(edit rng, scene.labels[0], Backdrop.all[rng.below(Backdrop.all.size)], 15.0)
+  } else {
+    sample.draw(scene)
+  }
+
+  Trial.of(kind, scene.labels, picture)
+}
+
+pub fn Trial.of(kind: Kind, drawn: [Label], take picture: Photo) -> Trial {
+  labels = drawn.map(label => Truth {
+    number: label.number,
+    corners: Pose.of(label, picture).corners(0.0, 0.0, 44.0),
+    module_size: label.module_size,
+  })
+
+  Trial { kind, picture, labels }
+}
+
+fn scene_of(kind: Kind, edit rng: Rng) -> Scene {
+  var label = backdrops.any_label(edit rng, if kind is :slanted { 50.0 } else { 30.0 })
+  var scene = Scene {
+    labels: [],
+    width: 800,
+    height: 800,
+    clutter: 10,
+    blur: 0.6,
+    noise: 2.0,
+    seed: rng.below(1 << 30),
+  }
+
+  band = Smudge { length: 400.0, width: between(edit rng, 5.0, 25.0), shade: rng.float() }
+  match kind {
+    :large =>
+      (label.module_size, scene.width, scene.height) = (between(edit rng, 4.0, 11.0), 2000, 2000)
+    :dim => (scene.light, scene.shadow, scene.noise) = (0.15, 0.4, 4.0)
+    :small => label.module_size = between(edit rng, 1.6, 2.2)
+    :soft => scene.blur = label.module_size * between(edit rng, 0.4, 0.65)
+    :smudged => label.smudges = List.filled_by(3, _ => Smudge {
+      x: within(edit rng, 45.0),
+      y: within(edit rng, 15.0),
+      length: between(edit rng, 30.0, 90.0),
+      turn: within(edit rng, 50.0),
+      shade: rng.float(),
+    })
+    :divided => label.smudges = [Smudge { ..band, turn: within(edit rng, 10.0) }]
+    :wavy => label.ripple = between(edit rng, 1.0, 3.5)
+    :strapped => label.smudges = [Smudge { ..band, x: within(edit rng, 40.0), turn: 90.0 }]
+    :cropped => (label.x, label.turn) = (between(edit rng, 310.0, 340.0), within(edit rng, 20.0))
+    :copies => {
+      (label.x, label.y) = (0.0, 0.0)
+      (apart, turn) = (between(edit rng, 60.0, 80.0) * label.module_size, label.turn.to_radians())
+      scene.labels.push(Label { ..label, x: -apart * turn.sin(), y: apart * turn.cos() })
+    }
+    :scattered | :huddled => {
+      (scene.width, scene.height) = (1400, 1200)
+      turns = if kind is :huddled { 20.0 } else { 180.0 }
+      return Scene { ..scene, labels: scatter(edit rng, 8, scene, turns) }
+    }
+    :print => return Scene { ..scene, clutter: 80 }
+    else => {}
+  }
+
+  scene.labels.push(label)
+  scene
+}
+
+// Returns labels from one run of serials, which are all in view and don't touch. They're within
+// `turns` degrees of one direction.
+pub fn scatter(edit rng: Rng, count: Int, scene: Scene, turns: F64) -> List<Label> {
+  var all = List<Label>(), serial = 1000 * rng.below(1_000_000)
+  direction = within(edit rng, 180.0)
+  for _ in 0..10_000 {
+    label = Label {
+      ..backdrops.any_label(edit rng, 30.0),
+      number: Number(serial),
+      x: within(edit rng, F64(scene.width) / 2.0 - 260.0),
+      y: within(edit rng, F64(scene.height) / 2.0 - 260.0),
+      turn: direction + within(edit rng, turns),
+    }
+
+    if all.any(other => may_touch(label, other)) { continue }
+    all.push(label)
+    if all.size == count { break }
+    serial += 1 + rng.below(20)
+  }
+
+  all
+}
+
+fn may_touch(one: Label, other: Label) -> Bool {
+  reach = 29.0 * (one.module_size + other.module_size)
+  others = spine(other)
+  spine(one).any(point => others.any(near => near.minus(point).length() < reach))
+}
+
+// Points along the label's middle.
+fn spine(label: Label) -> List<Vector> {
+  ends = Pose.of(label, photo.of(0, 0, [])).corners(0.0, 0.0, 0.0)
+  List.filled_by(9, at => ends[0].plus(ends[1].minus(ends[0]).times(F64(at) / 8.0)))
+}
+
+fn any_pose(edit rng: Rng, size: Size, slant: F64) -> Pose {
+  Pose {
+    center: Vector { x: F64(size) / 2.0, y: F64(size) / 2.0 },
+    module_size: between(edit rng, 2.5, 3.2),
+    turn: within(edit rng, 180.0),
+    yaw: within(edit rng, slant),
+    pitch: within(edit rng, slant),
+    distance: 900.0,
+  }
+}
+
+fn gray(size: Size) -> Photo { photo.of(size, size, List.filled(size * size, u8(140))) }
+
+// A column has three labels that spell 1234567897 between them. One that's askew is on a mat, which
+// hides its slant.
+fn sheet_of(kind: Kind, edit rng: Rng) -> Trial {
+  (first, extra) = (rng.below(999_999_000), rng.below(8))
+  var numbers = List.filled_by(if kind is :sheet { 10 } else { extra }, at => Number(first + at))
+  if kind is not :sheet {
+    for serial in [369_126_754, 864_745_789, 123_456_126] {
+      numbers.insert(extra / 2, Number(serial))
+    }
+  }
+
+  (columns, height, pitch, size) = if kind is :sheet {
+    (2, 44.0, 52.0, 1400)
+  } else {
+    (1, 20.0, 20.0, 900)
+  }
+
+  print = if kind is :sheet { sheets.sheet(numbers, columns) } else { sheets.column(numbers) }
+  pose = any_pose(edit rng, size, if kind is :askew { 50.0 } else { 30.0 })
+  var backdrop = gray(size)
+  if kind is :askew {
+    ribs = photo.of(700, 700, List.filled_by(700, x => u8(60 + x / 9 % 2 * 80)).repeat(700))
+    backdrop = Pose { ..pose, yaw: 0.0, pitch: 0.0 }.shoot(ribs, backdrop, edit rng)
+  }
+
+  labels = List.filled_by(numbers.size, at => {
+    x = 139.0 * (F64(at % columns) - F64(columns - 1) / 2.0)
+    y = pitch * (F64(at / columns) - F64(numbers.size / columns - 1) / 2.0)
+    Truth {
+      number: numbers[at],
+      corners: pose.corners(x, y, height),
+      module_size: pose.module_size,
+    }
+  })
+
+  Trial { kind, picture: pose.shoot(print, backdrop, edit rng), labels }
+}
+
+// Another carrier's bar code is much like a label, with stripes of one to four modules and blank
+// margins. A mat's stripes have any shade.
+fn stripes(kind: Kind, edit rng: Rng) -> Photo {
+  var row = List.filled(30, u8(255))
+  if kind is :mat {
+    width = 2 + rng.below(8)
+    for shade in rng.bytes(700 / width) { row.grow_by(width, shade) }
+  } else {
+    for at in 0..51 + 2 * rng.below(20) {
+      row.grow_by(3 * [1, 1, 1, 1, 2, 2, 2, 3, 3, 4][rng.below(10)], u8(at % 2 * 255))
+    }
+  }
+
+  row.grow_by(30, 255)
+  height = if kind is :mat { 600 } else { 120 }
+  any_pose(edit rng, 800, 30.0)
+    .shoot(photo.of(row.size, height, row.repeat(height)), gray(800), edit rng)
+}
+
+fn points_of(outline: Outline) -> List<Vector> {
+  outline.corners.map(corner => Vector { x: F64(corner.x), y: F64(corner.y) })
+}
+
+fn Truth.has_center_of(self, outline: Outline) -> Bool {
+  points = points_of(outline)
+  center = Vector { x: points.sum(point => point.x) / 4.0, y: points.sum(point => point.y) / 4.0 }
+  [0, 1, 2, 3].all(at => {
+    @corners[(at + 1) % 4].minus(@corners[at]).quarter_turn().dot(center.minus(@corners[at])) > 0.0
+  })
+}
+
+fn Truth.has_corners_of(self, outline: Outline) -> Bool {
+  points = points_of(outline)
+  @corners.all(corner => points.any(point => point.minus(corner).length() <= 6.0 * @module_size))
+}
+
+pub type Fault =
+  | false_number
+  | stray_outline
+  | stray_label
+  | listed_twice
+  | loose_corner
+  | not_read
+  | not_listed
+
+// The last two are no fault on a label that's illegible.
+pub fn Trial.faults(self, listing: Listing) -> List<Fault> {
+  :labels(numbered, unread) = listing else return @labels.map(_ => Fault.not_listed)
+  var found = List<Fault>()
+  for label in numbered {
+    copies = @labels.filter(truth => truth.number == label.number)
+    if copies.is_empty() { found.push(:false_number) }
+    for outline in label.outlines {
+      if not copies.any(truth => truth.has_center_of(outline)) {
+        found.push(:stray_outline)
+      } else if @kind.is_whole and not copies.any(truth => truth.has_corners_of(outline)) {
+        found.push(:loose_corner)
+      }
+    }
+  }
+
+  for label in unread {
+    if not @labels.any(truth => truth.has_center_of(label.outline)) { found.push(:stray_label) }
+  }
+
+  for truth in @labels {
+    read_count =
+      numbered.sum(label => label.outlines.count(outline => truth.has_center_of(outline)))
+    match (read_count, unread.count(label => truth.has_center_of(label.outline))) {
+      (1, 0) => {}
+      (0, 1) => found.push(:not_read)
+      (0, 0) => found.push(:not_listed)
+      else => found.push(:listed_twice)
+    }
+  }
+
+  found
+}
