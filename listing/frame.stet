@@ -17,8 +17,8 @@ pub fn modules_to(place: Place) -> F64 {
 // the size that they seem to have across the bars.
 pub type Frame {
   // A point among the spots, and its x on the label.
-  origin: Vector,
-  origin_x: F64,
+  pub readonly origin: Vector,
+  pub readonly origin_x: F64,
   // How much x grows for each pixel there.
   pub readonly across: Vector,
   // The share by which the label seems to grow for each pixel, as it comes nearer to the camera.
@@ -41,6 +41,13 @@ pub fn Frame.in_photo(self, point: Vector) -> Vector {
   module = @across.times(1.0 / @across.dot(@across))
   flat = module.times(x).plus(module.quarter_turn().times(point.y + @shear * x))
   @origin.plus(flat.times(1.0 / (1.0 - @growth.dot(flat))))
+}
+
+// Returns the share by which the label seems to grow for each module of its length and its height.
+pub fn Frame.perspective(self) -> Vector {
+  module = @across.times(1.0 / @across.dot(@across))
+  y = @growth.dot(module.quarter_turn())
+  Vector { x: @growth.dot(module) + @shear * y, y }
 }
 
 // Fits a frame to the spots. `guess` is roughly its `across`, for what they leave unsettled.

@@ -9,52 +9,91 @@ import ./stacks { compare, known_count }
 // Returns a patch for each label with five symbols. It's the clearest, with any that add to it.
 pub fn gather(all: [Patch]) -> List<Patch> {
   var found = List<Patch>()
-  for patch in take all.sorted_by(patch => (patch.number is none, -patch.clarity)) {
-    middle = patch.region.middle()
-    is_scrap = patch.number is none
-      and found.any(label => label.region.covers(middle) and not is_part_of(patch, label, all))
-    if is_scrap { continue }
+  for patch in take all.sorted_by(
+    patch => (patch.number is none, not is_sealed(patch), -patch.clarity)
+  ) {
+    // A small label with a number of its own may lie on a large one.
+    is_accounted_for = lies_on(patch, found, label => {
+      label.number is not none and (patch.number is none or patch.number == label.number)
+    })
 
-    if edit found.first_where(label => is_part_of(patch, label, all)) is some(label) {
-      absorb(edit label, patch)
-    } else {
-      found.push(patch)
+    if not is_accounted_for and not add_to_any(edit found, patch, all) { found.push(patch) }
+  }
+
+  var kept = List<Patch>()
+  for label in take found {
+    if label.number is not none or not is_scrap(label, kept) { kept.push(label) }
+  }
+
+  kept
+}
+
+// Whether a third of the patch is on the chosen labels.
+fn lies_on(patch: Patch, found: [Patch], is_chosen: fn(Patch) -> Bool) -> Bool {
+  points = patch.region.some_points()
+  covered =
+    points.count(point => found.any(label => label.region.covers(point) and is_chosen(label)))
+  3 * covered >= points.size
+}
+
+// Returns whether it was part of one of them.
+fn add_to_any(edit found: List<Patch>, patch: Patch, all: [Patch]) -> Bool {
+  for edit label in found {
+    if add_to(edit label, patch, all) { return true }
+  }
+
+  false
+}
+
+fn add_to(edit label: Patch, patch: Patch, all: [Patch]) -> Bool {
+  if not label.region.lines_up_with(patch.region) { return false }
+
+  // A few symbols that match a number could as well be its neighbor's.
+  (same, different) = compare(label.symbols, patch.symbols)
+  if same < min_symbols and (label.number is not none or different > 0) { return false }
+
+  is_inside = label.region.covers(patch.region.middle())
+  if not is_inside and all.any(other => lies_between(other, label, patch)) { return false }
+
+  if not is_inside or same + different < known_count(patch.symbols) {
+    label.region = label.region.joined(patch.region) else return is_inside
+    for place in 0..place_count {
+      label.symbols[place] = label.symbols[place] else patch.symbols[place]
     }
   }
 
-  found.retain(label => known_count(label.symbols) >= min_symbols)
-  found
+  label.stretches.extend(patch.stretches)
+  true
 }
 
-fn is_part_of(patch: Patch, label: Patch, all: [Patch]) -> Bool {
-  pairing = label.region.pair_with(patch.region) else return false
-  if differ(label, patch) { return false }
-  pairing.gap <= 0.0
-    or not all.any(other => other.region.covers(pairing.between) and differ(label, other))
+// Whether `other` is a different label that parts the two.
+fn lies_between(other: Patch, label: Patch, patch: Patch) -> Bool {
+  other.region.covers(label.region.middle().plus(patch.region.middle()).times(0.5))
+    and not other.region.covers(label.region.middle())
+    and not other.region.covers(patch.region.middle())
+    and plainly_differ(label, other)
+}
+
+// Whether a patch with no number is too little to count, or is a garbled part of another label.
+fn is_scrap(patch: Patch, kept: [Patch]) -> Bool {
+  known_count(patch.symbols) < min_symbols
+    or lies_on(patch, kept, _ => true)
+    or kept.any(
+      label => label.region.could_reach(patch.region.middle()) and not plainly_differ(label, patch)
+    )
+}
+
+fn plainly_differ(one: Patch, other: Patch) -> Bool {
+  (same, different) = compare(one.symbols, other.symbols)
+  same < min_symbols and different > 0 and is_sound(one) and is_sound(other)
 }
 
 // A ripple can garble a band of a label that's up to this many modules tall.
 const max_garbled = 14.0
 
-// Whether they're plainly different labels.
-fn differ(label: Patch, patch: Patch) -> Bool {
-  (same, different) = compare(label.symbols, patch.symbols)
-  same < min_symbols
-    and different > 0
-    and (patch.number is not none or patch.region.height() > max_garbled)
+fn is_sound(patch: Patch) -> Bool {
+  is_sealed(patch) or patch.is_steady and patch.region.height() > max_garbled
 }
 
-fn absorb(edit label: Patch, patch: Patch) {
-  // A few symbols that match a number could as well be its neighbor's.
-  (same, different) = compare(label.symbols, patch.symbols)
-  if same < min_symbols and (label.number is not none or different > 0) { return }
-
-  label.stretches.extend(patch.stretches)
-  adds_symbols = same + different < known_count(patch.symbols)
-  if adds_symbols or not label.region.covers(patch.region.middle()) {
-    label.region = label.region.joined(patch.region)
-    for place in 0..place_count {
-      label.symbols[place] = label.symbols[place] else patch.symbols[place]
-    }
-  }
-}
+// Whether its symbols spell a number, even one that can't be listed.
+fn is_sealed(patch: Patch) -> Bool { patches.number_of(patch.symbols) is not none }

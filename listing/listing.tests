@@ -1,5 +1,6 @@
 import ../demo/pgm
 import ../reference/sheets
+import ../reference/trials { Fault, Kind }
 import ../sample { Label, Scene, Smudge }
 import ../smudge
 import ./region { Point }
@@ -197,4 +198,15 @@ test "a list prints a line for each label, or else its advice" {
     "Not read at {corners}: It's too dark. Turn on the flash, or find more light.",
   ]
   expect "{Listing.retake(:no_label)}" == "{Advice.no_label}"
+}
+
+fn faults_in(kind: Kind, seed: Int) -> List<Fault> {
+  trial = trials.draw(kind, seed)
+  trial.faults(smudge.list(trial.picture))
+}
+
+test "sweeps that run askew neither split a label nor join two copies" {
+  set_time_limit(120s)
+  (kind, seed) = each((Kind.slanted, 151), (Kind.wavy, 45), (Kind.copies, 0), (Kind.copies, 205))
+  expect faults_in(kind, seed) == []
 }

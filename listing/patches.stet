@@ -17,8 +17,11 @@ pub data Patch {
   // That number's symbols, or else those that two of its lines saw.
   symbols: Partial,
   region: Region,
-  // How many symbols its lines saw that fit it, less three for each that didn't.
+  // The modules of height over which each symbol was seen, added up. A symbol that doesn't fit
+  // counts three times against it. Two lines are left out, so that finer lines win.
   clarity: F64,
+  // Whether its lines mostly saw the same, as they don't on a ripple.
+  is_steady: Bool,
   // Which of the photo's sweeps it's in, and which of that sweep's lines it starts and ends at.
   sweep: Size,
   first_line: Int,
@@ -35,8 +38,12 @@ pub fn find(sweeps: [Sweep], hints: [Number]) -> List<Patch> {
 fn find_in(swept: Sweep, index: Size, hints: [Number]) -> List<Patch> {
   likely = if swept.numbers is some(pooled) { pooled[..] } else { hints }
   var all = List<Patch>()
-  for stack in take stacks.find(swept) {
-    all.append(divide(rows.straighten(stack, spacing_of(swept)), swept, index, likely))
+  for stack in stacks.find(swept) {
+    // A ripple's misread symbols can pass for rows, so the stack is taken both ways.
+    all.append(divide(stack, swept, index, likely))
+    if rows.straighten(stack, spacing_of(swept)) is some(straight) {
+      all.append(divide(straight, swept, index, likely))
+    }
   }
 
   all
@@ -85,7 +92,7 @@ pub fn spelling(number: Number) -> Partial {
   symbols
 }
 
-fn number_of(symbols: Partial) -> Number? {
+pub fn number_of(symbols: Partial) -> Number? {
   var whole: Symbols = [0; place_count]
   for place in 0..place_count { whole[place] = try symbols[place] }
   decode(whole)
@@ -173,20 +180,19 @@ fn Patch.of(members: [Crossing], guess: Partial, swept: Sweep, index: Size) -> P
     }
   }
 
-  side = (try swept.lines.first()).side
-
   // Its first lines may only graze the bars.
   typical = try stacks.fullest_of(members[members.size / 2..])
-  module_size = typical.module_size
-  across = side.quarter_turn().times(-1.0 / (module_size * F64(1 << swept.depth)))
-
-  // The bars end somewhere between the last line that saw them and the next.
-  margin = 0.5 * spacing_of(swept) / module_size.abs()
+  (line, scale) = (try swept.lines.first(), F64(1 << swept.depth))
+  across = line.step.times(1.0 / (line.step.dot(line.step) * typical.module_size * scale))
+  score = F64(spots.size) - 3.0 * misfits
+  line_count = F64((try members.last()).ballot.line) - F64(members[0].ballot.line) + 1.0
+  region = Region.fit(spots, across, line.side.times(spacing_of(swept) * scale))
   Patch {
     number,
     symbols,
-    clarity: F64(spots.size) - 3.0 * misfits,
-    region: Region.fit(spots, across, margin),
+    clarity: score * region.line_gap() * (1.0 - 2.0 / line_count),
+    is_steady: score >= 0.5 * line_count * F64(known_count(symbols)),
+    region,
     sweep: index,
     first_line,
     last_line,

@@ -4,20 +4,21 @@ import ../code/stripes { label_modules }
 import ../reader/vector { Vector }
 import ./frame { Frame, Spot }
 
+// In modules, as a label is printed.
+const bar_height = 44.0
+
 // It's the label's whole length, from the highest of the spots to the lowest.
 pub type Region {
   spots: List<Spot>,
   frame: Frame,
-  // The mean x of the spots, which is where the frame is surest.
-  middle_x: F64,
-  // These are `margin` beyond the spots.
   top: F64,
   bottom: F64,
-  margin: F64,
+  // The step from one scan line to the next, in pixels.
+  pitch: Vector,
 }
 
 // `guess` is roughly how many modules each pixel is toward the label's tail.
-pub fn Region.fit(take spots: List<Spot>, guess: Vector, margin: F64) -> Region {
+pub fn Region.fit(take spots: List<Spot>, guess: Vector, pitch: Vector) -> Region {
   posed = Frame.fit(spots, guess)
   var top = F64.infinity(), bottom = -F64.infinity()
   for spot in spots {
@@ -26,12 +27,16 @@ pub fn Region.fit(take spots: List<Spot>, guess: Vector, margin: F64) -> Region 
     if y > bottom { bottom = y }
   }
 
-  middle_x = spots.sum(spot => frame.modules_to(spot.place)) / F64(spots.size)
-  Region { spots, frame: posed, middle_x, top: top - margin, bottom: bottom + margin, margin }
+  // The bars end somewhere between the last line that saw them and the next.
+  margin = posed.on_label(posed.origin.plus(pitch)).y.abs() / 2.0
+  Region { spots, frame: posed, top: top - margin, bottom: bottom + margin, pitch }
 }
 
 // In modules.
 pub fn Region.height(self) -> F64 { @bottom - @top }
+
+// How many modules apart the scan lines were.
+pub fn Region.line_gap(self) -> F64 { @frame.on_label(@middle().plus(@pitch)).y.abs() }
 
 // In pixels, near its middle.
 pub fn Region.module_size(self) -> F64 { 1.0 / @frame.across.length() }
@@ -47,43 +52,51 @@ pub fn Region.covers(self, point: Vector) -> Bool {
 }
 
 // A point among its spots.
-pub fn Region.middle(self) -> Vector { @midline(@middle_x) }
+pub fn Region.middle(self) -> Vector { @frame.origin }
 
-// Returns the one region that has the spots of both.
-pub fn Region.joined(self, other: Region) -> Region {
-  Region.fit(@spots + other.spots, @frame.across, @margin)
+// Returns nine or so of its spots, from all over it.
+pub fn Region.some_points(self) -> List<Vector> {
+  var points = List<Vector>()
+
+  // A line has up to nine spots, so this stride moves on to another place each time.
+  for at in 0..@spots.size by @spots.size / 81 * 9 + 1 { points.push(@spots[at].point) }
+  points
 }
 
-// How another region lies beside this one, in modules along the bars.
-pub data Pairing {
-  // It's negative if they overlap.
-  gap: F64,
-  // The middle of that gap, in the photo.
-  between: Vector,
+// Returns the one region that has the spots of both, or none if no label is that tall.
+pub fn Region.joined(self, other: Region) -> Region? {
+  both = Region.fit(@spots + other.spots, @frame.across, @pitch)
+  is_unbroken = both.height() <= min(@height() + other.height() + 4.0, max_flat_height)
+  if is_unbroken or both.height() <= both.max_height() { both } else { none }
 }
 
-// A label's bars are 44 modules tall, and seem this tall if it's slanted by 55 degrees. Two labels
-// span at least 96.
-const max_height = 78.0
+// Two labels span at least 96 modules. This leaves room for a slant that doesn't show.
+const max_flat_height = 78.0
 
-// Returns none unless the two could be parts of one label, or of copies that touch.
-pub fn Region.pair_with(self, other: Region) -> Pairing? {
-  if not @lines_up_with(other) { return none }
-
-  top = @frame.on_label(other.frame.in_photo(Vector { x: other.middle_x, y: other.top })).y
-  bottom = @frame.on_label(other.frame.in_photo(Vector { x: other.middle_x, y: other.bottom })).y
-  (upper, lower) = (min(@bottom, bottom), max(@top, top))
-  if upper < lower and max(@bottom, bottom) - min(@top, top) > max_height { return none }
-
-  between = @frame.in_photo(Vector { x: @middle_x, y: (upper + lower) / 2.0 })
-  Pairing { gap: lower - upper, between }
+// Labels seem shorter if their top or bottom leans away, and taller if an end does.
+fn Region.max_height(self) -> F64 {
+  lean = @frame.perspective()
+  excess = lean.y.abs() - lean.x.abs()
+  if excess.abs() < 0.0005 { max_flat_height } else if excess > 0.0 { 60.0 } else { 92.0 }
 }
 
-// Whether the other's symbols are where this frame has them. It's less sure far from its own spots.
-fn Region.lines_up_with(self, other: Region) -> Bool {
-  shift = @frame.on_label(other.middle()).x - other.middle_x
+// Whether the other is close by, with its symbols where this frame has them. The frame is less sure
+// far from its own spots.
+pub fn Region.lines_up_with(self, other: Region) -> Bool {
+  at = @frame.on_label(other.middle())
   stretch = other.frame.across.dot(@frame.across) / @frame.across.dot(@frame.across)
-  0.5 < stretch < 2.0 and shift.abs() < 11.0 + 0.25 * (other.middle_x - @middle_x).abs()
+  0.5 < stretch < 2.0
+    and at.y.abs() < 2.0 * bar_height
+    and at.x.is_near(
+      other.frame.origin_x,
+      11.0 + 0.25 * (other.frame.origin_x - @frame.origin_x).abs(),
+    )
+}
+
+// Whether the point could be on this label, if the region is only a band of it.
+pub fn Region.could_reach(self, point: Vector) -> Bool {
+  at = @frame.on_label(point)
+  0.0 <= at.x <= F64(label_modules) and max(@bottom, at.y) - min(@top, at.y) <= 1.15 * bar_height
 }
 
 // In pixels from a photo's top left corner. Its bottom right corner is (width, height).

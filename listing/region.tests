@@ -10,7 +10,7 @@ fn upright() -> Region {
     }
   }
 
-  Region.fit(spots, Vector { x: 0.3, y: 0.0 }, 2.0)
+  Region.fit(spots, Vector { x: 0.3, y: 0.0 }, Vector { x: 0.0, y: 12.0 })
 }
 
 fn outline_in(width: Size, is_turned: Bool) -> Text {

@@ -15,18 +15,19 @@ const min_run = 8.0
 // Two labels differ in five places, though some of those may be hidden.
 const min_borders = 3
 
-// Returns the stack with each crossing along one label. `spacing` is the pixels between its lines.
-pub fn straighten(take stack: List<Crossing>, spacing: F64) -> List<Crossing> {
+// Returns the stack with each crossing along one label, or none if that would change nothing.
+// `spacing` is the pixels between its lines.
+pub fn straighten(stack: [Crossing], spacing: F64) -> List<Crossing>? {
   fullest = stack.chunks_by(crossing => crossing.ballot.line).filter_map(fullest_of)
-  typical = fullest_of(fullest) else return stack
+  typical = try fullest_of(fullest)
   modules_per_line = spacing / typical.module_size.abs()
 
   var borders = List<Border>()
   for place in 0..place_count { add_borders(fullest, place, modules_per_line, edit borders) }
-  if borders.size < min_borders { return stack }
+  if borders.size < min_borders { return none }
 
   shear = shear_of(borders.sorted_by(border => border.y), modules_per_line + 2.0)
-  if shear == 0.0 { return stack }
+  if shear == 0.0 { return none }
   regroup(fullest, shear * F64(symbol_modules) / modules_per_line, spacing)
 }
 
