@@ -43,7 +43,8 @@ pub fn read(picture: Photo) -> Reading {
 // Returns every label in a photo and where it is, or advice if there's none to list.
 pub fn list(picture: Photo) -> Listing {
   seen = survey.survey(picture)
-  listing.make(seen, picture, numbers_in(seen.sweeps) else follow_leads(seen.sweeps))
+  singles = numbers_in(seen.sweeps) else follow_leads(seen.sweeps)
+  listing.make(seen, picture, singles)
 }
 
 // The answer rests on numbers that the scan lines support, and overlooks none that has to count.

@@ -36,27 +36,34 @@ fn lies_on(patch: Patch, found: [Patch], is_chosen: fn(Patch) -> Bool) -> Bool {
   3 * covered >= points.size
 }
 
-// Returns whether it was part of one of them.
+// Returns whether it was part of the nearest label that it fits.
 fn add_to_any(edit found: List<Patch>, patch: Patch, all: [Patch]) -> Bool {
-  for edit label in found {
-    if add_to(edit label, patch, all) { return true }
+  var nearest: Size? = none, least = F64.infinity()
+  for at, label in found {
+    distance = label.region.middle().minus(patch.region.middle()).length()
+    if distance < least and fits(label, patch) { (nearest, least) = (at, distance) }
   }
 
-  false
+  add_to(edit found[nearest else return false], patch, all)
 }
 
-fn add_to(edit label: Patch, patch: Patch, all: [Patch]) -> Bool {
-  if not label.region.lines_up_with(patch.region) { return false }
+fn fits(label: Patch, patch: Patch) -> Bool {
+  lines_up = label.region.lines_up_with(patch.region)
+  if not (lines_up or label.region.could_reach(patch.region.middle())) { return false }
 
   // A few symbols that match a number could as well be its neighbor's.
   (same, different) = compare(label.symbols, patch.symbols)
-  if same < min_symbols and (label.number is not none or different > 0) { return false }
+  same >= min_symbols or lines_up and different == 0 and label.number is none
+}
 
+fn add_to(edit label: Patch, patch: Patch, all: [Patch]) -> Bool {
   is_inside = label.region.covers(patch.region.middle())
   if not is_inside and all.any(other => lies_between(other, label, patch)) { return false }
 
+  (same, different) = compare(label.symbols, patch.symbols)
   if not is_inside or same + different < known_count(patch.symbols) {
-    label.region = label.region.joined(patch.region) else return is_inside
+    label.region =
+      label.region.joined(patch.region) else return label.region.could_reach(patch.region.middle())
     for place in 0..place_count {
       label.symbols[place] = label.symbols[place] else patch.symbols[place]
     }
@@ -71,6 +78,7 @@ fn lies_between(other: Patch, label: Patch, patch: Patch) -> Bool {
   other.region.covers(label.region.middle().plus(patch.region.middle()).times(0.5))
     and not other.region.covers(label.region.middle())
     and not other.region.covers(patch.region.middle())
+    and is_sealed(other)
     and plainly_differ(label, other)
 }
 

@@ -8,6 +8,7 @@ import ../reader/look { Look }
 import ../reader/photo { Photo }
 import ../reader/survey { Survey }
 import ../reader/sweep { Sweep }
+import ./closeups
 import ./doubt
 import ./frame
 import ./labels
@@ -45,9 +46,20 @@ pub UnreadLabel is Shown {
 }
 
 // `singles` has the numbers that the single read goes by, with any repeats.
-pub fn make(seen: Survey, picture: Photo, singles: [Number]) -> Listing {
+pub fn make(take surveyed: Survey, picture: Photo, singles: [Number]) -> Listing {
+  var seen = surveyed, all = patches.find(seen.sweeps, singles)
+  var found = labels_in(all, seen.sweeps, singles)
+  plans =
+    found.filter_map(label => if label.is_coarse { closeups.plan(label.region) } else { none })
+  more = seen.sweep_more(picture, plans)
+  if not more.is_empty() {
+    first = seen.sweeps.size
+    seen.add(more)
+    all.append(patches.find(seen.sweeps, singles, first))
+    found = labels_in(all, seen.sweeps, singles)
+  }
+
   view = View { width: picture.width, height: picture.height, is_turned: seen.is_turned }
-  found = labels_in(seen.sweeps, singles)
   numbered = by_number(found, view)
   unread = found.filter(label => label.number is none).map(label => UnreadLabel {
     advice: explain(label, seen, picture, view),
@@ -63,8 +75,7 @@ pub fn make(seen: Survey, picture: Photo, singles: [Number]) -> Listing {
   }
 }
 
-fn labels_in(sweeps: [Sweep], singles: [Number]) -> List<Patch> {
-  var all = patches.find(sweeps, singles)
+fn labels_in(take all: List<Patch>, sweeps: [Sweep], singles: [Number]) -> List<Patch> {
   settled = parallel.map(all, patch => doubt.settle(patch, all, sweeps))
   for at, number in settled {
     all[at].number = if number is some(found) and is_allowed(found, singles) { found } else { none }

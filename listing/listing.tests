@@ -210,3 +210,9 @@ test "sweeps that run askew neither split a label nor join two copies" {
   (kind, seed) = each((Kind.slanted, 151), (Kind.wavy, 45), (Kind.copies, 0), (Kind.copies, 205))
   expect faults_in(kind, seed) == []
 }
+
+test "a label that shares its area is swept again, to read it and to place its corners" {
+  set_time_limit(120s)
+  (kind, seed) = each((Kind.sharp, 51), (Kind.backdrop, 74), (Kind.sheet, 0), (Kind.askew, 20))
+  expect faults_in(kind, seed) == []
+}

@@ -17,8 +17,9 @@ pub data Patch {
   // That number's symbols, or else those that two of its lines saw.
   symbols: Partial,
   region: Region,
+  is_coarse: Bool,
   // The modules of height over which each symbol was seen, added up. A symbol that doesn't fit
-  // counts three times against it. Two lines are left out, so that finer lines win.
+  // counts three times against it. A coarse patch may overreach, so it loses a third.
   clarity: F64,
   // Whether its lines mostly saw the same, as they don't on a ripple.
   is_steady: Bool,
@@ -30,9 +31,14 @@ pub data Patch {
   stretches: List<(Size, Stretch)>,
 }
 
-// `hints` are the numbers that the single read found, for sweeps that were too crowded to pool.
-pub fn find(sweeps: [Sweep], hints: [Number]) -> List<Patch> {
-  parallel.filled_by(sweeps.size, at => find_in(sweeps[at], at, hints)).flatten()
+// Returns the patches of the sweeps from `first` on. `hints` are the numbers that the single read
+// found, for sweeps that were too crowded to pool.
+pub fn find(sweeps: [Sweep], hints: [Number], first: Size = 0) -> List<Patch> {
+  require first <= sweeps.size
+
+  parallel
+    .filled_by(sweeps.size - first, at => find_in(sweeps[first + at], first + at, hints))
+    .flatten()
 }
 
 fn find_in(swept: Sweep, index: Size, hints: [Number]) -> List<Patch> {
@@ -187,12 +193,14 @@ fn Patch.of(members: [Crossing], guess: Partial, swept: Sweep, index: Size) -> P
   score = F64(spots.size) - 3.0 * misfits
   line_count = F64((try members.last()).ballot.line) - F64(members[0].ballot.line) + 1.0
   region = Region.fit(spots, across, line.side.times(spacing_of(swept) * scale))
+  is_coarse = region.is_coarse(line.step)
   Patch {
     number,
     symbols,
-    clarity: score * region.line_gap() * (1.0 - 2.0 / line_count),
+    clarity: score * region.line_gap() * if is_coarse { 2.0 / 3.0 } else { 1.0 },
     is_steady: score >= 0.5 * line_count * F64(known_count(symbols)),
     region,
+    is_coarse,
     sweep: index,
     first_line,
     last_line,

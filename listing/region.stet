@@ -5,7 +5,7 @@ import ../reader/vector { Vector }
 import ./frame { Frame, Spot }
 
 // In modules, as a label is printed.
-const bar_height = 44.0
+pub const bar_height = 44.0
 
 // It's the label's whole length, from the highest of the spots to the lowest.
 pub type Region {
@@ -37,6 +37,19 @@ pub fn Region.height(self) -> F64 { @bottom - @top }
 
 // How many modules apart the scan lines were.
 pub fn Region.line_gap(self) -> F64 { @frame.on_label(@middle().plus(@pitch)).y.abs() }
+
+// The unit vector that crosses the bars at a right angle, toward the tail.
+pub fn Region.across(self) -> Vector { @frame.across.times(@module_size()) }
+
+// Lines that are more modules apart than this, or more askew, can put a corner out by 6 modules.
+const max_line_gap = 2.6
+const max_skew = 0.15
+
+// Whether its lines, which have this step, were too far apart or too askew to place it well.
+pub fn Region.is_coarse(self, step: Vector) -> Bool {
+  at = @frame.on_label(@middle().plus(step))
+  @line_gap() > max_line_gap or (at.y / (at.x - @frame.origin_x)).abs() > max_skew
+}
 
 // In pixels, near its middle.
 pub fn Region.module_size(self) -> F64 { 1.0 / @frame.across.length() }

@@ -177,6 +177,15 @@ fn try_each(picture: Layer, all: [Plan], depth: Depth) -> List<Sweep?> {
   parallel.map(all, plan => Sweep.of(picture, depth, plan))
 }
 
+// Makes more sweeps of the photo that was surveyed, each at its own scale.
+pub fn Survey.sweep_more(self, picture: Photo, all: [(Depth, Plan)]) -> List<Sweep> {
+  present(
+    parallel.map(all, ((depth, plan)) => Sweep.of(try @at_depth(picture, depth), depth, plan))
+  )
+}
+
+pub fn Survey.add(edit self, take more: List<Sweep>) { @sweeps.append(more) }
+
 // Leaves out the nones.
 fn present<T>(take all: List<T?>) -> List<T> {
   var found = List<T>()
