@@ -216,3 +216,9 @@ test "a label that shares its area is swept again, to read it and to place its c
   (kind, seed) = each((Kind.sharp, 51), (Kind.backdrop, 74), (Kind.sheet, 0), (Kind.askew, 20))
   expect faults_in(kind, seed) == []
 }
+
+test "an outline doesn't run on into a neighbor that shares its first symbols" {
+  set_time_limit(120s)
+  (kind, seed) = each((Kind.sheet, 6), (Kind.sheet, 9), (Kind.huddled, 104), (Kind.copies, 451))
+  expect faults_in(kind, seed) == []
+}

@@ -17,9 +17,10 @@ pub data Patch {
   // That number's symbols, or else those that two of its lines saw.
   symbols: Partial,
   region: Region,
+  // Whether its sweep was too sparse, too askew or too narrow to place it well.
   is_coarse: Bool,
-  // The modules of height over which each symbol was seen, added up. A symbol that doesn't fit
-  // counts three times against it. A coarse patch may overreach, so it loses a third.
+  // It's higher for more symbols, if they fill the region, few others were seen there, and the
+  // patch isn't coarse.
   clarity: F64,
   // Whether its lines mostly saw the same, as they don't on a ripple.
   is_steady: Bool,
@@ -176,13 +177,19 @@ fn Patch.of(members: [Crossing], guess: Partial, swept: Sweep, index: Size) -> P
 
   symbols = if number is none { seen } else { guess }
   var spots = List<Spot>(), misfits = 0.0, first_line = swept.lines.size, last_line = 0
-  for member in members {
-    for place, symbol in member.ballot.symbols {
-      if symbol is none { continue }
-      line = stacks.drifted(member.ballot.line, place, member.drift)
-      (first_line, last_line) = (min(first_line, line), max(last_line, line))
-      point = stacks.point_at(try swept.lines.get(line), swept.depth, member.ballot.samples[place])
-      if symbol == symbols[place] { spots.push(Spot { place, point }) } else { misfits += 1.0 }
+  for place in 0..place_count {
+    (top, bottom) = own_span(members, place, symbols[place] else continue)
+    for member in members {
+      if member.ballot.symbols[place] is none { continue }
+      if member.ballot.symbols[place] != symbols[place] {
+        misfits += 1.0
+      } else if top <= member.y <= bottom {
+        line = stacks.drifted(member.ballot.line, place, member.drift)
+        (first_line, last_line) = (min(first_line, line), max(last_line, line))
+        point =
+          stacks.point_at(try swept.lines.get(line), swept.depth, member.ballot.samples[place])
+        spots.push(Spot { place, point })
+      }
     }
   }
 
@@ -191,19 +198,43 @@ fn Patch.of(members: [Crossing], guess: Partial, swept: Sweep, index: Size) -> P
   (line, scale) = (try swept.lines.first(), F64(1 << swept.depth))
   across = line.step.times(1.0 / (line.step.dot(line.step) * typical.module_size * scale))
   score = F64(spots.size) - 3.0 * misfits
-  line_count = F64((try members.last()).ballot.line) - F64(members[0].ballot.line) + 1.0
   region = Region.fit(spots, across, line.side.times(spacing_of(swept) * scale))
-  is_coarse = region.is_coarse(line.step)
+
+  may_go_on = (first_line == 0 or last_line == swept.lines.size - 1) and region.is_short()
+  is_coarse = may_go_on or region.is_coarse(line.step)
+  seen_height = score * region.line_gap()
+  fill = seen_height / (region.height() * F64(known_count(symbols)))
   Patch {
     number,
     symbols,
-    clarity: score * region.line_gap() * if is_coarse { 2.0 / 3.0 } else { 1.0 },
-    is_steady: score >= 0.5 * line_count * F64(known_count(symbols)),
     region,
     is_coarse,
+    clarity: seen_height * fill * fill * if is_coarse { 0.5 } else { 1.0 },
+    is_steady: fill >= 0.5,
     sweep: index,
     first_line,
     last_line,
     stretches: [(index, try typical.stretch())],
   }
+}
+
+// A symbol that's seen without a gap for this many modules takes up most of its label's height.
+const min_span = 26.0
+
+// Returns the range of y in which the symbol is this label's own. Labels with close serials share
+// their first symbols, so what's past the end of a long run may be the next label's.
+fn own_span(members: [Crossing], place: Place, symbol: Symbol) -> (F64, F64) {
+  var top = -F64.infinity(), bottom = -F64.infinity(), is_long = false
+  for member in members {
+    if member.ballot.symbols[place] != symbol { continue }
+    if member.y - bottom > max_band_gap * member.module_size.abs() {
+      if is_long { break }
+      top = member.y
+    }
+
+    bottom = member.y
+    is_long = bottom - top >= min_span * member.module_size.abs()
+  }
+
+  if is_long { (top, bottom) } else { (-F64.infinity(), F64.infinity()) }
 }

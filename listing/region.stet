@@ -35,6 +35,8 @@ pub fn Region.fit(take spots: List<Spot>, guess: Vector, pitch: Vector) -> Regio
 // In modules.
 pub fn Region.height(self) -> F64 { @bottom - @top }
 
+pub fn Region.is_short(self) -> Bool { @height() < 0.9 * bar_height }
+
 // How many modules apart the scan lines were.
 pub fn Region.line_gap(self) -> F64 { @frame.on_label(@middle().plus(@pitch)).y.abs() }
 
@@ -42,13 +44,16 @@ pub fn Region.line_gap(self) -> F64 { @frame.on_label(@middle().plus(@pitch)).y.
 pub fn Region.across(self) -> Vector { @frame.across.times(@module_size()) }
 
 // Lines that are more modules apart than this, or more askew, can put a corner out by 6 modules.
-const max_line_gap = 2.6
+const max_line_gap = 2.2
 const max_skew = 0.15
 
 // Whether its lines, which have this step, were too far apart or too askew to place it well.
 pub fn Region.is_coarse(self, step: Vector) -> Bool {
   at = @frame.on_label(@middle().plus(step))
-  @line_gap() > max_line_gap or (at.y / (at.x - @frame.origin_x)).abs() > max_skew
+
+  // Lines are at least four pixels apart, so another sweep couldn't do much better than six.
+  is_sparse = @line_gap() > max_line_gap and @pitch.length() > 6.0
+  is_sparse or (at.y / (at.x - @frame.origin_x)).abs() > max_skew
 }
 
 // In pixels, near its middle.
@@ -70,9 +75,7 @@ pub fn Region.middle(self) -> Vector { @frame.origin }
 // Returns nine or so of its spots, from all over it.
 pub fn Region.some_points(self) -> List<Vector> {
   var points = List<Vector>()
-
-  // A line has up to nine spots, so this stride moves on to another place each time.
-  for at in 0..@spots.size by @spots.size / 81 * 9 + 1 { points.push(@spots[at].point) }
+  for at in 0..@spots.size by @spots.size / 10 + 1 { points.push(@spots[at].point) }
   points
 }
 
