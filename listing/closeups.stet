@@ -8,9 +8,14 @@ import ../reader/areas { Area }
 import ../reader/plans { Plan }
 import ../reader/sweep { Depth }
 import ../reader/vector { Vector }
+import ./patches { Patch }
 import ./region { Region, bar_height }
 
-pub fn plan(bars: Region) -> (Depth, Plan) {
+pub fn plan_all(found: [Patch]) -> List<(Depth, Plan)> {
+  found.filter_map(label => if label.is_coarse { plan(label.region) } else { none })
+}
+
+fn plan(bars: Region) -> (Depth, Plan) {
   depth = depth_for(bars.module_size())
 
   // The region may be only a band of the label.

@@ -10,7 +10,7 @@ import ./stacks { compare, known_count }
 pub fn gather(all: [Patch]) -> List<Patch> {
   var found = List<Patch>()
   for patch in take all.sorted_by(
-    patch => (patch.number is none, not is_sealed(patch), -patch.clarity)
+    patch => (patch.number is none, not patch.is_sealed(), -patch.clarity)
   ) {
     // A small label with a number of its own may lie on a large one.
     is_accounted_for = lies_on(patch, found, label => {
@@ -20,6 +20,12 @@ pub fn gather(all: [Patch]) -> List<Patch> {
     if not is_accounted_for and not add_to_any(edit found, patch, all) { found.push(patch) }
   }
 
+  found.retain(label => known_count(label.symbols) >= min_symbols)
+  found
+}
+
+// Leaves out each that has no number, and is a garbled part of an earlier one.
+pub fn without_scraps(take found: List<Patch>) -> List<Patch> {
   var kept = List<Patch>()
   for label in take found {
     if label.number is not none or not is_scrap(label, kept) { kept.push(label) }
@@ -69,7 +75,7 @@ fn add_to(edit label: Patch, patch: Patch, all: [Patch]) -> Bool {
     }
   }
 
-  label.stretches.extend(patch.stretches)
+  label.witnesses.extend(patch.witnesses)
   true
 }
 
@@ -78,17 +84,16 @@ fn lies_between(other: Patch, label: Patch, patch: Patch) -> Bool {
   other.region.covers(label.region.middle().plus(patch.region.middle()).times(0.5))
     and not other.region.covers(label.region.middle())
     and not other.region.covers(patch.region.middle())
-    and is_sealed(other)
+    and other.is_sealed()
     and plainly_differ(label, other)
 }
 
-// Whether a patch with no number is too little to count, or is a garbled part of another label.
 fn is_scrap(patch: Patch, kept: [Patch]) -> Bool {
-  known_count(patch.symbols) < min_symbols
-    or lies_on(patch, kept, _ => true)
-    or kept.any(
-      label => label.region.could_reach(patch.region.middle()) and not plainly_differ(label, patch)
-    )
+  lies_on(patch, kept, _ => true) or kept.any(label => {
+    is_near = label.region.could_reach(patch.region.middle())
+      or patch.region.could_reach(label.region.middle())
+    is_near and not plainly_differ(label, patch)
+  })
 }
 
 fn plainly_differ(one: Patch, other: Patch) -> Bool {
@@ -100,8 +105,5 @@ fn plainly_differ(one: Patch, other: Patch) -> Bool {
 const max_garbled = 14.0
 
 fn is_sound(patch: Patch) -> Bool {
-  is_sealed(patch) or patch.is_steady and patch.region.height() > max_garbled
+  patch.is_sealed() or patch.is_steady and patch.region.height() > max_garbled
 }
-
-// Whether its symbols spell a number, even one that can't be listed.
-fn is_sealed(patch: Patch) -> Bool { patches.number_of(patch.symbols) is not none }

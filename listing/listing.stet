@@ -1,19 +1,19 @@
 // Lists the labels that a survey saw.
 
-import parallel
 import ../code/number { Number }
 import ../code/symbols { place_count }
 import ../reader/advice { Advice }
 import ../reader/look { Look }
 import ../reader/photo { Photo }
 import ../reader/survey { Survey }
-import ../reader/sweep { Sweep }
+import ../reader/sweep { Profile, Sweep }
 import ./closeups
 import ./doubt
 import ./frame
 import ./labels
 import ./patches { Patch }
 import ./region { Outline, View }
+import ./unread
 
 // It has an outline for each copy of the label that's in view.
 pub data ReadLabel { number: Number, outlines: List<Outline> }
@@ -28,8 +28,8 @@ pub type Listing = labels(List<ReadLabel>, List<UnreadLabel>) | retake(Advice)
 pub Listing is Shown {
   fn text(self) -> Text {
     match self {
-      :labels(numbered, unread) =>
-        (numbered.map(label => "{label}") + unread.map(label => "{label}")).join("\n")
+      :labels(numbered, others) =>
+        (numbered.map(label => "{label}") + others.map(label => "{label}")).join("\n")
       :retake(why) => "{why}"
     }
   }
@@ -46,42 +46,63 @@ pub UnreadLabel is Shown {
 }
 
 // `singles` has the numbers that the single read goes by, with any repeats.
-pub fn make(take surveyed: Survey, picture: Photo, singles: [Number]) -> Listing {
-  var seen = surveyed, all = patches.find(seen.sweeps, singles)
-  var found = labels_in(all, seen.sweeps, singles)
-  plans =
-    found.filter_map(label => if label.is_coarse { closeups.plan(label.region) } else { none })
-  more = seen.sweep_more(picture, plans)
-  if not more.is_empty() {
-    first = seen.sweeps.size
-    seen.add(more)
-    all.append(patches.find(seen.sweeps, singles, first))
-    found = labels_in(all, seen.sweeps, singles)
-  }
+pub fn make(take seen: Survey, picture: Photo, singles: [Number]) -> Listing {
+  proved require seen.is_of(picture)
 
-  view = View { width: picture.width, height: picture.height, is_turned: seen.is_turned }
-  numbered = by_number(found, view)
-  unread = found.filter(label => label.number is none).map(label => UnreadLabel {
-    advice: explain(label, seen, picture, view),
-    outline: label.region.outline(view),
-  })
-
-  if not (numbered.is_empty() and unread.is_empty()) { return :labels(numbered, unread) }
-
-  if singles.first() is some(first) and singles.any(other => other != first) {
-    :retake(:several_labels)
-  } else {
-    :retake(advice.explain(seen.describe(picture)))
+  is_turned = seen.is_turned
+  match find(seen, picture, singles) {
+    :labels(found) => outline_all(found, view_of(picture), is_turned)
+    :nothing(why) => :retake(why)
   }
 }
 
-fn labels_in(take all: List<Patch>, sweeps: [Sweep], singles: [Number]) -> List<Patch> {
-  settled = parallel.map(all, patch => doubt.settle(patch, all, sweeps))
-  for at, number in settled {
-    all[at].number = if number is some(found) and is_allowed(found, singles) { found } else { none }
-  }
+fn view_of(picture: Photo) -> View { View { width: picture.width, height: picture.height } }
 
-  labels.gather(all)
+// What there is to list, the way up that the photo was scanned.
+type Finding = labels(List<Patch>) | nothing(Advice)
+
+fn find(take seen: Survey, picture: Photo, singles: [Number]) -> Finding {
+  proved require seen.is_of(picture)
+
+  surveyed = patches.find(seen.sweeps, singles)
+  found = labels_in(surveyed, seen, picture, singles)
+  if found.is_empty() { return :nothing(advice_for(seen, picture, singles)) }
+
+  plans = closeups.plan_all(found)
+  if plans.is_empty() { return :labels(found) }
+
+  first = seen.sweeps.size
+  closer = seen.with_sweeps(picture, plans)
+  all = surveyed + patches.find(closer.sweeps, singles, first)
+  refined = labels_in(all, closer, picture, singles)
+  :labels(if refined.is_empty() { found } else { refined })
+}
+
+fn advice_for(seen: Survey, picture: Photo, singles: [Number]) -> Advice {
+  proved require seen.is_of(picture)
+
+  if singles.first() is some(first) and singles.any(other => other != first) {
+    :several_labels
+  } else {
+    advice.explain(seen.describe(picture))
+  }
+}
+
+// Returns a patch for each label, with either its number or advice.
+fn labels_in(all: [Patch], seen: Survey, picture: Photo, singles: [Number]) -> List<Patch> {
+  proved require seen.is_of(picture)
+
+  gathered = labels.gather(settle_all(all, seen.sweeps, singles))
+  labels.without_scraps(advised(gathered, explain_all(gathered, seen, picture)))
+}
+
+// Takes away each number that may not be listed.
+fn settle_all(all: [Patch], sweeps: [Sweep], singles: [Number]) -> List<Patch> {
+  all.map(patch => {
+    settled = doubt.settle(patch, all, sweeps)
+    is_listed = settled is some(number) and is_allowed(number, singles)
+    Patch { ..patch, number: if is_listed { settled } else { none } }
+  })
 }
 
 // If the single read gives a number, the list has no other.
@@ -90,46 +111,57 @@ fn is_allowed(number: Number, singles: [Number]) -> Bool {
   number == first or singles.any(other => other != first)
 }
 
-fn by_number(found: [Patch], view: View) -> List<ReadLabel> {
-  numbers = Set.of(found.filter_map(label => label.number)).keys()
-  numbers.sorted_by(number => number.serial()).map(number => ReadLabel {
-    number,
-    outlines: found.filter_map(label => if label.number == number {
-      label.region.outline(view)
-    } else {
-      none
-    }),
-  })
-}
-
-fn explain(label: Patch, seen: Survey, picture: Photo, view: View) -> Advice {
+fn explain_all(all: [Patch], seen: Survey, picture: Photo) -> List<Advice?> {
   proved require seen.is_of(picture)
 
-  if is_cut_off(label, view) { return :cut_off }
-
-  // The median period of so few stripes would depend on which symbols they are.
-  period = 4.0 * label.region.module_size()
-  looks = label.stretches.filter_map(((at, stretch)) => Look {
-    ..try seen.look_along(picture, at, stretch),
-    period,
-  })
-
-  // Symbols were read here, so stripes that the smooth filter can't part are too narrow.
-  clearest = looks.first() else return :too_far
-  advice.for_stripes(clearest, looks.all(advice.is_soft))
+  all.map(patch => explain(patch, seen, picture))
 }
 
-// A symbol can only be read if this many modules are in view to each side of its middle.
-const symbol_reach = 10.0
+fn explain(patch: Patch, seen: Survey, picture: Photo) -> Advice? {
+  proved require seen.is_of(picture)
 
-// Whether a symbol that wasn't seen is out of view.
-fn is_cut_off(label: Patch, view: View) -> Bool {
-  for place in 0..place_count {
-    x = frame.modules_to(place)
-    is_in_view =
-      [x - symbol_reach, x + symbol_reach].all(end => view.shows(label.region.midline(end)))
-    if label.symbols[place] is none and not is_in_view { return true }
+  if patch.number is not none { return none }
+  unread.explain(patch, profiles_of(patch, seen, picture), view_of(picture))
+}
+
+fn profiles_of(patch: Patch, seen: Survey, picture: Photo) -> List<Profile?> {
+  proved require seen.is_of(picture)
+
+  patch.witnesses.map(witness => seen.profile(picture, witness.0, witness.1.ballot.line))
+}
+
+// Gives each patch its advice, and leaves out those with neither that nor a number.
+fn advised(take all: List<Patch>, reasons: [Advice?]) -> List<Patch> {
+  require reasons.size == all.size
+
+  for at, why in reasons { all[at].advice = why }
+  all.retain(patch => patch.number is not none or patch.advice is not none)
+  all
+}
+
+fn outline_all(found: [Patch], view: View, is_turned: Bool) -> Listing {
+  numbered = numbers_of(found).map(number => ReadLabel {
+    number,
+    outlines: copies_of(number, found).map(at => found[at].region.outline(view, is_turned)),
+  })
+
+  others = found.filter_map(patch => UnreadLabel {
+    advice: try patch.advice,
+    outline: patch.region.outline(view, is_turned),
+  })
+
+  :labels(numbered, others)
+}
+
+fn numbers_of(found: [Patch]) -> List<Number> {
+  Set.of(found.filter_map(patch => patch.number)).keys().sorted_by(number => number.serial())
+}
+
+fn copies_of(number: Number, found: [Patch]) -> List<Size> {
+  var places = List<Size>()
+  for at, patch in found {
+    if patch.number == number { places.push(at) }
   }
 
-  false
+  places
 }

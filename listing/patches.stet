@@ -3,8 +3,9 @@
 import parallel
 import ../code/number { Number }
 import ../code/symbols { Place, Symbol, Symbols, decode, encode, place_count, symbol_count }
+import ../reader/advice { Advice }
 import ../reader/leads { min_symbols }
-import ../reader/sweep { Stretch, Sweep }
+import ../reader/sweep { Sweep }
 import ./frame { Spot }
 import ./region { Region }
 import ./rows
@@ -28,8 +29,10 @@ pub data Patch {
   sweep: Size,
   first_line: Int,
   last_line: Int,
-  // Where to look at its stripes, if it needs advice. Each is in the sweep with that index.
-  stretches: List<(Size, Stretch)>,
+  // Where to take a closer look at its stripes. Each is in the sweep with that index.
+  witnesses: List<(Size, Crossing)>,
+  // Why it wasn't read, once that look has found it to be a label.
+  advice: Advice? = none,
 }
 
 // Returns the patches of the sweeps from `first` on. `hints` are the numbers that the single read
@@ -47,9 +50,9 @@ fn find_in(swept: Sweep, index: Size, hints: [Number]) -> List<Patch> {
   var all = List<Patch>()
   for stack in stacks.find(swept) {
     // A ripple's misread symbols can pass for rows, so the stack is taken both ways.
-    all.append(divide(stack, swept, index, likely))
+    all.append(divide(stack, stack, swept, index, likely))
     if rows.straighten(stack, spacing_of(swept)) is some(straight) {
-      all.append(divide(straight, swept, index, likely))
+      all.append(divide(straight, stack, swept, index, likely))
     }
   }
 
@@ -64,7 +67,13 @@ fn spacing_of(swept: Sweep) -> F64 {
 
 // Each patch grows from the fullest crossing that's left. Those with a number go first, so that a
 // misread crossing can't take their lines.
-fn divide(stack: [Crossing], swept: Sweep, index: Size, hints: [Number]) -> List<Patch> {
+fn divide(
+  stack: [Crossing],
+  scanned: [Crossing],
+  swept: Sweep,
+  index: Size,
+  hints: [Number],
+) -> List<Patch> {
   var seeds = List.filled_by(stack.size, at => at)
   seeds.sort_by_int(at => -known_count(stack[at].ballot.symbols))
 
@@ -86,7 +95,7 @@ fn divide(stack: [Crossing], swept: Sweep, index: Size, hints: [Number]) -> List
       }
 
       members = grow(stack, seed, symbols, edit is_taken)
-      if Patch.of(members, symbols, swept, index) is some(patch) { all.push(patch) }
+      if Patch.of(members, symbols, scanned, swept, index) is some(patch) { all.push(patch) }
     }
   }
 
@@ -99,7 +108,10 @@ pub fn spelling(number: Number) -> Partial {
   symbols
 }
 
-pub fn number_of(symbols: Partial) -> Number? {
+// Whether its symbols spell a number, even one that can't be listed.
+pub fn Patch.is_sealed(self) -> Bool { number_of(@symbols) is not none }
+
+fn number_of(symbols: Partial) -> Number? {
   var whole: Symbols = [0; place_count]
   for place in 0..place_count { whole[place] = try symbols[place] }
   decode(whole)
@@ -170,8 +182,15 @@ fn grow(stack: [Crossing], seed: Size, symbols: Partial, edit is_taken: [Bool]) 
   members
 }
 
-// Returns none unless two lines agree on two of the symbols.
-fn Patch.of(members: [Crossing], guess: Partial, swept: Sweep, index: Size) -> Patch? {
+// Returns none unless two lines agree on two of the symbols. `scanned` is the members' stack as it
+// was before any regrouping.
+fn Patch.of(
+  members: [Crossing],
+  guess: Partial,
+  scanned: [Crossing],
+  swept: Sweep,
+  index: Size,
+) -> Patch? {
   (number, seen) = (number_of(guess), commonest(members))
   if compare(seen, guess).0 < 2 { return none }
 
@@ -194,7 +213,11 @@ fn Patch.of(members: [Crossing], guess: Partial, swept: Sweep, index: Size) -> P
   }
 
   // Its first lines may only graze the bars.
-  typical = try stacks.fullest_of(members[members.size / 2..])
+  middle_line = (try members.get(members.size / 2)).ballot.line
+  later = scanned[scanned.partition_point(crossing => crossing.ballot.line < middle_line)..]
+  typical = try later[
+    ..later.partition_point(crossing => crossing.ballot.line <= last_line)
+  ].max_by(crossing => compare(crossing.ballot.symbols, symbols).0)
   (line, scale) = (try swept.lines.first(), F64(1 << swept.depth))
   across = line.step.times(1.0 / (line.step.dot(line.step) * typical.module_size * scale))
   score = F64(spots.size) - 3.0 * misfits
@@ -214,7 +237,7 @@ fn Patch.of(members: [Crossing], guess: Partial, swept: Sweep, index: Size) -> P
     sweep: index,
     first_line,
     last_line,
-    stretches: [(index, try typical.stretch())],
+    witnesses: [(index, typical)],
   }
 }
 

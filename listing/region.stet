@@ -129,31 +129,42 @@ pub Outline is Shown {
   fn text(self) -> Text { "{@corners[0]}, {@corners[1]}, {@corners[2]}, {@corners[3]}" }
 }
 
-// A photo's size, and whether it was scanned upside down.
-pub data View { width: Size, height: Size, is_turned: Bool }
+// A photo's size.
+pub data View { width: Size, height: Size }
 
 pub fn View.shows(self, point: Vector) -> Bool {
   0.0 <= point.x <= F64(@width) and 0.0 <= point.y <= F64(@height)
 }
 
-// Outlines as much of the label as is in view, the way up that the photo was taken.
-pub fn Region.outline(self, view: View) -> Outline {
-  var head = 0, tail = label_modules
-  while head < tail and not view.shows(@midline(F64(head))) { head += 1 }
-  while head < tail and not view.shows(@midline(F64(tail))) { tail -= 1 }
+// Outlines as much of the label as is in view. If the photo was scanned upside down, this turns the
+// corners back.
+pub fn Region.outline(self, view: View, is_turned: Bool) -> Outline {
+  [a, b, c, d] = @corners(view)
   Outline {
     corners: [
-      @corner(head, @top, view),
-      @corner(tail, @top, view),
-      @corner(tail, @bottom, view),
-      @corner(head, @bottom, view),
+      view.pixel_at(a, is_turned),
+      view.pixel_at(b, is_turned),
+      view.pixel_at(c, is_turned),
+      view.pixel_at(d, is_turned),
     ],
   }
 }
 
-fn Region.corner(self, along: Int, down: F64, view: View) -> Point {
-  point = @frame.in_photo(Vector { x: F64(along), y: down })
-  x = point.x.round().to_int_clamped(0, view.width)
-  y = point.y.round().to_int_clamped(0, view.height)
-  if view.is_turned { Point { x: view.width - x, y: view.height - y } } else { Point { x, y } }
+fn Region.corners(self, view: View) -> [Vector; 4] {
+  var head = 0, tail = label_modules
+  while head < tail and not view.shows(@midline(F64(head))) { head += 1 }
+  while head < tail and not view.shows(@midline(F64(tail))) { tail -= 1 }
+  [
+    @frame.in_photo(Vector { x: F64(head), y: @top }),
+    @frame.in_photo(Vector { x: F64(tail), y: @top }),
+    @frame.in_photo(Vector { x: F64(tail), y: @bottom }),
+    @frame.in_photo(Vector { x: F64(head), y: @bottom }),
+  ]
+}
+
+// Returns the nearest whole point that's in the photo.
+fn View.pixel_at(self, point: Vector, is_turned: Bool) -> Point {
+  x = point.x.round().to_int_clamped(0, @width)
+  y = point.y.round().to_int_clamped(0, @height)
+  if is_turned { Point { x: @width - x, y: @height - y } } else { Point { x, y } }
 }

@@ -5,7 +5,7 @@ import ../code/stripes { symbol_modules }
 import ../code/symbols { Place, Symbol, place_count }
 import ../reader/ballots { Ballot }
 import ../reader/lines { Line }
-import ../reader/sweep { Depth, Stretch, Sweep }
+import ../reader/sweep { Depth, Sweep }
 import ../reader/vector { Vector }
 
 // What's known of a label's symbols.
@@ -53,8 +53,7 @@ pub fn drifted(line: Int, place: Place, drift: F64) -> Int {
 // Returns none if the ballot has no symbols, or no such line.
 fn Crossing.of(ballot: Ballot, lines: [Line]) -> Crossing? {
   line = try lines.get(ballot.line)
-  first = try ballot.symbols.find_where(symbol => symbol is not none)
-  last = try ballot.symbols.find_last_where(symbol => symbol is not none)
+  (first, last) = try ends_of(ballot.symbols)
   width = (F64(ballot.samples[last]) - F64(ballot.samples[first])) / F64(last - first)
   sample = F64(ballot.samples[first]) + F64(place_count / 2 - first) * width
   middle = line.start.plus(line.step.times(sample))
@@ -66,14 +65,12 @@ fn Crossing.of(ballot: Ballot, lines: [Line]) -> Crossing? {
   }
 }
 
-// Returns the part of its line that has its symbols.
-pub fn Crossing.stretch(self) -> Stretch? {
-  first = try @ballot.symbols.find_where(symbol => symbol is not none)
-  last = try @ballot.symbols.find_last_where(symbol => symbol is not none)
-  width = @module_size * F64(symbol_modules)
-  start = F64(@ballot.samples[first]) - width / 2.0
-  end = start + F64(last - first + 1) * width
-  Stretch { line: drifted(@ballot.line, first, @drift), from: min(start, end), to: max(start, end) }
+// Returns the first and the last place that it saw.
+pub fn Crossing.ends(self) -> (Place, Place)? { ends_of(@ballot.symbols) }
+
+fn ends_of(symbols: Partial) -> (Place, Place)? {
+  first = try symbols.find_where(symbol => symbol is not none)
+  (first, try symbols.find_last_where(symbol => symbol is not none))
 }
 
 pub fn fullest_of(crossings: [Crossing]) -> Crossing? {

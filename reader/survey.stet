@@ -6,10 +6,9 @@ import parallel
 import ../code/number { Number }
 import ./layer { Layer, alike, max_side }
 import ./leads { is_seen_whole }
-import ./look { Look }
 import ./photo { Photo }
 import ./plans { Plan }
-import ./sweep { Depth, Sighting, Stretch, Sweep }
+import ./sweep { Depth, Profile, Sighting, Sweep }
 import ./tensors { tile_size }
 import ./tiles { Measured, can_measure }
 import ./votes { is_crowded, supports }
@@ -177,14 +176,21 @@ fn try_each(picture: Layer, all: [Plan], depth: Depth) -> List<Sweep?> {
   parallel.map(all, plan => Sweep.of(picture, depth, plan))
 }
 
-// Makes more sweeps of the photo that was surveyed, each at its own scale.
-pub fn Survey.sweep_more(self, picture: Photo, all: [(Depth, Plan)]) -> List<Sweep> {
-  present(
-    parallel.map(all, ((depth, plan)) => Sweep.of(try @at_depth(picture, depth), depth, plan))
-  )
+// Adds more sweeps of the photo that was surveyed, each at its own scale.
+pub fn Survey.with_sweeps(take self, picture: Photo, all: [(Depth, Plan)]) -> Survey {
+  more = present(@try_more(picture, all))
+  var seen = self
+  seen.sweeps.append(more)
+  seen
 }
 
-pub fn Survey.add(edit self, take more: List<Sweep>) { @sweeps.append(more) }
+fn Survey.try_more(self, picture: Photo, all: [(Depth, Plan)]) -> List<Sweep?> {
+  parallel.map(all, wanted => @try_one(picture, wanted.0, wanted.1))
+}
+
+fn Survey.try_one(self, picture: Photo, depth: Depth, plan: Plan) -> Sweep? {
+  Sweep.of(try @at_depth(picture, depth), depth, plan)
+}
 
 // Leaves out the nones.
 fn present<T>(take all: List<T?>) -> List<T> {
@@ -240,12 +246,12 @@ fn Survey.sighting(self, picture: Photo, at: Size) -> Sighting? {
   @sweeps[at].sighting(@at_depth(picture, @sweeps[at].depth) else never)
 }
 
-// Describes the stripes along a stretch of one of the sweeps.
-pub fn Survey.look_along(self, picture: Photo, at: Size, stretch: Stretch) -> Look? {
+// Samples one line of one of the sweeps again, or returns none if there's no such line.
+pub fn Survey.profile(self, picture: Photo, at: Size, line: Int) -> Profile? {
   proved require @is_of(picture)
 
   swept = try @sweeps.get(at)
-  swept.look_along(@at_depth(picture, swept.depth) else never, stretch)
+  swept.profile(@at_depth(picture, swept.depth) else never, line)
 }
 
 // Measures the first scale that had no room.

@@ -9,7 +9,7 @@ import ../code/symbols { Place, Symbol }
 import ./ballots { Ballot, Caster, adds_only }
 import ./edges { EdgeFinder, Filter }
 import ./interpolate { Level }
-import ./layer { Layer, alike }
+import ./layer { Layer, Side, alike }
 import ./levels { level_at }
 import ./lines { Line, are_apart, are_separate }
 import ./look { Look }
@@ -263,20 +263,23 @@ fn best_look(picture: Layer, probes: [Line], scale: F64) -> Look? {
   best
 }
 
-// Part of one of a sweep's lines. Its ends are in samples.
-pub data Stretch { line: Int, from: F64, to: F64 }
+// The levels along a line, in a layer of this width and height. `scale` is how many of the
+// original's pixels one of the layer's stands for.
+pub data Profile { line: Line, levels: List<Level>, width: Side, height: Side, scale: F64 }
+  where levels.size == line.count
 
-// Describes the stripes along a stretch, or returns none if there are too few.
-pub fn Sweep.look_along(self, picture: Layer, stretch: Stretch) -> Look? {
+// Samples one of its lines again, or returns none if it has no such line.
+pub fn Sweep.profile(self, picture: Layer, number: Int) -> Profile? {
   proved require @is_of(picture)
 
-  line = try @lines.get(stretch.line)
-  grays = grays_along(line, picture)
-  var finder = EdgeFinder()
-  finder.run(grays, :smooth)
-  crossed = finder.edges().filter(edge => stretch.from <= edge <= stretch.to)
-  if crossed.size < 4 { return none }
-  look.measure(picture.width, picture.height, line, grays, crossed, F64(1 << @depth))
+  line = try @lines.get(number)
+  Profile {
+    line,
+    levels: grays_along(line, picture),
+    width: picture.width,
+    height: picture.height,
+    scale: F64(1 << @depth),
+  }
 }
 
 fn grays_along(line: Line, picture: Layer) -> List<Level> {

@@ -1,0 +1,65 @@
+// Takes a closer look at a patch with no number, to see if it's a label, and why it wasn't read.
+
+import ../code/stripes { symbol_modules }
+import ../code/symbols { place_count }
+import ../reader/advice { Advice }
+import ../reader/edges { EdgeFinder }
+import ../reader/look { Look }
+import ../reader/sweep { Profile }
+import ./frame
+import ./likeness
+import ./patches { Patch }
+import ./region { View }
+import ./stacks { Crossing }
+
+// Returns none if it isn't a label. It takes a profile for each of the patch's witnesses.
+pub fn explain(patch: Patch, profiles: [Profile?], view: View) -> Advice? {
+  claim if result is some(why) {
+    why is :too_dark | :too_far | :cut_off | :blurred | :obscured
+  }
+
+  // The median period of so few stripes would depend on which symbols they are.
+  period = 4.0 * patch.region.module_size()
+  var looks = List<Look>(), is_label = patch.is_sealed()
+  for at, (_, crossing) in patch.witnesses {
+    some(some(profile)) = profiles.get(at) else continue
+    is_label = is_label or likeness.is_like_label(crossing, profile.levels)
+    if look_at(crossing, profile) is some(measured) { looks.push(Look { ..measured, period }) }
+  }
+
+  if not is_label { return none }
+  if is_cut_off(patch, view) { return :cut_off }
+
+  // Symbols were read here, so stripes that the smooth filter can't part are too narrow.
+  clearest = looks.first() else return :too_far
+
+  // Halving a photo softens its edges, so the label is only blurred if it is at every scale.
+  advice.for_stripes(clearest, looks.all(advice.is_soft))
+}
+
+// Describes the stripes from the crossing's first symbol to its last.
+fn look_at(crossing: Crossing, profile: Profile) -> Look? {
+  (first, last) = try crossing.ends()
+  (from, to) = (F64(crossing.ballot.samples[first]), F64(crossing.ballot.samples[last]))
+  reach = (to - from + F64(symbol_modules) * crossing.module_size).abs() / 2.0
+  var finder = EdgeFinder()
+  finder.run(profile.levels, :smooth)
+  crossed = finder.edges().filter(edge => edge.is_near((from + to) / 2.0, reach))
+  if crossed.size < 4 { return none }
+  look.measure(profile.width, profile.height, profile.line, profile.levels, crossed, profile.scale)
+}
+
+// A symbol can only be read if this many modules are in view to each side of its middle.
+const symbol_reach = 10.0
+
+// Whether a symbol that wasn't seen is out of view.
+fn is_cut_off(patch: Patch, view: View) -> Bool {
+  for place in 0..place_count {
+    x = frame.modules_to(place)
+    is_in_view =
+      [x - symbol_reach, x + symbol_reach].all(end => view.shows(patch.region.midline(end)))
+    if patch.symbols[place] is none and not is_in_view { return true }
+  }
+
+  false
+}
