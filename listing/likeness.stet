@@ -60,11 +60,25 @@ fn Scan.shows(self, widths: [Int], middle: F64) -> Bool {
     (from, to) = (@edges[at - widths.size], @edges[at])
     is_in_place = middle.is_near((from + to) / 2.0, max_shift * @module_size.abs())
       and length.is_near(to - from, max_stretch * length)
+    if not is_in_place or @are_even(@edges[at - widths.size..at + 1]) { continue }
+
     (start, end) = if @module_size > 0.0 { (from, to) } else { (to, from) }
-    if is_in_place and @likeness(widths, start, end) >= min_likeness { return true }
+    if @likeness(widths, start, end) >= min_likeness { return true }
   }
 
   false
+}
+
+// Evenly spaced dashes are within half a module of one symbol's pattern. But in every part of a
+// label, some bar and space together are a module wider than another two.
+fn Scan.are_even(self, crossed: [F64]) -> Bool {
+  var least = F64.infinity(), most = 0.0
+  for at in 2..crossed.size {
+    pair = crossed[at] - crossed[at - 2]
+    (least, most) = (min(least, pair), max(most, pair))
+  }
+
+  most - least < 0.6 * @module_size.abs()
 }
 
 // Returns the share of the variance in the modules' levels that's explained by which are dark. Each

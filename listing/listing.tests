@@ -226,7 +226,8 @@ test "an outline doesn't run on into a neighbor that shares its first symbols" {
 // Each of these has stripes in which two lines find a guard and five symbols.
 test "other bar codes, mats and print aren't listed, and get the single read's advice" {
   set_time_limit(120s)
-  (kind, seed) = each((Kind.foreign, 60), (Kind.foreign, 86), (Kind.mat, 5), (Kind.print, 2))
+  (kind, seed) =
+    each((Kind.foreign, 60), (Kind.foreign, 86), (Kind.mat, 5), (Kind.print, 2), (Kind.print, 91))
   picture = trials.draw(kind, seed).picture
   expect smudge.read(picture) is :retake(why) and smudge.list(picture) == :retake(why)
 }
