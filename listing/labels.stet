@@ -101,9 +101,4 @@ fn plainly_differ(one: Patch, other: Patch) -> Bool {
   same < min_symbols and different > 0 and is_sound(one) and is_sound(other)
 }
 
-// A ripple can garble a band of a label that's up to this many modules tall.
-const max_garbled = 14.0
-
-fn is_sound(patch: Patch) -> Bool {
-  patch.is_sealed() or patch.is_steady and patch.region.height() > max_garbled
-}
+fn is_sound(patch: Patch) -> Bool { patch.is_steady or patch.is_sealed() }

@@ -231,3 +231,9 @@ test "other bar codes, mats and print aren't listed, and get the single read's a
   picture = trials.draw(kind, seed).picture
   expect smudge.read(picture) is :retake(why) and smudge.list(picture) == :retake(why)
 }
+
+test "a garbled band of a label isn't listed as another" {
+  set_time_limit(120s)
+  (kind, seed) = each((Kind.wavy, 8), (Kind.wavy, 46), (Kind.smudged, 482), (Kind.divided, 515))
+  expect faults_in(kind, seed) == []
+}

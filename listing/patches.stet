@@ -23,7 +23,7 @@ pub data Patch {
   // It's higher for more symbols, if they fill the region, few others were seen there, and the
   // patch isn't coarse.
   clarity: F64,
-  // Whether its lines mostly saw the same, as they don't on a ripple.
+  // Whether its lines mostly saw the same, for further than they would on a ripple.
   is_steady: Bool,
   // Which of the photo's sweeps it's in, and which of that sweep's lines it starts and ends at.
   sweep: Size,
@@ -151,7 +151,7 @@ fn commonest(crossings: [Crossing]) -> Partial {
 }
 
 // A patch ends at a gap of this many modules. The margins of two labels that touch are wider.
-const max_band_gap = 6.0
+const max_band_gap = 5.0
 
 // Takes the crossings to each side of the seed that have these symbols, as far as the first gap.
 fn grow(stack: [Crossing], seed: Size, symbols: Partial, edit is_taken: [Bool]) -> List<Crossing> {
@@ -181,6 +181,9 @@ fn grow(stack: [Crossing], seed: Size, symbols: Partial, edit is_taken: [Bool]) 
 
   members
 }
+
+// A ripple can garble a band of a label that's up to this many modules tall.
+const max_garbled = 14.0
 
 // Returns none unless two lines agree on two of the symbols. `scanned` is the members' stack as it
 // was before any regrouping.
@@ -233,7 +236,7 @@ fn Patch.of(
     region,
     is_coarse,
     clarity: seen_height * fill * fill * if is_coarse { 0.5 } else { 1.0 },
-    is_steady: fill >= 0.5,
+    is_steady: fill >= 0.7 and region.height() > max_garbled,
     sweep: index,
     first_line,
     last_line,
