@@ -1,24 +1,36 @@
-// Times the reader on tiny and 12-megapixel photos, and on pictures that are made to slow it down.
+// Times reading and listing tiny and 12-megapixel photos, and pictures that are made to be slow.
 
 import random
 import smudge { Number, Photo }
+import ../reference/sheets
+import ../reference/trials
 import ../sample { Label, Scene }
 
 const width = 4000
 const height = 3000
 
-fn time(name: Str, picture: Photo) {
+// Returns the least and the greatest time of several calls, with the photo both ways up.
+fn range_of(picture: Photo, call: fn(Photo)) -> Text {
   var times = List<Duration>()
-  var reading = smudge.read(picture)
+  call(picture)
   turned = picture.upside_down()
   for round in 0..8 {
     start = Clock.monotonic()
-    reading = if round % 2 == 0 { smudge.read(picture) } else { smudge.read(turned) }
+    if round % 2 == 0 { call(picture) } else { call(turned) }
     times.push(Clock.monotonic() - start)
   }
 
   times.sort()
-  Console.print("{name.pad_end(16)} {times[0].micros()} to {times[7].micros()} us  {reading}")
+  "{times[0].micros()} to {times[7].micros()} us"
+}
+
+fn time(name: Str, picture: Photo) {
+  var reading = smudge.read(picture), listing = smudge.list(picture)
+  read_times = range_of(picture, shot => { reading = smudge.read(shot) })
+  list_times = range_of(picture, shot => { listing = smudge.list(shot) })
+  counts = if listing is :labels(numbered, unread) { (numbered.size, unread.size) } else { (0, 0) }
+  Console.print("{name.pad_end(16)} {read_times}  {reading}")
+  Console.print("{"".pad_end(16)} {list_times}  lists {counts.0} numbers and {counts.1} unread")
 }
 
 fn doorway(columns: Size, rows: Size) -> Photo {
@@ -55,6 +67,7 @@ fn main() {
   var rng = random.new(1)
   time("18 by 18", Photo(18, 18, rng.bytes(18 * 18)))
   time("a clean label", sample.clean(Number(123_456_789), 2))
+  time("a strapped label", sheets.painted(sample.clean(Number(123_456_789)), 260, 0, 280, 156, 0))
   time("1280 by 960", doorway(1280, 960))
   time("4000 by 3000", doorway(width, height))
   time("blank", Photo(width, height, List.filled(width * height, u8(128))))
@@ -68,4 +81,13 @@ fn main() {
   })))
 
   time("435 labels", sheet())
+  wide = Scene { labels: [], width, height }
+  time("40 labels", sample.draw(Scene {
+    ..wide,
+    labels: trials.scatter(edit rng, 40, wide, 180.0),
+  }))
+
+  column = sheets.column(List.filled_by(480, at => Number(123_456_000 + at)))
+  time("480 in a column", column)
+  time("480 strapped", sheets.painted(column, 260, 0, 280, column.height, 0))
 }
