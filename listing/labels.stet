@@ -75,6 +75,7 @@ fn add_to(edit label: Patch, patch: Patch, all: [Patch]) -> Bool {
     }
   }
 
+  label.is_steady = label.is_steady or patch.is_steady and same >= min_symbols
   label.witnesses.extend(patch.witnesses)
   true
 }
@@ -92,7 +93,7 @@ fn is_scrap(patch: Patch, kept: [Patch]) -> Bool {
   lies_on(patch, kept, _ => true) or kept.any(label => {
     is_near = label.region.could_reach(patch.region.middle())
       or patch.region.could_reach(label.region.middle())
-    is_near and not plainly_differ(label, patch)
+    is_near and (not plainly_differ(label, patch) or label.is_garbled and not patch.is_sealed())
   })
 }
 

@@ -237,3 +237,19 @@ test "a garbled band of a label isn't listed as another" {
   (kind, seed) = each((Kind.wavy, 8), (Kind.wavy, 46), (Kind.smudged, 482), (Kind.divided, 515))
   expect faults_in(kind, seed) == []
 }
+
+test "each row of a column is listed once when a strap hides part of them all" {
+  column = sheets.column(List.filled_by(30, at => Number(123_456_780 + at)))
+  left = each(60, 260)
+  (numbered, others) = listed(sheets.painted(column, left, 0, left + 20, column.height, 0))
+  expect numbered == [] and others.size == 30
+  for at in 0..30 {
+    expect others.any(label => is_centered_in(label.outline, row(at)))
+  }
+}
+
+test "a false guard doesn't cut an outline short" {
+  set_time_limit(120s)
+  (kind, seed) = each((Kind.slanted, 994), (Kind.huddled, 764))
+  expect faults_in(kind, seed) == []
+}

@@ -25,6 +25,8 @@ pub data Patch {
   clarity: F64,
   // Whether its lines mostly saw the same, for further than they would on a ripple.
   is_steady: Bool,
+  // Whether many of the symbols that they saw don't fit it, as on a ripple.
+  is_garbled: Bool,
   // Which of the photo's sweeps it's in, and which of that sweep's lines it starts and ends at.
   sweep: Size,
   first_line: Int,
@@ -201,11 +203,13 @@ fn Patch.of(
   var spots = List<Spot>(), misfits = 0.0, first_line = swept.lines.size, last_line = 0
   for place in 0..place_count {
     (top, bottom) = own_span(members, place, symbols[place] else continue)
+    var counted: Int? = none
     for member in members {
       if member.ballot.symbols[place] is none { continue }
       if member.ballot.symbols[place] != symbols[place] {
         misfits += 1.0
-      } else if top <= member.y <= bottom {
+      } else if top <= member.y <= bottom and counted != member.ballot.line {
+        counted = member.ballot.line
         line = stacks.drifted(member.ballot.line, place, member.drift)
         (first_line, last_line) = (min(first_line, line), max(last_line, line))
         point =
@@ -237,6 +241,7 @@ fn Patch.of(
     is_coarse,
     clarity: seen_height * fill * fill * if is_coarse { 0.5 } else { 1.0 },
     is_steady: fill >= 0.7 and region.height() > max_garbled,
+    is_garbled: misfits > 0.1 * score,
     sweep: index,
     first_line,
     last_line,

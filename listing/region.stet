@@ -45,7 +45,7 @@ pub fn Region.across(self) -> Vector { @frame.across.times(@module_size()) }
 
 // Lines that are more modules apart than this, or more askew, can put a corner out by 6 modules.
 const max_line_gap = 2.2
-const max_skew = 0.15
+const max_skew = 0.1
 
 // Whether its lines, which have this step, were too far apart or too askew to place it well.
 pub fn Region.is_coarse(self, step: Vector) -> Bool {
@@ -72,12 +72,16 @@ pub fn Region.covers(self, point: Vector) -> Bool {
 // A point among its spots.
 pub fn Region.middle(self) -> Vector { @frame.origin }
 
-// Returns nine or so of its spots, from all over it.
+// Returns ten of its spots, from all over it. An even stride could keep landing on one line.
 pub fn Region.some_points(self) -> List<Vector> {
-  var points = List<Vector>()
-  for at in 0..@spots.size by @spots.size / 10 + 1 { points.push(@spots[at].point) }
-  points
+  if @spots.is_empty() { return [] }
+  List.filled_by(10, count => {
+    share = (F64(count + 1) * golden_ratio).floor_mod(1.0)
+    @spots[(share * F64(@spots.size)).to_int_clamped(0, @spots.size - 1)].point
+  })
 }
+
+const golden_ratio = 1.618034
 
 // Returns the one region that has the spots of both, or none if no label is that tall.
 pub fn Region.joined(self, other: Region) -> Region? {

@@ -100,13 +100,30 @@ pub fn find(swept: Sweep) -> List<List<Crossing>> {
   var all = List<List<Crossing>>()
   for cast in swept.ballots.chunks_by(ballot => ballot.line) {
     for crossing in crossings_of(cast, swept.lines) {
-      // A stack's very last crossing may be a stray from a false guard.
-      found = all.find_where(stack => stack.last_items(4).any(last => last.lines_up_with(crossing)))
-      if found is some(at) { all[at].push(crossing) } else { all.push([crossing]) }
+      if stack_for(crossing, all) is some(at) {
+        all[at].push(crossing)
+      } else {
+        all.push([crossing])
+      }
     }
   }
 
   all
+}
+
+// Picks the longest stack that it lines up with. A short one may be strays from a false guard, and
+// so may a stack's very last crossing.
+fn stack_for(crossing: Crossing, all: [List<Crossing>]) -> Size? {
+  claim if result is some(at) { at < all.size }
+
+  var best: Size? = none, most = 0
+  for at, stack in all {
+    if stack.size > most and stack.last_items(4).any(last => last.lines_up_with(crossing)) {
+      (best, most) = (at, stack.size)
+    }
+  }
+
+  best
 }
 
 // Joins those of one line's ballots that are in the same place, and don't differ.
