@@ -50,7 +50,9 @@ fn add_to_any(edit found: List<Patch>, patch: Patch, all: [Patch]) -> Bool {
     if distance < least and fits(label, patch) { (nearest, least) = (at, distance) }
   }
 
-  add_to(edit found[nearest else return false], patch, all)
+  at = nearest else return false
+  is_new_ground = not lies_on(patch, found, label => known_count(label.symbols) >= min_symbols)
+  add_to(edit found[at], patch, is_new_ground, all)
 }
 
 fn fits(label: Patch, patch: Patch) -> Bool {
@@ -59,15 +61,20 @@ fn fits(label: Patch, patch: Patch) -> Bool {
 
   // A few symbols that match a number could as well be its neighbor's.
   (same, different) = compare(label.symbols, patch.symbols)
-  same >= min_symbols or lines_up and different == 0 and label.number is none
+  if label.number is not none { return same >= min_symbols }
+
+  // Without a number, any symbol that differs may be the next label's.
+  if different == 0 { return lines_up or same >= min_symbols }
+  same >= min_symbols and label.region.covers(patch.region.middle())
 }
 
-fn add_to(edit label: Patch, patch: Patch, all: [Patch]) -> Bool {
+fn add_to(edit label: Patch, patch: Patch, is_new_ground: Bool, all: [Patch]) -> Bool {
   is_inside = label.region.covers(patch.region.middle())
   if not is_inside and all.any(other => lies_between(other, label, patch)) { return false }
 
   (same, different) = compare(label.symbols, patch.symbols)
-  if not is_inside or same + different < known_count(patch.symbols) {
+  adds_symbols = same + different < known_count(patch.symbols)
+  if adds_symbols or is_new_ground and same >= min_symbols {
     label.region =
       label.region.joined(patch.region) else return label.region.could_reach(patch.region.middle())
     for place in 0..place_count {

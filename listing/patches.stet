@@ -239,7 +239,7 @@ fn Patch.of(
     symbols,
     region,
     is_coarse,
-    clarity: seen_height * fill * fill * if is_coarse { 0.5 } else { 1.0 },
+    clarity: seen_height * fill * fill * if is_coarse { 0.3 } else { 1.0 },
     is_steady: fill >= 0.7 and region.height() > max_garbled,
     is_garbled: misfits > 0.1 * score,
     sweep: index,

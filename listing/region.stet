@@ -106,6 +106,7 @@ pub fn Region.lines_up_with(self, other: Region) -> Bool {
   at = @frame.on_label(other.middle())
   stretch = other.frame.across.dot(@frame.across) / @frame.across.dot(@frame.across)
   0.5 < stretch < 2.0
+    and other.across().dot(@across()) > 0.9
     and at.y.abs() < 2.0 * bar_height
     and at.x.is_near(
       other.frame.origin_x,
