@@ -6,6 +6,7 @@ must not panic
 
 import ./code/number
 import ./code/symbols { encode, place_count }
+import ./listing/doubt
 import ./listing/listing
 import ./listing/region
 import ./reader/advice
@@ -42,6 +43,9 @@ pub fn read(picture: Photo) -> Reading {
 
 // Returns every label in a photo and where it is, or advice if there's none to list.
 pub fn list(picture: Photo) -> Listing {
+  claim never panics
+  claim terminates
+
   seen = survey.survey(picture)
   singles = numbers_in(seen.sweeps) else follow_leads(seen.sweeps)
   listing.make(seen, picture, singles)
@@ -182,5 +186,33 @@ pub proof fn two_labels_never_blend(picture: Photo, first: Number, second: Numbe
     }
   } by {
     votes.two_labels_never_blend(seen, first, second, found)
+  }
+}
+
+// The same goes for each listed number as for the single read's. Its sweep may be a closer one.
+pub proof fn separate_lines_support_the_list(picture: Photo) {
+  claim if list(picture) returns listed {
+    if listed is :labels(numbered, _) {
+      every label in numbered {
+        any one: Sweep {
+          survey.survey(picture).at_depth(picture, one.depth) is some(scaled)
+            and doubt.bears_out(one, label.number)
+            and every place in 0..place_count {
+              one.is_seen_apart(scaled, place, encode(label.number)[place])
+            }
+        }
+      }
+    }
+  }
+}
+
+// If the single read gives a number, the list has no other.
+pub proof fn list_agrees_with_read(picture: Photo) {
+  claim if read(picture) returns reading {
+    if list(picture) returns listed {
+      if reading is :number(found) and listed is :labels(numbered, _) {
+        every label in numbered { label.number == found }
+      }
+    }
   }
 }

@@ -108,3 +108,13 @@ pub proof fn mixture_is_no_new_number(mixed: Symbols, first: Symbols, second: Sy
     five_matches_settle_it(mixed, second)
   }
 }
+
+// No two numbers' labels have five symbols in common.
+pub proof fn five_symbols_tell_the_number(one: Number, other: Number) {
+  claim one == other
+    or range_list(0, place_count).count(place => encode(one)[place] == encode(other)[place]) < 5
+
+  if matches(encode(one), encode(other)).count_of(true) >= 5 {
+    five_matches_settle_it(encode(one), encode(other))
+  }
+}

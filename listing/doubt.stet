@@ -13,18 +13,33 @@ import ../reader/votes { supports }
 import ./patches { Patch }
 import ./stacks
 
+// How many of these symbols the ballot has.
+pub spec fn shared_count(ballot: Ballot, own: Symbols) -> Int {
+  range_list(0, place_count).count(place => ballot.symbols[place] == own[place])
+}
+
+// Whether separate lines saw each of the number's symbols, and one walk saw five of them.
+pub spec fn bears_out(swept: Sweep, number: Number) -> Bool {
+  supports(swept.ballots, number)
+    and any ballot in swept.ballots { shared_count(ballot, encode(number)) >= min_symbols }
+}
+
 // Returns the patch's number if separate lines support it, and one line saw five of its symbols
 // that no neighbor accounts for.
 pub fn settle(patch: Patch, all: [Patch], sweeps: [Sweep]) -> Number? {
+  claim if result is some(number) {
+    any swept in sweeps { bears_out(swept, number) }
+  }
+
   number = try patch.number
   swept = try sweeps.get(patch.sweep)
   if not is_supported(swept.ballots, number) { return none }
 
-  symbols = encode(number)
+  own = encode(number)
   first = swept.ballots.partition_point(ballot => ballot.line < patch.first_line)
   for ballot in swept.ballots[first..] {
     if ballot.line > patch.last_line { break }
-    if vouches_for(ballot, swept, symbols, patch, all) { return number }
+    if vouches_for(ballot, swept, own, patch, all) { return number }
   }
 
   none
@@ -40,11 +55,13 @@ fn is_supported(ballots: [Ballot], number: Number) -> Bool {
   true
 }
 
-fn vouches_for(ballot: Ballot, swept: Sweep, symbols: Symbols, patch: Patch, all: [Patch]) -> Bool {
+fn vouches_for(ballot: Ballot, swept: Sweep, own: Symbols, patch: Patch, all: [Patch]) -> Bool {
+  claim if result { shared_count(ballot, own) >= min_symbols }
+
   line = swept.lines.get(ballot.line) else return false
   var own_count = 0
   for place in 0..place_count {
-    if ballot.symbols[place] != symbols[place] { continue }
+    if ballot.symbols[place] != own[place] { continue }
     point = stacks.point_at(line, swept.depth, ballot.samples[place])
     if patch.region.covers(point)
         and not all.any(other => accounts_for(other, patch, place, point)) {
@@ -67,4 +84,31 @@ fn accounts_for(other: Patch, patch: Patch, place: Place, point: Vector) -> Bool
 // A patch with no number may be a scrap of the same label, or may itself be a mix.
 fn is_plainly_another(other: Patch, patch: Patch) -> Bool {
   stacks.compare(other.symbols, patch.symbols).1 > 0 and other.clarity > patch.clarity
+}
+
+// However many labels a sweep crosses, it bears out no other number, if each walk reads truly and
+// stays on one label.
+pub proof fn labels_never_blend(swept: Sweep, in_view: [Number], found: Number) {
+  require bears_out(swept, found)
+  require every ballot in swept.ballots {
+    any label in in_view { is_part_of(ballot, encode(label)) }
+  }
+
+  claim in_view.has(found)
+
+  prove every ballot in swept.ballots {
+    every label in in_view {
+      if is_part_of(ballot, encode(label)) and shared_count(ballot, encode(found)) >= min_symbols {
+        label == found
+      }
+    }
+  } by {
+    symbols.five_symbols_tell_the_number(label, found)
+  }
+}
+
+pub spec fn is_part_of(ballot: Ballot, label: Symbols) -> Bool {
+  every place in 0..place_count {
+    ballot.symbols[place] is none or ballot.symbols[place] == label[place]
+  }
 }

@@ -6,12 +6,22 @@ import ../reader/leads { min_symbols }
 import ./patches { Patch }
 import ./stacks { compare, known_count }
 
+pub spec fn adds_no_number(before: [Patch], after: [Patch]) -> Bool {
+  every label in after {
+    any patch in before { patch.number == label.number }
+  }
+}
+
 // Returns a patch for each label with five symbols. It's the clearest, with any that add to it.
 pub fn gather(all: [Patch]) -> List<Patch> {
+  claim adds_no_number(all, result)
+
   var found = List<Patch>()
   for patch in take all.sorted_by(
     patch => (patch.number is none, not patch.is_sealed(), -patch.clarity)
   ) {
+    invariant adds_no_number(all, found)
+
     // A small label with a number of its own may lie on a large one.
     is_accounted_for = lies_on(patch, found, label => {
       label.number is not none and (patch.number is none or patch.number == label.number)
@@ -26,6 +36,8 @@ pub fn gather(all: [Patch]) -> List<Patch> {
 
 // Leaves out each that has no number, and is a garbled part of an earlier one.
 pub fn without_scraps(take found: List<Patch>) -> List<Patch> {
+  claim adds_no_number(old found, result)
+
   var kept = List<Patch>()
   for label in take found {
     if label.number is not none or not is_scrap(label, kept) { kept.push(label) }
@@ -44,6 +56,8 @@ fn lies_on(patch: Patch, found: [Patch], is_chosen: fn(Patch) -> Bool) -> Bool {
 
 // Returns whether it was part of the nearest label that it fits.
 fn add_to_any(edit found: List<Patch>, patch: Patch, all: [Patch]) -> Bool {
+  claim adds_no_number(old found, found)
+
   var nearest: Size? = none, least = F64.infinity()
   for at, label in found {
     distance = label.region.middle().minus(patch.region.middle()).length()
@@ -69,6 +83,8 @@ fn fits(label: Patch, patch: Patch) -> Bool {
 }
 
 fn add_to(edit label: Patch, patch: Patch, is_new_ground: Bool, all: [Patch]) -> Bool {
+  claim label.number == old label.number
+
   is_inside = label.region.covers(patch.region.middle())
   if not is_inside and all.any(other => lies_between(other, label, patch)) { return false }
 

@@ -45,9 +45,26 @@ pub UnreadLabel is Shown {
   fn text(self) -> Text { "Not read at {@outline}: {@advice}" }
 }
 
+// Whether a sweep of the photo bears the number out, and the single read doesn't give another.
+pub spec fn may_list(number: Number, seen: Survey, picture: Photo, singles: [Number]) -> Bool {
+  is_allowed(number, singles) and any one: Sweep {
+    seen.could_have(one, picture) and doubt.bears_out(one, number)
+  }
+}
+
+spec fn may_list_all(found: [Patch], seen: Survey, picture: Photo, singles: [Number]) -> Bool {
+  every patch in found {
+    if patch.number is some(number) { may_list(number, seen, picture, singles) }
+  }
+}
+
 // `singles` has the numbers that the single read goes by, with any repeats.
 pub fn make(take seen: Survey, picture: Photo, singles: [Number]) -> Listing {
   proved require seen.is_of(picture)
+
+  claim if result is :labels(numbered, _) {
+    every label in numbered { may_list(label.number, old seen, picture, singles) }
+  }
 
   is_turned = seen.is_turned
   match find(seen, picture, singles) {
@@ -63,6 +80,8 @@ type Finding = labels(List<Patch>) | nothing(Advice)
 
 fn find(take seen: Survey, picture: Photo, singles: [Number]) -> Finding {
   proved require seen.is_of(picture)
+
+  claim if result is :labels(found) { may_list_all(found, old seen, picture, singles) }
 
   surveyed = patches.find(seen.sweeps, singles)
   found = labels_in(surveyed, seen, picture, singles)
@@ -92,12 +111,20 @@ fn advice_for(seen: Survey, picture: Photo, singles: [Number]) -> Advice {
 fn labels_in(all: [Patch], seen: Survey, picture: Photo, singles: [Number]) -> List<Patch> {
   proved require seen.is_of(picture)
 
+  claim may_list_all(result, seen, picture, singles)
+
   gathered = labels.gather(settle_all(all, seen.sweeps, singles))
   labels.without_scraps(advised(gathered, explain_all(gathered, seen, picture)))
 }
 
 // Takes away each number that may not be listed.
 fn settle_all(all: [Patch], sweeps: [Sweep], singles: [Number]) -> List<Patch> {
+  claim every patch in result {
+    if patch.number is some(number) {
+      is_allowed(number, singles) and any one in sweeps { doubt.bears_out(one, number) }
+    }
+  }
+
   all.map(patch => {
     settled = doubt.settle(patch, all, sweeps)
     is_listed = settled is some(number) and is_allowed(number, singles)
@@ -134,12 +161,18 @@ fn profiles_of(patch: Patch, seen: Survey, picture: Photo) -> List<Profile?> {
 fn advised(take all: List<Patch>, reasons: [Advice?]) -> List<Patch> {
   require reasons.size == all.size
 
+  claim labels.adds_no_number(old all, result)
+
   for at, why in reasons { all[at].advice = why }
   all.retain(patch => patch.number is not none or patch.advice is not none)
   all
 }
 
 fn outline_all(found: [Patch], view: View, is_turned: Bool) -> Listing {
+  claim result is :labels(numbered, _) and every label in numbered {
+    any patch in found { patch.number == label.number }
+  }
+
   numbered = numbers_of(found).map(number => ReadLabel {
     number,
     outlines: copies_of(number, found).map(at => found[at].region.outline(view, is_turned)),
@@ -154,10 +187,16 @@ fn outline_all(found: [Patch], view: View, is_turned: Bool) -> Listing {
 }
 
 fn numbers_of(found: [Patch]) -> List<Number> {
+  claim every number in result {
+    any patch in found { patch.number == number }
+  }
+
   Set.of(found.filter_map(patch => patch.number)).keys().sorted_by(number => number.serial())
 }
 
 fn copies_of(number: Number, found: [Patch]) -> List<Size> {
+  claim every at in result { at < found.size }
+
   var places = List<Size>()
   for at, patch in found {
     if patch.number == number { places.push(at) }

@@ -169,6 +169,8 @@ fn Region.corners(self, view: View) -> [Vector; 4] {
 
 // Returns the nearest whole point that's in the photo.
 fn View.pixel_at(self, point: Vector, is_turned: Bool) -> Point {
+  claim 0 <= result.x <= @width and 0 <= result.y <= @height
+
   x = point.x.round().to_int_clamped(0, @width)
   y = point.y.round().to_int_clamped(0, @height)
   if is_turned { Point { x: @width - x, y: @height - y } } else { Point { x, y } }

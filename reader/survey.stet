@@ -176,19 +176,50 @@ fn try_each(picture: Layer, all: [Plan], depth: Depth) -> List<Sweep?> {
   parallel.map(all, plan => Sweep.of(picture, depth, plan))
 }
 
+// Whether it's a sweep of the surveyed photo at one of its scales, though maybe not the survey's
+// own.
+pub spec fn Survey.could_have(self, one: Sweep, picture: Photo) -> Bool {
+  @at_depth(picture, one.depth) is some(scaled) and one.is_of(scaled)
+}
+
+pub spec fn Survey.has_scales_of(self, other: Survey) -> Bool {
+  @quarters == other.quarters and @is_turned == other.is_turned
+}
+
 // Adds more sweeps of the photo that was surveyed, each at its own scale.
 pub fn Survey.with_sweeps(take self, picture: Photo, all: [(Depth, Plan)]) -> Survey {
-  more = present(@try_more(picture, all))
+  proved require @is_of(picture)
+
+  claim result.is_of(picture) and result.has_scales_of(old self)
+  claim result.sweeps.size >= (old self).sweeps.size
+  claim (old self).sweep_more(picture, all) returns _
+  claim identical(result.sweeps, (old self).sweeps + (old self).sweep_more(picture, all))
+
+  more = @sweep_more(picture, all)
   var seen = self
   seen.sweeps.append(more)
   seen
 }
 
+fn Survey.sweep_more(self, picture: Photo, all: [(Depth, Plan)]) -> List<Sweep> {
+  claim every one in result { @could_have(one, picture) }
+
+  present(@try_more(picture, all))
+}
+
 fn Survey.try_more(self, picture: Photo, all: [(Depth, Plan)]) -> List<Sweep?> {
+  claim result.size == all.size
+  claim every at, wanted in all {
+    @try_one(picture, wanted.0, wanted.1) returns _
+      and identical(result[at], @try_one(picture, wanted.0, wanted.1))
+  }
+
   parallel.map(all, wanted => @try_one(picture, wanted.0, wanted.1))
 }
 
 fn Survey.try_one(self, picture: Photo, depth: Depth, plan: Plan) -> Sweep? {
+  claim if result is some(one) { @could_have(one, picture) }
+
   Sweep.of(try @at_depth(picture, depth), depth, plan)
 }
 
