@@ -43,6 +43,7 @@ pub fn read(picture: Photo) -> Reading {
 
 // Returns every label in a photo and where it is, or advice if there's none to list.
 pub fn list(picture: Photo) -> Listing {
+  claim listing.is_within(result, picture)
   claim never panics
   claim terminates
 
@@ -215,4 +216,43 @@ pub proof fn list_agrees_with_read(picture: Photo) {
       }
     }
   }
+}
+
+// Upside down, a photo has the same numbers and advice in the same order, and each outline turns
+// with it. One that's the same upside down can only give the same list.
+pub proof fn list_turns_with_photo(picture: Photo) {
+  spec twin = picture.upside_down()
+  claim if list(picture) returns upright {
+    if list(twin) returns turned {
+      twin == picture or listing.are_turned(upright, turned, picture)
+    }
+  }
+
+  photo.one_twin_is_picked(picture)
+  if twin != picture and list(picture) returns _ and list(twin) returns _ {
+    if photo.needs_turning(picture) {
+      turned_list(picture, twin)
+    } else {
+      turned_list(twin, picture)
+    }
+  }
+}
+
+proof fn turned_list(picture: Photo, twin: Photo) {
+  require survey.are_twins(picture, twin),
+    photo.needs_turning(picture),
+    not photo.needs_turning(twin)
+  require list(picture) returns _, list(twin) returns _
+
+  claim listing.are_turned(list(picture), list(twin), picture)
+
+  spec (one, other) = (survey.survey(picture), survey.survey(twin))
+  survey.twins_see_alike(picture, twin)
+  listing.turned_listing(
+    one,
+    other,
+    picture,
+    twin,
+    numbers_in(one.sweeps) else follow_leads(one.sweeps),
+  )
 }

@@ -1,18 +1,21 @@
 // Lists the labels that a survey saw.
 
+part proofs/listing
+
 import ../code/number { Number }
 import ../code/symbols { place_count }
 import ../reader/advice { Advice }
 import ../reader/look { Look }
 import ../reader/photo { Photo }
+import ../reader/plans { Plan }
 import ../reader/survey { Survey }
-import ../reader/sweep { Profile, Sweep }
+import ../reader/sweep { Depth, Profile, Sweep }
 import ./closeups
 import ./doubt
 import ./frame
 import ./labels
 import ./patches { Patch }
-import ./region { Outline, View }
+import ./region { Outline, Region, View }
 import ./unread
 
 // It has an outline for each copy of the label that's in view.
@@ -58,6 +61,14 @@ spec fn may_list_all(found: [Patch], seen: Survey, picture: Photo, singles: [Num
   }
 }
 
+pub spec fn is_within(listed: Listing, picture: Photo) -> Bool {
+  view = View { width: picture.width, height: picture.height }
+  :labels(numbered, others) = listed else return true
+  (every label in numbered {
+    every outline in label.outlines { view.holds(outline) }
+  }) and every label in others { view.holds(label.outline) }
+}
+
 // `singles` has the numbers that the single read goes by, with any repeats.
 pub fn make(take seen: Survey, picture: Photo, singles: [Number]) -> Listing {
   proved require seen.is_of(picture)
@@ -65,6 +76,8 @@ pub fn make(take seen: Survey, picture: Photo, singles: [Number]) -> Listing {
   claim if result is :labels(numbered, _) {
     every label in numbered { may_list(label.number, old seen, picture, singles) }
   }
+
+  claim is_within(result, picture)
 
   is_turned = seen.is_turned
   match find(seen, picture, singles) {
@@ -90,21 +103,37 @@ fn find(take seen: Survey, picture: Photo, singles: [Number]) -> Finding {
   plans = closeups.plan_all(found)
   if plans.is_empty() { return :labels(found) }
 
+  refined = refine(surveyed, plans, seen, picture, singles)
+  :labels(if refined.is_empty() { found } else { refined })
+}
+
+// Makes the planned sweeps, and finds the labels again with their patches too.
+fn refine(
+  surveyed: [Patch],
+  plans: [(Depth, Plan)],
+  take seen: Survey,
+  picture: Photo,
+  singles: [Number],
+) -> List<Patch> {
+  proved require seen.is_of(picture)
+
+  claim may_list_all(result, old seen, picture, singles)
+
   first = seen.sweeps.size
   closer = seen.with_sweeps(picture, plans)
-  all = surveyed + patches.find(closer.sweeps, singles, first)
-  refined = labels_in(all, closer, picture, singles)
-  :labels(if refined.is_empty() { found } else { refined })
+  labels_in(with_patches_from(first, surveyed, closer.sweeps, singles), closer, picture, singles)
+}
+
+fn with_patches_from(first: Size, known: [Patch], sweeps: [Sweep], hints: [Number]) -> List<Patch> {
+  require first <= sweeps.size
+
+  known + patches.find(sweeps, hints, first)
 }
 
 fn advice_for(seen: Survey, picture: Photo, singles: [Number]) -> Advice {
   proved require seen.is_of(picture)
 
-  if singles.first() is some(first) and singles.any(other => other != first) {
-    :several_labels
-  } else {
-    advice.explain(seen.describe(picture))
-  }
+  if has_two(singles) { :several_labels } else { advice.explain(seen.describe(picture)) }
 }
 
 // Returns a patch for each label, with either its number or advice.
@@ -134,12 +163,20 @@ fn settle_all(all: [Patch], sweeps: [Sweep], singles: [Number]) -> List<Patch> {
 
 // If the single read gives a number, the list has no other.
 fn is_allowed(number: Number, singles: [Number]) -> Bool {
-  first = singles.first() else return true
-  number == first or singles.any(other => other != first)
+  singles.is_empty() or singles.first() == number or has_two(singles)
+}
+
+fn has_two(numbers: [Number]) -> Bool {
+  numbers.first() is some(first) and numbers.any(other => other != first)
 }
 
 fn explain_all(all: [Patch], seen: Survey, picture: Photo) -> List<Advice?> {
   proved require seen.is_of(picture)
+
+  claim result.size == all.size
+  claim every at, patch in all {
+    explain(patch, seen, picture) returns _ and result[at] == explain(patch, seen, picture)
+  }
 
   all.map(patch => explain(patch, seen, picture))
 }
@@ -153,6 +190,12 @@ fn explain(patch: Patch, seen: Survey, picture: Photo) -> Advice? {
 
 fn profiles_of(patch: Patch, seen: Survey, picture: Photo) -> List<Profile?> {
   proved require seen.is_of(picture)
+
+  claim result.size == patch.witnesses.size
+  claim every at, witness in patch.witnesses {
+    seen.profile(picture, witness.0, witness.1.ballot.line) returns _
+      and identical(result[at], seen.profile(picture, witness.0, witness.1.ballot.line))
+  }
 
   patch.witnesses.map(witness => seen.profile(picture, witness.0, witness.1.ballot.line))
 }
@@ -169,21 +212,38 @@ fn advised(take all: List<Patch>, reasons: [Advice?]) -> List<Patch> {
 }
 
 fn outline_all(found: [Patch], view: View, is_turned: Bool) -> Listing {
-  claim result is :labels(numbered, _) and every label in numbered {
-    any patch in found { patch.number == label.number }
+  :labels(read_labels(found, view, is_turned), unread_labels(unread_in(found), view, is_turned))
+}
+
+fn read_labels(found: [Patch], view: View, is_turned: Bool) -> List<ReadLabel> {
+  claim numbers_of(found) returns _ and result.size == numbers_of(found).size
+  claim every at, label in result {
+    label.number == numbers_of(found)[at]
+      and copies_of(label.number, found) returns _
+      and are_outlines_of(label.outlines, copies_of(label.number, found), view, is_turned)
   }
 
-  numbered = numbers_of(found).map(number => ReadLabel {
+  claim every label in result {
+    every outline in label.outlines { view.holds(outline) }
+  }
+
+  numbers_of(found).map(number => ReadLabel {
     number,
-    outlines: copies_of(number, found).map(at => found[at].region.outline(view, is_turned)),
+    outlines: outlines_of(copies_of(number, found), view, is_turned),
   })
+}
 
-  others = found.filter_map(patch => UnreadLabel {
-    advice: try patch.advice,
-    outline: patch.region.outline(view, is_turned),
-  })
+spec fn are_outlines_of(outlines: [Outline], all: [Region], view: View, is_turned: Bool) -> Bool {
+  outlines.size == all.size and every at in 0..all.size {
+    all[at].outline(view, is_turned) returns _ and outlines[at] == all[at].outline(view, is_turned)
+  }
+}
 
-  :labels(numbered, others)
+fn outlines_of(all: [Region], view: View, is_turned: Bool) -> List<Outline> {
+  claim are_outlines_of(result, all, view, is_turned)
+  claim every outline in result { view.holds(outline) }
+
+  all.map(bars => bars.outline(view, is_turned))
 }
 
 fn numbers_of(found: [Patch]) -> List<Number> {
@@ -194,13 +254,21 @@ fn numbers_of(found: [Patch]) -> List<Number> {
   Set.of(found.filter_map(patch => patch.number)).keys().sorted_by(number => number.serial())
 }
 
-fn copies_of(number: Number, found: [Patch]) -> List<Size> {
-  claim every at in result { at < found.size }
+fn copies_of(number: Number, found: [Patch]) -> List<Region> {
+  found.filter_map(patch => if patch.number == number { patch.region } else { none })
+}
 
-  var places = List<Size>()
-  for at, patch in found {
-    if patch.number == number { places.push(at) }
+fn unread_in(found: [Patch]) -> List<(Advice, Region)> {
+  found.filter_map(patch => (try patch.advice, patch.region))
+}
+
+fn unread_labels(all: [(Advice, Region)], view: View, is_turned: Bool) -> List<UnreadLabel> {
+  claim result.size == all.size
+  claim every at, label in result {
+    label.advice == all[at].0
+      and all[at].1.outline(view, is_turned) returns _
+      and label.outline == all[at].1.outline(view, is_turned)
   }
 
-  places
+  all.map(((why, bars)) => UnreadLabel { advice: why, outline: bars.outline(view, is_turned) })
 }

@@ -137,6 +137,18 @@ pub Outline is Shown {
 // A photo's size.
 pub data View { width: Size, height: Size }
 
+pub spec fn View.holds(self, outline: Outline) -> Bool {
+  every corner in outline.corners { 0 <= corner.x <= @width and 0 <= corner.y <= @height }
+}
+
+// Whether turning the photo upside down takes each corner of one outline to the other's.
+pub spec fn View.turns(self, one: Outline, other: Outline) -> Bool {
+  every at in 0..4 {
+    one.corners[at].x + other.corners[at].x == @width
+      and one.corners[at].y + other.corners[at].y == @height
+  }
+}
+
 pub fn View.shows(self, point: Vector) -> Bool {
   0.0 <= point.x <= F64(@width) and 0.0 <= point.y <= F64(@height)
 }
@@ -144,6 +156,8 @@ pub fn View.shows(self, point: Vector) -> Bool {
 // Outlines as much of the label as is in view. If the photo was scanned upside down, this turns the
 // corners back.
 pub fn Region.outline(self, view: View, is_turned: Bool) -> Outline {
+  claim view.holds(result)
+
   [a, b, c, d] = @corners(view)
   Outline {
     corners: [
@@ -174,4 +188,8 @@ fn View.pixel_at(self, point: Vector, is_turned: Bool) -> Point {
   x = point.x.round().to_int_clamped(0, @width)
   y = point.y.round().to_int_clamped(0, @height)
   if is_turned { Point { x: @width - x, y: @height - y } } else { Point { x, y } }
+}
+
+pub proof fn outline_turns(bars: Region, view: View) {
+  claim view.turns(bars.outline(view, true), bars.outline(view, false))
 }

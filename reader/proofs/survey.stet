@@ -110,7 +110,7 @@ proof fn turned_brightness(one: Survey, other: Survey, picture: Photo, twin: Pho
   }
 }
 
-proof fn turned_description(one: Survey, other: Survey, picture: Photo, twin: Photo) {
+pub proof fn turned_description(one: Survey, other: Survey, picture: Photo, twin: Photo) {
   require are_twins(picture, twin), are_turned(one, other), one.is_of(picture), other.is_of(twin)
 
   claim identical(one.describe(picture), other.describe(twin))
@@ -133,4 +133,89 @@ pub proof fn twins_survey_alike(picture: Photo, twin: Photo) {
 
   turned_survey(picture, twin)
   turned_description(survey(picture), survey(twin), picture, twin)
+}
+
+// Whether they're surveys of a photo and of its twin, which saw the same.
+pub spec fn see_alike(one: Survey, other: Survey, picture: Photo, twin: Photo) -> Bool {
+  are_twins(picture, twin) and are_turned(one, other) and one.is_of(picture) and other.is_of(twin)
+}
+
+pub proof fn twins_see_alike(picture: Photo, twin: Photo) {
+  require are_twins(picture, twin), photo.needs_turning(picture), not photo.needs_turning(twin)
+  require survey(picture) returns _, survey(twin) returns _
+
+  claim see_alike(survey(picture), survey(twin), picture, twin)
+
+  turned_survey(picture, twin)
+}
+
+pub proof fn turned_profile(
+  one: Survey,
+  other: Survey,
+  picture: Photo,
+  twin: Photo,
+  at: Size,
+  line: Int,
+) {
+  require see_alike(one, other, picture, twin)
+
+  claim identical(one.profile(picture, at, line), other.profile(twin, at, line))
+
+  if one.sweeps.get(at) is some(found) {
+    turned_scales(one, other, picture, twin, found.depth)
+    if one.at_depth(picture, found.depth) is some(turned)
+        and other.at_depth(twin, found.depth) is some(upright) {
+      sweep.alike_profiles(found, turned, upright, line)
+    }
+  }
+}
+
+proof fn turned_sweep(
+  one: Survey,
+  other: Survey,
+  picture: Photo,
+  twin: Photo,
+  depth: Depth,
+  plan: Plan,
+) {
+  require are_twins(picture, twin), are_turned(one, other)
+
+  claim identical(one.try_one(picture, depth, plan), other.try_one(twin, depth, plan))
+
+  turned_scales(one, other, picture, twin, depth)
+  if one.at_depth(picture, depth) is some(turned) and other.at_depth(twin, depth) is some(upright) {
+    sweep.alike_sweeps(turned, upright, depth, plan)
+  }
+}
+
+proof fn turned_sweeps(
+  one: Survey,
+  other: Survey,
+  picture: Photo,
+  twin: Photo,
+  all: [(Depth, Plan)],
+) {
+  require are_twins(picture, twin), are_turned(one, other)
+
+  claim identical(one.sweep_more(picture, all), other.sweep_more(twin, all))
+
+  prove every at in 0..all.size {
+    identical(one.try_more(picture, all)[at], other.try_more(twin, all)[at])
+  } by {
+    turned_sweep(one, other, picture, twin, all[at].0, all[at].1)
+  }
+}
+
+pub proof fn still_see_alike(
+  one: Survey,
+  other: Survey,
+  picture: Photo,
+  twin: Photo,
+  all: [(Depth, Plan)],
+) {
+  require see_alike(one, other, picture, twin)
+
+  claim see_alike(one.with_sweeps(picture, all), other.with_sweeps(twin, all), picture, twin)
+
+  turned_sweeps(one, other, picture, twin, all)
 }

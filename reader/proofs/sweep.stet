@@ -163,3 +163,14 @@ pub proof fn alike_sightings(found: Sweep, one: Layer, other: Layer) {
   alike_lines(one, other, found.probes)
   same_look(one, other, found.probes, F64(1 << found.depth))
 }
+
+pub proof fn alike_profiles(found: Sweep, one: Layer, other: Layer, number: Int) {
+  require alike(one, other), found.is_of(one), found.is_of(other)
+
+  claim identical(found.profile(one, number), found.profile(other, number))
+
+  alike_lines(one, other, found.lines)
+  if found.lines.get(number) is some(line) {
+    prove grays_along(line, one) == grays_along(line, other)
+  }
+}

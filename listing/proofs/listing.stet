@@ -1,0 +1,136 @@
+// Why a photo's list turns with it. Everything but the last step works on the twin that was picked.
+
+part of listing
+
+// Whether the two have the same numbers and advice in the same order, with each outline turned.
+pub spec fn are_turned(one: Listing, other: Listing, picture: Photo) -> Bool {
+  view = View { width: picture.width, height: picture.height }
+  match (one, other) {
+    (:labels(numbered, rest), :labels(twins, other_rest)) => numbered.size == twins.size
+      and rest.size == other_rest.size
+      and (every at in 0..numbered.size { is_turned_label(numbered[at], twins[at], view) })
+      and every at in 0..rest.size {
+        rest[at].advice == other_rest[at].advice
+          and view.turns(rest[at].outline, other_rest[at].outline)
+      }
+    (:retake(why), :retake(other_why)) => why == other_why
+    else => false
+  }
+}
+
+spec fn is_turned_label(one: ReadLabel, other: ReadLabel, view: View) -> Bool {
+  one.number == other.number
+    and one.outlines.size == other.outlines.size
+    and every at in 0..one.outlines.size { view.turns(one.outlines[at], other.outlines[at]) }
+}
+
+proof fn same_advice(one: Survey, other: Survey, picture: Photo, twin: Photo, patch: Patch) {
+  require survey.see_alike(one, other, picture, twin)
+
+  claim explain(patch, one, picture) == explain(patch, other, twin)
+
+  if patch.number is none {
+    prove every at in 0..patch.witnesses.size {
+      identical(profiles_of(patch, one, picture)[at], profiles_of(patch, other, twin)[at])
+    } by {
+      spec (index, crossing) = patch.witnesses[at]
+      survey.turned_profile(one, other, picture, twin, index, crossing.ballot.line)
+    }
+
+    prove identical(profiles_of(patch, one, picture), profiles_of(patch, other, twin))
+  }
+}
+
+proof fn same_reasons(one: Survey, other: Survey, picture: Photo, twin: Photo, all: [Patch]) {
+  require survey.see_alike(one, other, picture, twin)
+
+  claim explain_all(all, one, picture) == explain_all(all, other, twin)
+
+  prove every at in 0..all.size {
+    explain_all(all, one, picture)[at] == explain_all(all, other, twin)[at]
+  } by {
+    same_advice(one, other, picture, twin, all[at])
+  }
+}
+
+proof fn same_labels(
+  one: Survey,
+  other: Survey,
+  picture: Photo,
+  twin: Photo,
+  all: [Patch],
+  singles: [Number],
+) {
+  require survey.see_alike(one, other, picture, twin)
+
+  claim identical(labels_in(all, one, picture, singles), labels_in(all, other, twin, singles))
+
+  same_reasons(one, other, picture, twin, labels.gather(settle_all(all, one.sweeps, singles)))
+}
+
+proof fn same_refinement(
+  one: Survey,
+  other: Survey,
+  picture: Photo,
+  twin: Photo,
+  surveyed: [Patch],
+  plans: [(Depth, Plan)],
+  singles: [Number],
+) {
+  require survey.see_alike(one, other, picture, twin)
+  require refine(surveyed, plans, one, picture, singles) returns _
+  require refine(surveyed, plans, other, twin, singles) returns _
+
+  claim identical(
+    refine(surveyed, plans, one, picture, singles),
+    refine(surveyed, plans, other, twin, singles),
+  )
+
+  spec (closer, other_closer) = (one.with_sweeps(picture, plans), other.with_sweeps(twin, plans))
+  survey.still_see_alike(one, other, picture, twin, plans)
+  spec all = with_patches_from(one.sweeps.size, surveyed, closer.sweeps, singles)
+  same_labels(closer, other_closer, picture, twin, all, singles)
+}
+
+proof fn same_finding(one: Survey, other: Survey, picture: Photo, twin: Photo, singles: [Number]) {
+  require survey.see_alike(one, other, picture, twin)
+  require find(one, picture, singles) returns _, find(other, twin, singles) returns _
+
+  claim identical(find(one, picture, singles), find(other, twin, singles))
+
+  spec surveyed = patches.find(one.sweeps, singles)
+  spec found = labels_in(surveyed, one, picture, singles)
+  same_labels(one, other, picture, twin, surveyed, singles)
+  if found.is_empty() {
+    if not has_two(singles) { survey.turned_description(one, other, picture, twin) }
+  } else if not closeups.plan_all(found).is_empty() {
+    same_refinement(one, other, picture, twin, surveyed, closeups.plan_all(found), singles)
+  }
+}
+
+proof fn turned_outlines(found: [Patch], picture: Photo) {
+  spec view = view_of(picture)
+  claim are_turned(outline_all(found, view, true), outline_all(found, view, false), picture)
+
+  prove every bars: Region {
+    view.turns(bars.outline(view, true), bars.outline(view, false))
+  } by {
+    region.outline_turns(bars, view)
+  }
+}
+
+pub proof fn turned_listing(
+  one: Survey,
+  other: Survey,
+  picture: Photo,
+  twin: Photo,
+  singles: [Number],
+) {
+  require survey.see_alike(one, other, picture, twin)
+  require make(one, picture, singles) returns _, make(other, twin, singles) returns _
+
+  claim are_turned(make(one, picture, singles), make(other, twin, singles), picture)
+
+  same_finding(one, other, picture, twin, singles)
+  if find(one, picture, singles) is :labels(found) { turned_outlines(found, picture) }
+}
