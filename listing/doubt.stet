@@ -25,7 +25,7 @@ pub spec fn bears_out(swept: Sweep, number: Number) -> Bool {
 }
 
 // Returns the patch's number if separate lines support it, and one line saw five of its symbols
-// that no neighbor accounts for.
+// that lie side by side, and that no neighbor accounts for.
 pub fn settle(patch: Patch, all: [Patch], sweeps: [Sweep]) -> Number? {
   claim if result is some(number) {
     any swept in sweeps { bears_out(swept, number) }
@@ -61,6 +61,7 @@ fn vouches_for(ballot: Ballot, swept: Sweep, own: Symbols, patch: Patch, all: [P
   line = swept.lines.get(ballot.line) else return false
   var own_count = 0
   for place in 0..place_count {
+    if patch.steps[place] and own_count < min_symbols { own_count = 0 }
     if ballot.symbols[place] != own[place] { continue }
     point = stacks.point_at(line, swept.depth, ballot.samples[place])
     if patch.region.covers(point)

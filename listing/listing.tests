@@ -253,3 +253,45 @@ test "a false guard doesn't cut an outline short" {
   (kind, seed) = each((Kind.slanted, 994), (Kind.huddled, 764))
   expect faults_in(kind, seed) == []
 }
+
+test "labels of very different sizes are listed, even if one lies on the other" {
+  set_time_limit(120s)
+  small = Label { number: Number(123_456_780), module_size: 2.5, y: each(60.0, 260.0), turn: 5.0 }
+  both = [Label { number: parcel, module_size: 7.0 }, small].list()
+  found = numbers_in(sample.draw(Scene { labels: both, width: 1000, height: 720 }))
+  expect found.map(label => (label.number, label.outlines.size)) == [(small.number, 1), (parcel, 1)]
+}
+
+test "labels that only show the symbols of a mix don't give it" {
+  var picture = sheets.column(parts)
+  for at in 0..3 {
+    picture = sheets.painted(picture, 60, 60 * at, 54 + 99 * at, 60 * at + 60, 0)
+    picture = sheets.painted(picture, 159 + 99 * at, 60 * at, 351, 60 * at + 60, 0)
+  }
+
+  expect listed(picture).0 == []
+}
+
+// Every line runs askew over these ten, and the single read gives their mix. See NOTES.md.
+test "if the single read's number is on no label, the labels are listed as unread" {
+  set_time_limit(120s)
+  picture = trials.draw(:askew, 6).picture
+  expect smudge.read(picture) == :number(parcel)
+  expect smudge.list(picture) is :labels([], [_, ..])
+}
+
+test "any photo's list has only true numbers, and agrees with the single read" (
+  kind: Kind,
+  seed: Int,
+) {
+  set_time_limit(120s)
+  trial = trials.draw(kind, seed)
+  reading = smudge.read(trial.picture)
+  if smudge.list(trial.picture) is :retake(why) {
+    expect reading is :number(_) or reading == :retake(why)
+  } else {
+    (numbered, _) = listed(trial.picture)
+    expect numbered.all(label => trial.labels.any(truth => truth.number == label.number))
+    if reading is :number(only) { expect numbered.all(label => label.number == only) }
+  }
+}

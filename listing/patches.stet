@@ -18,6 +18,8 @@ pub data Patch {
   // That number's symbols, or else those that two of its lines saw.
   symbols: Partial,
   region: Region,
+  // Whether each of that number's symbols fails to lie beside the one before.
+  steps: [Bool; place_count],
   // Whether its sweep was too sparse, too askew or too narrow to place it well.
   is_coarse: Bool,
   // It's higher for more symbols, if they fill the region, few others were seen there, and the
@@ -230,6 +232,8 @@ fn Patch.of(
   score = F64(spots.size) - 3.0 * misfits
   region = Region.fit(spots, across, line.side.times(spacing_of(swept) * scale))
 
+  nearby = scanned.filter(other => number is not none and typical.gap_to(other) <= max_gap)
+  along = region.across().quarter_turn().times(scale / region.module_size())
   may_go_on = (first_line == 0 or last_line == swept.lines.size - 1) and region.is_short()
   is_coarse = may_go_on or region.is_coarse(line.step)
   seen_height = score * region.line_gap()
@@ -238,6 +242,7 @@ fn Patch.of(
     number,
     symbols,
     region,
+    steps: stacks.steps_in(nearby, symbols, swept.lines, along),
     is_coarse,
     clarity: seen_height * fill * fill * if is_coarse { 0.3 } else { 1.0 },
     is_steady: fill >= 0.7 and region.height() > max_garbled,

@@ -154,3 +154,39 @@ fn join(one: Ballot, other: Ballot) -> Ballot {
 
   both
 }
+
+// Symbols that were seen for fewer modules than this may miss each other by chance.
+const min_step = 1.0
+
+// On one label, at least this share of a symbol lies beside the next, even at a steep slant.
+const min_overlap = 0.4
+
+// Returns whether there's a step before each place, so that its symbol was only seen above or below
+// the one before, and not beside it. That's how the parts of different labels in a column lie.
+// `along` takes a point on the lines to its distance along the bars, in modules.
+pub fn steps_in(
+  nearby: [Crossing],
+  symbols: Partial,
+  lines: [Line],
+  along: Vector,
+) -> [Bool; place_count] {
+  var tops = [F64.infinity(); place_count], bottoms = [-F64.infinity(); place_count]
+  for crossing in nearby {
+    line = lines.get(crossing.ballot.line) else continue
+    for place in 0..place_count {
+      if crossing.ballot.symbols[place] != symbols[place] { continue }
+      y = line.start.plus(line.step.times(F64(crossing.ballot.samples[place]))).dot(along)
+      if y < tops[place] { tops[place] = y }
+      if y > bottoms[place] { bottoms[place] = y }
+    }
+  }
+
+  var found = [false; place_count]
+  for place in 1..place_count {
+    shorter = min(bottoms[place - 1] - tops[place - 1], bottoms[place] - tops[place])
+    overlap = min(bottoms[place - 1], bottoms[place]) - max(tops[place - 1], tops[place])
+    found[place] = shorter >= min_step and overlap < min_overlap * shorter
+  }
+
+  found
+}
