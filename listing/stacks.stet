@@ -156,7 +156,7 @@ fn join(one: Ballot, other: Ballot) -> Ballot {
 }
 
 // Symbols that were seen for fewer modules than this may miss each other by chance.
-const min_step = 1.0
+const min_step = 3.0
 
 // On one label, at least this share of a symbol lies beside the next, even at a steep slant.
 const min_overlap = 0.4
