@@ -1,7 +1,15 @@
 # Notes
 
 ## Open questions about the spec
-None.
+- **Should the single read get the list's rule for doubt?** It can give a mix of three or more labels
+  in a column: if each is partly hidden, or rarely if all are legible and every line runs far askew.
+  The ticket says that it keeps its answers, so it does. The list may then have no other number, so
+  it shows even the legible labels as unread.
+- **Is a label's outline or entry allowed the odd miss?** The ticket gives 6 modules and "never two"
+  without exceptions. README.md has the rates at which they still fail.
+- **May a dim or blurred label go unlisted, though lines made out five symbols?** By that test alone,
+  mats appear in one photo in 5, and the limit is one in 100. So the stripes also have to match their
+  patterns closely, which loses a few such labels in 100.
 
 ## Rules that must always hold
 1. I never get a number whose check digit is wrong.
@@ -42,5 +50,11 @@ None.
   label never has two. No corner is outside the photo.
 - A label that wasn't read follows the numbers, with an outline and its own advice, if separate
   lines saw a guard and five of its symbols.
-- A number that may be pieced together from its neighbors is left out.
+- A number that may be pieced together from its neighbors is left out, by README.md's rule. Such a
+  label counts as one that wasn't read, and so does one whose number the single read rules out.
+- A damaged copy of a label that was read gets an outline under that number if one sweep crossed
+  both and saw five of its symbols. Otherwise it's a label that wasn't read.
+- A cut-off label's outline stops at the photo's rim. A damaged one's may cover only a band of it.
+- Two short copies in line that could be one label with a band across it share an outline.
+- A number's copies print on one line.
 - With nothing to list, the advice is the single read's, wherever that finds no number.

@@ -1,5 +1,5 @@
 # smudge
-Finds and reads a striped parcel label in a poor photo: dim, noisy, slanted, wavy, smudged, at any angle and at any distance that leaves its narrowest stripe about two pixels wide. It answers with the parcel's number, or with advice for retaking the photo. The bar code is this package's own, so it also draws labels, both clean and damaged.
+Finds and reads a striped parcel label in a poor photo: dim, noisy, slanted, wavy, smudged, at any angle and at any distance that leaves its narrowest stripe about two pixels wide. It answers with the parcel's number, or with advice for retaking the photo. A second call lists every label in a photo, and where it is. The bar code is this package's own, so it also draws labels, both clean and damaged.
 
 Add it to a program with `stet add PATH/TO/smudge depot/smudge`. It needs no permissions. A read shares its work among the idle cores, and gives the same answer on any number of them.
 
@@ -24,6 +24,7 @@ fn main() {
 | Call | What it does |
 |-|-|
 | `smudge.read(photo)` | Returns `:number(n)` or `:retake(advice)`. |
+| `smudge.list(photo)` | Returns `:labels(numbered, unread)` or `:retake(advice)`. See below. |
 | `Photo(width, height, pixels)` | Makes a photo, and fails if the pixels don't fill it. Decoding a JPEG is up to you. |
 | `Number(serial)` | Adds the check digit to a serial of up to nine digits. `serial()` gives that back. |
 | `Number.parse(text)` | Reads ten typed digits, and fails if the check digit is wrong. |
@@ -32,11 +33,38 @@ fn main() {
 
 The advice is `:no_label`, `:several_labels`, `:too_dark`, `:too_far`, `:cut_off`, `:blurred` or `:obscured`. Each prints as a sentence for the driver.
 
+## Listing every label
+```stet
+match smudge.list(picture) {
+  :labels(numbered, unread) => {
+    for label in numbered { tick_off(label.number, label.outlines) }
+    for label in unread { point_out(label.advice, label.outline) }
+  }
+  :retake(advice) => Console.print("{advice}")
+}
+```
+
+- **Numbers** come once each, smallest first, with an outline for each copy of the label. Copies that touch may share one. If `read` gives a number, the list has no other.
+- **An outline** has the four `corners` of the bars, in order round the rim. Each is a `Point` of whole pixels, from (0, 0) at the photo's top left to (width, height).
+- **A label that wasn't read** has its own advice: `:too_dark`, `:too_far`, `:cut_off`, `:blurred` or `:obscured`. **It's only listed if separate lines saw one of its guards and at least five of its symbols.** To count as seen, the guard and half the symbols on one line also have to match their printed patterns closely, which keeps out mats, print and other bar codes. So a label that's half hidden, or very small, dim or blurred, may be left out.
+- **With nothing to list,** the advice is the same as `read`'s, wherever that finds no number.
+
+The list prints as a line for each label, or as the advice:
+
+    2048573113 at (774, 485), (668, 190), (768, 147), (878, 455)
+    Not read at (76, 68), (393, 143), (368, 262), (48, 201): Part of the label is hidden. Wipe it, uncover it or tilt it away from glare.
+
+### Doubt
+Three labels can have all the symbols of a fourth between them. So **a number is only listed if one line saw five symbols that are its own.** They have to lie side by side, not in steps, and none may be inside the outline of another label that has the same symbol there. No two labels share five. A number that fails this is treated as a label that wasn't read.
+
+The chance of a false number in a list is an estimated 4 in 10 million for each illegible label in view, and less for a legible one. That's twice the single read's, since a label may be swept once more. At worst it's 1 in 10,000 for each sweep, as in the single read.
+
 ## The demo
     stet build demo/main.stet -o tmp/demo
     tmp/demo                              # draws five poor photos, and reads them
     tmp/demo save tmp/shots               # saves them as PGM files
     tmp/demo read tmp/shots/streaked.pgm  # reads an 8-bit binary PGM file of one picture
+    tmp/demo list tmp/shots/two.pgm       # lists all its labels
 
 ## The label
 A number is nine digits and a Luhn check digit. Its five pairs of digits are the symbols `s[0]` to `s[4]`, and four more symbols seal them:
@@ -61,6 +89,12 @@ A photo is crowded if the symbols that one sweep's lines agree on could be put t
 
 **In a crowded photo, a supported number only counts if one line saw at least five of its nine symbols, and the rest are the commonest among the lines that don't contradict that one.** So a faint second label may go unnoticed there, as an illegible one does, and the other label's number is returned.
 
+### How it lists
+1. It sorts each sweep's ballots into stacks that line up along the bars (listing/stacks.stet). If the lines run askew over a column of labels, it also regroups them by row (listing/rows.stet).
+2. It divides each stack into patches of neighboring lines that agree, with one guess at each patch's number (listing/patches.stet). The places of a patch's symbols give its label's pose and outline (listing/frame.stet and listing/region.stet).
+3. It checks each guess (listing/doubt.stet), joins the patches of one label (listing/labels.stet), and looks closely at those with no number (listing/unread.stet and listing/likeness.stet).
+4. A label whose lines were sparse or askew gets a sweep of its own (listing/closeups.stet), and those steps are repeated once.
+
 ## What's proved
 Of every photo:
 - **`read` ends, and never panics,** unless memory runs out.
@@ -70,12 +104,20 @@ Of every photo:
 - **If just one number is supported, it's returned, and two give `:several_labels`.** Any other advice means that none is supported. In a crowded photo, this is only proved of supported numbers that one line of their sweep saw whole.
 - **Two labels are never blended.** The answer is never a third number that's pieced together from their symbols, whatever else is misread. To get a third number, two lines have to agree on a symbol that's on neither label and completes that number's seal, and neither label may be supported itself (or in a crowded photo, both supported and seen whole).
 
+Of every photo's list:
+- **`list` ends, and never panics,** unless memory runs out.
+- **Upside down, it has the same numbers and advice in the same order, and each outline turns exactly.** A photo that's identical upside down just gives the same list.
+- **Separate lines support each listed number,** as above, and one walk along a line saw five of its symbols.
+- **However many labels are in view, no listed number is a mix of theirs, so long as each walk reads truly and stays on one label.** Lines that run from one label into the next are only tested.
+- **If `read` gives a number, the list has no other.**
+- **No corner is outside the photo.**
+
 Of the parts:
 - Every `Number` has a correct check digit, and a slip in one digit is always caught. A number's symbols decode to that number.
 - The vector code gives each tile's exact sums, each halved pixel's mean and each sample's interpolated level. A grid's tiles lie within its rows and columns.
 - `sample.clean` and `sample.draw` pass all their own index and overflow checks. They panic if they're asked for a picture that no memory could hold.
 
-The proofs stop at what the scan lines saw. A reader that found no stripes in any photo would pass them. They also take it that parallel work gives a plain loop's result, and that vector instructions do what their source says.
+The proofs stop at what the scan lines saw. A reader that found no stripes in any photo would pass them. They also take it that parallel work gives a plain loop's result, that the standard library's sorting works as it says, and that vector instructions do what their source says.
 
 ## What's only tested
 - That labels are found and read at all, even clean ones, and that stripes give the right symbols. A label that isn't found isn't counted, so if there's another in view, that one's number is returned. reference/backdrops.stet draws the tapes, shadows and mats that make one hard to find.
@@ -84,8 +126,10 @@ The proofs stop at what the scan lines saw. A reader that found no stripes in an
 - That the checks on scan lines never leave one out, and that the gap is measured rightly.
 - That the built reader sees and answers as the plain one does on 1, 2, 3 and 8 cores, with and without AVX-512 where the machine has it. test/any_machine.sh tries 79 hard or awkward photos, both ways up.
 - That the advice is apt.
+- That the list has every legible label, once and in order, that its outlines are in the right places, and that other stripes stay out of it.
+- That a mix is left out of the list when lines run askew from one label into the next.
 
-It has only been tried on the photos that it draws and the five in test/photos, and never on a real camera's. Those don't have creased labels, or JPEG artifacts. bench/rates.stet draws 200 of each kind, and none gave a wrong number:
+It has only been tried on the photos that it draws and the seven in test/photos, and never on a real camera's. Those don't have creased labels, or JPEG artifacts. bench/rates.stet draws 200 of each kind, and none gave a wrong number:
 
 | Photos | Read |
 |-|-:|
@@ -97,6 +141,15 @@ It has only been tried on the photos that it draws and the five in test/photos, 
 | Modules of 1.5 to 2 pixels | 96% |
 
 On its photos that can't be read, the advice names the true cause about nine times in ten, or seven for a label that's far too small.
+
+bench/lists.stet lists 1,000 photos of each of 21 kinds, with about 50,000 labels, and none gave a false number. It shows where the list still falls short:
+- A lone label is listed whenever `read` reads it, except that 3 in 100 are lost at ripples of 1 to 3.5 modules.
+- About 1 whole label in 5,000 has a corner that's out by over 6 modules.
+- A label is listed twice in about 3 rippled photos in 1,000, and 1 streaked photo in 1,000. About 1 label in 10,000 gets an extra outline that's off its bars.
+- Other bar codes and mats each appear in 1 photo in 1,000, and print in none.
+- In a column with no margins, on a striped mat and slanted by up to 50°, 6 or 7 labels in 100 get no number.
+
+If three labels in a column show nothing but the three symbols that each shares with a fourth, that fourth number was listed in 3 photos of 600. `read` gives it every time.
 
 ## Speed
 bench/day.stet reads a day's photos from drivers, one call at a time. These are its times for each read, on a shared AMD EPYC:
@@ -110,3 +163,5 @@ bench/day.stet reads a day's photos from drivers, one call at a time. These are 
 A read of 12 megapixels takes about 3 MB besides the photo on one core. On four, what the threads keep for reuse brings that to about 15 MB.
 
 bench/speed.stet times tiny and awkward photos. Its slowest, 12 megapixels that are all patches of stripes, takes about 35 ms on four cores. Following leads takes time that grows with the square of a sweep's ballots, so 12 megapixels of illegible labels, in one tall column, can take about 100 ms.
+
+Listing a photo of one label typically takes 1.1 to 1.7 times as long as reading it, and up to 3 times for the odd small photo of a rippled or blurred one. Forty labels in 12 megapixels take about 5 ms. The time grows with the square of the number of labels, so a sheet of 400 takes 0.15 s, and a column of 480 takes 0.4 s.
