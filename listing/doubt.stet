@@ -61,6 +61,8 @@ fn vouches_for(ballot: Ballot, swept: Sweep, own: Symbols, patch: Patch, all: [P
   line = swept.lines.get(ballot.line) else return false
   var own_count = 0
   for place in 0..place_count {
+    invariant own_count <= range_list(0, place).count(done => ballot.symbols[done] == own[done])
+
     if patch.steps[place] and own_count < min_symbols { own_count = 0 }
     if ballot.symbols[place] != own[place] { continue }
     point = stacks.point_at(line, swept.depth, ballot.samples[place])

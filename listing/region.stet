@@ -189,7 +189,3 @@ fn View.pixel_at(self, point: Vector, is_turned: Bool) -> Point {
   y = point.y.round().to_int_clamped(0, @height)
   if is_turned { Point { x: @width - x, y: @height - y } } else { Point { x, y } }
 }
-
-pub proof fn outline_turns(bars: Region, view: View) {
-  claim view.turns(bars.outline(view, true), bars.outline(view, false))
-}

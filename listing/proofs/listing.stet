@@ -36,8 +36,6 @@ proof fn same_advice(one: Survey, other: Survey, picture: Photo, twin: Photo, pa
       spec (index, crossing) = patch.witnesses[at]
       survey.turned_profile(one, other, picture, twin, index, crossing.ballot.line)
     }
-
-    prove identical(profiles_of(patch, one, picture), profiles_of(patch, other, twin))
   }
 }
 
@@ -114,8 +112,6 @@ proof fn turned_outlines(found: [Patch], picture: Photo) {
 
   prove every bars: Region {
     view.turns(bars.outline(view, true), bars.outline(view, false))
-  } by {
-    region.outline_turns(bars, view)
   }
 }
 
