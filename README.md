@@ -164,4 +164,4 @@ A read of 12 megapixels takes about 3 MB besides the photo on one core. On four,
 
 bench/speed.stet times tiny and awkward photos. Its slowest, 12 megapixels that are all patches of stripes, takes about 35 ms on four cores. Following leads takes time that grows with the square of a sweep's ballots, so 12 megapixels of illegible labels, in one tall column, can take about 100 ms.
 
-Listing a photo of one label typically takes 1.1 to 1.7 times as long as reading it, and up to 3 times for the odd small photo of a rippled or blurred one. Forty labels in 12 megapixels take about 5 ms. The time grows with the square of the number of labels, so a sheet of 400 takes 0.15 s, and a column of 480 takes 0.4 s.
+Listing a photo of one label typically takes 1.1 to 1.7 times as long as reading it, and up to 3 times for the odd small photo of a rippled or blurred one. Forty labels in 12 megapixels take about 5 ms. The time grows with the square of the number of labels, so a sheet of 400 takes 0.15 s, a column of 480 takes 0.4 s, and 3,700 in 107 megapixels take about 15 s.
