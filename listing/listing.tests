@@ -180,6 +180,31 @@ test "an unread row is told from neighbors that share four of its symbols" {
   expect numbered.size == 4 and unread is [only] and is_centered_in(only.outline, row(at))
 }
 
+const doorway: [u8] = embed "../test/photos/doorway.pgm"
+const dimmer: [u8] = embed "../test/photos/dimmer.pgm"
+const shaken: [u8] = embed "../test/photos/shaken.pgm"
+const trimmed: [u8] = embed "../test/photos/trimmed.pgm"
+
+test "an outline covers all of a label in a noisy doorway" {
+  expect numbers_in(pgm.decode(doorway)) is [only]
+    and is_at(only, "0161873401", [(613, 438), (169, 448), (154, 317), (629, 307)])
+}
+
+test "so it does in very dim light" {
+  expect numbers_in(pgm.decode(dimmer)) is [only]
+    and is_at(only, "0443604012", [(223, 262), (586, 302), (573, 433), (200, 388)])
+}
+
+test "so it does if the camera shook, and only the ends of the bars can be read" {
+  expect numbers_in(pgm.decode(shaken)) is [only]
+    and is_at(only, "5601697096", [(151, 311), (634, 240), (655, 410), (178, 490)], 4)
+}
+
+test "a dim label whose bars really are short has a short outline" {
+  expect numbers_in(pgm.decode(trimmed)) is [only]
+    and is_at(only, "5581209649", [(215, 257), (608, 400), (585, 463), (192, 320)])
+}
+
 test "a list prints a line for each label, or else its advice" {
   (near, far) = (Point { x: 1, y: 2 }, Point { x: 30, y: 40 })
   outline = Outline { corners: [near, Point { x: 30, y: 2 }, far, Point { x: 1, y: 40 }] }
