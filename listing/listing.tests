@@ -230,6 +230,12 @@ fn faults_in(kind: Kind, seed: Int) -> List<Fault> {
   trial.faults(smudge.list(trial.picture))
 }
 
+test "however poor the photo, a label's corners are where its bars end" {
+  set_time_limit(120s)
+  kind = each(Kind.dark, Kind.noisy, Kind.shaken, Kind.trimmed, Kind.soft, Kind.steep)
+  expect faults_in(kind, each(0..30)).all(fault => fault is :not_read | :not_listed)
+}
+
 test "sweeps that run askew neither split a label nor join two copies" {
   set_time_limit(120s)
   (kind, seed) = each((Kind.slanted, 151), (Kind.wavy, 45), (Kind.copies, 0), (Kind.copies, 205))

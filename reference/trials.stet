@@ -15,10 +15,15 @@ pub table Kind | is_whole: Bool {
   sharp        | true
   large        | true
   slanted      | true
+  steep        | true
   dim          | true
+  dark         | true
+  noisy        | true
+  shaken       | true
+  trimmed      | true
   backdrop     | true
   small        | false
-  soft         | false
+  soft         | true
   smudged      | false
   divided      | false
   wavy         | false
@@ -52,6 +57,8 @@ pub fn draw(kind: Kind, seed: Int) -> Trial {
   scene = scene_of(kind, edit rng)
   picture = if kind is :backdrop {
     backdrops.draw(edit rng, scene.labels[0], Backdrop.all[rng.below(Backdrop.all.size)], 15.0)
+  } else if kind is :shaken {
+    shaken(sample.draw(scene), between(edit rng, 1.5, 2.5) * scene.labels[0].module_size, edit rng)
   } else {
     sample.draw(scene)
   }
@@ -59,10 +66,25 @@ pub fn draw(kind: Kind, seed: Int) -> Trial {
   Trial.of(kind, scene.labels, picture)
 }
 
+// Smears a photo over `length` pixels in any direction, and adds some noise.
+pub fn shaken(picture: Photo, length: F64, edit rng: Rng) -> Photo {
+  (width, height, turn) = (picture.width, picture.height, within(edit rng, 90.0).to_radians())
+  taps = List.filled_by(12, at => {
+    distance = length * (F64(at) - 5.5) / 12.0
+    (x, y) = (distance * turn.cos(), distance * turn.sin())
+    y.round().to_int_clamped(-height, height) * width + x.round().to_int_clamped(-width, width)
+  })
+
+  photo.of(width, height, List.filled_by(picture.pixels.size, at => {
+    total = taps.sum(tap => Int(picture.pixels[(at + tap).clamp(0, picture.pixels.size - 1)]))
+    u8((F64(total) / 12.0 + between(edit rng, -2.5, 3.5)).to_int_clamped(0, 255))
+  }))
+}
+
 pub fn Trial.of(kind: Kind, drawn: [Label], take picture: Photo) -> Trial {
   labels = drawn.map(label => Truth {
     number: label.number,
-    corners: Pose.of(label, picture).corners(0.0, 0.0, 44.0),
+    corners: Pose.of(label, picture).corners(0.0, 0.0, if kind is :trimmed { 20.0 } else { 44.0 }),
     module_size: label.module_size,
   })
 
@@ -82,10 +104,25 @@ fn scene_of(kind: Kind, edit rng: Rng) -> Scene {
   }
 
   band = Smudge { length: 400.0, width: between(edit rng, 5.0, 25.0), shade: rng.float() }
+  if kind is :steep | :dark | :noisy | :shaken | :trimmed {
+    label = Label { ..label, x: label.x / 3.0, y: label.y / 3.0 }
+    label.module_size = between(edit rng, 3.0, 4.0)
+  }
+
   match kind {
     :large =>
       (label.module_size, scene.width, scene.height) = (between(edit rng, 4.0, 11.0), 2000, 2000)
+    :steep => {
+      label.yaw = between(edit rng, 50.0, 65.0) * if label.yaw < 0.0 { -1.0 } else { 1.0 }
+      label.pitch *= 2.0
+    }
     :dim => (scene.light, scene.shadow, scene.noise) = (0.15, 0.4, 4.0)
+    :dark => (scene.light, scene.noise) = (0.09, 5.0)
+    :noisy => (scene.light, scene.noise, scene.blur) = (0.22, 8.0, 1.1)
+    :trimmed => {
+      (scene.light, scene.noise) = (0.09, 5.0)
+      label.smudges = [-19.0, 19.0].map(y => Smudge { y, length: 9000.0, width: 20.0, shade: 0.92 })
+    }
     :small => label.module_size = between(edit rng, 1.6, 2.2)
     :soft => scene.blur = label.module_size * between(edit rng, 0.4, 0.65)
     :smudged => label.smudges = List.filled_by(3, _ => Smudge {

@@ -1,0 +1,25 @@
+// In each kind of photo, at most 1 label in 200 may have an outline that's out of place.
+
+import parallel
+import smudge
+import ../reference/trials { Fault, Kind }
+
+const photos_per_kind = 600
+
+fn faults_in(kind: Kind, seed: Int) -> List<Fault> {
+  trial = trials.draw(kind, seed)
+  trial.faults(smudge.list(trial.picture))
+}
+
+fn main() -> u8 {
+  var status: u8 = 0
+  for kind in [Kind.dark, Kind.noisy, Kind.shaken, Kind.trimmed, Kind.soft, Kind.steep] {
+    faults = parallel.filled_by(photos_per_kind, seed => faults_in(kind, seed)).flatten()
+    read_count = photos_per_kind - faults.count(fault => fault is :not_read | :not_listed)
+    misplaced = faults.count(fault => fault is :loose_corner | :stray_outline)
+    Console.print("{kind.name}: {read_count} read, {misplaced} misplaced")
+    if 200 * misplaced > read_count or 2 * read_count < photos_per_kind { status = 1 }
+  }
+
+  status
+}
