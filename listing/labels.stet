@@ -4,6 +4,7 @@
 import ../code/symbols { place_count }
 import ../reader/leads { min_symbols }
 import ./patches { Patch }
+import ./region { Region }
 import ./stacks { compare, known_count }
 
 pub spec fn adds_no_number(before: [Patch], after: [Patch]) -> Bool {
@@ -32,6 +33,27 @@ pub fn gather(all: [Patch]) -> List<Patch> {
 
   found.retain(label => known_count(label.symbols) >= min_symbols)
   found
+}
+
+// Gives each label its new region, unless that would take in a label with another number.
+pub fn with_regions(found: [Patch], regions: [Region]) -> List<Patch> {
+  require regions.size == found.size
+
+  claim adds_no_number(found, result)
+
+  List.filled_by(found.size, at => {
+    if intrudes(regions[at], found[at], found) {
+      found[at]
+    } else {
+      Patch { ..found[at], region: regions[at] }
+    }
+  })
+}
+
+fn intrudes(bars: Region, label: Patch, found: [Patch]) -> Bool {
+  label.is_sealed() and found.any(other => {
+    bars.covers(other.region.middle()) and other.is_sealed() and other.symbols != label.symbols
+  })
 }
 
 // Leaves out each that has no number, and is a garbled part of an earlier one.

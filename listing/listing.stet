@@ -2,20 +2,22 @@
 
 part proofs/listing
 
+import parallel
 import ../code/number { Number }
 import ../code/symbols { place_count }
 import ../reader/advice { Advice }
 import ../reader/look { Look }
 import ../reader/photo { Photo }
-import ../reader/plans { Plan }
 import ../reader/survey { Survey }
-import ../reader/sweep { Depth, Profile, Sweep }
+import ../reader/sweep { Profile, Sweep }
+import ../reader/vector { Vector }
 import ./closeups
 import ./doubt
 import ./frame
 import ./labels
 import ./patches { Patch }
 import ./region { Outline, Region, View }
+import ./rims { Route }
 import ./unread
 
 // It has an outline for each copy of the label that's in view.
@@ -100,28 +102,63 @@ fn find(take seen: Survey, picture: Photo, singles: [Number]) -> Finding {
   found = labels_in(surveyed, seen, picture, singles)
   if found.is_empty() { return :nothing(advice_for(seen, picture, singles)) }
 
-  plans = closeups.plan_all(found)
-  if plans.is_empty() { return :labels(found) }
-
-  refined = refine(surveyed, plans, seen, picture, singles)
-  :labels(if refined.is_empty() { found } else { refined })
+  first = seen.sweeps.size
+  closer = seen.with_sweeps(picture, closeups.plan_all(found))
+  :labels(in_full(refine(found, surveyed, first, closer, picture, singles), closer, picture))
 }
 
-// Makes the planned sweeps, and finds the labels again with their patches too.
+// Finds the labels again, with the patches of any sweeps from `first` on.
 fn refine(
+  take found: List<Patch>,
   surveyed: [Patch],
-  plans: [(Depth, Plan)],
-  take seen: Survey,
+  first: Size,
+  closer: Survey,
   picture: Photo,
   singles: [Number],
 ) -> List<Patch> {
-  proved require seen.is_of(picture)
+  proved require closer.is_of(picture)
 
-  claim may_list_all(result, old seen, picture, singles)
+  claim if may_list_all(old found, closer, picture, singles) {
+    may_list_all(result, closer, picture, singles)
+  }
 
-  first = seen.sweeps.size
-  closer = seen.with_sweeps(picture, plans)
-  labels_in(with_patches_from(first, surveyed, closer.sweeps, singles), closer, picture, singles)
+  if first >= closer.sweeps.size { return found }
+
+  all = with_patches_from(first, surveyed, closer.sweeps, singles)
+  refined = labels_in(all, closer, picture, singles)
+  if refined.is_empty() { found } else { refined }
+}
+
+// Takes each label's region to the ends of its bars.
+fn in_full(found: [Patch], seen: Survey, picture: Photo) -> List<Patch> {
+  claim labels.adds_no_number(found, result)
+
+  labels.with_regions(found, trace_all(found, seen, picture))
+}
+
+fn trace_all(found: [Patch], seen: Survey, picture: Photo) -> List<Region> {
+  claim result.size == found.size
+  claim every at, label in found {
+    traced(label.region, seen, picture) returns _
+      and identical(result[at], traced(label.region, seen, picture))
+  }
+
+  parallel.map(found, label => traced(label.region, seen, picture))
+}
+
+fn traced(bars: Region, seen: Survey, picture: Photo) -> Region {
+  routes = rims.plan(bars)
+  rims.fit(bars, routes, follow_all(routes, seen, picture))
+}
+
+fn follow_all(routes: [Route], seen: Survey, picture: Photo) -> List<List<Vector>> {
+  claim result.size == routes.size
+  claim every at, route in routes {
+    seen.follow(picture, route.course) returns _
+      and identical(result[at], seen.follow(picture, route.course))
+  }
+
+  parallel.map(routes, route => seen.follow(picture, route.course))
 }
 
 fn with_patches_from(first: Size, known: [Patch], sweeps: [Sweep], hints: [Number]) -> List<Patch> {

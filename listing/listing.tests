@@ -250,7 +250,13 @@ test "a label that shares its area is swept again, to read it and to place its c
 
 test "an outline doesn't run on into a neighbor that shares its first symbols" {
   set_time_limit(120s)
-  (kind, seed) = each((Kind.sheet, 6), (Kind.sheet, 9), (Kind.huddled, 104), (Kind.copies, 451))
+  (kind, seed) = each(
+    (Kind.sheet, 6),
+    (Kind.sheet, 9),
+    (Kind.huddled, 104),
+    (Kind.copies, 451),
+    (Kind.askew, 33),
+  )
   expect faults_in(kind, seed) == []
 }
 

@@ -1,6 +1,7 @@
 // The part of a photo that a label's bars take up.
 
 import ../code/stripes { label_modules }
+import ../code/symbols { Place }
 import ../reader/vector { Vector }
 import ./frame { Frame, Spot }
 
@@ -9,7 +10,7 @@ pub const bar_height = 44.0
 
 // It's the label's whole length, from the highest of the spots to the lowest.
 pub type Region {
-  spots: List<Spot>,
+  pub readonly spots: List<Spot>,
   frame: Frame,
   top: F64,
   bottom: F64,
@@ -82,6 +83,27 @@ pub fn Region.some_points(self) -> List<Vector> {
 }
 
 const golden_ratio = 1.618034
+
+// Returns the highest and the lowest point at which a symbol was seen.
+pub fn Region.ends_of(self, place: Place) -> (Vector, Vector)? {
+  points = @spots.filter_map(spot => if spot.place == place { spot.point } else { none })
+  down = @frame.across.quarter_turn()
+  (try points.min_by(point => point.dot(down)), try points.max_by(point => point.dot(down)))
+}
+
+// Returns the steps from a point that go one module toward the tail, and one down the bars.
+pub fn Region.axes_at(self, point: Vector) -> (Vector, Vector) {
+  Vector { x, y } = @frame.on_label(point)
+  (
+    @frame.in_photo(Vector { x: x + 1.0, y }).minus(point),
+    @frame.in_photo(Vector { x, y: y + 1.0 }).minus(point),
+  )
+}
+
+// Returns the same label's region, from spots that reach to within a module of its bars' ends.
+pub fn Region.from_rim_to_rim(self, take spots: List<Spot>) -> Region {
+  Region.fit(spots, @frame.across, @across().quarter_turn().times(@module_size()))
+}
 
 // Returns the one region that has the spots of both, or none if no label is that tall.
 pub fn Region.joined(self, other: Region) -> Region? {

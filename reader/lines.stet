@@ -82,8 +82,8 @@ pub fn sweep(width: Side, height: Side, area: Area, shear: F64, margin: F64) -> 
     (left, right) = span_inside(origin.x, step.x, width)
     (upper, lower) = span_inside(origin.y, step.y, height)
     from = max(first - margin, max(left, upper))
-    length = min(last + margin, min(right, lower)) - from
-    line = place(origin.plus(step.times(from)), step, side, length, width, height) else continue
+    count = (min(last + margin, min(right, lower)) - from).to_int(1, 2 * max_side) else continue
+    line = place(origin.plus(step.times(from)), step, side, count, width, height) else continue
     distance = line.distance()
 
     // The second comparison rules out a distance so large that the gap is lost in rounding.
@@ -97,18 +97,18 @@ pub fn sweep(width: Side, height: Side, area: Area, shear: F64, margin: F64) -> 
   lines
 }
 
-// Returns none unless the line has a sample, and all that its samples take in is in the photo.
-fn place(
+// Returns none unless all that the line's samples take in is in the photo.
+pub fn place(
   start: Vector,
   step: Vector,
   side: Vector,
-  length: F64,
+  count: Count,
   width: Side,
   height: Side,
 ) -> Line? {
   claim if result is some(line) { identical(line.step, step) and line.is_inside(width, height) }
+  claim if result is some(line) { line.count == count }
 
-  count = try length.to_int(1, 2 * max_side)
   (x, y) = (try Axis.of(start.x, step.x, side.x), try Axis.of(start.y, step.y, side.y))
   if x.fits(count, width) and y.fits(count, height) {
     Line { start, step, side, count, x, y }

@@ -11,6 +11,8 @@ import ./plans { Plan }
 import ./sweep { Depth, Profile, Sighting, Sweep }
 import ./tensors { tile_size }
 import ./tiles { Measured, can_measure }
+import ./tracks { Course }
+import ./vector { Vector }
 import ./votes { is_crowded, supports }
 
 // `quarters` has the photo at a quarter of its size, at a sixteenth, and so on. The scales between
@@ -283,6 +285,11 @@ pub fn Survey.profile(self, picture: Photo, at: Size, line: Int) -> Profile? {
 
   swept = try @sweeps.get(at)
   swept.profile(@at_depth(picture, swept.depth) else never, line)
+}
+
+// Follows some of the photo's stripes. It finds none at a scale that the survey didn't reach.
+pub fn Survey.follow(self, picture: Photo, course: Course) -> List<Vector> {
+  tracks.follow(@at_depth(picture, course.depth()) else return [], course)
 }
 
 // Measures the first scale that had no room.

@@ -33,8 +33,8 @@ pub table Kind | is_whole: Bool {
   scattered    | true
   huddled      | true
   sheet        | true
-  column       | false
-  askew        | false
+  column       | true
+  askew        | true
   foreign      | false
   mat          | false
   print        | false

@@ -71,23 +71,51 @@ proof fn same_refinement(
   other: Survey,
   picture: Photo,
   twin: Photo,
+  found: List<Patch>,
   surveyed: [Patch],
-  plans: [(Depth, Plan)],
+  first: Size,
   singles: [Number],
 ) {
   require survey.see_alike(one, other, picture, twin)
-  require refine(surveyed, plans, one, picture, singles) returns _
-  require refine(surveyed, plans, other, twin, singles) returns _
+  require refine(found, surveyed, first, one, picture, singles) returns _
+  require refine(found, surveyed, first, other, twin, singles) returns _
 
   claim identical(
-    refine(surveyed, plans, one, picture, singles),
-    refine(surveyed, plans, other, twin, singles),
+    refine(found, surveyed, first, one, picture, singles),
+    refine(found, surveyed, first, other, twin, singles),
   )
 
-  spec (closer, other_closer) = (one.with_sweeps(picture, plans), other.with_sweeps(twin, plans))
-  survey.still_see_alike(one, other, picture, twin, plans)
-  spec all = with_patches_from(one.sweeps.size, surveyed, closer.sweeps, singles)
-  same_labels(closer, other_closer, picture, twin, all, singles)
+  if first < one.sweeps.size {
+    spec all = with_patches_from(first, surveyed, one.sweeps, singles)
+    same_labels(one, other, picture, twin, all, singles)
+  }
+}
+
+proof fn same_region(one: Survey, other: Survey, picture: Photo, twin: Photo, bars: Region) {
+  require survey.see_alike(one, other, picture, twin)
+  require traced(bars, one, picture) returns _, traced(bars, other, twin) returns _
+
+  claim identical(traced(bars, one, picture), traced(bars, other, twin))
+
+  spec routes = rims.plan(bars)
+  prove every at in 0..routes.size {
+    identical(follow_all(routes, one, picture)[at], follow_all(routes, other, twin)[at])
+  } by {
+    survey.turned_track(one, other, picture, twin, routes[at].course)
+  }
+}
+
+proof fn same_in_full(one: Survey, other: Survey, picture: Photo, twin: Photo, found: [Patch]) {
+  require survey.see_alike(one, other, picture, twin)
+  require in_full(found, one, picture) returns _, in_full(found, other, twin) returns _
+
+  claim identical(in_full(found, one, picture), in_full(found, other, twin))
+
+  prove every at in 0..found.size {
+    identical(trace_all(found, one, picture)[at], trace_all(found, other, twin)[at])
+  } by {
+    same_region(one, other, picture, twin, found[at].region)
+  }
 }
 
 proof fn same_finding(one: Survey, other: Survey, picture: Photo, twin: Photo, singles: [Number]) {
@@ -101,8 +129,13 @@ proof fn same_finding(one: Survey, other: Survey, picture: Photo, twin: Photo, s
   same_labels(one, other, picture, twin, surveyed, singles)
   if found.is_empty() {
     if not has_two(singles) { survey.turned_description(one, other, picture, twin) }
-  } else if not closeups.plan_all(found).is_empty() {
-    same_refinement(one, other, picture, twin, surveyed, closeups.plan_all(found), singles)
+  } else {
+    spec (first, plans) = (one.sweeps.size, closeups.plan_all(found))
+    spec (closer, other_closer) = (one.with_sweeps(picture, plans), other.with_sweeps(twin, plans))
+    survey.still_see_alike(one, other, picture, twin, plans)
+    same_refinement(closer, other_closer, picture, twin, found, surveyed, first, singles)
+    spec refined = refine(found, surveyed, first, closer, picture, singles)
+    same_in_full(closer, other_closer, picture, twin, refined)
   }
 }
 

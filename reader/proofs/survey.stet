@@ -170,6 +170,19 @@ pub proof fn turned_profile(
   }
 }
 
+pub proof fn turned_track(one: Survey, other: Survey, picture: Photo, twin: Photo, course: Course) {
+  require see_alike(one, other, picture, twin)
+  require one.follow(picture, course) returns _, other.follow(twin, course) returns _
+
+  claim identical(one.follow(picture, course), other.follow(twin, course))
+
+  spec depth = course.depth()
+  turned_scales(one, other, picture, twin, depth)
+  if one.at_depth(picture, depth) is some(turned) and other.at_depth(twin, depth) is some(upright) {
+    tracks.alike_tracks(turned, upright, course)
+  }
+}
+
 proof fn turned_sweep(
   one: Survey,
   other: Survey,
