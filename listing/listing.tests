@@ -205,6 +205,21 @@ test "a dim label whose bars really are short has a short outline" {
     and is_at(only, "5581209649", [(215, 257), (608, 400), (585, 463), (192, 320)])
 }
 
+const steep: [u8] = embed "../test/photos/steep.pgm"
+const pen: [u8] = embed "../test/photos/pen.pgm"
+
+test "a steeply slanted label that wasn't read is listed once" {
+  expect listed(pgm.decode(steep)) is ([], [only])
+    and only.advice == :too_far
+    and is_centered_in(only.outline, [(533, 441), (316, 397), (279, 258), (497, 331)])
+}
+
+test "so is one with a pen stroke down it" {
+  expect listed(pgm.decode(pen)) is ([], [only])
+    and only.advice == :obscured
+    and is_centered_in(only.outline, [(431, 571), (250, 239), (372, 173), (550, 510)])
+}
+
 test "a list prints a line for each label, or else its advice" {
   (near, far) = (Point { x: 1, y: 2 }, Point { x: 30, y: 40 })
   outline = Outline { corners: [near, Point { x: 30, y: 2 }, far, Point { x: 1, y: 40 }] }
