@@ -251,6 +251,11 @@ test "however poor the photo, a label's corners are where its bars end" {
   expect faults_in(kind, each(0..30)).all(fault => fault is :not_read | :not_listed)
 }
 
+test "a label is listed once, however differently its bands are misread" {
+  set_time_limit(120s)
+  expect not faults_in(each(Kind.edge_on, Kind.penned), each(0..100)).has(:listed_twice)
+}
+
 test "sweeps that run askew neither split a label nor join two copies" {
   set_time_limit(120s)
   (kind, seed) = each((Kind.slanted, 151), (Kind.wavy, 45), (Kind.copies, 0), (Kind.copies, 205))

@@ -16,6 +16,7 @@ pub table Kind | is_whole: Bool {
   large        | true
   slanted      | true
   steep        | true
+  edge_on      | true
   dim          | true
   dark         | true
   noisy        | true
@@ -28,6 +29,7 @@ pub table Kind | is_whole: Bool {
   divided      | false
   wavy         | false
   strapped     | false
+  penned       | false
   cropped      | false
   copies       | true
   scattered    | true
@@ -104,7 +106,7 @@ fn scene_of(kind: Kind, edit rng: Rng) -> Scene {
   }
 
   band = Smudge { length: 400.0, width: between(edit rng, 5.0, 25.0), shade: rng.float() }
-  if kind is :steep | :dark | :noisy | :shaken | :trimmed {
+  if kind is :steep | :edge_on | :dark | :noisy | :shaken | :trimmed {
     label = Label { ..label, x: label.x / 3.0, y: label.y / 3.0 }
     label.module_size = between(edit rng, 3.0, 4.0)
   }
@@ -112,9 +114,9 @@ fn scene_of(kind: Kind, edit rng: Rng) -> Scene {
   match kind {
     :large =>
       (label.module_size, scene.width, scene.height) = (between(edit rng, 4.0, 11.0), 2000, 2000)
-    :steep => {
+    :steep | :edge_on => {
       label.yaw = between(edit rng, 50.0, 65.0) * if label.yaw < 0.0 { -1.0 } else { 1.0 }
-      label.pitch *= 2.0
+      label.pitch *= if kind is :steep { 2.0 } else { 0.5 }
     }
     :dim => (scene.light, scene.shadow, scene.noise) = (0.15, 0.4, 4.0)
     :dark => (scene.light, scene.noise) = (0.09, 5.0)
@@ -135,6 +137,15 @@ fn scene_of(kind: Kind, edit rng: Rng) -> Scene {
     :divided => label.smudges = [Smudge { ..band, turn: within(edit rng, 10.0) }]
     :wavy => label.ripple = between(edit rng, 1.0, 3.5)
     :strapped => label.smudges = [Smudge { ..band, x: within(edit rng, 40.0), turn: 90.0 }]
+    :penned => label.smudges = [
+      Smudge {
+        x: within(edit rng, 45.0),
+        length: 400.0,
+        width: between(edit rng, 1.0, 3.0),
+        turn: 90.0 + within(edit rng, 5.0),
+        shade: 0.1,
+      },
+    ]
     :cropped => (label.x, label.turn) = (between(edit rng, 310.0, 340.0), within(edit rng, 20.0))
     :copies => {
       (label.x, label.y) = (0.0, 0.0)
