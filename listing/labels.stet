@@ -68,6 +68,29 @@ pub fn without_scraps(take found: List<Patch>) -> List<Patch> {
   kept
 }
 
+// Leaves out each that has come to the same bars as an earlier one, and has no other number.
+pub fn without_repeats(take found: List<Patch>) -> List<Patch> {
+  claim adds_no_number(old found, result)
+
+  var kept = List<Patch>()
+  for patch in take found {
+    if not kept.any(label => repeats(patch, label)) { kept.push(patch) }
+  }
+
+  kept
+}
+
+fn repeats(patch: Patch, label: Patch) -> Bool {
+  if patch.number is not none and patch.number != label.number { return false }
+
+  match (label.region.covers(patch.region.center()), patch.region.covers(label.region.center())) {
+    (true, true) => true
+    (false, false) => false
+    // One of two neighbors may have run on into the other.
+    else => not plainly_differ(label, patch)
+  }
+}
+
 // Whether a third of the patch is on the chosen labels.
 fn lies_on(patch: Patch, found: [Patch], is_chosen: fn(Patch) -> Bool) -> Bool {
   points = patch.region.some_points()

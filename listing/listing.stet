@@ -129,11 +129,12 @@ fn refine(
   if refined.is_empty() { found } else { refined }
 }
 
-// Takes each label's region to the ends of its bars.
+// Takes each label's region to the ends of its bars. Bands of one label that were misread in
+// different ways then lie on each other, and only the first is kept.
 fn in_full(found: [Patch], seen: Survey, picture: Photo) -> List<Patch> {
   claim labels.adds_no_number(found, result)
 
-  labels.with_regions(found, trace_all(found, seen, picture))
+  labels.without_repeats(labels.with_regions(found, trace_all(found, seen, picture)))
 }
 
 fn trace_all(found: [Patch], seen: Survey, picture: Photo) -> List<Region> {

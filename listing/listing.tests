@@ -1,6 +1,7 @@
+import random
 import ../demo/pgm
 import ../reference/sheets
-import ../reference/trials { Fault, Kind }
+import ../reference/trials { Fault, Kind, Truth }
 import ../sample { Label, Scene, Smudge }
 import ../smudge
 import ./region { Point }
@@ -302,6 +303,25 @@ test "each row of a column is listed once when a strap hides part of them all" {
   expect numbered == [] and others.size == 30
   for at in 0..30 {
     expect others.any(label => is_centered_in(label.outline, row(at)))
+  }
+}
+
+test "so it is at a slant, though only two of the symbols that show tell the rows apart" {
+  set_time_limit(120s)
+  var rng = random.new(each(0..12))
+  column = sheets.column(List.filled_by(5, at => Number(123_456_780 + at)))
+  pose = trials.any_pose(edit rng, 640, 30.0)
+  picture = pose.shoot(sheets.painted(column, 195, 0, 282, 300, 0), trials.gray(640), edit rng)
+  (numbered, others) = listed(picture)
+  expect numbered == [] and others.size == 5
+  for at in -2..=2 {
+    truth = Truth {
+      number: parcel,
+      corners: pose.corners(0.0, 20.0 * F64(at), 20.0),
+      module_size: pose.module_size,
+    }
+
+    expect others.any(label => truth.has_center_of(label.outline))
   }
 }
 

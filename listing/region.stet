@@ -65,6 +65,8 @@ pub fn Region.midline(self, x: F64) -> Vector {
   @frame.in_photo(Vector { x, y: (@top + @bottom) / 2.0 })
 }
 
+pub fn Region.center(self) -> Vector { @midline(F64(label_modules) / 2.0) }
+
 pub fn Region.covers(self, point: Vector) -> Bool {
   at = @frame.on_label(point)
   0.0 <= at.x <= F64(label_modules) and @top <= at.y <= @bottom

@@ -102,7 +102,7 @@ fn Rim.cost(self, end: Vector) -> F64 {
 const min_ends = 4
 
 // Returns the line through two of the ends that's nearest to the rest, if enough are on it. Five
-// have to get that far, since no two labels share five symbols.
+// have to get that far, since no two labels share five symbols, and one more for each that doesn't.
 fn Rim.find(ends: [Vector], outward: Vector) -> Rim? {
   var best: Rim? = none, least = F64.infinity()
   for at, one in ends {
@@ -114,7 +114,8 @@ fn Rim.find(ends: [Vector], outward: Vector) -> Rim? {
   }
 
   rim = try best
+  short_count = ends.count(end => rim.excess(end) <= -tolerance)
   is_shown = ends.count(end => rim.excess(end).abs() <= stride) >= min_ends
-    and ends.count(end => rim.excess(end) > -tolerance) >= min_symbols
+    and ends.size - short_count >= min_symbols + short_count
   if is_shown { rim } else { none }
 }

@@ -15,5 +15,6 @@ test "it's the nearer one if four shared symbols run on, and so does one that lo
 
 test "there's none if too few tracks end together" {
   expect rim_at([40.0, 40.0, 40.0, 40.0, 20.0]) is none
+  expect rim_at([40.0, 40.0, 40.0, 40.0, 40.0, 20.0]) is none
   expect rim_at([]) is none
 }

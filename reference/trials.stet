@@ -200,7 +200,7 @@ fn spine(label: Label) -> List<Vector> {
   List.filled_by(9, at => ends[0].plus(ends[1].minus(ends[0]).times(F64(at) / 8.0)))
 }
 
-fn any_pose(edit rng: Rng, size: Size, slant: F64) -> Pose {
+pub fn any_pose(edit rng: Rng, size: Size, slant: F64) -> Pose {
   Pose {
     center: Vector { x: F64(size) / 2.0, y: F64(size) / 2.0 },
     module_size: between(edit rng, 2.5, 3.2),
@@ -211,7 +211,7 @@ fn any_pose(edit rng: Rng, size: Size, slant: F64) -> Pose {
   }
 }
 
-fn gray(size: Size) -> Photo { photo.of(size, size, List.filled(size * size, u8(140))) }
+pub fn gray(size: Size) -> Photo { photo.of(size, size, List.filled(size * size, u8(140))) }
 
 // A column has three labels that spell 1234567897 between them. One that's askew is on a mat, which
 // hides its slant.
@@ -274,7 +274,7 @@ fn points_of(outline: Outline) -> List<Vector> {
   outline.corners.map(corner => Vector { x: F64(corner.x), y: F64(corner.y) })
 }
 
-fn Truth.has_center_of(self, outline: Outline) -> Bool {
+pub fn Truth.has_center_of(self, outline: Outline) -> Bool {
   points = points_of(outline)
   center = Vector { x: points.sum(point => point.x) / 4.0, y: points.sum(point => point.y) / 4.0 }
   [0, 1, 2, 3].all(at => {
