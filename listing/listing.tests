@@ -254,7 +254,8 @@ test "however poor the photo, a label's corners are where its bars end" {
 
 test "a label is listed once, however differently its bands are misread" {
   set_time_limit(120s)
-  expect not faults_in(each(Kind.edge_on, Kind.penned), each(0..100)).has(:listed_twice)
+  expect not faults_in(each(Kind.edge_on, Kind.penned, Kind.crumpled), each(0..100))
+    .has(:listed_twice)
 }
 
 test "sweeps that run askew neither split a label nor join two copies" {

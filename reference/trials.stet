@@ -28,6 +28,7 @@ pub table Kind | is_whole: Bool {
   smudged      | false
   divided      | false
   wavy         | false
+  crumpled     | false
   strapped     | false
   penned       | false
   cropped      | false
@@ -136,6 +137,8 @@ fn scene_of(kind: Kind, edit rng: Rng) -> Scene {
     })
     :divided => label.smudges = [Smudge { ..band, turn: within(edit rng, 10.0) }]
     :wavy => label.ripple = between(edit rng, 1.0, 3.5)
+    :crumpled =>
+      (label.ripple, label.yaw) = (between(edit rng, 2.0, 3.0), between(edit rng, 40.0, 60.0))
     :strapped => label.smudges = [Smudge { ..band, x: within(edit rng, 40.0), turn: 90.0 }]
     :penned => label.smudges = [
       Smudge {

@@ -6,7 +6,18 @@ import smudge
 import ../reference/trials { Fault, Kind }
 
 const photos_per_kind = 600
-const kinds: List<Kind> = [:dark, :noisy, :shaken, :trimmed, :soft, :steep, :edge_on, :penned]
+
+const kinds: List<Kind> = [
+  :dark,
+  :noisy,
+  :shaken,
+  :trimmed,
+  :soft,
+  :steep,
+  :edge_on,
+  :penned,
+  :crumpled,
+]
 
 fn faults_in(kind: Kind, seed: Int) -> List<Fault> {
   trial = trials.draw(kind, seed)
