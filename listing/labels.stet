@@ -83,12 +83,14 @@ pub fn without_repeats(take found: List<Patch>) -> List<Patch> {
 fn repeats(patch: Patch, label: Patch) -> Bool {
   if patch.number is not none and patch.number != label.number { return false }
 
-  match (label.region.covers(patch.region.center()), patch.region.covers(label.region.center())) {
-    (true, true) => true
-    (false, false) => false
-    // One of two neighbors may have run on into the other.
-    else => not plainly_differ(label, patch)
-  }
+  (one, other) = (label.region, patch.region)
+  (has_other, has_one) = (one.covers(other.middle()), other.covers(one.middle()))
+  if has_other and has_one { return true }
+  if patch.number is not none { return false }
+
+  // Anything less could be one of two neighbors that has run on into the other.
+  links = max(one.ends_past(other.middle()), other.ends_past(one.middle()))
+  links >= min_symbols or (has_other or has_one or links > 0) and not plainly_differ(label, patch)
 }
 
 // Whether a third of the patch is on the chosen labels.

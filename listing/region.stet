@@ -16,6 +16,8 @@ pub type Region {
   bottom: F64,
   // The step from one scan line to the next, in pixels.
   pitch: Vector,
+  // Where its stripes were followed to, if they bend. A rippled label has no straight rim.
+  pub loose_ends: List<Vector> = [],
 }
 
 // `guess` is roughly how many modules each pixel is toward the label's tail.
@@ -64,8 +66,6 @@ pub fn Region.module_size(self) -> F64 { 1.0 / @frame.across.length() }
 pub fn Region.midline(self, x: F64) -> Vector {
   @frame.in_photo(Vector { x, y: (@top + @bottom) / 2.0 })
 }
-
-pub fn Region.center(self) -> Vector { @midline(F64(label_modules) / 2.0) }
 
 pub fn Region.covers(self, point: Vector) -> Bool {
   at = @frame.on_label(point)
@@ -142,6 +142,13 @@ pub fn Region.lines_up_with(self, other: Region) -> Bool {
 pub fn Region.could_reach(self, point: Vector) -> Bool {
   at = @frame.on_label(point)
   0.0 <= at.x <= F64(label_modules) and max(@bottom, at.y) - min(@top, at.y) <= 1.15 * bar_height
+}
+
+// How many of its loose ends are at least as far along the bars as the point.
+pub fn Region.ends_past(self, point: Vector) -> Size {
+  at = @frame.on_label(point)
+  if not (0.0 <= at.x <= F64(label_modules)) { return 0 }
+  @loose_ends.count(end => @frame.on_label(end).y / at.y >= 1.0)
 }
 
 // In pixels from a photo's top left corner. Its bottom right corner is (width, height).

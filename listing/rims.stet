@@ -65,7 +65,22 @@ pub fn fit(bars: Region, routes: [Route], followed: [List<Vector>]) -> Region {
     has_rim = true
   }
 
-  if has_rim { bars.from_rim_to_rim(spots) } else { bars }
+  var fitted = if has_rim { bars.from_rim_to_rim(spots) } else { bars }
+  if followed.any(points => bends(points)) {
+    fitted.loose_ends = followed.filter_map(points => points.last())
+  }
+
+  fitted
+}
+
+// On a flat label, a track keeps within this share of a stride of a straight line.
+const max_sway = 0.4
+
+fn bends(points: [Vector]) -> Bool {
+  [first, .., last] = points else return false
+  chord = last.minus(first)
+  sideways = chord.quarter_turn().times(F64(points.size - 1) / chord.dot(chord))
+  points.any(point => point.minus(first).dot(sideways).abs() > max_sway)
 }
 
 fn add_trail(trail: [Spot], rim: Rim, edit spots: List<Spot>) {
