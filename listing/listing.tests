@@ -258,6 +258,14 @@ test "a label is listed once, however differently its bands are misread" {
     .has(:listed_twice)
 }
 
+test "two copies in line keep an outline each in very dim light" {
+  set_time_limit(120s)
+  both = [-90.0, 90.0].map(y => Label { number: parcel, y })
+  picture =
+    sample.draw(Scene { labels: both, light: 0.09, blur: 0.6, noise: 5.0, seed: each(0..40) })
+  expect trials.Trial.of(:copies, both, picture).faults(smudge.list(picture)) == []
+}
+
 test "sweeps that run askew neither split a label nor join two copies" {
   set_time_limit(120s)
   (kind, seed) = each((Kind.slanted, 151), (Kind.wavy, 45), (Kind.copies, 0), (Kind.copies, 205))
