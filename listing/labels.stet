@@ -35,19 +35,24 @@ pub fn gather(all: [Patch]) -> List<Patch> {
   found
 }
 
-// Gives each label its new region, unless that would take in a label with another number.
-pub fn with_regions(found: [Patch], regions: [Region]) -> List<Patch> {
+// Gives each label its new regions, unless they would take in a label with another number.
+pub fn with_regions(found: [Patch], regions: [List<Region>]) -> List<Patch> {
   require regions.size == found.size
 
   claim adds_no_number(found, result)
 
-  List.filled_by(found.size, at => {
-    if intrudes(regions[at], found[at], found) {
-      found[at]
+  var all = List<Patch>()
+  for at, label in found {
+    invariant adds_no_number(found, all)
+
+    if regions[at].any(bars => intrudes(bars, label, found)) {
+      all.push(label)
     } else {
-      Patch { ..found[at], region: regions[at] }
+      all.append(regions[at].map(bars => Patch { ..label, region: bars }))
     }
-  })
+  }
+
+  all
 }
 
 fn intrudes(bars: Region, label: Patch, found: [Patch]) -> Bool {
@@ -86,7 +91,6 @@ fn repeats(patch: Patch, label: Patch) -> Bool {
   (one, other) = (label.region, patch.region)
   (has_other, has_one) = (one.covers(other.middle()), other.covers(one.middle()))
   if has_other and has_one { return true }
-  if patch.number is not none { return false }
 
   // Anything less could be one of two neighbors that has run on into the other.
   links = max(one.ends_past(other.middle()), other.ends_past(one.middle()))

@@ -137,14 +137,28 @@ fn in_full(found: [Patch], seen: Survey, picture: Photo) -> List<Patch> {
   labels.without_repeats(labels.with_regions(found, trace_all(found, seen, picture)))
 }
 
-fn trace_all(found: [Patch], seen: Survey, picture: Photo) -> List<Region> {
+fn trace_all(found: [Patch], seen: Survey, picture: Photo) -> List<List<Region>> {
   claim result.size == found.size
   claim every at, label in found {
-    traced(label.region, seen, picture) returns _
-      and identical(result[at], traced(label.region, seen, picture))
+    copies_in(label, seen, picture) returns _
+      and identical(result[at], copies_in(label, seen, picture))
   }
 
-  parallel.map(found, label => traced(label.region, seen, picture))
+  parallel.map(found, label => copies_in(label, seen, picture))
+}
+
+// Bands of two copies in line pass for one label, until they're followed to their ends.
+fn copies_in(label: Patch, seen: Survey, picture: Photo) -> List<Region> {
+  whole = traced(label.region, seen, picture)
+  if label.number is none or not whole.is_too_tall() { return [whole] }
+
+  (upper, lower) =
+    (traced(whole.half(true), seen, picture), traced(whole.half(false), seen, picture))
+  if upper.covers(lower.middle()) or lower.covers(upper.middle()) {
+    [whole]
+  } else {
+    [upper, lower]
+  }
 }
 
 fn traced(bars: Region, seen: Survey, picture: Photo) -> Region {

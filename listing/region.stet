@@ -1,7 +1,6 @@
 // The part of a photo that a label's bars take up.
 
 import ../code/stripes { label_modules }
-import ../code/symbols { Place }
 import ../reader/vector { Vector }
 import ./frame { Frame, Spot }
 
@@ -86,13 +85,6 @@ pub fn Region.some_points(self) -> List<Vector> {
 
 const golden_ratio = 1.618034
 
-// Returns the highest and the lowest point at which a symbol was seen.
-pub fn Region.ends_of(self, place: Place) -> (Vector, Vector)? {
-  points = @spots.filter_map(spot => if spot.place == place { spot.point } else { none })
-  down = @frame.across.quarter_turn()
-  (try points.min_by(point => point.dot(down)), try points.max_by(point => point.dot(down)))
-}
-
 // Returns the steps from a point that go one module toward the tail, and one down the bars.
 pub fn Region.axes_at(self, point: Vector) -> (Vector, Vector) {
   Vector { x, y } = @frame.on_label(point)
@@ -112,6 +104,24 @@ pub fn Region.joined(self, other: Region) -> Region? {
   both = Region.fit(@spots + other.spots, @frame.across, @pitch)
   is_unbroken = both.height() <= min(@height() + other.height() + 4.0, max_flat_height)
   if is_unbroken or both.height() <= both.max_height() { both } else { none }
+}
+
+// Whether no label is as tall as it is, with its loose ends.
+pub fn Region.is_too_tall(self) -> Bool {
+  var top = @top, bottom = @bottom
+  for end in @loose_ends {
+    y = @frame.on_label(end).y
+    (top, bottom) = (min(top, y), max(bottom, y))
+  }
+
+  bottom - top > @max_height()
+}
+
+// Returns what's above its midline, or else what's below.
+pub fn Region.half(self, is_upper: Bool) -> Region {
+  middle = (@top + @bottom) / 2.0
+  spots = @spots.filter(spot => (@frame.on_label(spot.point).y < middle) == is_upper)
+  Region.fit(spots, @frame.across, @pitch)
 }
 
 // Two labels span at least 96 modules. This leaves room for a slant that doesn't show.

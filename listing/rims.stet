@@ -28,13 +28,13 @@ pub type Route { place: Place, way: Way, pub readonly course: Course }
 pub fn plan(bars: Region) -> List<Route> {
   var routes = List<Route>()
   for place in 0..place_count {
-    (top, bottom) = bars.ends_of(place) else continue
-    (middle, seen) = (top.plus(bottom).times(0.5), bottom.minus(top))
-    (lengthwise, down) = bars.axes_at(middle)
-    share = max(0.5 - inset * down.length() / seen.length(), 0.0)
+    seen = bars.spots.filter_map(spot => if spot.place == place { spot.point } else { none })
+    (lengthwise, down) = bars.axes_at(seen.get(seen.size / 2) else continue)
     for way in Way.all {
+      outermost = seen.max_by(point => way.sign * point.dot(down)) else continue
+      wanted = outermost.minus(down.times(way.sign * inset))
       course = Course {
-        center: middle.plus(seen.times(way.sign * share)),
+        center: seen.min_by(point => point.minus(wanted).dot(down).abs()) else continue,
         span: lengthwise.times(F64(symbol_modules)),
         stride: down.times(way.sign * stride),
       }

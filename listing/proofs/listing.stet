@@ -105,6 +105,20 @@ proof fn same_region(one: Survey, other: Survey, picture: Photo, twin: Photo, ba
   }
 }
 
+proof fn same_copies(one: Survey, other: Survey, picture: Photo, twin: Photo, label: Patch) {
+  require survey.see_alike(one, other, picture, twin)
+  require copies_in(label, one, picture) returns _, copies_in(label, other, twin) returns _
+
+  claim identical(copies_in(label, one, picture), copies_in(label, other, twin))
+
+  same_region(one, other, picture, twin, label.region)
+  spec whole = traced(label.region, one, picture)
+  if label.number is not none and whole.is_too_tall() {
+    same_region(one, other, picture, twin, whole.half(true))
+    same_region(one, other, picture, twin, whole.half(false))
+  }
+}
+
 proof fn same_in_full(one: Survey, other: Survey, picture: Photo, twin: Photo, found: [Patch]) {
   require survey.see_alike(one, other, picture, twin)
   require in_full(found, one, picture) returns _, in_full(found, other, twin) returns _
@@ -114,7 +128,7 @@ proof fn same_in_full(one: Survey, other: Survey, picture: Photo, twin: Photo, f
   prove every at in 0..found.size {
     identical(trace_all(found, one, picture)[at], trace_all(found, other, twin)[at])
   } by {
-    same_region(one, other, picture, twin, found[at].region)
+    same_copies(one, other, picture, twin, found[at])
   }
 }
 
