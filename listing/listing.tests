@@ -358,12 +358,25 @@ test "labels that only show the symbols of a mix don't give it" {
   expect listed(picture).0 == []
 }
 
-// Every line runs askew over these ten, and the single read gives their mix. See NOTES.md.
-test "if the single read's number is on no label, the labels are listed as unread" {
+const three_straps: [u8] = embed "../test/photos/three-straps.pgm"
+
+test "neither call gives the mix of three labels that each have a symbol hidden" {
+  picture = pgm.decode(three_straps)
+  expect smudge.read(each(picture, picture.upside_down())) == :retake(:obscured)
+  (numbered, others) = listed(picture)
+  expect numbered == [] and others.map(label => label.advice) == [:obscured, :obscured, :obscured]
+  for top in [270, 330, 390] {
+    bars = [(216, top), (585, top), (585, top + 60), (216, top + 60)]
+    expect others.any(label => is_centered_in(label.outline, bars))
+  }
+}
+
+test "nor of ten legible labels, over which every line runs askew" {
   set_time_limit(120s)
-  picture = trials.draw(:askew, 6).picture
-  expect smudge.read(picture) == :number(parcel)
-  expect smudge.list(picture) is :labels([], [_, ..])
+  trial = trials.draw(:askew, 6)
+  expect smudge.read(each(trial.picture, trial.picture.upside_down())) == :retake(:several_labels)
+  expect Set.of(numbers_in(trial.picture).map(label => label.number))
+    == Set.of(trial.labels.map(truth => truth.number))
 }
 
 test "any photo's list has only true numbers, and agrees with the single read" (
