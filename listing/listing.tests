@@ -379,13 +379,11 @@ test "nor of ten legible labels, over which every line runs askew" {
     == Set.of(trial.labels.map(truth => truth.number))
 }
 
-test "any photo's list has only true numbers, and agrees with the single read" (
-  kind: Kind,
-  seed: Int,
-) {
+test "in any photo, both calls give only true numbers, and they agree" (kind: Kind, seed: Int) {
   set_time_limit(120s)
   trial = trials.draw(kind, seed)
   reading = smudge.read(trial.picture)
+  if reading is :number(only) { expect trial.labels.any(truth => truth.number == only) }
   if smudge.list(trial.picture) is :retake(why) {
     expect reading is :number(_) or reading == :retake(why)
   } else {

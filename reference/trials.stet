@@ -2,6 +2,7 @@
 
 import random { Rng }
 import ../code/number { Number }
+import ../code/symbols { encode, place_count }
 import ../reader/photo { Photo }
 import ../reader/vector { Vector }
 import ../sample { Label, Scene, Smudge }
@@ -38,6 +39,7 @@ pub table Kind | is_whole: Bool {
   sheet        | true
   column       | true
   askew        | true
+  mixed        | false
   foreign      | false
   mat          | false
   print        | false
@@ -52,7 +54,7 @@ fn within(edit rng: Rng, limit: F64) -> F64 { between(edit rng, -limit, limit) }
 
 pub fn draw(kind: Kind, seed: Int) -> Trial {
   var rng = random.new(seed)
-  if kind is :sheet | :column | :askew { return sheet_of(kind, edit rng) }
+  if kind is :sheet | :column | :askew | :mixed { return sheet_of(kind, edit rng) }
   if kind is :foreign | :mat {
     return Trial { kind, picture: stripes(kind, edit rng), labels: [] }
   }
@@ -217,9 +219,9 @@ pub fn any_pose(edit rng: Rng, size: Size, slant: F64) -> Pose {
 pub fn gray(size: Size) -> Photo { photo.of(size, size, List.filled(size * size, u8(140))) }
 
 // A column has three labels that spell 1234567897 between them. One that's askew is on a mat, which
-// hides its slant.
+// hides its slant. A mixed one has just those three, and none of them is legible.
 fn sheet_of(kind: Kind, edit rng: Rng) -> Trial {
-  (first, extra) = (rng.below(999_999_000), rng.below(8))
+  (first, extra) = (rng.below(999_999_000), if kind is :mixed { 0 } else { rng.below(8) })
   var numbers = List.filled_by(if kind is :sheet { 10 } else { extra }, at => Number(first + at))
   if kind is not :sheet {
     for serial in [369_126_754, 864_745_789, 123_456_126] {
@@ -233,7 +235,12 @@ fn sheet_of(kind: Kind, edit rng: Rng) -> Trial {
     (1, 20.0, 20.0, 900)
   }
 
-  print = if kind is :sheet { sheets.sheet(numbers, columns) } else { sheets.column(numbers) }
+  print = match kind {
+    :sheet => sheets.sheet(numbers, columns)
+    :mixed => strapped_parts(numbers, edit rng)
+    else => sheets.column(numbers)
+  }
+
   pose = any_pose(edit rng, size, if kind is :askew { 50.0 } else { 30.0 })
   var backdrop = gray(size)
   if kind is :askew {
@@ -252,6 +259,22 @@ fn sheet_of(kind: Kind, edit rng: Rng) -> Trial {
   })
 
   Trial { kind, picture: pose.shoot(print, backdrop, edit rng), labels }
+}
+
+// Puts the labels in any order, and hides up to three symbols of each that aren't in their mix.
+fn strapped_parts(take parts: List<Number>, edit rng: Rng) -> Photo {
+  rng.shuffle(edit parts)
+  var print = sheets.column(parts)
+  mix = encode(Number(123_456_789))
+  for row, number in parts {
+    own = List.filled_by(place_count, at => at).filter(at => encode(number)[at] != mix[at])
+    for _ in 0..1 + rng.below(3) {
+      left = 63 + 33 * own[rng.below(own.size)]
+      print = sheets.painted(print, left, 60 * row, left + 21, 60 * row + 60, 30)
+    }
+  }
+
+  print
 }
 
 // Another carrier's bar code is much like a label, with stripes of one to four modules and blank
