@@ -12,6 +12,7 @@ import ./listing/region
 import ./reader/advice
 import ./reader/ballots { Ballot }
 import ./reader/leads { has_several, is_seen_whole }
+import ./reader/mixes { Lineup }
 import ./reader/photo
 import ./reader/survey { Survey }
 import ./reader/sweep { Sweep }
@@ -34,7 +35,7 @@ pub type Reading = number(Number) | retake(Advice)
 
 // Returns the number on the label in a photo, or advice for taking a better one.
 pub fn read(picture: Photo) -> Reading {
-  claim follows_from(result, survey.survey(picture))
+  claim follows_from(result, survey.survey(picture), picture)
   claim never panics
   claim terminates
 
@@ -48,31 +49,83 @@ pub fn list(picture: Photo) -> Listing {
   claim terminates
 
   seen = survey.survey(picture)
-  singles = numbers_in(seen.sweeps) else follow_leads(seen.sweeps)
+  singles = counted(seen, picture)
   listing.make(seen, picture, singles)
 }
 
 // The answer rests on numbers that the scan lines support, and overlooks none that has to count.
-spec fn follows_from(reading: Reading, seen: Survey) -> Bool {
+spec fn follows_from(reading: Reading, seen: Survey, picture: Photo) -> Bool {
   match reading {
     :number(found) => seen.supports(found) and every number: Number {
-      if seen.must_count(number) { number == found }
+      if must_count(number, seen, picture) { number == found }
     }
     :retake(:several_labels) => any one: Number {
       any other: Number { one != other and seen.supports(one) and seen.supports(other) }
     }
-    :retake(_) => every number: Number { not seen.must_count(number) }
+    :retake(_) => every number: Number { not must_count(number, seen, picture) }
   }
+}
+
+spec fn must_count(number: Number, seen: Survey, picture: Photo) -> Bool {
+  seen.must_count(number) and not is_mix(number, seen, picture)
+}
+
+// Whether the list would leave the number out, as pieced together from other labels in view.
+spec fn is_mix(number: Number, seen: Survey, picture: Photo) -> Bool {
+  seen.is_of(picture)
+    and supported(seen, Lineup {}) returns _
+    and listing.lineup(seen, picture, supported(seen, Lineup {})) returns _
+    and listing.lineup(seen, picture, supported(seen, Lineup {})).is_mix(number)
 }
 
 fn decide(seen: Survey, picture: Photo) -> Reading {
   proved require seen.is_of(picture)
 
-  claim follows_from(result, seen)
+  claim follows_from(result, seen, picture)
 
-  numbers = numbers_in(seen.sweeps) else follow_leads(seen.sweeps)
+  numbers = counted(seen, picture)
   first = numbers.first() else return :retake(advice.explain(seen.describe(picture)))
   if numbers.all(other => other == first) { :number(first) } else { :retake(:several_labels) }
+}
+
+// Returns the supported numbers, less any that's pieced together from the labels in view.
+fn counted(seen: Survey, picture: Photo) -> List<Number> {
+  proved require seen.is_of(picture)
+
+  claim every number in result { seen.supports(number) }
+  claim has_several(result) or every number: Number {
+    if must_count(number, seen, picture) { result.has(number) }
+  }
+
+  claim if mixes.raise_doubt(supported(seen, Lineup {}), seen.sweeps) {
+    every number in result { not is_mix(number, seen, picture) }
+  }
+
+  numbers = supported(seen, Lineup {})
+  if not mixes.raise_doubt(numbers, seen.sweeps) { return numbers }
+
+  lineup = listing.lineup(seen, picture, numbers)
+  if not numbers.any(number => lineup.is_mix(number)) { return numbers }
+
+  // Lines that led to a mix may have led to none of the labels that it's made of.
+  supported(seen, lineup) + lineup.numbers.filter(number => is_supported(number, seen))
+}
+
+fn is_supported(number: Number, seen: Survey) -> Bool {
+  claim result == seen.supports(number)
+
+  seen.sweeps.any(one => votes.is_supported(one.ballots, number))
+}
+
+// Returns the numbers that the sweeps bear out, but for the lineup's mixes.
+fn supported(seen: Survey, lineup: Lineup) -> List<Number> {
+  claim every number in result { seen.supports(number) and not lineup.is_mix(number) }
+  claim has_several(result) or every number: Number {
+    if seen.must_count(number) { result.has(number) or lineup.is_mix(number) }
+  }
+
+  pooled = numbers_in(seen.sweeps) else return follow_leads(seen.sweeps, lineup)
+  pooled.filter(number => not lineup.is_mix(number))
 }
 
 // Returns what the sweeps found, with any repeats, or none if one was crowded.
@@ -91,21 +144,23 @@ fn numbers_in(sweeps: [Sweep]) -> List<Number>? {
 
 // Returns the numbers that stand out in a crowded photo. What its other sweeps pooled is left out,
 // since they're often nearly as crowded, and that's where false numbers are likeliest.
-fn follow_leads(sweeps: [Sweep]) -> List<Number> {
+fn follow_leads(sweeps: [Sweep], lineup: Lineup) -> List<Number> {
   claim every number in result {
-    any one in sweeps { supports(one.ballots, number) }
+    not lineup.is_mix(number) and any one in sweeps { supports(one.ballots, number) }
   }
 
   claim has_several(result) or every one in sweeps {
     every number: Number {
-      if supports(one.ballots, number) and is_seen_whole(one.ballots, number) { result.has(number) }
+      if supports(one.ballots, number) and is_seen_whole(one.ballots, number) {
+        result.has(number) or lineup.is_mix(number)
+      }
     }
   }
 
   var numbers = List<Number>()
   for one in sweeps {
     if one.numbers is some(pooled) and pooled.all(number => numbers.has(number)) { continue }
-    leads.follow(one.ballots, edit numbers)
+    leads.follow(one.ballots, edit numbers, lineup)
     if numbers.size >= 2 { break }
   }
 
@@ -120,18 +175,37 @@ pub proof fn same_upside_down(picture: Photo) {
   }
 
   photo.one_twin_is_picked(picture)
-  prove if survey.survey(picture) returns one {
-    if survey.survey(twin) returns other {
-      identical(one.sweeps, other.sweeps) and identical(one.describe(picture), other.describe(twin))
+  if twin != picture and read(picture) returns _ and read(twin) returns _ {
+    if photo.needs_turning(picture) {
+      turned_read(picture, twin)
+    } else {
+      turned_read(twin, picture)
     }
-  } by {
-    if twin != picture {
-      if photo.needs_turning(picture) {
-        survey.twins_survey_alike(picture, twin)
-      } else {
-        survey.twins_survey_alike(twin, picture)
-      }
-    }
+  }
+}
+
+proof fn turned_read(picture: Photo, twin: Photo) {
+  require survey.are_twins(picture, twin),
+    photo.needs_turning(picture),
+    not photo.needs_turning(twin)
+  require read(picture) returns _, read(twin) returns _
+
+  claim read(picture) == read(twin)
+
+  spec (one, other) = (survey.survey(picture), survey.survey(twin))
+  survey.twins_see_alike(picture, twin)
+  survey.twins_survey_alike(picture, twin)
+  same_count(one, other, picture, twin)
+}
+
+proof fn same_count(one: Survey, other: Survey, picture: Photo, twin: Photo) {
+  require survey.see_alike(one, other, picture, twin)
+  require counted(one, picture) returns _, counted(other, twin) returns _
+
+  claim counted(one, picture) == counted(other, twin)
+
+  if mixes.raise_doubt(supported(one, Lineup {}), one.sweeps) {
+    listing.same_lineup(one, other, picture, twin, supported(one, Lineup {}))
   }
 }
 
@@ -171,8 +245,8 @@ pub proof fn separate_lines_support(picture: Photo) {
 pub proof fn two_labels_never_blend(picture: Photo, first: Number, second: Number) {
   claim if read(picture) returns reading {
     if reading is :number(found) and found != first and found != second {
-      not survey.survey(picture).must_count(first)
-        and not survey.survey(picture).must_count(second)
+      not must_count(first, survey.survey(picture), picture)
+        and not must_count(second, survey.survey(picture), picture)
         and any one in survey.survey(picture).sweeps {
           votes.is_misread(one.ballots, found, first, second)
         }
@@ -248,11 +322,6 @@ proof fn turned_list(picture: Photo, twin: Photo) {
 
   spec (one, other) = (survey.survey(picture), survey.survey(twin))
   survey.twins_see_alike(picture, twin)
-  listing.turned_listing(
-    one,
-    other,
-    picture,
-    twin,
-    numbers_in(one.sweeps) else follow_leads(one.sweeps),
-  )
+  same_count(one, other, picture, twin)
+  listing.turned_listing(one, other, picture, twin, counted(one, picture))
 }

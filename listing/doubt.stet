@@ -33,7 +33,7 @@ pub fn settle(patch: Patch, all: [Patch], sweeps: [Sweep]) -> Number? {
 
   number = try patch.number
   swept = try sweeps.get(patch.sweep)
-  if not is_supported(swept.ballots, number) { return none }
+  if not votes.is_supported(swept.ballots, number) { return none }
 
   own = encode(number)
   first = swept.ballots.partition_point(ballot => ballot.line < patch.first_line)
@@ -43,16 +43,6 @@ pub fn settle(patch: Patch, all: [Patch], sweeps: [Sweep]) -> Number? {
   }
 
   none
-}
-
-fn is_supported(ballots: [Ballot], number: Number) -> Bool {
-  claim result == supports(ballots, number)
-
-  for place, symbol in encode(number) {
-    if not votes.has_two_lines(ballots, place, symbol) { return false }
-  }
-
-  true
 }
 
 fn vouches_for(ballot: Ballot, swept: Sweep, own: Symbols, patch: Patch, all: [Patch]) -> Bool {

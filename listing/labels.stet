@@ -5,7 +5,7 @@ import ../code/symbols { place_count }
 import ../reader/leads { min_symbols }
 import ./patches { Patch }
 import ./region { Region }
-import ./stacks { compare, known_count }
+import ./stacks { Partial, compare, known_count }
 
 pub spec fn adds_no_number(before: [Patch], after: [Patch]) -> Bool {
   every label in after {
@@ -95,6 +95,19 @@ fn repeats(patch: Patch, label: Patch) -> Bool {
   // Anything less could be one of two neighbors that has run on into the other.
   links = max(one.ends_past(other.middle()), other.ends_past(one.middle()))
   links >= min_symbols or (has_other or has_one or links > 0) and not plainly_differ(label, patch)
+}
+
+// Returns the symbols of each label. Neighbors that share symbols may have been joined into one, so
+// each steady patch counts too, unless it may be a band that a lone label's ripples have garbled.
+pub fn all_in_view(found: [Patch], surveyed: [Patch]) -> List<Partial> {
+  var all = found.map(label => label.symbols)
+  if found is [only] and only.region.is_rippled() { return all }
+
+  for patch in surveyed {
+    if patch.is_steady and known_count(patch.symbols) >= min_symbols { all.push(patch.symbols) }
+  }
+
+  all
 }
 
 // Whether a third of the patch is on the chosen labels.

@@ -7,6 +7,7 @@ import ../code/number { Number }
 import ../code/symbols { place_count }
 import ../reader/advice { Advice }
 import ../reader/look { Look }
+import ../reader/mixes { Lineup }
 import ../reader/photo { Photo }
 import ../reader/survey { Survey }
 import ../reader/sweep { Profile, Sweep }
@@ -82,10 +83,21 @@ pub fn make(take seen: Survey, picture: Photo, singles: [Number]) -> Listing {
   claim is_within(result, picture)
 
   is_turned = seen.is_turned
-  match find(seen, picture, singles) {
+  surveyed = patches.find(seen.sweeps, singles)
+  match find(seen, picture, surveyed, singles) {
     :labels(found) => outline_all(found, view_of(picture), is_turned)
     :nothing(why) => :retake(why)
   }
+}
+
+// Returns what the list would find, if the single read ruled out none of its numbers. `hints` are
+// those that the single read has found.
+pub fn lineup(take seen: Survey, picture: Photo, hints: [Number]) -> Lineup {
+  proved require seen.is_of(picture)
+
+  surveyed = patches.find(seen.sweeps, hints)
+  :labels(found) = find(seen, picture, surveyed, []) else return Lineup {}
+  Lineup { numbers: numbers_of(found), labels: labels.all_in_view(found, surveyed) }
 }
 
 fn view_of(picture: Photo) -> View { View { width: picture.width, height: picture.height } }
@@ -93,12 +105,11 @@ fn view_of(picture: Photo) -> View { View { width: picture.width, height: pictur
 // What there is to list, the way up that the photo was scanned.
 type Finding = labels(List<Patch>) | nothing(Advice)
 
-fn find(take seen: Survey, picture: Photo, singles: [Number]) -> Finding {
+fn find(take seen: Survey, picture: Photo, surveyed: [Patch], singles: [Number]) -> Finding {
   proved require seen.is_of(picture)
 
   claim if result is :labels(found) { may_list_all(found, old seen, picture, singles) }
 
-  surveyed = patches.find(seen.sweeps, singles)
   found = labels_in(surveyed, seen, picture, singles)
   if found.is_empty() { return :nothing(advice_for(seen, picture, singles)) }
 

@@ -379,6 +379,29 @@ test "nor of ten legible labels, over which every line runs askew" {
     == Set.of(trial.labels.map(truth => truth.number))
 }
 
+test "a mix doesn't count as a second label, but its number is read if it has a label too" {
+  (rows, straps, legible) = each(
+    (parts, [(1, 60), (2, 60)].list(), parts[0]),
+    (parts + [parcel], [(0, 260), (1, 60), (2, 60)].list(), parcel),
+  )
+  var picture = sheets.column(rows)
+  for (at, left) in straps {
+    picture = sheets.painted(picture, left, 60 * at, left + 25, 60 * at + 60, 0)
+  }
+
+  expect smudge.read(each(picture, picture.upside_down())) == :number(legible)
+  expect listed(picture).0.map(label => label.number) == [legible]
+}
+
+// Bands of these are misread so steadily that they look like other labels.
+test "a lone label keeps its answer, even where the list loses it to ripples" {
+  set_time_limit(120s)
+  (seed, is_lost) = each((5, true), (10, true), (43, true), (699, false), (2912, false))
+  trial = trials.draw(:crumpled, seed)
+  expect smudge.read(trial.picture) == :number(trial.labels[0].number)
+  expect listed(trial.picture).0.is_empty() == is_lost
+}
+
 test "in any photo, both calls give only true numbers, and they agree" (kind: Kind, seed: Int) {
   set_time_limit(120s)
   trial = trials.draw(kind, seed)

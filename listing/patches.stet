@@ -55,18 +55,12 @@ fn find_in(swept: Sweep, index: Size, hints: [Number]) -> List<Patch> {
   for stack in stacks.find(swept) {
     // A ripple's misread symbols can pass for rows, so the stack is taken both ways.
     all.append(divide(stack, stack, swept, index, likely))
-    if rows.straighten(stack, spacing_of(swept)) is some(straight) {
+    if rows.straighten(stack, swept.spacing()) is some(straight) {
       all.append(divide(straight, stack, swept, index, likely))
     }
   }
 
   all
-}
-
-// How many pixels apart the lines are, along the bars.
-fn spacing_of(swept: Sweep) -> F64 {
-  [first, second, ..] = swept.lines else return 0.0
-  (second.distance() - first.distance()) * first.step.length()
 }
 
 // Each patch grows from the fullest crossing that's left. Those with a number go first, so that a
@@ -230,7 +224,7 @@ fn Patch.of(
   (line, scale) = (try swept.lines.first(), F64(1 << swept.depth))
   across = line.step.times(1.0 / (line.step.dot(line.step) * typical.module_size * scale))
   score = F64(spots.size) - 3.0 * misfits
-  region = Region.fit(spots, across, line.side.times(spacing_of(swept) * scale))
+  region = Region.fit(spots, across, line.side.times(swept.spacing() * scale))
 
   nearby = scanned.filter(other => number is not none and typical.gap_to(other) <= max_gap)
   along = region.across().quarter_turn().times(scale / region.module_size())

@@ -154,6 +154,8 @@ pub fn Region.could_reach(self, point: Vector) -> Bool {
   0.0 <= at.x <= F64(label_modules) and max(@bottom, at.y) - min(@top, at.y) <= 1.15 * bar_height
 }
 
+pub fn Region.is_rippled(self) -> Bool { not @loose_ends.is_empty() }
+
 // How many of its loose ends are at least as far along the bars as the point.
 pub fn Region.ends_past(self, point: Vector) -> Size {
   at = @frame.on_label(point)

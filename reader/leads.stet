@@ -7,6 +7,7 @@ import masks
 import ../code/number { Number }
 import ../code/symbols { Place, Symbol, Symbols, decode, encode, place_count, symbol_count }
 import ./ballots { Ballot }
+import ./mixes { Lineup }
 import ./votes { is_seen_twice, supports }
 
 // No two labels share this many symbols, so a lead belongs to just one.
@@ -24,15 +25,21 @@ pub spec fn has_several(numbers: [Number]) -> Bool {
   numbers.size >= 2 and numbers[0] != numbers[1]
 }
 
-// Adds each new number that a lead comes to, until there are two.
-pub fn follow(ballots: [Ballot], edit numbers: List<Number>) {
+// Adds each new number that a lead comes to, until there are two. It passes over the lineup's
+// mixes.
+pub fn follow(ballots: [Ballot], edit numbers: List<Number>, lineup: Lineup = Lineup {}) {
   require numbers.size < 2
 
   claim (old numbers).is_prefix_of(numbers)
-  claim every number in numbers { (old numbers).has(number) or supports(ballots, number) }
+  claim every number in numbers {
+    (old numbers).has(number) or supports(ballots, number) and not lineup.is_mix(number)
+  }
+
   claim has_several(numbers)
     or numbers.size < 2 and every number: Number {
-      if supports(ballots, number) and is_seen_whole(ballots, number) { numbers.has(number) }
+      if supports(ballots, number) and is_seen_whole(ballots, number) {
+        numbers.has(number) or lineup.is_mix(number)
+      }
     }
 
   rows = agreed_rows(ballots)
@@ -49,12 +56,15 @@ pub fn follow(ballots: [Ballot], edit numbers: List<Number>) {
 
   for at, lead in leads {
     invariant every number: Number {
-      if any done in leads[..at] { holds(done, encode(number)) } { numbers.has(number) }
+      if any done in leads[..at] { holds(done, encode(number)) } {
+        numbers.has(number) or lineup.is_mix(number)
+      }
     }
 
     chosen = complete(lead, rows) else continue
     prove every place in 0..place_count { is_seen_twice(ballots, place, chosen[place]) }
-    numbers.push_unique(decode(chosen) else continue)
+    found = decode(chosen) else continue
+    if not lineup.is_mix(found) { numbers.push_unique(found) }
     if numbers.size == 2 { return }
   }
 }

@@ -133,6 +133,12 @@ pub fn Sweep.of(picture: Layer, depth: Depth, plan: Plan) -> Sweep? {
   }
 }
 
+// How many pixels apart the lines are, along the bars.
+pub fn Sweep.spacing(self) -> F64 {
+  [first, second, ..] = @lines else return 0.0
+  (second.distance() - first.distance()) * first.step.length()
+}
+
 // Picks about four lines, spread over the sweep, or more if a label could lie between those.
 fn some_of(all: [Line], could_hold_label: Bool) -> List<Line> {
   claim every line in result {

@@ -197,6 +197,16 @@ pub fn has_two_lines(ballots: [Ballot], place: Place, symbol: Symbol) -> Bool {
   ballots.any(ballot => ballot.symbols[place] == symbol and ballot.line != ballots[first].line)
 }
 
+pub fn is_supported(ballots: [Ballot], number: Number) -> Bool {
+  claim result == supports(ballots, number)
+
+  for place, symbol in encode(number) {
+    if not has_two_lines(ballots, place, symbol) { return false }
+  }
+
+  true
+}
+
 // Whether two lines agree on a symbol of `found` that neither label has in that place.
 pub spec fn is_misread(ballots: [Ballot], found: Number, first: Number, second: Number) -> Bool {
   any place in 0..place_count {

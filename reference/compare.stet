@@ -10,6 +10,7 @@ import ../sample { Label, Scene, Smudge }
 import ../smudge
 import ./backdrops { Backdrop }
 import ./plain
+import ./trials { Kind }
 
 fn between(edit rng: Rng, low: F64, high: F64) -> F64 { low + (high - low) * rng.float() }
 
@@ -76,6 +77,10 @@ fn photos() -> List<Photo> {
   for backdrop in Backdrop.all {
     label = backdrops.any_label(edit rng, 30.0)
     all.push(backdrops.draw(edit rng, label, backdrop, 25.0))
+  }
+
+  for seed in 4..8 {
+    for kind in [Kind.mixed, Kind.askew] { all.push(trials.draw(kind, seed).picture) }
   }
 
   all

@@ -3,6 +3,7 @@
 import ../code/number { Number }
 import ../code/stripes { head_guard, tail_guard }
 import ../code/symbols { Symbol, Symbols, place_count, symbol_count }
+import ../listing/listing
 import ../smudge { Reading }
 import ../reader/advice
 import ../reader/areas { Area }
@@ -12,6 +13,7 @@ import ../reader/layer { Layer }
 import ../reader/interpolate { Level }
 import ../reader/lines { Line }
 import ../reader/look { Look }
+import ../reader/mixes { Lineup }
 import ../reader/photo { Photo }
 import ../reader/survey { Description }
 import ../reader/sweep { Sighting }
@@ -25,12 +27,45 @@ pub fn read(picture: Photo) -> Reading {
     numbers = seen.sightings.map(sweep => follow_leads(sweep.ballots))
   }
 
-  match Set.of(numbers.flatten()).keys() {
+  match without_mixes(Set.of(numbers.flatten()).keys(), picture) {
     [] => :retake(advice.explain(seen))
     [only] => :number(only)
     else => :retake(:several_labels)
   }
 }
+
+// The list has no plain version, so this asks the real one, and on the same photos.
+fn without_mixes(numbers: [Number], picture: Photo) -> List<Number> {
+  seen = survey.survey(picture)
+  if not mixes.raise_doubt(numbers, seen.sweeps) { return numbers }
+
+  lineup = listing.lineup(seen, picture, numbers)
+  var kept = numbers.filter(number => lineup.numbers.has(number) or borrowed(number, lineup) < 5)
+  if kept.size == numbers.size { return kept }
+
+  for number in lineup.numbers {
+    if seen.sweeps.any(one => is_supported(number, one.ballots)) { kept.push_unique(number) }
+  }
+
+  kept
+}
+
+// How many of the number's symbols are on labels other than its own.
+fn borrowed(number: Number, lineup: Lineup) -> Int {
+  var found = Set<Int>()
+  for label in lineup.labels {
+    same = all_places().filter(place => label[place] == symbols.encode(number)[place])
+    if same.size < 5 { found.extend(same) }
+  }
+
+  found.size
+}
+
+fn is_supported(number: Number, all: [Ballot]) -> Bool {
+  all_places().all(place => agreed_in(all, place).has(symbols.encode(number)[place]))
+}
+
+fn all_places() -> List<Int> { List.filled_by(place_count, place => place) }
 
 pub fn describe(original: Photo) -> Description {
   turned = original.upside_down()

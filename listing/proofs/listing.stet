@@ -132,13 +132,20 @@ proof fn same_in_full(one: Survey, other: Survey, picture: Photo, twin: Photo, f
   }
 }
 
-proof fn same_finding(one: Survey, other: Survey, picture: Photo, twin: Photo, singles: [Number]) {
+proof fn same_finding(
+  one: Survey,
+  other: Survey,
+  picture: Photo,
+  twin: Photo,
+  surveyed: [Patch],
+  singles: [Number],
+) {
   require survey.see_alike(one, other, picture, twin)
-  require find(one, picture, singles) returns _, find(other, twin, singles) returns _
+  require find(one, picture, surveyed, singles) returns _
+  require find(other, twin, surveyed, singles) returns _
 
-  claim identical(find(one, picture, singles), find(other, twin, singles))
+  claim identical(find(one, picture, surveyed, singles), find(other, twin, surveyed, singles))
 
-  spec surveyed = patches.find(one.sweeps, singles)
   spec found = labels_in(surveyed, one, picture, singles)
   same_labels(one, other, picture, twin, surveyed, singles)
   if found.is_empty() {
@@ -151,6 +158,15 @@ proof fn same_finding(one: Survey, other: Survey, picture: Photo, twin: Photo, s
     spec refined = refine(found, surveyed, first, closer, picture, singles)
     same_in_full(closer, other_closer, picture, twin, refined)
   }
+}
+
+pub proof fn same_lineup(one: Survey, other: Survey, picture: Photo, twin: Photo, hints: [Number]) {
+  require survey.see_alike(one, other, picture, twin)
+  require lineup(one, picture, hints) returns _, lineup(other, twin, hints) returns _
+
+  claim identical(lineup(one, picture, hints), lineup(other, twin, hints))
+
+  same_finding(one, other, picture, twin, patches.find(one.sweeps, hints), [])
 }
 
 proof fn turned_outlines(found: [Patch], picture: Photo) {
@@ -174,6 +190,7 @@ pub proof fn turned_listing(
 
   claim are_turned(make(one, picture, singles), make(other, twin, singles), picture)
 
-  same_finding(one, other, picture, twin, singles)
-  if find(one, picture, singles) is :labels(found) { turned_outlines(found, picture) }
+  spec surveyed = patches.find(one.sweeps, singles)
+  same_finding(one, other, picture, twin, surveyed, singles)
+  if find(one, picture, surveyed, singles) is :labels(found) { turned_outlines(found, picture) }
 }
