@@ -92,16 +92,26 @@ fn repeats(patch: Patch, label: Patch) -> Bool {
   (has_other, has_one) = (one.covers(other.middle()), other.covers(one.middle()))
   if has_other and has_one { return true }
 
+  (forth, back) = (one.ends_past(other.middle()), other.ends_past(one.middle()))
+  links = max(forth, back)
+
+  // A pen stroke may break one symbol's stripes. Neighbors are linked too, wherever they share a
+  // symbol, and maybe where one looks alike.
+  is_unbroken = forth + 1 >= known_count(label.symbols)
+    and back + 1 >= known_count(patch.symbols)
+    and links > compare(label.symbols, patch.symbols).0 + 1
+  is_rippled = one.is_rippled or other.is_rippled
+  if links >= min_symbols and (is_unbroken or is_rippled) { return true }
+
   // Anything less could be one of two neighbors that has run on into the other.
-  links = max(one.ends_past(other.middle()), other.ends_past(one.middle()))
-  links >= min_symbols or (has_other or has_one or links > 0) and not plainly_differ(label, patch)
+  (has_other or has_one or is_rippled and links > 0) and not plainly_differ(label, patch)
 }
 
 // Returns the symbols of each label. Neighbors that share symbols may have been joined into one, so
 // each steady patch counts too, unless it may be a band that a lone label's ripples have garbled.
 pub fn all_in_view(found: [Patch], surveyed: [Patch]) -> List<Partial> {
   var all = found.map(label => label.symbols)
-  if found is [only] and only.region.is_rippled() { return all }
+  if found is [only] and only.region.is_rippled { return all }
 
   for patch in surveyed {
     if patch.is_steady and known_count(patch.symbols) >= min_symbols { all.push(patch.symbols) }

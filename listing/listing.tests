@@ -258,6 +258,10 @@ test "a label is listed once, however differently its bands are misread" {
     .has(:listed_twice)
 }
 
+test "so it is if it's steeply slanted, and a pen stroke breaks one of its few symbols" {
+  expect faults_in(:scored, each(1362, 1792)) == [:not_read]
+}
+
 test "two copies in line keep an outline each in very dim light" {
   set_time_limit(120s)
   both = [-90.0, 90.0].map(y => Label { number: parcel, y })

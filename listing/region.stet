@@ -15,8 +15,9 @@ pub type Region {
   bottom: F64,
   // The step from one scan line to the next, in pixels.
   pitch: Vector,
-  // Where its stripes were followed to, if they bend. A rippled label has no straight rim.
-  pub loose_ends: List<Vector> = [],
+  // Where its stripes were followed to, and whether they bent on the way.
+  pub ends: List<Vector> = [],
+  pub is_rippled: Bool = false,
 }
 
 // `guess` is roughly how many modules each pixel is toward the label's tail.
@@ -106,10 +107,12 @@ pub fn Region.joined(self, other: Region) -> Region? {
   if is_unbroken or both.height() <= both.max_height() { both } else { none }
 }
 
-// Whether no label is as tall as it is, with its loose ends.
+// Whether no label is as tall as it is. A rippled one has no straight rim, so its ends count.
 pub fn Region.is_too_tall(self) -> Bool {
+  if not @is_rippled { return @height() > @max_height() }
+
   var top = @top, bottom = @bottom
-  for end in @loose_ends {
+  for end in @ends {
     y = @frame.on_label(end).y
     (top, bottom) = (min(top, y), max(bottom, y))
   }
@@ -154,13 +157,11 @@ pub fn Region.could_reach(self, point: Vector) -> Bool {
   0.0 <= at.x <= F64(label_modules) and max(@bottom, at.y) - min(@top, at.y) <= 1.15 * bar_height
 }
 
-pub fn Region.is_rippled(self) -> Bool { not @loose_ends.is_empty() }
-
-// How many of its loose ends are at least as far along the bars as the point.
+// How many of its ends are at least as far along the bars as the point.
 pub fn Region.ends_past(self, point: Vector) -> Size {
   at = @frame.on_label(point)
   if not (0.0 <= at.x <= F64(label_modules)) { return 0 }
-  @loose_ends.count(end => @frame.on_label(end).y / at.y >= 1.0)
+  @ends.count(end => @frame.on_label(end).y / at.y >= 1.0)
 }
 
 // In pixels from a photo's top left corner. Its bottom right corner is (width, height).

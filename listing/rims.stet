@@ -66,10 +66,8 @@ pub fn fit(bars: Region, routes: [Route], followed: [List<Vector>]) -> Region {
   }
 
   var fitted = if has_rim { bars.from_rim_to_rim(spots) } else { bars }
-  if followed.any(points => bends(points)) {
-    fitted.loose_ends = followed.filter_map(points => points.last())
-  }
-
+  fitted.ends = followed.filter_map(points => points.last())
+  fitted.is_rippled = followed.any(points => bends(points))
   fitted
 }
 

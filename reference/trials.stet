@@ -32,6 +32,7 @@ pub table Kind | is_whole: Bool {
   crumpled     | false
   strapped     | false
   penned       | false
+  scored       | false
   cropped      | false
   copies       | true
   scattered    | true
@@ -109,7 +110,7 @@ fn scene_of(kind: Kind, edit rng: Rng) -> Scene {
   }
 
   band = Smudge { length: 400.0, width: between(edit rng, 5.0, 25.0), shade: rng.float() }
-  if kind is :steep | :edge_on | :dark | :noisy | :shaken | :trimmed {
+  if kind is :steep | :edge_on | :scored | :dark | :noisy | :shaken | :trimmed {
     label = Label { ..label, x: label.x / 3.0, y: label.y / 3.0 }
     label.module_size = between(edit rng, 3.0, 4.0)
   }
@@ -142,15 +143,9 @@ fn scene_of(kind: Kind, edit rng: Rng) -> Scene {
     :crumpled =>
       (label.ripple, label.yaw) = (between(edit rng, 2.0, 3.0), between(edit rng, 40.0, 60.0))
     :strapped => label.smudges = [Smudge { ..band, x: within(edit rng, 40.0), turn: 90.0 }]
-    :penned => label.smudges = [
-      Smudge {
-        x: within(edit rng, 45.0),
-        length: 400.0,
-        width: between(edit rng, 1.0, 3.0),
-        turn: 90.0 + within(edit rng, 5.0),
-        shade: 0.1,
-      },
-    ]
+    :penned => label.smudges = [pen_stroke(edit rng, 5.0)]
+    :scored =>
+      (label.smudges, label.yaw) = ([pen_stroke(edit rng, 15.0)], between(edit rng, 50.0, 65.0))
     :cropped => (label.x, label.turn) = (between(edit rng, 310.0, 340.0), within(edit rng, 20.0))
     :copies => {
       (label.x, label.y) = (0.0, 0.0)
@@ -168,6 +163,17 @@ fn scene_of(kind: Kind, edit rng: Rng) -> Scene {
 
   scene.labels.push(label)
   scene
+}
+
+// It runs down a label, within `askew` degrees of the bars.
+fn pen_stroke(edit rng: Rng, askew: F64) -> Smudge {
+  Smudge {
+    x: within(edit rng, 45.0),
+    length: 400.0,
+    width: between(edit rng, 1.0, 3.0),
+    turn: 90.0 + within(edit rng, askew),
+    shade: 0.1,
+  }
 }
 
 // Returns labels from one run of serials, which are all in view and don't touch. They're within

@@ -16,6 +16,7 @@ const kinds: List<Kind> = [
   :steep,
   :edge_on,
   :penned,
+  :scored,
   :crumpled,
 ]
 
