@@ -375,6 +375,20 @@ test "neither call gives the mix of three labels that each have a symbol hidden"
   }
 }
 
+test "nor of three that lie side by side, so that each line sees all of it" {
+  set_time_limit(120s)
+  hidden = [each(3, 6), each(1, 7), each(1, 5)]
+  strapped_labels = List.filled_by(3, at => Label {
+    number: parts[at],
+    x: 417.0 * F64(at - 1),
+    smudges: [Smudge { x: 11.0 * F64(hidden[at]) - 45.0, length: 400.0, turn: 90.0 }],
+  })
+
+  picture = sample.draw(Scene { labels: strapped_labels, width: 1400, height: 240, blur: 0.6 })
+  expect smudge.read(each(picture, picture.upside_down())) == :retake(:obscured)
+  expect listed(picture) is ([], [_, _, _])
+}
+
 test "nor of ten legible labels, over which every line runs askew" {
   set_time_limit(120s)
   trial = trials.draw(:askew, 6)
