@@ -4,7 +4,7 @@
 // raise a doubt.
 
 import ../code/number { Number }
-import ../code/stripes { symbol_modules }
+import ../code/stripes { label_modules, symbol_modules }
 import ../code/symbols { Place, Symbol, Symbols, encode, place_count, symbol_count }
 import ./ballots { Ballot }
 import ./leads { min_symbols }
@@ -24,7 +24,7 @@ pub fn Lineup.is_mix(self, number: Number) -> Bool {
   if @labels.size < 2 or @numbers.has(number) { return false }
 
   own = encode(number)
-  others = @labels.filter(label => places.count(place => label[place] == own[place]) < min_symbols)
+  others = @labels.filter(label => own_count(label, own) < min_symbols)
   places.count(place => others.any(label => label[place] == own[place])) >= min_symbols
 }
 
@@ -48,7 +48,7 @@ pub fn raise_doubt(numbers: [Number], sweeps: [Sweep]) -> Bool {
   not doubtful.is_empty()
 }
 
-// Whether few lines saw all of the number, and a sweep that supports it crossed other labels too.
+// Whether few walks saw all of the number, and a sweep that supports it crossed other labels too.
 fn is_doubtful(number: Number, sweeps: [Sweep]) -> Bool {
   own = encode(number)
   not sweeps.any(swept => is_seen_plainly(own, swept))
@@ -58,49 +58,57 @@ fn is_doubtful(number: Number, sweeps: [Sweep]) -> Bool {
 fn is_seen_plainly(own: Symbols, swept: Sweep) -> Bool {
   var height = 0.0
   for cast in swept.ballots.chunks_by(ballot => ballot.line) {
-    if places.all(place => has_seen(cast, place, own[place])) {
-      height += line_gap(own, cast, swept)
-    }
-
+    whole = cast.first_where(ballot => own_count(ballot.symbols, own) == place_count) else continue
+    height += swept.spacing() / (module_size(whole) else continue)
     if height >= min_whole { return true }
   }
 
   false
 }
 
-fn has_seen(cast: [Ballot], place: Place, symbol: Symbol) -> Bool {
-  cast.any(ballot => ballot.symbols[place] == symbol)
-}
-
-// A place is contested if a band of lines saw its own symbol, and a band of others saw one rival.
+// A place is contested if a band of lines saw its own symbol, and a band saw one rival.
 fn is_contested(own: Symbols, swept: Sweep) -> Bool {
-  gap = line_gap(own, swept.ballots, swept)
-  places.count(place => {
-    heights = heights_in(swept.ballots, place, own[place], gap)
-    heights[own[place]] >= min_band and heights.count(height => height >= min_band) >= 2
-  }) >= min_contested
+  best = swept.ballots.max_by(ballot => own_count(ballot.symbols, own)) else return false
+  size = module_size(best) else return false
+  needed = min_band * size / swept.spacing()
+  contested = places.count(place => {
+    counts = line_counts(swept.ballots, place, own[place], F64(label_modules) / 2.0 * size)
+    counts[own[place]] >= needed and counts.count(count => count >= needed) >= 2
+  })
+
+  contested >= min_contested
 }
 
-// Returns how far each symbol was seen in this place. A line that saw `own` counts for no other.
-fn heights_in(ballots: [Ballot], place: Place, own: Symbol, gap: F64) -> [F64; symbol_count] {
-  var heights = [0.0; symbol_count]
+// Returns how many lines saw each symbol in this place. It leaves out a rival that's within `reach`
+// samples of where its line saw `own`, since that's the same stripes misread.
+fn line_counts(ballots: [Ballot], place: Place, own: Symbol, reach: F64) -> [F64; symbol_count] {
+  var counts = [0.0; symbol_count]
   for cast in ballots.chunks_by(ballot => ballot.line) {
-    if has_seen(cast, place, own) {
-      heights[own] += gap
-    } else if cast.first_where(ballot => ballot.symbols[place] is not none) is some(first) {
-      heights[first.symbols[place] else continue] += gap
+    var own_sample = F64.infinity()
+    if cast.first_where(ballot => ballot.symbols[place] == own) is some(ballot) {
+      counts[own] += 1.0
+      own_sample = F64(ballot.samples[place])
+    }
+
+    for ballot in cast {
+      symbol = ballot.symbols[place] else continue
+      if symbol == own or (F64(ballot.samples[place]) - own_sample).abs() < reach { continue }
+      counts[symbol] += 1.0
+      break
     }
   }
 
-  heights
+  counts
 }
 
-// How many modules apart the sweep's lines are, by the ballot that has most of these symbols.
-fn line_gap(own: Symbols, cast: [Ballot], swept: Sweep) -> F64 {
-  best = cast.max_by(ballot => places.count(place => ballot.symbols[place] == own[place]))
-    else return 0.0
-  first = best.symbols.find_where(symbol => symbol is not none) else return 0.0
-  last = best.symbols.find_last_where(symbol => symbol is not none) else return 0.0
-  samples = (F64(best.samples[last]) - F64(best.samples[first])).abs()
-  swept.spacing() * F64((last - first) * symbol_modules) / samples
+// In samples.
+fn module_size(ballot: Ballot) -> F64? {
+  first = try ballot.symbols.find_where(symbol => symbol is not none)
+  last = try ballot.symbols.find_last_where(symbol => symbol is not none)
+  samples = F64(ballot.samples[last]) - F64(ballot.samples[first])
+  samples.abs() / F64((last - first) * symbol_modules)
+}
+
+fn own_count(seen: [Symbol?; place_count], own: Symbols) -> Size {
+  places.count(place => seen[place] == own[place])
 }
