@@ -1,15 +1,9 @@
 # Notes
 
 ## Open questions about the spec
-- **Should the single read get the list's rule for doubt?** It can give a mix of three or more labels
-  in a column: if each is partly hidden, or rarely if all are legible and every line runs far askew.
-  The ticket says that it keeps its answers, so it does. The list may then have no other number, so
-  it shows even the legible labels as unread.
-- **Is a label's outline or entry allowed the odd miss?** The ticket gives 6 modules and "never two"
-  without exceptions. README.md has the rates at which they still fail.
-- **May a dim or blurred label go unlisted, though lines made out five symbols?** By that test alone,
-  mats appear in one photo in 5, and the limit is one in 100. So the stripes also have to match their
-  patterns closely, which loses a few such labels in 100.
+- **Is "at most a tenth longer" meant of every photo, or of each kind?** It holds of each kind's
+  average. A few rippled or shaken labels in 100 look enough like a mix that the single read makes a
+  list to check, and those reads take up to about twice as long.
 
 ## Rules that must always hold
 1. I never get a number whose check digit is wrong.
@@ -21,10 +15,14 @@
 7. However many legible labels are in view, no number in my list is a mix of theirs.
 8. Every number in my list has a correct check digit, and separate lines have seen every part of it.
 9. Any photo gives me a list or advice, never a crash, and the same labels upside down.
+10. Neighboring labels keep their own entries and outlines, even edge to edge. README.md has the
+    case in which that still fails.
 
 ## Other rules
 - In the single read, two or more legible labels, however many, ask for a photo of one. If only one
   can be read, its number is returned.
+- A mix isn't a second label. Once the single read has dropped one, it also counts the list's numbers
+  that its own lines support, so a column of legible labels still asks for a photo of one.
 - Doubt alone isn't a second label, and doesn't cancel a number that was plainly read.
 - A wrong number is worse than a retake. The limit of 100,000 choices holds a sweep's chance of a
   false number to 1 in 10,000, and that mustn't rise. The owner accepts the tiny chance that's added
@@ -49,7 +47,9 @@
 - A number has one outline for each copy of its label. Copies that touch may share one, and one
   label never has two. No corner is outside the photo.
 - A label that wasn't read follows the numbers, with an outline and its own advice, if separate
-  lines saw a guard and five of its symbols.
+  lines saw a guard and five of its symbols. A dim or blurred one may go unlisted.
+- A whole, flat label that's read has each corner within 6 modules, even in dim light, noise or
+  shake. In any one kind of photo, 1 label in 200 may miss that, and 1 in 200 may be listed twice.
 - A number that may be pieced together from its neighbors is left out, by README.md's rule. Such a
   label counts as one that wasn't read, and so does one whose number the single read rules out.
 - A damaged copy of a label that was read gets an outline under that number if one sweep crossed

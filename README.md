@@ -57,6 +57,10 @@ The list prints as a line for each label, or as the advice:
 ### Doubt
 Three labels can have all the symbols of a fourth between them. So **a number is only listed if one line saw five symbols that are its own.** They have to lie side by side, not in steps, and none may be inside the outline of another label that has the same symbol there. No two labels share five. A number that fails this is treated as a label that wasn't read.
 
+**`read` doesn't count a number that the list would leave out, if other labels in view have five of its symbols between them.** So a lone label keeps its answer. It only makes a list to check if the scan lines crossed other labels' symbols, and few of them saw the number whole.
+
+That rule only helps if the other labels can be made out. Each has to show a guard and five symbols, on bars that look at least 15 modules tall. If they're more hidden or thinner than that, `read` may still give their mix.
+
 The chance of a false number in a list is an estimated 4 in 10 million for each illegible label in view, and less for a legible one. That's twice the single read's, since a label may be swept once more. At worst it's 1 in 10,000 for each sweep, as in the single read.
 
 ## The demo
@@ -81,6 +85,7 @@ Widths are in modules, and bars and spaces take turns. A label is the stripes `5
 3. From each guard that a line crosses, it matches bar widths to symbols, and steps over any that are smudged (reader/ballots.stet).
 4. It pools the lines' votes for each symbol, so no one line has to be whole (reader/votes.stet). A number is *supported* if two lines of one sweep saw each of its nine symbols.
 5. If the photo is *crowded*, it only follows leads (reader/leads.stet). See below.
+6. If a number could be a mix of three or more labels, it asks the list (reader/mixes.stet).
 
 The photo is never copied. Turning it over, and every other halving, are only ways of looking at its pixels (reader/layer.stet). reference/plain.stet has the same reader with none of the tuning, and is the easier one to read.
 
@@ -94,6 +99,7 @@ A photo is crowded if the symbols that one sweep's lines agree on could be put t
 2. It divides each stack into patches of neighboring lines that agree, with one guess at each patch's number (listing/patches.stet). The places of a patch's symbols give its label's pose and outline (listing/frame.stet and listing/region.stet).
 3. It checks each guess (listing/doubt.stet), joins the patches of one label (listing/labels.stet), and looks closely at those with no number (listing/unread.stet and listing/likeness.stet).
 4. A label whose lines were sparse or askew gets a sweep of its own (listing/closeups.stet), and those steps are repeated once.
+5. Lines may only have read a band of a label, so it follows each symbol's stripes by their look (reader/tracks.stet). The outline goes to the line where most of them end (listing/rims.stet), and entries that come to the same bars are one label.
 
 ## What's proved
 Of every photo:
@@ -101,7 +107,7 @@ Of every photo:
 - **It gives exactly the same number or advice upside down.**
 - **A number is only returned if separate lines support it.** Each of its symbols was read from the gray levels of the photo, or of a smaller copy of it, along two parallel lines that are at least 3.999 pixels apart. That gap is checked for each line, and a line that's too near, or that sticks out of the photo, is left out.
 - **`:several_labels` is only given if two different numbers are supported.**
-- **If just one number is supported, it's returned, and two give `:several_labels`.** Any other advice means that none is supported. In a crowded photo, this is only proved of supported numbers that one line of their sweep saw whole.
+- **If just one number is supported, it's returned, and two give `:several_labels`.** Any other advice means that none is supported. In a crowded photo, this is only proved of supported numbers that one line of their sweep saw whole. Here and in the next rule, a number isn't counted as supported if it's a mix by the rule under Doubt.
 - **Two labels are never blended.** The answer is never a third number that's pieced together from their symbols, whatever else is misread. To get a third number, two lines have to agree on a symbol that's on neither label and completes that number's seal, and neither label may be supported itself (or in a crowded photo, both supported and seen whole).
 
 Of every photo's list:
@@ -121,15 +127,17 @@ The proofs stop at what the scan lines saw. A reader that found no stripes in an
 
 ## What's only tested
 - That labels are found and read at all, even clean ones, and that stripes give the right symbols. A label that isn't found isn't counted, so if there's another in view, that one's number is returned. reference/backdrops.stet draws the tapes, shadows and mats that make one hard to find.
-- That putting the bands of tiles and of the smaller scales together, joining tiles, finding edges and matching symbols give exactly what the plain reader does, and that one line leaves no trace in the buffers for the next. The two readers share the code that lays lines and chooses advice, which has tests of its own.
+- That putting the bands of tiles and of the smaller scales together, joining tiles, finding edges and matching symbols give exactly what the plain reader does, and that one line leaves no trace in the buffers for the next. The two readers share the code that lays lines, lists labels, raises doubt and chooses advice, which has tests of its own.
 - That a crowded photo's label is read when no line saw all of it, and that a number which is only pieced together from its doubtful symbols isn't. The chance of a false number is an estimate.
 - That the checks on scan lines never leave one out, and that the gap is measured rightly.
-- That the built reader sees and answers as the plain one does on 1, 2, 3 and 8 cores, with and without AVX-512 where the machine has it. test/any_machine.sh tries 79 hard or awkward photos, both ways up.
+- That the built reader sees and answers as the plain one does on 1, 2, 3 and 8 cores, with and without AVX-512 where the machine has it. test/any_machine.sh tries 87 hard or awkward photos, both ways up.
 - That the advice is apt.
 - That the list has every legible label, once and in order, that its outlines are in the right places, and that other stripes stay out of it.
 - That a mix is left out of the list when lines run askew from one label into the next.
+- That `read` gives no mix of three or more labels, and doesn't take a lone label for one.
+- That at most 1 label in 200 has a corner out of place, or is listed twice. test/odd_misses.stet counts those in ten harsh kinds of photo.
 
-It has only been tried on the photos that it draws and the seven in test/photos, and never on a real camera's. Those don't have creased labels, or JPEG artifacts. bench/rates.stet draws 200 of each kind, and none gave a wrong number:
+It has only been tried on the photos that it draws and the fourteen in test/photos, and never on a real camera's. Those don't have creased labels, or JPEG artifacts. bench/rates.stet draws 200 of each kind, and none gave a wrong number:
 
 | Photos | Read |
 |-|-:|
@@ -142,14 +150,27 @@ It has only been tried on the photos that it draws and the seven in test/photos,
 
 On its photos that can't be read, the advice names the true cause about nine times in ten, or seven for a label that's far too small.
 
-bench/lists.stet lists 1,000 photos of each of 21 kinds, with about 50,000 labels, and none gave a false number. It shows where the list still falls short:
-- A lone label is listed whenever `read` reads it, except that 3 in 100 are lost at ripples of 1 to 3.5 modules.
-- About 1 whole label in 5,000 has a corner that's out by over 6 modules.
-- A label is listed twice in about 3 rippled photos in 1,000, and 1 streaked photo in 1,000. About 1 label in 10,000 gets an extra outline that's off its bars.
-- Other bar codes and mats each appear in 1 photo in 1,000, and print in none.
-- In a column with no margins, on a striped mat and slanted by up to 50°, 6 or 7 labels in 100 get no number.
+bench/lists.stet lists 1,000 photos of each of 31 kinds, with about 64,000 labels, and none gave a false number. These are its hardest kinds, and its worst. Corners are only checked on whole, flat labels that were read, and a stray entry is one whose center is on no label.
 
-If three labels in a column show nothing but the three symbols that each shares with a fourth, that fourth number was listed in 3 photos of 600. `read` gives it every time.
+| Photos | Labels | Read | A corner over 6 modules out | Listed twice | Stray entries |
+|-|-:|-:|-:|-:|-:|
+| An eleventh of daylight, with heavy noise | 1,000 | 1,000 | 0 | 0 | 0 |
+| A noisy doorway | 1,000 | 1,000 | 0 | 0 | 0 |
+| Shaken by 1.5 to 2.5 modules | 1,000 | 662 | 0 | 0 | 0 |
+| Slanted by 50° to 65° | 1,000 | 746 | 0 | 0 | 1 |
+| The same, with a pen stroke | 1,000 | 666 | | 2 | 3 |
+| Three streaks | 1,000 | 998 | | 1 | 0 |
+| Rippled by 1 to 3.5 modules | 1,000 | 871 | | 2 | 0 |
+| A column with no margins, on a striped mat and slanted by up to 50° | 6,437 | 6,121 | 3 | 0 | 0 |
+| A strapped column of three that spell a fourth | 3,000 | 0 | | 8 | 0 |
+
+It still falls short in these ways:
+- A lone label is nearly always listed if `read` reads it. But 3 in 100 are lost at ripples of 1 to 3.5 modules, and 2 in 100 of the shaken ones.
+- At ripples of 4 modules, where hardly any label is read, about 1 in 200 is listed twice.
+- Other bar codes and mats each appear in 1 photo in 1,000, and print in none.
+- Labels whose bars touch, and that share symbols next to a strap, may be taken for one. If three strapped labels spell a legible fourth that's in their column, its outline takes in some of theirs in about 1 photo in 6.
+
+If three labels in a column show nothing but the three symbols that each shares with a fourth, that fourth number is listed in up to 1 photo in 100. `read` gives it every time. If each shows five symbols, `read` gave it in 2 photos of 400, and with six or more, in none of 1,300 that were slanted by up to 30°.
 
 ## Speed
 bench/day.stet reads a day's photos from drivers, one call at a time. These are its times for each read, on a shared AMD EPYC:
@@ -164,4 +185,6 @@ A read of 12 megapixels takes about 3 MB besides the photo on one core. On four,
 
 bench/speed.stet times tiny and awkward photos. Its slowest, 12 megapixels that are all patches of stripes, takes about 35 ms on four cores. Following leads takes time that grows with the square of a sweep's ballots, so 12 megapixels of illegible labels, in one tall column, can take about 100 ms.
 
-Listing a photo of one label typically takes 1.1 to 1.7 times as long as reading it, and up to 3 times for the odd small photo of a rippled or blurred one. Forty labels in 12 megapixels take about 5 ms. The time grows with the square of the number of labels, so a sheet of 400 takes 0.15 s, a column of 480 takes 0.4 s, and 3,700 in 107 megapixels take about 15 s.
+Checking for a mix adds under 5% to the average read of one label, in each kind of photo that was timed. But a few rippled or shaken labels in 100 raise a doubt, and then that read takes as long as a list.
+
+Listing a small photo of one label typically takes 1.3 to 1.7 times as long as reading it, and about twice as long in very dim light. The odd rippled or shaken one takes 3 to 5 times. Forty labels in 12 megapixels take about 5 ms. The time grows with the square of the number of labels, so a sheet of 400 takes 0.15 s, a column of 480 takes 0.4 s, and 3,700 in 107 megapixels take about 15 s.
