@@ -185,6 +185,6 @@ A read of 12 megapixels takes about 3 MB besides the photo on one core. On four,
 
 bench/speed.stet times tiny and awkward photos. Its slowest, 12 megapixels that are all patches of stripes, takes about 35 ms on four cores. Following leads takes time that grows with the square of a sweep's ballots, so 12 megapixels of illegible labels, in one tall column, can take about 100 ms.
 
-Checking for a mix adds under 5% to the average read of one label, in each kind of photo that was timed. But a few rippled or shaken labels in 100 raise a doubt, and then that read takes as long as a list.
+Checking for a mix adds under 5% to the average read of one label, in each kind of photo that was timed. But a few rippled or shaken labels in 100 raise a doubt, or over 1 in 10 that are both rippled and steep, and then that read takes as long as a list.
 
 Listing a small photo of one label typically takes 1.3 to 1.7 times as long as reading it, and about twice as long in very dim light. The odd rippled or shaken one takes 3 to 5 times. Forty labels in 12 megapixels take about 5 ms. The time grows with the square of the number of labels, so a sheet of 400 takes 0.15 s, a column of 480 takes 0.4 s, and 3,700 in 107 megapixels take about 15 s.

@@ -193,7 +193,6 @@ proof fn turned_read(picture: Photo, twin: Photo) {
   claim read(picture) == read(twin)
 
   spec (one, other) = (survey.survey(picture), survey.survey(twin))
-  survey.twins_see_alike(picture, twin)
   survey.twins_survey_alike(picture, twin)
   same_count(one, other, picture, twin)
 }

@@ -43,8 +43,6 @@ pub fn with_regions(found: [Patch], regions: [List<Region>]) -> List<Patch> {
 
   var all = List<Patch>()
   for at, label in found {
-    invariant adds_no_number(found, all)
-
     if regions[at].any(bars => intrudes(bars, label, found)) {
       all.push(label)
     } else {

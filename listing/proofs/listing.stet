@@ -112,6 +112,8 @@ proof fn same_copies(one: Survey, other: Survey, picture: Photo, twin: Photo, la
   claim identical(copies_in(label, one, picture), copies_in(label, other, twin))
 
   same_region(one, other, picture, twin, label.region)
+
+  // Both then have the same halves to follow.
   spec whole = traced(label.region, one, picture)
   if label.number is not none and whole.is_too_tall() {
     same_region(one, other, picture, twin, whole.half(true))
