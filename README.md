@@ -187,4 +187,4 @@ bench/speed.stet times tiny and awkward photos. Its slowest, 12 megapixels that 
 
 Checking for a mix adds under 5% to the average read of one label, in each kind of photo that was timed. But a few rippled or shaken labels in 100 raise a doubt, or over 1 in 10 that are both rippled and steep, and then that read takes as long as a list.
 
-Listing a small photo of one label typically takes 1.3 to 1.7 times as long as reading it, and about twice as long in very dim light. The odd rippled or shaken one takes 3 to 5 times. Forty labels in 12 megapixels take about 5 ms. The time grows with the square of the number of labels, so a sheet of 400 takes 0.15 s, a column of 480 takes 0.4 s, and 3,700 in 107 megapixels take about 15 s.
+Listing a small photo of one label typically takes 1.3 to 1.7 times as long as reading it, and about twice as long in very dim light. The odd rippled or shaken one takes 3 to 5 times. Forty labels in 12 megapixels take about 5 ms. The time grows with the square of the number of labels, so a sheet of 400 takes 0.2 s, a column of 480 takes 0.5 s, and 3,700 in 107 megapixels take about 30 s.
