@@ -1,9 +1,10 @@
 # Notes
 
 ## Open questions about the spec
-- **Is "at most a tenth longer" meant of every photo, or of each kind?** It holds of each kind's
-  average. A few rippled or shaken labels in 100 look enough like a mix that the single read makes a
-  list to check, and those reads take up to about twice as long.
+- **May the aimed read break rule 3, to pick the highest of equally near labels?** Its ticket asks
+  for that, but the highest label is the lowest upside down, so the photo would give another parcel's
+  number. The ticket doesn't lift rule 3, so the rule is kept: equally near labels with different
+  numbers always say that there's more than one label, whatever their heights.
 
 ## Rules that must always hold
 1. I never get a number whose check digit is wrong.
@@ -17,6 +18,8 @@
 9. Any photo gives me a list or advice, never a crash, and the same labels upside down.
 10. Neighboring labels keep their own entries and outlines, even edge to edge. README.md has the
     case in which that still fails.
+11. The aimed read never gives me a neighbor's number when the listed label that I'm pointing at
+    wasn't read.
 
 ## Other rules
 - In the single read, two or more legible labels, however many, ask for a photo of one. If only one
@@ -39,6 +42,7 @@
   that's washed out or faded is `:obscured`.
 - A label that's mirrored reads as the same number. One that's light on dark isn't read.
 - `sample.clean` needs modules of at least two pixels, so that all that it draws can be read.
+- Checking for a mix may make the single read a tenth longer, on average for each kind of photo.
 - A photo that's over 67,108,864 pixels wide or tall isn't searched, and gets advice.
 
 ### The list
@@ -58,3 +62,13 @@
 - Two short copies in line that could be one label with a band across it share an outline.
 - A number's copies print on one line.
 - With nothing to list, the advice is the single read's, wherever that finds no number.
+
+### The aimed read
+- Rules 1 to 6 hold of it, as they do of the single read.
+- It goes by the list. A label's distance is from the photo's center to its nearest outline, or zero
+  if the center is inside one. The center of an odd side is halfway between two whole points.
+- The margin is a hundredth of the photo's longer side, and isn't rounded. Labels that are at most
+  that much further off than the nearest are equally near.
+- If any of those wasn't read, it gives the advice of the first such in the list. Otherwise it gives
+  their number, or says that there's more than one label if they have different numbers.
+- With no labels listed, its answer is the single read's, even if that's a number.
