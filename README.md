@@ -1,5 +1,5 @@
 # smudge
-Finds and reads a striped parcel label in a poor photo: dim, noisy, slanted, wavy, smudged, at any angle and at any distance that leaves its narrowest stripe about two pixels wide. It answers with the parcel's number, or with advice for retaking the photo. A second call lists every label in a photo, and where it is. The bar code is this package's own, so it also draws labels, both clean and damaged.
+Finds and reads a striped parcel label in a poor photo: dim, noisy, slanted, wavy, smudged, at any angle and at any distance that leaves its narrowest stripe about two pixels wide. It answers with the parcel's number, or with advice for retaking the photo. A second call lists every label in a photo, and where it is, and a third reads the one that the camera is pointed at. The bar code is this package's own, so it also draws labels, both clean and damaged.
 
 Add it to a program with `stet add PATH/TO/smudge depot/smudge`. It needs no permissions. A read shares its work among the idle cores, and gives the same answer on any number of them.
 
@@ -25,6 +25,7 @@ fn main() {
 |-|-|
 | `smudge.read(photo)` | Returns `:number(n)` or `:retake(advice)`. |
 | `smudge.list(photo)` | Returns `:labels(numbered, unread)` or `:retake(advice)`. See below. |
+| `smudge.read_aimed(photo)` | Answers as `read` does, for the label at the photo's center. See below. |
 | `Photo(width, height, pixels)` | Makes a photo, and fails if the pixels don't fill it. Decoding a JPEG is up to you. |
 | `Number(serial)` | Adds the check digit to a serial of up to nine digits. `serial()` gives that back. |
 | `Number.parse(text)` | Reads ten typed digits, and fails if the check digit is wrong. |
@@ -63,12 +64,30 @@ That rule only helps if the other labels can be made out. Each has to show a gua
 
 The chance of a false number in a list is an estimated 4 in 10 million for each illegible label in view, and less for a legible one. That's twice the single read's, since a label may be swept once more. At worst it's 1 in 10,000 for each sweep, as in the single read.
 
+## Reading the label that the driver points at
+```stet
+match smudge.read_aimed(picture) {
+  :number(number) => Console.print("{number}")
+  :retake(advice) => Console.print("{advice}")
+}
+```
+
+It goes by the list, and answers for the nearest label: its number, or its own advice if it wasn't read. A label's distance is from the photo's center to its nearest outline, or zero if the center is inside one.
+
+- **Labels are equally near** if they're at most a hundredth of the photo's longer side further off than the nearest.
+- **If any of those wasn't read,** the first such in the list gives its advice.
+- **If they have different numbers,** the advice is `:several_labels`. The highest isn't preferred, since the photo would then give another number upside down.
+- **With no labels listed,** the answer is `read`'s.
+
+**A label that isn't listed can't be aimed at.** If the one at the center is half hidden, or very small, dim or blurred, the answer is for the nearest that is listed, however far off. That may be a neighbor's number.
+
 ## The demo
     stet build demo/main.stet -o tmp/demo
     tmp/demo                              # draws five poor photos, and reads them
     tmp/demo save tmp/shots               # saves them as PGM files
     tmp/demo read tmp/shots/streaked.pgm  # reads an 8-bit binary PGM file of one picture
     tmp/demo list tmp/shots/two.pgm       # lists all its labels
+    tmp/demo aim tmp/shots/two.pgm        # reads the one nearest its center
 
 ## The label
 A number is nine digits and a Luhn check digit. Its five pairs of digits are the symbols `s[0]` to `s[4]`, and four more symbols seal them:
@@ -137,7 +156,7 @@ The proofs stop at what the scan lines saw. A reader that found no stripes in an
 - That `read` gives no mix of three or more labels, and doesn't take a lone label for one.
 - That at most 1 label in 200 has a corner out of place, or is listed twice. test/odd_misses.stet counts those in ten harsh kinds of photo.
 
-It has only been tried on the photos that it draws and the fourteen in test/photos, and never on a real camera's. Those don't have creased labels, or JPEG artifacts. bench/rates.stet draws 200 of each kind, and none gave a wrong number:
+It has only been tried on the photos that it draws and the 21 in test/photos, and never on a real camera's. Those don't have creased labels, or JPEG artifacts. bench/rates.stet draws 200 of each kind, and none gave a wrong number:
 
 | Photos | Read |
 |-|-:|

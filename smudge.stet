@@ -6,6 +6,7 @@ must not panic
 
 import ./code/number
 import ./code/symbols { encode, place_count }
+import ./listing/aim
 import ./listing/doubt
 import ./listing/listing
 import ./listing/region
@@ -25,13 +26,12 @@ pub type Number = number.Number
 pub type NumberError = number.NumberError
 pub type Outline = region.Outline
 pub type Point = region.Point
+pub type Reading = advice.Reading
 pub type ReadLabel = listing.ReadLabel
 pub type Serial = number.Serial
 pub type Photo = photo.Photo
 pub type UnreadLabel = listing.UnreadLabel
 pub type WrongSize = photo.WrongSize
-
-pub type Reading = number(Number) | retake(Advice)
 
 // Returns the number on the label in a photo, or advice for taking a better one.
 pub fn read(picture: Photo) -> Reading {
@@ -51,6 +51,22 @@ pub fn list(picture: Photo) -> Listing {
   seen = survey.survey(picture)
   singles = counted(seen, picture)
   listing.make(seen, picture, singles)
+}
+
+// Returns the number on the listed label that's nearest the photo's center, or advice. With no labels
+// listed, it's the same as `read`.
+pub fn read_aimed(picture: Photo) -> Reading {
+  claim never panics
+  claim terminates
+
+  seen = survey.survey(picture)
+  singles = counted(seen, picture)
+  match listing.make(seen, picture, singles) {
+    :labels(numbered, unread) =>
+      aim.choose(numbered, unread, listing.view_of(picture)) else read(picture)
+    // This is what `read` would say, without a second survey.
+    :retake(why) => verdict(singles) else :retake(why)
+  }
 }
 
 // The answer rests on numbers that the scan lines support, and overlooks none that has to count.
@@ -83,8 +99,11 @@ fn decide(seen: Survey, picture: Photo) -> Reading {
 
   claim follows_from(result, seen, picture)
 
-  numbers = counted(seen, picture)
-  first = numbers.first() else return :retake(advice.explain(seen.describe(picture)))
+  verdict(counted(seen, picture)) else :retake(advice.explain(seen.describe(picture)))
+}
+
+fn verdict(numbers: [Number]) -> Reading? {
+  first = try numbers.first()
   if numbers.all(other => other == first) { :number(first) } else { :retake(:several_labels) }
 }
 

@@ -1,14 +1,14 @@
 // A program that uses the package. With no arguments, it draws some poor photos and reads them.
 // `save FOLDER` writes those photos as files, and `read FILE.pgm` reads one of your own.
-// `list FILE.pgm` lists all of a photo's labels.
+// `list FILE.pgm` lists all of a photo's labels, and `aim FILE.pgm` reads the one at its center.
 
 import io
-import smudge { Number, Photo }
+import smudge { Number, Reading }
 import ../sample { Label, Scene, Smudge }
 import ./pgm
 
-fn report(name: Str, picture: Photo) {
-  match smudge.read(picture) {
+fn report(name: Str, reading: Reading) {
+  match reading {
     :number(number) => Console.print("{name}: {number}")
     :retake(advice) => Console.print("{name}: {advice}")
   }
@@ -31,7 +31,7 @@ fn scenes() -> List<(Text, Scene)> {
 
 fn main() -> u8 {
   match Env.args() {
-    [] => for (name, scene) in scenes() { report(name, sample.draw(scene)) }
+    [] => for (name, scene) in scenes() { report(name, smudge.read(sample.draw(scene))) }
     ["save", folder] => {
       io.make_folders("{folder}")
       io.save("{folder}/clean.pgm", pgm.encode(sample.clean(Number(123_456_789))))
@@ -39,10 +39,11 @@ fn main() -> u8 {
         io.save("{folder}/{name}.pgm", pgm.encode(sample.draw(scene)))
       }
     }
-    ["read", file] => report("{file}", pgm.decode(io.read("{file}")))
+    ["read", file] => report("{file}", smudge.read(pgm.decode(io.read("{file}"))))
+    ["aim", file] => report("{file}", smudge.read_aimed(pgm.decode(io.read("{file}"))))
     ["list", file] => Console.print("{smudge.list(pgm.decode(io.read("{file}")))}")
     else => {
-      Log.line("usage: demo [save FOLDER | read FILE.pgm | list FILE.pgm]")
+      Log.line("usage: demo [save FOLDER | read FILE.pgm | aim FILE.pgm | list FILE.pgm]")
       return 2
     }
   }

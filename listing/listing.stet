@@ -100,7 +100,7 @@ pub fn lineup(take seen: Survey, picture: Photo, hints: [Number]) -> Lineup {
   Lineup { numbers: numbers_of(found), labels: labels.all_in_view(found, surveyed) }
 }
 
-fn view_of(picture: Photo) -> View { View { width: picture.width, height: picture.height } }
+pub fn view_of(picture: Photo) -> View { View { width: picture.width, height: picture.height } }
 
 // What there is to list, the way up that the photo was scanned.
 type Finding = labels(List<Patch>) | nothing(Advice)

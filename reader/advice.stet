@@ -1,5 +1,6 @@
 // Works out why no number was read, so that the driver knows what to change.
 
+import ../code/number { Number }
 import ../code/symbols { Place, place_count }
 import ./look { Look }
 import ./survey { Description }
@@ -19,6 +20,8 @@ pub table Advice | message: Str {
 pub Advice is Shown {
   fn text(self) -> Text { @message }
 }
+
+pub type Reading = number(Number) | retake(Advice)
 
 // In gray levels: the least contrast that stands clear of a phone's noise, and the mean of a photo
 // in which a label could go unseen.

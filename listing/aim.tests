@@ -1,0 +1,123 @@
+import arrays
+import ../code/number { Number }
+import ../demo/pgm
+import ../reader/advice { Advice }
+import ../reader/photo { Photo }
+import ../smudge
+import ./region { Point }
+
+// Returns a photo's aimed read, which has to be the same upside down.
+fn aimed(picture: Photo) -> Reading {
+  reading = smudge.read_aimed(picture)
+  expect smudge.read_aimed(picture.upside_down()) == reading
+  reading
+}
+
+fn number_of(text: Str) -> Reading { :number(Number.parse(text)) }
+
+const pile: [u8] = embed "../test/photos/pile.pgm"
+const tip: [u8] = embed "../test/photos/tip.pgm"
+const hidden: [u8] = embed "../test/photos/hidden.pgm"
+const aside: [u8] = embed "../test/photos/aside.pgm"
+const level: [u8] = embed "../test/photos/level.pgm"
+const twins: [u8] = embed "../test/photos/twins.pgm"
+const roll: [u8] = embed "../test/photos/roll.pgm"
+
+test "the label at the center of a pile is read" {
+  expect aimed(pgm.decode(pile)) == number_of("4182607350")
+  expect smudge.read(pgm.decode(pile)) == :retake(:several_labels)
+}
+
+test "so is one whose tip is at the center, though another's middle is nearer" {
+  expect aimed(pgm.decode(tip)) == number_of("9075142381")
+}
+
+test "a strapped label at the center gives its advice, and not its neighbor's number" {
+  expect aimed(pgm.decode(hidden)) == :retake(:obscured)
+  expect smudge.read(pgm.decode(hidden)) == number_of("1529038463")
+}
+
+test "if the center is on no label, the nearest is read" {
+  expect aimed(pgm.decode(aside)) == number_of("9075142381")
+}
+
+test "two numbers that are equally near ask for a photo of one" {
+  expect aimed(pgm.decode(level)) == :retake(:several_labels)
+}
+
+test "two copies that are equally near give their number" {
+  expect aimed(pgm.decode(twins)) == number_of("9075142381")
+}
+
+test "the middle one of five labels that lie edge to edge is read" {
+  expect aimed(pgm.decode(roll)) == number_of("6304182725")
+}
+
+test "a blank or empty photo gets the single read's advice" {
+  (width, height, why) = each((640, 480, Advice.no_label), (0, 0, Advice.too_dark))
+  picture = Photo(width, height, List.filled(width * height, u8(128)))
+  expect aimed(picture) == :retake(why) and smudge.read(picture) == :retake(why)
+}
+
+// Its margin is 8 pixels.
+const frame = View { width: 800, height: 600 }
+
+// A square whose left side is `gap` pixels right of the center. Its top is `rise` pixels higher.
+fn beside(gap: Int, rise: Int = 50, view: View = frame) -> Outline {
+  (x, y) = (view.width / 2 + gap, view.height / 2 - rise)
+  Outline {
+    corners: arrays.map([(0, 0), (100, 0), (100, 100), (0, 100)], ((right, down)) => {
+      Point { x: x + right, y: y + down }
+    }),
+  }
+}
+
+fn legible(serial: Int, outlines: List<Outline>) -> ReadLabel {
+  ReadLabel { number: Number(serial), outlines }
+}
+
+test "the margin is a hundredth of the longer side, unrounded, and includes its limit" {
+  (width, height, most) = each((800, 600, 8), (600, 800, 8), (898, 600, 8), (900, 600, 9))
+  view = View { width, height }
+  for (further, answer) in [
+    (most, Reading.retake(:several_labels)),
+    (most + 1, Reading.number(Number(2))),
+  ] {
+    both = [legible(1, [beside(30 + further, 50, view)]), legible(2, [beside(30, 50, view)])]
+    expect choose(both, [], view) == answer
+  }
+
+  odd = View { width: 851, height: 600 }
+  expect choose([legible(1, [beside(-50, 50, odd)]), legible(2, [beside(9, 50, odd)])], [], odd)
+    == :retake(:several_labels)
+}
+
+test "a label that wasn't read gives its advice, even if a legible one is a little nearer" {
+  for (gap, answer) in [
+    (-50, Reading.retake(:blurred)),
+    (8, :retake(:blurred)),
+    (9, :number(Number(1))),
+  ] {
+    unread = [UnreadLabel { advice: :blurred, outline: beside(gap) }]
+    expect choose([legible(1, [beside(-50)])], unread, frame) == answer
+  }
+}
+
+test "of those that are equally near, the first unread one in the list gives the advice" {
+  unread = [(Advice.too_dark, 39), (Advice.cut_off, 38), (Advice.blurred, 30)].map(
+    ((why, gap)) => UnreadLabel { advice: why, outline: beside(gap) }
+  )
+  expect choose([], unread, frame) == :retake(:cut_off)
+  expect choose([legible(1, [beside(31)]), legible(2, [beside(32)])], unread, frame)
+    == :retake(:cut_off)
+}
+
+test "a label is as near as its nearest copy" {
+  copies = legible(2, [beside(200), beside(10), beside(-300)])
+  expect choose([legible(1, [beside(40)]), copies], [], frame) == :number(Number(2))
+}
+
+test "height doesn't choose between equally near numbers" {
+  both = [legible(1, [beside(30, each(20, 80))]), legible(2, [beside(-130)])]
+  expect choose(both, [], frame) == :retake(:several_labels)
+}
