@@ -1,8 +1,11 @@
 import arrays
-import ../code/number { Number }
+import random
+import ../code/number { Number, Serial }
 import ../demo/pgm
 import ../reader/advice { Advice }
 import ../reader/photo { Photo }
+import ../reference/trials { Kind }
+import ../sample { Label, Scene, Smudge }
 import ../smudge
 import ./region { Point }
 
@@ -57,6 +60,72 @@ test "a blank or empty photo gets the single read's advice" {
   (width, height, why) = each((640, 480, Advice.no_label), (0, 0, Advice.too_dark))
   picture = Photo(width, height, List.filled(width * height, u8(128)))
   expect aimed(picture) == :retake(why) and smudge.read(picture) == :retake(why)
+}
+
+const parcel = Number(123_456_789)
+const neighbor = Number(123_456_790)
+
+test "a clean label is read" (serial: Serial) {
+  expect aimed(sample.clean(Number(serial), 2 + serial % 3)) == :number(Number(serial))
+}
+
+test "a label that's read but not listed gives the single read's number" {
+  trial = trials.draw(:shaken, each(249, 259))
+  expect smudge.list(trial.picture) is :retake(_)
+  expect aimed(trial.picture) == :number(trial.labels[0].number)
+}
+
+// The higher label is the lower one upside down.
+test "two numbers that are equally near, above and below the center, ask for a photo of one" {
+  labels = [Label { number: parcel, y: -100.0 }, Label { number: neighbor, y: 100.0 }].list()
+  expect aimed(sample.draw(Scene { labels })) == :retake(:several_labels)
+}
+
+test "pointing anywhere on a strapped label never gives the number next to it" (seed: Int) {
+  set_time_limit(120s)
+  var rng = random.new(seed)
+  (along, down, turn) =
+    (280.0 * rng.float() - 140.0, 100.0 * rng.float() - 50.0, 360.0 * rng.float())
+  (cos, sin) = (turn.to_radians().cos(), turn.to_radians().sin())
+
+  // Their papers touch.
+  var labels = [(parcel, down), (neighbor, down + 130.0)].map(((number, y)) => {
+    Label { number, x: along * cos - y * sin, y: along * sin + y * cos, module_size: 2.5, turn }
+  })
+
+  labels[0].smudges = [Smudge { x: 11.0 * F64(rng.below(9)) - 45.0, length: 70.0, turn: 90.0 }]
+  expect aimed(sample.draw(Scene { labels, width: 760, height: 760, noise: 2.0, seed }))
+    != :number(neighbor)
+}
+
+// The rule, a label at a time.
+fn slow_choice(numbered: [ReadLabel], unread: [UnreadLabel], view: View) -> Reading? {
+  to_numbered = numbered.map(label => {
+    label.outlines.map(outline => distance.from_center(outline, view)).sorted_by(far => far)[0]
+  })
+
+  to_unread = unread.map(label => distance.from_center(label.outline, view))
+  least = try (to_numbered + to_unread).sorted_by(far => far).first()
+  limit = least + F64(if view.width > view.height { view.width } else { view.height }) / 100.0
+  for at, label in unread {
+    if to_unread[at] <= limit { return :retake(label.advice) }
+  }
+
+  var numbers = List<Number>()
+  for at, label in numbered {
+    if to_numbered[at] <= limit { numbers.push_unique(label.number) }
+  }
+
+  if numbers is [only] { :number(only) } else { :retake(:several_labels) }
+}
+
+test "any photo's answer follows from its list, or is the single read's" (kind: Kind, seed: Int) {
+  set_time_limit(120s)
+  picture = trials.draw(kind, seed).picture
+  expect smudge.read_aimed(picture) == match smudge.list(picture) {
+    :labels(numbered, unread) => slow_choice(numbered, unread, listing.view_of(picture))
+    :retake(_) => smudge.read(picture)
+  }
 }
 
 // Its margin is 8 pixels.
@@ -120,4 +189,18 @@ test "a label is as near as its nearest copy" {
 test "height doesn't choose between equally near numbers" {
   both = [legible(1, [beside(30, each(20, 80))]), legible(2, [beside(-130)])]
   expect choose(both, [], frame) == :retake(:several_labels)
+}
+
+test "any huddle of outlines gives the slow rule's answer" (seed: Int) {
+  var rng = random.new(seed)
+  numbered = List.filled_by(rng.below(4), serial => {
+    legible(serial, List.filled_by(1 + rng.below(2), _ => beside(rng.below(40), rng.below(140))))
+  })
+
+  unread = List.filled_by(rng.below(3), at => UnreadLabel {
+    advice: [Advice.cut_off, Advice.blurred][at],
+    outline: beside(rng.below(60), rng.below(140)),
+  })
+
+  expect choose(numbered, unread, frame) == slow_choice(numbered, unread, frame)
 }

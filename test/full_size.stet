@@ -10,7 +10,8 @@ fn main() -> u8 {
     labels = [Label { number, module_size, x: 150.0, turn: 200.0, yaw: 25.0, pitch: 20.0 }].list()
     scene = Scene { labels, width: 4000, height: 3000, clutter: 8, light: 0.25, noise: 4.0 }
     picture = sample.draw(scene)
-    for reading in [smudge.read(picture), smudge.read(picture.upside_down())] {
+    both = [picture, picture.upside_down()]
+    for reading in both.map(smudge.read) + both.map(smudge.read_aimed) {
       if reading != :number(number) {
         Log.line("a label with modules of {module_size} pixels gave {reading}")
         return 1

@@ -36,10 +36,14 @@ fn check_column() {
   :labels(numbered, []) = smudge.list(column) else panic("the column wasn't all read")
   if numbered.map(label => label.number) != numbers { panic("the column gave other numbers") }
 
+  // Its center is where two labels meet.
+  if smudge.read_aimed(column) != :retake(:several_labels) { panic("the column gave one number") }
+
   strapped = sheets.painted(column, 260, 0, 280, column.height, 0)
   :labels([], unread) = smudge.list(strapped) else panic("the strapped column was read")
   rows = unread.map(label => label.outline.corners.sum(corner => corner.y) / 4 / 60).sorted()
   if rows != List.filled_by(480, at => at) { panic("the strapped column gave the rows {rows}") }
+  if smudge.read_aimed(strapped) != :retake(:obscured) { panic("the strap wasn't reported") }
 }
 
 fn main() {
