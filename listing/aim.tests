@@ -93,7 +93,7 @@ test "pointing anywhere on a strapped label never gives the number next to it" (
     Label { number, x: along * cos - y * sin, y: along * sin + y * cos, module_size: 2.5, turn }
   })
 
-  labels[0].smudges = [Smudge { x: 11.0 * F64(rng.below(9)) - 45.0, length: 70.0, turn: 90.0 }]
+  labels[0].smudges = [Smudge { x: 11.0 * F64(rng.below(9)) - 45.0, length: 400.0, turn: 90.0 }]
   expect aimed(sample.draw(Scene { labels, width: 760, height: 760, noise: 2.0, seed }))
     != :number(neighbor)
 }
