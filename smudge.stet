@@ -53,8 +53,8 @@ pub fn list(picture: Photo) -> Listing {
   listing.make(seen, picture, singles)
 }
 
-// Returns the number on the listed label that's nearest the photo's center, or advice. With no labels
-// listed, it's the same as `read`.
+// Returns the number on the listed label that's nearest the photo's center, or advice. With no
+// labels listed, it's the same as `read`.
 pub fn read_aimed(picture: Photo) -> Reading {
   claim never panics
   claim terminates
@@ -123,7 +123,11 @@ fn counted(seen: Survey, picture: Photo) -> List<Number> {
   numbers = supported(seen, Lineup {})
   if not mixes.raise_doubt(numbers, seen.sweeps) { return numbers }
 
-  lineup = listing.lineup(seen, picture, numbers)
+  without_mixes(numbers, seen, listing.lineup(seen, picture, numbers))
+}
+
+// It doesn't take the photo, so that it's plainly the same for a photo and its upside-down twin.
+fn without_mixes(take numbers: List<Number>, seen: Survey, lineup: Lineup) -> List<Number> {
   if not numbers.any(number => lineup.is_mix(number)) { return numbers }
 
   // Lines that led to a mix may have led to none of the labels that it's made of.
@@ -222,8 +226,13 @@ proof fn same_count(one: Survey, other: Survey, picture: Photo, twin: Photo) {
 
   claim counted(one, picture) == counted(other, twin)
 
-  if mixes.raise_doubt(supported(one, Lineup {}), one.sweeps) {
-    listing.same_lineup(one, other, picture, twin, supported(one, Lineup {}))
+  // These steps keep the search short enough for `stet add`, which doesn't copy the saved proofs.
+  spec numbers = supported(one, Lineup {})
+  prove identical(numbers, supported(other, Lineup {}))
+  if mixes.raise_doubt(numbers, one.sweeps) {
+    listing.same_lineup(one, other, picture, twin, numbers)
+    spec lineup = listing.lineup(one, picture, numbers)
+    prove identical(without_mixes(numbers, one, lineup), without_mixes(numbers, other, lineup))
   }
 }
 
