@@ -7,6 +7,7 @@ must not panic
 import ./code/number
 import ./code/symbols { encode, place_count }
 import ./listing/aim
+import ./listing/distance
 import ./listing/doubt
 import ./listing/listing
 import ./listing/region
@@ -351,4 +352,67 @@ proof fn turned_list(picture: Photo, twin: Photo) {
   survey.twins_see_alike(picture, twin)
   same_count(one, other, picture, twin)
   listing.turned_listing(one, other, picture, twin, counted(one, picture))
+}
+
+// The aimed read gives a number just when that label is nearer the center than any other, by more
+// than the margin. With no labels listed, it's the single read.
+pub proof fn aim_goes_by_the_list(picture: Photo, number: Number) {
+  claim if read_aimed(picture) returns aimed {
+    if list(picture) returns listed {
+      if listed is :labels(numbered, unread) and not aim.is_empty(numbered, unread) {
+        (aimed == :number(number))
+          == aim.stands_out(number, numbered, unread, listing.view_of(picture))
+      } else {
+        if read(picture) returns single { aimed == single }
+      }
+    }
+  }
+}
+
+// If no label that was read is nearer the center than one that wasn't, there's no number.
+pub proof fn aim_gives_no_neighbor(picture: Photo, pointed_at: UnreadLabel) {
+  spec view = listing.view_of(picture)
+  claim if read_aimed(picture) returns aimed {
+    if list(picture) returns listed {
+      if listed is :labels(numbered, unread) and unread.has(pointed_at) {
+        aimed is :retake(_) or any label in numbered {
+          any outline in label.outlines {
+            distance.from_center(outline, view) < distance.from_center(pointed_at.outline, view)
+          }
+        }
+      }
+    }
+  }
+}
+
+pub proof fn same_aim_upside_down(picture: Photo) {
+  spec twin = picture.upside_down()
+  claim if read_aimed(picture) returns upright {
+    if read_aimed(twin) returns turned { turned == upright }
+  }
+
+  photo.one_twin_is_picked(picture)
+  if twin != picture and read_aimed(picture) returns _ and read_aimed(twin) returns _ {
+    if photo.needs_turning(picture) { turned_aim(picture, twin) } else { turned_aim(twin, picture) }
+  }
+}
+
+proof fn turned_aim(picture: Photo, twin: Photo) {
+  require survey.are_twins(picture, twin),
+    photo.needs_turning(picture),
+    not photo.needs_turning(twin)
+  require read_aimed(picture) returns _, read_aimed(twin) returns _
+
+  claim read_aimed(picture) == read_aimed(twin)
+
+  spec (one, other) = (survey.survey(picture), survey.survey(twin))
+  survey.twins_see_alike(picture, twin)
+  same_count(one, other, picture, twin)
+  spec singles = counted(one, picture)
+  listing.turned_listing(one, other, picture, twin, singles)
+  if listing.make(one, picture, singles) is :labels(numbered, unread)
+      and listing.make(other, twin, singles) is :labels(twins, other_unread) {
+    aim.same_when_turned(numbered, unread, twins, other_unread, picture)
+    if aim.choose(numbered, unread, listing.view_of(picture)) is none { turned_read(picture, twin) }
+  }
 }

@@ -1,6 +1,6 @@
 import arrays
 import random
-import ../code/number { Number, Serial }
+import ../code/number { Serial }
 import ../demo/pgm
 import ../reader/advice { Advice }
 import ../reader/photo { Photo }
@@ -101,12 +101,12 @@ test "pointing anywhere on a strapped label never gives the number next to it" (
 // The rule, a label at a time.
 fn slow_choice(numbered: [ReadLabel], unread: [UnreadLabel], view: View) -> Reading? {
   to_numbered = numbered.map(label => {
-    label.outlines.map(outline => distance.from_center(outline, view)).sorted_by(far => far)[0]
+    label.outlines.map(outline => distance.from_center(outline, view)).sorted()[0]
   })
 
   to_unread = unread.map(label => distance.from_center(label.outline, view))
-  least = try (to_numbered + to_unread).sorted_by(far => far).first()
-  limit = least + F64(if view.width > view.height { view.width } else { view.height }) / 100.0
+  least = try (to_numbered + to_unread).sorted().first()
+  limit = least + 10_000 * if view.width > view.height { view.width } else { view.height }
   for at, label in unread {
     if to_unread[at] <= limit { return :retake(label.advice) }
   }

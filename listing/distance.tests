@@ -1,12 +1,15 @@
 import arrays
 import random
+import ../reader/layer { max_side }
 import ../reader/vector { Vector }
 
 // Its center is at (50, 40).
 const frame = View { width: 100, height: 80 }
 
+// In pixels.
 fn distance_to(corners: [(Int, Int); 4], view: View = frame) -> F64 {
-  from_center(Outline { corners: arrays.map(corners, ((x, y)) => Point { x, y }) }, view)
+  outline = Outline { corners: arrays.map(corners, ((x, y)) => Point { x, y }) }
+  F64(from_center(outline, view)) / F64(one_pixel)
 }
 
 test "the distance is zero inside an outline or on its rim, whichever way round it goes" {
@@ -36,8 +39,8 @@ test "an outline may be dented, or have no area" {
   expect distance_to([(53, 44); 4]) == 5.0
 }
 
-test "nothing overflows in the largest view" {
-  side = 1 << 56
+test "nothing overflows in the largest photo that's searched" {
+  side = max_side
   expect distance_to([(0, 0), (side, 0), (side, side), (0, side)], View {
     width: side,
     height: side,
