@@ -307,6 +307,34 @@ pub proof fn separate_lines_support_the_list(picture: Photo) {
       }
     }
   }
+
+  // This keeps the search short enough for `stet add`.
+  if list(picture) returns _ and list(picture) is :labels(numbered, _) {
+    spec seen = survey.survey(picture)
+    prove every label in numbered {
+      any one: Sweep {
+        seen.at_depth(picture, one.depth) is some(scaled)
+          and doubt.bears_out(one, label.number)
+          and every place in 0..place_count {
+            one.is_seen_apart(scaled, place, encode(label.number)[place])
+          }
+      }
+    } by {
+      listed_apart(seen, picture, label.number)
+    }
+  }
+}
+
+proof fn listed_apart(seen: Survey, picture: Photo, number: Number) {
+  require any one: Sweep {
+    seen.could_have(one, picture) and doubt.bears_out(one, number)
+  }
+
+  claim any one: Sweep {
+    seen.at_depth(picture, one.depth) is some(scaled)
+      and doubt.bears_out(one, number)
+      and every place in 0..place_count { one.is_seen_apart(scaled, place, encode(number)[place]) }
+  }
 }
 
 // If the single read gives a number, the list has no other.
