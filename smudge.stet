@@ -233,6 +233,8 @@ proof fn same_count(one: Survey, other: Survey, picture: Photo, twin: Photo) {
   if mixes.raise_doubt(numbers, one.sweeps) {
     listing.same_lineup(one, other, picture, twin, numbers)
     spec lineup = listing.lineup(one, picture, numbers)
+
+    // The rest only reads the sweeps, which are the same.
     prove identical(without_mixes(numbers, one, lineup), without_mixes(numbers, other, lineup))
   }
 }
@@ -434,6 +436,8 @@ proof fn turned_aim(picture: Photo, twin: Photo) {
   claim read_aimed(picture) == read_aimed(twin)
 
   spec (one, other) = (survey.survey(picture), survey.survey(twin))
+
+  // Both make their lists from the same sweeps and the same numbers.
   survey.twins_see_alike(picture, twin)
   same_count(one, other, picture, twin)
   spec singles = counted(one, picture)

@@ -32,6 +32,5 @@ pub proof fn same_when_turned(
     identical(label_targets(numbered[at], view), label_targets(twins[at], view))
   }
 
-  prove identical(targets_by_label(numbered, view), targets_by_label(twins, view))
   prove identical(read_targets(numbered, view), read_targets(twins, view))
 }
