@@ -1,4 +1,4 @@
-// Times reading and listing tiny and 12-megapixel photos, and pictures that are made to be slow.
+// Times each call on tiny and 12-megapixel photos, and pictures that are made to be slow.
 
 import random
 import smudge { Number, Photo }
@@ -25,12 +25,14 @@ fn range_of(picture: Photo, call: fn(Photo)) -> Text {
 }
 
 fn time(name: Str, picture: Photo) {
-  var reading = smudge.read(picture), listing = smudge.list(picture)
+  var reading = smudge.read(picture), listing = smudge.list(picture), aimed = reading
   read_times = range_of(picture, shot => { reading = smudge.read(shot) })
   list_times = range_of(picture, shot => { listing = smudge.list(shot) })
+  aim_times = range_of(picture, shot => { aimed = smudge.read_aimed(shot) })
   counts = if listing is :labels(numbered, unread) { (numbered.size, unread.size) } else { (0, 0) }
   Console.print("{name.pad_end(16)} {read_times}  {reading}")
   Console.print("{"".pad_end(16)} {list_times}  lists {counts.0} numbers and {counts.1} unread")
+  Console.print("{"".pad_end(16)} {aim_times}  aimed: {aimed}")
 }
 
 fn doorway(columns: Size, rows: Size) -> Photo {
