@@ -1,4 +1,3 @@
-import arrays
 import random
 import ../code/number { Serial }
 import ../demo/pgm
@@ -122,9 +121,12 @@ fn slow_choice(numbered: [ReadLabel], unread: [UnreadLabel], view: View) -> Read
 test "any photo's answer follows from its list, or is the single read's" (kind: Kind, seed: Int) {
   set_time_limit(120s)
   picture = trials.draw(kind, seed).picture
-  expect smudge.read_aimed(picture) == match smudge.list(picture) {
-    :labels(numbered, unread) => slow_choice(numbered, unread, listing.view_of(picture))
-    :retake(_) => smudge.read(picture)
+  reading = smudge.read_aimed(picture)
+  if smudge.list(picture) is :labels(numbered, unread) {
+    expect reading == slow_choice(numbered, unread, listing.view_of(picture))
+    expect reading != :retake(:several_labels) or numbered.size >= 2
+  } else {
+    expect reading == smudge.read(picture)
   }
 }
 
@@ -134,10 +136,14 @@ const frame = View { width: 800, height: 600 }
 // A square whose left side is `gap` pixels right of the center. Its top is `rise` pixels higher.
 fn beside(gap: Int, rise: Int = 50, view: View = frame) -> Outline {
   (x, y) = (view.width / 2 + gap, view.height / 2 - rise)
+  (right, bottom) = (x + 100, y + 100)
   Outline {
-    corners: arrays.map([(0, 0), (100, 0), (100, 100), (0, 100)], ((right, down)) => {
-      Point { x: x + right, y: y + down }
-    }),
+    corners: [
+      Point { x, y },
+      Point { x: right, y },
+      Point { x: right, y: bottom },
+      Point { x, y: bottom },
+    ],
   }
 }
 

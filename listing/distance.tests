@@ -1,4 +1,3 @@
-import arrays
 import random
 import ../reader/layer { max_side }
 import ../reader/vector { Vector }
@@ -7,9 +6,9 @@ import ../reader/vector { Vector }
 const frame = View { width: 100, height: 80 }
 
 // In pixels.
-fn distance_to(corners: [(Int, Int); 4], view: View = frame) -> F64 {
-  outline = Outline { corners: arrays.map(corners, ((x, y)) => Point { x, y }) }
-  F64(from_center(outline, view)) / F64(one_pixel)
+fn distance_to(corners: [(Int, Int)], view: View = frame) -> F64 {
+  [a, b, c, d] = corners.map(((x, y)) => Point { x, y }) else panic("it needs four corners")
+  F64(from_center(Outline { corners: [a, b, c, d] }, view)) / F64(one_pixel)
 }
 
 test "the distance is zero inside an outline or on its rim, whichever way round it goes" {
@@ -51,7 +50,7 @@ test "nothing overflows in the largest photo that's searched" {
 }
 
 // Adds up the angles that the sides take up, and tries a thousand points along each.
-fn slow_distance(corners: [(Int, Int); 4], view: View) -> F64 {
+fn slow_distance(corners: [(Int, Int)], view: View) -> F64 {
   points = corners.map(((x, y)) => {
     Vector { x: F64(x) - F64(view.width) / 2.0, y: F64(y) - F64(view.height) / 2.0 }
   })
@@ -79,6 +78,5 @@ test "any four corners give the slow way's distance, and just the same upside do
 
   found = distance_to(corners, view)
   expect found.is_near(slow_distance(corners, view), 0.01)
-  expect distance_to(arrays.map(corners, ((x, y)) => (view.width - x, view.height - y)), view)
-    == found
+  expect distance_to(corners.map(((x, y)) => (view.width - x, view.height - y)), view) == found
 }
