@@ -4,7 +4,12 @@
 - **May the aimed read break rule 3, to pick the highest of equally near labels?** Its ticket asks
   for that, but the highest label is the lowest upside down, so the photo would give another parcel's
   number. The ticket doesn't lift rule 3, so the rule is kept: equally near labels with different
-  numbers always say that there's more than one label, whatever their heights.
+  numbers always say that there's more than one label, whatever their heights. If the rule is
+  lifted, which of a label's copies gives its height? The nearest is assumed here.
+- **Does "the label that I'm pointing at" in rule 11 mean its outline?** The aimed read takes it so,
+  since it goes by the list. But a rippled label's outline may be only a band of it, and pointing at
+  the rest can then give a neighbor's number. README.md has the rates. Mending that would change the
+  list's outlines, or the ticket's rule for distance.
 
 ## Rules that must always hold
 1. I never get a number whose check digit is wrong.
@@ -65,10 +70,7 @@
 
 ### The aimed read
 - Rules 1 to 6 hold of it, as they do of the single read.
-- It goes by the list. A label's distance is from the photo's center to its nearest outline, or zero
-  if the center is inside one. The center of an odd side is halfway between two whole points.
-- The margin is a hundredth of the photo's longer side, and isn't rounded. Labels that are at most
-  that much further off than the nearest are equally near.
-- If any of those wasn't read, it gives the advice of the first such in the list. Otherwise it gives
-  their number, or says that there's more than one label if they have different numbers.
-- With no labels listed, its answer is the single read's, even if that's a number.
+- The center of an odd side is halfway between two whole points. Distances are rounded to a
+  millionth of a pixel, and the margin isn't rounded.
+- If the single read gives a number for a label that's listed as not read, the aimed read gives the
+  list's advice.

@@ -81,6 +81,8 @@ It goes by the list, and answers for the nearest label: its number, or its own a
 
 **A label that isn't listed can't be aimed at.** If the one at the center is half hidden, or very small, dim or blurred, the answer is for the nearest that is listed, however far off. That may be a neighbor's number.
 
+A label is also only aimed at by its outline, which may cover just a band of a rippled or smudged one. With the center anywhere on a strapped label that touched a legible one, the neighbor's number was given in none of 5,000 photos. With a long streak too, it was in 4 of 1,000. With ripples of 3 modules, it was in 9 of 100: about 6 for a thin outline, and 3 for none.
+
 ## The demo
     stet build demo/main.stet -o tmp/demo
     tmp/demo                              # draws five poor photos, and reads them
@@ -137,6 +139,12 @@ Of every photo's list:
 - **If `read` gives a number, the list has no other.**
 - **No corner is outside the photo.**
 
+Of every photo's aimed read:
+- **`read_aimed` ends, and never panics,** unless memory runs out.
+- **It gives exactly the same number or advice upside down.**
+- **It gives a listed number just when every other listed label is further off by more than the margin.** With no labels listed, it gives `read`'s answer.
+- **It gives no number if a listed label that wasn't read is at least as near as any that was.** These two rules take the distances as given. Measuring them is only tested.
+
 Of the parts:
 - Every `Number` has a correct check digit, and a slip in one digit is always caught. A number's symbols decode to that number.
 - The vector code gives each tile's exact sums, each halved pixel's mean and each sample's interpolated level. A grid's tiles lie within its rows and columns.
@@ -155,6 +163,8 @@ The proofs stop at what the scan lines saw. A reader that found no stripes in an
 - That a mix is left out of the list when lines run askew from one label into the next.
 - That `read` gives no mix of three or more labels, and doesn't take a lone label for one.
 - That at most 1 label in 200 has a corner out of place, or is listed twice. test/odd_misses.stet counts those in ten harsh kinds of photo.
+- That the aimed read's distances are right, and which advice it gives for listed labels.
+- That a new program can add the package. `stet add` proves it again without the saved proofs, so run slow/add.sh after changing or pruning a proof.
 
 It has only been tried on the photos that it draws and the 21 in test/photos, and never on a real camera's. Those don't have creased labels, or JPEG artifacts. bench/rates.stet draws 200 of each kind, and none gave a wrong number:
 
@@ -207,3 +217,5 @@ bench/speed.stet times tiny and awkward photos. Its slowest, 12 megapixels that 
 Checking for a mix adds under 5% to the average read of one label, in each kind of photo that was timed. But a few rippled or shaken labels in 100 raise a doubt, or over 1 in 10 that are both rippled and steep, and then that read takes as long as a list.
 
 Listing a small photo of one label typically takes 1.3 to 1.7 times as long as reading it, and about twice as long in very dim light. The odd rippled or shaken one takes 3 to 5 times. Forty labels in 12 megapixels take about 5 ms. The time grows with the square of the number of labels, so a sheet of 400 takes 0.2 s, a column of 480 takes 0.5 s, and 3,700 in 107 megapixels take about 30 s.
+
+An aimed read takes about as long as a list.

@@ -63,6 +63,7 @@ pub fn read_aimed(picture: Photo) -> Reading {
   seen = survey.survey(picture)
   singles = counted(seen, picture)
   match listing.make(seen, picture, singles) {
+    // The list should never be empty here, but that isn't proved.
     :labels(numbered, unread) =>
       aim.choose(numbered, unread, listing.view_of(picture)) else read(picture)
     // This is what `read` would say, without a second survey.

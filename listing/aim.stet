@@ -4,9 +4,9 @@ part proofs/aim
 
 import ../code/number { Number }
 import ../reader/advice { Reading }
+import ../reader/photo { Photo }
 import ./distance { Distance, from_center, one_pixel }
 import ./listing { ReadLabel, UnreadLabel }
-import ../reader/photo { Photo }
 import ./region { Outline, View }
 
 pub spec fn are_in_view(numbered: [ReadLabel], unread: [UnreadLabel], view: View) -> Bool {
