@@ -1,11 +1,12 @@
 // Lists photos with many labels: forty that lie apart in 12 megapixels, and a column of 480.
+// It times the list, so test/many_labels.sh runs an optimized build of it.
 
 import parallel
 import random
 import smudge { Number }
-import ../reference/sheets
-import ../reference/trials { Trial }
 import ../sample { Label, Scene }
+import ./sheets
+import ./trials { Trial }
 
 fn forty(seed: Int) -> Trial {
   var rng = random.new(seed)

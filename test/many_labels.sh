@@ -1,0 +1,8 @@
+#!/bin/sh
+# Many labels are listed in good time. A script in Stet isn't optimized, and is 25 times slower.
+set -eu
+built=$(mktemp -d)
+trap 'rm -rf "$built"' EXIT
+
+stet build reference/many_labels.stet -o "$built/many_labels"
+"$built/many_labels"
