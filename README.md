@@ -123,27 +123,33 @@ A photo is crowded if the symbols that one sweep's lines agree on could be put t
 5. Lines may only have read a band of a label, so it follows each symbol's stripes by their look (reader/tracks.stet). The outline goes to the line where most of them end (listing/rims.stet), and entries that come to the same bars are one label.
 
 ## What's proved
-Of every photo:
+A number is *supported* if each of its nine symbols was seen by two scan lines, in one sweep across part of the photo.
+
+Of every photo's single read:
 - **`read` ends, and never panics,** unless memory runs out.
 - **It gives exactly the same number or advice upside down.**
-- **A number is only returned if separate lines support it.** Each of its symbols was read from the gray levels of the photo, or of a smaller copy of it, along two parallel lines that are at least 3.999 pixels apart. That gap is checked for each line, and a line that's too near, or that sticks out of the photo, is left out.
+- **A number is only returned if separate lines support it.** Each symbol was read from the photo, or from a smaller copy of it, along two parallel lines that are at least 3.999 pixels apart. That gap is checked for each line, and a line that's too near, or that sticks out of the photo, is left out.
 - **`:several_labels` is only given if two different numbers are supported.**
-- **If just one number is supported, it's returned, and two give `:several_labels`.** Any other advice means that none is supported. In a crowded photo, this is only proved of supported numbers that one line of their sweep saw whole. Here and in the next rule, a number isn't counted as supported if it's a mix by the rule under Doubt.
-- **Two labels are never blended.** The answer is never a third number that's pieced together from their symbols, whatever else is misread. To get a third number, two lines have to agree on a symbol that's on neither label and completes that number's seal, and neither label may be supported itself (or in a crowded photo, both supported and seen whole).
+- **A supported number is never overlooked.** The answer is that number, or `:several_labels`.
+- **Two labels are never blended.** Their symbols alone never give a third number. That would take two lines that agree on a symbol which neither label has in that place, and it can't happen if either label is supported.
+
+Those last two rules leave out a supported number in two cases: the photo is crowded and no line saw the number whole, or the reader takes it for a mix of three or more labels (see Doubt). It's only tested that the reader tells a mix from a true label, and never returns one or counts it as a second label.
 
 Of every photo's list:
 - **`list` ends, and never panics,** unless memory runs out.
 - **Upside down, it has the same numbers and advice in the same order, and each outline turns exactly.** A photo that's identical upside down just gives the same list.
-- **Separate lines support each listed number,** as above, and one walk along a line saw five of its symbols.
-- **However many labels are in view, no listed number is a mix of theirs, so long as each walk reads truly and stays on one label.** Lines that run from one label into the next are only tested.
+- **Separate lines support each listed number,** as above, and one line saw five of its symbols.
+- **However many labels are in view, no listed number is a mix of theirs, so long as no line misreads a symbol or runs from one label into the next.** Photos in which lines do that are only tested.
 - **If `read` gives a number, the list has no other.**
 - **No corner is outside the photo.**
 
 Of every photo's aimed read:
 - **`read_aimed` ends, and never panics,** unless memory runs out.
 - **It gives exactly the same number or advice upside down.**
-- **It gives a listed number just when every other listed label is further off by more than the margin.** With no labels listed, it gives `read`'s answer.
-- **It gives no number if a listed label that wasn't read is at least as near as any that was.** These two rules take the distances as given. Measuring them is only tested.
+- **It gives a listed number just when that number's outline is clearly the nearest.** Every other entry in the list has to be further from the center, by more than a hundredth of the photo's longer side. With no labels listed, it gives `read`'s answer.
+- **It gives no number if a label that's listed as not read is at least as near as any that was read.**
+
+**It isn't proved that the aimed read's number is on the label that the driver points at.** The list may leave that label out, or put its outline under a neighbor's number, and REVIEWS.md has photos in which it did each. Measuring the distances is only tested too.
 
 Of the parts:
 - Every `Number` has a correct check digit, and a slip in one digit is always caught. A number's symbols decode to that number.
