@@ -56,3 +56,63 @@ The first four are gaps that README.md or NOTES.md names, and the last two follo
 - **May two short copies share an outline across another label?** In a column of 1234567897, a strapped 5550001118 and 1234567897 again, each 20 modules tall, one outline covers all three. Aiming at the middle one gives 1234567897.
 - **Should a covered label stop the aimed read?** Draw 1234567897 at `y: 170.0, turn: 90.0`, and a clean 5550001118 over it at the center. The single read gives 5550001118. The aimed read says that part of the label is hidden, since the covered one's outline runs on underneath.
 - **Should the highest of equally near labels win, as TICKET.md asks?** It doesn't: labels 100 pixels above and below the center give the advice about more than one. That keeps the answer the same upside down, and is the first question in NOTES.md.
+
+## 2027-01-08, a second look
+The code is the same as in the review above, so its bugs and questions still stand. I ran all three calls on over 65,000 more photos that were drawn from known numbers:
+- Undamaged labels close together, each with its own size, angle and slant, and columns of three that spell a fourth.
+- Serials with repeated digits or leading zeros, strapped guards, close-ups, and labels on the photo's rim.
+- What a camera or a printer may add: JPEG loss, sharpening, gamma, overexposure, hard shadows, flicker, lens distortion, double images, speckle, spread ink and creases.
+- Sheets of strapped, rippled or identical labels, up to 48 megapixels, and extreme values in a `Scene`.
+
+Nothing crashed, and the camera's and printer's effects gave no wrong number. slow/add.sh passes.
+
+### Bugs
+Each photo is `sample.draw(scene)`, and I confirmed each with the committed demo.
+
+**1. An undamaged, slanted label is lost when another is near, and both reads give the other's number.** These two are sharp, well lit and wholly in view, and they don't touch. The photo's center is in the middle of the slanted one.
+
+    Scene { width: 1200, height: 1000, labels: [
+      Label { number: Number(123_456_789), module_size: 4.0, turn: -20.0, yaw: 45.0, pitch: 45.0 },
+      Label { number: Number(555_000_111), module_size: 4.0, x: 280.0, y: 230.0 },
+    ] }
+
+- **Right:** the aimed read gives 1234567897, the list has both numbers, and the single read says that there's more than one label. All three calls read the slanted label when it's alone, and README.md gives 100% for slants of up to 50°. NOTES.md says that the list has every legible label, and that two of them ask for a photo of one.
+- **Seen:** the single read and the aimed read both give **5550001118**. The list has only that label.
+- With a yaw and a pitch of 35, and the other label at (80, 370), the single read still gives 5550001118. The list and the aimed read say that part of the slanted label is hidden, though none is.
+- It's common at steep slants. I drew 1,500 photos for each row of this table, with the slanted label at the center and the other facing the camera, turned within 30° of it.
+
+| Slant on both axes | Gap, in modules | Single read gave the neighbor's number | So did the aimed read |
+|-|-|-:|-:|
+| 20° to 30° | under 10 | 0 | 0 |
+| 30° to 35° | under 10 | 1 | 0 |
+| 40° to 50° | under 10 | 226 | 75 |
+| 40° to 50° | 10 to 25 | 68 | 27 |
+| 40° to 50° | 25 to 60 | 3 | 3 |
+
+**2. Three labels with no symbol hidden can give a number that's on none of them.** It's rare, and takes three serials that spell a fourth between them. These are 1234561262, 8647457897 and 3691267540, which the tests use.
+
+    // Whole and rippled, edge to edge. The list and the aimed read give 1234567897.
+    Scene { width: 900, height: 900, labels: [
+      Label { number: Number(369_126_754), x: -79.0, y: -137.0, turn: 330.0, ripple: 3.5 },
+      Label { number: Number(864_745_789), turn: 330.0, ripple: 3.5 },
+      Label { number: Number(123_456_126), x: 81.0, y: 140.0, turn: 330.0, ripple: 3.5 },
+    ] }
+
+    // Flat, sharp and overlapping, with a cut-off label beside them. The single read gives it.
+    slanted = Label { number: Number(864_745_789), module_size: 3.8, turn: 18.0, yaw: -31.0, pitch: -43.0 }
+    Scene { width: 1000, height: 1000, blur: 0.6, noise: 2.0, labels: [
+      Label { ..slanted, number: Number(123_456_126), x: 21.0, y: -65.0 },
+      slanted,
+      Label { ..slanted, number: Number(369_126_754), x: -23.0, y: 72.0 },
+      Label { number: Number(555_000_111), module_size: 3.8, x: -381.0, y: -299.0, turn: 28.0 },
+    ] }
+
+- **Right:** neither photo gives 1234567897, since no label has it. README.md only excuses a mix of labels that are partly hidden, or whose bars look under 15 modules tall. Here each of the three shows both guards and all nine symbols, on bars that look about 17 modules tall or more.
+- **Seen in the first:** the list has **1234567897**, with an outline that runs slantwise across all three labels, and the aimed read returns it. The single read rightly gives advice. That happened in 4 of 6,200 such photos, and in none of 5,000 with ripples of 2.5 or 3 modules.
+- **Seen in the second:** the single read gives **1234567897**, and the list has no number at all. Without the fourth label, the list has all three true numbers, and the single read says that there's more than one label. That was 1 of 1,200 such photos.
+
+### For the owner to decide
+README.md or NOTES.md names the gap behind each of these.
+- **May the single read take most of a minute on a large rippled sheet?** With 1,352 labels in 48 megapixels, at 2.2 pixels a module and ripples of 3, it took 44 s to say that there's more than one label, and the list took 90 s. The same sheet flat took 0.1 s and 5 s. With 338 rippled labels in 12 megapixels, the read took 3.6 s, where the slowest that README.md gives for that size is 100 ms. With 36 it took 0.1 s.
+- **Should the aimed read refuse a lone label that the single read reads?** `Label { number: Number(276_173_590), turn: 87.0, ripple: 3.3 }`, in 640 by 640 with `blur: 0.6, noise: 2.0`, reads as 2761735907, but the aimed read says that part of it is hidden. That happened to 41 of the 1,765 lone labels that were read at ripples of 1 to 3.5 modules.
+- **May the single read pick one of two rippled labels that each read alone?** It did in 10 of 1,500 pairs that lay close together, with ripples of 1 to 3 modules, and so gave no warning of the second parcel.
