@@ -433,3 +433,19 @@ test "in any photo, both calls give only true numbers, and they agree" (kind: Ki
     if reading is :number(only) { expect numbered.all(label => label.number == only) }
   }
 }
+
+const neighbor = Number(555_000_111)
+
+test "a slanted label is read beside one that faces the camera" {
+  set_time_limit(120s)
+  (slant, x, y) = each((45.0, 280.0, 230.0), (35.0, 80.0, 370.0))
+  both = [
+    Label { number: parcel, module_size: 4.0, turn: -20.0, yaw: slant, pitch: slant },
+    Label { number: neighbor, module_size: 4.0, x, y },
+  ].list()
+  picture = sample.draw(Scene { labels: both, width: 1200, height: 1000 })
+  expect numbers_in(picture).map(label => (label.number, label.outlines.size))
+    == [(parcel, 1), (neighbor, 1)]
+  expect smudge.read(picture) == :retake(:several_labels)
+  expect smudge.read_aimed(picture) == :number(parcel)
+}
