@@ -23,14 +23,15 @@ fn Pose.axes(self) -> (Vector, Vector, Vector) {
   (right, unit.quarter_turn().times(pitch.cos()), depth)
 }
 
+pub fn Pose.in_photo(self, point: Vector) -> Vector {
+  (right, down, depth) = @axes()
+  @center.plus(right.times(point.x).plus(down.times(point.y)).times(1.0 / (1.0 + depth.dot(point))))
+}
+
 // Returns the corners of bars that are centered on (x, y).
 pub fn Pose.corners(self, x: F64, y: F64, height: F64) -> List<Vector> {
-  (right, down, depth) = @axes()
   [(-1.0, -1.0), (1.0, -1.0), (1.0, 1.0), (-1.0, 1.0)].map(((end, side)) => {
-    point = Vector { x: x + 61.5 * end, y: y + height / 2.0 * side }
-    @center.plus(
-      right.times(point.x).plus(down.times(point.y)).times(1.0 / (1.0 + depth.dot(point)))
-    )
+    @in_photo(Vector { x: x + 61.5 * end, y: y + height / 2.0 * side })
   })
 }
 

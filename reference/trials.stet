@@ -49,9 +49,9 @@ pub table Kind | is_whole: Bool {
 pub data Truth { number: Number, corners: List<Vector>, module_size: F64 }
 pub data Trial { kind: Kind, picture: Photo, labels: List<Truth> }
 
-fn between(edit rng: Rng, low: F64, high: F64) -> F64 { low + (high - low) * rng.float() }
+pub fn between(edit rng: Rng, low: F64, high: F64) -> F64 { low + (high - low) * rng.float() }
 
-fn within(edit rng: Rng, limit: F64) -> F64 { between(edit rng, -limit, limit) }
+pub fn within(edit rng: Rng, limit: F64) -> F64 { between(edit rng, -limit, limit) }
 
 pub fn draw(kind: Kind, seed: Int) -> Trial {
   var rng = random.new(seed)

@@ -1,0 +1,131 @@
+// Draws a label at the photo's center with others close by, and judges what the driver is told.
+
+import math { pi }
+import random { Rng }
+import ../code/number { Number }
+import ../reader/photo
+import ../reader/vector { Vector }
+import ../sample { Label, Scene }
+import ../smudge
+import ./poses { Pose }
+import ./trials { Trial, between, within }
+
+// How the label at the center lies among the others.
+pub type Kind = slanted
+
+pub type Fault =
+  // A call gave a number that's on no label.
+  | false_number
+  // The aimed read gave the number of a label that isn't at the center.
+  | wrong_parcel
+  // The list or the single read overlooked a label.
+  | missed
+
+pub fn faults_in(kind: Kind, seed: Int) -> List<Fault> {
+  var rng = random.new(seed)
+  (scene, own) = scene_of(kind, edit rng)
+  picture = sample.draw(scene)
+  (single, listed, aimed) = (smudge.read(picture), smudge.list(picture), smudge.read_aimed(picture))
+  in_list = Trial.of(:huddled, scene.labels, picture).faults(listed)
+
+  var found = List<Fault>()
+  is_false = single is :number(number) and not scene.labels.any(label => label.number == number)
+  if is_false or in_list.has(:false_number) { found.push(:false_number) }
+  if aimed is :number(number) and number != own.number { found.push(:wrong_parcel) }
+
+  is_missed = match kind {
+    :slanted => single != :retake(:several_labels) or not in_list.is_empty()
+  }
+
+  if is_missed { found.push(:missed) }
+  found
+}
+
+// Also returns the label whose bars are at the center.
+fn scene_of(kind: Kind, edit rng: Rng) -> (Scene, Label) {
+  serial = 10 + rng.below(999_999_980)
+  var own = Label {
+    number: Number(serial),
+    module_size: between(edit rng, 2.5, 3.2),
+    turn: within(edit rng, 180.0),
+  }
+
+  // Close serials share four symbols.
+  close = serial + [-3, -2, -1, 1, 2, 3][rng.below(6)]
+  var other = Label {
+    ..own,
+    number: Number(if rng.chance(0.5) { close } else { 999_999_999 - serial }),
+  }
+
+  labels: List<Label> = match kind {
+    :slanted => {
+      own = Label {
+        ..own,
+        module_size: own.module_size + 0.8,
+        yaw: steep(edit rng),
+        pitch: steep(edit rng),
+      }
+
+      (other.module_size, other.turn) = (own.module_size, own.turn + within(edit rng, 30.0))
+      [beside([own], other, between(edit rng, 1.0, 10.0), edit rng), own]
+    }
+  }
+
+  (Scene { ..in_view(labels), blur: 0.6, noise: 2.0, seed: serial }, own)
+}
+
+// Returns the smallest scene that shows all of the labels.
+fn in_view(take labels: List<Label>) -> Scene {
+  var width = 0, height = 0
+  for corner in labels.flat_map(paper_of) {
+    width = max(width, (2.0 * corner.x.abs()).to_int() else panic("too wide"))
+    height = max(height, (2.0 * corner.y.abs()).to_int() else panic("too tall"))
+  }
+
+  Scene { labels, width, height }
+}
+
+fn steep(edit rng: Rng) -> F64 { between(edit rng, 40.0, 50.0) * either_way(edit rng) }
+
+fn either_way(edit rng: Rng) -> F64 {
+  if rng.chance(0.5) { 1.0 } else { -1.0 }
+}
+
+// Takes a point in modules from a label's center to pixels from the photo's.
+fn point_on(label: Label, x: F64, y: F64) -> Vector {
+  Pose.of(label, photo.of(0, 0, [])).in_photo(Vector { x, y })
+}
+
+fn moved(label: Label, step: Vector) -> Label {
+  Label { ..label, x: label.x + step.x, y: label.y + step.y }
+}
+
+fn paper_of(label: Label) -> List<Vector> {
+  [(-69.5, -26.0), (69.5, -26.0), (69.5, 26.0), (-69.5, 26.0)].map(
+    ((x, y)) => point_on(label, x, y)
+  )
+}
+
+// Slides a label in any direction, until its paper is `gap` modules clear of the others'.
+fn beside(others: [Label], label: Label, gap: F64, edit rng: Rng) -> Label {
+  (turn, needed) = (within(edit rng, pi), gap * label.module_size)
+  var placed = label
+  while others.any(other => max(clearance(other, placed), clearance(placed, other)) < needed) {
+    placed = moved(placed, Vector { x: turn.cos(), y: turn.sin() })
+  }
+
+  placed
+}
+
+// How many pixels all of the other's paper is beyond one side of this one's.
+fn clearance(label: Label, other: Label) -> F64 {
+  (own, corners) = (paper_of(label), paper_of(other))
+  var most = -F64.infinity()
+  for at, start in own {
+    outward = start.minus(own[(at + 1) % 4]).quarter_turn()
+    beyond = corners.map(corner => corner.minus(start).dot(outward) / outward.length())
+    most = max(most, beyond.sorted()[0])
+  }
+
+  most
+}
