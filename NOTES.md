@@ -29,6 +29,8 @@
 ## Other rules
 - In the single read, two or more legible labels, however many, ask for a photo of one. If only one
   can be read, its number is returned.
+- A slanted label that reads alone is also listed, and counts in the single read, beside one that
+  faces the camera. At 40° to 50° on both axes, with gaps of 1 to 10 modules, 1 pair in 100 may miss.
 - A mix isn't a second label. Once the single read has dropped one, it also counts the list's numbers
   that its own lines support, so a column of legible labels still asks for a photo of one.
 - Doubt alone isn't a second label, and doesn't cancel a number that was plainly read.

@@ -102,7 +102,7 @@ Widths are in modules, and bars and spaces take turns. A label is the stripes `5
 
 ## How it reads
 1. It measures which way the edges face in each tile of 16 by 16 pixels, in the photo and in each halving of it (reader/tiles.stet, and with SIMD reader/tensors.stet). Tiles that agree are joined into areas.
-2. It sweeps each area with scan lines that follow its slant, and filters them for bar edges (reader/sweep.stet and reader/lines.stet, and with SIMD reader/levels.stet and reader/edges.stet). A tape or a shadow's edge that runs along the bars joins a label's area and gives it a false slant, so such an area is swept straight across too (reader/plans.stet).
+2. It sweeps each area with scan lines that follow its slant, and filters them for bar edges (reader/sweep.stet and reader/lines.stet, and with SIMD reader/levels.stet and reader/edges.stet). A tape or a shadow's edge that runs along the bars joins a label's area and gives it a false slant, so such an area is swept straight across too (reader/plans.stet). Another label can do the same, so an area that's bent or forked is also cut into pieces, and each that could be a label is swept at its own slant (reader/pieces.stet).
 3. From each guard that a line crosses, it matches bar widths to symbols, and steps over any that are smudged (reader/ballots.stet).
 4. It pools the lines' votes for each symbol, so no one line has to be whole (reader/votes.stet). A number is *supported* if two lines of one sweep saw each of its nine symbols.
 5. If the photo is *crowded*, it only follows leads (reader/leads.stet). See below.
@@ -160,7 +160,7 @@ The proofs stop at what the scan lines saw. A reader that found no stripes in an
 
 ## What's only tested
 - That labels are found and read at all, even clean ones, and that stripes give the right symbols. A label that isn't found isn't counted, so if there's another in view, that one's number is returned. reference/backdrops.stet draws the tapes, shadows and mats that make one hard to find.
-- That putting the bands of tiles and of the smaller scales together, joining tiles, finding edges and matching symbols give exactly what the plain reader does, and that one line leaves no trace in the buffers for the next. The two readers share the code that lays lines, lists labels, raises doubt and chooses advice, which has tests of its own.
+- That putting the bands of tiles and of the smaller scales together, joining tiles, finding edges and matching symbols give exactly what the plain reader does, and that one line leaves no trace in the buffers for the next. The two readers share the code that measures and cuts areas, lays lines, lists labels, raises doubt and chooses advice, which has tests of its own.
 - That a crowded photo's label is read when no line saw all of it, and that a number which is only pieced together from its doubtful symbols isn't. The chance of a false number is an estimate.
 - That the checks on scan lines never leave one out, and that the gap is measured rightly.
 - That the built reader sees and answers as the plain one does on 1, 2, 3 and 8 cores, with and without AVX-512 where the machine has it. test/any_machine.sh tries 87 hard or awkward photos, both ways up.

@@ -189,8 +189,9 @@ inline fn with_row(bits: u64, row: u64, y: Int) -> u64 {
   bits | ((row & ((1 << reach) - 1)) << (8 * y))
 }
 
-pub fn find(grid: Grid) -> List<Area> {
-  var unclaimed = Unclaimed.of(grid), areas = List<Area>(), members = List<Int>()
+// Returns the tiles of each area.
+pub fn find(grid: Grid) -> List<List<Tile>> {
+  var unclaimed = Unclaimed.of(grid), groups = List<List<Tile>>(), members = List<Int>()
   stride = unclaimed.stride
   for seed, first in grid.striped {
     invariant unclaimed.is_for(grid)
@@ -231,14 +232,15 @@ pub fn find(grid: Grid) -> List<Area> {
       total = total.plus(joined)
     }
 
-    if members.size >= min_tiles {
-      angle = total.y.atan2(total.x) / 2.0
-      centers = members.map(at => center_of(grid.striped[at]))
-      areas.push(Area { centers, across: Vector { x: angle.cos(), y: angle.sin() } })
-    }
+    if members.size >= min_tiles { groups.push(members.map(at => grid.striped[at])) }
   }
 
-  areas
+  groups
+}
+
+pub fn Area.of(group: [Tile]) -> Area {
+  angle = group.sum(tile => tile.facing.y).atan2(group.sum(tile => tile.facing.x)) / 2.0
+  Area { centers: group.map(center_of), across: Vector { x: angle.cos(), y: angle.sin() } }
 }
 
 fn center_of(tile: Tile) -> Vector {

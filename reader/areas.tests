@@ -8,8 +8,8 @@ const label = Label { number: Number(123_456_789), module_size: 2.0 }
 fn areas_in(scene: Scene) -> List<Area> {
   picture = sample.draw(scene)
   found = find(tiles.measure(Layer.of(picture)).grid(false))
-  expect found == plain.areas_in(picture)
-  found
+  expect found == plain.groups_in(picture)
+  found.map(group => Area.of(group))
 }
 
 fn largest_area(seen: Label) -> Area {

@@ -7,8 +7,7 @@ fn is_swept_twice(columns: Size, rows: Size, shear: F64) -> Bool {
     Vector { x, y: 16.0 * F64(at / columns) + shear * x }
   })
 
-  area = Area { centers, across: Vector { x: 1.0, y: 0.0 } }
-  could_miss_label(area, area.shear())
+  could_miss_label(Plan.along(Area { centers, across: Vector { x: 1.0, y: 0.0 } }))
 }
 
 test "an area that's shaped like a label is swept once, unless it's steeply sheared" {

@@ -15,8 +15,10 @@ import ../reader/lines { Line }
 import ../reader/look { Look }
 import ../reader/mixes { Lineup }
 import ../reader/photo { Photo }
+import ../reader/pieces
 import ../reader/survey { Description }
 import ../reader/sweep { Sighting }
+import ../reader/tiles { Tile }
 import ../reader/vector { Vector }
 
 pub fn read(picture: Photo) -> Reading {
@@ -72,8 +74,8 @@ pub fn describe(original: Photo) -> Description {
   var picture = if turned.pixels < original.pixels { turned } else { original }
   var sightings = List<Sighting>(), scale = 1.0
   while min(picture.width, picture.height) >= 18 {
-    for area in areas_in(picture) {
-      for shear in shears_of(area) {
+    for group in groups_in(picture) {
+      for (area, shear) in plans_for(group) {
         glimpse = probe(picture, area, shear, scale) else continue
         size = F64(area.centers.size) * (16.0 * scale).powi(2)
         sightings.push(Sighting { ballots: scan(picture, area, shear), look: glimpse, size })
@@ -89,10 +91,30 @@ pub fn describe(original: Photo) -> Description {
   }
 }
 
+fn plans_for(group: [Tile]) -> List<(Area, F64)> {
+  whole = Area.of(group)
+  var found = shears_of(whole).map(shear => (whole, shear))
+  steps = shears_of(whole).map(shear => whole.across.plus(whole.across.quarter_turn().times(shear)))
+  for piece in pieces.of(group) {
+    area = Area.of(piece)
+    shears = steps.map(step => step.dot(area.across.quarter_turn()) / step.dot(area.across))
+    is_swept = shears.any(shear => shear.is_near(area.shear(), 0.1))
+    if area.length() > 150.0 and height_of(area) < 0.9 * area.length() and not is_swept {
+      found.push((area, area.shear()))
+    }
+  }
+
+  found
+}
+
+fn height_of(area: Area) -> F64 {
+  (top, bottom) = area.extent(area.across.quarter_turn().plus(area.across.times(-area.shear())))
+  bottom - top
+}
+
 fn shears_of(area: Area) -> List<F64> {
   shear = area.shear()
-  (top, bottom) = area.extent(area.across.quarter_turn().plus(area.across.times(-shear)))
-  limit = if bottom - top > 0.5 * area.length() { 0.1 } else { 0.4 }
+  limit = if height_of(area) > 0.5 * area.length() { 0.1 } else { 0.4 }
   if area.length() > 150.0 and shear.abs() > limit { [0.0, shear] } else { [shear] }
 }
 
@@ -184,9 +206,10 @@ pub fn facing(tile: Tensor) -> Vector? {
   doubled.times(1.0 / doubled.length())
 }
 
-pub fn areas_in(picture: Photo) -> List<Area> {
+pub fn groups_in(picture: Photo) -> List<List<Tile>> {
   (columns, rows) = ((picture.width - 2) / 16, (picture.height - 2) / 16)
-  var unclaimed = tensors_of(picture).map(facing), found = List<Area>()
+  facings = tensors_of(picture).map(facing)
+  var unclaimed = copy facings, found = List<List<Tile>>()
   for seed in 0..unclaimed.size {
     var total = unclaimed[seed].take() else continue
     var members: List<(Int, Int)> = [(seed % columns, seed / columns)], next = 0
@@ -207,9 +230,9 @@ pub fn areas_in(picture: Photo) -> List<Area> {
     }
 
     if members.size >= 6 {
-      angle = total.y.atan2(total.x) / 2.0
-      centers = members.map(((x, y)) => Vector { x: F64(16 * x + 8), y: F64(16 * y + 8) })
-      found.push(Area { centers, across: Vector { x: angle.cos(), y: angle.sin() } })
+      found.push(members.filter_map(((x, y)) => {
+        Tile { column: u32(x), row: u32(y), facing: try facings[y * columns + x] }
+      }))
     }
   }
 
