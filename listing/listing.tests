@@ -4,6 +4,7 @@ import ../reference/sheets
 import ../reference/trials { Fault, Kind, Truth }
 import ../sample { Label, Scene, Smudge }
 import ../smudge
+import ./distance
 import ./region { Point }
 
 const parcel = Number(123_456_789)
@@ -449,4 +450,46 @@ test "a slanted label is read beside one that faces the camera" {
     == [(parcel, 1), (neighbor, 1)]
   expect smudge.read(picture) == :retake(:several_labels)
   expect smudge.read_aimed(picture) == :number(parcel)
+}
+
+fn strap_at(x: F64, width: F64) -> List<Smudge> {
+  [Smudge { x, length: 400.0, width, turn: 90.0, shade: 0.1 }]
+}
+
+// Checks that the list has this number, and then one hidden label at the center. Returns the
+// number's outlines.
+fn check_hidden_beside(number: Number, picture: Photo) -> List<Outline> {
+  (numbered, others) = listed(picture)
+  expect numbered.map(label => label.number) == [number]
+  expect others.map(label => label.advice) == [:obscured]
+  expect distance.from_center(others[0].outline, view_of(picture)) == 0
+  expect smudge.read_aimed(picture) == :retake(:obscured)
+  expect smudge.read(picture) == :number(number)
+  numbered[0].outlines
+}
+
+fn edge_to_edge(upper: Label, lower: Number, blur: F64) -> Photo {
+  both = [Label { ..upper, turn: 5.0 }, Label { number: lower, x: -14.0, y: 155.0, turn: 5.0 }]
+  sample.draw(Scene { labels: both.list(), width: 640, height: 640, blur })
+}
+
+test "a strapped label has its own entry, edge to edge with a legible one" {
+  (upper, lower) =
+    (Label { number: Number(942_965_836), smudges: strap_at(29.0, 6.0) }, Number(942_965_838))
+  expect check_hidden_beside(lower, edge_to_edge(upper, lower, 0.6)).size == 1
+}
+
+test "a strapped label has its own entry, stuck over an old one" {
+  (under, serial, x) = each(
+    (Label { number: Number(21_533_178), x: -10.0, y: 35.0 }, 924_553_016, -5.0),
+    (Label { number: parcel, module_size: 4.0 }, 555_000_111, 0.0),
+  )
+  both = [under, Label { number: Number(serial), smudges: strap_at(x, 8.0) }].list()
+  expect check_hidden_beside(under.number, sample.draw(Scene { labels: both })).size == 1
+}
+
+const short: [u8] = embed "../test/photos/short.pgm"
+
+test "a strapped label has its own entry, between two short copies of another" {
+  expect check_hidden_beside(parcel, pgm.decode(short)).size <= 2
 }
