@@ -3,15 +3,15 @@
 import math { pi }
 import random { Rng }
 import ../code/number { Number }
-import ../reader/photo
+import ../reader/photo { Photo }
 import ../reader/vector { Vector }
-import ../sample { Label, Scene }
-import ../smudge
+import ../sample { Label, Scene, Smudge }
+import ../smudge { Listing }
 import ./poses { Pose }
 import ./trials { Trial, between, within }
 
-// How the label at the center lies among the others.
-pub type Kind = slanted
+// How the label at the center lies among the others. It's strapped unless it's slanted.
+pub type Kind = slanted | touching | stuck_over | stuck_under | on_larger | between_copies
 
 pub type Fault =
   // A call gave a number that's on no label.
@@ -35,10 +35,21 @@ pub fn faults_in(kind: Kind, seed: Int) -> List<Fault> {
 
   is_missed = match kind {
     :slanted => single != :retake(:several_labels) or not in_list.is_empty()
+    else => not has_own_entry(own.number, listed, picture)
   }
 
   if is_missed { found.push(:missed) }
   found
+}
+
+// Whether an outline at the center has this number, or none.
+fn has_own_entry(number: Number, listed: Listing, picture: Photo) -> Bool {
+  :labels(numbered, unread) = listed else return false
+  own = numbered.filter(label => label.number == number).flat_map(label => label.outlines)
+  center = Vector { x: F64(picture.width) / 2.0, y: F64(picture.height) / 2.0 }
+  (own + unread.map(label => label.outline)).any(
+    outline => trials.surrounds(trials.points_of(outline), center)
+  )
 }
 
 // Also returns the label whose bars are at the center.
@@ -57,6 +68,10 @@ fn scene_of(kind: Kind, edit rng: Rng) -> (Scene, Label) {
     number: Number(if rng.chance(0.5) { close } else { 999_999_999 - serial }),
   }
 
+  if kind is not :slanted { own.smudges = [strap(edit rng)] }
+
+  // This is the point on it that the camera is aimed at.
+  var aim = Vector { x: within(edit rng, 55.0), y: within(edit rng, 18.0) }
   labels: List<Label> = match kind {
     :slanted => {
       own = Label {
@@ -69,9 +84,34 @@ fn scene_of(kind: Kind, edit rng: Rng) -> (Scene, Label) {
       (other.module_size, other.turn) = (own.module_size, own.turn + within(edit rng, 30.0))
       [beside([own], other, between(edit rng, 1.0, 10.0), edit rng), own]
     }
+    :touching => [
+      moved(other, point_on(own, within(edit rng, 3.0), 52.0 * either_way(edit rng))),
+      own,
+    ]
+    :stuck_over => {
+      other.turn += within(edit rng, 5.0)
+      down = between(edit rng, 10.0, 44.0) * either_way(edit rng)
+      [moved(other, point_on(own, within(edit rng, 12.0), down)), own]
+    }
+    :stuck_under => {
+      aim.y = -17.0
+      [own, moved(other, point_on(own, within(edit rng, 12.0), between(edit rng, 16.0, 44.0)))]
+    }
+    :on_larger => {
+      other.module_size *= between(edit rng, 1.3, 2.0)
+      other.turn += within(edit rng, 10.0)
+      [moved(other, point_on(own, within(edit rng, 10.0), within(edit rng, 10.0))), own]
+    }
+    :between_copies => {
+      aim.y = -14.0
+      step = point_on(own, 0.0, between(edit rng, 20.0, 30.0))
+      blank = Label { ..other, smudges: [Smudge { length: 900.0, width: 900.0, shade: 0.55 }] }
+      [moved(other, step.times(-1.0)), own, moved(other, step), moved(blank, step.times(2.0))]
+    }
   }
 
-  (Scene { ..in_view(labels), blur: 0.6, noise: 2.0, seed: serial }, own)
+  centered = labels.map(label => moved(label, point_on(own, aim.x, aim.y).times(-1.0)))
+  (Scene { ..in_view(centered), blur: 0.6, noise: 2.0, seed: serial }, own)
 }
 
 // Returns the smallest scene that shows all of the labels.
@@ -83,6 +123,11 @@ fn in_view(take labels: List<Label>) -> Scene {
   }
 
   Scene { labels, width, height }
+}
+
+fn strap(edit rng: Rng) -> Smudge {
+  (x, width) = (within(edit rng, 42.0), between(edit rng, 6.0, 20.0))
+  Smudge { x, length: 400.0, width, turn: 90.0, shade: 0.1 }
 }
 
 fn steep(edit rng: Rng) -> F64 { between(edit rng, 40.0, 50.0) * either_way(edit rng) }

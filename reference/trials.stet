@@ -302,15 +302,20 @@ fn stripes(kind: Kind, edit rng: Rng) -> Photo {
     .shoot(photo.of(row.size, height, row.repeat(height)), gray(800), edit rng)
 }
 
-fn points_of(outline: Outline) -> List<Vector> {
+pub fn points_of(outline: Outline) -> List<Vector> {
   outline.corners.map(corner => Vector { x: F64(corner.x), y: F64(corner.y) })
 }
 
 pub fn Truth.has_center_of(self, outline: Outline) -> Bool {
   points = points_of(outline)
   center = Vector { x: points.sum(point => point.x) / 4.0, y: points.sum(point => point.y) / 4.0 }
+  surrounds(@corners, center)
+}
+
+// The four corners go clockwise.
+pub fn surrounds(corners: [Vector], point: Vector) -> Bool {
   [0, 1, 2, 3].all(at => {
-    @corners[(at + 1) % 4].minus(@corners[at]).quarter_turn().dot(center.minus(@corners[at])) > 0.0
+    corners[(at + 1) % 4].minus(corners[at]).quarter_turn().dot(point.minus(corners[at])) > 0.0
   })
 }
 
