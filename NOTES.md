@@ -59,6 +59,8 @@
   label never has two. No corner is outside the photo.
 - A label that wasn't read follows the numbers, with an outline and its own advice, if separate
   lines saw a guard and five of its symbols. A dim or blurred one may go unlisted.
+- A flat, sharp label that shows that much has its own entry, even if it touches another, is stuck
+  over it or lies inside its outline. 1 in 100 may miss that.
 - A whole, flat label that's read has each corner within 6 modules, even in dim light, noise or
   shake. In any one kind of photo, 1 label in 200 may miss that, and 1 in 200 may be listed twice.
 - A number that may be pieced together from its neighbors is left out, by README.md's rule. Such a
@@ -66,7 +68,8 @@
 - A damaged copy of a label that was read gets an outline under that number if one sweep crossed
   both and saw five of its symbols. Otherwise it's a label that wasn't read.
 - A cut-off label's outline stops at the photo's rim. A damaged one's may cover only a band of it.
-- Two short copies in line that could be one label with a band across it share an outline.
+- Two short copies in line that could be one label with a band across it share an outline, and a
+  label between them has its own entry.
 - A number's copies print on one line.
 - With nothing to list, the advice is the single read's, wherever that finds no number.
 

@@ -118,7 +118,7 @@ A photo is crowded if the symbols that one sweep's lines agree on could be put t
 ### How it lists
 1. It sorts each sweep's ballots into stacks that line up along the bars (listing/stacks.stet). If the lines run askew over a column of labels, it also regroups them by row (listing/rows.stet).
 2. It divides each stack into patches of neighboring lines that agree, with one guess at each patch's number (listing/patches.stet). The places of a patch's symbols give its label's pose and outline (listing/frame.stet and listing/region.stet).
-3. It checks each guess (listing/doubt.stet), joins the patches of one label (listing/labels.stet), and looks closely at those with no number (listing/unread.stet and listing/likeness.stet).
+3. It checks each guess (listing/doubt.stet), joins the patches of one label (listing/labels.stet), and looks closely at those with no number (listing/unread.stet and listing/likeness.stet). One that plainly shows five symbols on bars of its own is a label, even inside another's outline (listing/apart.stet).
 4. A label whose lines were sparse or askew gets a sweep of its own (listing/closeups.stet), and those steps are repeated once.
 5. Lines may only have read a band of a label, so it follows each symbol's stripes by their look (reader/tracks.stet). The outline goes to the line where most of them end (listing/rims.stet), and entries that come to the same bars are one label.
 

@@ -12,6 +12,11 @@ pub fn modules_to(place: Place) -> F64 {
   F64(head_guard.sum()) + (F64(place) + 0.5) * F64(symbol_modules)
 }
 
+// Returns the symbol's place that's `x` modules from there, if there is one.
+pub fn place_at(x: F64) -> Place? {
+  ((x - F64(head_guard.sum())) / F64(symbol_modules)).floor().to_int(0, place_count - 1)
+}
+
 // A flat label as a camera sees it. On the label, x is in modules from the outside of the head
 // guard, and y is along the bars. A photo doesn't show how far a label leans, so y is in modules of
 // the size that they seem to have across the bars.

@@ -3,6 +3,7 @@
 
 import ../code/symbols { place_count }
 import ../reader/leads { min_symbols }
+import ./apart { stands_apart }
 import ./patches { Patch }
 import ./region { Region }
 import ./stacks { Partial, compare, known_count }
@@ -25,7 +26,9 @@ pub fn gather(all: [Patch]) -> List<Patch> {
 
     // A small label with a number of its own may lie on a large one.
     is_accounted_for = lies_on(patch, found, label => {
-      label.number is not none and (patch.number is none or patch.number == label.number)
+      label.number is not none
+        and (patch.number == label.number
+          or patch.number is none and not stands_apart(patch, label))
     })
 
     if not is_accounted_for and not add_to_any(edit found, patch, all) { found.push(patch) }
@@ -77,7 +80,9 @@ pub fn without_repeats(take found: List<Patch>) -> List<Patch> {
 
   var kept = List<Patch>()
   for patch in take found {
-    if not kept.any(label => repeats(patch, label)) { kept.push(patch) }
+    if not kept.any(label => repeats(patch, label) and not stands_apart(patch, label)) {
+      kept.push(patch)
+    }
   }
 
   kept
@@ -121,9 +126,14 @@ pub fn all_in_view(found: [Patch], surveyed: [Patch]) -> List<Partial> {
 // Whether a third of the patch is on the chosen labels.
 fn lies_on(patch: Patch, found: [Patch], is_chosen: fn(Patch) -> Bool) -> Bool {
   points = patch.region.some_points()
-  covered =
-    points.count(point => found.any(label => label.region.covers(point) and is_chosen(label)))
-  3 * covered >= points.size
+  var uncovered = copy points
+  for label in found {
+    if uncovered.any(point => label.region.covers(point)) and is_chosen(label) {
+      uncovered.retain(point => not label.region.covers(point))
+    }
+  }
+
+  3 * uncovered.size <= 2 * points.size
 }
 
 // Returns whether it was part of the nearest label that it fits.
@@ -133,7 +143,9 @@ fn add_to_any(edit found: List<Patch>, patch: Patch, all: [Patch]) -> Bool {
   var nearest: Size? = none, least = F64.infinity()
   for at, label in found {
     distance = label.region.middle().minus(patch.region.middle()).length()
-    if distance < least and fits(label, patch) { (nearest, least) = (at, distance) }
+    if distance < least and fits(label, patch) and not stands_apart(patch, label) {
+      (nearest, least) = (at, distance)
+    }
   }
 
   at = nearest else return false
@@ -161,7 +173,10 @@ fn add_to(edit label: Patch, patch: Patch, is_new_ground: Bool, all: [Patch]) ->
   if not is_inside and all.any(other => lies_between(other, label, patch)) { return false }
 
   (same, different) = compare(label.symbols, patch.symbols)
-  adds_symbols = same + different < known_count(patch.symbols)
+
+  // What a plain, steady label lacks is hidden, so a scrap that has it has strayed onto a neighbor.
+  is_complete = label.is_steady and label.is_plain()
+  adds_symbols = not is_complete and same + different < known_count(patch.symbols)
   if adds_symbols or is_new_ground and same >= min_symbols {
     label.region =
       label.region.joined(patch.region) else return label.region.could_reach(patch.region.middle())
@@ -185,10 +200,12 @@ fn lies_between(other: Patch, label: Patch, patch: Patch) -> Bool {
 }
 
 fn is_scrap(patch: Patch, kept: [Patch]) -> Bool {
-  lies_on(patch, kept, _ => true) or kept.any(label => {
+  lies_on(patch, kept, label => not stands_apart(patch, label)) or kept.any(label => {
     is_near = label.region.could_reach(patch.region.middle())
       or patch.region.could_reach(label.region.middle())
-    is_near and (not plainly_differ(label, patch) or label.is_garbled and not patch.is_sealed())
+    is_near
+      and (not plainly_differ(label, patch) or label.is_garbled and not patch.is_sealed())
+      and not stands_apart(patch, label)
   })
 }
 

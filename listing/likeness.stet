@@ -5,21 +5,21 @@ import ../code/stripes { head_guard, label_modules, patterns, tail_guard }
 import ../reader/edges { EdgeFinder, Filter }
 import ../reader/interpolate { Level }
 import ./frame { modules_to }
-import ./stacks { Crossing, known_count }
+import ./stacks { Crossing }
 
 // The share of the levels' variance that a part's true pattern has to explain. At 0.85, print
 // passes in one photo in 50. At 0.93, one dim label in ten fails.
 const min_likeness = 0.89
 
-// Whether a guard and most of the crossing's symbols look as they're printed.
-pub fn is_like_label(crossing: Crossing, levels: [Level]) -> Bool {
+// Whether a guard and this many of the crossing's symbols look as they're printed.
+pub fn is_like_label(crossing: Crossing, levels: [Level], needed: Int) -> Bool {
   require levels.size <= 1 << 30
 
   var finder = EdgeFinder()
   for filter in Filter.all {
     finder.run(levels, filter)
     scan = Scan { levels, edges: finder.edges(), module_size: crossing.module_size }
-    if scan.shows_guard_of(crossing) and scan.shows_symbols_of(crossing) { return true }
+    if scan.shows_guard_of(crossing) and scan.count_shown(crossing) >= needed { return true }
   }
 
   false
@@ -38,7 +38,7 @@ fn Scan.shows_guard_of(self, crossing: Crossing) -> Bool {
     or @shows(tail_widths, F64(crossing.ballot.samples[last]) + to_tail * @module_size)
 }
 
-fn Scan.shows_symbols_of(self, crossing: Crossing) -> Bool {
+fn Scan.count_shown(self, crossing: Crossing) -> Int {
   var count = 0
   for place, seen in crossing.ballot.symbols {
     if seen is some(symbol) and @shows(patterns[symbol], F64(crossing.ballot.samples[place])) {
@@ -46,7 +46,7 @@ fn Scan.shows_symbols_of(self, crossing: Crossing) -> Bool {
     }
   }
 
-  2 * count >= known_count(crossing.ballot.symbols)
+  count
 }
 
 // A part may be this many modules from where it's expected, and this much wider or narrower.

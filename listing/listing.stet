@@ -19,7 +19,7 @@ import ./labels
 import ./patches { Patch }
 import ./region { Outline, Region, View }
 import ./rims { Route }
-import ./unread
+import ./unread { Verdict }
 
 // It has an outline for each copy of the label that's in view.
 pub data ReadLabel { number: Number, outlines: List<Outline> }
@@ -233,7 +233,7 @@ fn has_two(numbers: [Number]) -> Bool {
   numbers.first() is some(first) and numbers.any(other => other != first)
 }
 
-fn explain_all(all: [Patch], seen: Survey, picture: Photo) -> List<Advice?> {
+fn explain_all(all: [Patch], seen: Survey, picture: Photo) -> List<Verdict?> {
   proved require seen.is_of(picture)
 
   claim result.size == all.size
@@ -244,7 +244,7 @@ fn explain_all(all: [Patch], seen: Survey, picture: Photo) -> List<Advice?> {
   all.map(patch => explain(patch, seen, picture))
 }
 
-fn explain(patch: Patch, seen: Survey, picture: Photo) -> Advice? {
+fn explain(patch: Patch, seen: Survey, picture: Photo) -> Verdict? {
   proved require seen.is_of(picture)
 
   if patch.number is not none { return none }
@@ -263,13 +263,18 @@ fn profiles_of(patch: Patch, seen: Survey, picture: Photo) -> List<Profile?> {
   patch.witnesses.map(witness => seen.profile(picture, witness.0, witness.1.ballot.line))
 }
 
-// Gives each patch its advice, and leaves out those with neither that nor a number.
-fn advised(take all: List<Patch>, reasons: [Advice?]) -> List<Patch> {
-  require reasons.size == all.size
+// Gives each patch its verdict, and leaves out those with neither that nor a number.
+fn advised(take all: List<Patch>, verdicts: [Verdict?]) -> List<Patch> {
+  require verdicts.size == all.size
 
   claim labels.adds_no_number(old all, result)
 
-  for at, why in reasons { all[at].advice = why }
+  for at, verdict in verdicts {
+    found = verdict else continue
+    all[at].advice = found.advice
+    if not found.is_sharp { all[at].shown = [none; place_count] }
+  }
+
   all.retain(patch => patch.number is not none or patch.advice is not none)
   all
 }

@@ -416,7 +416,7 @@ test "a mix doesn't count as a second label, but its number is read if it has a 
 test "a lone label keeps its answer, even where the list loses it to ripples" {
   set_time_limit(120s)
   (seed, is_lost) =
-    each((5, true), (10, true), (189, true), (43, false), (699, false), (2912, false))
+    each((5, true), (10, true), (211, true), (43, false), (699, false), (2912, false))
   trial = trials.draw(:crumpled, seed)
   expect smudge.read(trial.picture) == :number(trial.labels[0].number)
   expect listed(trial.picture).0.is_empty() == is_lost

@@ -5,6 +5,7 @@ import ../code/number { Number }
 import ../code/symbols { Place, Symbol, Symbols, decode, encode, place_count, symbol_count }
 import ../reader/advice { Advice }
 import ../reader/leads { min_symbols }
+import ../reader/lines { Line }
 import ../reader/sweep { Sweep }
 import ./frame { Spot }
 import ./region { Region }
@@ -17,6 +18,8 @@ pub data Patch {
   number: Number?,
   // That number's symbols, or else those that two of its lines saw.
   symbols: Partial,
+  // Those of them that it shows plainly, over most of its height.
+  shown: Partial,
   region: Region,
   // Whether each of that number's symbols fails to lie beside the one before.
   steps: [Bool; place_count],
@@ -92,7 +95,7 @@ fn divide(
         continue
       }
 
-      members = grow(stack, seed, symbols, edit is_taken)
+      members = grow(stack, seed, symbols, swept.lines, edit is_taken)
       if Patch.of(members, symbols, scanned, swept, index) is some(patch) { all.push(patch) }
     }
   }
@@ -108,6 +111,9 @@ pub fn spelling(number: Number) -> Partial {
 
 // Whether its symbols spell a number, even one that can't be listed.
 pub fn Patch.is_sealed(self) -> Bool { number_of(@symbols) is not none }
+
+// Whether it plainly shows more symbols than any two labels share.
+pub fn Patch.is_plain(self) -> Bool { known_count(@shown) >= min_symbols }
 
 fn number_of(symbols: Partial) -> Number? {
   var whole: Symbols = [0; place_count]
@@ -152,7 +158,13 @@ fn commonest(crossings: [Crossing]) -> Partial {
 const max_band_gap = 5.0
 
 // Takes the crossings to each side of the seed that have these symbols, as far as the first gap.
-fn grow(stack: [Crossing], seed: Size, symbols: Partial, edit is_taken: [Bool]) -> List<Crossing> {
+fn grow(
+  stack: [Crossing],
+  seed: Size,
+  symbols: Partial,
+  lines: [Line],
+  edit is_taken: [Bool],
+) -> List<Crossing> {
   require seed < stack.size, is_taken.size == stack.size
 
   var members: List<Crossing> = [stack[seed]]
@@ -167,7 +179,8 @@ fn grow(stack: [Crossing], seed: Size, symbols: Partial, edit is_taken: [Bool]) 
 
       // A line that runs from one label into the next can be in both patches.
       (same, different) = compare(symbols, next.ballot.symbols)
-      if same >= min_symbols or same > 0 and different == 0 and not is_taken[at] {
+      is_part = same > 0 and different == 0 and not is_taken[at]
+      if same >= min_symbols or is_part and last.is_in_step_with(next, lines) {
         members.push(next)
         is_taken[at] = true
         last = next
@@ -196,14 +209,15 @@ fn Patch.of(
   if compare(seen, guess).0 < 2 { return none }
 
   symbols = if number is none { seen } else { guess }
-  var spots = List<Spot>(), misfits = 0.0, first_line = swept.lines.size, last_line = 0
+  var spots = List<Spot>(), first_line = swept.lines.size, last_line = 0
+  var fits = [0.0; place_count], misfits = [0.0; place_count]
   for place in 0..place_count {
     (top, bottom) = own_span(members, place, symbols[place] else continue)
     var counted: Int? = none
     for member in members {
       if member.ballot.symbols[place] is none { continue }
       if member.ballot.symbols[place] != symbols[place] {
-        misfits += 1.0
+        misfits[place] += 1.0
       } else if top <= member.y <= bottom and counted != member.ballot.line {
         counted = member.ballot.line
         line = stacks.drifted(member.ballot.line, place, member.drift)
@@ -211,19 +225,20 @@ fn Patch.of(
         point =
           stacks.point_at(try swept.lines.get(line), swept.depth, member.ballot.samples[place])
         spots.push(Spot { place, point })
+        fits[place] += 1.0
       }
     }
   }
 
   // Its first lines may only graze the bars.
-  middle_line = (try members.get(members.size / 2)).ballot.line
+  middle_line = min((try members.get(members.size / 2)).ballot.line, last_line)
   later = scanned[scanned.partition_point(crossing => crossing.ballot.line < middle_line)..]
   typical = try later[
     ..later.partition_point(crossing => crossing.ballot.line <= last_line)
   ].max_by(crossing => compare(crossing.ballot.symbols, symbols).0)
   (line, scale) = (try swept.lines.first(), F64(1 << swept.depth))
   across = line.step.times(1.0 / (line.step.dot(line.step) * typical.module_size * scale))
-  score = F64(spots.size) - 3.0 * misfits
+  score = F64(spots.size) - 3.0 * misfits.sum()
   region = Region.fit(spots, across, line.side.times(swept.spacing() * scale))
 
   nearby = scanned.filter(other => number is not none and typical.gap_to(other) <= max_gap)
@@ -235,17 +250,38 @@ fn Patch.of(
   Patch {
     number,
     symbols,
+    shown: plainly_shown(symbols, fits, misfits, region),
     region,
     steps: stacks.steps_in(nearby, symbols, swept.lines, along),
     is_coarse,
     clarity: seen_height * fill * fill * if is_coarse { 0.3 } else { 1.0 },
     is_steady: fill >= 0.7 and region.height() > max_garbled,
-    is_garbled: misfits > 0.1 * score,
+    is_garbled: misfits.sum() > 0.1 * score,
     sweep: index,
     first_line,
     last_line,
     witnesses: [(index, typical)],
   }
+}
+
+// A symbol that's seen for fewer modules or lines than these may be the rim of a smudge.
+const min_shown = 6.0
+const min_lines = 3.0
+
+// `fits` has how many lines saw each symbol, and `misfits` how many saw another in its place.
+fn plainly_shown(
+  symbols: Partial,
+  fits: [F64; place_count],
+  misfits: [F64; place_count],
+  bars: Region,
+) -> Partial {
+  needed = max(min_lines, max(min_shown, 0.5 * bars.height()) / bars.line_gap())
+  var shown = symbols
+  for place in 0..place_count {
+    if not (fits[place] - misfits[place] >= needed) { shown[place] = none }
+  }
+
+  shown
 }
 
 // A symbol that's seen without a gap for this many modules takes up most of its label's height.

@@ -1,6 +1,7 @@
 // The part of a photo that a label's bars take up.
 
 import ../code/stripes { label_modules }
+import ../code/symbols { place_count }
 import ../reader/vector { Vector }
 import ./frame { Frame, Spot }
 
@@ -15,7 +16,8 @@ pub type Region {
   bottom: F64,
   // The step from one scan line to the next, in pixels.
   pitch: Vector,
-  // Where its stripes were followed to, and whether they bent on the way.
+  // Where its stripes were followed, where that ended, and whether they bent on the way.
+  pub trails: List<Spot> = [],
   pub ends: List<Vector> = [],
   pub is_rippled: Bool = false,
 }
@@ -162,6 +164,26 @@ pub fn Region.ends_past(self, point: Vector) -> Size {
   at = @frame.on_label(point)
   if not (0.0 <= at.x <= F64(label_modules)) { return 0 }
   @ends.count(end => @frame.on_label(end).y / at.y >= 1.0)
+}
+
+// Points that are at most this many modules apart along the bars are at the same height.
+const max_rise = 2.0
+
+// Returns how many of its own spots in each place are on the very bars of one of the others.
+pub fn Region.count_on(self, own: [Spot], others: [Spot]) -> [F64; place_count] {
+  var heights: [List<F64>; place_count] = [[], [], [], [], [], [], [], [], []]
+  for spot in others {
+    at = @frame.on_label(spot.point)
+    heights[frame.place_at(at.x) else continue].push(at.y)
+  }
+
+  var counts = [0.0; place_count]
+  for spot in own {
+    y = @frame.on_label(spot.point).y
+    if heights[spot.place].any(other => other.is_near(y, max_rise)) { counts[spot.place] += 1.0 }
+  }
+
+  counts
 }
 
 // In pixels from a photo's top left corner. Its bottom right corner is (width, height).

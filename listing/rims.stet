@@ -50,7 +50,7 @@ pub fn plan(bars: Region) -> List<Route> {
 pub fn fit(bars: Region, routes: [Route], followed: [List<Vector>]) -> Region {
   require followed.size == routes.size
 
-  var spots = copy bars.spots, has_rim = false
+  var spots = copy bars.spots, has_rim = false, all_trails = List<Spot>()
   for way in Way.all {
     var trails = List<List<Spot>>()
     for at, route in routes {
@@ -59,6 +59,7 @@ pub fn fit(bars: Region, routes: [Route], followed: [List<Vector>]) -> Region {
       }
     }
 
+    for trail in trails { all_trails.extend(trail) }
     outward = bars.across().quarter_turn().times(way.sign * bars.module_size())
     rim = Rim.find(trails.filter_map(trail => trail.last()?.point), outward) else continue
     for trail in trails { add_trail(trail, rim, edit spots) }
@@ -66,6 +67,7 @@ pub fn fit(bars: Region, routes: [Route], followed: [List<Vector>]) -> Region {
   }
 
   var fitted = if has_rim { bars.from_rim_to_rim(spots) } else { bars }
+  fitted.trails = all_trails
   fitted.ends = followed.filter_map(points => points.last())
   fitted.is_rippled = followed.any(points => bends(points))
   fitted

@@ -95,6 +95,44 @@ fn Crossing.lines_up_with(self, other: Crossing) -> Bool {
     and ((other.x - @x) / @module_size).abs() < max_shift + max_lean * @gap_to(other)
 }
 
+// A symbol is this many modules from where another line saw it, at most, unless the bars lean.
+const max_slip = 3.0
+
+// On one label, no step from symbol to symbol is this many times as long as the next or the last.
+const max_stretch = 1.5
+
+// Whether the symbols of both lie as one label's would. A label that's stuck on a larger one lines
+// up with that one, and may share some of its symbols, or leave its end in view.
+pub fn Crossing.is_in_step_with(self, other: Crossing, lines: [Line]) -> Bool {
+  slip = (max_slip + max_lean * @gap_to(other)) * @module_size.abs()
+  var last: (F64, F64)? = none, last_step: F64? = none
+  for place in 0..place_count {
+    other_x = other.x_at(place, lines)
+    x = @x_at(place, lines) else other_x else continue
+    if other_x is some(seen) and not x.is_near(seen, slip) { return false }
+
+    if last is some((last_place, last_x)) {
+      step = (x - last_x) / (F64(place) - last_place)
+      if last_step is some(before) and not (1.0 / max_stretch < step / before < max_stretch) {
+        return false
+      }
+
+      last_step = step
+    }
+
+    last = (F64(place), x)
+  }
+
+  true
+}
+
+// Where it saw this place's symbol, across the bars.
+fn Crossing.x_at(self, place: Place, lines: [Line]) -> F64? {
+  if @ballot.symbols[place] is none { return none }
+  line = try lines.get(drifted(@ballot.line, place, @drift))
+  F64(@ballot.samples[place]) - line.start.dot(line.side.quarter_turn())
+}
+
 // Each stack's crossings are in the order of their lines.
 pub fn find(swept: Sweep) -> List<List<Crossing>> {
   var all = List<List<Crossing>>()
@@ -131,9 +169,12 @@ fn crossings_of(cast: [Ballot], lines: [Line]) -> List<Crossing> {
   var all = List<Crossing>()
   for ballot in cast {
     next = Crossing.of(ballot, lines) else continue
-    found = all.find_where(
-      known => known.lines_up_with(next) and compare(known.ballot.symbols, ballot.symbols).1 == 0
-    )
+    found = all.find_where(known => {
+      known.lines_up_with(next)
+        and compare(known.ballot.symbols, ballot.symbols).1 == 0
+        and known.is_in_step_with(next, lines)
+    })
+
     if found is some(at) {
       all[at] = Crossing.of(join(all[at].ballot, ballot), lines) else continue
     } else {

@@ -4,30 +4,40 @@ import ../code/stripes { symbol_modules }
 import ../code/symbols { place_count }
 import ../reader/advice { Advice }
 import ../reader/edges { EdgeFinder }
+import ../reader/leads { min_symbols }
 import ../reader/look { Look }
 import ../reader/sweep { Profile }
 import ./frame
 import ./likeness
 import ./patches { Patch }
 import ./region { View }
-import ./stacks { Crossing }
+import ./stacks { Crossing, known_count }
+
+// `is_sharp` says that five of its symbols look as they're printed.
+pub data Verdict { advice: Advice, is_sharp: Bool }
 
 // Returns none if it isn't a label. It takes a profile for each of the patch's witnesses.
-pub fn explain(patch: Patch, profiles: [Profile?], view: View) -> Advice? {
-  claim if result is some(why) {
-    why is :too_dark | :too_far | :cut_off | :blurred | :obscured
+pub fn explain(patch: Patch, profiles: [Profile?], view: View) -> Verdict? {
+  claim if result is some(found) {
+    found.advice is :too_dark | :too_far | :cut_off | :blurred | :obscured
   }
 
   // The median period of so few stripes would depend on which symbols they are.
   period = 4.0 * patch.region.module_size()
-  var looks = List<Look>(), is_label = patch.is_sealed()
+  var looks = List<Look>(), is_label = patch.is_sealed(), is_sharp = false
   for at, (_, crossing) in patch.witnesses {
     some(some(profile)) = profiles.get(at) else continue
-    is_label = is_label or likeness.is_like_label(crossing, profile.levels)
+    half = known_count(crossing.ballot.symbols).ceil_div(2)
+    is_sharp = is_sharp or likeness.is_like_label(crossing, profile.levels, min_symbols)
+    is_label = is_label or is_sharp or likeness.is_like_label(crossing, profile.levels, half)
     if look_at(crossing, profile) is some(measured) { looks.push(Look { ..measured, period }) }
   }
 
   if not is_label { return none }
+  Verdict { advice: advice_for(patch, looks, view), is_sharp }
+}
+
+fn advice_for(patch: Patch, looks: [Look], view: View) -> Advice {
   if is_cut_off(patch, view) { return :cut_off }
 
   // Symbols were read here, so stripes that the smooth filter can't part are too narrow.

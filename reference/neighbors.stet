@@ -6,7 +6,7 @@ import ../code/number { Number }
 import ../reader/photo { Photo }
 import ../reader/vector { Vector }
 import ../sample { Label, Scene, Smudge }
-import ../smudge { Listing }
+import ../smudge { Listing, Outline }
 import ./poses { Pose }
 import ./trials { Trial, between, within }
 
@@ -16,7 +16,7 @@ pub type Kind = slanted | touching | stuck_over | stuck_under | on_larger | betw
 pub type Fault =
   // A call gave a number that's on no label.
   | false_number
-  // The aimed read gave the number of a label that isn't at the center.
+  // The label at the center was listed, but the aimed read gave another's number.
   | wrong_parcel
   // The list or the single read overlooked a label.
   | missed
@@ -31,25 +31,27 @@ pub fn faults_in(kind: Kind, seed: Int) -> List<Fault> {
   var found = List<Fault>()
   is_false = single is :number(number) and not scene.labels.any(label => label.number == number)
   if is_false or in_list.has(:false_number) { found.push(:false_number) }
-  if aimed is :number(number) and number != own.number { found.push(:wrong_parcel) }
 
+  (outlines, bars) =
+    (outlines_for(own.number, listed), Trial.of(:huddled, [own], picture).labels[0])
+  is_listed = outlines.any(outline => bars.has_center_of(outline))
+  if is_listed and aimed is :number(number) and number != own.number { found.push(:wrong_parcel) }
+
+  center = Vector { x: F64(picture.width) / 2.0, y: F64(picture.height) / 2.0 }
   is_missed = match kind {
     :slanted => single != :retake(:several_labels) or not in_list.is_empty()
-    else => not has_own_entry(own.number, listed, picture)
+    else => outlines.all(outline => not trials.surrounds(trials.points_of(outline), center))
   }
 
   if is_missed { found.push(:missed) }
   found
 }
 
-// Whether an outline at the center has this number, or none.
-fn has_own_entry(number: Number, listed: Listing, picture: Photo) -> Bool {
-  :labels(numbered, unread) = listed else return false
-  own = numbered.filter(label => label.number == number).flat_map(label => label.outlines)
-  center = Vector { x: F64(picture.width) / 2.0, y: F64(picture.height) / 2.0 }
-  (own + unread.map(label => label.outline)).any(
-    outline => trials.surrounds(trials.points_of(outline), center)
-  )
+// Returns those that are listed with this number, or with none.
+fn outlines_for(number: Number, listed: Listing) -> List<Outline> {
+  :labels(numbered, unread) = listed else return []
+  numbered.filter(label => label.number == number).flat_map(label => label.outlines)
+    + unread.map(label => label.outline)
 }
 
 // Also returns the label whose bars are at the center.
@@ -110,8 +112,9 @@ fn scene_of(kind: Kind, edit rng: Rng) -> (Scene, Label) {
     }
   }
 
-  centered = labels.map(label => moved(label, point_on(own, aim.x, aim.y).times(-1.0)))
-  (Scene { ..in_view(centered), blur: 0.6, noise: 2.0, seed: serial }, own)
+  shift = point_on(own, aim.x, aim.y).times(-1.0)
+  scene = in_view(labels.map(label => moved(label, shift)))
+  (Scene { ..scene, blur: 0.6, noise: 2.0, seed: serial }, moved(own, shift))
 }
 
 // Returns the smallest scene that shows all of the labels.

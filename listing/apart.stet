@@ -1,0 +1,40 @@
+// Tells a label that lies on or beside another from that one's own bars, misread.
+//
+// Outlines can't settle that, since one label may be stuck inside another's. So this goes by the
+// very bars on which each was read, and to which its stripes were followed.
+
+import ../code/symbols { place_count }
+import ./patches { Patch }
+import ./stacks { compare, known_count }
+
+// Labels that cross at a greater angle than this cosine's have no bars in common.
+const min_alignment = 0.7
+
+// A few lines may misread a symbol or two at a label's rim, but not this many times in all.
+const min_sightings = 10
+
+// Whether the patch plainly shows five symbols on bars of its own, and some aren't the label's.
+pub fn stands_apart(patch: Patch, label: Patch) -> Bool {
+  if not patch.is_plain() { return false }
+
+  known = if label.is_sealed() { label.symbols } else { label.shown }
+  (_, different) = compare(patch.shown, known)
+  (own, other) = (patch.region, label.region)
+  if different == 0 or own.is_rippled and other.is_rippled { return false }
+  if own.across().dot(other.across()).abs() < min_alignment { return true }
+
+  spots = own.spots.filter(spot => patch.shown[spot.place] is not none)
+  if 3.0 * own.count_on(spots, other.spots).sum() >= F64(spots.size) { return false }
+
+  // These are the symbols that differ, and whose stripes don't lead to the label's.
+  var news = patch.shown
+  links = own.count_on(own.spots + own.trails, other.spots + other.trails)
+  for place in 0..place_count {
+    if known[place] is none or known[place] == news[place] or links[place] >= 2.0 {
+      news[place] = none
+    }
+  }
+
+  2 * known_count(news) > different
+    and spots.count(spot => news[spot.place] is not none) >= min_sightings
+}
