@@ -493,3 +493,15 @@ const short: [u8] = embed "../test/photos/short.pgm"
 test "a strapped label has its own entry, between two short copies of another" {
   expect check_hidden_beside(parcel, pgm.decode(short)).size <= 2
 }
+
+// The strap leaves the upper label's last symbol looking like the lower one's.
+test "a strapped label is only a copy of its neighbor if it shows no other symbol" {
+  (upper, lower) =
+    (Label { number: Number(871_211_232), smudges: strap_at(29.0, 20.0) }, Number(871_211_231))
+  expect check_hidden_beside(lower, edge_to_edge(upper, lower, 0.0)) is [only]
+    and is_near(only, [(128, 393), (496, 425), (484, 557), (116, 525)])
+
+  copies = edge_to_edge(Label { ..upper, number: lower }, lower, 0.0)
+  expect numbers_in(copies).map(label => (label.number, label.outlines.size)) == [(lower, 2)]
+  expect smudge.read_aimed(copies) == :number(lower)
+}
