@@ -3,6 +3,8 @@
 import math { pi }
 import random { Rng }
 import ../code/number { Number }
+import ../code/stripes
+import ../code/symbols
 import ../reader/photo { Photo }
 import ../reader/vector { Vector }
 import ../sample { Label, Scene, Smudge }
@@ -11,7 +13,14 @@ import ./poses { Pose }
 import ./trials { Trial, between, within }
 
 // How the label at the center lies among the others. It's strapped unless it's slanted.
-pub type Kind = slanted | touching | stuck_over | stuck_under | on_larger | between_copies
+pub type Kind =
+  | slanted
+  | touching
+  | stuck_over
+  | stuck_under
+  | on_larger
+  | between_copies
+  | lookalike
 
 pub type Fault =
   // A call gave a number that's on no label.
@@ -110,6 +119,12 @@ fn scene_of(kind: Kind, edit rng: Rng) -> (Scene, Label) {
       blank = Label { ..other, smudges: [Smudge { length: 900.0, width: 900.0, shade: 0.55 }] }
       [moved(other, step.times(-1.0)), own, moved(other, step), moved(blank, step.times(2.0))]
     }
+    :lookalike => {
+      other.number = Number(close)
+      own.smudges = misleading_strap(other.number, edit rng)
+      down = between(edit rng, 12.0, 64.0) * either_way(edit rng)
+      [moved(other, point_on(own, within(edit rng, 3.0), down)), own]
+    }
   }
 
   shift = point_on(own, aim.x, aim.y).times(-1.0)
@@ -131,6 +146,21 @@ fn in_view(take labels: List<Label>) -> Scene {
 fn strap(edit rng: Rng) -> Smudge {
   (x, width) = (within(edit rng, 42.0), between(edit rng, 6.0, 20.0))
   Smudge { x, length: 400.0, width, turn: 90.0, shade: 0.1 }
+}
+
+// A strap's edge can make a symbol look like another. This one hides a symbol in a label's second
+// half, and paints the one beside it as it is on the label of `number`.
+fn misleading_strap(number: Number, edit rng: Rng) -> List<Smudge> {
+  (hidden, painted) = [(4, 5), (5, 4), (6, 5), (6, 7), (7, 8), (8, 7)][rng.below(6)]
+  var all = List<Smudge>(), x = 11.0 * F64(painted) - 50.5
+  for at, modules in stripes.patterns[symbols.encode(number)[painted]] {
+    // The extra width is for a smudge's soft rim.
+    (width, shade) = (1.12 * F64(modules), if at % 2 == 0 { 0.08 } else { 0.92 })
+    all.push(Smudge { x: x + F64(modules) / 2.0, length: 4000.0, width, turn: 90.0, shade })
+    x += F64(modules)
+  }
+
+  all + [Smudge { ..strap(edit rng), x: 11.0 * F64(hidden) - 45.0, width: 7.0 }]
 }
 
 fn steep(edit rng: Rng) -> F64 { between(edit rng, 40.0, 50.0) * either_way(edit rng) }
