@@ -67,6 +67,9 @@
   label counts as one that wasn't read, and so does one whose number the single read rules out.
 - A damaged copy of a label that was read gets an outline under that number if one sweep crossed
   both and saw five of its symbols. Otherwise it's a label that wasn't read.
+- A label that plainly shows a symbol which the number doesn't have in that place isn't a copy. A
+  symbol that's next to a hidden one isn't plain if six others match, since a strap's edge can
+  change it. A copy on which a thin stroke turns one symbol into another counts as not read.
 - A cut-off label's outline stops at the photo's rim. A damaged one's may cover only a band of it.
 - Two short copies in line that could be one label with a band across it share an outline, and a
   label between them has its own entry.

@@ -38,3 +38,25 @@ pub fn stands_apart(patch: Patch, label: Patch) -> Bool {
   2 * known_count(news) > different
     and spots.count(spot => news[spot.place] is not none) >= min_sightings
 }
+
+// Whether the symbols that `other` shows rule out the patch's, given those that most of the patch's
+// own lines saw on the same bars.
+pub fn belies(other: Patch, patch: Patch) -> Bool {
+  if compare(other.shown, patch.symbols).1 == 0 { return false }
+
+  var counts = [0.0; place_count], most = 0.0, seen = other.shown
+  for spot in patch.region.spots {
+    if other.region.covers(spot.point) { counts[spot.place] += 1.0 }
+    most = max(most, counts[spot.place])
+  }
+
+  for place in 0..place_count {
+    if 2.0 * counts[place] > most {
+      seen[place] = patch.symbols[place]
+    } else if seen[place] == patch.symbols[place] {
+      seen[place] = none
+    }
+  }
+
+  stacks.rules_out(seen, patch.symbols)
+}

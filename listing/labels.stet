@@ -3,7 +3,7 @@
 
 import ../code/symbols { place_count }
 import ../reader/leads { min_symbols }
-import ./apart { stands_apart }
+import ./apart { belies, stands_apart }
 import ./patches { Patch }
 import ./region { Region }
 import ./stacks { Partial, compare, known_count }
@@ -31,11 +31,21 @@ pub fn gather(all: [Patch]) -> List<Patch> {
           or patch.number is none and not stands_apart(patch, label))
     })
 
-    if not is_accounted_for and not add_to_any(edit found, patch, all) { found.push(patch) }
+    if is_accounted_for or is_false_copy(patch, found, all) { continue }
+    if not add_to_any(edit found, patch, all) { found.push(patch) }
   }
 
   found.retain(label => known_count(label.symbols) >= min_symbols)
   found
+}
+
+// Whether the patch passes for more of a label that was read, but lies on a different one.
+fn is_false_copy(patch: Patch, found: [Patch], all: [Patch]) -> Bool {
+  label = found.first_where(label => {
+    label.number is not none and compare(label.symbols, patch.symbols).0 >= min_symbols
+  }) else return false
+
+  lies_on(patch, all, other => belies(other, patch) and stands_apart(other, label))
 }
 
 // Gives each label its new regions, unless they would take in a label with another number.

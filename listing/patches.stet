@@ -96,7 +96,9 @@ fn divide(
       }
 
       members = grow(stack, seed, symbols, swept.lines, edit is_taken)
-      if Patch.of(members, symbols, scanned, swept, index) is some(patch) { all.push(patch) }
+      for (band, guess) in parted(members, symbols) {
+        if Patch.of(band, guess, scanned, swept, index) is some(patch) { all.push(patch) }
+      }
     }
   }
 
@@ -195,6 +197,42 @@ fn grow(
 
 // A ripple can garble a band of a label that's up to this many modules tall.
 const max_garbled = 14.0
+
+// A strapped neighbor may seem to have five of a number's symbols. This parts any band that rules
+// the number out from what's above and below it, and returns each with the guess at its symbols.
+fn parted(members: [Crossing], guess: Partial) -> List<([Crossing], Partial)> {
+  if number_of(guess) is none { return [(members, guess)] }
+
+  for place in 0..place_count {
+    (from, to) = rival_run(members, place, guess[place]) else continue
+    seen = commonest(members[from..to])
+    if stacks.rules_out(seen, guess) {
+      return [(members[..from], guess), (members[from..to], seen), (members[to..], guess)]
+    }
+  }
+
+  [(members, guess)]
+}
+
+// Returns the first range in which one symbol takes the place of `own`, for too far to be garbled.
+fn rival_run(members: [Crossing], place: Place, own: Symbol?) -> (Size, Size)? {
+  claim if result is some((from, to)) { from <= to <= members.size }
+
+  var found: (Size, Size)? = none, start = 0
+  for at, member in members {
+    invariant start <= at and if found is some((from, to)) { from <= to <= at }
+
+    symbol = member.ballot.symbols[place] else continue
+    if symbol != members[start].ballot.symbols[place] {
+      if found is not none { break }
+      start = at
+    }
+
+    if symbol != own and members[start].gap_to(member) > max_garbled { found = (start, at + 1) }
+  }
+
+  found
+}
 
 // Returns none unless two lines agree on two of the symbols. `scanned` is the members' stack as it
 // was before any regrouping.

@@ -4,6 +4,7 @@
 import ../code/stripes { symbol_modules }
 import ../code/symbols { Place, Symbol, place_count }
 import ../reader/ballots { Ballot }
+import ../reader/leads { min_symbols }
 import ../reader/lines { Line }
 import ../reader/sweep { Depth, Sweep }
 import ../reader/vector { Vector }
@@ -25,6 +26,23 @@ pub fn compare(one: Partial, other: Partial) -> (PlaceCount, PlaceCount) {
   }
 
   (same, different)
+}
+
+// Whether a label that shows `seen` can't be one with these symbols. A strap's edge can turn a
+// symbol into another, so one that's beside a hidden place is let off if six others match. Five
+// wouldn't do, since a neighbor shares four, and the strap may have made the fifth.
+pub fn rules_out(seen: Partial, symbols: Partial) -> Bool {
+  (same, different) = compare(seen, symbols)
+  if same <= min_symbols { return different > 0 }
+
+  var clear = seen
+  for place in 1..place_count {
+    if seen[place - 1] is none or seen[place] is none {
+      (clear[place - 1], clear[place]) = (none, none)
+    }
+  }
+
+  compare(clear, symbols).1 > 0
 }
 
 // Where a line's sample is in the original photo, from its top left corner.
