@@ -505,3 +505,38 @@ test "a strapped label is only a copy of its neighbor if it shows no other symbo
   expect numbers_in(copies).map(label => (label.number, label.outlines.size)) == [(lower, 2)]
   expect smudge.read_aimed(copies) == :number(lower)
 }
+
+test "three labels with no symbol hidden don't give their mix" {
+  set_time_limit(120s)
+  wavy = Label { number: parts[1], turn: 330.0, ripple: 3.5 }
+  rippled = Scene {
+    width: 900,
+    height: 900,
+    labels: [
+      Label { ..wavy, number: parts[2], x: -79.0, y: -137.0 },
+      wavy,
+      Label { ..wavy, number: parts[0], x: 81.0, y: 140.0 },
+    ],
+  }
+
+  slanted = Label { number: parts[1], module_size: 3.8, turn: 18.0, yaw: -31.0, pitch: -43.0 }
+  flat = Scene {
+    width: 1000,
+    height: 1000,
+    blur: 0.6,
+    noise: 2.0,
+    labels: [
+      Label { ..slanted, number: parts[0], x: 21.0, y: -65.0 },
+      slanted,
+      Label { ..slanted, number: parts[2], x: -23.0, y: 72.0 },
+      Label { number: neighbor, module_size: 3.8, x: -381.0, y: -299.0, turn: 28.0 },
+    ],
+  }
+
+  scene = each(rippled, flat)
+  (picture, drawn) = (sample.draw(scene), scene.labels.map(label => label.number))
+  expect listed(picture).0.all(label => drawn.has(label.number))
+  for reading in [smudge.read(picture), smudge.read_aimed(picture)] {
+    if reading is :number(number) { expect drawn.has(number) }
+  }
+}
