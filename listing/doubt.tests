@@ -3,6 +3,7 @@ import ../reader/layer { Layer }
 import ../reader/photo { Photo }
 import ../reader/plans { Plan }
 import ../reference/sheets
+import ../sample { Label, Scene }
 
 // Each of these has three of the mix's symbols.
 const parts = ["1234561262", "8647457897", "3691267540"].map(text => Number.parse(text))
@@ -46,4 +47,19 @@ test "so it is if every line runs askew, with or without other labels in the col
   found = settled([swept_at(picture, shear)])
   expect not found.has("{mix}")
   if shear.abs() <= 0.2 { expect found.size == parts.size + others.size }
+}
+
+// Each of these has four of the mix's symbols.
+const close_parts = ["1234567863", "0152567897", "9525811965"].map(text => Number.parse(text))
+
+test "so it is if ripples garble its parts, so that none of them is made out" {
+  set_time_limit(120s)
+  (ripple, way) = (each(2.7, 3.0, 3.3, 3.6), each(-1.0, 1.0))
+  column =
+    List.filled_by(3, at => Label { number: close_parts[at], y: 156.0 * way * F64(at - 1), ripple })
+  picture = sample.draw(Scene { labels: column, width: 440, height: 480 })
+  straight = swept_at(picture, 0.0)
+  for tenths in 3..=16 {
+    expect not settled([straight, swept_at(picture, way * F64(tenths) / 10.0)]).has("{mix}")
+  }
 }

@@ -12,15 +12,19 @@ import ../smudge { Listing, Outline }
 import ./poses { Pose }
 import ./trials { Trial, between, within }
 
-// How the label at the center lies among the others. It's strapped unless it's slanted.
+// How the label at the center lies among the others.
 pub type Kind =
   | slanted
+  // These are strapped.
   | touching
   | stuck_over
   | stuck_under
   | on_larger
   | between_copies
   | lookalike
+  // It's the middle one of three undamaged labels that spell a fourth.
+  | rippled_mix
+  | slanted_mix
 
 pub type Fault =
   // A call gave a number that's on no label.
@@ -40,6 +44,7 @@ pub fn faults_in(kind: Kind, seed: Int) -> List<Fault> {
   var found = List<Fault>()
   is_false = single is :number(number) and not scene.labels.any(label => label.number == number)
   if is_false or in_list.has(:false_number) { found.push(:false_number) }
+  if kind is :rippled_mix | :slanted_mix { return found }
 
   (outlines, bars) =
     (outlines_for(own.number, listed), Trial.of(:huddled, [own], picture).labels[0])
@@ -79,7 +84,7 @@ fn scene_of(kind: Kind, edit rng: Rng) -> (Scene, Label) {
     number: Number(if rng.chance(0.5) { close } else { 999_999_999 - serial }),
   }
 
-  if kind is not :slanted { own.smudges = [strap(edit rng)] }
+  if kind is not :slanted | :rippled_mix | :slanted_mix { own.smudges = [strap(edit rng)] }
 
   // This is the point on it that the camera is aimed at.
   var aim = Vector { x: within(edit rng, 55.0), y: within(edit rng, 18.0) }
@@ -125,11 +130,24 @@ fn scene_of(kind: Kind, edit rng: Rng) -> (Scene, Label) {
       down = between(edit rng, 12.0, 64.0) * either_way(edit rng)
       [moved(other, point_on(own, within(edit rng, 3.0), down)), own]
     }
+    :rippled_mix => {
+      own.ripple = between(edit rng, 2.8, 3.6)
+      mixable(edit own, 52.0, edit rng)
+    }
+    :slanted_mix => {
+      (own.yaw, own.pitch) = (steep(edit rng), steep(edit rng))
+      (own.module_size, other.module_size) = (3.5, 3.5)
+      three = mixable(edit own, between(edit rng, 22.0, 30.0), edit rng)
+      three + [beside(three, other, between(edit rng, 0.0, 5.0), edit rng)]
+    }
   }
 
   shift = point_on(own, aim.x, aim.y).times(-1.0)
   scene = in_view(labels.map(label => moved(label, shift)))
-  (Scene { ..scene, blur: 0.6, noise: 2.0, seed: serial }, moved(own, shift))
+
+  // Other marks turn the sweeps askew, which is when they can see a mix.
+  clutter = if kind is :rippled_mix | :slanted_mix { 40 } else { 0 }
+  (Scene { ..scene, clutter, blur: 0.6, noise: 2.0, seed: serial }, moved(own, shift))
 }
 
 // Returns the smallest scene that shows all of the labels.
@@ -161,6 +179,35 @@ fn misleading_strap(number: Number, edit rng: Rng) -> List<Smudge> {
   }
 
   all + [Smudge { ..strap(edit rng), x: 11.0 * F64(hidden) - 45.0, width: 7.0 }]
+}
+
+// Returns a column of three labels, `pitch` modules apart, that have all the symbols of one more
+// between them. Each has four, which is the most that it can.
+fn mixable(edit middle: Label, pitch: F64, edit rng: Rng) -> List<Label> {
+  mix = Number(123_456_789)
+  middle.number = sharing([3, 4, 5, 6], mix, edit rng)
+  step = point_on(middle, 0.0, pitch)
+  [
+    moved(Label { ..middle, number: sharing([0, 1, 2, 3], mix, edit rng) }, step.times(-1.0)),
+    middle,
+    moved(Label { ..middle, number: sharing([5, 6, 7, 8], mix, edit rng) }, step),
+  ]
+}
+
+// Returns another number with the same symbols in these places. The seal still holds if a
+// polynomial of the fourth degree is added to them, and about one in ten keeps the check digit.
+fn sharing(places: [Int; 4], number: Number, edit rng: Rng) -> Number {
+  [a, b, c, d] = places
+  loop {
+    var changed = symbols.encode(number)
+    factor = 1 + rng.below(100)
+    for at in 0..changed.size {
+      change = factor * (at - a) * (at - b) * (at - c) * (at - d)
+      changed[at] = (changed[at] + change).floor_mod(symbols.symbol_count)
+    }
+
+    if symbols.decode(changed) is some(found) { return found }
+  }
 }
 
 fn steep(edit rng: Rng) -> F64 { between(edit rng, 40.0, 50.0) * either_way(edit rng) }
