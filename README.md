@@ -58,7 +58,9 @@ The list prints as a line for each label, or as the advice:
 ### Doubt
 Three labels can have all the symbols of a fourth between them. So **a number is only listed if one line saw five symbols that are its own.** They have to lie side by side, not in steps, and none may be inside the outline of another label that has the same symbol there. No two labels share five. A number that fails this is treated as a label that wasn't read.
 
-**`read` doesn't count a number that the list would leave out, if other labels in view have five of its symbols between them.** So a lone label keeps its answer. It only makes a list to check if the scan lines crossed other labels' symbols, and few of them saw the number whole.
+Ripples, or lines that run askew, can keep the other labels from being made out. So if a number was only seen patchily, and there are other labels or scraps of them in view, **one line also has to see seven of its symbols in a row.**
+
+**`read` doesn't count a number that the list would leave out, if other labels in view have five of its symbols between them.** So a lone label keeps its answer. If it's the only number among several labels, scraps of them count too. It only makes a list to check if the scan lines crossed other labels' symbols, and few of them saw the number whole.
 
 That rule only helps if the other labels can be made out. Each has to show a guard and five symbols, on bars that look at least 15 modules tall. If they're more hidden or thinner than that, `read` may still give their mix.
 

@@ -25,7 +25,8 @@ pub spec fn bears_out(swept: Sweep, number: Number) -> Bool {
 }
 
 // Returns the patch's number if separate lines support it, and one line saw five of its symbols
-// that lie side by side, and that no neighbor accounts for.
+// that lie side by side, and that no neighbor accounts for. A neighbor may not have been made out
+// well enough for that, so among other labels a patchy number takes more.
 pub fn settle(patch: Patch, all: [Patch], sweeps: [Sweep]) -> Number? {
   claim if result is some(number) {
     any swept in sweeps { bears_out(swept, number) }
@@ -36,13 +37,52 @@ pub fn settle(patch: Patch, all: [Patch], sweeps: [Sweep]) -> Number? {
   if not votes.is_supported(swept.ballots, number) { return none }
 
   own = encode(number)
+  is_suspect = is_patchy(patch) and all.any(other => is_elsewhere(other, patch))
   first = swept.ballots.partition_point(ballot => ballot.line < patch.first_line)
   for ballot in swept.ballots[first..] {
     if ballot.line > patch.last_line { break }
+    if is_suspect and longest_run(ballot, patch) < min_run { continue }
     if vouches_for(ballot, swept, own, patch, all) { return number }
   }
 
   none
+}
+
+// Lines that cross from label to label only see a mix in steps, or in a band narrower than this.
+const min_solid_height = 30.0
+
+fn is_patchy(patch: Patch) -> Bool {
+  is_solid =
+    patch.is_plain() and patch.region.height() > min_solid_height and not patch.steps.has(true)
+  patch.is_garbled or not (patch.is_steady or is_solid)
+}
+
+// Whether `other` is a different label, or a scrap of one with some of the patch's symbols, and is
+// too far off to be a band of the patch's own label.
+fn is_elsewhere(other: Patch, patch: Patch) -> Bool {
+  (same, different) = stacks.compare(other.symbols, patch.symbols)
+  if same >= min_symbols or different == 0 { return false }
+  if other.is_steady and other.is_plain() and patch.region.is_far_from(other.region.middle()) {
+    return true
+  }
+
+  same >= 2 and other.region.spots.any(spot => patch.region.is_far_from(spot.point))
+}
+
+// A line nearly always loses a symbol where it crosses a label's margin. To see this many in a row
+// on one label that isn't the number's, it would have to misread three.
+const min_run = 7
+
+// How many of the patch's symbols the ballot has in a row, with no gap or step.
+fn longest_run(ballot: Ballot, patch: Patch) -> Int {
+  var run = 0, longest = 0
+  for place in 0..place_count {
+    if patch.steps[place] { run = 0 }
+    run = if ballot.symbols[place] == patch.symbols[place] { run + 1 } else { 0 }
+    longest = max(longest, run)
+  }
+
+  longest
 }
 
 fn vouches_for(ballot: Ballot, swept: Sweep, own: Symbols, patch: Patch, all: [Patch]) -> Bool {

@@ -122,12 +122,16 @@ fn repeats(patch: Patch, label: Patch) -> Bool {
 
 // Returns the symbols of each label. Neighbors that share symbols may have been joined into one, so
 // each steady patch counts too, unless it may be a band that a lone label's ripples have garbled.
-pub fn all_in_view(found: [Patch], surveyed: [Patch]) -> List<Partial> {
+//
+// Lines that run askew may make out only scraps of the labels that they cross. With `is_strict`,
+// every scrap counts if there are several labels.
+pub fn all_in_view(found: [Patch], surveyed: [Patch], is_strict: Bool) -> List<Partial> {
   var all = found.map(label => label.symbols)
   if found is [only] and only.region.is_rippled { return all }
 
   for patch in surveyed {
-    if patch.is_steady and known_count(patch.symbols) >= min_symbols { all.push(patch.symbols) }
+    is_label = patch.is_steady and known_count(patch.symbols) >= min_symbols
+    if is_label or is_strict and found.size >= 2 { all.push(patch.symbols) }
   }
 
   all

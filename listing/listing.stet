@@ -97,7 +97,10 @@ pub fn lineup(take seen: Survey, picture: Photo, hints: [Number]) -> Lineup {
 
   surveyed = patches.find(seen.sweeps, hints)
   :labels(found) = find(seen, picture, surveyed, []) else return Lineup {}
-  Lineup { numbers: numbers_of(found), labels: labels.all_in_view(found, surveyed) }
+
+  // To doubt a lone number too much only costs a retake. With two, the other would be returned.
+  in_view = labels.all_in_view(found, surveyed, is_strict: not has_two(hints))
+  Lineup { numbers: numbers_of(found), labels: in_view }
 }
 
 pub fn view_of(picture: Photo) -> View { View { width: picture.width, height: picture.height } }

@@ -129,14 +129,22 @@ pub fn Region.half(self, is_upper: Bool) -> Region {
   Region.fit(spots, @frame.across, @pitch)
 }
 
-// Two labels span at least 96 modules. This leaves room for a slant that doesn't show.
+// Two labels span at least 96 modules. The first of these leaves room for a slant that doesn't
+// show.
 const max_flat_height = 78.0
+const max_slanted_height = 92.0
 
 // Labels seem shorter if their top or bottom leans away, and taller if an end does.
 fn Region.max_height(self) -> F64 {
   lean = @frame.perspective()
   excess = lean.y.abs() - lean.x.abs()
-  if excess.abs() < 0.0005 { max_flat_height } else if excess > 0.0 { 60.0 } else { 92.0 }
+  if excess.abs() < 0.0005 {
+    max_flat_height
+  } else if excess > 0.0 {
+    60.0
+  } else {
+    max_slanted_height
+  }
 }
 
 // Whether the other is close by, with its symbols where this frame has them. The frame is less sure
@@ -157,6 +165,13 @@ pub fn Region.lines_up_with(self, other: Region) -> Bool {
 pub fn Region.could_reach(self, point: Vector) -> Bool {
   at = @frame.on_label(point)
   0.0 <= at.x <= F64(label_modules) and max(@bottom, at.y) - min(@top, at.y) <= 1.15 * bar_height
+}
+
+// Whether the point can't be on this label, however that's slanted.
+pub fn Region.is_far_from(self, point: Vector) -> Bool {
+  at = @frame.on_label(point)
+  is_in_line = at.x.is_near(F64(label_modules) / 2.0, 0.75 * F64(label_modules))
+  not is_in_line or max(@bottom, at.y) - min(@top, at.y) > max_slanted_height
 }
 
 // How many of its ends are at least as far along the bars as the point.

@@ -48,11 +48,24 @@ pub fn raise_doubt(numbers: [Number], sweeps: [Sweep]) -> Bool {
   not doubtful.is_empty()
 }
 
-// Whether few walks saw all of the number, and a sweep that supports it crossed other labels too.
+// Whether few walks saw all of the number, and the lines that saw parts of it crossed other labels.
 fn is_doubtful(number: Number, sweeps: [Sweep]) -> Bool {
   own = encode(number)
-  not sweeps.any(swept => is_seen_plainly(own, swept))
-    and sweeps.any(swept => votes.is_supported(swept.ballots, number) and is_contested(own, swept))
+  not sweeps.any(swept => is_seen_plainly(own, swept)) and sweeps.any(swept => {
+    is_scattered(own, swept)
+      or votes.is_supported(swept.ballots, number) and is_contested(own, swept)
+  })
+}
+
+// No label that can be read seems taller than this many modules.
+const max_height = 92.0
+
+// Whether its symbols were seen on lines that are too far apart for one label.
+fn is_scattered(own: Symbols, swept: Sweep) -> Bool {
+  first = swept.ballots.first_where(ballot => own_count(ballot.symbols, own) >= 2) else return false
+  last = swept.ballots.last_where(ballot => own_count(ballot.symbols, own) >= 2) else return false
+  (F64(last.line) - F64(first.line)) * swept.spacing()
+    > max_height * (module_size(first) else return false)
 }
 
 fn is_seen_plainly(own: Symbols, swept: Sweep) -> Bool {
