@@ -97,6 +97,21 @@ test "pointing anywhere on a strapped label never gives the number next to it" (
     != :number(neighbor)
 }
 
+const tape: [u8] = embed "../test/photos/tape.pgm"
+const bag: [u8] = embed "../test/photos/bag.pgm"
+
+test "pointing at bars that are in no outline doesn't give a neighbor's number" {
+  set_time_limit(120s)
+  glare = Smudge { length: 400.0, width: 45.0, turn: 90.0, shade: 1.0 }
+  labels = [
+    Label { number: parcel, x: -120.0, smudges: [glare] },
+    Label { number: Number(555_000_111), x: 380.0, y: 320.0 },
+  ].list()
+  expect aimed(sample.draw(Scene { labels, width: 1200, height: 900 })) == :retake(:obscured)
+  expect aimed(pgm.decode(tape)) == :retake(:obscured)
+  expect aimed(pgm.decode(bag)) == :retake(:obscured)
+}
+
 // The rule, a label at a time.
 fn slow_choice(numbered: [ReadLabel], unread: [UnreadLabel], view: View) -> Reading? {
   to_numbered = numbered.map(label => {
