@@ -22,6 +22,9 @@ pub type Kind =
   | on_larger
   | between_copies
   | lookalike
+  // These may be unlisted, or have only a band for an outline.
+  | in_glare
+  | on_bag
   // It's the middle one of three undamaged labels that spell a fourth.
   | rippled_mix
   | slanted_mix
@@ -31,7 +34,7 @@ pub type Fault =
   | false_number
   // The label at the center was listed, but the aimed read gave another's number.
   | wrong_parcel
-  // The list or the single read overlooked a label.
+  // A call overlooked a label.
   | missed
 
 pub fn faults_in(kind: Kind, seed: Int) -> List<Fault> {
@@ -49,11 +52,13 @@ pub fn faults_in(kind: Kind, seed: Int) -> List<Fault> {
   (outlines, bars) =
     (outlines_for(own.number, listed), Trial.of(:huddled, [own], picture).labels[0])
   is_listed = outlines.any(outline => bars.has_center_of(outline))
-  if is_listed and aimed is :number(number) and number != own.number { found.push(:wrong_parcel) }
+  is_misled = aimed is :number(number) and number != own.number
+  if is_listed and is_misled { found.push(:wrong_parcel) }
 
   center = Vector { x: F64(picture.width) / 2.0, y: F64(picture.height) / 2.0 }
   is_missed = match kind {
     :slanted => single != :retake(:several_labels) or not in_list.is_empty()
+    :in_glare | :on_bag => is_misled
     else => outlines.all(outline => not trials.surrounds(trials.points_of(outline), center))
   }
 
@@ -129,6 +134,19 @@ fn scene_of(kind: Kind, edit rng: Rng) -> (Scene, Label) {
       own.smudges = misleading_strap(other.number, edit rng)
       down = between(edit rng, 12.0, 64.0) * either_way(edit rng)
       [moved(other, point_on(own, within(edit rng, 3.0), down)), own]
+    }
+    :in_glare | :on_bag => {
+      if kind is :on_bag {
+        own.ripple = between(edit rng, 2.0, 3.5)
+      } else {
+        own.smudges = [
+          Smudge { ..strap(edit rng), x: within(edit rng, 10.0), width: 50.0, shade: 1.0 },
+        ]
+      }
+
+      cover = own.smudges[0]
+      while aim.x.is_near(cover.x, cover.width / 2.0 + 4.0) { aim.x = within(edit rng, 58.0) }
+      [moved(other, point_on(own, within(edit rng, 20.0), 52.0 * either_way(edit rng))), own]
     }
     :rippled_mix => {
       own.ripple = between(edit rng, 2.8, 3.6)
