@@ -79,7 +79,10 @@ It goes by the list, and answers for the nearest label: its number, or its own a
 - **Labels are equally near** if they're at most a hundredth of the photo's longer side further off than the nearest.
 - **If any of those wasn't read,** the first such in the list gives its advice.
 - **If they have different numbers,** the advice is `:several_labels`. The highest isn't preferred, since the photo would then give another number upside down.
+- **If the center is on stripes,** and is more than that margin from every outline, a number gives way to `:obscured`. They may be the bars of a label that's unlisted, or whose outline is only a band of it.
 - **With no labels listed,** the answer is `read`'s.
+
+The center is *on stripes* if it's on one of seven in a row that are parallel, of like widths, and clear of the noise. None may be wider than a twentieth of the photo's longer side, and the row mustn't run into the outline of a label that was read. A mat, another bar code or a line of print may count. A plain surface doesn't, however noisy, and nor does a shadow, a lone edge, or the margin of a label that was read.
 
 **A label that isn't listed can't be aimed at.** If the one at the center is half hidden, or very small, dim or blurred, the answer is for the nearest that is listed, however far off. That may be a neighbor's number.
 
@@ -148,7 +151,7 @@ Of every photo's list:
 Of every photo's aimed read:
 - **`read_aimed` ends, and never panics,** unless memory runs out.
 - **It gives exactly the same number or advice upside down.**
-- **It gives a listed number just when that number's outline is clearly the nearest.** Every other entry in the list has to be further from the center, by more than a hundredth of the photo's longer side. With no labels listed, it gives `read`'s answer.
+- **It gives a listed number just when that number's outline is clearly the nearest, and it found no stray stripes at the center.** Every other entry in the list has to be further from the center, by more than a hundredth of the photo's longer side. Stripes are stray if the center is more than that from every outline, and then that number gives way to `:obscured`. Finding them is only tested. With no labels listed, it gives `read`'s answer.
 - **It gives no number if a label that's listed as not read is at least as near as any that was read.**
 
 **It isn't proved that the aimed read's number is on the label that the driver points at.** The list may leave that label out, or put its outline under a neighbor's number, and REVIEWS.md has photos in which it did each. Measuring the distances is only tested too.

@@ -11,6 +11,7 @@ import ./listing/distance
 import ./listing/doubt
 import ./listing/listing
 import ./listing/region
+import ./listing/unlisted
 import ./reader/advice
 import ./reader/ballots { Ballot }
 import ./reader/leads { has_several, is_seen_whole }
@@ -54,18 +55,19 @@ pub fn list(picture: Photo) -> Listing {
   listing.make(seen, picture, singles)
 }
 
-// Returns the number on the listed label that's nearest the photo's center, or advice. With no
-// labels listed, it's the same as `read`.
+// Returns the number on the listed label that's nearest the photo's center, or advice. There's no
+// number if the center is on other stripes. With no labels listed, it's the same as `read`.
 pub fn read_aimed(picture: Photo) -> Reading {
   claim never panics
   claim terminates
 
   seen = survey.survey(picture)
   singles = counted(seen, picture)
+  (stripes, is_turned) = (seen.center_stripes(picture), seen.is_turned)
   match listing.make(seen, picture, singles) {
     // The list should never be empty here, but that isn't proved.
     :labels(numbered, unread) =>
-      aim.choose(numbered, unread, listing.view_of(picture)) else read(picture)
+      aim.answer(numbered, unread, listing.view_of(picture), stripes, is_turned) else read(picture)
     // This is what `read` would say, without a second survey.
     :retake(why) => verdict(singles) else :retake(why)
   }
@@ -386,18 +388,32 @@ proof fn turned_list(picture: Photo, twin: Photo) {
 }
 
 // The aimed read gives a number just when that label is nearer the center than any other, by more
-// than the margin. With no labels listed, it's the single read.
+// than the margin, and the center isn't on stripes that are in no outline. If it is, that number
+// gives way to the advice that part of the label is hidden. With no labels listed, it's the single
+// read.
 pub proof fn aim_goes_by_the_list(picture: Photo, number: Number) {
   claim if read_aimed(picture) returns aimed {
     if list(picture) returns listed {
       if listed is :labels(numbered, unread) and not aim.is_empty(numbered, unread) {
-        (aimed == :number(number))
-          == aim.stands_out(number, numbered, unread, listing.view_of(picture))
+        if not aim.stands_out(number, numbered, unread, listing.view_of(picture)) {
+          aimed != :number(number)
+        } else if is_aimed_elsewhere(numbered, unread, picture) {
+          aimed == :retake(:obscured)
+        } else {
+          aimed == :number(number)
+        }
       } else {
         if read(picture) returns single { aimed == single }
       }
     }
   }
+}
+
+spec fn is_aimed_elsewhere(numbered: [ReadLabel], unread: [UnreadLabel], picture: Photo) -> Bool {
+  (seen, view) = (survey.survey(picture), listing.view_of(picture))
+  aim.are_in_view(numbered, unread, view)
+    and aim.is_off_all(numbered, unread, view)
+    and unlisted.has_stripes(seen.center_stripes(picture), numbered, view, seen.is_turned)
 }
 
 // If no label that was read is nearer the center than one that wasn't, there's no number.
@@ -446,6 +462,9 @@ proof fn turned_aim(picture: Photo, twin: Photo) {
   if listing.make(one, picture, singles) is :labels(numbered, unread)
       and listing.make(other, twin, singles) is :labels(twins, other_unread) {
     aim.same_when_turned(numbered, unread, twins, other_unread, picture)
-    if aim.choose(numbered, unread, listing.view_of(picture)) is none { turned_read(picture, twin) }
+    spec view = listing.view_of(picture)
+    if aim.choose(numbered, unread, view) is none { turned_read(picture, twin) }
+    survey.turned_stripes(one, other, picture, twin)
+    unlisted.same_when_turned(one.center_stripes(picture), numbered, twins, view)
   }
 }

@@ -4,10 +4,12 @@ part proofs/aim
 
 import ../code/number { Number }
 import ../reader/advice { Reading }
+import ../reader/center { Stretch }
 import ../reader/photo { Photo }
 import ./distance { Distance, from_center, one_pixel }
 import ./listing { ReadLabel, UnreadLabel }
 import ./region { Outline, View }
+import ./unlisted
 
 pub spec fn are_in_view(numbered: [ReadLabel], unread: [UnreadLabel], view: View) -> Bool {
   (every label in numbered {
@@ -53,7 +55,25 @@ spec fn is_further(far: Int, near: Int, view: View) -> Bool {
   100 * (far - near) > max(view.width, view.height) * one_pixel
 }
 
-// Returns none if there are no labels.
+// Returns none if there are no labels. `stripes` are those at the center, as the photo was scanned.
+// If they're in no outline, they may be a label's that's unlisted, or of which only a band is.
+pub fn answer(
+  numbered: [ReadLabel],
+  unread: [UnreadLabel],
+  view: View,
+  stripes: [Stretch],
+  is_turned: Bool,
+) -> Reading? {
+  proved require are_in_view(numbered, unread, view)
+
+  nearest = try choose(numbered, unread, view)
+  is_misaimed = nearest is :number(_)
+    and is_off_all(numbered, unread, view)
+    and unlisted.has_stripes(stripes, numbered, view, is_turned)
+  if is_misaimed { :retake(:obscured) } else { nearest }
+}
+
+// Answers by the list alone.
 pub fn choose(numbered: [ReadLabel], unread: [UnreadLabel], view: View) -> Reading? {
   proved require are_in_view(numbered, unread, view)
 
@@ -84,6 +104,20 @@ pub fn choose(numbered: [ReadLabel], unread: [UnreadLabel], view: View) -> Readi
   }
 
   pick(all, view)
+}
+
+// Whether the center is more than the margin from every outline.
+pub fn is_off_all(numbered: [ReadLabel], unread: [UnreadLabel], view: View) -> Bool {
+  proved require are_in_view(numbered, unread, view)
+
+  claim result
+    == ((every label in unread { is_further(from_center(label.outline, view), 0, view) })
+      and every label in numbered {
+        every outline in label.outlines { is_further(from_center(outline, view), 0, view) }
+      })
+
+  all = read_targets(numbered, view) + unread_targets(unread, view)
+  all.all(target => target.distance > margin(view))
 }
 
 // One outline, with its label's number or advice. A label is as near as the nearest of its targets.

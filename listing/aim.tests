@@ -3,6 +3,8 @@ import ../code/number { Serial }
 import ../demo/pgm
 import ../reader/advice { Advice }
 import ../reader/photo { Photo }
+import ../reader/survey
+import ../reader/vector { Vector }
 import ../reference/trials { Kind }
 import ../sample { Label, Scene, Smudge }
 import ../smudge
@@ -112,6 +114,78 @@ test "pointing at bars that are in no outline doesn't give a neighbor's number" 
   expect aimed(pgm.decode(bag)) == :retake(:obscured)
 }
 
+fn is_on_stripes(picture: Photo, numbered: [ReadLabel] = []) -> Bool {
+  seen = survey.survey(picture)
+  unlisted.has_stripes(
+    seen.center_stripes(picture),
+    numbered,
+    listing.view_of(picture),
+    seen.is_turned,
+  )
+}
+
+// It's sharp, soft, dim, noisy or in shadow.
+fn in_any_light(take labels: List<Label>, seed: Int) -> Photo {
+  (light, blur, noise, shadow) = [
+    (1.0, 0.0, 0.0, 0.0),
+    (1.0, 1.5, 2.0, 0.0),
+    (0.12, 0.6, 4.0, 0.0),
+    (1.0, 0.6, 20.0, 0.0),
+    (0.5, 0.6, 2.0, 0.9),
+  ][seed % 5]
+  sample.draw(Scene { labels, width: 900, height: 800, light, blur, noise, shadow, seed })
+}
+
+test "a label's bars are stripes, at any size or angle, and in any light" {
+  set_time_limit(120s)
+  seed = each(0..40)
+  var rng = random.new(seed)
+  (module_size, turn) = (trials.between(edit rng, 2.5, 7.0), 360.0 * rng.float())
+  along = trials.within(edit rng, 58.0) * module_size
+  (x, y) = (along * turn.to_radians().cos(), along * turn.to_radians().sin())
+  label = Label {
+    number: Number(rng.below(1_000_000_000)),
+    x,
+    y,
+    module_size,
+    turn,
+    ripple: 3.0 * rng.float(),
+  }
+
+  expect is_on_stripes(in_any_light([label], seed))
+}
+
+test "a plain surface isn't, even on a label's margin or in a narrow gap between two" {
+  set_time_limit(120s)
+  seed = each(0..40)
+  var rng = random.new(seed)
+  (turn, gap, is_at_end) =
+    (360.0 * rng.float(), trials.between(edit rng, 5.0, 20.0), rng.chance(0.5))
+  (apart, way) = if is_at_end { (61.5 + gap, turn) } else { (22.0 + gap, turn + 90.0) }
+  copies = [-apart, apart + 6.0].map(modules => Label {
+    number: parcel,
+    x: 2.5 * modules * way.to_radians().cos(),
+    y: 2.5 * modules * way.to_radians().sin(),
+    module_size: 2.5,
+    turn,
+  })
+
+  picture = in_any_light(copies.list(), seed)
+  expect smudge.list(picture) is :labels(numbered, _) and not is_on_stripes(picture, numbered)
+}
+
+test "stripes only take a number's place, and only beyond the margin" {
+  stripes = [Stretch { from: Vector { x: 400.0, y: 280.0 }, to: Vector { x: 400.0, y: 320.0 } }]
+  expect answer([legible(1, [beside(8)])], [], frame, stripes, false) == :number(Number(1))
+  expect answer([legible(1, [beside(9)])], [], frame, stripes, false) == :retake(:obscured)
+  expect answer([legible(1, [beside(9)])], [], frame, [], false) == :number(Number(1))
+  expect answer([legible(1, [beside(30)]), legible(2, [beside(31)])], [], frame, stripes, false)
+    == :retake(:several_labels)
+  expect answer([], [UnreadLabel { advice: :blurred, outline: beside(30) }], frame, stripes, false)
+    == :retake(:blurred)
+  expect answer([], [], frame, stripes, false) is none
+}
+
 // The rule, a label at a time.
 fn slow_choice(numbered: [ReadLabel], unread: [UnreadLabel], view: View) -> Reading? {
   to_numbered = numbered.map(label => {
@@ -138,7 +212,13 @@ test "any photo's answer follows from its list, or is the single read's" (kind: 
   picture = trials.draw(kind, seed).picture
   reading = smudge.read_aimed(picture)
   if smudge.list(picture) is :labels(numbered, unread) {
-    expect reading == slow_choice(numbered, unread, listing.view_of(picture))
+    view = listing.view_of(picture)
+    outlines = numbered.flat_map(label => label.outlines) + unread.map(label => label.outline)
+    is_off =
+      outlines.all(outline => from_center(outline, view) > 10_000 * max(view.width, view.height))
+    chosen = slow_choice(numbered, unread, view)
+    is_hidden = chosen is some(:number(_)) and is_off and is_on_stripes(picture, numbered)
+    expect reading == if is_hidden { Reading.retake(:obscured) } else { chosen }
     expect reading != :retake(:several_labels) or numbered.size >= 2
   } else {
     expect reading == smudge.read(picture)

@@ -4,6 +4,7 @@ part proofs/survey
 
 import parallel
 import ../code/number { Number }
+import ./center { Stretch }
 import ./layer { Layer, alike, max_side }
 import ./leads { is_seen_whole }
 import ./photo { Photo }
@@ -290,6 +291,28 @@ pub fn Survey.profile(self, picture: Photo, at: Size, line: Int) -> Profile? {
 // Follows some of the photo's stripes. It finds none at a scale that the survey didn't reach.
 pub fn Survey.follow(self, picture: Photo, course: Course) -> List<Vector> {
   tracks.follow(@at_depth(picture, course.depth()) else return [], course)
+}
+
+// Returns each row of stripes that the photo's center is in, at any of its scales.
+pub fn Survey.center_stripes(self, picture: Photo) -> List<Stretch> {
+  @stripes_by_depth(picture).flatten()
+}
+
+fn Survey.stripes_by_depth(self, picture: Photo) -> List<List<Stretch>> {
+  claim result.size == 2 * max_quarters
+  claim every depth in 0..2 * max_quarters {
+    @stripes_at(picture, depth) returns _ and identical(result[depth], @stripes_at(picture, depth))
+  }
+
+  List.filled_by(2 * max_quarters, depth => @stripes_at(picture, depth))
+}
+
+fn Survey.stripes_at(self, picture: Photo, depth: Depth) -> List<Stretch> {
+  center.stripes(@at_depth(picture, depth) else return [], center_of(picture), F64(1 << depth))
+}
+
+fn center_of(picture: Photo) -> Vector {
+  Vector { x: F64(picture.width) / 2.0, y: F64(picture.height) / 2.0 }
 }
 
 // Measures the first scale that had no room.

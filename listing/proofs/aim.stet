@@ -16,6 +16,7 @@ pub proof fn same_when_turned(
   require choose(numbered, unread, view) returns _, choose(twins, other_unread, view) returns _
 
   claim choose(numbered, unread, view) == choose(twins, other_unread, view)
+  claim is_off_all(numbered, unread, view) == is_off_all(twins, other_unread, view)
 
   prove every one: Outline {
     every other: Outline {

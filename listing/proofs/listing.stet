@@ -18,7 +18,7 @@ pub spec fn are_turned(one: Listing, other: Listing, picture: Photo) -> Bool {
   }
 }
 
-spec fn is_turned_label(one: ReadLabel, other: ReadLabel, view: View) -> Bool {
+pub spec fn is_turned_label(one: ReadLabel, other: ReadLabel, view: View) -> Bool {
   one.number == other.number
     and one.outlines.size == other.outlines.size
     and every at in 0..one.outlines.size { view.turns(one.outlines[at], other.outlines[at]) }

@@ -183,6 +183,31 @@ pub proof fn turned_track(one: Survey, other: Survey, picture: Photo, twin: Phot
   }
 }
 
+proof fn turned_stripes_at(one: Survey, other: Survey, picture: Photo, twin: Photo, depth: Depth) {
+  require see_alike(one, other, picture, twin)
+  require one.stripes_at(picture, depth) returns _, other.stripes_at(twin, depth) returns _
+
+  claim identical(one.stripes_at(picture, depth), other.stripes_at(twin, depth))
+
+  turned_scales(one, other, picture, twin, depth)
+  if one.at_depth(picture, depth) is some(turned) and other.at_depth(twin, depth) is some(upright) {
+    center.alike_stripes(turned, upright, center_of(picture), F64(1 << depth))
+  }
+}
+
+pub proof fn turned_stripes(one: Survey, other: Survey, picture: Photo, twin: Photo) {
+  require see_alike(one, other, picture, twin)
+  require one.center_stripes(picture) returns _, other.center_stripes(twin) returns _
+
+  claim identical(one.center_stripes(picture), other.center_stripes(twin))
+
+  prove every depth in 0..2 * max_quarters {
+    identical(one.stripes_by_depth(picture)[depth], other.stripes_by_depth(twin)[depth])
+  } by {
+    turned_stripes_at(one, other, picture, twin, depth)
+  }
+}
+
 proof fn turned_sweep(
   one: Survey,
   other: Survey,
