@@ -1,5 +1,6 @@
 import random
 import ../demo/pgm
+import ../reference/neighbors
 import ../reference/sheets
 import ../reference/trials { Fault, Kind, Truth }
 import ../sample { Label, Scene, Smudge }
@@ -504,6 +505,12 @@ test "a strapped label is only a copy of its neighbor if it shows no other symbo
   copies = edge_to_edge(Label { ..upper, number: lower }, lower, 0.0)
   expect numbers_in(copies).map(label => (label.number, label.outlines.size)) == [(lower, 2)]
   expect smudge.read_aimed(copies) == :number(lower)
+}
+
+// Glare hides the rest of it, and lines that run askew carry the neighbor's number onto it.
+test "nor is a label that only shows the symbols that it shares with its neighbor" {
+  set_time_limit(120s)
+  expect neighbors.faults_in(:in_glare, each(39, 97)) == []
 }
 
 test "three labels with no symbol hidden don't give their mix" {
