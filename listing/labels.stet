@@ -98,6 +98,35 @@ pub fn without_repeats(take found: List<Patch>) -> List<Patch> {
   kept
 }
 
+// Leaves out each outline of a number that only takes in a neighbor's share of its symbols.
+pub fn without_overruns(found: [Patch]) -> List<Patch> {
+  claim adds_no_number(found, result)
+
+  found.filter(patch => {
+    is_a_copy(patch, found)
+      or not found.any(other => other.number == patch.number and is_a_copy(other, found))
+  })
+}
+
+// Whether five of its symbols were seen outside any other outline of its number, if it has one.
+fn is_a_copy(patch: Patch, found: [Patch]) -> Bool {
+  middle = patch.region.middle()
+  nearby = found.filter(other => {
+    other.number is not none
+      and other.number == patch.number
+      and other.region.middle() != middle
+      and not other.region.is_far_from(middle)
+  })
+
+  if nearby.is_empty() { return true }
+  var counts = [0.0; place_count]
+  for spot in patch.region.spots {
+    if not nearby.any(other => other.region.covers(spot.point)) { counts[spot.place] += 1.0 }
+  }
+
+  counts.count(count => count >= 2.0) >= min_symbols
+}
+
 fn repeats(patch: Patch, label: Patch) -> Bool {
   if patch.number is not none and patch.number != label.number { return false }
 

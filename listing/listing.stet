@@ -148,7 +148,8 @@ fn refine(
 fn in_full(found: [Patch], seen: Survey, picture: Photo) -> List<Patch> {
   claim labels.adds_no_number(found, result)
 
-  labels.without_repeats(labels.with_regions(found, trace_all(found, seen, picture)))
+  whole = labels.with_regions(found, trace_all(found, seen, picture))
+  labels.without_overruns(labels.without_repeats(whole))
 }
 
 fn trace_all(found: [Patch], seen: Survey, picture: Photo) -> List<List<Region>> {
