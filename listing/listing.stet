@@ -143,9 +143,22 @@ fn refine(
   if refined.is_empty() { found } else { refined }
 }
 
+// A rippled label's stripes are lost early, so its region may still be a band. Among other labels,
+// the rest of it would pass for a neighbor's side, so they're followed again, more loosely.
+fn in_full(found: [Patch], seen: Survey, picture: Photo) -> List<Patch> {
+  claim labels.adds_no_number(found, result)
+
+  once = to_rims(found, seen, picture)
+  if has_band_among_others(once) { to_rims(once, seen, picture) } else { once }
+}
+
+fn has_band_among_others(found: [Patch]) -> Bool {
+  found.size >= 2 and found.any(label => label.region.is_rippled_band())
+}
+
 // Takes each label's region to the ends of its bars. Bands of one label that were misread in
 // different ways then lie on each other, and only the first is kept.
-fn in_full(found: [Patch], seen: Survey, picture: Photo) -> List<Patch> {
+fn to_rims(found: [Patch], seen: Survey, picture: Photo) -> List<Patch> {
   claim labels.adds_no_number(found, result)
 
   whole = labels.with_regions(found, trace_all(found, seen, picture))
@@ -164,6 +177,8 @@ fn trace_all(found: [Patch], seen: Survey, picture: Photo) -> List<List<Region>>
 
 // Bands of two copies in line pass for one label, until they're followed to their ends.
 fn copies_in(label: Patch, seen: Survey, picture: Photo) -> List<Region> {
+  if label.region.is_settled() { return [label.region] }
+
   whole = traced(label.region, seen, picture)
   if label.number is none or not whole.is_too_tall() { return [whole] }
 

@@ -1,6 +1,7 @@
 import random
 import ../demo/pgm
 import ../reference/neighbors
+import ../reference/poses { Pose }
 import ../reference/sheets
 import ../reference/trials { Fault, Kind, Truth }
 import ../sample { Label, Scene, Smudge }
@@ -546,4 +547,18 @@ test "three labels with no symbol hidden don't give their mix" {
   for reading in [smudge.read(picture), smudge.read_aimed(picture)] {
     if reading is :number(number) { expect drawn.has(number) }
   }
+}
+
+test "beside another label, a rippled one's outline is more than a band" {
+  set_time_limit(120s)
+  wavy = Label {
+    number: parcel,
+    ripple: 3.0,
+    turn: each(0.0, 20.0, 45.0, 160.0),
+    smudges: strap_at(20.0, 10.0),
+  }
+
+  picture = sample.draw(Scene { labels: [wavy, Label { number: neighbor, y: 300.0 }], height: 800 })
+  near_rim = Pose.of(wavy, picture).in_photo(Vector { x: 0.0, y: each(-16.0, 16.0) })
+  expect listed(picture).1 is [only] and trials.surrounds(trials.points_of(only.outline), near_rim)
 }

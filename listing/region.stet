@@ -42,6 +42,11 @@ pub fn Region.height(self) -> F64 { @bottom - @top }
 
 pub fn Region.is_short(self) -> Bool { @height() < 0.9 * bar_height }
 
+pub fn Region.is_rippled_band(self) -> Bool { @is_rippled and @is_short() }
+
+// Whether its stripes have been followed as far as they can be.
+pub fn Region.is_settled(self) -> Bool { not @ends.is_empty() and not @is_rippled_band() }
+
 // How many modules apart the scan lines were.
 pub fn Region.line_gap(self) -> F64 { @frame.on_label(@middle().plus(@pitch)).y.abs() }
 

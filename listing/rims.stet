@@ -37,6 +37,7 @@ pub fn plan(bars: Region) -> List<Route> {
         center: seen.min_by(point => point.minus(wanted).dot(down).abs()) else continue,
         span: lengthwise.times(F64(symbol_modules)),
         stride: down.times(way.sign * stride),
+        is_loose: bars.is_rippled,
       }
 
       routes.push(Route { place, way, course })

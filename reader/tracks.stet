@@ -12,7 +12,13 @@ import ./vector { Vector }
 
 // Where to follow stripes from, in pixels from the original photo's top left corner. They're in a
 // window that's centered on `center` and reaches over `span`. It moves by `stride` at each step.
-pub data Course { center: Vector, span: Vector, stride: Vector }
+pub data Course {
+  center: Vector,
+  span: Vector,
+  stride: Vector,
+  // Whether they only have to look as they did at the last step, since ripples stretch them.
+  is_loose: Bool = false,
+}
 
 // In a layer's pixels. That's one and a half for each of a symbol's modules.
 const min_span = 16.5
@@ -78,7 +84,8 @@ fn Track.advance(edit self, grays: [Level]) {
 
   if @best_match(grays) is some(found) {
     for at in 0..window_size {
-      @pattern[at] += F64(grays[1 + found.shift + at]) - found.mean
+      level = F64(grays[1 + found.shift + at]) - found.mean
+      @pattern[at] = level + if @course.is_loose { level * F64(@points.size) } else { @pattern[at] }
     }
 
     drift = @course.span.times(F64(found.shift) / F64(window_size))
@@ -127,5 +134,9 @@ fn Track.best_match(self, grays: [Level]) -> Match? {
 // A neighbor's symbol can look much like this one, so only as much is forgiven as the noise so far
 // calls for.
 fn Track.max_misfit(self) -> F64 {
-  if @points.size < 2 { 0.3 } else { min(0.3, 0.06 + 2.5 * @misfit / F64(@points.size - 1)) }
+  if @points.size < 2 or @course.is_loose {
+    0.3
+  } else {
+    min(0.3, 0.06 + 2.5 * @misfit / F64(@points.size - 1))
+  }
 }

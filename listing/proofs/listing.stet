@@ -111,13 +111,28 @@ proof fn same_copies(one: Survey, other: Survey, picture: Photo, twin: Photo, la
 
   claim identical(copies_in(label, one, picture), copies_in(label, other, twin))
 
-  same_region(one, other, picture, twin, label.region)
+  if not label.region.is_settled() {
+    same_region(one, other, picture, twin, label.region)
 
-  // Both then have the same halves to follow.
-  spec whole = traced(label.region, one, picture)
-  if label.number is not none and whole.is_too_tall() {
-    same_region(one, other, picture, twin, whole.half(true))
-    same_region(one, other, picture, twin, whole.half(false))
+    // Both then have the same halves to follow.
+    spec whole = traced(label.region, one, picture)
+    if label.number is not none and whole.is_too_tall() {
+      same_region(one, other, picture, twin, whole.half(true))
+      same_region(one, other, picture, twin, whole.half(false))
+    }
+  }
+}
+
+proof fn same_rims(one: Survey, other: Survey, picture: Photo, twin: Photo, found: [Patch]) {
+  require survey.see_alike(one, other, picture, twin)
+  require to_rims(found, one, picture) returns _, to_rims(found, other, twin) returns _
+
+  claim identical(to_rims(found, one, picture), to_rims(found, other, twin))
+
+  prove every at in 0..found.size {
+    identical(trace_all(found, one, picture)[at], trace_all(found, other, twin)[at])
+  } by {
+    same_copies(one, other, picture, twin, found[at])
   }
 }
 
@@ -127,11 +142,9 @@ proof fn same_in_full(one: Survey, other: Survey, picture: Photo, twin: Photo, f
 
   claim identical(in_full(found, one, picture), in_full(found, other, twin))
 
-  prove every at in 0..found.size {
-    identical(trace_all(found, one, picture)[at], trace_all(found, other, twin)[at])
-  } by {
-    same_copies(one, other, picture, twin, found[at])
-  }
+  same_rims(one, other, picture, twin, found)
+  spec once = to_rims(found, one, picture)
+  if has_band_among_others(once) { same_rims(one, other, picture, twin, once) }
 }
 
 proof fn same_finding(
