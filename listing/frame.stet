@@ -83,8 +83,12 @@ fn fit_bars(spots: [Spot], guess: Vector) -> Frame {
     x = modules_to(spot.place) - mean_x
     terms = [p, q, 1.0, -x * p, -x * q, x]
     for row in 0..5 {
-      for column in 0..6 { equations[row][column] += terms[row] * terms[column] }
+      for column in row..6 { equations[row][column] += terms[row] * terms[column] }
     }
+  }
+
+  for row in 1..5 {
+    for column in 0..row { equations[row][column] = equations[column][row] }
   }
 
   equations[1][1] += count * turn_stiffness

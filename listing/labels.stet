@@ -99,9 +99,10 @@ pub fn without_repeats(take found: List<Patch>) -> List<Patch> {
 }
 
 // Leaves out each outline of a number that only takes in a neighbor's share of its symbols.
-pub fn without_overruns(found: [Patch]) -> List<Patch> {
-  claim adds_no_number(found, result)
+pub fn without_overruns(take found: List<Patch>) -> List<Patch> {
+  claim adds_no_number(old found, result)
 
+  if found.size < 2 { return found }
   found.filter(patch => {
     is_a_copy(patch, found)
       or not found.any(other => other.number == patch.number and is_a_copy(other, found))

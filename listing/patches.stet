@@ -79,6 +79,7 @@ fn divide(
   seeds.sort_by_int(at => -known_count(stack[at].ballot.symbols))
 
   var known = hints.map(spelling), is_taken = List.filled(stack.size, false), all = List<Patch>()
+  var guesses = List<Partial?>.filled(stack.size, none)
   for needs_number in [true, false] {
     var failed: Partial = [none; place_count]
     for seed in seeds {
@@ -87,7 +88,8 @@ fn divide(
       if needs_number and (known_count(seen) < min_symbols or seen == failed) { continue }
 
       match_found = known.first_where(label => compare(label, seen).0 >= min_symbols)
-      symbols = match_found else complete(stack[seed], stack)
+      symbols = match_found else guesses[seed] else complete(stack[seed], stack)
+      guesses[seed] = symbols
       if number_of(symbols) is not none {
         known.push_unique(symbols)
       } else if needs_number {
@@ -132,24 +134,36 @@ fn agree(one: Partial, other: Partial) -> Bool {
 // Makes one guess at a crossing's label, from those near it that agree with it. The seal plays no
 // part in that, so the guess has one chance in a billion of being a false number.
 fn complete(seed: Crossing, stack: [Crossing]) -> Partial {
-  commonest(
-    stack.filter(
-      other => seed.gap_to(other) <= max_gap and agree(seed.ballot.symbols, other.ballot.symbols)
-    )
-  )
+  commonest_where(stack, other => {
+    seed.gap_to(other) <= max_gap and agree(seed.ballot.symbols, other.ballot.symbols)
+  })
 }
 
-// Returns the symbol that most lines saw in each place, if two did.
-fn commonest(crossings: [Crossing]) -> Partial {
-  var symbols: Partial = [none; place_count]
-  for place in 0..place_count {
-    var counts = [0; symbol_count], lines = [-1; symbol_count], most = 1
-    for crossing in crossings {
+fn commonest(crossings: [Crossing]) -> Partial { commonest_where(crossings, _ => true) }
+
+// Returns the symbol that most of the chosen lines saw in each place, if two did. The crossings are
+// in the order of their lines.
+fn commonest_where(crossings: [Crossing], is_chosen: fn(Crossing) -> Bool) -> Partial {
+  var symbols: Partial = [none; place_count], most = [F32(1.0); place_count]
+  var counts = [[F32(0.0); symbol_count]; place_count]
+
+  // There's a bit for each symbol that this line has been counted for.
+  var line: Int? = none, counted = [[u64(0); 2]; place_count]
+  for crossing in crossings {
+    if not is_chosen(crossing) { continue }
+    if line != crossing.ballot.line {
+      (line, counted) = (crossing.ballot.line, [[0; 2]; place_count])
+    }
+
+    for place in 0..place_count {
       symbol = crossing.ballot.symbols[place] else continue
-      if lines[symbol] == crossing.ballot.line { continue }
-      lines[symbol] = crossing.ballot.line
-      counts[symbol] += 1
-      if counts[symbol] > most { (symbols[place], most) = (symbol, counts[symbol]) }
+      (word, bit) = (symbol / 64, u64(1) << (symbol % 64))
+      if counted[place][word] & bit != 0 { continue }
+      counted[place][word] |= bit
+      counts[place][symbol] += 1.0
+      if counts[place][symbol] > most[place] {
+        (symbols[place], most[place]) = (symbol, counts[place][symbol])
+      }
     }
   }
 
@@ -243,6 +257,8 @@ fn Patch.of(
   swept: Sweep,
   index: Size,
 ) -> Patch? {
+  if members.size < 2 { return none }
+
   (number, seen) = (number_of(guess), commonest(members))
   if compare(seen, guess).0 < 2 { return none }
 

@@ -20,9 +20,12 @@ pub fn known_count(symbols: Partial) -> PlaceCount { symbols.count(symbol => sym
 pub fn compare(one: Partial, other: Partial) -> (PlaceCount, PlaceCount) {
   var same = 0, different = 0
   for place in 0..place_count {
-    if one[place] is some(symbol) and other[place] is some(rival) {
-      if symbol == rival { same += 1 } else { different += 1 }
-    }
+    invariant 0 <= same <= place and 0 <= different <= place
+
+    // Which places were read is too random to branch on.
+    (symbol, rival) = (one[place] else -1, other[place] else -2)
+    same += Int(symbol == rival)
+    different += Int((min(symbol, rival) >= 0) & (symbol != rival))
   }
 
   (same, different)
@@ -123,6 +126,11 @@ const max_stretch = 1.5
 // up with that one, and may share some of its symbols, or leave its end in view.
 pub fn Crossing.is_in_step_with(self, other: Crossing, lines: [Line]) -> Bool {
   slip = (max_slip + max_lean * @gap_to(other)) * @module_size.abs()
+  if @x.is_near(other.x, slip) and (other.module_size / @module_size).is_near(1.0, 0.1) {
+    return true
+  }
+
+  // Perspective or a ripple may part the two that much, so each symbol has to be looked at.
   var last: (F64, F64)? = none, last_step: F64? = none
   for place in 0..place_count {
     other_x = other.x_at(place, lines)

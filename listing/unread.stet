@@ -13,7 +13,7 @@ import ./patches { Patch }
 import ./region { View }
 import ./stacks { Crossing, known_count }
 
-// `is_sharp` says that five of its symbols look as they're printed.
+// `is_sharp` says that it plainly shows five symbols, and they look as they're printed.
 pub data Verdict { advice: Advice, is_sharp: Bool }
 
 // Returns none if it isn't a label. It takes a profile for each of the patch's witnesses.
@@ -28,7 +28,8 @@ pub fn explain(patch: Patch, profiles: [Profile?], view: View) -> Verdict? {
   for at, (_, crossing) in patch.witnesses {
     some(some(profile)) = profiles.get(at) else continue
     half = known_count(crossing.ballot.symbols).ceil_div(2)
-    is_sharp = is_sharp or likeness.is_like_label(crossing, profile.levels, min_symbols)
+    is_sharp =
+      is_sharp or patch.is_plain() and likeness.is_like_label(crossing, profile.levels, min_symbols)
     is_label = is_label or is_sharp or likeness.is_like_label(crossing, profile.levels, half)
     if look_at(crossing, profile) is some(measured) { looks.push(Look { ..measured, period }) }
   }

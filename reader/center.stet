@@ -14,28 +14,55 @@ pub data Stretch { from: Vector, to: Vector }
 // The center is on stripes if it's on one of this many in a row.
 const stripe_count = 7
 
-// No label that fits a layer with a shorter length than this has stripes that show in it.
+// In a layer that's shorter than this, the stripes of any label that fits are too narrow to show.
 const min_length = 150
 
 // Returns each row of stripes that the center is in. `center` is in the original's pixels, and
 // `scale` is how many of those one of the layer's stands for.
 pub fn stripes(picture: Layer, center: Vector, scale: F64) -> List<Stretch> {
-  if max(picture.width, picture.height) < min_length { return [] }
+  if not has_room(picture.width, picture.height) { return [] }
 
+  grain = Grain.of(square_of(picture)) else return []
   lens = Lens.of(picture.width, picture.height, center, scale)
-  grain = Grain.of(sample_all(picture, lens.square())) else return []
   rays = lens.strip(grain.across)
   lens.stretches(rays, sample_all(picture, rays), grain.contrast)
 }
+
+// The way that the stripes run is measured in a square of this many pixels a side.
+const square_size = 16
+
+fn has_room(width: Side, height: Side) -> Bool {
+  max(width, height) >= min_length and min(width, height) >= square_size
+}
+
+type Square = List<Int> where it.size == square_size * square_size
+
+// Returns the pixels around the center, row by row.
+fn square_of(picture: Layer) -> Square {
+  require has_room(picture.width, picture.height)
+
+  claim every at in 0..square_size * square_size {
+    result[at] == picture.gray(
+      start_of(picture.width) + at % square_size,
+      start_of(picture.height) + at / square_size,
+    )
+  }
+
+  (left, top) = (start_of(picture.width), start_of(picture.height))
+  List.filled_by(
+    square_size * square_size,
+    at => picture.pixel(left + at % square_size, top + at / square_size),
+  )
+}
+
+fn start_of(side: Side) -> Int { (side - square_size) / 2 }
 
 // A line to sample, with `reach` samples to each side of its middle one.
 data Ray { middle: Vector, step: Vector, side: Vector, reach: Reach }
 
 type Reach = Int where 0 <= it <= max_reach
 
-// In a layer's pixels: how far the square and the strip reach, and how far apart the strip's lines
-// are.
-const square_reach = 8
+// In a layer's pixels: how far a strip's lines reach, and how far apart they are.
 const max_reach = 64
 const strip_gap = 3.0
 
@@ -80,16 +107,6 @@ fn Lens.of(width: Side, height: Side, center: Vector, scale: F64) -> Lens {
   }
 }
 
-// Returns the rows of pixels around the center.
-fn Lens.square(self) -> List<Ray> {
-  List.filled_by(2 * square_reach + 1, row => Ray {
-    middle: Vector { x: @center.x.floor(), y: @center.y.floor() + F64(row - square_reach) },
-    step: Vector { x: 1.0, y: 0.0 },
-    side: Vector { x: 0.0, y: 0.0 },
-    reach: square_reach,
-  })
-}
-
 // Returns three parallel lines. The middle one goes through the center.
 fn Lens.strip(self, step: Vector) -> List<Ray> {
   side = step.quarter_turn()
@@ -103,35 +120,33 @@ fn Lens.strip(self, step: Vector) -> List<Ray> {
   })
 }
 
-// The way that a square's edges face, and the levels between its darkest pixel and its lightest.
+// The way that a square's edges face, and the grays between its darkest pixel and its lightest.
 type Grain { across: Vector, contrast: F64 }
 
 // The share of the edges' energy that has to face one way. Noise alone gives about 0.1.
 const min_coherence = 0.5
 
 // In gray levels.
-const min_contrast = 8
+const min_contrast = 8.0
 
 // Returns none if it has no edges, or they face all ways.
-fn Grain.of(rows: [List<Level>]) -> Grain? {
+fn Grain.of(square: Square) -> Grain? {
   var xx = 0.0, yy = 0.0, xy = 0.0, darkest = F64.infinity(), lightest = 0.0
-  for y in 1..rows.size {
-    (upper, lower) = (rows[y - 1][..], rows[y][..])
-    if upper.size != lower.size { return none }
-    for x in 1..upper.size {
-      (falling, rising) = (F64(lower[x] - upper[x - 1]), F64(upper[x] - lower[x - 1]))
+  for y in 1..square_size {
+    for x in 1..square_size {
+      (at, above) = (y * square_size + x, (y - 1) * square_size + x)
+      gray = F64(square[at])
+      (falling, rising) = (gray - F64(square[above - 1]), F64(square[above]) - F64(square[at - 1]))
       (dx, dy) = (falling + rising, falling - rising)
       (xx, yy, xy) = (xx + dx * dx, yy + dy * dy, xy + dx * dy)
-      (darkest, lightest) = (min(darkest, F64(lower[x])), max(lightest, F64(lower[x])))
+      if gray < darkest { darkest = gray }
+      if gray > lightest { lightest = gray }
     }
   }
 
   doubled = Vector { x: xx - yy, y: 2.0 * xy }
   contrast = lightest - darkest
-  if contrast < F64(min_contrast * levels_per_gray)
-      or doubled.length() < min_coherence * (xx + yy) {
-    return none
-  }
+  if contrast < min_contrast or doubled.length() < min_coherence * (xx + yy) { return none }
 
   angle = doubled.y.atan2(doubled.x) / 2.0
   Grain { across: Vector { x: angle.cos(), y: angle.sin() }, contrast }
@@ -141,9 +156,6 @@ fn Grain.of(rows: [List<Level>]) -> Grain? {
 // photo's longer side. That's more than a guard's wide bar, on a label that fills the photo.
 const max_ratio = 3.0
 const max_share = 0.05
-
-// Stripes go on along their length, so the levels on the next line correlate at least this well.
-const min_correlation = 0.6
 
 // It takes the levels along each of the strip's rays.
 fn Lens.stretches(self, rays: [Ray], strip: [List<Level>], contrast: F64) -> List<Stretch> {
@@ -158,9 +170,7 @@ fn Lens.stretches(self, rays: [Ray], strip: [List<Level>], contrast: F64) -> Lis
     var widest = 0.0
     for at in last - stripe_count..last { widest = max(widest, edges[at + 1] - edges[at]) }
     limit = min(max_ratio * (to - from) / F64(stripe_count), max_share * max(@width, @height))
-    goes_on = correlation(grays, before, from, to) >= min_correlation
-      or correlation(grays, after, from, to) >= min_correlation
-    if widest <= limit and goes_on {
+    if widest <= limit and (goes_on(grays, before, from, to) or goes_on(grays, after, from, to)) {
       found.push(Stretch { from: @in_photo(ray.point_at(from)), to: @in_photo(ray.point_at(to)) })
     }
   }
@@ -176,11 +186,12 @@ const min_swing = 0.3
 
 // Returns where the levels have turned back by that much from each peak and each trough.
 fn edges_in(grays: [Level], contrast: F64) -> List<F64> {
-  swing = min_swing * contrast
+  swing = min_swing * contrast * F64(levels_per_gray)
   var edges = List<F64>(), is_light: Bool? = none, low = F64.infinity(), high = 0.0
   for at, gray in grays {
     level = F64(gray)
-    (low, high) = (min(low, level), max(high, level))
+    if level < low { low = level }
+    if level > high { high = level }
     has_risen = is_light != true and level - low >= swing
     if has_risen or is_light != false and high - level >= swing {
       edges.push(F64(at) - 0.5)
@@ -191,17 +202,18 @@ fn edges_in(grays: [Level], contrast: F64) -> List<F64> {
   edges
 }
 
-// Of the samples between these two positions.
-fn correlation(one: [Level], other: [Level], from: F64, to: F64) -> F64 {
-  if one.size != other.size { return 0.0 }
+const min_correlation = 0.6
+
+// Whether the stripes between these two positions on one line are on the other too.
+fn goes_on(one: [Level], other: [Level], from: F64, to: F64) -> Bool {
+  if one.size != other.size { return false }
 
   var count = 0.0, a = 0.0, b = 0.0, aa = 0.0, ab = 0.0, bb = 0.0
-  for at in 0..one.size {
-    if not (from <= F64(at) <= to) { continue }
+  for at in from.to_int_clamped(0, one.size)..to.to_int_clamped(0, one.size) {
     (x, y) = (F64(one[at]), F64(other[at]))
     (count, a, b) = (count + 1.0, a + x, b + y)
     (aa, ab, bb) = (aa + x * x, ab + x * y, bb + y * y)
   }
 
-  (count * ab - a * b) / ((count * aa - a * a) * (count * bb - b * b)).sqrt()
+  (count * ab - a * b) / ((count * aa - a * a) * (count * bb - b * b)).sqrt() >= min_correlation
 }

@@ -51,6 +51,29 @@ pub spec fn Layer.gray(self, x: Int, y: Int) -> Int {
   if @is_turned { @stored(@width - 1 - x, @height - 1 - y) } else { @stored(x, y) }
 }
 
+pub fn Layer.pixel(self, x: Int, y: Int) -> Int {
+  require 0 <= x < @width, 0 <= y < @height
+
+  claim result == @gray(x, y)
+
+  if @is_turned { @stored_pixel(@width - 1 - x, @height - 1 - y) } else { @stored_pixel(x, y) }
+}
+
+fn Layer.stored_pixel(self, x: Int, y: Int) -> Int {
+  require 0 <= x < @width, 0 <= y < @height
+
+  claim result == @stored(x, y)
+
+  at = y * @stride + x
+  if not @is_halved { return @pixels[at] }
+
+  (upper, lower) = (2 * at, 2 * at + @stride)
+  (
+    Int(@pixels[upper]) + Int(@pixels[upper + 1]) + Int(@pixels[lower]) + Int(@pixels[lower + 1])
+      + 2
+  ) / 4
+}
+
 // Whether two layers show the same picture, however each keeps it.
 pub spec fn alike(one: Layer, other: Layer) -> Bool {
   (one.width, one.height, one.is_halved) == (other.width, other.height, other.is_halved)

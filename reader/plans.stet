@@ -14,7 +14,7 @@ pub data Plan { area: Area, shear: F64 }
 // A label's height is 0.36 of its length. It's under the first of these unless it's steeply
 // slanted, and under the second even then.
 const max_label_shape = 0.5
-const max_slanted_shape = 0.9
+const max_slanted_shape = 0.7
 
 // Lines whose shear is out by this much still get from each of a label's guards to its middle.
 const max_shear_error = 0.4
@@ -61,5 +61,5 @@ fn Plan.height(self) -> F64 {
 fn Plan.runs_along(self, other: Plan) -> Bool {
   step = @area.across.plus(@area.across.quarter_turn().times(@shear))
   shear = step.dot(other.area.across.quarter_turn()) / step.dot(other.area.across)
-  shear.is_near(other.shear, max_shear_error_among_edges)
+  shear.is_near(other.shear, max_shear_error / 2.0)
 }

@@ -98,8 +98,8 @@ fn plans_for(group: [Tile]) -> List<(Area, F64)> {
   for piece in pieces.of(group) {
     area = Area.of(piece)
     shears = steps.map(step => step.dot(area.across.quarter_turn()) / step.dot(area.across))
-    is_swept = shears.any(shear => shear.is_near(area.shear(), 0.1))
-    if area.length() > 150.0 and height_of(area) < 0.9 * area.length() and not is_swept {
+    is_swept = shears.any(shear => shear.is_near(area.shear(), 0.2))
+    if area.length() > 150.0 and height_of(area) < 0.7 * area.length() and not is_swept {
       found.push((area, area.shear()))
     }
   }

@@ -28,11 +28,10 @@ pub proof fn alike_stripes(one: Layer, other: Layer, center: Vector, scale: F64)
 
   claim identical(stripes(one, center, scale), stripes(other, center, scale))
 
-  if max(one.width, one.height) >= min_length {
-    spec lens = Lens.of(one.width, one.height, center, scale)
-    alike_samples(one, other, lens.square())
-    if Grain.of(sample_all(one, lens.square())) is some(grain) {
-      alike_samples(one, other, lens.strip(grain.across))
+  if has_room(one.width, one.height) {
+    prove identical(square_of(one), square_of(other))
+    if Grain.of(square_of(one)) is some(grain) {
+      alike_samples(one, other, Lens.of(one.width, one.height, center, scale).strip(grain.across))
     }
   }
 }
