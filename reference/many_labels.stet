@@ -3,7 +3,7 @@
 
 import parallel
 import random
-import smudge { Number }
+import smudge { Number, Photo }
 import ../sample { Label, Scene }
 import ./sheets
 import ./trials { Trial }
@@ -21,13 +21,31 @@ fn check_forty(trial: Trial) {
   if trial.faults(smudge.list(trial.picture)) is [first, ..] { panic("forty labels gave {first}") }
 
   for picture in [trial.picture, trial.picture.upside_down()] {
-    start = Clock.monotonic()
     :labels(numbered, []) = smudge.list(picture) else panic("forty labels weren't all read")
-    if Clock.monotonic() - start > 500ms { panic("forty labels took too long") }
     if numbered.map(label => label.number) != trial.labels.map(label => label.number) {
       panic("forty labels gave other numbers")
     }
   }
+}
+
+// On one core, the list takes 1.2 to 1.8 times as long as a hash of the photo's pixels.
+const max_hashes = 5.0
+
+// A slow or busy machine delays both alike, and the best of many turns leaves out chance.
+fn check_time(picture: Photo) {
+  var to_list = F64.infinity(), to_hash = F64.infinity(), hash: u64 = 0
+  for _ in 0..20 {
+    start = Clock.monotonic()
+    if smudge.list(picture) is :retake(_) { panic("forty labels weren't listed") }
+    middle = Clock.monotonic()
+    for gray in picture.pixels { hash = (hash ^ gray) *% 0x100_0000_01b3 }
+    to_hash = min(to_hash, (Clock.monotonic() - middle).float_seconds())
+    to_list = min(to_list, (middle - start).float_seconds())
+  }
+
+  // Printing the hash keeps it from being optimized away.
+  Console.print("{to_list.to_fixed(3)} s to list, and {to_hash.to_fixed(3)} s to hash as {hash}")
+  if to_list > min(max_hashes * to_hash, 0.5) { panic("forty labels took too long") }
 }
 
 // One of its sweeps runs far askew.
@@ -47,7 +65,16 @@ fn check_column() {
   if smudge.read_aimed(strapped) != :retake(:obscured) { panic("the strap wasn't reported") }
 }
 
+// With `time`, it only times the lists of forty.
 fn main() {
-  for trial in parallel.filled_by(4, forty) { check_forty(trial) }
-  check_column()
+  all = parallel.filled_by(4, forty)
+  if Env.args() is ["time"] {
+    for trial in all {
+      check_time(trial.picture)
+      check_time(trial.picture.upside_down())
+    }
+  } else {
+    for trial in all { check_forty(trial) }
+    check_column()
+  }
 }

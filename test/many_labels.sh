@@ -6,3 +6,4 @@ trap 'rm -rf "$built"' EXIT
 
 stet build reference/many_labels.stet -o "$built/many_labels"
 "$built/many_labels"
+STET_CORES=1 "$built/many_labels" time
