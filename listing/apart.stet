@@ -4,6 +4,7 @@
 // very bars on which each was read, and to which its stripes were followed.
 
 import ../code/symbols { place_count }
+import ./frame { Spot }
 import ./patches { Patch }
 import ./stacks { compare, known_count }
 
@@ -23,8 +24,7 @@ pub fn stands_apart(patch: Patch, label: Patch) -> Bool {
   if different == 0 or own.is_rippled and other.is_rippled { return false }
   if own.across().dot(other.across()).abs() < min_alignment { return true }
 
-  spots = own.spots.filter(spot => patch.shown[spot.place] is not none)
-  if 3.0 * own.count_on(spots, other.spots).sum() >= F64(spots.size) { return false }
+  if share_on(patch, other.spots) >= 1.0 / 3.0 { return false }
 
   // These are the symbols that differ, and whose stripes don't lead to the label's.
   var news = patch.shown
@@ -36,7 +36,23 @@ pub fn stands_apart(patch: Patch, label: Patch) -> Bool {
   }
 
   2 * known_count(news) > different
-    and spots.count(spot => news[spot.place] is not none) >= min_sightings
+    and own.spots.count(spot => news[spot.place] is not none) >= min_sightings
+}
+
+// Whether most of what the patch shows was read on these labels between them. Lines that run far
+// askew over a column make such a patch.
+pub fn is_pieced_from(patch: Patch, found: [Patch]) -> Bool {
+  if not patch.is_plain() { return false }
+
+  points = patch.region.some_points()
+  crossed = found.filter(label => points.any(point => label.region.covers(point)))
+  crossed.size >= 2 and share_on(patch, crossed.flat_map(label => label.region.spots)) > 0.5
+}
+
+// The share of its plain symbols' spots that are on the same bars as these.
+fn share_on(patch: Patch, others: [Spot]) -> F64 {
+  spots = patch.region.spots.filter(spot => patch.shown[spot.place] is not none)
+  patch.region.count_on(spots, others).sum() / F64(spots.size)
 }
 
 // Whether the symbols that `other` shows rule out the patch's, given those that most of the patch's

@@ -3,7 +3,7 @@
 
 import ../code/symbols { place_count }
 import ../reader/leads { min_symbols }
-import ./apart { belies, stands_apart }
+import ./apart { belies, is_pieced_from, stands_apart }
 import ./patches { Patch }
 import ./region { Region }
 import ./stacks { Partial, compare, known_count }
@@ -244,6 +244,7 @@ fn lies_between(other: Patch, label: Patch, patch: Patch) -> Bool {
 }
 
 fn is_scrap(patch: Patch, kept: [Patch]) -> Bool {
+  if is_pieced_from(patch, kept) { return true }
   lies_on(patch, kept, label => not stands_apart(patch, label)) or kept.any(label => {
     is_near = label.region.could_reach(patch.region.middle())
       or patch.region.could_reach(label.region.middle())
