@@ -4,6 +4,7 @@
 // between them. A line that runs askew over a column of labels can see most of them in a row.
 
 import ../code/number { Number }
+import ../code/stripes { label_modules }
 import ../code/symbols { Place, Symbols, encode, place_count }
 import ../reader/ballots { Ballot }
 import ../reader/leads { min_symbols }
@@ -57,16 +58,21 @@ fn is_patchy(patch: Patch) -> Bool {
   patch.is_garbled or not (patch.is_steady or is_solid)
 }
 
-// Whether `other` is a different label, or a scrap of one with some of the patch's symbols, and is
+// Whether `other` is a different label, or a scrap of a neighbor with some of its symbols, and is
 // too far off to be a band of the patch's own label.
 fn is_elsewhere(other: Patch, patch: Patch) -> Bool {
   (same, different) = stacks.compare(other.symbols, patch.symbols)
   if same >= min_symbols or different == 0 { return false }
+
+  apart = other.region.middle().minus(patch.region.middle()).length() / patch.region.module_size()
+  if apart > 2.0 * F64(label_modules) { return false }
   if other.is_steady and other.is_plain() and patch.region.is_far_from(other.region.middle()) {
     return true
   }
 
-  same >= 2 and other.region.spots.any(spot => patch.region.is_far_from(spot.point))
+  same >= 2
+    and apart < F64(label_modules)
+    and other.region.spots.any(spot => patch.region.is_far_from(spot.point))
 }
 
 // A line nearly always loses a symbol where it crosses a label's margin. To see this many in a row
