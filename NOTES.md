@@ -1,15 +1,11 @@
 # Notes
 
 ## Open questions about the spec
-- **May the aimed read break rule 3, to pick the highest of equally near labels?** Its ticket asks
-  for that, but the highest label is the lowest upside down, so the photo would give another parcel's
-  number. The ticket doesn't lift rule 3, so the rule is kept: equally near labels with different
-  numbers always say that there's more than one label, whatever their heights. If the rule is
-  lifted, which of a label's copies gives its height? The nearest is assumed here.
-- **Does "the label that I'm pointing at" in rule 11 mean its outline?** The aimed read takes it so,
-  since it goes by the list. But a rippled label's outline may be only a band of it, and pointing at
-  the rest can then give a neighbor's number. README.md has the rates. Mending that would change the
-  list's outlines, or the ticket's rule for distance.
+- **Should the aimed read look at the stripes within the margin too?** Rule 11 can still fail if
+  the center is on bars that their own outline misses, and is in or near a neighbor's. Its claims
+  may only change for a center beyond the margin, so there it still goes by the outlines.
+- **Is it worth some retakes to keep rule 7 on soft bags?** It's assumed so. On a sheet of heavily
+  rippled labels, about a tenth of the numbers that lines support are doubted, and left unread.
 
 ## Rules that must always hold
 1. I never get a number whose check digit is wrong.
@@ -21,10 +17,12 @@
 7. However many legible labels are in view, no number in my list is a mix of theirs.
 8. Every number in my list has a correct check digit, and separate lines have seen every part of it.
 9. Any photo gives me a list or advice, never a crash, and the same labels upside down.
-10. Neighboring labels keep their own entries and outlines, even edge to edge. README.md has the
-    case in which that still fails.
-11. The aimed read never gives me a neighbor's number when the listed label that I'm pointing at
-    wasn't read.
+10. Neighboring labels keep their own entries and outlines, even edge to edge.
+11. The aimed read never gives me a neighbor's number when I point at a listed label. I'm pointing
+    at it if the center is on its bars, whatever its outline.
+12. No call gives me a mix of legible labels.
+
+README.md has the rare cases in which rules 7 and 10 to 12 still fail.
 
 ## Other rules
 - In the single read, two or more legible labels, however many, ask for a photo of one. If only one
@@ -33,6 +31,7 @@
   faces the camera. At 40° to 50° on both axes, with gaps of 1 to 10 modules, 1 pair in 100 may miss.
 - A mix isn't a second label. Once the single read has dropped one, it also counts the list's numbers
   that its own lines support, so a column of legible labels still asks for a photo of one.
+- Among several labels, a lone number that the list doubts may give advice in the single read too.
 - Doubt alone isn't a second label, and doesn't cancel a number that was plainly read.
 - A wrong number is worse than a retake. The limit of 100,000 choices holds a sweep's chance of a
   false number to 1 in 10,000, and that mustn't rise. The owner accepts the tiny chance that's added
@@ -50,6 +49,7 @@
 - A label that's mirrored reads as the same number. One that's light on dark isn't read.
 - `sample.clean` needs modules of at least two pixels, so that all that it draws can be read.
 - Checking for a mix may make the single read a tenth longer, on average for each kind of photo.
+  Telling close labels apart may add a tenth to any call with one label, and a half with several.
 - A photo that's over 67,108,864 pixels wide or tall isn't searched, and gets advice.
 
 ### The list
@@ -78,6 +78,8 @@
 
 ### The aimed read
 - Rules 1 to 6 hold of it, as they do of the single read.
+- Height never chooses between equally near labels, since that would break rule 3.
+- Stripes at the center only take the place of a number. Any advice from the list stands.
 - The center of an odd side is halfway between two whole points. Distances are rounded to a
   millionth of a pixel, and the margin isn't rounded.
 - If the single read gives a number for a label that's listed as not read, the aimed read gives the

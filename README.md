@@ -46,8 +46,9 @@ match smudge.list(picture) {
 ```
 
 - **Numbers** come once each, smallest first, with an outline for each copy of the label. Copies that touch may share one. If `read` gives a number, the list has no other.
+- **A damaged label is only a copy** if five of its symbols match, and it plainly shows none that the number doesn't have in that place.
 - **An outline** has the four `corners` of the bars, in order round the rim. Each is a `Point` of whole pixels, from (0, 0) at the photo's top left to (width, height).
-- **A label that wasn't read** has its own advice: `:too_dark`, `:too_far`, `:cut_off`, `:blurred` or `:obscured`. **It's only listed if separate lines saw one of its guards and at least five of its symbols.** To count as seen, the guard and half the symbols on one line also have to match their printed patterns closely, which keeps out mats, print and other bar codes. So a label that's half hidden, or very small, dim or blurred, may be left out.
+- **A label that wasn't read** has its own advice: `:too_dark`, `:too_far`, `:cut_off`, `:blurred` or `:obscured`. **It's only listed if separate lines saw one of its guards and at least five of its symbols.** To count as seen, the guard and half the symbols on one line also have to match their printed patterns closely, which keeps out mats, print and other bar codes. So a label that's half hidden, or very small, dim or blurred, may be left out. A flat, sharp one has its own entry even inside another's outline.
 - **With nothing to list,** the advice is the same as `read`'s, wherever that finds no number.
 
 The list prints as a line for each label, or as the advice:
@@ -58,11 +59,13 @@ The list prints as a line for each label, or as the advice:
 ### Doubt
 Three labels can have all the symbols of a fourth between them. So **a number is only listed if one line saw five symbols that are its own.** They have to lie side by side, not in steps, and none may be inside the outline of another label that has the same symbol there. No two labels share five. A number that fails this is treated as a label that wasn't read.
 
-Ripples, or lines that run askew, can keep the other labels from being made out. So if a number was only seen patchily, and there are other labels or scraps of them in view, **one line also has to see seven of its symbols in a row.**
+Ripples, or lines that run askew, can keep the other labels from being made out. So if a number was only seen patchily, and there are other labels or scraps of them nearby, **one line also has to see seven of its symbols in a row.**
 
 **`read` doesn't count a number that the list would leave out, if other labels in view have five of its symbols between them.** So a lone label keeps its answer. If it's the only number among several labels, scraps of them count too. It only makes a list to check if the scan lines crossed other labels' symbols, and few of them saw the number whole.
 
 That rule only helps if the other labels can be made out. Each has to show a guard and five symbols, on bars that look at least 15 modules tall. If they're more hidden or thinner than that, `read` may still give their mix.
+
+Any call may also give the mix of three steeply slanted labels that overlap, if one line crosses their margins without losing a symbol. With four of the mix's symbols on each, that happened in 1 of 2,000 cluttered photos. Three rippled labels gave it in none of 2,000.
 
 The chance of a false number in a list is an estimated 4 in 10 million for each illegible label in view, and less for a legible one. That's twice the single read's, since a label may be swept once more. At worst it's 1 in 10,000 for each sweep, as in the single read.
 
@@ -84,9 +87,24 @@ It goes by the list, and answers for the nearest label: its number, or its own a
 
 The center is *on stripes* if it's on one of seven in a row that are parallel, of like widths, and clear of the noise. None may be wider than a twentieth of the photo's longer side, and the row mustn't run into the outline of a label that was read. A mat, another bar code or a line of print may count. A plain surface doesn't, however noisy, and nor does a shadow, a lone edge, or the margin of a label that was read.
 
-**A label that isn't listed can't be aimed at.** If the one at the center is half hidden, or very small, dim or blurred, the answer is for the nearest that is listed, however far off. That may be a neighbor's number.
+**A neighbor's number can still slip through** in these ways:
+- The center is in the glare itself, or on the strap, of a label that's unlisted or whose outline misses that spot. So it can be if fewer than seven stripes show there, or they're too blurred or small to part.
+- The center is inside the neighbor's outline, or within the margin of it, and its own label is unlisted or has an outline that's clearly further off. That takes a label that's stuck on the neighbor, or a center at the very edge of a rippled one. The margin is 40 pixels at 12 megapixels, where that would happen to about 1 such center in 100, at 3 pixels a module.
+- The label shows nothing but symbols that its neighbor has, and the neighbor's outline runs on over it.
 
-A label is also only aimed at by its outline, which may cover just a band of a rippled or smudged one. With the center anywhere on a strapped label that touched a legible one, the neighbor's number was given in none of 5,000 photos. With a long streak too, it was in 4 of 1,000. With ripples of 3 modules, it was in 9 of 100: about 6 for a thin outline, and 3 for none.
+These are 2,000 photos of each kind from reference/neighbors.stet. A miss in the last two rows is a neighbor's number. In the others, it's a label that has no entry at the center, or in the first, one that isn't read and counted.
+
+| The label at the center | Misses |
+|-|-:|
+| Slanted by 40° to 50° on both axes, 1 to 10 modules from another | 0 |
+| Strapped, and touching another, stuck over it, or between two short copies | 0 |
+| Strapped so that five symbols look like its neighbor's | 0 |
+| Strapped, and stuck on a larger one | 2 |
+| Strapped, and partly under another | 4 |
+| Under a wide band of glare, touching another | 2 |
+| Strapped and rippled, touching another | 1 |
+
+It may also give advice where `read` gives a number: for a lone rippled label, a label that covers part of another, or a label that's off center on a striped mat.
 
 ## The demo
     stet build demo/main.stet -o tmp/demo
@@ -154,7 +172,7 @@ Of every photo's aimed read:
 - **It gives a listed number just when that number's outline is clearly the nearest, and it found no stray stripes at the center.** Every other entry in the list has to be further from the center, by more than a hundredth of the photo's longer side. Stripes are stray if the center is more than that from every outline, and then that number gives way to `:obscured`. Finding them is only tested. With no labels listed, it gives `read`'s answer.
 - **It gives no number if a label that's listed as not read is at least as near as any that was read.**
 
-**It isn't proved that the aimed read's number is on the label that the driver points at.** The list may leave that label out, or put its outline under a neighbor's number, and REVIEWS.md has photos in which it did each. Measuring the distances is only tested too.
+**It isn't proved that the aimed read's number is on the label that the driver points at.** The list may leave that label out, or put its outline under a neighbor's number. Measuring the distances is only tested too.
 
 Of the parts:
 - Every `Number` has a correct check digit, and a slip in one digit is always caught. A number's symbols decode to that number.
@@ -174,10 +192,11 @@ The proofs stop at what the scan lines saw. A reader that found no stripes in an
 - That a mix is left out of the list when lines run askew from one label into the next.
 - That `read` gives no mix of three or more labels, and doesn't take a lone label for one.
 - That at most 1 label in 200 has a corner out of place, or is listed twice. test/odd_misses.stet counts those in ten harsh kinds of photo.
-- That the aimed read's distances are right, and which advice it gives for listed labels.
+- That the aimed read's distances are right, what it takes for stripes, and which advice it gives for listed labels.
+- That a label keeps its own entry beside, on or under another, and isn't taken for a copy of it. test/close_labels.sh allows 1 miss in 100.
 - That a new program can add the package. `stet add` proves it again without the saved proofs, so run slow/add.sh after changing or pruning a proof.
 
-It has only been tried on the photos that it draws and the 21 in test/photos, and never on a real camera's. Those don't have creased labels, or JPEG artifacts. bench/rates.stet draws 200 of each kind, and none gave a wrong number:
+It has only been tried on the photos that it draws and the 24 in test/photos, and never on a real camera's. Those don't have creased labels, or JPEG artifacts. bench/rates.stet draws 200 of each kind, and none gave a wrong number:
 
 | Photos | Read |
 |-|-:|
@@ -207,6 +226,10 @@ bench/lists.stet lists 1,000 photos of each of 31 kinds, with about 64,000 label
 It still falls short in these ways:
 - A lone label is nearly always listed if `read` reads it. But 3 in 100 are lost at ripples of 1 to 3.5 modules, and 2 in 100 of the shaken ones.
 - At ripples of 4 modules, where hardly any label is read, about 1 in 200 is listed twice.
+- A number may have a stray outline that's on no label, in about 1 rippled photo in 1,000.
+- A strapped copy that touches a legible one has no outline in about 1 photo in 100.
+- A large label may have an outline on each side of a legible one that's stuck across it.
+- `read` may give one of two rippled labels, with no word of the other. With ripples of 2 to 3.5 modules, it did for 4 touching pairs in 100.
 - Other bar codes and mats each appear in 1 photo in 1,000, and print in none.
 - Labels whose bars touch, and that share symbols next to a strap, may be taken for one. If three strapped labels spell a legible fourth that's in their column, its outline takes in some of theirs in about 1 photo in 6.
 
@@ -228,5 +251,7 @@ bench/speed.stet times tiny and awkward photos. Its slowest, 12 megapixels that 
 Checking for a mix adds under 5% to the average read of one label, in each kind of photo that was timed. But a few rippled or shaken labels in 100 raise a doubt, or over 1 in 10 that are both rippled and steep, and then that read takes as long as a list.
 
 Listing a small photo of one label typically takes 1.3 to 1.7 times as long as reading it, and about twice as long in very dim light. The odd rippled or shaken one takes 3 to 5 times. Forty labels in 12 megapixels take about 5 ms. The time grows with the square of the number of labels, so a sheet of 400 takes 0.2 s, a column of 480 takes 0.5 s, and 3,700 in 107 megapixels take about 30 s.
+
+Rippled sheets are far slower. With 338 rippled labels in 12 megapixels, a read takes 1 to 2 s, and a list 2 to 4 s.
 
 An aimed read takes about as long as a list.

@@ -1,4 +1,5 @@
 # Reviews
+These describe the code as it was then. The bugs below have since been mended, but for the stray outline, and the owner has answered the questions. README.md has the limits that remain.
 
 ## 2027-01-08
 I ran `read`, `list` and `read_aimed` on over 30,000 photos that were drawn from known numbers. They had clean labels at 2 to 40 pixels a module, rows, sheets, runs of serials, copies and labels stuck over others, with straps, slant, ripples, blur and dim light. I also tried a mirrored label, labels on a tube, pure noise, photos one pixel wide or tall, and PGM files that were empty, cut short or doubled.
