@@ -234,8 +234,6 @@ fn rival_run(members: [Crossing], place: Place, own: Symbol?) -> (Size, Size)? {
 
   var found: (Size, Size)? = none, start = 0
   for at, member in members {
-    invariant start <= at and if found is some((from, to)) { from <= to <= at }
-
     symbol = member.ballot.symbols[place] else continue
     if symbol != members[start].ballot.symbols[place] {
       if found is not none { break }

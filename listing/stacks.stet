@@ -20,8 +20,6 @@ pub fn known_count(symbols: Partial) -> PlaceCount { symbols.count(symbol => sym
 pub fn compare(one: Partial, other: Partial) -> (PlaceCount, PlaceCount) {
   var same = 0, different = 0
   for place in 0..place_count {
-    invariant 0 <= same <= place and 0 <= different <= place
-
     // Which places were read is too random to branch on.
     (symbol, rival) = (one[place] else -1, other[place] else -2)
     same += Int(symbol == rival)

@@ -143,6 +143,8 @@ proof fn same_in_full(one: Survey, other: Survey, picture: Photo, twin: Photo, f
   claim identical(in_full(found, one, picture), in_full(found, other, twin))
 
   same_rims(one, other, picture, twin, found)
+
+  // Both then have the same bands to follow again.
   spec once = to_rims(found, one, picture)
   if has_band_among_others(once) { same_rims(one, other, picture, twin, once) }
 }
