@@ -215,13 +215,13 @@ bench/lists.stet lists 1,000 photos of each of 31 kinds, with about 64,000 label
 |-|-:|-:|-:|-:|-:|
 | An eleventh of daylight, with heavy noise | 1,000 | 1,000 | 0 | 0 | 0 |
 | A noisy doorway | 1,000 | 1,000 | 0 | 0 | 0 |
-| Shaken by 1.5 to 2.5 modules | 1,000 | 662 | 0 | 0 | 0 |
-| Slanted by 50° to 65° | 1,000 | 746 | 0 | 0 | 1 |
-| The same, with a pen stroke | 1,000 | 666 | | 2 | 3 |
-| Three streaks | 1,000 | 998 | | 1 | 0 |
-| Rippled by 1 to 3.5 modules | 1,000 | 871 | | 2 | 0 |
-| A column with no margins, on a striped mat and slanted by up to 50° | 6,437 | 6,121 | 3 | 0 | 0 |
-| A strapped column of three that spell a fourth | 3,000 | 0 | | 8 | 0 |
+| Shaken by 1.5 to 2.5 modules | 1,000 | 656 | 0 | 0 | 0 |
+| Slanted by 50° to 65° | 1,000 | 747 | 0 | 1 | 0 |
+| The same, with a pen stroke | 1,000 | 667 | | 5 | 2 |
+| Three streaks | 1,000 | 999 | | 0 | 0 |
+| Rippled by 1 to 3.5 modules | 1,000 | 874 | | 0 | 0 |
+| A column with no margins, on a striped mat and slanted by up to 50° | 6,437 | 6,118 | 3 | 0 | 0 |
+| A strapped column of three that spell a fourth | 3,000 | 0 | | 9 | 0 |
 
 It still falls short in these ways:
 - A lone label is nearly always listed if `read` reads it. But 3 in 100 are lost at ripples of 1 to 3.5 modules, and 2 in 100 of the shaken ones.
