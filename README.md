@@ -92,7 +92,7 @@ The center is *on stripes* if it's on one of seven in a row that are parallel, o
 - The center is inside the neighbor's outline, or within the margin of it, and its own label is unlisted or has an outline that's clearly further off. That takes a label that's stuck on the neighbor, or a center at the very edge of a rippled one. The margin is 40 pixels at 12 megapixels, where that would happen to about 1 such center in 100, at 3 pixels a module.
 - The label shows nothing but symbols that its neighbor has, and the neighbor's outline runs on over it.
 
-These are 2,000 photos of each kind from reference/neighbors.stet. A miss in the last two rows is a neighbor's number. In the others, it's a label that has no entry at the center, or in the first, one that isn't read and counted.
+These are 2,000 photos of each kind from drawing/neighbors.stet. A miss in the last two rows is a neighbor's number. In the others, it's a label that has no entry at the center, or in the first, one that isn't read and counted.
 
 | The label at the center | Misses |
 |-|-:|
@@ -182,7 +182,7 @@ Of the parts:
 The proofs stop at what the scan lines saw. A reader that found no stripes in any photo would pass them. They also take it that parallel work gives a plain loop's result, that the standard library's sorting works as it says, and that vector instructions do what their source says.
 
 ## What's only tested
-- That labels are found and read at all, even clean ones, and that stripes give the right symbols. A label that isn't found isn't counted, so if there's another in view, that one's number is returned. reference/backdrops.stet draws the tapes, shadows and mats that make one hard to find.
+- That labels are found and read at all, even clean ones, and that stripes give the right symbols. A label that isn't found isn't counted, so if there's another in view, that one's number is returned. drawing/backdrops.stet draws the tapes, shadows and mats that make one hard to find.
 - That putting the bands of tiles and of the smaller scales together, joining tiles, finding edges and matching symbols give exactly what the plain reader does, and that one line leaves no trace in the buffers for the next. The two readers share the code that measures and cuts areas, lays lines, lists labels, raises doubt and chooses advice, which has tests of its own.
 - That a crowded photo's label is read when no line saw all of it, and that a number which is only pieced together from its doubtful symbols isn't. The chance of a false number is an estimate.
 - That the checks on scan lines never leave one out, and that the gap is measured rightly.

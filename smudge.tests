@@ -1,6 +1,6 @@
 import random
 import ./demo/pgm
-import ./reference/backdrops { Backdrop }
+import ./drawing/backdrops { Backdrop }
 import ./reference/plain
 import ./sample { Label, Scene, Smudge }
 

@@ -3,7 +3,7 @@
 
 import parallel
 import smudge
-import ../reference/trials { Kind }
+import ../drawing/trials { Kind }
 
 const photos_per_kind = 1000
 

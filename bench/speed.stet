@@ -2,8 +2,8 @@
 
 import random
 import smudge { Number, Photo }
-import ../reference/sheets
-import ../reference/trials
+import ../drawing/sheets
+import ../drawing/trials
 import ../sample { Label, Scene }
 
 const width = 4000

@@ -5,7 +5,7 @@ import ../reader/advice { Advice }
 import ../reader/photo { Photo }
 import ../reader/survey
 import ../reader/vector { Vector }
-import ../reference/trials { Kind }
+import ../drawing/trials { Kind }
 import ../sample { Label, Scene, Smudge }
 import ../smudge
 import ./region { Point }

@@ -2,7 +2,7 @@ import ../reader/areas { Area }
 import ../reader/layer { Layer }
 import ../reader/photo { Photo }
 import ../reader/plans { Plan }
-import ../reference/sheets
+import ../drawing/sheets
 import ../sample { Label, Scene }
 
 // Each of these has three of the mix's symbols.

@@ -1,9 +1,9 @@
 import random
 import ../demo/pgm
-import ../reference/neighbors
-import ../reference/poses { Pose }
-import ../reference/sheets
-import ../reference/trials { Fault, Kind, Truth }
+import ../drawing/neighbors
+import ../drawing/poses { Pose }
+import ../drawing/sheets
+import ../drawing/trials { Fault, Kind, Truth }
 import ../sample { Label, Scene, Smudge }
 import ../smudge
 import ./distance

@@ -1,6 +1,6 @@
 import ../reader/photo { Photo }
 import ../reader/survey
-import ../reference/sheets
+import ../drawing/sheets
 
 // These share their first four symbols.
 const numbers = List.filled_by(6, at => Number(123_456_780 + at))

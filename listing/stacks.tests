@@ -1,7 +1,7 @@
 import ../code/number { Number }
 import ../reader/photo { Photo }
 import ../reader/survey
-import ../reference/sheets
+import ../drawing/sheets
 
 const numbers = List.filled_by(6, at => Number(123_456_789 + at))
 

@@ -1,5 +1,5 @@
 import ../code/number { Number }
-import ../reference/sheets
+import ../drawing/sheets
 import ../sample
 import ./photo { Photo }
 

@@ -3,14 +3,14 @@
 
 import parallel
 import random { Rng }
-import ../code/number { Number }
-import ../reader/photo { Photo }
-import ../reader/survey
-import ../sample { Label, Scene, Smudge }
-import ../smudge
-import ./backdrops { Backdrop }
-import ./plain
-import ./trials { Kind }
+import ../../code/number { Number }
+import ../../reader/photo { Photo }
+import ../../reader/survey
+import ../../sample { Label, Scene, Smudge }
+import ../../smudge
+import ../../drawing/backdrops { Backdrop }
+import ../../reference/plain
+import ../../drawing/trials { Kind }
 
 fn between(edit rng: Rng, low: F64, high: F64) -> F64 { low + (high - low) * rng.float() }
 

@@ -4,9 +4,9 @@
 import parallel
 import random
 import smudge { Number, Photo }
-import ../sample { Label, Scene }
-import ./sheets
-import ./trials { Trial }
+import ../../sample { Label, Scene }
+import ../../drawing/sheets
+import ../../drawing/trials { Trial }
 
 fn forty(seed: Int) -> Trial {
   var rng = random.new(seed)
