@@ -191,7 +191,7 @@ The proofs stop at what the scan lines saw. A reader that found no stripes in an
 - That the list has every legible label, once and in order, that its outlines are in the right places, and that other stripes stay out of it.
 - That a mix is left out of the list when lines run askew from one label into the next.
 - That `read` gives no mix of three or more labels, and doesn't take a lone label for one.
-- That at most 1 label in 200 has a corner out of place, or is listed twice. `stet run slow/odd_misses.stet` counts those in ten harsh kinds of photo. The gate leaves it out, so run it after changing the list.
+- That at most 1 label in 200 has a corner out of place, or is listed twice. test/odd_misses.sh counts those in ten harsh kinds of photo.
 - That the aimed read's distances are right, what it takes for stripes, and which advice it gives for listed labels.
 - That a label keeps its own entry beside, on or under another, and isn't taken for a copy of it. test/close_labels.sh allows 1 miss in 100.
 - That a new program can add the package. `stet add` proves it again without the saved proofs, so run slow/add.sh after changing or pruning a proof.

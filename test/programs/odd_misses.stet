@@ -3,7 +3,7 @@
 
 import parallel
 import smudge
-import ../drawing/trials { Fault, Kind }
+import ../../drawing/trials { Fault, Kind }
 
 const photos_per_kind = 600
 
