@@ -1,6 +1,7 @@
 import random
 import ./demo/pgm
 import ./drawing/backdrops { Backdrop }
+import ./drawing/marks { strap }
 import ./reference/plain
 import ./sample { Label, Scene, Smudge }
 
@@ -195,7 +196,7 @@ test "so does one in which a streak crosses every line of all but one label" {
 }
 
 test "if only one of two labels can be read, its number is returned" {
-  streak = Smudge { x: each(-30.0, 0.0, 25.0), length: 200.0, width: 8.0, turn: 90.0, shade: 0.0 }
+  streak = Smudge { ..strap(each(-30.0, 0.0, 25.0), 8.0, shade: 0.0), length: 200.0 }
   hidden = Label { ..label, number: neighbor, y: 90.0, smudges: [streak] }
   picture = sample.draw(Scene { ..scene, labels: [Label { ..label, y: -90.0 }, hidden] })
   expect read(picture) == :number(parcel)

@@ -2,6 +2,8 @@
 
 import random { Rng }
 import smudge { Number }
+import ../drawing/chance { between }
+import ../drawing/marks { streak }
 import ../sample { Label, Scene, Smudge }
 
 pub table Camera | width: Size | height: Size | min_module: F64 | max_module: F64 {
@@ -58,16 +60,3 @@ fn label(edit rng: Rng, camera: Camera) -> Label {
     pitch: between(edit rng, -40.0, 40.0),
   }
 }
-
-fn streak(edit rng: Rng) -> Smudge {
-  Smudge {
-    x: between(edit rng, -45.0, 45.0),
-    y: between(edit rng, -15.0, 15.0),
-    length: between(edit rng, 30.0, 90.0),
-    width: between(edit rng, 4.0, 10.0),
-    turn: between(edit rng, -50.0, 50.0),
-    shade: rng.float(),
-  }
-}
-
-fn between(edit rng: Rng, low: F64, high: F64) -> F64 { low + (high - low) * rng.float() }

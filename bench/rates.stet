@@ -1,8 +1,10 @@
 // Prints how often the reader succeeds on made-up photos of several kinds, and what it says when it
 // doesn't. It fails if any photo gives a wrong number.
 
-import random { Rng }
+import random
 import smudge { Number, Reading }
+import ../drawing/chance { between }
+import ../drawing/marks { streak }
 import ../sample { Label, Scene, Smudge }
 
 const photos_per_kind = 200
@@ -23,19 +25,6 @@ type Kind =
   | cropped
   | shaken
   | blotted
-
-fn between(edit rng: Rng, low: F64, high: F64) -> F64 { low + (high - low) * rng.float() }
-
-fn streak(edit rng: Rng) -> Smudge {
-  Smudge {
-    x: between(edit rng, -45.0, 45.0),
-    y: between(edit rng, -15.0, 15.0),
-    length: between(edit rng, 30.0, 90.0),
-    width: between(edit rng, 4.0, 10.0),
-    turn: between(edit rng, -50.0, 50.0),
-    shade: rng.float(),
-  }
-}
 
 fn scene_of(kind: Kind, seed: Int) -> Scene {
   var rng = random.new(seed)

@@ -5,10 +5,9 @@ import random { Rng }
 import ../code/number { Number }
 import ../reader/photo { Photo }
 import ../sample { Label, Scene, Smudge }
+import ./chance { between }
 
 pub type Backdrop = box_edge | tape | shadow | slats | ribbed_box | striped_mat
-
-fn between(edit rng: Rng, low: F64, high: F64) -> F64 { low + (high - low) * rng.float() }
 
 // A sharp label at any angle, which is slanted by up to `slant` degrees on both axes.
 pub fn any_label(edit rng: Rng, slant: F64) -> Label {

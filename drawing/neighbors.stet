@@ -9,8 +9,11 @@ import ../reader/photo { Photo }
 import ../reader/vector { Vector }
 import ../sample { Label, Scene, Smudge }
 import ../smudge { Listing, Outline }
+import ./chance { between, either_way, within }
+import ./marks { any_strap }
+import ./mixable { mix }
 import ./poses { Pose }
-import ./trials { Trial, between, within }
+import ./trials { Trial }
 
 // How the label at the center lies among the others.
 pub type Kind =
@@ -42,15 +45,14 @@ pub fn faults_in(kind: Kind, seed: Int) -> List<Fault> {
   (scene, own) = scene_of(kind, edit rng)
   picture = sample.draw(scene)
   (single, listed, aimed) = (smudge.read(picture), smudge.list(picture), smudge.read_aimed(picture))
-  in_list = Trial.of(:huddled, scene.labels, picture).faults(listed)
+  in_list = Trial.of(scene.labels, picture, is_whole: kind is :slanted).faults(listed)
 
   var found = List<Fault>()
   is_false = single is :number(number) and not scene.labels.any(label => label.number == number)
   if is_false or in_list.has(:false_number) { found.push(:false_number) }
   if kind is :rippled_mix | :slanted_mix { return found }
 
-  (outlines, bars) =
-    (outlines_for(own.number, listed), Trial.of(:huddled, [own], picture).labels[0])
+  (outlines, bars) = (outlines_for(own.number, listed), Trial.of([own], picture).labels[0])
   is_listed = outlines.any(outline => bars.has_center_of(outline))
   is_misled = aimed is :number(number) and number != own.number
   if is_listed and is_misled { found.push(:wrong_parcel) }
@@ -89,7 +91,7 @@ fn scene_of(kind: Kind, edit rng: Rng) -> (Scene, Label) {
     number: Number(if rng.chance(0.5) { close } else { 999_999_999 - serial }),
   }
 
-  if kind is not :slanted | :rippled_mix | :slanted_mix { own.smudges = [strap(edit rng)] }
+  if kind is not :slanted | :rippled_mix | :slanted_mix { own.smudges = [any_strap(edit rng)] }
 
   // This is the point on it that the camera is aimed at.
   var aim = Vector { x: within(edit rng, 55.0), y: within(edit rng, 18.0) }
@@ -140,7 +142,7 @@ fn scene_of(kind: Kind, edit rng: Rng) -> (Scene, Label) {
         own.ripple = between(edit rng, 2.0, 3.5)
       } else {
         own.smudges = [
-          Smudge { ..strap(edit rng), x: within(edit rng, 10.0), width: 50.0, shade: 1.0 },
+          Smudge { ..any_strap(edit rng), x: within(edit rng, 10.0), width: 50.0, shade: 1.0 },
         ]
       }
 
@@ -150,12 +152,12 @@ fn scene_of(kind: Kind, edit rng: Rng) -> (Scene, Label) {
     }
     :rippled_mix => {
       own.ripple = between(edit rng, 2.8, 3.6)
-      mixable(edit own, 52.0, edit rng)
+      mixable_column(edit own, 52.0, edit rng)
     }
     :slanted_mix => {
       (own.yaw, own.pitch) = (steep(edit rng), steep(edit rng))
       (own.module_size, other.module_size) = (3.5, 3.5)
-      three = mixable(edit own, between(edit rng, 22.0, 30.0), edit rng)
+      three = mixable_column(edit own, between(edit rng, 22.0, 30.0), edit rng)
       three + [beside(three, other, between(edit rng, 0.0, 5.0), edit rng)]
     }
   }
@@ -179,11 +181,6 @@ fn in_view(take labels: List<Label>) -> Scene {
   Scene { labels, width, height }
 }
 
-fn strap(edit rng: Rng) -> Smudge {
-  (x, width) = (within(edit rng, 42.0), between(edit rng, 6.0, 20.0))
-  Smudge { x, length: 400.0, width, turn: 90.0, shade: 0.1 }
-}
-
 // A strap's edge can make a symbol look like another. This one hides a symbol in a label's second
 // half, and paints the one beside it as it is on the label of `number`.
 fn misleading_strap(number: Number, edit rng: Rng) -> List<Smudge> {
@@ -196,13 +193,12 @@ fn misleading_strap(number: Number, edit rng: Rng) -> List<Smudge> {
     x += F64(modules)
   }
 
-  all + [Smudge { ..strap(edit rng), x: 11.0 * F64(hidden) - 45.0, width: 7.0 }]
+  all + [Smudge { ..any_strap(edit rng), x: 11.0 * F64(hidden) - 45.0, width: 7.0 }]
 }
 
 // Returns a column of three labels, `pitch` modules apart, that have all the symbols of one more
 // between them. Each has four, which is the most that it can.
-fn mixable(edit middle: Label, pitch: F64, edit rng: Rng) -> List<Label> {
-  mix = Number(123_456_789)
+fn mixable_column(edit middle: Label, pitch: F64, edit rng: Rng) -> List<Label> {
   middle.number = sharing([3, 4, 5, 6], mix, edit rng)
   step = point_on(middle, 0.0, pitch)
   [
@@ -229,10 +225,6 @@ fn sharing(places: [Int; 4], number: Number, edit rng: Rng) -> Number {
 }
 
 fn steep(edit rng: Rng) -> F64 { between(edit rng, 40.0, 50.0) * either_way(edit rng) }
-
-fn either_way(edit rng: Rng) -> F64 {
-  if rng.chance(0.5) { 1.0 } else { -1.0 }
-}
 
 // Takes a point in modules from a label's center to pixels from the photo's.
 fn point_on(label: Label, x: F64, y: F64) -> Vector {

@@ -8,6 +8,9 @@ import ../reader/vector { Vector }
 import ../sample { Label, Scene, Smudge }
 import ../smudge { Listing, Outline }
 import ./backdrops { Backdrop }
+import ./chance { between, within }
+import ./marks { pen_stroke }
+import ./mixable
 import ./poses { Pose }
 import ./sheets
 
@@ -47,17 +50,15 @@ pub table Kind | is_whole: Bool {
 }
 
 pub data Truth { number: Number, corners: List<Vector>, module_size: F64 }
-pub data Trial { kind: Kind, picture: Photo, labels: List<Truth> }
 
-pub fn between(edit rng: Rng, low: F64, high: F64) -> F64 { low + (high - low) * rng.float() }
-
-pub fn within(edit rng: Rng, limit: F64) -> F64 { between(edit rng, -limit, limit) }
+// Corners are only checked if `is_whole`.
+pub data Trial { picture: Photo, labels: List<Truth>, is_whole: Bool }
 
 pub fn draw(kind: Kind, seed: Int) -> Trial {
   var rng = random.new(seed)
   if kind is :sheet | :column | :askew | :mixed { return sheet_of(kind, edit rng) }
   if kind is :foreign | :mat {
-    return Trial { kind, picture: stripes(kind, edit rng), labels: [] }
+    return Trial { picture: stripes(kind, edit rng), labels: [], is_whole: kind.is_whole }
   }
 
   scene = scene_of(kind, edit rng)
@@ -69,7 +70,7 @@ pub fn draw(kind: Kind, seed: Int) -> Trial {
     sample.draw(scene)
   }
 
-  Trial.of(kind, scene.labels, picture)
+  Trial.of(scene.labels, picture, kind.is_whole, if kind is :trimmed { 20.0 } else { 44.0 })
 }
 
 // Smears a photo over `length` pixels in any direction, and adds some noise.
@@ -87,14 +88,20 @@ pub fn shaken(picture: Photo, length: F64, edit rng: Rng) -> Photo {
   }))
 }
 
-pub fn Trial.of(kind: Kind, drawn: [Label], take picture: Photo) -> Trial {
+// `height` is how many modules of each label's bars show.
+pub fn Trial.of(
+  drawn: [Label],
+  take picture: Photo,
+  is_whole: Bool = true,
+  height: F64 = 44.0,
+) -> Trial {
   labels = drawn.map(label => Truth {
     number: label.number,
-    corners: Pose.of(label, picture).corners(0.0, 0.0, if kind is :trimmed { 20.0 } else { 44.0 }),
+    corners: Pose.of(label, picture).corners(0.0, 0.0, height),
     module_size: label.module_size,
   })
 
-  Trial { kind, picture, labels }
+  Trial { picture, labels, is_whole }
 }
 
 fn scene_of(kind: Kind, edit rng: Rng) -> Scene {
@@ -142,7 +149,7 @@ fn scene_of(kind: Kind, edit rng: Rng) -> Scene {
     :wavy => label.ripple = between(edit rng, 1.0, 3.5)
     :crumpled =>
       (label.ripple, label.yaw) = (between(edit rng, 2.0, 3.0), between(edit rng, 40.0, 60.0))
-    :strapped => label.smudges = [Smudge { ..band, x: within(edit rng, 40.0), turn: 90.0 }]
+    :strapped => label.smudges = [marks.strap(within(edit rng, 40.0), band.width, band.shade)]
     :penned => label.smudges = [pen_stroke(edit rng, 5.0)]
     :scored =>
       (label.smudges, label.yaw) = ([pen_stroke(edit rng, 15.0)], between(edit rng, 50.0, 65.0))
@@ -163,17 +170,6 @@ fn scene_of(kind: Kind, edit rng: Rng) -> Scene {
 
   scene.labels.push(label)
   scene
-}
-
-// It runs down a label, within `askew` degrees of the bars.
-fn pen_stroke(edit rng: Rng, askew: F64) -> Smudge {
-  Smudge {
-    x: within(edit rng, 45.0),
-    length: 400.0,
-    width: between(edit rng, 1.0, 3.0),
-    turn: 90.0 + within(edit rng, askew),
-    shade: 0.1,
-  }
 }
 
 // Returns labels from one run of serials, which are all in view and don't touch. They're within
@@ -230,9 +226,7 @@ fn sheet_of(kind: Kind, edit rng: Rng) -> Trial {
   (first, extra) = (rng.below(999_999_000), if kind is :mixed { 0 } else { rng.below(8) })
   var numbers = List.filled_by(if kind is :sheet { 10 } else { extra }, at => Number(first + at))
   if kind is not :sheet {
-    for serial in [369_126_754, 864_745_789, 123_456_126] {
-      numbers.insert(extra / 2, Number(serial))
-    }
+    for at, part in mixable.parts { numbers.insert(extra / 2 + at, part) }
   }
 
   (columns, height, pitch, size) = if kind is :sheet {
@@ -264,14 +258,14 @@ fn sheet_of(kind: Kind, edit rng: Rng) -> Trial {
     }
   })
 
-  Trial { kind, picture: pose.shoot(print, backdrop, edit rng), labels }
+  Trial { picture: pose.shoot(print, backdrop, edit rng), labels, is_whole: kind.is_whole }
 }
 
 // Puts the labels in any order, and hides up to three symbols of each that aren't in their mix.
 fn strapped_parts(take parts: List<Number>, edit rng: Rng) -> Photo {
   rng.shuffle(edit parts)
   var print = sheets.column(parts)
-  mix = encode(Number(123_456_789))
+  mix = encode(mixable.mix)
   for row, number in parts {
     own = List.filled_by(place_count, at => at).filter(at => encode(number)[at] != mix[at])
     for _ in 0..1 + rng.below(3) {
@@ -333,7 +327,13 @@ pub type Fault =
   | not_read
   | not_listed
 
-// The last two are no fault on a label that's illegible.
+// Draws a photo, and returns the faults in its list.
+pub fn faults_in(kind: Kind, seed: Int) -> List<Fault> {
+  trial = draw(kind, seed)
+  trial.faults(smudge.list(trial.picture))
+}
+
+// `:not_read` and `:not_listed` are no fault on a label that's illegible.
 pub fn Trial.faults(self, listing: Listing) -> List<Fault> {
   :labels(numbered, unread) = listing else return @labels.map(_ => Fault.not_listed)
   var found = List<Fault>()
@@ -343,7 +343,7 @@ pub fn Trial.faults(self, listing: Listing) -> List<Fault> {
     for outline in label.outlines {
       if not copies.any(truth => truth.has_center_of(outline)) {
         found.push(:stray_outline)
-      } else if @kind.is_whole and not copies.any(truth => truth.has_corners_of(outline)) {
+      } else if @is_whole and not copies.any(truth => truth.has_corners_of(outline)) {
         found.push(:loose_corner)
       }
     }

@@ -14,7 +14,7 @@ fn box(top: Int, bottom: Int) -> Outline {
 
 test "each fault in a list is found" {
   number = Number(123_456_789)
-  trial = Trial.of(:sharp, [Label { number }], sample.clean(number))
+  trial = Trial.of([Label { number }], sample.clean(number))
   right = ReadLabel { number, outlines: [box(12, 144)] }
   unread = UnreadLabel { advice: :obscured, outline: box(12, 144) }
   expect trial.faults(:labels([right], [])) == []

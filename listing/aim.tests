@@ -1,12 +1,14 @@
 import random
 import ../code/number { Serial }
 import ../demo/pgm
+import ../drawing/chance { between, within }
+import ../drawing/marks { strap, strap_over }
+import ../drawing/trials { Kind }
 import ../reader/advice { Advice }
 import ../reader/photo { Photo }
 import ../reader/survey
 import ../reader/vector { Vector }
-import ../drawing/trials { Kind }
-import ../sample { Label, Scene, Smudge }
+import ../sample { Label, Scene }
 import ../smudge
 import ./region { Point }
 
@@ -94,7 +96,7 @@ test "pointing anywhere on a strapped label never gives the number next to it" (
     Label { number, x: along * cos - y * sin, y: along * sin + y * cos, module_size: 2.5, turn }
   })
 
-  labels[0].smudges = [Smudge { x: 11.0 * F64(rng.below(9)) - 45.0, length: 400.0, turn: 90.0 }]
+  labels[0].smudges = [strap_over(rng.below(9))]
   expect aimed(sample.draw(Scene { labels, width: 760, height: 760, noise: 2.0, seed }))
     != :number(neighbor)
 }
@@ -104,7 +106,7 @@ const bag: [u8] = embed "../test/photos/bag.pgm"
 
 test "pointing at bars that are in no outline doesn't give a neighbor's number" {
   set_time_limit(120s)
-  glare = Smudge { length: 400.0, width: 45.0, turn: 90.0, shade: 1.0 }
+  glare = strap(0.0, 45.0, shade: 1.0)
   labels = [
     Label { number: parcel, x: -120.0, smudges: [glare] },
     Label { number: Number(555_000_111), x: 380.0, y: 320.0 },
@@ -140,8 +142,8 @@ test "a label's bars are stripes, at any size or angle, and in any light" {
   set_time_limit(120s)
   seed = each(0..40)
   var rng = random.new(seed)
-  (module_size, turn) = (trials.between(edit rng, 2.5, 7.0), 360.0 * rng.float())
-  along = trials.within(edit rng, 58.0) * module_size
+  (module_size, turn) = (between(edit rng, 2.5, 7.0), 360.0 * rng.float())
+  along = within(edit rng, 58.0) * module_size
   (x, y) = (along * turn.to_radians().cos(), along * turn.to_radians().sin())
   label = Label {
     number: Number(rng.below(1_000_000_000)),
@@ -159,8 +161,7 @@ test "a plain surface isn't, even on a label's margin or in a narrow gap between
   set_time_limit(120s)
   seed = each(0..40)
   var rng = random.new(seed)
-  (turn, gap, is_at_end) =
-    (360.0 * rng.float(), trials.between(edit rng, 5.0, 20.0), rng.chance(0.5))
+  (turn, gap, is_at_end) = (360.0 * rng.float(), between(edit rng, 5.0, 20.0), rng.chance(0.5))
   (apart, way) = if is_at_end { (61.5 + gap, turn) } else { (22.0 + gap, turn + 90.0) }
   copies = [-apart, apart + 6.0].map(modules => Label {
     number: parcel,

@@ -1,13 +1,10 @@
+import ../drawing/mixable { mix, parts }
+import ../drawing/sheets
 import ../reader/areas { Area }
 import ../reader/layer { Layer }
 import ../reader/photo { Photo }
 import ../reader/plans { Plan }
-import ../drawing/sheets
 import ../sample { Label, Scene }
-
-// Each of these has three of the mix's symbols.
-const parts = ["1234561262", "8647457897", "3691267540"].map(text => Number.parse(text))
-const mix = Number(123_456_789)
 
 fn swept_at(picture: Photo, shear: F64) -> Sweep {
   (right, bottom) = (F64(picture.width), F64(picture.height))

@@ -1,9 +1,11 @@
 import random
 import ../demo/pgm
+import ../drawing/marks { strap, strap_over }
+import ../drawing/mixable { parts }
 import ../drawing/neighbors
 import ../drawing/poses { Pose }
 import ../drawing/sheets
-import ../drawing/trials { Fault, Kind, Truth }
+import ../drawing/trials { Kind, Truth, faults_in }
 import ../sample { Label, Scene, Smudge }
 import ../smudge
 import ./distance
@@ -96,9 +98,6 @@ fn check_column(numbers: [Number]) {
   for at, number in numbers { expect found.any(label => is_at(label, "{number}", row(at))) }
 }
 
-// Between them, these have all the symbols of `parcel`.
-const parts = ["1234561262", "8647457897", "3691267540"].map(text => Number.parse(text))
-
 test "a number that a column's labels spell between them is only listed if it has a label too" {
   check_column(parts)
   check_column(parts + [parcel])
@@ -156,14 +155,14 @@ test "two copies share a number, and a label that runs out of the photo is cut o
 }
 
 test "each unread label has advice of its own" {
-  strap = [Smudge { length: 200.0, width: 8.0, turn: 90.0 }].list()
+  smudges = [Smudge { ..strap(0.0, 8.0, 0.2), length: 200.0 }].list()
   (module_size, light, blur, why) = each(
     (3.0, 1.0, 0.6, Advice.obscured),
     (3.0, 0.12, 0.6, Advice.too_dark),
     (1.8, 1.0, 0.0, Advice.too_far),
     (3.0, 1.0, 1.6, Advice.blurred),
   )
-  hidden = Label { number: Number(123_456_780), y: 85.0, module_size, smudges: strap }
+  hidden = Label { number: Number(123_456_780), y: 85.0, module_size, smudges }
   both = [Label { number: parcel, y: -85.0 }, hidden].list()
   (numbered, unread) = listed(sample.draw(Scene { labels: both, light, blur, noise: 1.0 }))
   expect numbered.map(label => label.number) == [parcel]
@@ -244,11 +243,6 @@ test "a list prints a line for each label, or else its advice" {
   expect "{Listing.retake(:no_label)}" == "{Advice.no_label}"
 }
 
-fn faults_in(kind: Kind, seed: Int) -> List<Fault> {
-  trial = trials.draw(kind, seed)
-  trial.faults(smudge.list(trial.picture))
-}
-
 test "however poor the photo, a label's corners are where its bars end" {
   set_time_limit(120s)
   kind = each(Kind.dark, Kind.noisy, Kind.shaken, Kind.trimmed, Kind.soft, Kind.steep)
@@ -270,7 +264,7 @@ test "two copies in line keep an outline each in very dim light" {
   both = [-90.0, 90.0].map(y => Label { number: parcel, y })
   picture =
     sample.draw(Scene { labels: both, light: 0.09, blur: 0.6, noise: 5.0, seed: each(0..40) })
-  expect trials.Trial.of(:copies, both, picture).faults(smudge.list(picture)) == []
+  expect trials.Trial.of(both, picture).faults(smudge.list(picture)) == []
 }
 
 test "sweeps that run askew neither split a label nor join two copies" {
@@ -384,7 +378,7 @@ test "nor of three that lie side by side, so that each line sees all of it" {
   strapped_labels = List.filled_by(3, at => Label {
     number: parts[at],
     x: 417.0 * F64(at - 1),
-    smudges: [Smudge { x: 11.0 * F64(hidden[at]) - 45.0, length: 400.0, turn: 90.0 }],
+    smudges: [strap_over(hidden[at])],
   })
 
   picture = sample.draw(Scene { labels: strapped_labels, width: 1400, height: 240, blur: 0.6 })
@@ -454,10 +448,6 @@ test "a slanted label is read beside one that faces the camera" {
   expect smudge.read_aimed(picture) == :number(parcel)
 }
 
-fn strap_at(x: F64, width: F64) -> List<Smudge> {
-  [Smudge { x, length: 400.0, width, turn: 90.0, shade: 0.1 }]
-}
-
 // Checks that the list has this number, and then one hidden label at the center. Returns the
 // number's outlines.
 fn check_hidden_beside(number: Number, picture: Photo) -> List<Outline> {
@@ -477,7 +467,7 @@ fn edge_to_edge(upper: Label, lower: Number, blur: F64) -> Photo {
 
 test "a strapped label has its own entry, edge to edge with a legible one" {
   (upper, lower) =
-    (Label { number: Number(942_965_836), smudges: strap_at(29.0, 6.0) }, Number(942_965_838))
+    (Label { number: Number(942_965_836), smudges: [strap(29.0, 6.0)] }, Number(942_965_838))
   expect check_hidden_beside(lower, edge_to_edge(upper, lower, 0.6)).size == 1
 }
 
@@ -486,7 +476,7 @@ test "a strapped label has its own entry, stuck over an old one" {
     (Label { number: Number(21_533_178), x: -10.0, y: 35.0 }, 924_553_016, -5.0),
     (Label { number: parcel, module_size: 4.0 }, 555_000_111, 0.0),
   )
-  both = [under, Label { number: Number(serial), smudges: strap_at(x, 8.0) }].list()
+  both = [under, Label { number: Number(serial), smudges: [strap(x, 8.0)] }].list()
   expect check_hidden_beside(under.number, sample.draw(Scene { labels: both })).size == 1
 }
 
@@ -499,7 +489,7 @@ test "a strapped label has its own entry, between two short copies of another" {
 // The strap leaves the upper label's last symbol looking like the lower one's.
 test "a strapped label is only a copy of its neighbor if it shows no other symbol" {
   (upper, lower) =
-    (Label { number: Number(871_211_232), smudges: strap_at(29.0, 20.0) }, Number(871_211_231))
+    (Label { number: Number(871_211_232), smudges: [strap(29.0, 20.0)] }, Number(871_211_231))
   expect check_hidden_beside(lower, edge_to_edge(upper, lower, 0.0)) is [only]
     and is_near(only, [(128, 393), (496, 425), (484, 557), (116, 525)])
 
@@ -555,7 +545,7 @@ test "beside another label, a rippled one's outline is more than a band" {
     number: parcel,
     ripple: 3.0,
     turn: each(0.0, 20.0, 45.0, 160.0),
-    smudges: strap_at(20.0, 10.0),
+    smudges: [strap(20.0, 10.0)],
   }
 
   picture = sample.draw(Scene { labels: [wavy, Label { number: neighbor, y: 300.0 }], height: 800 })

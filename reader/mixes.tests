@@ -1,8 +1,5 @@
+import ../drawing/mixable { mix, parts }
 import ./made_up { ballot }
-
-// Each of these has three of the mix's symbols.
-const parts = ["1234561262", "8647457897", "3691267540"].map(text => Number.parse(text))
-const mix = Number(123_456_789)
 
 fn unread(numbers: [Number]) -> Lineup {
   Lineup { labels: numbers.map(number => ballot(0, number).symbols) }

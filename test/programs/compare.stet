@@ -4,15 +4,14 @@
 import parallel
 import random { Rng }
 import ../../code/number { Number }
+import ../../drawing/backdrops { Backdrop }
+import ../../drawing/chance { between }
+import ../../drawing/trials { Kind }
 import ../../reader/photo { Photo }
 import ../../reader/survey
+import ../../reference/plain
 import ../../sample { Label, Scene, Smudge }
 import ../../smudge
-import ../../drawing/backdrops { Backdrop }
-import ../../reference/plain
-import ../../drawing/trials { Kind }
-
-fn between(edit rng: Rng, low: F64, high: F64) -> F64 { low + (high - low) * rng.float() }
 
 // It may be too small to read, or so large that it runs out of the photo.
 fn any_label(edit rng: Rng, width: Size, height: Size) -> Label {

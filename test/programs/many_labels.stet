@@ -13,7 +13,7 @@ fn forty(seed: Int) -> Trial {
   scene = Scene { labels: [], width: 4000, height: 3000 }
   labels =
     trials.scatter(edit rng, 40, scene, 180.0).map(label => Label { ..label, module_size: 3.0 })
-  Trial.of(:scattered, labels, sample.draw(Scene { ..scene, labels }))
+  Trial.of(labels, sample.draw(Scene { ..scene, labels }))
 }
 
 fn check_forty(trial: Trial) {

@@ -2,8 +2,7 @@
 // most 1 in 200 may be listed twice.
 
 import parallel
-import smudge
-import ../../drawing/trials { Fault, Kind }
+import ../../drawing/trials { Kind, faults_in }
 
 const photos_per_kind = 600
 
@@ -19,11 +18,6 @@ const kinds: List<Kind> = [
   :scored,
   :crumpled,
 ]
-
-fn faults_in(kind: Kind, seed: Int) -> List<Fault> {
-  trial = trials.draw(kind, seed)
-  trial.faults(smudge.list(trial.picture))
-}
 
 fn main() -> u8 {
   var status: u8 = 0
