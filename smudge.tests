@@ -2,6 +2,8 @@ import random
 import ./demo/pgm
 import ./drawing/backdrops { Backdrop }
 import ./drawing/marks { strap }
+import ./drawing/retouch
+import ./drawing/sheets
 import ./reference/plain
 import ./sample { Label, Scene, Smudge }
 
@@ -68,9 +70,8 @@ test "a second label counts even if it's barely legible" {
 }
 
 test "a stack of labels that one sweep crosses gets advice" {
-  rows = List.filled_by(each(3, 4, 9), at => sample.clean(Number(111_111_111 * at + 1_234_567), 2))
-  stack = Photo(rows[0].width, rows[0].height * rows.size, rows.flat_map(row => row.pixels))
-  expect read(stack) == :retake(:several_labels)
+  numbers = List.filled_by(each(3, 4, 9), at => Number(111_111_111 * at + 1_234_567))
+  expect read(sheets.sheet(numbers, 1, module_size: 2)) == :retake(:several_labels)
 }
 
 // Returns the reading of a PGM file, which has to be the same upside down.
@@ -159,26 +160,12 @@ test "one label is never several, or another number, however wavy or dim it is" 
   }
 }
 
-// Clean labels of 20 modules' height, edge to edge, and turned by `turn` degrees.
-fn column_of(numbers: [Number], turn: F64) -> Photo {
-  labels = numbers.map(number => sample.clean(number, 3))
-  (length, tall) = (F64(labels[0].width), F64(60 * labels.size))
-  (cos, sin) = (turn.to_radians().cos(), turn.to_radians().sin())
-  width = (length * cos.abs() + tall * sin.abs() + 20.0).to_int() else panic("too wide")
-  height = (length * sin.abs() + tall * cos.abs() + 20.0).to_int() else panic("too tall")
-  Photo(width, height, List.filled_by(width * height, at => {
-    (x, y) = (F64(at % width - width / 2), F64(at / width - height / 2))
-    u = (x * cos + y * sin + length / 2.0).to_int(0, labels[0].width - 1) else return u8(140)
-    v = (y * cos - x * sin + tall / 2.0).to_int(0, 60 * labels.size - 1) else return u8(140)
-    labels[v / 60].pixels[60 * labels[0].width + u]
-  }))
-}
-
 test "a column of labels at any angle gets advice, however many there are" {
   set_time_limit(120s)
   (count, turn) = (each(2, 3, 4, 6, 10), each(0, 17, 45, 90, 123, 160))
   var rng = random.new(1000 * count + turn)
-  picture = column_of(List.filled_by(count, _ => Number(rng.below(1_000_000_000))), F64(turn))
+  column = sheets.column(List.filled_by(count, _ => Number(rng.below(1_000_000_000))))
+  picture = retouch.turned(column, F64(turn))
   expect read(picture) == :retake(:several_labels)
   expect read(picture.upside_down()) == :retake(:several_labels)
 }
@@ -206,9 +193,7 @@ test "if only one of two labels can be read, its number is returned" {
 // A box with a dark tape down its left side.
 fn taped(labels: List<Label>) -> Photo {
   box = sample.draw(Scene { labels, width: 900, height: 1000 })
-  Photo(box.width, box.height, List.filled_by(box.pixels.size, at => {
-    if 20 <= at % box.width < 70 { u8(70) } else { box.pixels[at] }
-  }))
+  retouch.painted(box, 20, 0, 70, box.height, 70)
 }
 
 fn by_tape(y: F64) -> Label { Label { ..label, x: -200.0, y } }
@@ -282,16 +267,10 @@ test "the advice names what's wrong" {
   expect advice_for(Label { ..label, smudges: [blot] }) == :obscured
 }
 
-// Squeezes a photo's gray levels into `depth` of them, from `darkest` up, as glare does.
-fn washed_out(picture: Photo, darkest: Int, depth: Int) -> Photo {
-  pixels = picture.pixels.map(gray => u8(darkest + Int(gray) * depth / 255))
-  Photo(picture.width, picture.height, pixels)
-}
-
 test "a label that glare has washed out isn't called too dark" {
   glare = Smudge { length: 120.0, width: 14.0, turn: 90.0, shade: 1.0 }
   picture = sample.draw(Scene { ..scene, labels: [Label { ..label, smudges: [glare] }] })
-  expect read(washed_out(picture, 220, 35)) == :retake(:obscured)
+  expect read(retouch.faded(picture, 220, 35)) == :retake(:obscured)
 }
 
 test "an even grille isn't taken for a label" {
@@ -366,13 +345,9 @@ test "a symbol that only one line can see gives no number" {
 
 test "one guard is enough, a mirror changes nothing, and light on dark isn't read" {
   whole = sample.clean(parcel)
-  (width, height, count) = (whole.width, whole.height, whole.pixels.size)
-  headless = List.filled_by(count, at => if at % width < 3 * 17 { u8(0) } else { whole.pixels[at] })
-  expect read(Photo(width, height, headless)) == :number(parcel)
-
-  mirrored = List.filled_by(count, at => whole.pixels[at - at % width + width - 1 - at % width])
-  expect read(Photo(width, height, mirrored)) == :number(parcel)
-  expect read(Photo(width, height, whole.pixels.map(pixel => 255 - pixel))) is :retake(_)
+  expect read(retouch.strapped(whole, 0, 51)) == :number(parcel)
+  expect read(retouch.mirrored(whole)) == :number(parcel)
+  expect read(retouch.negative(whole)) is :retake(_)
 }
 
 fn any_label(edit rng: random.Rng) -> Label {
@@ -407,7 +382,7 @@ test "a photo with no dark pixel is never too dark" (seed: Int) {
   set_time_limit(120s)
   var rng = random.new(seed)
   depth = rng.below(128)
-  picture = washed_out(any_photo(seed), 128 + rng.below(128 - depth), depth)
+  picture = retouch.faded(any_photo(seed), 128 + rng.below(128 - depth), depth)
   expect read(picture) != :retake(:too_dark)
 }
 

@@ -2,6 +2,7 @@
 
 import random
 import smudge { Number, Photo }
+import ../drawing/retouch { cropped, strapped }
 import ../drawing/sheets
 import ../drawing/trials
 import ../sample { Label, Scene }
@@ -55,21 +56,11 @@ fn doorway(columns: Size, rows: Size) -> Photo {
   })
 }
 
-// A sheet that's covered in labels, each with a number of its own.
-fn sheet() -> Photo {
-  labels = List.filled_by(15 * 29, at => sample.clean(Number(at * 2_000_003), 2))
-  (across, down) = (labels[0].width, labels[0].height)
-  Photo(width, height, List.filled_by(width * height, at => {
-    (x, y) = (at % width, at / width)
-    labels[y / down * 15 + x / across].pixels[y % down * across + x % across]
-  }))
-}
-
 fn main() {
   var rng = random.new(1)
   time("18 by 18", Photo(18, 18, rng.bytes(18 * 18)))
   time("a clean label", sample.clean(Number(123_456_789), 2))
-  time("a strapped label", sheets.painted(sample.clean(Number(123_456_789)), 260, 0, 280, 156, 0))
+  time("a strapped label", strapped(sample.clean(Number(123_456_789)), 260, 20))
   time("1280 by 960", doorway(1280, 960))
   time("4000 by 3000", doorway(width, height))
   time("blank", Photo(width, height, List.filled(width * height, u8(128))))
@@ -82,7 +73,8 @@ fn main() {
     u8([x, y, x + y, x + height - y][patches[y / 48 * 84 + x / 48] % 4] / 3 % 2 * 255)
   })))
 
-  time("435 labels", sheet())
+  sheet = sheets.sheet(List.filled_by(15 * 29, at => Number(at * 2_000_003)), 15, module_size: 2)
+  time("435 labels", cropped(sheet, width, height))
   wide = Scene { labels: [], width, height }
   time("40 labels", sample.draw(Scene {
     ..wide,
@@ -91,5 +83,5 @@ fn main() {
 
   column = sheets.column(List.filled_by(480, at => Number(123_456_000 + at)))
   time("480 in a column", column)
-  time("480 strapped", sheets.painted(column, 260, 0, 280, column.height, 0))
+  time("480 strapped", strapped(column, 260, 20))
 }

@@ -2,7 +2,8 @@
 
 import ../code/number { Number }
 import ../reader/photo { Photo }
-import ../sample { Label, Scene }
+import ../sample
+import ./retouch
 
 // Whole labels with their margins, row by row.
 pub fn sheet(numbers: [Number], columns: Int, module_size: Int = 3) -> Photo {
@@ -21,10 +22,7 @@ pub fn column(numbers: [Number]) -> Photo {
   photo.of(417, 60 * numbers.size, rows.flatten())
 }
 
-// Paints a rectangle in one gray.
-pub fn painted(picture: Photo, left: Int, top: Int, right: Int, bottom: Int, gray: u8) -> Photo {
-  photo.of(picture.width, picture.height, List.filled_by(picture.pixels.size, at => {
-    is_inside = left <= at % picture.width < right and top <= at / picture.width < bottom
-    if is_inside { gray } else { picture.pixels[at] }
-  }))
+// Paints a strap down one of a column's labels.
+pub fn strap_row(picture: Photo, row: Int, left: Int, width: Int, gray: u8 = 0) -> Photo {
+  retouch.painted(picture, left, 60 * row, left + width, 60 * row + 60, gray)
 }

@@ -12,6 +12,7 @@ import ./chance { between, within }
 import ./marks { pen_stroke }
 import ./mixable
 import ./poses { Pose }
+import ./retouch { shaken }
 import ./sheets
 
 // `is_whole` says that the labels are whole, flat and undamaged, and so have exact outlines.
@@ -71,21 +72,6 @@ pub fn draw(kind: Kind, seed: Int) -> Trial {
   }
 
   Trial.of(scene.labels, picture, kind.is_whole, if kind is :trimmed { 20.0 } else { 44.0 })
-}
-
-// Smears a photo over `length` pixels in any direction, and adds some noise.
-pub fn shaken(picture: Photo, length: F64, edit rng: Rng) -> Photo {
-  (width, height, turn) = (picture.width, picture.height, within(edit rng, 90.0).to_radians())
-  taps = List.filled_by(12, at => {
-    distance = length * (F64(at) - 5.5) / 12.0
-    (x, y) = (distance * turn.cos(), distance * turn.sin())
-    y.round().to_int_clamped(-height, height) * width + x.round().to_int_clamped(-width, width)
-  })
-
-  photo.of(width, height, List.filled_by(picture.pixels.size, at => {
-    total = taps.sum(tap => Int(picture.pixels[(at + tap).clamp(0, picture.pixels.size - 1)]))
-    u8((F64(total) / 12.0 + between(edit rng, -2.5, 3.5)).to_int_clamped(0, 255))
-  }))
 }
 
 // `height` is how many modules of each label's bars show.
@@ -270,7 +256,7 @@ fn strapped_parts(take parts: List<Number>, edit rng: Rng) -> Photo {
     own = List.filled_by(place_count, at => at).filter(at => encode(number)[at] != mix[at])
     for _ in 0..1 + rng.below(3) {
       left = 63 + 33 * own[rng.below(own.size)]
-      print = sheets.painted(print, left, 60 * row, left + 21, 60 * row + 60, 30)
+      print = sheets.strap_row(print, row, left, 21, gray: 30)
     }
   }
 

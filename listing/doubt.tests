@@ -28,9 +28,7 @@ test "a mix is left out even if lines that run askew see most of it" {
 
 test "so it is if its parts can't be read" {
   var picture = sheets.column(parts)
-  for row, left in [260, 60, 60] {
-    picture = sheets.painted(picture, left, 60 * row, left + 25, 60 * row + 60, 0)
-  }
+  for row, left in [260, 60, 60] { picture = sheets.strap_row(picture, row, left, 25) }
 
   askew = swept_at(picture, each(0.1, 0.2, 0.3, 0.4, 0.5))
   expect askew.numbers == [mix].list()

@@ -4,6 +4,7 @@ import ../drawing/marks { strap, strap_over }
 import ../drawing/mixable { parts }
 import ../drawing/neighbors
 import ../drawing/poses { Pose }
+import ../drawing/retouch
 import ../drawing/sheets
 import ../drawing/trials { Kind, Truth, faults_in }
 import ../sample { Label, Scene, Smudge }
@@ -116,7 +117,7 @@ test "copies with another label between them have an outline each" {
 }
 
 test "a label that a smudge divides has one outline" {
-  picture = sheets.painted(sample.clean(parcel), 0, each(30, 70), 417, each(90, 125), each(0, 255))
+  picture = retouch.painted(sample.clean(parcel), 0, each(30, 70), 417, each(90, 125), each(0, 255))
   expect numbers_in(picture) is [only]
     and is_at(only, "1234567897", [(24, 12), (393, 12), (393, 144), (24, 144)])
 }
@@ -171,7 +172,7 @@ test "each unread label has advice of its own" {
 
 test "a label counts once if five symbols show, though a wide strap divides them" {
   size = each(3, 12)
-  picture = sheets.painted(sample.clean(parcel, size), 54 * size, 0, 94 * size, 52 * size, 0)
+  picture = retouch.strapped(sample.clean(parcel, size), 54 * size, 40 * size)
   (numbered, unread) = listed(picture)
   expect numbered == [] and unread.map(label => label.advice) == [:obscured]
 }
@@ -179,7 +180,7 @@ test "a label counts once if five symbols show, though a wide strap divides them
 test "an unread row is told from neighbors that share four of its symbols" {
   column = sheets.column(List.filled_by(5, at => Number(123_456_780 + at)))
   at = each(0..5)
-  (numbered, unread) = listed(sheets.painted(column, 260, 60 * at, 280, 60 * at + 60, 0))
+  (numbered, unread) = listed(sheets.strap_row(column, at, 260, 20))
   expect numbered.size == 4 and unread is [only] and is_centered_in(only.outline, row(at))
 }
 
@@ -309,7 +310,7 @@ test "a garbled band of a label isn't listed as another" {
 test "each row of a column is listed once when a strap hides part of them all" {
   column = sheets.column(List.filled_by(30, at => Number(123_456_780 + at)))
   left = each(60, 260)
-  (numbered, others) = listed(sheets.painted(column, left, 0, left + 20, column.height, 0))
+  (numbered, others) = listed(retouch.strapped(column, left, 20))
   expect numbered == [] and others.size == 30
   for at in 0..30 {
     expect others.any(label => is_centered_in(label.outline, row(at)))
@@ -321,7 +322,7 @@ test "so it is at a slant, though only two of the symbols that show tell the row
   var rng = random.new(each(0..12))
   column = sheets.column(List.filled_by(5, at => Number(123_456_780 + at)))
   pose = trials.any_pose(edit rng, 640, 30.0)
-  picture = pose.shoot(sheets.painted(column, 195, 0, 282, 300, 0), trials.gray(640), edit rng)
+  picture = pose.shoot(retouch.strapped(column, 195, 87), trials.gray(640), edit rng)
   (numbered, others) = listed(picture)
   expect numbered == [] and others.size == 5
   for at in -2..=2 {
@@ -352,8 +353,8 @@ test "labels of very different sizes are listed, even if one lies on the other" 
 test "labels that only show the symbols of a mix don't give it" {
   var picture = sheets.column(parts)
   for at in 0..3 {
-    picture = sheets.painted(picture, 60, 60 * at, 54 + 99 * at, 60 * at + 60, 0)
-    picture = sheets.painted(picture, 159 + 99 * at, 60 * at, 351, 60 * at + 60, 0)
+    picture = retouch.painted(picture, 60, 60 * at, 54 + 99 * at, 60 * at + 60, 0)
+    picture = retouch.painted(picture, 159 + 99 * at, 60 * at, 351, 60 * at + 60, 0)
   }
 
   expect listed(picture).0 == []
@@ -400,9 +401,7 @@ test "a mix doesn't count as a second label, but its number is read if it has a 
     (parts + [parcel], [(0, 260), (1, 60), (2, 60)].list(), parcel),
   )
   var picture = sheets.column(rows)
-  for (at, left) in straps {
-    picture = sheets.painted(picture, left, 60 * at, left + 25, 60 * at + 60, 0)
-  }
+  for (at, left) in straps { picture = sheets.strap_row(picture, at, left, 25) }
 
   expect smudge.read(each(picture, picture.upside_down())) == :number(legible)
   expect listed(picture).0.map(label => label.number) == [legible]

@@ -1,6 +1,7 @@
+import ../drawing/retouch { strapped }
+import ../drawing/sheets
 import ../reader/photo { Photo }
 import ../reader/survey
-import ../drawing/sheets
 
 // These share their first four symbols.
 const numbers = List.filled_by(6, at => Number(123_456_780 + at))
@@ -18,7 +19,7 @@ test "each label of a column is one patch, as tall as its bars" {
 }
 
 test "so it is with a strap down the column, but none has a number" {
-  found = patches_in(sheets.painted(sheets.column(numbers), 260, 0, 280, 360, 0))
+  found = patches_in(strapped(sheets.column(numbers), 260, 20))
   expect found.size == numbers.size and found.all(patch => patch.number is none)
   for number in numbers {
     expect found.any(patch => compare(patch.symbols, spelling(number)) == (8, 0))

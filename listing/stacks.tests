@@ -1,7 +1,8 @@
 import ../code/number { Number }
+import ../drawing/retouch { strapped }
+import ../drawing/sheets
 import ../reader/photo { Photo }
 import ../reader/survey
-import ../drawing/sheets
 
 const numbers = List.filled_by(6, at => Number(123_456_789 + at))
 
@@ -24,7 +25,7 @@ test "each column of a sheet is a stack" {
 }
 
 test "a line's two walks are joined across a strap that neither can step over" {
-  found = stacks_in(sheets.painted(sheets.sheet(numbers[..1], 1), 160, 0, 283, 156, 0))
+  found = stacks_in(strapped(sheets.sheet(numbers[..1], 1), 160, 123))
   expect found.size == 1 and found[0].all(crossing => known_count(crossing.ballot.symbols) == 5)
 }
 

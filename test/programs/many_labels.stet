@@ -4,9 +4,10 @@
 import parallel
 import random
 import smudge { Number, Photo }
-import ../../sample { Label, Scene }
+import ../../drawing/retouch
 import ../../drawing/sheets
 import ../../drawing/trials { Trial }
+import ../../sample { Label, Scene }
 
 fn forty(seed: Int) -> Trial {
   var rng = random.new(seed)
@@ -58,7 +59,7 @@ fn check_column() {
   // Its center is where two labels meet.
   if smudge.read_aimed(column) != :retake(:several_labels) { panic("the column gave one number") }
 
-  strapped = sheets.painted(column, 260, 0, 280, column.height, 0)
+  strapped = retouch.strapped(column, 260, 20)
   :labels([], unread) = smudge.list(strapped) else panic("the strapped column was read")
   rows = unread.map(label => label.outline.corners.sum(corner => corner.y) / 4 / 60).sorted()
   if rows != List.filled_by(480, at => at) { panic("the strapped column gave the rows {rows}") }
