@@ -170,7 +170,7 @@ test "a column of labels at any angle gets advice, however many there are" {
   expect read(picture.upside_down()) == :retake(:several_labels)
 }
 
-test "so does one in which a streak crosses every line of all but one label" {
+test "a column gets advice though a streak crosses every line of all but one label" {
   streak = Smudge { length: 140.0, width: 5.0, turn: each(30.0, 65.0) }
   labels = List.filled_by(5, at => Label {
     ..label,
@@ -214,7 +214,7 @@ test "a sharp label is read, whatever edges run along its bars" (backdrop: Backd
   expect read(backdrops.draw(edit rng, stuck, backdrop, 15.0)) == :number(stuck.number)
 }
 
-test "so are slanted labels, among edges that are further askew" {
+test "a slanted label is read among edges that run askew to its bars" {
   set_time_limit(120s)
   (backdrop, seed) = (each(Backdrop.all), each(0..10))
   var rng = random.new(seed)
@@ -247,7 +247,11 @@ test "a label stuck over part of another is no third number, even if its check d
   }
 }
 
-test "nor is one that's cut anywhere else" (first: Serial, step: u8, modules: u8) {
+test "two labels that are spliced anywhere give no third number" (
+  first: Serial,
+  step: u8,
+  modules: u8,
+) {
   (left, right) = (Number(first), Number((first + step) % 1_000_000_000))
   reading = read(splice(left, right, modules % 140))
   expect reading is :retake(_) or reading == :number(left) or reading == :number(right)
@@ -393,7 +397,7 @@ test "the reader sees and answers exactly as the plain one does" (seed: Int) {
   expect read(picture) == plain.read(picture)
 }
 
-test "so it does at the smaller scales, and with photos too thin to have them" {
+test "the reader sees as the plain one does at smaller scales, and in photos too thin for them" {
   set_time_limit(120s)
   var rng = random.new(1)
   labels = [Label { ..label, module_size: 7.0, turn: 188.0, yaw: 20.0 }].list()

@@ -34,7 +34,7 @@ test "the label at the center of a pile is read" {
   expect smudge.read(pgm.decode(pile)) == :retake(:several_labels)
 }
 
-test "so is one whose tip is at the center, though another's middle is nearer" {
+test "a label whose tip is at the center is read, though another's middle is nearer" {
   expect aimed(pgm.decode(tip)) == number_of("9075142381")
 }
 
@@ -157,7 +157,7 @@ test "a label's bars are stripes, at any size or angle, and in any light" {
   expect is_on_stripes(in_any_light([label], seed))
 }
 
-test "a plain surface isn't, even on a label's margin or in a narrow gap between two" {
+test "a plain surface isn't stripes, even on a label's margin or in a narrow gap between two" {
   set_time_limit(120s)
   seed = each(0..40)
   var rng = random.new(seed)
@@ -274,7 +274,7 @@ test "a label that wasn't read gives its advice, even if a legible one is a litt
   }
 }
 
-test "of those that are equally near, the first unread one in the list gives the advice" {
+test "of equally near labels, the first unread one in the list gives the advice" {
   unread = [(Advice.too_dark, 39), (Advice.cut_off, 38), (Advice.blurred, 30)].map(
     ((why, gap)) => UnreadLabel { advice: why, outline: beside(gap) }
   )

@@ -26,7 +26,7 @@ test "a mix is left out even if lines that run askew see most of it" {
   expect settled([askew, swept_at(picture, 0.0)]) == Set.of(parts.map(number => "{number}"))
 }
 
-test "so it is if its parts can't be read" {
+test "a mix is left out even if its parts can't be read" {
   var picture = sheets.column(parts)
   for row, left in [260, 60, 60] { picture = sheets.strap_row(picture, row, left, 25) }
 
@@ -35,7 +35,7 @@ test "so it is if its parts can't be read" {
   expect settled([askew, swept_at(picture, 0.0)]).is_empty()
 }
 
-test "so it is if every line runs askew, with or without other labels in the column" {
+test "a mix is left out if every line runs askew, with or without other labels in the column" {
   others = List.filled_by(each(0, 2, 8), at => Number(111_111_111 * at + 1_234_567))
   picture = sheets.column(others[..others.size / 2] + parts + others[others.size / 2..])
   shear = F64(each(-20..=20)) / 20.0
@@ -47,7 +47,7 @@ test "so it is if every line runs askew, with or without other labels in the col
 // Each of these has four of the mix's symbols.
 const close_parts = ["1234567863", "0152567897", "9525811965"].map(text => Number.parse(text))
 
-test "so it is if ripples garble its parts, so that none of them is made out" {
+test "a mix is left out if ripples garble its parts, so that none of them is made out" {
   set_time_limit(120s)
   (ripple, way) = (each(2.7, 3.0, 3.3, 3.6), each(-1.0, 1.0))
   column =

@@ -194,12 +194,12 @@ test "an outline covers all of a label in a noisy doorway" {
     and is_at(only, "0161873401", [(613, 438), (169, 448), (154, 317), (629, 307)])
 }
 
-test "so it does in very dim light" {
+test "an outline covers all of a label in very dim light" {
   expect numbers_in(pgm.decode(dimmer)) is [only]
     and is_at(only, "0443604012", [(223, 262), (586, 302), (573, 433), (200, 388)])
 }
 
-test "so it does if the camera shook, and only the ends of the bars can be read" {
+test "an outline covers all of a shaken label, though only the ends of its bars can be read" {
   expect numbers_in(pgm.decode(shaken)) is [only]
     and is_at(only, "5601697096", [(151, 311), (634, 240), (655, 410), (178, 490)], 4)
 }
@@ -218,7 +218,7 @@ test "a steeply slanted label that wasn't read is listed once" {
     and is_centered_in(only.outline, [(533, 441), (316, 397), (279, 258), (497, 331)])
 }
 
-test "so is one with a pen stroke down it" {
+test "a label with a pen stroke down it is listed once" {
   expect listed(pgm.decode(pen)) is ([], [only])
     and only.advice == :obscured
     and is_centered_in(only.outline, [(431, 571), (250, 239), (372, 173), (550, 510)])
@@ -256,7 +256,7 @@ test "a label is listed once, however differently its bands are misread" {
     .has(:listed_twice)
 }
 
-test "so it is if it's steeply slanted, and a pen stroke breaks one of its few symbols" {
+test "a steeply slanted label is listed once, though a pen stroke breaks one of its few symbols" {
   expect faults_in(:scored, each(1362, 1792)) == [:not_read]
 }
 
@@ -317,7 +317,7 @@ test "each row of a column is listed once when a strap hides part of them all" {
   }
 }
 
-test "so it is at a slant, though only two of the symbols that show tell the rows apart" {
+test "each row of a slanted, strapped column is listed once, though only two symbols differ" {
   set_time_limit(120s)
   var rng = random.new(each(0..12))
   column = sheets.column(List.filled_by(5, at => Number(123_456_780 + at)))
@@ -362,7 +362,7 @@ test "labels that only show the symbols of a mix don't give it" {
 
 const three_straps: [u8] = embed "../test/photos/three-straps.pgm"
 
-test "neither call gives the mix of three labels that each have a symbol hidden" {
+test "no mix is read or listed from three labels that each have a symbol hidden" {
   picture = pgm.decode(three_straps)
   expect smudge.read(each(picture, picture.upside_down())) == :retake(:obscured)
   (numbered, others) = listed(picture)
@@ -373,7 +373,7 @@ test "neither call gives the mix of three labels that each have a symbol hidden"
   }
 }
 
-test "nor of three that lie side by side, so that each line sees all of it" {
+test "no mix is read or listed from three labels side by side, though each line sees all of it" {
   set_time_limit(120s)
   hidden = [each(3, 6), each(1, 7), each(1, 5)]
   strapped_labels = List.filled_by(3, at => Label {
@@ -387,7 +387,7 @@ test "nor of three that lie side by side, so that each line sees all of it" {
   expect listed(picture) is ([], [_, _, _])
 }
 
-test "nor of ten legible labels, over which every line runs askew" {
+test "no mix is read or listed from ten legible labels, over which every line runs askew" {
   set_time_limit(120s)
   trial = trials.draw(:askew, 6)
   expect smudge.read(each(trial.picture, trial.picture.upside_down())) == :retake(:several_labels)
@@ -417,7 +417,7 @@ test "a lone label keeps its answer, even where the list loses it to ripples" {
   expect listed(trial.picture).0.is_empty() == is_lost
 }
 
-test "in any photo, both calls give only true numbers, and they agree" (kind: Kind, seed: Int) {
+test "in any photo, the read and the list agree on true numbers" (kind: Kind, seed: Int) {
   set_time_limit(120s)
   trial = trials.draw(kind, seed)
   reading = smudge.read(trial.picture)
@@ -498,7 +498,7 @@ test "a strapped label is only a copy of its neighbor if it shows no other symbo
 }
 
 // Glare hides the rest of it, and lines that run askew carry the neighbor's number onto it.
-test "nor is a label that only shows the symbols that it shares with its neighbor" {
+test "a label isn't a copy of its neighbor if it only shows the symbols that they share" {
   set_time_limit(120s)
   expect neighbors.faults_in(:in_glare, each(39, 97)) == []
 }

@@ -18,7 +18,7 @@ test "each label of a column is one patch, as tall as its bars" {
   expect found.all(patch => patch.region.height().is_near(20.0, 5.0))
 }
 
-test "so it is with a strap down the column, but none has a number" {
+test "each label of a strapped column is one patch, with no number" {
   found = patches_in(strapped(sheets.column(numbers), 260, 20))
   expect found.size == numbers.size and found.all(patch => patch.number is none)
   for number in numbers {

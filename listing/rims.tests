@@ -9,11 +9,11 @@ test "a rim may slant, and a smudge may stop a track short of it" {
   expect rim_at([10.0, 15.0, 20.0, 3.0, 30.0, 35.0, 40.0, 45.0, 50.0]) == 30.0
 }
 
-test "it's the nearer one if four shared symbols run on, and so does one that looks alike" {
+test "the nearer rim is found if four shared symbols run on, and so does one that looks alike" {
   expect rim_at([40.0, 40.0, 40.0, 40.0, 40.0, 20.0, 20.0, 20.0, 20.0]) == 20.0
 }
 
-test "there's none if too few tracks end together" {
+test "there's no rim if too few tracks end together" {
   expect rim_at([40.0, 40.0, 40.0, 40.0, 20.0]) is none
   expect rim_at([40.0, 40.0, 40.0, 40.0, 40.0, 20.0]) is none
   expect rim_at([]) is none

@@ -41,12 +41,12 @@ test "the vector sampler agrees with a plain one" (
   check_sweep(Photo(width, height, pixels), is_halved, degrees, F64(lean) / 64.0)
 }
 
-test "so it does on a line of many blocks" {
+test "the vector sampler agrees with a plain one on a line of many blocks" {
   var rng = random.new(1)
   check_sweep(Photo(400, 66, rng.bytes(400 * 66)), each(false, true), 5, 0.0)
 }
 
-test "and where four samples only just fit a window, or are far apart" {
+test "the samplers agree where four samples only just fit a window, or are far apart" {
   (degrees, shear) = (each(0, 45, 90, -90), each(0.66, 1.33, 4.0 / 3.0, -1.34, 1.17, 2.0, 9.0))
   var rng = random.new(2)
   check_sweep(Photo(90, 86, rng.bytes(90 * 86)), each(false, true), degrees, shear)

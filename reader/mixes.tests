@@ -10,7 +10,7 @@ test "a number is a mix if other labels have five of its symbols, and the list l
   expect not Lineup { ..unread(parts), numbers: [mix] }.is_mix(mix)
 }
 
-test "its own label doesn't make it one, and nor do the four symbols of a run of serials" {
+test "a number's own label doesn't make it a mix, and nor do the four symbols of a run of serials" {
   expect not unread([mix, Number(123_456_780), Number(123_456_781)]).is_mix(mix)
 }
 

@@ -16,10 +16,10 @@ test "an area that's shaped like a label is swept once, unless it's steeply shea
   expect is_swept_twice(24, 8, 0.5 * sign)
 }
 
-test "a taller one is swept twice, unless both sweeps would be much the same" {
+test "an area that's taller than a label is swept twice, unless both sweeps would be much the same" {
   sign = each(-1.0, 1.0)
   expect is_swept_twice(24, 30, 0.15 * sign)
   expect not is_swept_twice(24, 30, 0.05 * sign)
 }
 
-test "one that's too short for a label is swept once" { expect not is_swept_twice(4, 30, 1.0) }
+test "an area that's too short for a label is swept once" { expect not is_swept_twice(4, 30, 1.0) }

@@ -22,7 +22,7 @@ test "a track ends with its bars, even if its course is 10 degrees out" {
   expect end.x.is_near(73.5 + 33.0 * F64(place), 1.5) and end.y == 141.0
 }
 
-test "it only runs on into the next label if that shares its symbol" {
+test "a track only runs on into the next label if that shares its symbol" {
   place = each(0..9)
   end = end_of(sheets.column([Number(123_456_780), Number(123_456_781)]), place)
   expect end.y == if place < 4 { 111.0 } else { 57.0 }

@@ -6,16 +6,16 @@ import ./made_up { ballot, stack }
 const a = Number(123_456_789)
 const b = Number(123_456_790)  // Its first four symbols are the same as a's.
 
-test "two whole lines are enough" (serial: Serial) {
+test "two whole lines give a number" (serial: Serial) {
   expect pool([ballot(0, Number(serial)), ballot(1, Number(serial))]) == [Number(serial)]
 }
 
-test "one line isn't, however often it votes" {
+test "one line gives no number, however often it votes" {
   expect pool([]) == []
   expect pool([ballot(0, a), ballot(0, a), ballot(0, a)]) == []
 }
 
-test "nor is one line for any one place" (place: Place) {
+test "there's no number if only one line saw one of its places" (place: Place) {
   var partial = ballot(1, a)
   partial.symbols[place] = none
   expect pool([ballot(0, a), partial, Ballot { ..partial, line: 2 }]) == []
@@ -46,7 +46,7 @@ test "the halves of two labels make no third number" (first: Serial, second: Ser
   expect found.all(number => number == Number(first) or number == Number(second))
 }
 
-test "nor do they when lines also agree on a misread symbol, whichever it is" {
+test "two halves make no third number when lines also agree on any one misread symbol" {
   other = Number(900_511_111)
   halves = List.filled_by(4, line => {
     if line < 2 { ballot(line, other, "#####....") } else { ballot(line, a, "..#######") }
