@@ -10,14 +10,8 @@ import ../reader/survey
 import ../reader/vector { Vector }
 import ../sample { Label, Scene }
 import ../smudge
+import ./checks { aimed, parcel }
 import ./region { Point }
-
-// Returns a photo's aimed read, which has to be the same upside down.
-fn aimed(picture: Photo) -> Reading {
-  reading = smudge.read_aimed(picture)
-  expect smudge.read_aimed(picture.upside_down()) == reading
-  reading
-}
 
 fn number_of(text: Str) -> Reading { :number(Number.parse(text)) }
 
@@ -65,7 +59,6 @@ test "a blank or empty photo gets the single read's advice" {
   expect aimed(picture) == :retake(why) and smudge.read(picture) == :retake(why)
 }
 
-const parcel = Number(123_456_789)
 const neighbor = Number(123_456_790)
 
 test "a clean label is read" (serial: Serial) {

@@ -1,10 +1,24 @@
 // What the tests of whole lists share.
 
 import ../drawing/sheets
-import ../smudge { Number, Outline, Photo, Point, ReadLabel, UnreadLabel }
+import ../smudge { Number, Outline, Photo, Point, ReadLabel, Reading, UnreadLabel }
 
 pub const parcel = Number(123_456_789)
 pub const neighbor = Number(555_000_111)
+
+// Returns a photo's single read, which has to be the same upside down.
+pub fn single(picture: Photo) -> Reading {
+  reading = smudge.read(picture)
+  expect smudge.read(picture.upside_down()) == reading
+  reading
+}
+
+// Returns a photo's aimed read, which has to be the same upside down.
+pub fn aimed(picture: Photo) -> Reading {
+  reading = smudge.read_aimed(picture)
+  expect smudge.read_aimed(picture.upside_down()) == reading
+  reading
+}
 
 fn turned(outline: Outline, picture: Photo) -> Outline {
   var corners = outline.corners
