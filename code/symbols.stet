@@ -15,6 +15,9 @@ pub const place_count = 9
 // The seal needs a prime, and this is the first that has room for every pair of digits.
 pub const symbol_count = 101
 
+// The seal keeps any two labels from sharing this many symbols, so they're enough to tell a label.
+pub const min_symbols = 5
+
 pub type Place = Int where 0 <= it < place_count
 pub type Symbol = Int where 0 <= it < symbol_count
 pub type Symbols = [Symbol; place_count]
@@ -102,7 +105,7 @@ pub proof fn mixture_is_no_new_number(mixed: Symbols, first: Symbols, second: Sy
 
   claim mixed == first or mixed == second
 
-  if matches(mixed, first).count_of(true) >= 5 {
+  if matches(mixed, first).count_of(true) >= min_symbols {
     five_matches_settle_it(mixed, first)
   } else {
     five_matches_settle_it(mixed, second)
@@ -112,9 +115,10 @@ pub proof fn mixture_is_no_new_number(mixed: Symbols, first: Symbols, second: Sy
 // No two numbers' labels have five symbols in common.
 pub proof fn five_symbols_tell_the_number(one: Number, other: Number) {
   claim one == other
-    or range_list(0, place_count).count(place => encode(one)[place] == encode(other)[place]) < 5
+    or range_list(0, place_count).count(place => encode(one)[place] == encode(other)[place])
+      < min_symbols
 
-  if matches(encode(one), encode(other)).count_of(true) >= 5 {
+  if matches(encode(one), encode(other)).count_of(true) >= min_symbols {
     five_matches_settle_it(encode(one), encode(other))
   }
 }

@@ -3,10 +3,10 @@
 // Outlines can't settle that, since one label may be stuck inside another's. So this goes by the
 // very bars on which each was read, and to which its stripes were followed.
 
+import ../code/partial { compare, known_count, rules_out }
 import ../code/symbols { place_count }
 import ./frame { Spot }
 import ./patches { Patch }
-import ./stacks { compare, known_count }
 
 // Labels that cross at a greater angle than this cosine's have no bars in common.
 const min_alignment = 0.7
@@ -19,7 +19,7 @@ pub fn stands_apart(patch: Patch, label: Patch) -> Bool {
   if not patch.is_plain() { return false }
 
   known = if label.is_sealed() { label.symbols } else { label.shown }
-  (_, different) = compare(patch.shown, known)
+  different = compare(patch.shown, known).different
   (own, other) = (patch.region, label.region)
   if different == 0 or own.is_rippled and other.is_rippled { return false }
   if own.across().dot(other.across()).abs() < min_alignment { return true }
@@ -58,7 +58,7 @@ fn share_on(patch: Patch, others: [Spot]) -> F64 {
 // Whether the symbols that `other` shows rule out the patch's, given those that most of the patch's
 // own lines saw on the same bars.
 pub fn belies(other: Patch, patch: Patch) -> Bool {
-  if compare(other.shown, patch.symbols).1 == 0 { return false }
+  if compare(other.shown, patch.symbols).different == 0 { return false }
 
   var counts = [0.0; place_count], most = 0.0, seen = other.shown
   for spot in patch.region.spots {
@@ -74,5 +74,5 @@ pub fn belies(other: Patch, patch: Patch) -> Bool {
     }
   }
 
-  stacks.rules_out(seen, patch.symbols)
+  rules_out(seen, patch.symbols)
 }

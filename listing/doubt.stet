@@ -4,10 +4,10 @@
 // between them. A line that runs askew over a column of labels can see most of them in a row.
 
 import ../code/number { Number }
+import ../code/partial { Comparison, compare }
 import ../code/stripes { label_modules }
-import ../code/symbols { Place, Symbols, encode, place_count }
+import ../code/symbols { Place, Symbols, encode, min_symbols, place_count }
 import ../reader/ballots { Ballot }
-import ../reader/leads { min_symbols }
 import ../reader/sweep { Sweep }
 import ../reader/vector { Vector }
 import ../reader/votes { supports }
@@ -61,7 +61,7 @@ fn is_patchy(patch: Patch) -> Bool {
 // Whether `other` is a different label, or a scrap of a neighbor with some of its symbols, and is
 // too far off to be a band of the patch's own label.
 fn is_elsewhere(other: Patch, patch: Patch) -> Bool {
-  (same, different) = stacks.compare(other.symbols, patch.symbols)
+  Comparison { same, different } = compare(other.symbols, patch.symbols)
   if same >= min_symbols or different == 0 { return false }
 
   apart = other.region.middle().minus(patch.region.middle()).length() / patch.region.module_size()
@@ -116,13 +116,13 @@ fn vouches_for(ballot: Ballot, swept: Sweep, own: Symbols, patch: Patch, all: [P
 fn accounts_for(other: Patch, patch: Patch, place: Place, point: Vector) -> Bool {
   other.symbols[place] == patch.symbols[place]
     and other.region.covers(point)
-    and stacks.compare(other.symbols, patch.symbols).0 < min_symbols
+    and compare(other.symbols, patch.symbols).same < min_symbols
     and (other.number is not none or is_plainly_another(other, patch))
 }
 
 // A patch with no number may be a scrap of the same label, or may itself be a mix.
 fn is_plainly_another(other: Patch, patch: Patch) -> Bool {
-  stacks.compare(other.symbols, patch.symbols).1 > 0 and other.clarity > patch.clarity
+  compare(other.symbols, patch.symbols).different > 0 and other.clarity > patch.clarity
 }
 
 // However many labels a sweep crosses, it bears out no other number, if each walk reads truly and

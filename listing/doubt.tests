@@ -1,3 +1,4 @@
+import ../code/partial
 import ../drawing/mixable { mix, parts }
 import ../drawing/sheets
 import ../reader/areas { Area }
@@ -22,7 +23,7 @@ fn settled(sweeps: [Sweep]) -> Set<Text> {
 test "a mix is left out even if lines that run askew see most of it" {
   picture = sheets.column(parts)
   askew = swept_at(picture, each(0.3, 0.4, 0.5))
-  expect askew.ballots.any(ballot => stacks.compare(ballot.symbols, patches.spelling(mix)).0 >= 5)
+  expect askew.ballots.any(ballot => compare(ballot.symbols, partial.spelling(mix)).same >= 5)
   expect settled([askew, swept_at(picture, 0.0)]) == Set.of(parts.map(number => "{number}"))
 }
 

@@ -1,12 +1,11 @@
 // Puts patches together into labels. One label has a patch in each sweep that crossed it, at each
 // scale, and more if a smudge divides it or a ripple garbles it.
 
-import ../code/symbols { place_count }
-import ../reader/leads { min_symbols }
+import ../code/partial { Comparison, Partial, compare, known_count }
+import ../code/symbols { min_symbols, place_count }
 import ./apart { belies, is_pieced_from, stands_apart }
 import ./patches { Patch }
 import ./region { Region }
-import ./stacks { Partial, compare, known_count }
 
 pub spec fn adds_no_number(before: [Patch], after: [Patch]) -> Bool {
   every label in after {
@@ -42,7 +41,7 @@ pub fn gather(all: [Patch]) -> List<Patch> {
 // Whether the patch passes for more of a label that was read, but lies on a different one.
 fn is_false_copy(patch: Patch, found: [Patch], all: [Patch]) -> Bool {
   label = found.first_where(label => {
-    label.number is not none and compare(label.symbols, patch.symbols).0 >= min_symbols
+    label.number is not none and compare(label.symbols, patch.symbols).same >= min_symbols
   }) else return false
 
   lies_on(patch, all, other => belies(other, patch) and stands_apart(other, label))
@@ -142,7 +141,7 @@ fn repeats(patch: Patch, label: Patch) -> Bool {
   // symbol, and maybe where one looks alike.
   is_unbroken = forth + 1 >= known_count(label.symbols)
     and back + 1 >= known_count(patch.symbols)
-    and links > compare(label.symbols, patch.symbols).0 + 1
+    and links > compare(label.symbols, patch.symbols).same + 1
   is_rippled = one.is_rippled or other.is_rippled
   if links >= min_symbols and (is_unbroken or is_rippled) { return true }
 
@@ -202,7 +201,7 @@ fn fits(label: Patch, patch: Patch) -> Bool {
   if not (lines_up or label.region.could_reach(patch.region.middle())) { return false }
 
   // A few symbols that match a number could as well be its neighbor's.
-  (same, different) = compare(label.symbols, patch.symbols)
+  Comparison { same, different } = compare(label.symbols, patch.symbols)
   if label.number is not none { return same >= min_symbols }
 
   // Without a number, any symbol that differs may be the next label's.
@@ -216,7 +215,7 @@ fn add_to(edit label: Patch, patch: Patch, is_new_ground: Bool, all: [Patch]) ->
   is_inside = label.region.covers(patch.region.middle())
   if not is_inside and all.any(other => lies_between(other, label, patch)) { return false }
 
-  (same, different) = compare(label.symbols, patch.symbols)
+  Comparison { same, different } = compare(label.symbols, patch.symbols)
 
   // What a plain, steady label lacks is hidden, so a scrap that has it has strayed onto a neighbor.
   is_complete = label.is_steady and label.is_plain()
@@ -255,7 +254,7 @@ fn is_scrap(patch: Patch, kept: [Patch]) -> Bool {
 }
 
 fn plainly_differ(one: Patch, other: Patch) -> Bool {
-  (same, different) = compare(one.symbols, other.symbols)
+  Comparison { same, different } = compare(one.symbols, other.symbols)
   same < min_symbols and different > 0 and is_sound(one) and is_sound(other)
 }
 

@@ -2,15 +2,15 @@
 
 import parallel
 import ../code/number { Number }
-import ../code/symbols { Place, Symbol, Symbols, decode, encode, place_count, symbol_count }
+import ../code/partial { Comparison, Partial, compare, known_count, number_of, rules_out, spelling }
+import ../code/symbols { Place, Symbol, min_symbols, place_count, symbol_count }
 import ../reader/advice { Advice }
-import ../reader/leads { min_symbols }
 import ../reader/lines { Line }
 import ../reader/sweep { Sweep }
 import ./frame { Spot }
 import ./region { Region }
 import ./rows
-import ./stacks { Crossing, Partial, compare, known_count, max_gap }
+import ./stacks { Crossing, max_gap }
 
 // Neighboring lines of one sweep that saw the same label.
 pub data Patch {
@@ -87,7 +87,7 @@ fn divide(
       if is_taken[seed] { continue }
       if needs_number and (known_count(seen) < min_symbols or seen == failed) { continue }
 
-      match_found = known.first_where(label => compare(label, seen).0 >= min_symbols)
+      match_found = known.first_where(label => compare(label, seen).same >= min_symbols)
       symbols = match_found else guesses[seed] else complete(stack[seed], stack)
       guesses[seed] = symbols
       if number_of(symbols) is not none {
@@ -107,27 +107,15 @@ fn divide(
   all
 }
 
-pub fn spelling(number: Number) -> Partial {
-  var symbols: Partial = [none; place_count]
-  for place, symbol in encode(number) { symbols[place] = symbol }
-  symbols
-}
-
 // Whether its symbols spell a number, even one that can't be listed.
 pub fn Patch.is_sealed(self) -> Bool { number_of(@symbols) is not none }
 
 // Whether it plainly shows more symbols than any two labels share.
 pub fn Patch.is_plain(self) -> Bool { known_count(@shown) >= min_symbols }
 
-fn number_of(symbols: Partial) -> Number? {
-  var whole: Symbols = [0; place_count]
-  for place in 0..place_count { whole[place] = try symbols[place] }
-  decode(whole)
-}
-
 // Whether the two could be one label, with a misread symbol or two if enough of the rest match.
 fn agree(one: Partial, other: Partial) -> Bool {
-  (same, different) = compare(one, other)
+  Comparison { same, different } = compare(one, other)
   different == 0 or same >= min_symbols
 }
 
@@ -194,7 +182,7 @@ fn grow(
       if not is_next_line and last.gap_to(next) > max_band_gap { break }
 
       // A line that runs from one label into the next can be in both patches.
-      (same, different) = compare(symbols, next.ballot.symbols)
+      Comparison { same, different } = compare(symbols, next.ballot.symbols)
       is_part = same > 0 and different == 0 and not is_taken[at]
       if same >= min_symbols or is_part and last.is_in_step_with(next, lines) {
         members.push(next)
@@ -220,7 +208,7 @@ fn parted(members: [Crossing], guess: Partial) -> List<([Crossing], Partial)> {
   for place in 0..place_count {
     (from, to) = rival_run(members, place, guess[place]) else continue
     seen = commonest(members[from..to])
-    if stacks.rules_out(seen, guess) {
+    if rules_out(seen, guess) {
       return [(members[..from], guess), (members[from..to], seen), (members[to..], guess)]
     }
   }
@@ -258,7 +246,7 @@ fn Patch.of(
   if members.size < 2 { return none }
 
   (number, seen) = (number_of(guess), commonest(members))
-  if compare(seen, guess).0 < 2 { return none }
+  if compare(seen, guess).same < 2 { return none }
 
   symbols = if number is none { seen } else { guess }
   var spots = List<Spot>(), first_line = swept.lines.size, last_line = 0
@@ -287,7 +275,7 @@ fn Patch.of(
   later = scanned[scanned.partition_point(crossing => crossing.ballot.line < middle_line)..]
   typical = try later[
     ..later.partition_point(crossing => crossing.ballot.line <= last_line)
-  ].max_by(crossing => compare(crossing.ballot.symbols, symbols).0)
+  ].max_by(crossing => compare(crossing.ballot.symbols, symbols).same)
   (line, scale) = (try swept.lines.first(), F64(1 << swept.depth))
   across = line.step.times(1.0 / (line.step.dot(line.step) * typical.module_size * scale))
   score = F64(spots.size) - 3.0 * misfits.sum()

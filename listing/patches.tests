@@ -22,6 +22,8 @@ test "each label of a strapped column is one patch, with no number" {
   found = patches_in(strapped(sheets.column(numbers), 260, 20))
   expect found.size == numbers.size and found.all(patch => patch.number is none)
   for number in numbers {
-    expect found.any(patch => compare(patch.symbols, spelling(number)) == (8, 0))
+    expect found.any(
+      patch => compare(patch.symbols, spelling(number)) == Comparison { same: 8, different: 0 }
+    )
   }
 }

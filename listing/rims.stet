@@ -4,8 +4,7 @@
 // next label shares run on into it, but the rest end along a straight rim.
 
 import ../code/stripes { symbol_modules }
-import ../code/symbols { Place, place_count }
-import ../reader/leads { min_symbols }
+import ../code/symbols { Place, min_symbols, place_count }
 import ../reader/tracks { Course }
 import ../reader/vector { Vector }
 import ./frame { Spot }

@@ -1,50 +1,13 @@
 // Sorts a sweep's ballots by where they were cast. A stack is those that line up along the bars,
 // which is one label, or a column of them.
 
+import ../code/partial { Partial, compare, known_count }
 import ../code/stripes { symbol_modules }
-import ../code/symbols { Place, Symbol, place_count }
+import ../code/symbols { Place, place_count }
 import ../reader/ballots { Ballot }
-import ../reader/leads { min_symbols }
 import ../reader/lines { Line }
 import ../reader/sweep { Depth, Sweep }
 import ../reader/vector { Vector }
-
-// What's known of a label's symbols.
-pub type Partial = [Symbol?; place_count]
-
-pub type PlaceCount = Int where 0 <= it <= place_count
-
-pub fn known_count(symbols: Partial) -> PlaceCount { symbols.count(symbol => symbol is not none) }
-
-// Returns in how many places the two have the same symbol, and in how many a different one.
-pub fn compare(one: Partial, other: Partial) -> (PlaceCount, PlaceCount) {
-  var same = 0, different = 0
-  for place in 0..place_count {
-    // Which places were read is too random to branch on.
-    (symbol, rival) = (one[place] else -1, other[place] else -2)
-    same += Int(symbol == rival)
-    different += Int((min(symbol, rival) >= 0) & (symbol != rival))
-  }
-
-  (same, different)
-}
-
-// Whether a label that shows `seen` can't be one with these symbols. A strap's edge can turn a
-// symbol into another, so one that's beside a hidden place is let off if six others match. Five
-// wouldn't do, since a neighbor shares four, and the strap may have made the fifth.
-pub fn rules_out(seen: Partial, symbols: Partial) -> Bool {
-  (same, different) = compare(seen, symbols)
-  if same <= min_symbols { return different > 0 }
-
-  var clear = seen
-  for place in 1..place_count {
-    if seen[place - 1] is none or seen[place] is none {
-      (clear[place - 1], clear[place]) = (none, none)
-    }
-  }
-
-  compare(clear, symbols).1 > 0
-}
 
 // Where a line's sample is in the original photo, from its top left corner.
 pub fn point_at(line: Line, depth: Depth, sample: u32) -> Vector {
@@ -195,7 +158,7 @@ fn crossings_of(cast: [Ballot], lines: [Line]) -> List<Crossing> {
     next = Crossing.of(ballot, lines) else continue
     found = all.find_where(known => {
       known.lines_up_with(next)
-        and compare(known.ballot.symbols, ballot.symbols).1 == 0
+        and compare(known.ballot.symbols, ballot.symbols).different == 0
         and known.is_in_step_with(next, lines)
     })
 

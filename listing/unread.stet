@@ -1,17 +1,17 @@
 // Takes a closer look at a patch with no number, to see if it's a label, and why it wasn't read.
 
+import ../code/partial { known_count }
 import ../code/stripes { symbol_modules }
-import ../code/symbols { place_count }
+import ../code/symbols { min_symbols, place_count }
 import ../reader/advice { Advice }
 import ../reader/edges { EdgeFinder }
-import ../reader/leads { min_symbols }
 import ../reader/look { Look }
 import ../reader/sweep { Profile }
 import ./frame
 import ./likeness
 import ./patches { Patch }
 import ./region { View }
-import ./stacks { Crossing, known_count }
+import ./stacks { Crossing }
 
 // `is_sharp` says that it plainly shows five symbols, and they look as they're printed.
 pub data Verdict { advice: Advice, is_sharp: Bool }

@@ -2,6 +2,7 @@
 // and steps over whatever it can't read, so a smudged line still has a vote on the rest.
 
 import masks
+import ../code/partial { Partial }
 import ../code/stripes { head_guard, match_symbol, symbol_modules, symbol_stripes, tail_guard }
 import ../code/symbols { Place, Symbol, place_count }
 import ./edges { fence_size }
@@ -10,7 +11,7 @@ import ./edges { fence_size }
 pub data Ballot {
   // Tells the lines of a sweep apart. A line that crosses both guards casts two ballots.
   line: Int,
-  symbols: [Symbol?; place_count],
+  symbols: Partial,
   // The line's sample that's nearest to the middle of each symbol that was read.
   samples: [u32; place_count] = [0; place_count],
 }
@@ -178,7 +179,7 @@ inline fn guard_size(edges: [F64], first: Int, guard: [Int]) -> F64? {
 // Narrow stripes can look like a small guard, and then one symbol often matches by chance, so it
 // returns none unless two do.
 inline fn walk(line: Int, edges: [F64], start: Int, first_width: F64, is_forward: Bool) -> Ballot? {
-  var symbols: [Symbol?; place_count] = [none; place_count], samples = [u32(0); place_count]
+  var symbols: Partial = [none; place_count], samples = [u32(0); place_count]
   var at = start, expected = edges[start], width = first_width, missed = 0, read_count = 0
   for step in 0..place_count {
     if at + symbol_stripes >= edges.size - fence_size { break }

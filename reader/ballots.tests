@@ -14,15 +14,15 @@ fn edges_of(number: Number, growth: F64 = 1.0) -> List<F64> {
   edges
 }
 
-fn seen(edges: List<F64>) -> List<[Symbol?; place_count]> {
+fn seen(edges: List<F64>) -> List<Partial> {
   var caster = Caster()
   caster.cast(7, [-F64.infinity()].list() + edges + List.filled(fence_size, F64.infinity()))
   expect caster.ballots == plain.cast(7, edges)
   caster.ballots.map(ballot => ballot.symbols)
 }
 
-fn all_but(number: Number, hidden: [Int]) -> [Symbol?; place_count] {
-  var symbols: [Symbol?; place_count] = [none; place_count]
+fn all_but(number: Number, hidden: [Int]) -> Partial {
+  var symbols: Partial = [none; place_count]
   for place, symbol in encode(number) {
     if not hidden.has(place) { symbols[place] = symbol }
   }

@@ -1,17 +1,17 @@
 // Finds the numbers that stand out among ballots with too many doubtful symbols to try them all.
 //
-// A lead is a ballot that has most of a label. Each is one guess at a number, and the seal plays no
-// part in making it, so it has one chance in a billion of being a false one.
+// A lead is a ballot with enough symbols to belong to just one label. Each is one guess at a
+// number, and the seal plays no part in making it, so it has one chance in a billion of being
+// false.
 
 import masks
 import ../code/number { Number }
-import ../code/symbols { Place, Symbol, Symbols, decode, encode, place_count, symbol_count }
+import ../code/symbols {
+  Place, Symbol, Symbols, decode, encode, min_symbols, place_count, symbol_count,
+}
 import ./ballots { Ballot }
 import ./mixes { Lineup }
 import ./votes { is_seen_twice, supports }
-
-// No two labels share this many symbols, so a lead belongs to just one.
-pub const min_symbols = 5
 
 // Whether one walk along a line saw all of the number's label.
 pub spec fn is_seen_whole(ballots: [Ballot], number: Number) -> Bool {

@@ -1,12 +1,13 @@
 // Made-up ballots, for the tests of pooling and of leads.
 
 import ../code/number { Number }
-import ../code/symbols { Symbol, encode, place_count }
+import ../code/partial { Partial }
+import ../code/symbols { encode, place_count }
 import ./ballots { Ballot }
 
 // A ballot with the places that `shown` marks with a #, as in "####....#".
 pub fn ballot(line: Int, number: Number, shown: Str = "#########") -> Ballot {
-  var seen: [Symbol?; place_count] = [none; place_count]
+  var seen: Partial = [none; place_count]
   for place, symbol in encode(number) {
     if shown[place] == '#' { seen[place] = symbol }
   }

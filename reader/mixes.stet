@@ -4,15 +4,15 @@
 // raise a doubt.
 
 import ../code/number { Number }
+import ../code/partial { Partial }
 import ../code/stripes { label_modules, symbol_modules }
-import ../code/symbols { Place, Symbol, Symbols, encode, place_count, symbol_count }
+import ../code/symbols { Place, Symbol, Symbols, encode, min_symbols, place_count, symbol_count }
 import ./ballots { Ballot }
-import ./leads { min_symbols }
 import ./sweep { Sweep }
 import ./votes
 
 // What a list found: its numbers, and the symbols of each of its labels, whether read or not.
-pub data Lineup { numbers: List<Number> = [], labels: List<[Symbol?; place_count]> = [] }
+pub data Lineup { numbers: List<Number> = [], labels: List<Partial> = [] }
 
 const places: [Place; place_count] = [0, 1, 2, 3, 4, 5, 6, 7, 8]
 
@@ -122,6 +122,6 @@ fn module_size(ballot: Ballot) -> F64? {
   samples.abs() / F64((last - first) * symbol_modules)
 }
 
-fn own_count(seen: [Symbol?; place_count], own: Symbols) -> Size {
+fn own_count(seen: Partial, own: Symbols) -> Size {
   places.count(place => seen[place] == own[place])
 }

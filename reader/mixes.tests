@@ -1,5 +1,6 @@
 import ../drawing/mixable { mix, parts }
 import ./made_up { ballot }
+import ./leads
 
 fn unread(numbers: [Number]) -> Lineup {
   Lineup { labels: numbers.map(number => ballot(0, number).symbols) }
