@@ -15,6 +15,9 @@ pub const tail_guard = [2, 2, 5, 2, 2]
 
 pub const label_modules = head_guard.sum() + place_count * symbol_modules + tail_guard.sum()
 
+// No label that can be read seems taller than this many modules, however it's slanted.
+pub const max_slanted_height = 92.0
+
 pub type Pattern = [Int; symbol_stripes]
 
 // The build checks that each pattern fills a symbol.

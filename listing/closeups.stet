@@ -24,6 +24,8 @@ fn plan(bars: Region) -> (Depth, Plan) {
   across = bars.across()
   down = across.quarter_turn().times(reach * bars.module_size())
   corners = [head.minus(down), head.plus(down), tail.minus(down), tail.plus(down)]
+
+  // These are half a pixel from where `to_layer` would put them, which the reach has room for.
   area = Area { centers: corners.map(corner => corner.times(1.0 / F64(1 << depth))), across }
   (depth, Plan { area, shear: shear_of(tail.minus(head), across) })
 }

@@ -2,6 +2,7 @@
 // other bar codes often give a guard and five symbols, and there's no seal to check those by.
 
 import ../code/stripes { head_guard, label_modules, patterns, tail_guard }
+import ../reader/ballots { Span }
 import ../reader/edges { EdgeFinder, Filter }
 import ../reader/interpolate { Level }
 import ./frame { modules_to }
@@ -31,11 +32,11 @@ type Scan { levels: [Level], edges: [F64], module_size: F64 }
 const tail_widths = tail_guard.reversed()
 
 fn Scan.shows_guard_of(self, crossing: Crossing) -> Bool {
-  (first, last) = crossing.ends() else return false
+  Span { first, last, from, to } = crossing.ballot.span() else return false
   to_head = F64(head_guard.sum()) / 2.0 - modules_to(first)
   to_tail = F64(label_modules) - F64(tail_guard.sum()) / 2.0 - modules_to(last)
-  @shows(head_guard, F64(crossing.ballot.samples[first]) + to_head * @module_size)
-    or @shows(tail_widths, F64(crossing.ballot.samples[last]) + to_tail * @module_size)
+  @shows(head_guard, from + to_head * @module_size)
+    or @shows(tail_widths, to + to_tail * @module_size)
 }
 
 fn Scan.count_shown(self, crossing: Crossing) -> Int {

@@ -1,6 +1,6 @@
 // The part of a photo that a label's bars take up.
 
-import ../code/stripes { label_modules }
+import ../code/stripes { label_modules, max_slanted_height }
 import ../code/symbols { place_count }
 import ../reader/vector { Vector }
 import ./frame { Frame, Spot }
@@ -134,10 +134,8 @@ pub fn Region.half(self, is_upper: Bool) -> Region {
   Region.fit(spots, @frame.across, @pitch)
 }
 
-// Two labels span at least 96 modules. The first of these leaves room for a slant that doesn't
-// show.
+// Two labels span at least 96 modules. This leaves room for a slant that doesn't show.
 const max_flat_height = 78.0
-const max_slanted_height = 92.0
 
 // Labels seem shorter if their top or bottom leans away, and taller if an end does.
 fn Region.max_height(self) -> F64 {

@@ -11,8 +11,7 @@ import ../reader/vector { Vector }
 
 // Where a line's sample is in the original photo, from its top left corner.
 pub fn point_at(line: Line, depth: Depth, sample: u32) -> Vector {
-  in_layer = line.start.plus(line.step.times(F64(sample)))
-  in_layer.plus(Vector { x: 0.5, y: 0.5 }).times(F64(1 << depth))
+  line.start.plus(line.step.times(F64(sample))).to_photo(F64(1 << depth))
 }
 
 // What one line saw of one label, from both of its ends. Sizes are in the sweep's pixels.
@@ -35,24 +34,15 @@ pub fn drifted(line: Int, place: Place, drift: F64) -> Int {
 // Returns none if the ballot has no symbols, or no such line.
 fn Crossing.of(ballot: Ballot, lines: [Line]) -> Crossing? {
   line = try lines.get(ballot.line)
-  (first, last) = try ends_of(ballot.symbols)
-  width = (F64(ballot.samples[last]) - F64(ballot.samples[first])) / F64(last - first)
-  sample = F64(ballot.samples[first]) + F64(place_count / 2 - first) * width
+  span = try ballot.span()
+  sample = span.from + F64(place_count / 2 - span.first) * span.symbol_step()
   middle = line.start.plus(line.step.times(sample))
   Crossing {
     ballot,
     x: -middle.dot(line.side.quarter_turn()),
     y: middle.dot(line.side),
-    module_size: width / F64(symbol_modules),
+    module_size: span.symbol_step() / F64(symbol_modules),
   }
-}
-
-// Returns the first and the last place that it saw.
-pub fn Crossing.ends(self) -> (Place, Place)? { ends_of(@ballot.symbols) }
-
-fn ends_of(symbols: Partial) -> (Place, Place)? {
-  first = try symbols.find_where(symbol => symbol is not none)
-  (first, try symbols.find_last_where(symbol => symbol is not none))
 }
 
 pub fn fullest_of(crossings: [Crossing]) -> Crossing? {

@@ -4,6 +4,7 @@ import ../code/partial { known_count }
 import ../code/stripes { symbol_modules }
 import ../code/symbols { min_symbols, place_count }
 import ../reader/advice { Advice }
+import ../reader/ballots { Span }
 import ../reader/edges { EdgeFinder }
 import ../reader/look { Look }
 import ../reader/sweep { Profile }
@@ -50,8 +51,7 @@ fn advice_for(patch: Patch, looks: [Look], view: View) -> Advice {
 
 // Describes the stripes from the crossing's first symbol to its last.
 fn look_at(crossing: Crossing, profile: Profile) -> Look? {
-  (first, last) = try crossing.ends()
-  (from, to) = (F64(crossing.ballot.samples[first]), F64(crossing.ballot.samples[last]))
+  Span { from, to, .. } = try crossing.ballot.span()
   reach = (to - from + F64(symbol_modules) * crossing.module_size).abs() / 2.0
   var finder = EdgeFinder()
   finder.run(profile.levels, :smooth)

@@ -16,6 +16,25 @@ pub data Ballot {
   samples: [u32; place_count] = [0; place_count],
 }
 
+// The part of a line from the middle of a ballot's first symbol to the middle of its last. `from`
+// and `to` are in samples, and `to` is the lesser if the line meets the label's tail first.
+pub data Span { first: Place, last: Place, from: F64, to: F64 }
+
+// Returns none if it has no symbols.
+pub fn Ballot.span(self) -> Span? {
+  first = try @symbols.find_where(symbol => symbol is not none)
+  last = try @symbols.find_last_where(symbol => symbol is not none)
+  Span { first, last, from: F64(@samples[first]), to: F64(@samples[last]) }
+}
+
+// The samples from each symbol to the next.
+pub fn Span.symbol_step(self) -> F64 { (@to - @from) / F64(@last - @first) }
+
+// In samples. Working it out from `symbol_step` would round twice, which can tip a tie.
+pub fn Span.module_size(self) -> F64 {
+  (@to - @from).abs() / F64((@last - @first) * symbol_modules)
+}
+
 // How many modules a guard's edge may be out by.
 const guard_tolerance = 0.7
 

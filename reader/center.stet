@@ -96,15 +96,8 @@ fn Ray.point_at(self, position: F64) -> Vector { @middle.plus(@step.times(positi
 // A layer's size, and where the photo's center is in it.
 type Lens { width: F64, height: F64, center: Vector, scale: F64 }
 
-const half_pixel = Vector { x: 0.5, y: 0.5 }
-
 fn Lens.of(width: Side, height: Side, center: Vector, scale: F64) -> Lens {
-  Lens {
-    width: F64(width),
-    height: F64(height),
-    center: center.times(1.0 / scale).minus(half_pixel),
-    scale,
-  }
+  Lens { width: F64(width), height: F64(height), center: center.to_layer(scale), scale }
 }
 
 // Returns three parallel lines. The middle one goes through the center.
@@ -171,14 +164,15 @@ fn Lens.stretches(self, rays: [Ray], strip: [List<Level>], contrast: F64) -> Lis
     for at in last - stripe_count..last { widest = max(widest, edges[at + 1] - edges[at]) }
     limit = min(max_ratio * (to - from) / F64(stripe_count), max_share * max(@width, @height))
     if widest <= limit and (goes_on(grays, before, from, to) or goes_on(grays, after, from, to)) {
-      found.push(Stretch { from: @in_photo(ray.point_at(from)), to: @in_photo(ray.point_at(to)) })
+      found.push(Stretch {
+        from: ray.point_at(from).to_photo(@scale),
+        to: ray.point_at(to).to_photo(@scale),
+      })
     }
   }
 
   found
 }
-
-fn Lens.in_photo(self, point: Vector) -> Vector { point.plus(half_pixel).times(@scale) }
 
 // A stripe differs from the next by at least this share of the contrast around the center. The
 // reader's own edges are far fainter, since a label's pattern tells those from noise.

@@ -5,7 +5,7 @@
 
 import ../code/number { Number }
 import ../code/partial { Partial }
-import ../code/stripes { label_modules, symbol_modules }
+import ../code/stripes { label_modules, max_slanted_height }
 import ../code/symbols { Place, Symbol, Symbols, encode, min_symbols, place_count, symbol_count }
 import ./ballots { Ballot }
 import ./sweep { Sweep }
@@ -57,22 +57,19 @@ fn is_doubtful(number: Number, sweeps: [Sweep]) -> Bool {
   })
 }
 
-// No label that can be read seems taller than this many modules.
-const max_height = 92.0
-
 // Whether its symbols were seen on lines that are too far apart for one label.
 fn is_scattered(own: Symbols, swept: Sweep) -> Bool {
   first = swept.ballots.first_where(ballot => own_count(ballot.symbols, own) >= 2) else return false
   last = swept.ballots.last_where(ballot => own_count(ballot.symbols, own) >= 2) else return false
   (F64(last.line) - F64(first.line)) * swept.spacing()
-    > max_height * (module_size(first) else return false)
+    > max_slanted_height * (first.span() else return false).module_size()
 }
 
 fn is_seen_plainly(own: Symbols, swept: Sweep) -> Bool {
   var height = 0.0
   for cast in swept.ballots.chunks_by(ballot => ballot.line) {
     whole = cast.first_where(ballot => own_count(ballot.symbols, own) == place_count) else continue
-    height += swept.spacing() / (module_size(whole) else continue)
+    height += swept.spacing() / (whole.span() else continue).module_size()
     if height >= min_whole { return true }
   }
 
@@ -82,7 +79,7 @@ fn is_seen_plainly(own: Symbols, swept: Sweep) -> Bool {
 // A place is contested if a band of lines saw its own symbol, and a band saw one rival.
 fn is_contested(own: Symbols, swept: Sweep) -> Bool {
   best = swept.ballots.max_by(ballot => own_count(ballot.symbols, own)) else return false
-  size = module_size(best) else return false
+  size = (best.span() else return false).module_size()
   needed = min_band * size / swept.spacing()
   contested = places.count(place => {
     counts = line_counts(swept.ballots, place, own[place], F64(label_modules) / 2.0 * size)
@@ -112,14 +109,6 @@ fn line_counts(ballots: [Ballot], place: Place, own: Symbol, reach: F64) -> [F64
   }
 
   counts
-}
-
-// In samples.
-fn module_size(ballot: Ballot) -> F64? {
-  first = try ballot.symbols.find_where(symbol => symbol is not none)
-  last = try ballot.symbols.find_last_where(symbol => symbol is not none)
-  samples = F64(ballot.samples[last]) - F64(ballot.samples[first])
-  samples.abs() / F64((last - first) * symbol_modules)
 }
 
 fn own_count(seen: Partial, own: Symbols) -> Size {

@@ -73,7 +73,7 @@ fn Track.next_line(self, width: Side, height: Side) -> Line? {
 
   if @missed >= max_missed { return none }
   step = @course.span.times(1.0 / (@scale * F64(window_size)))
-  center = @course.center.times(1.0 / @scale).minus(Vector { x: 0.5, y: 0.5 })
+  center = @course.center.to_layer(@scale)
   start = center.minus(step.times(F64(window_size + 1) / 2.0))
   side = @course.stride.times(1.0 / @course.stride.length())
   lines.place(start, step, side, window_size + 2, width, height)
