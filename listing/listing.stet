@@ -6,6 +6,7 @@ import parallel
 import ../code/number { Number }
 import ../code/symbols { place_count }
 import ../reader/advice { Advice }
+import ../reader/counting { has_two }
 import ../reader/look { Look }
 import ../reader/mixes { Lineup }
 import ../reader/photo { Photo }
@@ -72,7 +73,7 @@ pub spec fn is_within(listed: Listing, picture: Photo) -> Bool {
   }) and every label in others { view.holds(label.outline) }
 }
 
-// `singles` has the numbers that the single read goes by, with any repeats.
+// Here and below, `singles` has the numbers that the single read goes by, with any repeats.
 pub fn make(take seen: Survey, picture: Photo, singles: [Number]) -> Listing {
   proved require seen.is_of(picture)
 
@@ -90,16 +91,15 @@ pub fn make(take seen: Survey, picture: Photo, singles: [Number]) -> Listing {
   }
 }
 
-// Returns what the list would find, if the single read ruled out none of its numbers. `hints` are
-// those that the single read has found.
-pub fn lineup(take seen: Survey, picture: Photo, hints: [Number]) -> Lineup {
+// Returns what the list would find, if the single read ruled out none of its numbers.
+pub fn lineup(take seen: Survey, picture: Photo, singles: [Number]) -> Lineup {
   proved require seen.is_of(picture)
 
-  surveyed = patches.find(seen.sweeps, hints)
+  surveyed = patches.find(seen.sweeps, singles)
   :labels(found) = find(seen, picture, surveyed, []) else return Lineup {}
 
   // To doubt a lone number too much only costs a retake. With two, the other would be returned.
-  in_view = labels.all_in_view(found, surveyed, is_strict: not has_two(hints))
+  in_view = labels.all_in_view(found, surveyed, is_strict: not has_two(singles))
   Lineup { numbers: numbers_of(found), labels: in_view }
 }
 
@@ -206,10 +206,15 @@ fn follow_all(routes: [Route], seen: Survey, picture: Photo) -> List<List<Vector
   parallel.map(routes, route => seen.follow(picture, route.course))
 }
 
-fn with_patches_from(first: Size, known: [Patch], sweeps: [Sweep], hints: [Number]) -> List<Patch> {
+fn with_patches_from(
+  first: Size,
+  known: [Patch],
+  sweeps: [Sweep],
+  singles: [Number],
+) -> List<Patch> {
   require first <= sweeps.size
 
-  known + patches.find(sweeps, hints, first)
+  known + patches.find(sweeps, singles, first)
 }
 
 fn advice_for(seen: Survey, picture: Photo, singles: [Number]) -> Advice {
@@ -246,10 +251,6 @@ fn settle_all(all: [Patch], sweeps: [Sweep], singles: [Number]) -> List<Patch> {
 // If the single read gives a number, the list has no other.
 fn is_allowed(number: Number, singles: [Number]) -> Bool {
   singles.is_empty() or singles.first() == number or has_two(singles)
-}
-
-fn has_two(numbers: [Number]) -> Bool {
-  numbers.first() is some(first) and numbers.any(other => other != first)
 }
 
 fn explain_all(all: [Patch], seen: Survey, picture: Photo) -> List<Verdict?> {

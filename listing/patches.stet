@@ -42,18 +42,18 @@ pub data Patch {
   advice: Advice? = none,
 }
 
-// Returns the patches of the sweeps from `first` on. `hints` are the numbers that the single read
-// found, for sweeps that were too crowded to pool.
-pub fn find(sweeps: [Sweep], hints: [Number], first: Size = 0) -> List<Patch> {
+// Returns the patches of the sweeps from `first` on. `singles` are the numbers that the single read
+// found, which stand in for a sweep's own if it was too crowded to pool.
+pub fn find(sweeps: [Sweep], singles: [Number], first: Size = 0) -> List<Patch> {
   require first <= sweeps.size
 
   parallel
-    .filled_by(sweeps.size - first, at => find_in(sweeps[first + at], first + at, hints))
+    .filled_by(sweeps.size - first, at => find_in(sweeps[first + at], first + at, singles))
     .flatten()
 }
 
-fn find_in(swept: Sweep, index: Size, hints: [Number]) -> List<Patch> {
-  likely = if swept.numbers is some(pooled) { pooled[..] } else { hints }
+fn find_in(swept: Sweep, index: Size, singles: [Number]) -> List<Patch> {
+  likely = if swept.numbers is some(pooled) { pooled[..] } else { singles }
   var all = List<Patch>()
   for stack in stacks.find(swept) {
     // A ripple's misread symbols can pass for rows, so the stack is taken both ways.
@@ -73,12 +73,12 @@ fn divide(
   scanned: [Crossing],
   swept: Sweep,
   index: Size,
-  hints: [Number],
+  likely: [Number],
 ) -> List<Patch> {
   var seeds = List.filled_by(stack.size, at => at)
   seeds.sort_by_int(at => -known_count(stack[at].ballot.symbols))
 
-  var known = hints.map(spelling), is_taken = List.filled(stack.size, false), all = List<Patch>()
+  var known = likely.map(spelling), is_taken = List.filled(stack.size, false), all = List<Patch>()
   var guesses = List<Partial?>.filled(stack.size, none)
   for needs_number in [true, false] {
     var failed: Partial = [none; place_count]

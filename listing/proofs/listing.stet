@@ -177,13 +177,19 @@ proof fn same_finding(
   }
 }
 
-pub proof fn same_lineup(one: Survey, other: Survey, picture: Photo, twin: Photo, hints: [Number]) {
+pub proof fn same_lineup(
+  one: Survey,
+  other: Survey,
+  picture: Photo,
+  twin: Photo,
+  singles: [Number],
+) {
   require survey.see_alike(one, other, picture, twin)
-  require lineup(one, picture, hints) returns _, lineup(other, twin, hints) returns _
+  require lineup(one, picture, singles) returns _, lineup(other, twin, singles) returns _
 
-  claim identical(lineup(one, picture, hints), lineup(other, twin, hints))
+  claim identical(lineup(one, picture, singles), lineup(other, twin, singles))
 
-  same_finding(one, other, picture, twin, patches.find(one.sweeps, hints), [])
+  same_finding(one, other, picture, twin, patches.find(one.sweeps, singles), [])
 }
 
 proof fn turned_outlines(found: [Patch], picture: Photo) {
