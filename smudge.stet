@@ -8,12 +8,12 @@ part proofs/smudge
 
 import ./code/number
 import ./code/symbols { encode, place_count }
-import ./listing/aim
+import ./listing/aim { Layout }
 import ./listing/distance
 import ./listing/doubt
 import ./listing/listing
 import ./listing/region
-import ./listing/unlisted
+import ./listing/strays
 import ./reader/advice
 import ./reader/ballots { Ballot }
 import ./reader/counting { verdict }
@@ -54,8 +54,9 @@ pub fn list(picture: Photo) -> Listing {
   claim terminates
 
   seen = survey.survey(picture)
-  singles = counted(seen, picture)
-  listing.make(seen, picture, singles)
+  (singles, is_turned) = (counted(seen, picture), seen.is_turned)
+  scanned = listing.make(seen, picture, singles)
+  if is_turned { listing.turned(scanned, picture) } else { scanned }
 }
 
 // Returns the number on the listed label that's nearest the photo's center, or advice. There's no
@@ -64,13 +65,15 @@ pub fn read_aimed(picture: Photo) -> Reading {
   claim never panics
   claim terminates
 
+  // The center is the same either way up, so the list isn't turned back.
   seen = survey.survey(picture)
-  singles = counted(seen, picture)
-  (stripes, is_turned) = (seen.center_stripes(picture), seen.is_turned)
+  (singles, stripes) = (counted(seen, picture), seen.center_stripes(picture))
   match listing.make(seen, picture, singles) {
     // The list should never be empty here, but that isn't proved.
-    :labels(numbered, unread) =>
-      aim.answer(numbered, unread, listing.view_of(picture), stripes, is_turned) else read(picture)
+    :labels(numbered, unread) => aim.answer(
+      Layout { numbered, unread, view: listing.view_of(picture) },
+      stripes,
+    ) else read(picture)
     // This is what `read` would say, without a second survey.
     :retake(why) => verdict(singles) else :retake(why)
   }
@@ -199,10 +202,10 @@ pub proof fn list_turns_with_photo(picture: Photo) {
 pub proof fn aim_goes_by_the_list(picture: Photo, number: Number) {
   claim if read_aimed(picture) returns aimed {
     if list(picture) returns listed {
-      if listed is :labels(numbered, unread) and not aim.is_empty(numbered, unread) {
-        if not aim.stands_out(number, numbered, unread, listing.view_of(picture)) {
+      if layout_of(listed, picture) is some(layout) and not layout.is_empty() {
+        if not layout.stands_out(number) {
           aimed != :number(number)
-        } else if is_aimed_elsewhere(numbered, unread, picture) {
+        } else if layout.is_off_all() and has_stray_stripes(picture) {
           aimed == :retake(:obscured)
         } else {
           aimed == :number(number)
@@ -212,13 +215,22 @@ pub proof fn aim_goes_by_the_list(picture: Photo, number: Number) {
       }
     }
   }
+
+  aim_follows(picture)
 }
 
-spec fn is_aimed_elsewhere(numbered: [ReadLabel], unread: [UnreadLabel], picture: Photo) -> Bool {
-  (seen, view) = (survey.survey(picture), listing.view_of(picture))
-  aim.are_in_view(numbered, unread, view)
-    and aim.is_off_all(numbered, unread, view)
-    and unlisted.has_stripes(seen.center_stripes(picture), numbered, view, seen.is_turned)
+spec fn layout_of(listed: Listing, picture: Photo) -> Layout? {
+  :labels(numbered, unread) = listed else return none
+  Layout { numbered, unread, view: listing.view_of(picture) }
+}
+
+// Whether the center is on stripes that run into no number's outline, as the photo was scanned.
+spec fn has_stray_stripes(picture: Photo) -> Bool {
+  seen = survey.survey(picture)
+  counted(seen, picture) returns _
+    and listing.make(seen, picture, counted(seen, picture)) returns _
+    and listing.make(seen, picture, counted(seen, picture)) is :labels(numbered, _)
+    and strays.has_stray(seen.center_stripes(picture), numbered)
 }
 
 // If no label that was read is nearer the center than one that wasn't, there's no number.
@@ -235,6 +247,8 @@ pub proof fn aim_gives_no_neighbor(picture: Photo, pointed_at: UnreadLabel) {
       }
     }
   }
+
+  aim_follows(picture)
 }
 
 // The aimed read gives exactly the same number or advice upside down.

@@ -9,45 +9,47 @@ import ../reader/photo { Photo }
 import ./distance { Distance, from_center, one_pixel }
 import ./listing { ReadLabel, UnreadLabel }
 import ./region { Outline, View }
-import ./unlisted
+import ./strays { has_stray }
 
-pub spec fn are_in_view(numbered: [ReadLabel], unread: [UnreadLabel], view: View) -> Bool {
+// A list's labels, and the size of the photo that they're in.
+pub data Layout { numbered: List<ReadLabel>, unread: List<UnreadLabel>, view: View }
+
+pub spec fn Layout.is_in_view(self) -> Bool { are_in_view(@numbered, @unread, @view) }
+
+spec fn are_in_view(numbered: [ReadLabel], unread: [UnreadLabel], view: View) -> Bool {
   (every label in numbered {
     every outline in label.outlines { view.holds(outline) }
   }) and every label in unread { view.holds(label.outline) }
 }
 
-pub spec fn is_empty(numbered: [ReadLabel], unread: [UnreadLabel]) -> Bool {
-  unread.is_empty() and every label in numbered { label.outlines.is_empty() }
+pub spec fn Layout.is_empty(self) -> Bool {
+  @unread.is_empty() and every label in @numbered { label.outlines.is_empty() }
 }
 
 // Whether every other label is further off than one of the number's outlines, by more than a
 // hundredth of the photo's longer side.
-pub spec fn stands_out(
-  number: Number,
-  numbered: [ReadLabel],
-  unread: [UnreadLabel],
-  view: View,
-) -> Bool {
-  are_in_view(numbered, unread, view) and any own in numbered {
-    own.number == number and any nearest in own.outlines {
-      is_alone(number, from_center(nearest, view), numbered, unread, view)
-    }
+pub spec fn Layout.stands_out(self, number: Number) -> Bool {
+  @is_in_view() and any own in @numbered {
+    own.number == number
+      and any nearest in own.outlines { @is_alone(number, from_center(nearest, @view)) }
   }
 }
 
-spec fn is_alone(
-  number: Number,
-  near: Int,
-  numbered: [ReadLabel],
-  unread: [UnreadLabel],
-  view: View,
-) -> Bool {
-  are_in_view(numbered, unread, view)
-    and (every label in unread { is_further(from_center(label.outline, view), near, view) })
-    and every label in numbered {
+spec fn Layout.is_alone(self, number: Number, near: Int) -> Bool {
+  @is_in_view()
+    and (every label in @unread { is_further(from_center(label.outline, @view), near, @view) })
+    and every label in @numbered {
       label.number == number
-        or every outline in label.outlines { is_further(from_center(outline, view), near, view) }
+        or every outline in label.outlines { is_further(from_center(outline, @view), near, @view) }
+    }
+}
+
+// Whether the center is more than the margin from every outline.
+pub spec fn Layout.is_off_all(self) -> Bool {
+  @is_in_view()
+    and (every label in @unread { is_further(from_center(label.outline, @view), 0, @view) })
+    and every label in @numbered {
+      every outline in label.outlines { is_further(from_center(outline, @view), 0, @view) }
     }
 }
 
@@ -55,69 +57,48 @@ spec fn is_further(far: Int, near: Int, view: View) -> Bool {
   100 * (far - near) > max(view.width, view.height) * one_pixel
 }
 
-// Returns none if there are no labels. `stripes` are those at the center, as the photo was scanned.
-// If they're in no outline, they may be a label's that's unlisted, or of which only a band is.
-pub fn answer(
-  numbered: [ReadLabel],
-  unread: [UnreadLabel],
-  view: View,
-  stripes: [Stretch],
-  is_turned: Bool,
-) -> Reading? {
-  proved require are_in_view(numbered, unread, view)
+// Returns none if there are no labels. `stripes` are the rows of them at the center. If they're in
+// no outline, they may be a label's that's unlisted, or of which only a band is.
+pub fn answer(layout: Layout, stripes: [Stretch]) -> Reading? {
+  proved require layout.is_in_view()
 
-  nearest = try choose(numbered, unread, view)
-  is_misaimed = nearest is :number(_)
-    and is_off_all(numbered, unread, view)
-    and unlisted.has_stripes(stripes, numbered, view, is_turned)
-  if is_misaimed { :retake(:obscured) } else { nearest }
-}
+  spec is_misaimed = layout.is_off_all() and has_stray(stripes, layout.numbered)
 
-// Answers by the list alone.
-pub fn choose(numbered: [ReadLabel], unread: [UnreadLabel], view: View) -> Reading? {
-  proved require are_in_view(numbered, unread, view)
-
-  claim (result is none) == is_empty(numbered, unread)
-  claim if result is some(:number(number)) { stands_out(number, numbered, unread, view) }
+  claim (result is none) == layout.is_empty()
+  claim if result is some(:number(number)) { layout.stands_out(number) }
   claim every number: Number {
-    if stands_out(number, numbered, unread, view) {
-      result is some(:number(found)) and found == number
+    if layout.stands_out(number) {
+      result is some(given)
+        and given == if is_misaimed { Reading.retake(:obscured) } else { Reading.number(number) }
     }
   }
 
   claim if result is some(:retake(why)) {
-    (any label in unread { label.advice == why })
-      or why == :several_labels and any one in numbered {
-        any other in numbered { one.number != other.number }
+    (any label in layout.unread { label.advice == why })
+      or why == :obscured and is_misaimed
+      or why == :several_labels and any one in layout.numbered {
+        any other in layout.numbered { one.number != other.number }
       }
   }
 
-  all = read_targets(numbered, view) + unread_targets(unread, view)
+  all = read_targets(layout.numbered, layout.view) + unread_targets(layout.unread, layout.view)
 
   // This keeps the search short enough for `stet add`.
-  prove every own in numbered {
-    every nearest in own.outlines {
-      all.has(Target.of(:number(own.number), nearest, view))
-        and is_clear(Target.of(:number(own.number), nearest, view), all, view)
-          == is_alone(own.number, from_center(nearest, view), numbered, unread, view)
+  prove every own in layout.numbered {
+    every outline in own.outlines {
+      all.has(Target.of(:number(own.number), outline, layout.view))
+        and is_clear(Target.of(:number(own.number), outline, layout.view), all, layout.view)
+          == layout.is_alone(own.number, from_center(outline, layout.view))
     }
   }
 
-  pick(all, view)
-}
-
-// Whether the center is more than the margin from every outline.
-pub fn is_off_all(numbered: [ReadLabel], unread: [UnreadLabel], view: View) -> Bool {
-  proved require are_in_view(numbered, unread, view)
-
-  claim result
-    == ((every label in unread { is_further(from_center(label.outline, view), 0, view) })
-      and every label in numbered {
-        every outline in label.outlines { is_further(from_center(outline, view), 0, view) }
-      })
-
-  all = read_targets(numbered, view) + unread_targets(unread, view)
-  all.all(target => target.distance > margin(view))
+  nearest = try pick(all, layout.view)
+  is_off_all = all.all(target => target.distance > margin(layout.view))
+  if nearest is :number(_) and is_off_all and has_stray(stripes, layout.numbered) {
+    :retake(:obscured)
+  } else {
+    nearest
+  }
 }
 
 // One outline, with its label's number or advice. A label is as near as the nearest of its targets.

@@ -109,14 +109,12 @@ test "pointing at bars that are in no outline doesn't give a neighbor's number" 
   expect aimed(pgm.decode(bag)) == :retake(:obscured)
 }
 
-fn is_on_stripes(picture: Photo, numbered: [ReadLabel] = []) -> Bool {
+// `numbered` are from the photo's list, which is the photo's own way up.
+fn is_on_stripes(picture: Photo, numbered: List<ReadLabel> = []) -> Bool {
   seen = survey.survey(picture)
-  unlisted.has_stripes(
-    seen.center_stripes(picture),
-    numbered,
-    listing.view_of(picture),
-    seen.is_turned,
-  )
+  listed = listing.Listing.labels(numbered, [])
+  scanned = if seen.is_turned { listing.turned(listed, picture) } else { listed }
+  scanned is :labels(labels, _) and has_stray(seen.center_stripes(picture), labels)
 }
 
 // It's sharp, soft, dim, noisy or in shadow.
@@ -168,16 +166,25 @@ test "a plain surface isn't stripes, even on a label's margin or in a narrow gap
   expect smudge.list(picture) is :labels(numbered, _) and not is_on_stripes(picture, numbered)
 }
 
+fn choose(
+  numbered: [ReadLabel],
+  unread: [UnreadLabel],
+  view: View,
+  stripes: [Stretch] = [],
+) -> Reading? {
+  answer(Layout { numbered, unread, view }, stripes)
+}
+
 test "stripes only take a number's place, and only beyond the margin" {
   stripes = [Stretch { from: Vector { x: 400.0, y: 280.0 }, to: Vector { x: 400.0, y: 320.0 } }]
-  expect answer([legible(1, [beside(8)])], [], frame, stripes, false) == :number(Number(1))
-  expect answer([legible(1, [beside(9)])], [], frame, stripes, false) == :retake(:obscured)
-  expect answer([legible(1, [beside(9)])], [], frame, [], false) == :number(Number(1))
-  expect answer([legible(1, [beside(30)]), legible(2, [beside(31)])], [], frame, stripes, false)
+  expect choose([legible(1, [beside(8)])], [], frame, stripes) == :number(Number(1))
+  expect choose([legible(1, [beside(9)])], [], frame, stripes) == :retake(:obscured)
+  expect choose([legible(1, [beside(9)])], [], frame, []) == :number(Number(1))
+  expect choose([legible(1, [beside(30)]), legible(2, [beside(31)])], [], frame, stripes)
     == :retake(:several_labels)
-  expect answer([], [UnreadLabel { advice: :blurred, outline: beside(30) }], frame, stripes, false)
+  expect choose([], [UnreadLabel { advice: :blurred, outline: beside(30) }], frame, stripes)
     == :retake(:blurred)
-  expect answer([], [], frame, stripes, false) is none
+  expect choose([], [], frame, stripes) is none
 }
 
 // The rule, a label at a time.

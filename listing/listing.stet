@@ -73,7 +73,9 @@ pub spec fn is_within(listed: Listing, picture: Photo) -> Bool {
   }) and every label in others { view.holds(label.outline) }
 }
 
-// Here and below, `singles` has the numbers that the single read goes by, with any repeats.
+// Returns the list the way up that the photo was scanned, so a photo and its upside-down twin have
+// the same one. Here and below, `singles` has the numbers that the single read goes by, with any
+// repeats.
 pub fn make(take seen: Survey, picture: Photo, singles: [Number]) -> Listing {
   proved require seen.is_of(picture)
 
@@ -83,10 +85,9 @@ pub fn make(take seen: Survey, picture: Photo, singles: [Number]) -> Listing {
 
   claim is_within(result, picture)
 
-  is_turned = seen.is_turned
   surveyed = patches.find(seen.sweeps, singles)
   match find(seen, picture, surveyed, singles) {
-    :labels(found) => outline_all(found, view_of(picture), is_turned)
+    :labels(found) => outline_all(found, view_of(picture))
     :nothing(why) => :retake(why)
   }
 }
@@ -105,7 +106,6 @@ pub fn lineup(take seen: Survey, picture: Photo, singles: [Number]) -> Lineup {
 
 pub fn view_of(picture: Photo) -> View { View { width: picture.width, height: picture.height } }
 
-// What there is to list, the way up that the photo was scanned.
 type Finding = labels(List<Patch>) | nothing(Advice)
 
 fn find(take seen: Survey, picture: Photo, surveyed: [Patch], singles: [Number]) -> Finding {
@@ -299,39 +299,37 @@ fn advised(take all: List<Patch>, verdicts: [Verdict?]) -> List<Patch> {
   all
 }
 
-fn outline_all(found: [Patch], view: View, is_turned: Bool) -> Listing {
-  :labels(read_labels(found, view, is_turned), unread_labels(unread_in(found), view, is_turned))
+fn outline_all(found: [Patch], view: View) -> Listing {
+  :labels(read_labels(found, view), unread_labels(unread_in(found), view))
 }
 
-fn read_labels(found: [Patch], view: View, is_turned: Bool) -> List<ReadLabel> {
+fn read_labels(found: [Patch], view: View) -> List<ReadLabel> {
   claim numbers_of(found) returns _ and result.size == numbers_of(found).size
   claim every at, label in result {
     label.number == numbers_of(found)[at]
       and copies_of(label.number, found) returns _
-      and are_outlines_of(label.outlines, copies_of(label.number, found), view, is_turned)
+      and are_outlines_of(label.outlines, copies_of(label.number, found), view)
   }
 
   claim every label in result {
     every outline in label.outlines { view.holds(outline) }
   }
 
-  numbers_of(found).map(number => ReadLabel {
-    number,
-    outlines: outlines_of(copies_of(number, found), view, is_turned),
-  })
+  numbers_of(found)
+    .map(number => ReadLabel { number, outlines: outlines_of(copies_of(number, found), view) })
 }
 
-spec fn are_outlines_of(outlines: [Outline], all: [Region], view: View, is_turned: Bool) -> Bool {
+spec fn are_outlines_of(outlines: [Outline], all: [Region], view: View) -> Bool {
   outlines.size == all.size and every at in 0..all.size {
-    all[at].outline(view, is_turned) returns _ and outlines[at] == all[at].outline(view, is_turned)
+    all[at].outline(view) returns _ and outlines[at] == all[at].outline(view)
   }
 }
 
-fn outlines_of(all: [Region], view: View, is_turned: Bool) -> List<Outline> {
-  claim are_outlines_of(result, all, view, is_turned)
+fn outlines_of(all: [Region], view: View) -> List<Outline> {
+  claim are_outlines_of(result, all, view)
   claim every outline in result { view.holds(outline) }
 
-  all.map(bars => bars.outline(view, is_turned))
+  all.map(bars => bars.outline(view))
 }
 
 fn numbers_of(found: [Patch]) -> List<Number> {
@@ -350,13 +348,36 @@ fn unread_in(found: [Patch]) -> List<(Advice, Region)> {
   found.filter_map(patch => (try patch.advice, patch.region))
 }
 
-fn unread_labels(all: [(Advice, Region)], view: View, is_turned: Bool) -> List<UnreadLabel> {
+fn unread_labels(all: [(Advice, Region)], view: View) -> List<UnreadLabel> {
   claim result.size == all.size
   claim every at, label in result {
     label.advice == all[at].0
-      and all[at].1.outline(view, is_turned) returns _
-      and label.outline == all[at].1.outline(view, is_turned)
+      and all[at].1.outline(view) returns _
+      and label.outline == all[at].1.outline(view)
   }
 
-  all.map(((why, bars)) => UnreadLabel { advice: why, outline: bars.outline(view, is_turned) })
+  all.map(((why, bars)) => UnreadLabel { advice: why, outline: bars.outline(view) })
+}
+
+// Turns the list of a photo that was scanned upside down back to the photo's own way up.
+pub fn turned(listed: Listing, picture: Photo) -> Listing {
+  proved require is_within(listed, picture)
+
+  claim is_within(result, picture) and are_turned(result, listed, picture)
+
+  view = view_of(picture)
+  :labels(numbered, others) = listed else return listed
+  :labels(
+    numbered.map(label => turned_label(label, view)),
+    others.map(label => UnreadLabel { ..label, outline: view.turned(label.outline) }),
+  )
+}
+
+fn turned_label(label: ReadLabel, view: View) -> ReadLabel {
+  proved require every outline in label.outlines { view.holds(outline) }
+
+  claim is_turned_label(result, label, view)
+  claim every outline in result.outlines { view.holds(outline) }
+
+  ReadLabel { number: label.number, outlines: label.outlines.map(outline => view.turned(outline)) }
 }

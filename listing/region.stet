@@ -237,20 +237,28 @@ pub fn View.shows(self, point: Vector) -> Bool {
   0.0 <= point.x <= F64(@width) and 0.0 <= point.y <= F64(@height)
 }
 
-// Outlines as much of the label as is in view. If the photo was scanned upside down, this turns the
-// corners back.
-pub fn Region.outline(self, view: View, is_turned: Bool) -> Outline {
+// Returns where the outline is in the photo's upside-down twin.
+pub fn View.turned(self, outline: Outline) -> Outline {
+  proved require @holds(outline)
+
+  claim @holds(result) and @turns(result, outline)
+
+  [a, b, c, d] = outline.corners
+  Outline { corners: [@opposite(a), @opposite(b), @opposite(c), @opposite(d)] }
+}
+
+fn View.opposite(self, point: Point) -> Point {
+  proved require point.x >= 0, point.y >= 0
+
+  Point { x: @width - point.x, y: @height - point.y }
+}
+
+// Outlines as much of the label as is in view.
+pub fn Region.outline(self, view: View) -> Outline {
   claim view.holds(result)
 
   [a, b, c, d] = @corners(view)
-  Outline {
-    corners: [
-      view.pixel_at(a, is_turned),
-      view.pixel_at(b, is_turned),
-      view.pixel_at(c, is_turned),
-      view.pixel_at(d, is_turned),
-    ],
-  }
+  Outline { corners: [view.pixel_at(a), view.pixel_at(b), view.pixel_at(c), view.pixel_at(d)] }
 }
 
 fn Region.corners(self, view: View) -> [Vector; 4] {
@@ -266,10 +274,10 @@ fn Region.corners(self, view: View) -> [Vector; 4] {
 }
 
 // Returns the nearest whole point that's in the photo.
-fn View.pixel_at(self, point: Vector, is_turned: Bool) -> Point {
+fn View.pixel_at(self, point: Vector) -> Point {
   claim 0 <= result.x <= @width and 0 <= result.y <= @height
 
   x = point.x.round().to_int_clamped(0, @width)
   y = point.y.round().to_int_clamped(0, @height)
-  if is_turned { Point { x: @width - x, y: @height - y } } else { Point { x, y } }
+  Point { x, y }
 }

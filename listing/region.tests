@@ -14,7 +14,9 @@ fn upright() -> Region {
 }
 
 fn outline_in(width: Size, is_turned: Bool) -> Text {
-  "{upright().outline(View { width, height: 200 }, is_turned)}"
+  view = View { width, height: 200 }
+  outline = upright().outline(view)
+  "{if is_turned { view.turned(outline) } else { outline }}"
 }
 
 expect outline_in(500, false) == "(24, 12), (393, 12), (393, 144), (24, 144)"

@@ -105,7 +105,7 @@ proof fn turned_list(picture: Photo, twin: Photo) {
   spec (one, other) = (survey.survey(picture), survey.survey(twin))
   survey.twins_see_alike(picture, twin)
   single_read.same_count(one, other, picture, twin)
-  listing.turned_listing(one, other, picture, twin, counted(one, picture))
+  listing.same_listing(one, other, picture, twin, counted(one, picture))
 }
 
 proof fn twins_aim_alike(picture: Photo) {
@@ -133,14 +133,59 @@ proof fn turned_aim(picture: Photo, twin: Photo) {
   // Both make their lists from the same sweeps and the same numbers.
   survey.twins_see_alike(picture, twin)
   single_read.same_count(one, other, picture, twin)
-  spec singles = counted(one, picture)
-  listing.turned_listing(one, other, picture, twin, singles)
-  if listing.make(one, picture, singles) is :labels(numbered, unread)
-      and listing.make(other, twin, singles) is :labels(twins, other_unread) {
-    aim.same_when_turned(numbered, unread, twins, other_unread, picture)
-    spec view = listing.view_of(picture)
-    if aim.choose(numbered, unread, view) is none { turned_read(picture, twin) }
-    survey.turned_stripes(one, other, picture, twin)
-    unlisted.same_when_turned(one.center_stripes(picture), numbered, twins, view)
+  listing.same_listing(one, other, picture, twin, counted(one, picture))
+  survey.turned_stripes(one, other, picture, twin)
+  if read(picture) returns _ and read(twin) returns _ { turned_read(picture, twin) }
+}
+
+// The aimed read goes by the list as it was scanned, and what it finds holds of the turned one too.
+proof fn aim_follows(picture: Photo) {
+  claim if read_aimed(picture) returns aimed {
+    if list(picture) returns listed {
+      if layout_of(listed, picture) is some(layout) and not layout.is_empty() {
+        is_answer_for(layout, aimed, has_stray_stripes(picture))
+      } else {
+        if read(picture) returns single { aimed == single }
+      }
+    }
+  }
+
+  if read_aimed(picture) returns _ and list(picture) returns _ {
+    spec seen = survey.survey(picture)
+    spec scanned = listing.make(seen, picture, counted(seen, picture))
+    aim_follows_scan(picture, scanned)
+    if seen.is_turned
+        and layout_of(list(picture), picture) is some(upright)
+        and layout_of(scanned, picture) is some(turned) {
+      aim.same_when_turned(upright, turned, picture)
+    }
+  }
+}
+
+proof fn aim_follows_scan(picture: Photo, scanned: Listing) {
+  spec seen = survey.survey(picture)
+
+  require read_aimed(picture) returns _
+  require identical(scanned, listing.make(seen, picture, counted(seen, picture)))
+
+  claim if layout_of(scanned, picture) is some(layout) and not layout.is_empty() {
+    is_answer_for(layout, read_aimed(picture), has_stray_stripes(picture))
+  }
+
+  claim if scanned is :retake(_)
+      or layout_of(scanned, picture) is some(layout) and layout.is_empty() {
+    if read(picture) returns single { read_aimed(picture) == single }
+  }
+}
+
+spec fn is_answer_for(layout: Layout, aimed: Reading, is_stray: Bool) -> Bool {
+  (if aimed is :number(number) { layout.stands_out(number) }) and every number: Number {
+    if layout.stands_out(number) {
+      if layout.is_off_all() and is_stray {
+        aimed == :retake(:obscured)
+      } else {
+        aimed == :number(number)
+      }
+    }
   }
 }

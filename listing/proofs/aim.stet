@@ -1,37 +1,32 @@
-// Why a list that has turned with its photo gives the same aimed read.
+// Why turning a list changes nothing that the aimed read goes by.
 
 part of aim
 
-pub proof fn same_when_turned(
-  numbered: List<ReadLabel>,
-  unread: List<UnreadLabel>,
-  twins: List<ReadLabel>,
-  other_unread: List<UnreadLabel>,
-  picture: Photo,
-) {
+pub proof fn same_when_turned(one: Layout, other: Layout, picture: Photo) {
   spec view = listing.view_of(picture)
 
-  require are_in_view(numbered, unread, view), are_in_view(twins, other_unread, view)
-  require listing.are_turned(:labels(numbered, unread), :labels(twins, other_unread), picture)
-  require choose(numbered, unread, view) returns _, choose(twins, other_unread, view) returns _
+  require one.view == view, other.view == view, one.is_in_view(), other.is_in_view()
+  require listing.are_turned(
+    :labels(one.numbered, one.unread),
+    :labels(other.numbered, other.unread),
+    picture,
+  )
 
-  claim choose(numbered, unread, view) == choose(twins, other_unread, view)
-  claim is_off_all(numbered, unread, view) == is_off_all(twins, other_unread, view)
+  claim one.is_empty() == other.is_empty()
+  claim one.is_off_all() == other.is_off_all()
+  claim every number: Number { one.stands_out(number) == other.stands_out(number) }
 
-  prove every one: Outline {
-    every other: Outline {
-      if view.holds(one) and view.holds(other) and view.turns(one, other) {
-        from_center(one, view) == from_center(other, view)
+  prove every upright: Outline {
+    every turned: Outline {
+      if view.holds(upright) and view.holds(turned) and view.turns(upright, turned) {
+        from_center(upright, view) == from_center(turned, view)
       }
     }
   } by {
-    distance.same_when_turned(one, other, view)
+    distance.same_when_turned(upright, turned, view)
   }
 
-  prove identical(unread_targets(unread, view), unread_targets(other_unread, view))
-  prove every at in 0..numbered.size {
-    identical(label_targets(numbered[at], view), label_targets(twins[at], view))
+  prove every number: Number {
+    every near: Int { one.is_alone(number, near) == other.is_alone(number, near) }
   }
-
-  prove identical(read_targets(numbered, view), read_targets(twins, view))
 }

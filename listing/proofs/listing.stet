@@ -1,4 +1,4 @@
-// Why a photo's list turns with it. Everything but the last step works on the twin that was picked.
+// Why a photo's list turns with it. It's made from the twin that was picked, and then turned.
 
 part of listing
 
@@ -18,7 +18,7 @@ pub spec fn are_turned(one: Listing, other: Listing, picture: Photo) -> Bool {
   }
 }
 
-pub spec fn is_turned_label(one: ReadLabel, other: ReadLabel, view: View) -> Bool {
+spec fn is_turned_label(one: ReadLabel, other: ReadLabel, view: View) -> Bool {
   one.number == other.number
     and one.outlines.size == other.outlines.size
     and every at in 0..one.outlines.size { view.turns(one.outlines[at], other.outlines[at]) }
@@ -192,16 +192,7 @@ pub proof fn same_lineup(
   same_finding(one, other, picture, twin, patches.find(one.sweeps, singles), [])
 }
 
-proof fn turned_outlines(found: [Patch], picture: Photo) {
-  spec view = view_of(picture)
-  claim are_turned(outline_all(found, view, true), outline_all(found, view, false), picture)
-
-  prove every bars: Region {
-    view.turns(bars.outline(view, true), bars.outline(view, false))
-  }
-}
-
-pub proof fn turned_listing(
+pub proof fn same_listing(
   one: Survey,
   other: Survey,
   picture: Photo,
@@ -211,9 +202,8 @@ pub proof fn turned_listing(
   require survey.see_alike(one, other, picture, twin)
   require make(one, picture, singles) returns _, make(other, twin, singles) returns _
 
-  claim are_turned(make(one, picture, singles), make(other, twin, singles), picture)
+  claim identical(make(one, picture, singles), make(other, twin, singles))
 
   spec surveyed = patches.find(one.sweeps, singles)
   same_finding(one, other, picture, twin, surveyed, singles)
-  if find(one, picture, surveyed, singles) is :labels(found) { turned_outlines(found, picture) }
 }
