@@ -16,18 +16,18 @@ const min_sightings = 10
 
 // Whether the patch plainly shows five symbols on bars of its own, and some aren't the label's.
 pub fn stands_apart(patch: Patch, label: Patch) -> Bool {
-  if not patch.is_plain() { return false }
+  if not patch.face.is_plain() { return false }
 
-  known = if label.is_sealed() { label.symbols } else { label.shown }
-  different = compare(patch.shown, known).different
-  (own, other) = (patch.region, label.region)
+  known = if label.face.is_sealed() { label.face.symbols } else { label.face.shown }
+  different = compare(patch.face.shown, known).different
+  (own, other) = (patch.face.region, label.face.region)
   if different == 0 or own.is_rippled and other.is_rippled { return false }
   if own.across().dot(other.across()).abs() < min_alignment { return true }
 
   if share_on(patch, other.spots) >= 1.0 / 3.0 { return false }
 
   // These are the symbols that differ, and whose stripes don't lead to the label's.
-  var news = patch.shown
+  var news = patch.face.shown
   links = own.count_on(own.spots + own.trails, other.spots + other.trails)
   for place in 0..place_count {
     if known[place] is none or known[place] == news[place] or links[place] >= 2.0 {
@@ -42,37 +42,37 @@ pub fn stands_apart(patch: Patch, label: Patch) -> Bool {
 // Whether most of what the patch shows was read on these labels between them. Lines that run far
 // askew over a column make such a patch.
 pub fn is_pieced_from(patch: Patch, found: [Patch]) -> Bool {
-  if not patch.is_plain() { return false }
+  if not patch.face.is_plain() { return false }
 
-  points = patch.region.some_points()
-  crossed = found.filter(label => points.any(point => label.region.covers(point)))
-  crossed.size >= 2 and share_on(patch, crossed.flat_map(label => label.region.spots)) > 0.5
+  points = patch.face.region.some_points()
+  crossed = found.filter(label => points.any(point => label.face.region.covers(point)))
+  crossed.size >= 2 and share_on(patch, crossed.flat_map(label => label.face.region.spots)) > 0.5
 }
 
 // The share of its plain symbols' spots that are on the same bars as these.
 fn share_on(patch: Patch, others: [Spot]) -> F64 {
-  spots = patch.region.spots.filter(spot => patch.shown[spot.place] is not none)
-  patch.region.count_on(spots, others).sum() / F64(spots.size)
+  spots = patch.face.region.spots.filter(spot => patch.face.shown[spot.place] is not none)
+  patch.face.region.count_on(spots, others).sum() / F64(spots.size)
 }
 
 // Whether the symbols that `other` shows rule out the patch's, given those that most of the patch's
 // own lines saw on the same bars.
 pub fn belies(other: Patch, patch: Patch) -> Bool {
-  if compare(other.shown, patch.symbols).different == 0 { return false }
+  if compare(other.face.shown, patch.face.symbols).different == 0 { return false }
 
-  var counts = [0.0; place_count], most = 0.0, seen = other.shown
-  for spot in patch.region.spots {
-    if other.region.covers(spot.point) { counts[spot.place] += 1.0 }
+  var counts = [0.0; place_count], most = 0.0, seen = other.face.shown
+  for spot in patch.face.region.spots {
+    if other.face.region.covers(spot.point) { counts[spot.place] += 1.0 }
     most = max(most, counts[spot.place])
   }
 
   for place in 0..place_count {
     if 2.0 * counts[place] > most {
-      seen[place] = patch.symbols[place]
-    } else if seen[place] == patch.symbols[place] {
+      seen[place] = patch.face.symbols[place]
+    } else if seen[place] == patch.face.symbols[place] {
       seen[place] = none
     }
   }
 
-  rules_out(seen, patch.symbols)
+  rules_out(seen, patch.face.symbols)
 }

@@ -12,7 +12,7 @@ import ./patches { Patch }
 import ./region { Region, bar_height }
 
 pub fn plan_all(found: [Patch]) -> List<(Depth, Plan)> {
-  found.filter_map(label => if label.is_coarse { plan(label.region) } else { none })
+  found.filter_map(label => if label.face.is_coarse { plan(label.face.region) } else { none })
 }
 
 fn plan(bars: Region) -> (Depth, Plan) {

@@ -53,26 +53,30 @@ pub fn settle(patch: Patch, all: [Patch], sweeps: [Sweep]) -> Number? {
 const min_solid_height = 30.0
 
 fn is_patchy(patch: Patch) -> Bool {
-  is_solid =
-    patch.is_plain() and patch.region.height() > min_solid_height and not patch.steps.has(true)
-  patch.is_garbled or not (patch.is_steady or is_solid)
+  is_solid = patch.face.is_plain()
+    and patch.face.region.height() > min_solid_height
+    and not patch.steps.has(true)
+  patch.face.is_garbled or not (patch.face.is_steady or is_solid)
 }
 
 // Whether `other` is a different label, or a scrap of a neighbor with some of its symbols, and is
 // too far off to be a band of the patch's own label.
 fn is_elsewhere(other: Patch, patch: Patch) -> Bool {
-  Comparison { same, different } = compare(other.symbols, patch.symbols)
+  Comparison { same, different } = compare(other.face.symbols, patch.face.symbols)
   if same >= min_symbols or different == 0 { return false }
 
-  apart = other.region.middle().minus(patch.region.middle()).length() / patch.region.module_size()
+  apart = other.face.region.middle().minus(patch.face.region.middle()).length()
+    / patch.face.region.module_size()
   if apart > 2.0 * F64(label_modules) { return false }
-  if other.is_steady and other.is_plain() and patch.region.is_far_from(other.region.middle()) {
+  if other.face.is_steady
+      and other.face.is_plain()
+      and patch.face.region.is_far_from(other.face.region.middle()) {
     return true
   }
 
   same >= 2
     and apart < F64(label_modules)
-    and other.region.spots.any(spot => patch.region.is_far_from(spot.point))
+    and other.face.region.spots.any(spot => patch.face.region.is_far_from(spot.point))
 }
 
 // A line nearly always loses a symbol where it crosses a label's margin. To see this many in a row
@@ -84,7 +88,7 @@ fn longest_run(ballot: Ballot, patch: Patch) -> Int {
   var run = 0, longest = 0
   for place in 0..place_count {
     if patch.steps[place] { run = 0 }
-    run = if ballot.symbols[place] == patch.symbols[place] { run + 1 } else { 0 }
+    run = if ballot.symbols[place] == patch.face.symbols[place] { run + 1 } else { 0 }
     longest = max(longest, run)
   }
 
@@ -102,7 +106,7 @@ fn vouches_for(ballot: Ballot, swept: Sweep, own: Symbols, patch: Patch, all: [P
     if patch.steps[place] and own_count < min_symbols { own_count = 0 }
     if ballot.symbols[place] != own[place] { continue }
     point = stacks.point_at(line, swept.depth, ballot.samples[place])
-    if patch.region.covers(point)
+    if patch.face.region.covers(point)
         and not all.any(other => accounts_for(other, patch, place, point)) {
       own_count += 1
     }
@@ -114,15 +118,16 @@ fn vouches_for(ballot: Ballot, swept: Sweep, own: Symbols, patch: Patch, all: [P
 // Whether `other` is a different label, which has the patch's symbol in this place and covers the
 // point where it was seen.
 fn accounts_for(other: Patch, patch: Patch, place: Place, point: Vector) -> Bool {
-  other.symbols[place] == patch.symbols[place]
-    and other.region.covers(point)
-    and compare(other.symbols, patch.symbols).same < min_symbols
+  other.face.symbols[place] == patch.face.symbols[place]
+    and other.face.region.covers(point)
+    and compare(other.face.symbols, patch.face.symbols).same < min_symbols
     and (other.number is not none or is_plainly_another(other, patch))
 }
 
 // A patch with no number may be a scrap of the same label, or may itself be a mix.
 fn is_plainly_another(other: Patch, patch: Patch) -> Bool {
-  compare(other.symbols, patch.symbols).different > 0 and other.clarity > patch.clarity
+  compare(other.face.symbols, patch.face.symbols).different > 0
+    and other.face.clarity > patch.face.clarity
 }
 
 // However many labels a sweep crosses, it bears out no other number, if each walk reads truly and

@@ -4,6 +4,7 @@
 import ../code/partial { Comparison, Partial, compare, known_count }
 import ../code/symbols { min_symbols, place_count }
 import ./apart { belies, is_pieced_from, stands_apart }
+import ./face { Face }
 import ./patches { Patch }
 import ./region { Region }
 
@@ -19,7 +20,7 @@ pub fn gather(all: [Patch]) -> List<Patch> {
 
   var found = List<Patch>()
   for patch in take all.sorted_by(
-    patch => (patch.number is none, not patch.is_sealed(), -patch.clarity)
+    patch => (patch.number is none, not patch.face.is_sealed(), -patch.face.clarity)
   ) {
     invariant adds_no_number(all, found)
 
@@ -34,14 +35,14 @@ pub fn gather(all: [Patch]) -> List<Patch> {
     if not add_to_any(edit found, patch, all) { found.push(patch) }
   }
 
-  found.retain(label => known_count(label.symbols) >= min_symbols)
+  found.retain(label => known_count(label.face.symbols) >= min_symbols)
   found
 }
 
 // Whether the patch passes for more of a label that was read, but lies on a different one.
 fn is_false_copy(patch: Patch, found: [Patch], all: [Patch]) -> Bool {
   label = found.first_where(label => {
-    label.number is not none and compare(label.symbols, patch.symbols).same >= min_symbols
+    label.number is not none and compare(label.face.symbols, patch.face.symbols).same >= min_symbols
   }) else return false
 
   lies_on(patch, all, other => belies(other, patch) and stands_apart(other, label))
@@ -58,7 +59,10 @@ pub fn with_regions(found: [Patch], regions: [List<Region>]) -> List<Patch> {
     if regions[at].any(bars => intrudes(bars, label, found)) {
       all.push(label)
     } else {
-      all.append(regions[at].map(bars => Patch { ..label, region: bars }))
+      all.append(regions[at].map(bars => Patch {
+        ..label,
+        face: Face { ..label.face, region: bars },
+      }))
     }
   }
 
@@ -66,8 +70,10 @@ pub fn with_regions(found: [Patch], regions: [List<Region>]) -> List<Patch> {
 }
 
 fn intrudes(bars: Region, label: Patch, found: [Patch]) -> Bool {
-  label.is_sealed() and found.any(other => {
-    bars.covers(other.region.middle()) and other.is_sealed() and other.symbols != label.symbols
+  label.face.is_sealed() and found.any(other => {
+    bars.covers(other.face.region.middle())
+      and other.face.is_sealed()
+      and other.face.symbols != label.face.symbols
   })
 }
 
@@ -110,18 +116,18 @@ pub fn without_overruns(take found: List<Patch>) -> List<Patch> {
 
 // Whether five of its symbols were seen outside any other outline of its number, if it has one.
 fn is_a_copy(patch: Patch, found: [Patch]) -> Bool {
-  middle = patch.region.middle()
+  middle = patch.face.region.middle()
   nearby = found.filter(other => {
     other.number is not none
       and other.number == patch.number
-      and other.region.middle() != middle
-      and not other.region.is_far_from(middle)
+      and other.face.region.middle() != middle
+      and not other.face.region.is_far_from(middle)
   })
 
   if nearby.is_empty() { return true }
   var counts = [0.0; place_count]
-  for spot in patch.region.spots {
-    if not nearby.any(other => other.region.covers(spot.point)) { counts[spot.place] += 1.0 }
+  for spot in patch.face.region.spots {
+    if not nearby.any(other => other.face.region.covers(spot.point)) { counts[spot.place] += 1.0 }
   }
 
   counts.count(count => count >= 2.0) >= min_symbols
@@ -130,7 +136,7 @@ fn is_a_copy(patch: Patch, found: [Patch]) -> Bool {
 fn repeats(patch: Patch, label: Patch) -> Bool {
   if patch.number is not none and patch.number != label.number { return false }
 
-  (one, other) = (label.region, patch.region)
+  (one, other) = (label.face.region, patch.face.region)
   (has_other, has_one) = (one.covers(other.middle()), other.covers(one.middle()))
   if has_other and has_one { return true }
 
@@ -139,9 +145,9 @@ fn repeats(patch: Patch, label: Patch) -> Bool {
 
   // A pen stroke may break one symbol's stripes. Neighbors are linked too, wherever they share a
   // symbol, and maybe where one looks alike.
-  is_unbroken = forth + 1 >= known_count(label.symbols)
-    and back + 1 >= known_count(patch.symbols)
-    and links > compare(label.symbols, patch.symbols).same + 1
+  is_unbroken = forth + 1 >= known_count(label.face.symbols)
+    and back + 1 >= known_count(patch.face.symbols)
+    and links > compare(label.face.symbols, patch.face.symbols).same + 1
   is_rippled = one.is_rippled or other.is_rippled
   if links >= min_symbols and (is_unbroken or is_rippled) { return true }
 
@@ -155,12 +161,12 @@ fn repeats(patch: Patch, label: Patch) -> Bool {
 // Lines that run askew may make out only scraps of the labels that they cross. With `is_strict`,
 // every scrap counts if there are several labels.
 pub fn all_in_view(found: [Patch], surveyed: [Patch], is_strict: Bool) -> List<Partial> {
-  var all = found.map(label => label.symbols)
-  if found is [only] and only.region.is_rippled { return all }
+  var all = found.map(label => label.face.symbols)
+  if found is [only] and only.face.region.is_rippled { return all }
 
   for patch in surveyed {
-    is_label = patch.is_steady and known_count(patch.symbols) >= min_symbols
-    if is_label or is_strict and found.size >= 2 { all.push(patch.symbols) }
+    is_label = patch.face.is_steady and known_count(patch.face.symbols) >= min_symbols
+    if is_label or is_strict and found.size >= 2 { all.push(patch.face.symbols) }
   }
 
   all
@@ -168,11 +174,11 @@ pub fn all_in_view(found: [Patch], surveyed: [Patch], is_strict: Bool) -> List<P
 
 // Whether a third of the patch is on the chosen labels.
 fn lies_on(patch: Patch, found: [Patch], is_chosen: fn(Patch) -> Bool) -> Bool {
-  points = patch.region.some_points()
+  points = patch.face.region.some_points()
   var uncovered = copy points
   for label in found {
-    if uncovered.any(point => label.region.covers(point)) and is_chosen(label) {
-      uncovered.retain(point => not label.region.covers(point))
+    if uncovered.any(point => label.face.region.covers(point)) and is_chosen(label) {
+      uncovered.retain(point => not label.face.region.covers(point))
     }
   }
 
@@ -185,77 +191,77 @@ fn add_to_any(edit found: List<Patch>, patch: Patch, all: [Patch]) -> Bool {
 
   var nearest: Size? = none, least = F64.infinity()
   for at, label in found {
-    distance = label.region.middle().minus(patch.region.middle()).length()
+    distance = label.face.region.middle().minus(patch.face.region.middle()).length()
     if distance < least and fits(label, patch) and not stands_apart(patch, label) {
       (nearest, least) = (at, distance)
     }
   }
 
   at = nearest else return false
-  is_new_ground = not lies_on(patch, found, label => known_count(label.symbols) >= min_symbols)
+  is_new_ground = not lies_on(patch, found, label => known_count(label.face.symbols) >= min_symbols)
   add_to(edit found[at], patch, is_new_ground, all)
 }
 
 fn fits(label: Patch, patch: Patch) -> Bool {
-  lines_up = label.region.lines_up_with(patch.region)
-  if not (lines_up or label.region.could_reach(patch.region.middle())) { return false }
+  lines_up = label.face.region.lines_up_with(patch.face.region)
+  if not (lines_up or label.face.region.could_reach(patch.face.region.middle())) { return false }
 
   // A few symbols that match a number could as well be its neighbor's.
-  Comparison { same, different } = compare(label.symbols, patch.symbols)
+  Comparison { same, different } = compare(label.face.symbols, patch.face.symbols)
   if label.number is not none { return same >= min_symbols }
 
   // Without a number, any symbol that differs may be the next label's.
   if different == 0 { return lines_up or same >= min_symbols }
-  same >= min_symbols and label.region.covers(patch.region.middle())
+  same >= min_symbols and label.face.region.covers(patch.face.region.middle())
 }
 
 fn add_to(edit label: Patch, patch: Patch, is_new_ground: Bool, all: [Patch]) -> Bool {
   claim label.number == old label.number
 
-  is_inside = label.region.covers(patch.region.middle())
+  is_inside = label.face.region.covers(patch.face.region.middle())
   if not is_inside and all.any(other => lies_between(other, label, patch)) { return false }
 
-  Comparison { same, different } = compare(label.symbols, patch.symbols)
+  Comparison { same, different } = compare(label.face.symbols, patch.face.symbols)
 
   // What a plain, steady label lacks is hidden, so a scrap that has it has strayed onto a neighbor.
-  is_complete = label.is_steady and label.is_plain()
-  adds_symbols = not is_complete and same + different < known_count(patch.symbols)
+  is_complete = label.face.is_steady and label.face.is_plain()
+  adds_symbols = not is_complete and same + different < known_count(patch.face.symbols)
   if adds_symbols or is_new_ground and same >= min_symbols {
-    label.region =
-      label.region.joined(patch.region) else return label.region.could_reach(patch.region.middle())
+    label.face.region = label.face.region.joined(patch.face.region)
+      else return label.face.region.could_reach(patch.face.region.middle())
     for place in 0..place_count {
-      label.symbols[place] = label.symbols[place] else patch.symbols[place]
+      label.face.symbols[place] = label.face.symbols[place] else patch.face.symbols[place]
     }
   }
 
-  label.is_steady = label.is_steady or patch.is_steady and same >= min_symbols
+  label.face.is_steady = label.face.is_steady or patch.face.is_steady and same >= min_symbols
   label.witnesses.extend(patch.witnesses)
   true
 }
 
 // Whether `other` is a different label that parts the two.
 fn lies_between(other: Patch, label: Patch, patch: Patch) -> Bool {
-  other.region.covers(label.region.middle().plus(patch.region.middle()).times(0.5))
-    and not other.region.covers(label.region.middle())
-    and not other.region.covers(patch.region.middle())
-    and other.is_sealed()
+  other.face.region.covers(label.face.region.middle().plus(patch.face.region.middle()).times(0.5))
+    and not other.face.region.covers(label.face.region.middle())
+    and not other.face.region.covers(patch.face.region.middle())
+    and other.face.is_sealed()
     and plainly_differ(label, other)
 }
 
 fn is_scrap(patch: Patch, kept: [Patch]) -> Bool {
   if is_pieced_from(patch, kept) { return true }
   lies_on(patch, kept, label => not stands_apart(patch, label)) or kept.any(label => {
-    is_near = label.region.could_reach(patch.region.middle())
-      or patch.region.could_reach(label.region.middle())
+    is_near = label.face.region.could_reach(patch.face.region.middle())
+      or patch.face.region.could_reach(label.face.region.middle())
     is_near
-      and (not plainly_differ(label, patch) or label.is_garbled and not patch.is_sealed())
+      and (not plainly_differ(label, patch) or label.face.is_garbled and not patch.face.is_sealed())
       and not stands_apart(patch, label)
   })
 }
 
 fn plainly_differ(one: Patch, other: Patch) -> Bool {
-  Comparison { same, different } = compare(one.symbols, other.symbols)
+  Comparison { same, different } = compare(one.face.symbols, other.face.symbols)
   same < min_symbols and different > 0 and is_sound(one) and is_sound(other)
 }
 
-fn is_sound(patch: Patch) -> Bool { patch.is_steady or patch.is_sealed() }
+fn is_sound(patch: Patch) -> Bool { patch.face.is_steady or patch.face.is_sealed() }

@@ -153,7 +153,7 @@ fn in_full(found: [Patch], seen: Survey, picture: Photo) -> List<Patch> {
 }
 
 fn has_band_among_others(found: [Patch]) -> Bool {
-  found.size >= 2 and found.any(label => label.region.is_rippled_band())
+  found.size >= 2 and found.any(label => label.face.region.is_rippled_band())
 }
 
 // Takes each label's region to the ends of its bars. Bands of one label that were misread in
@@ -177,9 +177,9 @@ fn trace_all(found: [Patch], seen: Survey, picture: Photo) -> List<List<Region>>
 
 // Bands of two copies in line pass for one label, until they're followed to their ends.
 fn copies_in(label: Patch, seen: Survey, picture: Photo) -> List<Region> {
-  if label.region.is_settled() { return [label.region] }
+  if label.face.region.is_settled() { return [label.face.region] }
 
-  whole = traced(label.region, seen, picture)
+  whole = traced(label.face.region, seen, picture)
   if label.number is none or not whole.is_too_tall() { return [whole] }
 
   (upper, lower) =
@@ -292,7 +292,7 @@ fn advised(take all: List<Patch>, verdicts: [Verdict?]) -> List<Patch> {
   for at, verdict in verdicts {
     found = verdict else continue
     all[at].advice = found.advice
-    if not found.is_sharp { all[at].shown = [none; place_count] }
+    if not found.is_sharp { all[at].face.shown = [none; place_count] }
   }
 
   all.retain(patch => patch.number is not none or patch.advice is not none)
@@ -341,11 +341,11 @@ fn numbers_of(found: [Patch]) -> List<Number> {
 }
 
 fn copies_of(number: Number, found: [Patch]) -> List<Region> {
-  found.filter_map(patch => if patch.number == number { patch.region } else { none })
+  found.filter_map(patch => if patch.number == number { patch.face.region } else { none })
 }
 
 fn unread_in(found: [Patch]) -> List<(Advice, Region)> {
-  found.filter_map(patch => (try patch.advice, patch.region))
+  found.filter_map(patch => (try patch.advice, patch.face.region))
 }
 
 fn unread_labels(all: [(Advice, Region)], view: View) -> List<UnreadLabel> {

@@ -7,6 +7,7 @@ import ../code/symbols { Place, Symbol, min_symbols, place_count, symbol_count }
 import ../reader/advice { Advice }
 import ../reader/lines { Line }
 import ../reader/sweep { Sweep }
+import ./face { Face, Tally, max_garbled }
 import ./frame { Spot }
 import ./region { Region }
 import ./rows
@@ -16,22 +17,9 @@ import ./stacks { Crossing, max_gap }
 pub data Patch {
   // A guess at its number, which hasn't been checked.
   number: Number?,
-  // That number's symbols, or else those that two of its lines saw.
-  symbols: Partial,
-  // Those of them that it shows plainly, over most of its height.
-  shown: Partial,
-  region: Region,
+  face: Face,
   // Whether each of that number's symbols fails to lie beside the one before.
   steps: [Bool; place_count],
-  // Whether its sweep was too sparse, too askew or too narrow to place it well.
-  is_coarse: Bool,
-  // It's higher for more symbols, if they fill the region, few others were seen there, and the
-  // patch isn't coarse.
-  clarity: F64,
-  // Whether its lines mostly saw the same, for further than they would on a ripple.
-  is_steady: Bool,
-  // Whether many of the symbols that they saw don't fit it, as on a ripple.
-  is_garbled: Bool,
   // Which of the photo's sweeps it's in, and which of that sweep's lines it starts and ends at.
   sweep: Size,
   first_line: Int,
@@ -106,12 +94,6 @@ fn divide(
 
   all
 }
-
-// Whether its symbols spell a number, even one that can't be listed.
-pub fn Patch.is_sealed(self) -> Bool { number_of(@symbols) is not none }
-
-// Whether it plainly shows more symbols than any two labels share.
-pub fn Patch.is_plain(self) -> Bool { known_count(@shown) >= min_symbols }
 
 // Whether the two could be one label, with a misread symbol or two if enough of the rest match.
 fn agree(one: Partial, other: Partial) -> Bool {
@@ -197,9 +179,6 @@ fn grow(
   members
 }
 
-// A ripple can garble a band of a label that's up to this many modules tall.
-const max_garbled = 14.0
-
 // A strapped neighbor may seem to have five of a number's symbols. This parts any band that rules
 // the number out from what's above and below it, and returns each with the guess at its symbols.
 fn parted(members: [Crossing], guess: Partial) -> List<([Crossing], Partial)> {
@@ -249,54 +228,19 @@ fn Patch.of(
   if compare(seen, guess).same < 2 { return none }
 
   symbols = if number is none { seen } else { guess }
-  var spots = List<Spot>(), first_line = swept.lines.size, last_line = 0
-  var fits = [0.0; place_count], misfits = [0.0; place_count]
-  for place in 0..place_count {
-    (top, bottom) = own_span(members, place, symbols[place] else continue)
-    var counted: Int? = none
-    for member in members {
-      if member.ballot.symbols[place] is none { continue }
-      if member.ballot.symbols[place] != symbols[place] {
-        misfits[place] += 1.0
-      } else if top <= member.y <= bottom and counted != member.ballot.line {
-        counted = member.ballot.line
-        line = stacks.drifted(member.ballot.line, place, member.drift)
-        (first_line, last_line) = (min(first_line, line), max(last_line, line))
-        point =
-          stacks.point_at(try swept.lines.get(line), swept.depth, member.ballot.samples[place])
-        spots.push(Spot { place, point })
-        fits[place] += 1.0
-      }
-    }
-  }
-
-  // Its first lines may only graze the bars.
-  middle_line = min((try members.get(members.size / 2)).ballot.line, last_line)
-  later = scanned[scanned.partition_point(crossing => crossing.ballot.line < middle_line)..]
-  typical = try later[
-    ..later.partition_point(crossing => crossing.ballot.line <= last_line)
-  ].max_by(crossing => compare(crossing.ballot.symbols, symbols).same)
-  (line, scale) = (try swept.lines.first(), F64(1 << swept.depth))
-  across = line.step.times(1.0 / (line.step.dot(line.step) * typical.module_size * scale))
-  score = F64(spots.size) - 3.0 * misfits.sum()
-  region = Region.fit(spots, across, line.side.times(swept.spacing() * scale))
+  Spotted { spots, tally, first_line, last_line } = try spot_all(members, symbols, swept)
+  typical = try typical_of(members, scanned, symbols, last_line)
+  line = try swept.lines.first()
+  region = region_of(spots, typical, line, swept)
 
   nearby = scanned.filter(other => number is not none and typical.gap_to(other) <= max_gap)
-  along = region.across().quarter_turn().times(scale / region.module_size())
+  along = region.across().quarter_turn().times(F64(1 << swept.depth) / region.module_size())
   may_go_on = (first_line == 0 or last_line == swept.lines.size - 1) and region.is_short()
   is_coarse = may_go_on or region.is_coarse(line.step)
-  seen_height = score * region.line_gap()
-  fill = seen_height / (region.height() * F64(known_count(symbols)))
   Patch {
     number,
-    symbols,
-    shown: plainly_shown(symbols, fits, misfits, region),
-    region,
+    face: Face.of(symbols, region, tally, is_coarse),
     steps: stacks.steps_in(nearby, symbols, swept.lines, along),
-    is_coarse,
-    clarity: seen_height * fill * fill * if is_coarse { 0.3 } else { 1.0 },
-    is_steady: fill >= 0.7 and region.height() > max_garbled,
-    is_garbled: misfits.sum() > 0.1 * score,
     sweep: index,
     first_line,
     last_line,
@@ -304,24 +248,53 @@ fn Patch.of(
   }
 }
 
-// A symbol that's seen for fewer modules or lines than these may be the rim of a smudge.
-const min_shown = 6.0
-const min_lines = 3.0
+// Where a patch's symbols were seen, how often, and from which of the sweep's lines to which.
+type Spotted { spots: List<Spot>, tally: Tally, first_line: Int, last_line: Int }
 
-// `fits` has how many lines saw each symbol, and `misfits` how many saw another in its place.
-fn plainly_shown(
-  symbols: Partial,
-  fits: [F64; place_count],
-  misfits: [F64; place_count],
-  bars: Region,
-) -> Partial {
-  needed = max(min_lines, max(min_shown, 0.5 * bars.height()) / bars.line_gap())
-  var shown = symbols
+// Returns none if a regrouped crossing has drifted off the sweep's lines.
+fn spot_all(members: [Crossing], symbols: Partial, swept: Sweep) -> Spotted? {
+  var spots = List<Spot>(), tally = Tally {}, first_line = swept.lines.size, last_line = 0
   for place in 0..place_count {
-    if not (fits[place] - misfits[place] >= needed) { shown[place] = none }
+    (top, bottom) = own_span(members, place, symbols[place] else continue)
+    var counted: Int? = none
+    for member in members {
+      if member.ballot.symbols[place] is none { continue }
+      if member.ballot.symbols[place] != symbols[place] {
+        tally.misfits[place] += 1.0
+      } else if top <= member.y <= bottom and counted != member.ballot.line {
+        counted = member.ballot.line
+        line = stacks.drifted(member.ballot.line, place, member.drift)
+        (first_line, last_line) = (min(first_line, line), max(last_line, line))
+        point =
+          stacks.point_at(try swept.lines.get(line), swept.depth, member.ballot.samples[place])
+        spots.push(Spot { place, point })
+        tally.fits[place] += 1.0
+      }
+    }
   }
 
-  shown
+  Spotted { spots, tally, first_line, last_line }
+}
+
+// Returns the crossing that saw most of the symbols, in the patch's second half. Its first lines
+// may only graze the bars.
+fn typical_of(
+  members: [Crossing],
+  scanned: [Crossing],
+  symbols: Partial,
+  last_line: Int,
+) -> Crossing? {
+  middle_line = min((try members.get(members.size / 2)).ballot.line, last_line)
+  from = scanned[scanned.partition_point(crossing => crossing.ballot.line < middle_line)..]
+  later = from[..from.partition_point(crossing => crossing.ballot.line <= last_line)]
+  later.max_by(crossing => compare(crossing.ballot.symbols, symbols).same)
+}
+
+// `line` is any of the sweep's, since they're parallel.
+fn region_of(take spots: List<Spot>, typical: Crossing, line: Line, swept: Sweep) -> Region {
+  scale = F64(1 << swept.depth)
+  across = line.step.times(1.0 / (line.step.dot(line.step) * typical.module_size * scale))
+  Region.fit(spots, across, line.side.times(swept.spacing() * scale))
 }
 
 // A symbol that's seen without a gap for this many modules takes up most of its label's height.

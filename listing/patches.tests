@@ -8,14 +8,14 @@ const numbers = List.filled_by(6, at => Number(123_456_780 + at))
 
 // Leaves out the scraps that false guards give.
 fn patches_in(picture: Photo) -> List<Patch> {
-  find(survey.survey(picture).sweeps[..1], []).filter(patch => known_count(patch.symbols) >= 5)
+  find(survey.survey(picture).sweeps[..1], []).filter(patch => known_count(patch.face.symbols) >= 5)
 }
 
 test "each label of a column is one patch, as tall as its bars" {
   found = patches_in(sheets.column(numbers))
   expect found.size == numbers.size
   expect numbers.all(number => found.any(patch => patch.number == number))
-  expect found.all(patch => patch.region.height().is_near(20.0, 5.0))
+  expect found.all(patch => patch.face.region.height().is_near(20.0, 5.0))
 }
 
 test "each label of a strapped column is one patch, with no number" {
@@ -23,7 +23,7 @@ test "each label of a strapped column is one patch, with no number" {
   expect found.size == numbers.size and found.all(patch => patch.number is none)
   for number in numbers {
     expect found.any(
-      patch => compare(patch.symbols, spelling(number)) == Comparison { same: 8, different: 0 }
+      patch => compare(patch.face.symbols, spelling(number)) == Comparison { same: 8, different: 0 }
     )
   }
 }

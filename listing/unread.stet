@@ -24,13 +24,13 @@ pub fn explain(patch: Patch, profiles: [Profile?], view: View) -> Verdict? {
   }
 
   // The median period of so few stripes would depend on which symbols they are.
-  period = 4.0 * patch.region.module_size()
-  var looks = List<Look>(), is_label = patch.is_sealed(), is_sharp = false
+  period = 4.0 * patch.face.region.module_size()
+  var looks = List<Look>(), is_label = patch.face.is_sealed(), is_sharp = false
   for at, (_, crossing) in patch.witnesses {
     some(some(profile)) = profiles.get(at) else continue
     half = known_count(crossing.ballot.symbols).ceil_div(2)
-    is_sharp =
-      is_sharp or patch.is_plain() and likeness.is_like_label(crossing, profile.levels, min_symbols)
+    is_sharp = is_sharp
+      or patch.face.is_plain() and likeness.is_like_label(crossing, profile.levels, min_symbols)
     is_label = is_label or is_sharp or likeness.is_like_label(crossing, profile.levels, half)
     if look_at(crossing, profile) is some(measured) { looks.push(Look { ..measured, period }) }
   }
@@ -68,8 +68,8 @@ fn is_cut_off(patch: Patch, view: View) -> Bool {
   for place in 0..place_count {
     x = frame.modules_to(place)
     is_in_view =
-      [x - symbol_reach, x + symbol_reach].all(end => view.shows(patch.region.midline(end)))
-    if patch.symbols[place] is none and not is_in_view { return true }
+      [x - symbol_reach, x + symbol_reach].all(end => view.shows(patch.face.region.midline(end)))
+    if patch.face.symbols[place] is none and not is_in_view { return true }
   }
 
   false

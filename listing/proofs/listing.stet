@@ -111,11 +111,11 @@ proof fn same_copies(one: Survey, other: Survey, picture: Photo, twin: Photo, la
 
   claim identical(copies_in(label, one, picture), copies_in(label, other, twin))
 
-  if not label.region.is_settled() {
-    same_region(one, other, picture, twin, label.region)
+  if not label.face.region.is_settled() {
+    same_region(one, other, picture, twin, label.face.region)
 
     // Both then have the same halves to follow.
-    spec whole = traced(label.region, one, picture)
+    spec whole = traced(label.face.region, one, picture)
     if label.number is not none and whole.is_too_tall() {
       same_region(one, other, picture, twin, whole.half(true))
       same_region(one, other, picture, twin, whole.half(false))
