@@ -4,14 +4,14 @@
 // between them. A line that runs askew over a column of labels can see most of them in a row.
 
 import ../code/number { Number }
-import ../code/partial { Comparison, compare }
-import ../code/stripes { label_modules }
+import ../code/partial { compare }
 import ../code/symbols { Place, Symbols, encode, min_symbols, place_count }
 import ../reader/ballots { Ballot }
 import ../reader/sweep { Sweep }
 import ../reader/vector { Vector }
 import ../reader/votes { supports }
 import ./patches { Patch }
+import ./sameness { is_other_nearby, outshines }
 import ./stacks
 
 // How many of these symbols the ballot has.
@@ -38,7 +38,7 @@ pub fn settle(patch: Patch, all: [Patch], sweeps: [Sweep]) -> Number? {
   if not votes.is_supported(swept.ballots, number) { return none }
 
   own = encode(number)
-  is_suspect = is_patchy(patch) and all.any(other => is_elsewhere(other, patch))
+  is_suspect = is_patchy(patch) and all.any(other => is_other_nearby(other.face, patch.face))
   first = swept.ballots.partition_point(ballot => ballot.line < patch.first_line)
   for ballot in swept.ballots[first..] {
     if ballot.line > patch.last_line { break }
@@ -57,26 +57,6 @@ fn is_patchy(patch: Patch) -> Bool {
     and patch.face.region.height() > min_solid_height
     and not patch.steps.has(true)
   patch.face.is_garbled or not (patch.face.is_steady or is_solid)
-}
-
-// Whether `other` is a different label, or a scrap of a neighbor with some of its symbols, and is
-// too far off to be a band of the patch's own label.
-fn is_elsewhere(other: Patch, patch: Patch) -> Bool {
-  Comparison { same, different } = compare(other.face.symbols, patch.face.symbols)
-  if same >= min_symbols or different == 0 { return false }
-
-  apart = other.face.region.middle().minus(patch.face.region.middle()).length()
-    / patch.face.region.module_size()
-  if apart > 2.0 * F64(label_modules) { return false }
-  if other.face.is_steady
-      and other.face.is_plain()
-      and patch.face.region.is_far_from(other.face.region.middle()) {
-    return true
-  }
-
-  same >= 2
-    and apart < F64(label_modules)
-    and other.face.region.spots.any(spot => patch.face.region.is_far_from(spot.point))
 }
 
 // A line nearly always loses a symbol where it crosses a label's margin. To see this many in a row
@@ -121,13 +101,7 @@ fn accounts_for(other: Patch, patch: Patch, place: Place, point: Vector) -> Bool
   other.face.symbols[place] == patch.face.symbols[place]
     and other.face.region.covers(point)
     and compare(other.face.symbols, patch.face.symbols).same < min_symbols
-    and (other.number is not none or is_plainly_another(other, patch))
-}
-
-// A patch with no number may be a scrap of the same label, or may itself be a mix.
-fn is_plainly_another(other: Patch, patch: Patch) -> Bool {
-  compare(other.face.symbols, patch.face.symbols).different > 0
-    and other.face.clarity > patch.face.clarity
+    and (other.number is not none or outshines(other.face, patch.face))
 }
 
 // However many labels a sweep crosses, it bears out no other number, if each walk reads truly and

@@ -1,12 +1,13 @@
 // Puts patches together into labels. One label has a patch in each sweep that crossed it, at each
 // scale, and more if a smudge divides it or a ripple garbles it.
 
+import ../code/number { Number }
 import ../code/partial { Comparison, Partial, compare, known_count }
 import ../code/symbols { min_symbols, place_count }
-import ./apart { belies, is_pieced_from, stands_apart }
 import ./face { Face }
 import ./patches { Patch }
 import ./region { Region }
+import ./sameness { Tie, disowns, is_part_of, is_pieced_from, lies_between, lies_on }
 
 pub spec fn adds_no_number(before: [Patch], after: [Patch]) -> Bool {
   every label in after {
@@ -24,28 +25,106 @@ pub fn gather(all: [Patch]) -> List<Patch> {
   ) {
     invariant adds_no_number(all, found)
 
-    // A small label with a number of its own may lie on a large one.
-    is_accounted_for = lies_on(patch, found, label => {
-      label.number is not none
-        and (patch.number == label.number
-          or patch.number is none and not stands_apart(patch, label))
-    })
-
-    if is_accounted_for or is_false_copy(patch, found, all) { continue }
-    if not add_to_any(edit found, patch, all) { found.push(patch) }
+    match fate_of(patch, found, all) {
+      :dropped => {}
+      :new_label => found.push(patch)
+      :backs(at) => back(edit found[at], patch)
+      :extends(at, both) => {
+        // It's backed first, since the symbols that it adds aren't evidence for it.
+        back(edit found[at], patch)
+        extend(edit found[at].face, patch.face, both)
+      }
+    }
   }
 
   found.retain(label => known_count(label.face.symbols) >= min_symbols)
   found
 }
 
-// Whether the patch passes for more of a label that was read, but lies on a different one.
-fn is_false_copy(patch: Patch, found: [Patch], all: [Patch]) -> Bool {
+// What becomes of a patch, given the labels that were found before it.
+type Fate =
+  | dropped
+  | new_label
+  // It's more evidence of the label with this index.
+  | backs(Size)
+  // It also adds symbols or bars to that label, which then has this region.
+  | extends(Size, Region)
+
+fn fate_of(patch: Patch, found: [Patch], all: [Patch]) -> Fate {
+  claim if result is :backs(at) | :extends(at, _) { at < found.size }
+
+  if is_already_read(patch, found) or is_false_copy(patch.face, found, all) { return :dropped }
+
+  at = nearest_with_band(patch.face, found) else return :new_label
+  (part, label) = (patch.face, found[at].face)
+  is_inside = label.region.covers(part.region.middle())
+  if not is_inside and all.any(other => lies_between(other.face, part, label)) { return :new_label }
+  if not adds_to(part, label, found) { return :backs(at) }
+  if label.region.joined(part.region) is some(both) { return :extends(at, both) }
+
+  // Together they're too tall for one label. If its middle is within reach, it has only run on.
+  if label.region.could_reach(part.region.middle()) { :dropped } else { :new_label }
+}
+
+// A small label with a number of its own may lie on a large one.
+fn is_already_read(patch: Patch, found: [Patch]) -> Bool {
+  lies_on(patch.face, found, label => {
+    label.number is not none
+      and (patch.number == label.number
+        or patch.number is none and is_part_of(patch.face, label.face, :overlap))
+  })
+}
+
+// Whether the face passes for more of a label that was read, but lies on a different one.
+fn is_false_copy(part: Face, found: [Patch], all: [Patch]) -> Bool {
   label = found.first_where(label => {
-    label.number is not none and compare(label.face.symbols, patch.face.symbols).same >= min_symbols
+    label.number is not none and compare(label.face.symbols, part.symbols).same >= min_symbols
   }) else return false
 
-  lies_on(patch, all, other => belies(other, patch) and stands_apart(other, label))
+  lies_on(part, all, other => disowns(other.face, part, label.face))
+}
+
+// Returns the index of the nearest label that the face is a band of.
+fn nearest_with_band(part: Face, found: [Patch]) -> Size? {
+  claim if result is some(at) { at < found.size }
+
+  var nearest: Size? = none, least = F64.infinity()
+  for at, label in found {
+    distance = label.face.region.middle().minus(part.region.middle()).length()
+    tie = if label.number is none { Tie.band_of_unread } else { Tie.band_of_read }
+    if distance < least and is_part_of(part, label.face, tie) { (nearest, least) = (at, distance) }
+  }
+
+  nearest
+}
+
+// Whether the part has symbols that the label lacks, or is on bars that no label has yet.
+fn adds_to(part: Face, label: Face, found: [Patch]) -> Bool {
+  Comparison { same, different } = compare(label.symbols, part.symbols)
+
+  // What a plain, steady label lacks is hidden, so a scrap that has it has strayed onto a neighbor.
+  is_complete = label.is_steady and label.is_plain()
+  if not is_complete and same + different < known_count(part.symbols) { return true }
+
+  same >= min_symbols
+    and not lies_on(part, found, other => known_count(other.face.symbols) >= min_symbols)
+}
+
+fn extend(edit label: Face, part: Face, take both: Region) {
+  label.region = both
+  for place in 0..place_count {
+    label.symbols[place] = label.symbols[place] else part.symbols[place]
+  }
+}
+
+fn back(edit label: Patch, patch: Patch) {
+  claim label.number == old label.number
+
+  if patch.face.is_steady and compare(label.face.symbols, patch.face.symbols).same >= min_symbols {
+    label.face.is_steady = true
+  }
+
+  label.witnesses.extend(patch.witnesses)
 }
 
 // Gives each label its new regions, unless they would take in a label with another number.
@@ -83,10 +162,16 @@ pub fn without_scraps(take found: List<Patch>) -> List<Patch> {
 
   var kept = List<Patch>()
   for label in take found {
-    if label.number is not none or not is_scrap(label, kept) { kept.push(label) }
+    if label.number is not none or not is_scrap(label.face, kept) { kept.push(label) }
   }
 
   kept
+}
+
+fn is_scrap(part: Face, kept: [Patch]) -> Bool {
+  is_pieced_from(part, kept)
+    or lies_on(part, kept, label => is_part_of(part, label.face, :overlap))
+    or kept.any(label => is_part_of(part, label.face, :scrap))
 }
 
 // Leaves out each that has come to the same bars as an earlier one, and has no other number.
@@ -95,9 +180,12 @@ pub fn without_repeats(take found: List<Patch>) -> List<Patch> {
 
   var kept = List<Patch>()
   for patch in take found {
-    if not kept.any(label => repeats(patch, label) and not stands_apart(patch, label)) {
-      kept.push(patch)
-    }
+    is_repeat = kept.any(label => {
+      (patch.number is none or patch.number == label.number)
+        and is_part_of(patch.face, label.face, :same_bars)
+    })
+
+    if not is_repeat { kept.push(patch) }
   }
 
   kept
@@ -108,51 +196,34 @@ pub fn without_overruns(take found: List<Patch>) -> List<Patch> {
   claim adds_no_number(old found, result)
 
   if found.size < 2 { return found }
-  found.filter(patch => {
-    is_a_copy(patch, found)
-      or not found.any(other => other.number == patch.number and is_a_copy(other, found))
-  })
+  found.filter(patch => not is_overrun(patch, found))
 }
 
-// Whether five of its symbols were seen outside any other outline of its number, if it has one.
-fn is_a_copy(patch: Patch, found: [Patch]) -> Bool {
-  middle = patch.face.region.middle()
+// A number keeps all of its outlines if none has bars of its own.
+fn is_overrun(patch: Patch, found: [Patch]) -> Bool {
+  number = patch.number else return false
+  not has_own_bars(patch.face.region, number, found)
+    and found.any(
+      other => other.number == number and has_own_bars(other.face.region, number, found)
+    )
+}
+
+// Whether five of the region's symbols were seen outside the number's other outlines.
+fn has_own_bars(bars: Region, number: Number, found: [Patch]) -> Bool {
+  middle = bars.middle()
   nearby = found.filter(other => {
-    other.number is not none
-      and other.number == patch.number
+    other.number == number
       and other.face.region.middle() != middle
       and not other.face.region.is_far_from(middle)
   })
 
   if nearby.is_empty() { return true }
   var counts = [0.0; place_count]
-  for spot in patch.face.region.spots {
+  for spot in bars.spots {
     if not nearby.any(other => other.face.region.covers(spot.point)) { counts[spot.place] += 1.0 }
   }
 
   counts.count(count => count >= 2.0) >= min_symbols
-}
-
-fn repeats(patch: Patch, label: Patch) -> Bool {
-  if patch.number is not none and patch.number != label.number { return false }
-
-  (one, other) = (label.face.region, patch.face.region)
-  (has_other, has_one) = (one.covers(other.middle()), other.covers(one.middle()))
-  if has_other and has_one { return true }
-
-  (forth, back) = (one.ends_past(other.middle()), other.ends_past(one.middle()))
-  links = max(forth, back)
-
-  // A pen stroke may break one symbol's stripes. Neighbors are linked too, wherever they share a
-  // symbol, and maybe where one looks alike.
-  is_unbroken = forth + 1 >= known_count(label.face.symbols)
-    and back + 1 >= known_count(patch.face.symbols)
-    and links > compare(label.face.symbols, patch.face.symbols).same + 1
-  is_rippled = one.is_rippled or other.is_rippled
-  if links >= min_symbols and (is_unbroken or is_rippled) { return true }
-
-  // Anything less could be one of two neighbors that has run on into the other.
-  (has_other or has_one or is_rippled and links > 0) and not plainly_differ(label, patch)
 }
 
 // Returns the symbols of each label. Neighbors that share symbols may have been joined into one, so
@@ -171,97 +242,3 @@ pub fn all_in_view(found: [Patch], surveyed: [Patch], is_strict: Bool) -> List<P
 
   all
 }
-
-// Whether a third of the patch is on the chosen labels.
-fn lies_on(patch: Patch, found: [Patch], is_chosen: fn(Patch) -> Bool) -> Bool {
-  points = patch.face.region.some_points()
-  var uncovered = copy points
-  for label in found {
-    if uncovered.any(point => label.face.region.covers(point)) and is_chosen(label) {
-      uncovered.retain(point => not label.face.region.covers(point))
-    }
-  }
-
-  3 * uncovered.size <= 2 * points.size
-}
-
-// Returns whether it was part of the nearest label that it fits.
-fn add_to_any(edit found: List<Patch>, patch: Patch, all: [Patch]) -> Bool {
-  claim adds_no_number(old found, found)
-
-  var nearest: Size? = none, least = F64.infinity()
-  for at, label in found {
-    distance = label.face.region.middle().minus(patch.face.region.middle()).length()
-    if distance < least and fits(label, patch) and not stands_apart(patch, label) {
-      (nearest, least) = (at, distance)
-    }
-  }
-
-  at = nearest else return false
-  is_new_ground = not lies_on(patch, found, label => known_count(label.face.symbols) >= min_symbols)
-  add_to(edit found[at], patch, is_new_ground, all)
-}
-
-fn fits(label: Patch, patch: Patch) -> Bool {
-  lines_up = label.face.region.lines_up_with(patch.face.region)
-  if not (lines_up or label.face.region.could_reach(patch.face.region.middle())) { return false }
-
-  // A few symbols that match a number could as well be its neighbor's.
-  Comparison { same, different } = compare(label.face.symbols, patch.face.symbols)
-  if label.number is not none { return same >= min_symbols }
-
-  // Without a number, any symbol that differs may be the next label's.
-  if different == 0 { return lines_up or same >= min_symbols }
-  same >= min_symbols and label.face.region.covers(patch.face.region.middle())
-}
-
-fn add_to(edit label: Patch, patch: Patch, is_new_ground: Bool, all: [Patch]) -> Bool {
-  claim label.number == old label.number
-
-  is_inside = label.face.region.covers(patch.face.region.middle())
-  if not is_inside and all.any(other => lies_between(other, label, patch)) { return false }
-
-  Comparison { same, different } = compare(label.face.symbols, patch.face.symbols)
-
-  // What a plain, steady label lacks is hidden, so a scrap that has it has strayed onto a neighbor.
-  is_complete = label.face.is_steady and label.face.is_plain()
-  adds_symbols = not is_complete and same + different < known_count(patch.face.symbols)
-  if adds_symbols or is_new_ground and same >= min_symbols {
-    label.face.region = label.face.region.joined(patch.face.region)
-      else return label.face.region.could_reach(patch.face.region.middle())
-    for place in 0..place_count {
-      label.face.symbols[place] = label.face.symbols[place] else patch.face.symbols[place]
-    }
-  }
-
-  label.face.is_steady = label.face.is_steady or patch.face.is_steady and same >= min_symbols
-  label.witnesses.extend(patch.witnesses)
-  true
-}
-
-// Whether `other` is a different label that parts the two.
-fn lies_between(other: Patch, label: Patch, patch: Patch) -> Bool {
-  other.face.region.covers(label.face.region.middle().plus(patch.face.region.middle()).times(0.5))
-    and not other.face.region.covers(label.face.region.middle())
-    and not other.face.region.covers(patch.face.region.middle())
-    and other.face.is_sealed()
-    and plainly_differ(label, other)
-}
-
-fn is_scrap(patch: Patch, kept: [Patch]) -> Bool {
-  if is_pieced_from(patch, kept) { return true }
-  lies_on(patch, kept, label => not stands_apart(patch, label)) or kept.any(label => {
-    is_near = label.face.region.could_reach(patch.face.region.middle())
-      or patch.face.region.could_reach(label.face.region.middle())
-    is_near
-      and (not plainly_differ(label, patch) or label.face.is_garbled and not patch.face.is_sealed())
-      and not stands_apart(patch, label)
-  })
-}
-
-fn plainly_differ(one: Patch, other: Patch) -> Bool {
-  Comparison { same, different } = compare(one.face.symbols, other.face.symbols)
-  same < min_symbols and different > 0 and is_sound(one) and is_sound(other)
-}
-
-fn is_sound(patch: Patch) -> Bool { patch.face.is_steady or patch.face.is_sealed() }
