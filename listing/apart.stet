@@ -19,7 +19,7 @@ const min_sightings = 10
 pub fn stands_apart(face: Face, label: Face) -> Bool {
   if not face.is_plain() { return false }
 
-  known = if label.is_sealed() { label.symbols } else { label.shown }
+  known = label.sure_symbols() else return false
   different = compare(face.shown, known).different
   (own, other) = (face.region, label.region)
   if different == 0 or own.is_rippled and other.is_rippled { return false }

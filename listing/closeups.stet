@@ -8,10 +8,10 @@ import ../reader/areas { Area }
 import ../reader/plans { Plan }
 import ../reader/sweep { Depth }
 import ../reader/vector { Vector }
-import ./patches { Patch }
+import ./entries { Entry }
 import ./region { Region, bar_height }
 
-pub fn plan_all(found: [Patch]) -> List<(Depth, Plan)> {
+pub fn plan_all(found: [Entry]) -> List<(Depth, Plan)> {
   found.filter_map(label => if label.face.is_coarse { plan(label.face.region) } else { none })
 }
 

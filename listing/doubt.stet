@@ -25,7 +25,7 @@ pub spec fn bears_out(swept: Sweep, number: Number) -> Bool {
     and any ballot in swept.ballots { shared_count(ballot, encode(number)) >= min_symbols }
 }
 
-// Returns the patch's number if separate lines support it, and one line saw five of its symbols
+// Returns the patch's guess if separate lines support it, and one line saw five of its symbols
 // that lie side by side, and that no neighbor accounts for. A neighbor may not have been made out
 // well enough for that, so among other labels a patchy number takes more.
 pub fn settle(patch: Patch, all: [Patch], sweeps: [Sweep]) -> Number? {
@@ -33,7 +33,7 @@ pub fn settle(patch: Patch, all: [Patch], sweeps: [Sweep]) -> Number? {
     any swept in sweeps { bears_out(swept, number) }
   }
 
-  number = try patch.number
+  number = try patch.guess
   swept = try sweeps.get(patch.sweep)
   if not votes.is_supported(swept.ballots, number) { return none }
 
@@ -101,7 +101,7 @@ fn accounts_for(other: Patch, patch: Patch, place: Place, point: Vector) -> Bool
   other.face.symbols[place] == patch.face.symbols[place]
     and other.face.region.covers(point)
     and compare(other.face.symbols, patch.face.symbols).same < min_symbols
-    and (other.number is not none or outshines(other.face, patch.face))
+    and (other.guess is not none or outshines(other.face, patch.face))
 }
 
 // However many labels a sweep crosses, it bears out no other number, if each walk reads truly and

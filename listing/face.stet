@@ -19,7 +19,12 @@ pub data Face {
   is_steady: Bool,
   // Whether many of the symbols that they saw don't fit it, as on a ripple.
   is_garbled: Bool,
+  // Whether a closer look failed to find five symbols that look as they're printed, so that what it
+  // shows can't tell it from another label. Only a face with no number gets that look.
+  is_indistinct: Bool = false,
 }
+
+pub trait HasFace { its_face(self) -> read Face }
 
 // For each place, how many lines saw the face's symbol, and how many saw another.
 pub data Tally {
@@ -84,4 +89,9 @@ fn plainly_shown(symbols: Partial, tally: Tally, bars: Region) -> Partial {
 pub fn Face.is_sealed(self) -> Bool { number_of(@symbols) is not none }
 
 // Whether it plainly shows more symbols than any two labels share.
-pub fn Face.is_plain(self) -> Bool { known_count(@shown) >= min_symbols }
+pub fn Face.is_plain(self) -> Bool { not @is_indistinct and known_count(@shown) >= min_symbols }
+
+// Returns the symbols that are sure enough to tell another face from it, if any are.
+pub fn Face.sure_symbols(self) -> Partial? {
+  if @is_sealed() { @symbols } else if @is_indistinct { none } else { @shown }
+}

@@ -1,10 +1,10 @@
-// Lists the labels that a survey saw.
+// Lists the labels that a survey saw. Each starts as a `Patch` with a guess at its number, becomes
+// a `Candidate` once that's checked, and an `Entry` once it has a number or advice.
 
 part proofs/listing
 
 import parallel
 import ../code/number { Number }
-import ../code/symbols { place_count }
 import ../reader/advice { Advice }
 import ../reader/counting { has_two }
 import ../reader/look { Look }
@@ -13,10 +13,11 @@ import ../reader/photo { Photo }
 import ../reader/survey { Survey }
 import ../reader/sweep { Profile, Sweep }
 import ../reader/vector { Vector }
+import ./candidates { Candidate }
 import ./closeups
 import ./doubt
+import ./entries { Entry }
 import ./frame
-import ./labels
 import ./patches { Patch }
 import ./region { Outline, Region, View }
 import ./rims { Route }
@@ -59,9 +60,9 @@ pub spec fn may_list(number: Number, seen: Survey, picture: Photo, singles: [Num
   }
 }
 
-spec fn may_list_all(found: [Patch], seen: Survey, picture: Photo, singles: [Number]) -> Bool {
-  every patch in found {
-    if patch.number is some(number) { may_list(number, seen, picture, singles) }
+spec fn may_list_all(found: [Entry], seen: Survey, picture: Photo, singles: [Number]) -> Bool {
+  every entry in found {
+    if entry.reading is :number(number) { may_list(number, seen, picture, singles) }
   }
 }
 
@@ -100,13 +101,13 @@ pub fn lineup(take seen: Survey, picture: Photo, singles: [Number]) -> Lineup {
   :labels(found) = find(seen, picture, surveyed, []) else return Lineup {}
 
   // To doubt a lone number too much only costs a retake. With two, the other would be returned.
-  in_view = labels.all_in_view(found, surveyed, is_strict: not has_two(singles))
+  in_view = entries.all_in_view(found, surveyed, is_strict: not has_two(singles))
   Lineup { numbers: numbers_of(found), labels: in_view }
 }
 
 pub fn view_of(picture: Photo) -> View { View { width: picture.width, height: picture.height } }
 
-type Finding = labels(List<Patch>) | nothing(Advice)
+type Finding = labels(List<Entry>) | nothing(Advice)
 
 fn find(take seen: Survey, picture: Photo, surveyed: [Patch], singles: [Number]) -> Finding {
   proved require seen.is_of(picture)
@@ -123,13 +124,13 @@ fn find(take seen: Survey, picture: Photo, surveyed: [Patch], singles: [Number])
 
 // Finds the labels again, with the patches of any sweeps from `first` on.
 fn refine(
-  take found: List<Patch>,
+  take found: List<Entry>,
   surveyed: [Patch],
   first: Size,
   closer: Survey,
   picture: Photo,
   singles: [Number],
-) -> List<Patch> {
+) -> List<Entry> {
   proved require closer.is_of(picture)
 
   claim if may_list_all(old found, closer, picture, singles) {
@@ -145,27 +146,27 @@ fn refine(
 
 // A rippled label's stripes are lost early, so its region may still be a band. Among other labels,
 // the rest of it would pass for a neighbor's side, so they're followed again, more loosely.
-fn in_full(found: [Patch], seen: Survey, picture: Photo) -> List<Patch> {
-  claim labels.adds_no_number(found, result)
+fn in_full(found: [Entry], seen: Survey, picture: Photo) -> List<Entry> {
+  claim entries.adds_no_number(found, result)
 
   once = to_rims(found, seen, picture)
   if has_band_among_others(once) { to_rims(once, seen, picture) } else { once }
 }
 
-fn has_band_among_others(found: [Patch]) -> Bool {
+fn has_band_among_others(found: [Entry]) -> Bool {
   found.size >= 2 and found.any(label => label.face.region.is_rippled_band())
 }
 
 // Takes each label's region to the ends of its bars. Bands of one label that were misread in
 // different ways then lie on each other, and only the first is kept.
-fn to_rims(found: [Patch], seen: Survey, picture: Photo) -> List<Patch> {
-  claim labels.adds_no_number(found, result)
+fn to_rims(found: [Entry], seen: Survey, picture: Photo) -> List<Entry> {
+  claim entries.adds_no_number(found, result)
 
-  whole = labels.with_regions(found, trace_all(found, seen, picture))
-  labels.without_overruns(labels.without_repeats(whole))
+  whole = entries.with_regions(found, trace_all(found, seen, picture))
+  entries.without_overruns(entries.without_repeats(whole))
 }
 
-fn trace_all(found: [Patch], seen: Survey, picture: Photo) -> List<List<Region>> {
+fn trace_all(found: [Entry], seen: Survey, picture: Photo) -> List<List<Region>> {
   claim result.size == found.size
   claim every at, label in found {
     copies_in(label, seen, picture) returns _
@@ -176,11 +177,11 @@ fn trace_all(found: [Patch], seen: Survey, picture: Photo) -> List<List<Region>>
 }
 
 // Bands of two copies in line pass for one label, until they're followed to their ends.
-fn copies_in(label: Patch, seen: Survey, picture: Photo) -> List<Region> {
+fn copies_in(label: Entry, seen: Survey, picture: Photo) -> List<Region> {
   if label.face.region.is_settled() { return [label.face.region] }
 
   whole = traced(label.face.region, seen, picture)
-  if label.number is none or not whole.is_too_tall() { return [whole] }
+  if label.reading is :retake(_) or not whole.is_too_tall() { return [whole] }
 
   (upper, lower) =
     (traced(whole.half(true), seen, picture), traced(whole.half(false), seen, picture))
@@ -223,20 +224,20 @@ fn advice_for(seen: Survey, picture: Photo, singles: [Number]) -> Advice {
   if has_two(singles) { :several_labels } else { advice.explain(seen.describe(picture)) }
 }
 
-// Returns a patch for each label, with either its number or advice.
-fn labels_in(all: [Patch], seen: Survey, picture: Photo, singles: [Number]) -> List<Patch> {
+// Checks the patches' guesses, joins those of one label, and looks closely at any with no number.
+fn labels_in(all: [Patch], seen: Survey, picture: Photo, singles: [Number]) -> List<Entry> {
   proved require seen.is_of(picture)
 
   claim may_list_all(result, seen, picture, singles)
 
-  gathered = labels.gather(settle_all(all, seen.sweeps, singles))
-  labels.without_scraps(advised(gathered, explain_all(gathered, seen, picture)))
+  gathered = candidates.gather(settle_all(all, seen.sweeps, singles))
+  entries.without_scraps(entries_of(gathered, explain_all(gathered, seen, picture)))
 }
 
-// Takes away each number that may not be listed.
-fn settle_all(all: [Patch], sweeps: [Sweep], singles: [Number]) -> List<Patch> {
-  claim every patch in result {
-    if patch.number is some(number) {
+// Keeps each guess that may be listed.
+fn settle_all(all: [Patch], sweeps: [Sweep], singles: [Number]) -> List<Candidate> {
+  claim every candidate in result {
+    if candidate.number is some(number) {
       is_allowed(number, singles) and any one in sweeps { doubt.bears_out(one, number) }
     }
   }
@@ -244,7 +245,7 @@ fn settle_all(all: [Patch], sweeps: [Sweep], singles: [Number]) -> List<Patch> {
   all.map(patch => {
     settled = doubt.settle(patch, all, sweeps)
     is_listed = settled is some(number) and is_allowed(number, singles)
-    Patch { ..patch, number: if is_listed { settled } else { none } }
+    Candidate.of(patch, if is_listed { settled } else { none })
   })
 }
 
@@ -253,57 +254,59 @@ fn is_allowed(number: Number, singles: [Number]) -> Bool {
   singles.is_empty() or singles.first() == number or has_two(singles)
 }
 
-fn explain_all(all: [Patch], seen: Survey, picture: Photo) -> List<Verdict?> {
+fn explain_all(all: [Candidate], seen: Survey, picture: Photo) -> List<Verdict?> {
   proved require seen.is_of(picture)
 
   claim result.size == all.size
-  claim every at, patch in all {
-    explain(patch, seen, picture) returns _ and result[at] == explain(patch, seen, picture)
+  claim every at, candidate in all {
+    explain(candidate, seen, picture) returns _ and result[at] == explain(candidate, seen, picture)
   }
 
-  all.map(patch => explain(patch, seen, picture))
+  all.map(candidate => explain(candidate, seen, picture))
 }
 
-fn explain(patch: Patch, seen: Survey, picture: Photo) -> Verdict? {
+fn explain(candidate: Candidate, seen: Survey, picture: Photo) -> Verdict? {
   proved require seen.is_of(picture)
 
-  if patch.number is not none { return none }
-  unread.explain(patch, profiles_of(patch, seen, picture), view_of(picture))
+  if candidate.number is not none { return none }
+  unread.explain(candidate, profiles_of(candidate, seen, picture), view_of(picture))
 }
 
-fn profiles_of(patch: Patch, seen: Survey, picture: Photo) -> List<Profile?> {
+fn profiles_of(candidate: Candidate, seen: Survey, picture: Photo) -> List<Profile?> {
   proved require seen.is_of(picture)
 
-  claim result.size == patch.witnesses.size
-  claim every at, witness in patch.witnesses {
+  claim result.size == candidate.witnesses.size
+  claim every at, witness in candidate.witnesses {
     seen.profile(picture, witness.0, witness.1.ballot.line) returns _
       and identical(result[at], seen.profile(picture, witness.0, witness.1.ballot.line))
   }
 
-  patch.witnesses.map(witness => seen.profile(picture, witness.0, witness.1.ballot.line))
+  candidate.witnesses.map(witness => seen.profile(picture, witness.0, witness.1.ballot.line))
 }
 
-// Gives each patch its verdict, and leaves out those with neither that nor a number.
-fn advised(take all: List<Patch>, verdicts: [Verdict?]) -> List<Patch> {
+// Leaves out each candidate that has neither a number nor a verdict.
+fn entries_of(take all: List<Candidate>, verdicts: [Verdict?]) -> List<Entry> {
   require verdicts.size == all.size
 
-  claim labels.adds_no_number(old all, result)
-
-  for at, verdict in verdicts {
-    found = verdict else continue
-    all[at].advice = found.advice
-    if not found.is_sharp { all[at].face.shown = [none; place_count] }
+  claim every entry in result {
+    if entry.reading is :number(number) {
+      any candidate in old all { candidate.number == number }
+    }
   }
 
-  all.retain(patch => patch.number is not none or patch.advice is not none)
-  all
+  var found = List<Entry>()
+  for at, candidate in take all {
+    if Entry.of(candidate, verdicts[at]) is some(entry) { found.push(entry) }
+  }
+
+  found
 }
 
-fn outline_all(found: [Patch], view: View) -> Listing {
+fn outline_all(found: [Entry], view: View) -> Listing {
   :labels(read_labels(found, view), unread_labels(unread_in(found), view))
 }
 
-fn read_labels(found: [Patch], view: View) -> List<ReadLabel> {
+fn read_labels(found: [Entry], view: View) -> List<ReadLabel> {
   claim numbers_of(found) returns _ and result.size == numbers_of(found).size
   claim every at, label in result {
     label.number == numbers_of(found)[at]
@@ -332,20 +335,24 @@ fn outlines_of(all: [Region], view: View) -> List<Outline> {
   all.map(bars => bars.outline(view))
 }
 
-fn numbers_of(found: [Patch]) -> List<Number> {
+fn numbers_of(found: [Entry]) -> List<Number> {
   claim every number in result {
-    any patch in found { patch.number == number }
+    any entry in found { entry.reading == :number(number) }
   }
 
-  Set.of(found.filter_map(patch => patch.number)).keys().sorted_by(number => number.serial())
+  numbers = found.filter_map(entry => if entry.reading is :number(number) { number } else { none })
+  Set.of(numbers).keys().sorted_by(number => number.serial())
 }
 
-fn copies_of(number: Number, found: [Patch]) -> List<Region> {
-  found.filter_map(patch => if patch.number == number { patch.face.region } else { none })
+fn copies_of(number: Number, found: [Entry]) -> List<Region> {
+  found.filter_map(entry => if entry.reading == :number(number) { entry.face.region } else { none })
 }
 
-fn unread_in(found: [Patch]) -> List<(Advice, Region)> {
-  found.filter_map(patch => (try patch.advice, patch.face.region))
+fn unread_in(found: [Entry]) -> List<(Advice, Region)> {
+  found.filter_map(entry => {
+    :retake(why) = entry.reading else return none
+    (why, entry.face.region)
+  })
 }
 
 fn unread_labels(all: [(Advice, Region)], view: View) -> List<UnreadLabel> {

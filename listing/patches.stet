@@ -4,7 +4,6 @@ import parallel
 import ../code/number { Number }
 import ../code/partial { Comparison, Partial, compare, known_count, number_of, rules_out, spelling }
 import ../code/symbols { Place, Symbol, min_symbols, place_count, symbol_count }
-import ../reader/advice { Advice }
 import ../reader/lines { Line }
 import ../reader/sweep { Sweep }
 import ./face { Face, Tally, max_garbled }
@@ -15,8 +14,8 @@ import ./stacks { Crossing, max_gap }
 
 // Neighboring lines of one sweep that saw the same label.
 pub data Patch {
-  // A guess at its number, which hasn't been checked.
-  number: Number?,
+  // The number that its symbols seem to spell. doubt.stet decides whether that may be listed.
+  guess: Number?,
   face: Face,
   // Whether each of that number's symbols fails to lie beside the one before.
   steps: [Bool; place_count],
@@ -24,10 +23,8 @@ pub data Patch {
   sweep: Size,
   first_line: Int,
   last_line: Int,
-  // Where to take a closer look at its stripes. Each is in the sweep with that index.
-  witnesses: List<(Size, Crossing)>,
-  // Why it wasn't read, once that look has found it to be a label.
-  advice: Advice? = none,
+  // A typical crossing, along which to take a closer look at its stripes.
+  witness: Crossing,
 }
 
 // Returns the patches of the sweeps from `first` on. `singles` are the numbers that the single read
@@ -238,13 +235,13 @@ fn Patch.of(
   may_go_on = (first_line == 0 or last_line == swept.lines.size - 1) and region.is_short()
   is_coarse = may_go_on or region.is_coarse(line.step)
   Patch {
-    number,
+    guess: number,
     face: Face.of(symbols, region, tally, is_coarse),
     steps: stacks.steps_in(nearby, symbols, swept.lines, along),
     sweep: index,
     first_line,
     last_line,
-    witnesses: [(index, typical)],
+    witness: typical,
   }
 }
 

@@ -14,13 +14,13 @@ fn patches_in(picture: Photo) -> List<Patch> {
 test "each label of a column is one patch, as tall as its bars" {
   found = patches_in(sheets.column(numbers))
   expect found.size == numbers.size
-  expect numbers.all(number => found.any(patch => patch.number == number))
+  expect numbers.all(number => found.any(patch => patch.guess == number))
   expect found.all(patch => patch.face.region.height().is_near(20.0, 5.0))
 }
 
 test "each label of a strapped column is one patch, with no number" {
   found = patches_in(strapped(sheets.column(numbers), 260, 20))
-  expect found.size == numbers.size and found.all(patch => patch.number is none)
+  expect found.size == numbers.size and found.all(patch => patch.guess is none)
   for number in numbers {
     expect found.any(
       patch => compare(patch.face.symbols, spelling(number)) == Comparison { same: 8, different: 0 }

@@ -3,20 +3,19 @@
 //
 // 1. A guess is checked (doubt.stet). Nothing has been joined yet, so this only asks whether
 //    another face is surely a different label's: `is_other_nearby` and `outshines`.
-// 2. The faces of one label are gathered (labels.stet). One is dropped for an `:overlap` with a
+// 2. The faces of one label are gathered (candidates.stet). One is dropped for an `:overlap` with a
 //    label that was read, or if another label `disowns` it. It joins a label that it's a band of,
 //    unless another `lies_between` them.
-// 3. Unread labels have had a closer look (labels.stet). One is dropped for an `:overlap`, as a
+// 3. Unread labels have had a closer look (entries.stet). One is dropped for an `:overlap`, as a
 //    `:scrap`, or if it `is_pieced_from` several others.
-// 4. Each label's stripes have been followed to their ends (labels.stet). One is dropped if it has
+// 4. Each label's stripes have been followed to their ends (entries.stet). One is dropped if it has
 //    come to the `:same_bars` as another.
 
 import ../code/partial { Comparison, compare, known_count }
 import ../code/stripes { label_modules }
 import ../code/symbols { min_symbols }
 import ./apart { belies, share_on, stands_apart }
-import ./face { Face }
-import ./patches { Patch }
+import ./face { Face, HasFace }
 
 // What may tie a face to a label.
 pub type Tie =
@@ -95,12 +94,13 @@ fn plainly_differ(one: Face, other: Face) -> Bool {
 fn is_sound(face: Face) -> Bool { face.is_steady or face.is_sealed() }
 
 // Whether a third of the face is on the chosen labels.
-pub fn lies_on(face: Face, all: [Patch], is_chosen: fn(Patch) -> Bool) -> Bool {
+pub fn lies_on<T: HasFace>(face: Face, all: [T], is_chosen: fn(T) -> Bool) -> Bool {
   points = face.region.some_points()
   var uncovered = copy points
   for label in all {
-    if uncovered.any(point => label.face.region.covers(point)) and is_chosen(label) {
-      uncovered.retain(point => not label.face.region.covers(point))
+    bars = label.its_face().region
+    if uncovered.any(point => bars.covers(point)) and is_chosen(label) {
+      uncovered.retain(point => not bars.covers(point))
     }
   }
 
@@ -109,12 +109,13 @@ pub fn lies_on(face: Face, all: [Patch], is_chosen: fn(Patch) -> Bool) -> Bool {
 
 // Whether most of what the face shows was read on these labels between them. Lines that run far
 // askew over a column make such a face, which stands apart from each of them.
-pub fn is_pieced_from(face: Face, all: [Patch]) -> Bool {
+pub fn is_pieced_from<T: HasFace + Copy>(face: Face, all: [T]) -> Bool {
   if not face.is_plain() { return false }
 
   points = face.region.some_points()
-  crossed = all.filter(label => points.any(point => label.face.region.covers(point)))
-  crossed.size >= 2 and share_on(face, crossed.flat_map(label => label.face.region.spots)) > 0.5
+  crossed = all.filter(label => points.any(point => label.its_face().region.covers(point)))
+  crossed.size >= 2
+    and share_on(face, crossed.flat_map(label => label.its_face().region.spots)) > 0.5
 }
 
 // Whether `other` is a different label from the one that `part` passes for, and shows that `part`

@@ -24,22 +24,28 @@ spec fn is_turned_label(one: ReadLabel, other: ReadLabel, view: View) -> Bool {
     and every at in 0..one.outlines.size { view.turns(one.outlines[at], other.outlines[at]) }
 }
 
-proof fn same_advice(one: Survey, other: Survey, picture: Photo, twin: Photo, patch: Patch) {
+proof fn same_advice(
+  one: Survey,
+  other: Survey,
+  picture: Photo,
+  twin: Photo,
+  candidate: Candidate,
+) {
   require survey.see_alike(one, other, picture, twin)
 
-  claim explain(patch, one, picture) == explain(patch, other, twin)
+  claim explain(candidate, one, picture) == explain(candidate, other, twin)
 
-  if patch.number is none {
-    prove every at in 0..patch.witnesses.size {
-      identical(profiles_of(patch, one, picture)[at], profiles_of(patch, other, twin)[at])
+  if candidate.number is none {
+    prove every at in 0..candidate.witnesses.size {
+      identical(profiles_of(candidate, one, picture)[at], profiles_of(candidate, other, twin)[at])
     } by {
-      spec (index, crossing) = patch.witnesses[at]
+      spec (index, crossing) = candidate.witnesses[at]
       survey.turned_profile(one, other, picture, twin, index, crossing.ballot.line)
     }
   }
 }
 
-proof fn same_reasons(one: Survey, other: Survey, picture: Photo, twin: Photo, all: [Patch]) {
+proof fn same_reasons(one: Survey, other: Survey, picture: Photo, twin: Photo, all: [Candidate]) {
   require survey.see_alike(one, other, picture, twin)
 
   claim explain_all(all, one, picture) == explain_all(all, other, twin)
@@ -63,7 +69,7 @@ proof fn same_labels(
 
   claim identical(labels_in(all, one, picture, singles), labels_in(all, other, twin, singles))
 
-  same_reasons(one, other, picture, twin, labels.gather(settle_all(all, one.sweeps, singles)))
+  same_reasons(one, other, picture, twin, candidates.gather(settle_all(all, one.sweeps, singles)))
 }
 
 proof fn same_refinement(
@@ -71,7 +77,7 @@ proof fn same_refinement(
   other: Survey,
   picture: Photo,
   twin: Photo,
-  found: List<Patch>,
+  found: List<Entry>,
   surveyed: [Patch],
   first: Size,
   singles: [Number],
@@ -105,7 +111,7 @@ proof fn same_region(one: Survey, other: Survey, picture: Photo, twin: Photo, ba
   }
 }
 
-proof fn same_copies(one: Survey, other: Survey, picture: Photo, twin: Photo, label: Patch) {
+proof fn same_copies(one: Survey, other: Survey, picture: Photo, twin: Photo, label: Entry) {
   require survey.see_alike(one, other, picture, twin)
   require copies_in(label, one, picture) returns _, copies_in(label, other, twin) returns _
 
@@ -116,14 +122,14 @@ proof fn same_copies(one: Survey, other: Survey, picture: Photo, twin: Photo, la
 
     // Both then have the same halves to follow.
     spec whole = traced(label.face.region, one, picture)
-    if label.number is not none and whole.is_too_tall() {
+    if label.reading is :number(_) and whole.is_too_tall() {
       same_region(one, other, picture, twin, whole.half(true))
       same_region(one, other, picture, twin, whole.half(false))
     }
   }
 }
 
-proof fn same_rims(one: Survey, other: Survey, picture: Photo, twin: Photo, found: [Patch]) {
+proof fn same_rims(one: Survey, other: Survey, picture: Photo, twin: Photo, found: [Entry]) {
   require survey.see_alike(one, other, picture, twin)
   require to_rims(found, one, picture) returns _, to_rims(found, other, twin) returns _
 
@@ -136,7 +142,7 @@ proof fn same_rims(one: Survey, other: Survey, picture: Photo, twin: Photo, foun
   }
 }
 
-proof fn same_in_full(one: Survey, other: Survey, picture: Photo, twin: Photo, found: [Patch]) {
+proof fn same_in_full(one: Survey, other: Survey, picture: Photo, twin: Photo, found: [Entry]) {
   require survey.see_alike(one, other, picture, twin)
   require in_full(found, one, picture) returns _, in_full(found, other, twin) returns _
 
