@@ -1,6 +1,7 @@
 #!/bin/sh
-# A new program can add the package as README.md shows, and run. `stet add` proves it again without
-# proofs/found/, so the gate can pass while this fails. An empty cache makes it take some minutes.
+# A new program can add the package, and README.md's examples print what it shows. `stet add` proves
+# it again without proofs/found/, so the gate can pass while this fails. An empty cache makes it
+# take some minutes.
 set -eu
 package=$(cd "$(dirname "$0")/.." && pwd)
 work=$(mktemp -d)
@@ -11,14 +12,16 @@ stet new "$work/program" tool empty
 cd "$work/program"
 stet add "$package" depot/smudge
 
-cat > src/main.stet <<'END'
-import depot/smudge { Number }
-import depot/smudge/sample
+# Each block of Stet is a whole program, and the block of text after it is what that prints.
+awk -v work="$work" '
+  /^```stet$/ { file = work "/" ++count ".stet"; next }
+  /^```text$/ { file = work "/" count ".txt"; next }
+  /^```$/ { file = ""; next }
+  file { print > file }
+' "$package/README.md"
 
-fn main() {
-  if smudge.read_aimed(sample.clean(Number(123_456_789))) is :number(number) {
-    Console.print("{number}")
-  }
-}
-END
-[ "$(stet run src/main.stet)" = 1234567897 ]
+for example in "$work"/*.stet; do
+  cp "$example" src/main.stet
+  stet run src/main.stet > "$work/printed"
+  diff "${example%.stet}.txt" "$work/printed"
+done
