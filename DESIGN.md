@@ -12,7 +12,8 @@ This page is for whoever changes the package. README.md says how to use it, and 
 | proofs/, in each folder | The steps of the longer proofs. |
 | reference/plain.stet | The same reader with none of the tuning. Tests compare the two, and it's the easier one to read. |
 | drawing/ | Made-up photos for tests and benchmarks, and the faults in their answers. Tests pin their seeds. |
-| test/ | The gate's scripts, the programs that they build, and some photos. |
+| test/ | The gate's scripts, and some photos. |
+| programs/ | The programs that those scripts build and run. |
 | slow/add.sh | Adds the package to a new program, and runs README.md's examples. The gate leaves it out, so run it after changing a proof or an example. |
 | bench/ | Programs that measure rates and speed, and their last results. |
 

@@ -4,8 +4,8 @@ set -eu
 built=$(mktemp -d)
 trap 'rm -rf "$built"' EXIT
 
-stet build test/programs/compare.stet -o "$built/widest"
-stet build test/programs/compare.stet -o "$built/narrow" --no-avx512
+stet build programs/compare.stet -o "$built/widest"
+stet build programs/compare.stet -o "$built/narrow" --no-avx512
 for vectors in widest narrow; do
   for cores in 1 2 3 8; do
     echo "$vectors vectors, $cores cores"

@@ -4,5 +4,5 @@ set -eu
 built=$(mktemp -d)
 trap 'rm -rf "$built"' EXIT
 
-stet build test/programs/close_labels.stet -o "$built/close_labels"
+stet build programs/close_labels.stet -o "$built/close_labels"
 "$built/close_labels"

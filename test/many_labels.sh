@@ -4,6 +4,6 @@ set -eu
 built=$(mktemp -d)
 trap 'rm -rf "$built"' EXIT
 
-stet build test/programs/many_labels.stet -o "$built/many_labels"
+stet build programs/many_labels.stet -o "$built/many_labels"
 "$built/many_labels"
 STET_CORES=1 "$built/many_labels" time

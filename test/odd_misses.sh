@@ -4,5 +4,5 @@ set -eu
 built=$(mktemp -d)
 trap 'rm -rf "$built"' EXIT
 
-stet build test/programs/odd_misses.stet -o "$built/odd_misses"
+stet build programs/odd_misses.stet -o "$built/odd_misses"
 "$built/odd_misses"

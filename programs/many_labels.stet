@@ -4,10 +4,10 @@
 import parallel
 import random
 import smudge { Number, Photo }
-import ../../drawing/retouch
-import ../../drawing/sheets
-import ../../drawing/trials { Trial }
-import ../../sample { Label, Scene }
+import ../drawing/retouch
+import ../drawing/sheets
+import ../drawing/trials { Trial }
+import ../sample { Label, Scene }
 
 fn forty(seed: Int) -> Trial {
   var rng = random.new(seed)

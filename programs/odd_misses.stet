@@ -2,7 +2,7 @@
 // most 1 in 200 may be listed twice.
 
 import parallel
-import ../../drawing/trials { Kind, faults_in }
+import ../drawing/trials { Kind, faults_in }
 
 const photos_per_kind = 600
 

@@ -2,7 +2,7 @@
 // 100 may have a label overlooked, and none may give a wrong number.
 
 import parallel
-import ../../drawing/neighbors { Kind }
+import ../drawing/neighbors { Kind }
 
 const photos_per_kind = 500
 

@@ -3,15 +3,15 @@
 
 import parallel
 import random { Rng }
-import ../../code/number { Number }
-import ../../drawing/backdrops { Backdrop }
-import ../../drawing/chance { between }
-import ../../drawing/trials { Kind }
-import ../../reader/photo { Photo }
-import ../../reader/survey
-import ../../reference/plain
-import ../../sample { Label, Scene, Smudge }
-import ../../smudge
+import ../code/number { Number }
+import ../drawing/backdrops { Backdrop }
+import ../drawing/chance { between }
+import ../drawing/trials { Kind }
+import ../reader/photo { Photo }
+import ../reader/survey
+import ../reference/plain
+import ../sample { Label, Scene, Smudge }
+import ../smudge
 
 // It may be too small to read, or so large that it runs out of the photo.
 fn any_label(edit rng: Rng, width: Size, height: Size) -> Label {
